@@ -1,0 +1,46 @@
+# Notes
+
+## Open questions
+The brief leaves these open. Each has the answer that the app gives today.
+
+- **What is a section, to a driver who can't see the road?** If sections were the straights, bends and crests themselves, their lengths would give the road away. So every road is cut into sections of 100 m, and each straight, bend or crest is a whole number of them. A driver learns only how long the road is.
+- **May a driver who never drove see the road once the rally is over?** No. The brief says never, so they get the standings and nothing else.
+- **What stops a driver from navigating under a second account?** Only the organizer, who admits each pair by name. The app can't tell that two accounts are one person, or stop partners from talking.
+- **What if a partner vanishes?** The pair doesn't finish. Seats can't be changed once a pair is admitted, since its navigator has seen the road.
+
+## Rules that always hold
+### Who sees what
+| | The road | Notes | Replays | Times |
+|-|-|-|-|-|
+| The rally's organizer | Always | With each replay | All | All |
+| A navigator | Once their pair is admitted | Their own, and with each replay | All, once their driver has driven or the rally is over | With the replays |
+| A driver | Once they have driven | Their own once handed over, and with each replay | All, once they have driven | Once they have driven or the rally is over |
+| Anyone else who is signed in, even an admin | Never | Never | Never | Once the rally is over |
+
+- A driver never sees the road, or anyone's replay of it, before committing their run.
+- Nobody who could have seen a road ever drives it. An organizer has no seat in their own rally, nobody has two seats in one rally, and the seats of an admitted pair never change.
+- Only its organizer sees a rally that hasn't opened. A visitor who isn't signed in sees nothing.
+
+### Who does what
+- Anyone who is signed in can organize a rally. Only its organizer builds its road, opens it, admits or turns away pairs, and closes it.
+- A rally is built, then open, then over, and never goes back. Once it's open it can't be deleted, and its road, surface and word limit don't change.
+- People take their own seats, and can leave them until their pair is admitted.
+- Only a pair's navigator writes its notes. They never have more words than the rally allows, and each is pinned to a distance on the road.
+- Notes lock once they're handed over.
+- Only a pair's driver drives, once, after the notes are handed over, with a speed for every section. A run is never changed or removed.
+- Once a rally is over, nobody enters, writes or drives.
+
+### The car and the clock
+- The car never brakes harder than its limit.
+- A run's section times and penalties add up exactly to its total, to the hundredth of a second that's shown.
+- The car slides in a section exactly when it goes faster than the safe speed anywhere in it, and only a slide is penalized.
+- A pair is ranked ahead of another exactly when its total is lower. Equal totals share a place.
+
+## Other rules that a player would notice
+- A road is at most 4 km long, and has at least one piece when it opens. A piece is 100 m to 1 km long. Speeds are whole numbers from 30 to 200 km/h.
+- The car starts from rest. From the start of each section it speeds up or brakes toward that section's speed, and then holds it. It doesn't look ahead, so a driver has to brake in the section before a bend.
+- The braking limit is 8 m/s² on tarmac, 5 on gravel and 3 on snow. The car speeds up at no more than 4, 3 and 2 m/s². Everyone is told the surface.
+- A slide costs 2 s, and 0.4 s for each km/h over the safe speed, in each section where it happens. It doesn't slow the car.
+- Time lost is measured against the perfect run, which is the fastest one with no slide.
+- The organizer allows 5 to 200 words. Words are separated by spaces, and have at most 12 characters each, so that a sentence can't pass as one word.
+- A navigator has to write at least one note before handing over.
