@@ -1,0 +1,44 @@
+// A road is a list of straights, bends and crests, each with a highest safe speed.
+import ./car { Speed, section_length }
+
+pub const longest_road = 4_000
+
+pub table Kind | label: Str {
+  straight     | "Straight"
+  left         | "Left bend"
+  right        | "Right bend"
+  crest        | "Crest"
+}
+
+pub type Length = Int
+  where section_length <= it <= 1_000 and it % section_length == 0,
+    "Choose a length from 100 to 1,000 m, in whole hundreds."
+
+// `id` stays with a piece while the organizer moves it about.
+pub data Piece { key id: Int, kind: Kind, length: Length, safe_speed: Speed }
+
+pub data Road { pieces: List<Piece> = [] }
+  where length_of(pieces) <= longest_road, "A road can be at most 4 km long.",
+    Set.of(pieces.map(piece => piece.id)).size == pieces.size, "A piece is there twice."
+
+pub fn length_of(pieces: [Piece]) -> Int { pieces.sum(piece => piece.length) }
+
+// Returns the piece that each section is part of.
+pub fn by_section(pieces: [Piece]) -> List<Piece> {
+  pieces.flat_map(piece => List.filled(piece.length / section_length, piece))
+}
+
+pub fn Road.safe_speeds(self) -> List<Speed> { by_section(@pieces).map(piece => piece.safe_speed) }
+
+// A piece, and how far along the road it begins and ends.
+pub data Stretch { piece: Piece, from: Int, to: Int }
+
+pub fn stretches(pieces: [Piece]) -> List<Stretch> {
+  var placed = List<Stretch>(), from = 0
+  for piece in pieces {
+    placed.push(Stretch { piece, from, to: from + piece.length })
+    from += piece.length
+  }
+
+  placed
+}

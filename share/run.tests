@@ -1,0 +1,66 @@
+test "a run is timed section by section, and a slide is charged where it happens" {
+  // The car reaches 60 km/h after steps of 2.667, 1.108, 0.847, 0.713 and 0.632 s, and each later
+  // step takes 0.6 s. It's 10 km/h too fast in the second section.
+  run = drive(:gravel, [100, 50, 60], [60, 60, 60])
+  expect run.splits.map(split => (split.time, split.penalty)) == [(897, 0), (600, 600), (600, 0)]
+  expect run.total == 2_697 and run.slides() == 1 and run.penalties() == 600
+}
+
+test "a driver who only brakes in the bend slides into it" {
+  late = drive(:tarmac, [200, 200, 50], [100, 100, 50])
+  expect late.splits[2].top_speed == 100 and late.splits[2].penalty == 200 + 50 * 40
+  expect drive(:tarmac, [200, 200, 50], [100, 50, 50]).slides() == 0
+}
+
+test "asking for too much is only a slide if the car gets there" {
+  expect drive(:snow, [80], [200]).slides() == 0
+  expect drive(:tarmac, [80], [200]).slides() == 1
+}
+
+test "the perfect run starts braking as early as it has to" {
+  plan = perfect(:snow, [200, 200, 200, 200, 200, 30]).plan()
+  expect plan[4] == 30 and plan[3] < plan[2] and plan[2] < plan[1] and plan[3] < 95
+}
+
+test "the perfect run never slides" (surface: Surface, safe_speeds: List<Speed>) {
+  expect perfect(surface, safe_speeds).slides() == 0
+}
+
+test "no plan that's near the perfect one beats it, even by sliding" (
+  surface: Surface,
+  sections: List<(Speed, i8)>,
+) {
+  safe_speeds = sections.map(section => section.0)
+  best = perfect(surface, safe_speeds)
+  var plan = best.plan()
+  for i, section in sections {
+    plan[i] = (plan[i] + Int(section.1) / 4).clamp(car.slowest, car.fastest)
+  }
+
+  expect drive(surface, safe_speeds, plan).total >= best.total
+}
+
+// A slide has the most to gain in a lone hairpin, where it saves braking and speeding up too.
+test "it never pays to slide through a hairpin" {
+  safe_speeds: List<Speed> = [200, 200, 200, 200, 200, 200, 30, 200, 200, 200, 200, 200, 200, 200]
+  for surface in Surface.all {
+    for speed in 31..=200 {
+      var imagined = copy safe_speeds
+      imagined[6] = speed
+      reckless = drive(surface, safe_speeds, perfect(surface, imagined).plan())
+      expect reckless.total > perfect(surface, safe_speeds).total
+    }
+  }
+}
+
+test "each section's time is what floating point makes it" (surface: Surface, plan: List<Speed>) {
+  run = drive(surface, plan, plan)
+  for i, split in run.splits {
+    var seconds = 0.0
+    for at in i * 10..i * 10 + 10 {
+      seconds += 10.0 / (F64(run.readings[at] + run.readings[at + 1]) / 2.0 / 3.6)
+    }
+
+    expect (F64(split.time) / 100.0 - seconds).abs() < 0.0051
+  }
+}
