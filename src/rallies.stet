@@ -5,15 +5,33 @@ import ./access
 import ./account
 import ./state { Rally, State, Status }
 
-pub data Summary { key id: Text, terms: Terms, status: Status, organizer: Text }
+// A rally as one user sees it.
+pub data Summary {
+  key id: Text,
+  terms: Terms,
+  length: Int,
+  status: Status,
+  organizer: Text,
+  may_see_road: Bool,
+}
 
-export query list(user: User, db: State) -> List<Summary> {
-  access.rallies(db, user).map(((id, rally)) => Summary {
+fn summary(db: State, user: User, id: Str, rally: Rally) -> Summary {
+  Summary {
     id,
     terms: rally.terms,
+    length: rally.length,
     status: rally.status,
     organizer: account.name_of(db, rally.organizer_id),
-  })
+    may_see_road: access.is_organizer(user, rally),
+  }
+}
+
+export query list(user: User, db: State) -> List<Summary> {
+  access.rallies(db, user).map(((id, rally)) => summary(db, user, id, rally))
+}
+
+export query one(user: User, db: State, id: Text) -> Summary {
+  summary(db, user, id, access.rally(db, user, id))
 }
 
 // Returns the new rally's id.

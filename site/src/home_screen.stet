@@ -4,6 +4,7 @@ import widgets/dialog
 import ../../share/terms { Surface }
 import ../../src/rallies { Summary }
 import ./layout { Field, Shell }
+import ./rally_header { Facts }
 
 view HomeScreen() at "/" in Shell {
   live all = await Server.rallies.list()
@@ -24,8 +25,8 @@ view HomeScreen() at "/" in Shell {
 
 view RallyCard(rally: Summary) {
   <li class="card rally-card">
-    <h3>{rally.terms.title}</h3>
-    <p class="muted">"Organized by {rally.organizer}"</p>
+    <h3><a href="/rallies/{rally.id}">{rally.terms.title}</a></h3>
+    <Facts rally={rally}/>
   </li>
 }
 

@@ -1,0 +1,28 @@
+.map-frame { border-radius: var(--radius); overflow: hidden; border: 1px solid var(--border) }
+.map { display: block; width: 100% }
+
+.on-tarmac { --ground: light-dark(#dde9c8, #1f2b1c); --tree: light-dark(#b4cd98, #30432a); --lane: #4b5058 }
+.on-gravel { --ground: light-dark(#ece3c4, #2b2719); --tree: light-dark(#c4c894, #3f4226); --lane: #8d7355 }
+.on-snow { --ground: light-dark(#eef4f9, #1b2530); --tree: light-dark(#c3d7dc, #2b3d49); --lane: #8499ad }
+
+.ground { fill: var(--ground) }
+.tree { fill: var(--tree) }
+
+.paving { fill: none; stroke-linejoin: round }
+.verge { stroke: #fff; stroke-width: 19 }
+.curb { stroke-width: 19 }
+.kind-left .curb, .kind-right .curb { stroke: #dc2626; stroke-dasharray: 5 5 }
+.kind-crest .curb { stroke: #facc15 }
+.lane { stroke: var(--lane); stroke-width: 13; stroke-linecap: square }
+.center-line { stroke: #fff9; stroke-width: 1; stroke-dasharray: 5 6 }
+
+text { text-anchor: middle; dominant-baseline: central; font-weight: 700; font-size: 11px }
+.sign circle { fill: #fff; stroke: #dc2626; stroke-width: 3 }
+.sign text { fill: #1c1917 }
+.crest-sign path { fill: #facc15; stroke: #1c1917 }
+.crest-sign .hump { fill: #1c1917; stroke: none }
+
+.gate path { stroke-width: 6 }
+.gate-line { stroke: #fff }
+.gate-checks { stroke: #1c1917; stroke-dasharray: 4 4 }
+.gate text { fill: var(--foreground); font-style: italic }
