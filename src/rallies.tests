@@ -13,6 +13,7 @@ test "a new rally is listed for its organizer, and for nobody else" {
     tab.click("Organize a rally")
     tab.type("Name", "Col de Turini")
     tab.click("Build the road")
+    tab.visit("/")
     expect tab.texts(css(".rally-card h3")) == ["Col de Turini"]
     expect joined("bo").send(Server.rallies.list()).is_empty()
     expect anonymous().send(Server.rallies.list()) fails e and e.kind is :signed_out

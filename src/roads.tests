@@ -1,10 +1,11 @@
-import server/scenarios { TestClient }
+import test_tabs { css }
+import server/scenarios { TestClient, wait }
 import ../share/road { short_road }
 import ./account { joined }
 import ./main { play }
 import ./rallies
 
-with scenarios
+with scenarios, test_tabs
 
 pub fn usual_terms() -> Terms {
   Terms { title: "Col de Turini", surface: :tarmac, word_limit: 8 }
@@ -60,5 +61,66 @@ test "nobody else can see, change, open or delete a rally that's being built" {
       and e.kind is :not_found
     expect bo.send(Server.roads.open(id, seen)) fails e and e.kind is :not_found
     expect bo.send(Server.roads.delete(id, seen)) fails e and e.kind is :not_found
+  })
+}
+
+// ## Through the page
+
+test "an organizer builds a road piece by piece, and opens the rally" {
+  play(() => {
+    org = joined("org")
+    id = built_rally(org, Road {})
+    tab = org.open_tab("/rallies/{id}/build")
+    for kind in ["straight", "crest", "right bend", "left bend"] { tab.click("Add a {kind}") }
+    tab.click("Remove piece 3")
+    tab.type("Length of piece 1", "500 m")
+    tab.type("Safe speed of piece 3", "45")
+    tab.drag(css(".pieces li:last-child > button"), css(".pieces li:first-child"))
+    expect tab.texts(css(".sign")) == ["45", "160", "100"]
+    expect tab.is_visible("0.7 km of at most 4.0 km")
+
+    tab.click("Save the road")
+    tab.click("Open the rally")
+    tab.click("Open it")
+    expect org.send(Server.roads.design(id)).road.safe_speeds()
+      == [45, 160, 160, 160, 160, 160, 100]
+    expect joined("bo").send(Server.rallies.one(id)).length == 700
+  })
+}
+
+test "a speed that's out of range and a road that's too long are explained" {
+  play(() => {
+    org = joined("org")
+    tab = org.open_tab("/rallies/{built_rally(org)}/build")
+    tab.type("Safe speed of piece 1", "250")
+    tab.click("Save the road")
+    expect tab.is_visible("Choose a speed from 30 to 200 km/h.")
+    tab.type("Safe speed of piece 1", "150")
+    for _ in 0..12 { tab.click("Add a straight") }
+    tab.click("Save the road")
+    expect tab.has_text(css("form"), "A road can be at most 4 km long.")
+  })
+}
+
+test "an unsaved road is still there after a reload" {
+  play(() => {
+    org = joined("org")
+    tab = org.open_tab("/rallies/{built_rally(org)}/build")
+    tab.click("Surprise me")
+    tab.click("Replace")
+    signs = tab.texts(css(".sign"))
+    wait(2s)
+    tab.reload()
+    expect signs.size > 10 and tab.texts(css(".sign")) == signs
+  })
+}
+
+test "an organizer deletes a rally that hasn't opened" {
+  play(() => {
+    org = joined("org")
+    tab = org.open_tab("/rallies/{built_rally(org)}")
+    tab.click("Delete")
+    tab.click("Delete it")
+    expect tab.address() == "/" and org.send(Server.rallies.list()).is_empty()
   })
 }

@@ -5,7 +5,7 @@ import ../../share/car { step_length }
 import ../../share/road { Piece }
 
 pub const map_width = 800.0
-pub const map_height = 440.0
+pub const map_height = 400.0
 const margin = 56.0
 const degree = 3.141592653589793 / 180.0
 

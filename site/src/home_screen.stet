@@ -1,5 +1,6 @@
 // The first screen, which lists the rallies.
 import icons { Icon }
+import router
 import widgets/dialog
 import ../../share/terms { Surface }
 import ../../src/rallies { Summary }
@@ -35,8 +36,8 @@ view NewRallyDialog(on.close) {
     <h2>"Organize a rally"</h2>
     <form
       on.submit={
-        _ = await Server.rallies.create(form)
-        on.close()
+        id = await Server.rallies.create(form)
+        router.push("/rallies/{id}/build")
       }
     >
       <Field label="Name" name="title" placeholder="Col de Turini" required autofocus/>

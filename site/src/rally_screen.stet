@@ -2,6 +2,7 @@
 import ../../src/rallies
 import ../../src/roads
 import ./layout { Shell }
+import ./opening { Opening }
 import ./rally_header { RallyHeader }
 import ./road_map { RoadMap }
 
@@ -9,13 +10,17 @@ view RallyScreen(id: Text) at "/rallies/{id}" in Shell {
   live rally = await Server.rallies.one(id)
 
   <RallyHeader rally={@rally}/>
-  if @rally.may_see_road { <TheRoad id={id}/> }
+  if @rally.may_see_road { <TheRoad rally={@rally}/> }
 }
 
-view TheRoad(id: Text) {
-  live loaded = Server.roads.design(id)
+view TheRoad(rally: rallies.Summary) {
+  live loaded = Server.roads.design(rally.id)
 
   if @loaded is some(design) {
-    <RoadMap pieces={design.road.pieces} surface={design.terms.surface}/>
+    if rally.status == :building {
+      <Opening id={rally.id} design={design}/>
+    } else {
+      <RoadMap pieces={design.road.pieces} surface={design.terms.surface}/>
+    }
   }
 }

@@ -1,0 +1,175 @@
+// Where an organizer builds a road, and sees its map change as they go.
+import drafts
+import editing { Draft }
+import icons { Icon }
+import router
+import extra/sortable { Sortable }
+import widgets/dialog
+import ../../share/road { Kind, Piece, Road, length_of, longest_road }
+import ../../share/terms { Surface, Terms }
+import ../../src/rallies
+import ../../src/roads
+import ./kind_icon { KindIcon }
+import ./layout { Field, Shell }
+import ./rally_header { RallyHeader }
+import ./road_map { RoadMap }
+import ./surprise { surprise_road }
+import ./wording { kilometers }
+
+view BuildScreen(id: Text) at "/rallies/{id}/build" in Shell {
+  live rally = await Server.rallies.one(id)
+  live design = await Server.roads.design(id)
+
+  <RallyHeader rally={@rally} part="Build the road"/>
+  if @rally.status == :building {
+    <DesignForm id={id} design={@design}/>
+  } else {
+    <p class="alert">"This rally has opened, so its road can't be changed."</p>
+  }
+}
+
+view DesignForm(id: Text, design: roads.Design) {
+  var draft = Draft.of(design)
+
+  // A piece is left off the map while one of its fields doesn't fit.
+  live pieces = @draft.road.pieces.filter_map(piece => piece.value())
+  live length = length_of(@pieces)
+
+  <form
+    class="whole-width"
+    edits={edit @draft}
+    key={id}
+    on.submit={
+      await Server.roads.save(id, form)
+      router.push("/rallies/{id}")
+    }
+  >
+    <drafts.Autosave name="design"/>
+    <TermsFields terms={edit @draft.terms}/>
+    <div class="workbench">
+      <div class="stack">
+        <PieceList road={edit @draft.road}/>
+        <AddButtons road={edit @draft.road}/>
+      </div>
+      <div class="stack stays">
+        <RoadMap pieces={@pieces} surface={@draft.terms.surface.value() else design.terms.surface}/>
+        <div class="row">
+          <output class.danger={@length > longest_road}>
+            "{kilometers(@length)} of at most {kilometers(longest_road)}"
+          </output>
+          <button class="primary end">"Save the road"</button>
+        </div>
+      </div>
+    </div>
+  </form>
+}
+
+view TermsFields(edit terms: Draft<Terms>) {
+  <div class="columns terms">
+    <Field label="Name" value={edit @terms.title} required/>
+    <label>
+      "Surface"
+      <select value={edit @terms.surface}>
+        for surface in Surface.all { <option value={surface.name}>{surface.label}</option> }
+      </select>
+    </label>
+    <Field label="Words for each navigator" type="number" value={edit @terms.word_limit} required/>
+  </div>
+}
+
+view PieceList(edit road: Draft<Road>) {
+  live ids = @road.pieces.filter_map(piece => piece.id.value())
+
+  fn move(from: Int, to: Int) { @road.pieces.insert(to, @road.pieces.remove(from)) }
+
+  if @ids.is_empty() {
+    <p class="empty">"There's no road yet. Add its first piece, or start from a surprise."</p>
+  }
+  <Sortable
+    class="pieces"
+    items={@ids}
+    id={id => id}
+    name={id => "piece {(@ids.find(id) else 0) + 1}"}
+    label="Pieces of the road"
+    by_handle_only={true}
+    on.move={move(value.from.index, value.to.index)}
+  >
+    view row(id) {
+      if @ids.find(id) is some(at) {
+        <PieceFields
+          piece={edit @road.pieces[at]}
+          number={at + 1}
+          on.remove={@road.pieces.retain(piece => piece.id.value() != id)}
+        />
+      }
+    }
+  </Sortable>
+}
+
+view PieceFields(edit piece: Draft<Piece>, number: Int, on.remove) {
+  <div class="piece">
+    <KindIcon kind={@piece.kind.value() else :straight}/>
+    <select aria-label="Kind of piece {number}" value={edit @piece.kind}>
+      for kind in Kind.all { <option value={kind.name}>{kind.label}</option> }
+    </select>
+    <select aria-label="Length of piece {number}" value={edit @piece.length}>
+      for length in 100..=1_000 by 100 { <option value="{length}">"{length} m"</option> }
+    </select>
+    <div class="input">
+      <input
+        type="number"
+        aria-label="Safe speed of piece {number}"
+        value={edit @piece.safe_speed}
+      />
+      <span>"km/h"</span>
+    </div>
+    <button
+      type="button"
+      class="ghost icon"
+      aria-label="Remove piece {number}"
+      on.click={on.remove()}
+    >
+      <Icon name={icons.x}/>
+    </button>
+  </div>
+}
+
+view AddButtons(edit road: Draft<Road>) {
+  fn add(kind: Kind) { @road.pieces.push(Draft.of(usual_piece(kind, new_id()))) }
+
+  fn surprise() {
+    is_wanted = @road.pieces.is_empty()
+      or await dialog.confirm("Replace this road with a new one?", accept: "Replace")
+    if is_wanted {
+      @road.set(Road { pieces: surprise_road(u64(new_id()), new_id()) })
+    }
+  }
+
+  <div class="row add-pieces">
+    for kind in Kind.all {
+      <button
+        type="button"
+        class="small"
+        aria-label="Add a {kind.label.lower_ascii()}"
+        on.click={add(kind)}
+      >
+        <Icon name={icons.plus}/>
+        {kind.label}
+      </button>
+    }
+    <button type="button" class="small ghost" on.click={await surprise()}>
+      <Icon name={icons.dices}/>
+      "Surprise me"
+    </button>
+  </div>
+}
+
+fn new_id() -> Int { Random.below(1 << 50) }
+
+fn usual_piece(kind: Kind, id: Int) -> Piece {
+  match kind {
+    :straight => Piece { id, kind, length: 300, safe_speed: 160 }
+    :left | :right => Piece { id, kind, length: 100, safe_speed: 60 }
+    :crest => Piece { id, kind, length: 100, safe_speed: 100 }
+  }
+}

@@ -1,0 +1,42 @@
+// What an organizer sees of a rally that hasn't opened.
+import calls
+import router
+import widgets/dialog
+import ../../src/roads { Design }
+import ./road_map { RoadMap }
+
+pub view Opening(id: Text, design: Design) {
+  live decision = calls.deciding_on(design)
+  live has_road = not design.road.pieces.is_empty()
+
+  fn open() {
+    detail = "Everyone will be able to enter, and the road and the terms can't be changed again."
+    if await dialog.confirm("Open this rally?", detail: detail, accept: "Open it") {
+      await Server.roads.open(id, @decision.seen)
+    }
+  }
+
+  fn delete() {
+    if await dialog.confirm("Delete this rally?", accept: "Delete it", is_destructive: true) {
+      await Server.roads.delete(id, @decision.seen)
+      router.replace("/")
+    }
+  }
+
+  <div class="card next-step">
+    <div>
+      <h2>"Only you can see this rally"</h2>
+      <p>"Open it when you're happy with the road, and pairs can start to form."</p>
+    </div>
+    <div class="row">
+      <button class="ghost" on.click={await delete()}>"Delete"</button>
+      <a class="button" class.primary={not @has_road} href="/rallies/{id}/build">"Edit the road"</a>
+      if @has_road {
+        <button class="primary" on.click={await open()}>"Open the rally"</button>
+      }
+    </div>
+  </div>
+  if @has_road {
+    <RoadMap pieces={design.road.pieces} surface={design.terms.surface}/>
+  }
+}
