@@ -4,7 +4,7 @@ import calls
 import server/backend { User }
 import server/private_rows
 import ../share/road { Road }
-import ./state { Rally, State }
+import ./state { Pair, PairKey, Rally, Seat, State }
 
 // ## Rallies
 
@@ -39,10 +39,92 @@ pub fn rally_to_build(db: State, user: User, id: Str) -> Rally {
   saved
 }
 
+fn check_is_open(saved: Rally) {
+  match saved.status {
+    :building => fail calls.forbidden("This rally hasn't opened yet.")
+    :open => {}
+    :over => fail calls.forbidden("This rally is over.")
+  }
+}
+
+// ## Pairs
+// Whoever can see a rally can see who is in it, and whose turn it is.
+
+// A user's own pair, and their seat in it.
+pub data Entry { key: PairKey, pair: Pair, seat: Seat }
+
+pub fn entry(db: State, user: User, rally_id: Str) -> Entry? {
+  (key, found) = try db.pairs.find(it => it.player, (rally_id, user.id))
+  Entry { key, pair: found, seat: if found.driver_id == user.id { :driver } else { :navigator } }
+}
+
+// Returns a rally's pairs, oldest first.
+pub fn pairs(db: State, user: User, rally_id: Str) -> List<(PairKey, Pair)> {
+  _ = rally(db, user, rally_id)
+  db.pairs.all().under(rally_id).to_list()
+}
+
+pub fn pair(db: State, user: User, rally_id: Str, id: Str) -> Pair {
+  _ = rally(db, user, rally_id)
+  db.pairs.get((rally_id, id)) else fail calls.not_found("That pair is no longer in the rally.")
+}
+
+pub fn check_may_enter(db: State, user: User, rally_id: Str) {
+  saved = rally(db, user, rally_id)
+  check_is_open(saved)
+  if is_organizer(user, saved) {
+    fail calls.forbidden("You can't enter your own rally, since you know the road.")
+  }
+
+  if entry(db, user, rally_id) is not none {
+    fail calls.forbidden("You already have a seat in this rally.")
+  }
+}
+
+fn own_entry(db: State, user: User, rally_id: Str) -> Entry {
+  _ = rally(db, user, rally_id)
+  entry(db, user, rally_id) else fail calls.forbidden("You don't have a seat in this rally.")
+}
+
+pub fn entry_to_leave(db: State, user: User, rally_id: Str) -> Entry {
+  check_is_open(rally(db, user, rally_id))
+  own = own_entry(db, user, rally_id)
+  check_is_forming(own.pair)
+  own
+}
+
+// Returns a pair for the organizer to admit or turn away.
+pub fn pair_to_judge(db: State, user: User, rally_id: Str, id: Str) -> Pair {
+  check_is_open(own_rally(db, user, rally_id))
+  found = pair(db, user, rally_id, id)
+  check_is_forming(found)
+  found
+}
+
+fn check_is_forming(found: Pair) {
+  if found.stage != :forming {
+    fail calls.forbidden("The pair has been admitted, so its seats can't be changed.")
+  }
+}
+
 // ## Roads
 
+pub fn may_see_road(db: State, user: User, rally_id: Str) -> Bool {
+  own = entry(db, user, rally_id) else return db.rallies.get(rally_id)?.organizer_id == user.id
+  match own.seat {
+    :navigator => own.pair.stage != :forming
+    :driver => own.pair.stage == :finished
+  }
+}
+
 pub fn road(db: State, user: User, rally_id: Str) -> Road {
-  _ = own_rally(db, user, rally_id)
+  _ = rally(db, user, rally_id)
+  if not may_see_road(db, user, rally_id) {
+    fail calls.forbidden(
+      "This road is only shown to navigators, and to drivers who have driven it."
+    )
+  }
+
   stored = db.roads.get(rally_id) else return Road {}
   stored.read(private_rows.read_as(rally_id))?.road else panic("a road belongs to its rally")
 }

@@ -3,6 +3,7 @@ import server/scenarios { anonymous }
 import server/two_worlds
 import ./account { joined, signed_in }
 import ./main { play }
+import ./pairs { form_pair }
 import ./people { invited }
 import ./roads { built_rally, opened_rally }
 
@@ -15,6 +16,9 @@ test "each route keeps users apart" with scenarios {
     :shared("/_calls/reset/*"),
     :shared("/_calls/rallies/list"),
     :shared("/_calls/rallies/one"),
+    :shared("/_calls/pairs/list"),
+    :shared("/_calls/pairs/start"),
+    :shared("/_calls/pairs/join"),
   ])
 }
 
@@ -46,9 +50,11 @@ fn set_up_users(name: Str) -> Customer {
   expect signed_out.post("/_calls/sign_out", "").status() == 204
   ((clerk, _), (leaver, leaver_id)) =
     (invited("clerk-{name}", :staff), invited("left-{name}", :staff))
-  _ = (built_rally(user), opened_rally(user))
+  (nav, dri) = (joined("nav-{name}"), joined("dri-{name}"))
+  _ = built_rally(user)
+  form_pair(opened_rally(user), nav, dri)
   Customer {
-    people: [user],
+    people: [user, nav, dri],
     staff: [copy admin, copy clerk],  // They may see every user's data.
     staff_only: ["/_calls/people/*"],
     refused: [(signed_out, "/_calls/account/my_name"), (clerk, only_for_admins)],

@@ -22,7 +22,7 @@ fn summary(db: State, user: User, id: Str, rally: Rally) -> Summary {
     length: rally.length,
     status: rally.status,
     organizer: account.name_of(db, rally.organizer_id),
-    may_see_road: access.is_organizer(user, rally),
+    may_see_road: access.may_see_road(db, user, id),
   }
 }
 

@@ -7,6 +7,7 @@ import server/store
 import ../share/road { Road }
 import ../share/terms { Terms }
 import ./roles { Role }
+import ./rules
 
 // A form shows the message that follows each `where`.
 pub type UserName = Text
@@ -19,12 +20,37 @@ pub data Rally { organizer_id: Text, terms: Terms, length: Size = 0, status: Sta
 
 pub data SavedRoad { road: Road }
 
+pub type Seat = navigator | driver
+
+// A pair is forming until it's admitted. Then it's the navigator's turn, and then the driver's.
+pub type Stage = forming | writing | driving | finished
+
+pub data Pair { navigator_id: Text? = none, driver_id: Text? = none, stage: Stage = :forming }
+  where navigator_id != driver_id,
+    stage == :forming or (navigator_id is not none and driver_id is not none)
+
+pub fn Pair.is_full(self) -> Bool { @navigator_id is not none and @driver_id is not none }
+
+// The rally's id, and then the pair's.
+pub type PairKey = (Text, Text)
+
+// `player` is a rally's id and a user's. It's unique, so nobody has two seats in one rally.
+pub data PairIndexes { player: store.Index<(Text, Text)> }
+
+pub PairIndexes is store.Indexes<PairKey, Pair> {
+  fn add_keys(edit self, key: PairKey, pair: Pair) {
+    if pair.navigator_id is some(id) { @player.add_unique((key.0, id)) }
+    if pair.driver_id is some(id) { @player.add_unique((key.0, id)) }
+  }
+}
+
 // Only access.stet can look inside the private rows. Each one's owner is its rally's id.
 pub type State {
   // By user id. Show these to others, and not email addresses.
   pub names: store.Table<Text, UserName> = store.Table(),
   pub rallies: store.Table<Text, Rally> = store.Table(),             // by id
   pub roads: store.Table<Text, Private<SavedRoad>> = store.Table(),  // by rally id
+  pub pairs: store.Table<PairKey, Pair, store.InMemory, PairIndexes> = store.Table(),
 }
 
 pub State is store.Tables
@@ -48,10 +74,11 @@ pub State is saved_state.Stored {
   staff_role = Role.staff.rank()  // The lowest rank for an export that takes `Staff`.
 
   // This runs after every change, whichever mutation, job or sign-up made it. If a rule is broken,
-  // nothing is saved. state.tests breaks each rule on purpose.
+  // nothing is saved. `stet prove` shows that nothing can break those that are `proved require`d.
   fn rules(before: State, after: State, edit tx: saved_state.Tx) {
-    // A new table won't compile until it's listed here. Give it a rule, or write `name: _`.
-    State { names, rallies, roads } = after
+    // A new table won't compile until it's listed here. Give it a rule too.
+    State { names, rallies: _, roads: _, pairs: _ } = after
+    change = rules.Change { before, after, user_id: tx.user_id }
 
     only_own_name = names.all_changes(before.names, (member_id, _, _) => member_id == tx.user_id)
     tx.guard_rule(
@@ -59,37 +86,17 @@ pub State is saved_state.Stored {
       only_own_name or tx.role >= Role.staff.rank(),
     )
 
-    only_organizer = rallies.all_changes(before.rallies, (_, was, now) => {
-      (was is none or was?.organizer_id == tx.user_id)
-        and (now is none or now?.organizer_id == tx.user_id)
-    })
-
-    kept_only_organizer = tx.keeps_rule("only its organizer changes a rally", only_organizer)
-    proved require kept_only_organizer
-
-    only_forward = rallies.all_changes(before.rallies, (_, was, now) => {
-      previous = was else return now?.status == :building
-      match previous.status {
-        :building => true
-        :open => now == Rally { ..previous, status: :over }
-        :over => false
-      }
-    })
-
-    kept_only_forward =
-      tx.keeps_rule("all that can happen to an open rally is that it's closed", only_forward)
-    proved require kept_only_forward
-
-    only_while_building = roads.all_changes(before.roads, (id, _, _) => {
-      before.rallies.get(id) is some(rally)
-        and rally.status == :building
-        and rally.organizer_id == tx.user_id
-    })
-
-    kept_only_while_building = tx.keeps_rule(
-      "only its organizer changes a road, and not once it's open",
-      only_while_building,
-    )
-    proved require kept_only_while_building
+    organizers = tx.keeps_rule("only its organizer changes a rally", change.by_organizer())
+    proved require organizers
+    statuses = tx.keeps_rule("an open rally can only be closed", change.rallies_go_forward())
+    proved require statuses
+    roads = tx.keeps_rule("a road is locked once its rally opens", change.keeps_roads())
+    proved require roads
+    entries = tx.keeps_rule("pairs play in someone else's open rally", change.in_open_rally())
+    proved require entries
+    seats = tx.keeps_rule("people take and leave their own seats", change.keeps_seats())
+    proved require seats
+    turns = tx.keeps_rule("a pair moves on one turn at a time", change.takes_turns())
+    proved require turns
   }
 }

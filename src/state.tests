@@ -2,7 +2,8 @@
 // would notice if a rule were weakened or removed.
 import ../share/road { short_road }
 
-// Org is still building one rally, has opened another, and has closed a third.
+// Org is still building one rally, has opened another, and has closed a third. The open one has a
+// pair at each stage, such as writing-nav and writing-dri.
 fn sample_state() -> State {
   var sample = State {}
   for status in Status.all {
@@ -10,7 +11,16 @@ fn sample_state() -> State {
     sample.roads.insert(status.name, Private(status.name, SavedRoad { road: short_road() }))
   }
 
+  for stage in Stage.all { sample.pairs.insert(("open", stage.name), pair_at(stage)) }
   sample
+}
+
+fn pair_at(stage: Stage) -> Pair {
+  Pair { navigator_id: "{stage.name}-nav", driver_id: "{stage.name}-dri", stage }
+}
+
+fn set_stage(edit db: State, from: Stage, to: Stage) {
+  db.pairs.put(("open", from.name), Pair { ..pair_at(from), stage: to })
 }
 
 fn rally_of(organizer_id: Str, status: Status) -> Rally {
@@ -40,7 +50,7 @@ test "only its organizer changes a rally" {
   expect not is_allowed("bo", db => db.rallies.put("new", rally_of("org", :building)))
 }
 
-test "all that can happen to an open rally is that it's closed" {
+test "an open rally can only be closed" {
   expect is_allowed("org", db => db.rallies.put("open", rally_of("org", :over)))
   expect not is_allowed("org", db => db.rallies.put("open", rally_of("org", :building)))
   expect not is_allowed("org", db => db.rallies.put("over", rally_of("org", :open)))
@@ -50,10 +60,39 @@ test "all that can happen to an open rally is that it's closed" {
   })
 }
 
-test "only its organizer changes a road, and not once it's open" {
+test "a road is locked once its rally opens" {
   expect is_allowed("org", db => db.roads.remove("building"))
   expect not is_allowed("bo", db => db.roads.remove("building"))
   expect not is_allowed("org", db => db.roads.put("open", Private("open", SavedRoad {
     road: Road {},
   })))
+}
+
+test "pairs play in someone else's open rally" {
+  expect is_allowed("bo", db => db.pairs.put(("open", "new"), Pair { driver_id: "bo" }))
+  expect not is_allowed("org", db => db.pairs.put(("open", "new"), Pair { driver_id: "org" }))
+  expect not is_allowed("bo", db => {
+    db.pairs.put((each("building", "over", "missing"), "new"), Pair { driver_id: "bo" })
+  })
+}
+
+test "people take and leave their own seats, and only until they're admitted" {
+  expect not is_allowed("cy", db => db.pairs.put(("open", "new"), Pair { driver_id: "bo" }))
+  alone = Pair { navigator_id: "forming-nav" }
+  expect is_allowed("forming-dri", db => db.pairs.put(("open", "forming"), alone))
+  expect not is_allowed("forming-nav", db => db.pairs.put(("open", "forming"), alone))
+  expect is_allowed("org", db => db.pairs.remove(("open", "forming")))
+  expect not is_allowed(each("org", "writing-nav"), db => db.pairs.remove(("open", "writing")))
+
+  swapped = Pair { navigator_id: "writing-dri", driver_id: "writing-nav", stage: :driving }
+  expect not is_allowed("writing-nav", db => db.pairs.put(("open", "writing"), swapped))
+}
+
+test "a pair moves on one turn at a time" {
+  expect is_allowed("org", db => set_stage(edit db, :forming, :writing))
+  expect not is_allowed("forming-nav", db => set_stage(edit db, :forming, :writing))
+  expect is_allowed("writing-nav", db => set_stage(edit db, :writing, :driving))
+  expect not is_allowed(each("org", "writing-dri"), db => set_stage(edit db, :writing, :driving))
+  expect not is_allowed(each("org", "driving-nav"), db => set_stage(edit db, :driving, :writing))
+  expect not is_allowed("finished-dri", db => set_stage(edit db, :finished, :driving))
 }

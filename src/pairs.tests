@@ -1,0 +1,104 @@
+import tasks
+import server/scenarios { TestClient }
+import ./account { joined }
+import ./main { play }
+import ./roads { opened_rally }
+
+with scenarios
+
+// A rally, and one pair in it.
+pub type Cast { pub id: Text, pub org: TestClient, pub nav: TestClient, pub dri: TestClient }
+
+// Opens a rally on the short road, in which Nav and Dri are a pair that's waiting to be admitted.
+pub fn formed_cast() -> Cast {
+  (org, nav, dri) = (joined("org"), joined("nav"), joined("dri"))
+  id = opened_rally(org)
+  form_pair(id, nav, dri)
+  Cast { id, org, nav, dri }
+}
+
+pub fn admitted_cast() -> Cast {
+  cast = formed_cast()
+  admit_newest(cast.id, cast.org)
+  cast
+}
+
+pub fn form_pair(id: Str, navigator: TestClient, driver: TestClient) {
+  navigator.send(Server.pairs.start(id, :navigator))
+  driver.send(Server.pairs.join(id, newest_crew(id, driver)))
+}
+
+pub fn admit_newest(id: Str, org: TestClient) {
+  org.send(Server.pairs.admit(id, newest_crew(id, org)))
+}
+
+pub fn newest_crew(id: Str, client: TestClient) -> Seen<Crew> {
+  Seen.of(client.send(Server.pairs.list(id)).last() else panic("there are no pairs"))
+}
+
+test "the navigator sees the road once the pair is admitted, and the driver doesn't" {
+  play(() => {
+    Cast { id, org, nav, dri } = formed_cast()
+    expect nav.send(Server.roads.design(id)) fails e and e.kind is :forbidden
+    admit_newest(id, org)
+    expect nav.send(Server.roads.design(id)).road.pieces.size == 3
+    expect dri.send(Server.roads.design(id)) fails e and e.kind is :forbidden
+  })
+}
+
+test "nobody who has seen the road can get a driver's seat" {
+  play(() => {
+    Cast { id, org, nav, .. } = admitted_cast()
+    bo = joined("bo")
+    bo.send(Server.pairs.start(id, :navigator))
+    expect nav.send(Server.pairs.leave(id)) fails e and e.message.contains("has been admitted")
+    expect org.send(Server.pairs.turn_away(id, Seen.of(org.send(Server.pairs.list(id))[0]))) fails e
+      and e.message.contains("has been admitted")
+    for (client, reason) in [(nav, "already have a seat"), (org, "your own rally")] {
+      expect client.send(Server.pairs.start(id, :driver)) fails e and e.message.contains(reason)
+      expect client.send(Server.pairs.join(id, newest_crew(id, bo))) fails e
+        and e.message.contains(reason)
+    }
+  })
+}
+
+test "only the organizer admits or turns away a pair" {
+  play(() => {
+    Cast { id, nav, .. } = formed_cast()
+    crew = newest_crew(id, nav)
+    expect nav.send(Server.pairs.admit(id, crew)) fails e and e.kind is :forbidden
+    expect nav.send(Server.pairs.turn_away(id, crew)) fails e and e.kind is :forbidden
+  })
+}
+
+test "a pair isn't admitted with a free seat, or if someone else has taken one" {
+  play(() => {
+    Cast { id, org, dri, .. } = formed_cast()
+    as_it_was = newest_crew(id, org)
+    dri.send(Server.pairs.leave(id))
+    expect admit_newest(id, org) fails e and e.message == "That pair still has a free seat."
+    joined("bo").send(Server.pairs.join(id, newest_crew(id, org)))
+    expect org.send(Server.pairs.admit(id, as_it_was)) fails e and e.code == "changed_elsewhere"
+  })
+}
+
+test "a pair goes when its last member leaves" {
+  play(() => {
+    Cast { id, nav, dri, .. } = formed_cast()
+    nav.send(Server.pairs.leave(id))
+    expect newest_crew(id, nav).value.driver?.name == "dri"
+    dri.send(Server.pairs.leave(id))
+    expect nav.send(Server.pairs.list(id)).is_empty()
+  })
+}
+
+test "three people race for one seat, and exactly one gets it" {
+  play(() => {
+    (id, nav) = (opened_rally(joined("org")), joined("nav"))
+    nav.send(Server.pairs.start(id, :navigator))
+    (crew, rivals) = (newest_crew(id, nav), ["bo", "cy", "di"].map(name => joined(name)))
+    replies = tasks.map_index(3, i => rivals[i].post_call(Server.pairs.join(id, crew)))
+    expect replies.count(reply => reply.status() == 200) == 1
+    expect replies.count(reply => reply.contains("Someone has just taken that seat.")) == 2
+  })
+}

@@ -1,0 +1,75 @@
+// What a change to the saved data may do. `State.rules` holds every change to each of these, and
+// state.tests breaks each on purpose. In the closures, `was` is none for a row that's being added,
+// and `now` is none for one that's being removed.
+import ./state { Rally, State }
+
+// The data before and after a change, and who made it.
+pub data Change { before: read State, after: read State, user_id: Text }
+
+fn Change.is_organizer(self, rally_id: Str) -> Bool {
+  @before.rallies.get(rally_id)?.organizer_id == @user_id
+}
+
+pub fn Change.by_organizer(self) -> Bool {
+  @after.rallies.all_changes(@before.rallies, (_, was, now) => {
+    (was is none or was?.organizer_id == @user_id)
+      and (now is none or now?.organizer_id == @user_id)
+  })
+}
+
+pub fn Change.rallies_go_forward(self) -> Bool {
+  @after.rallies.all_changes(@before.rallies, (_, was, now) => {
+    previous = was else return now?.status == :building
+    match previous.status {
+      :building => true
+      :open => now == Rally { ..previous, status: :over }
+      :over => false
+    }
+  })
+}
+
+pub fn Change.keeps_roads(self) -> Bool {
+  @after.roads.all_changes(@before.roads, (id, _, _) => {
+    @is_organizer(id) and @before.rallies.get(id)?.status == :building
+  })
+}
+
+pub fn Change.in_open_rally(self) -> Bool {
+  @after.pairs.all_changes(@before.pairs, (key, was, now) => {
+    rally = @before.rallies.get(key.0) else return false
+    seats_organizer =
+      (now?.navigator_id == rally.organizer_id and was?.navigator_id != rally.organizer_id)
+        or (now?.driver_id == rally.organizer_id and was?.driver_id != rally.organizer_id)
+    rally.status == :open and not seats_organizer
+  })
+}
+
+// Once a pair is admitted its seats are fixed, since its navigator has seen the road.
+pub fn Change.keeps_seats(self) -> Bool {
+  @after.pairs.all_changes(@before.pairs, (key, was, now) => {
+    if was is some(pair) and pair.stage != :forming {
+      return now?.navigator_id == pair.navigator_id and now?.driver_id == pair.driver_id
+    }
+
+    is_turned_away = now is none and @is_organizer(key.0)
+    is_turned_away
+      or (@is_own_move(was?.navigator_id, now?.navigator_id)
+        and @is_own_move(was?.driver_id, now?.driver_id))
+  })
+}
+
+fn Change.is_own_move(self, was: Text?, now: Text?) -> Bool {
+  was == now or (was is none and now == @user_id) or (was == @user_id and now is none)
+}
+
+pub fn Change.takes_turns(self) -> Bool {
+  @after.pairs.all_changes(@before.pairs, (key, was, now) => {
+    match (was?.stage else :forming, now?.stage else :forming) {
+      (:forming, :forming) => true
+      (:forming, :writing) => @is_organizer(key.0)
+      (:writing, :driving) => was?.navigator_id == @user_id
+      (:driving, :finished) => was?.driver_id == @user_id
+      else => false
+    }
+  })
+}
