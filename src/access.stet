@@ -39,6 +39,12 @@ pub fn rally_to_build(db: State, user: User, id: Str) -> Rally {
   saved
 }
 
+pub fn own_open_rally(db: State, user: User, id: Str) -> Rally {
+  saved = own_rally(db, user, id)
+  check_is_open(saved)
+  saved
+}
+
 fn check_is_open(saved: Rally) {
   match saved.status {
     :building => fail calls.forbidden("This rally hasn't opened yet.")
@@ -95,7 +101,7 @@ pub fn entry_to_leave(db: State, user: User, rally_id: Str) -> Entry {
 
 // Returns a pair for the organizer to admit or turn away.
 pub fn pair_to_judge(db: State, user: User, rally_id: Str, id: Str) -> Pair {
-  check_is_open(own_rally(db, user, rally_id))
+  _ = own_open_rally(db, user, rally_id)
   found = pair(db, user, rally_id, id)
   check_is_forming(found)
   found

@@ -1,10 +1,11 @@
 import tasks
-import server/scenarios { TestClient }
+import test_tabs { css }
+import server/scenarios { TestClient, becomes_true }
 import ./account { joined }
 import ./main { play }
 import ./roads { opened_rally }
 
-with scenarios
+with scenarios, test_tabs
 
 // A rally, and one pair in it.
 pub type Cast { pub id: Text, pub org: TestClient, pub nav: TestClient, pub dri: TestClient }
@@ -100,5 +101,36 @@ test "three people race for one seat, and exactly one gets it" {
     replies = tasks.map_index(3, i => rivals[i].post_call(Server.pairs.join(id, crew)))
     expect replies.count(reply => reply.status() == 200) == 1
     expect replies.count(reply => reply.contains("Someone has just taken that seat.")) == 2
+  })
+}
+
+// ## Through the page
+
+test "two people pair up and are admitted, and each sees it happen" {
+  play(() => {
+    organizer = joined("org")
+    address = "/rallies/{opened_rally(organizer)}"
+    (dri, nav) = (joined("dri").open_tab(address), joined("nav").open_tab(address))
+    dri.click("Start as driver")
+    expect dri.is_visible("Waiting for a partner")
+    expect becomes_true(15s, () => nav.is_visible("Navigate for dri"))
+    nav.click("Navigate for dri")
+    expect nav.texts(css(".seat strong")) == ["nav", "dri"]
+
+    organizer.open_tab(address).click("Admit nav & dri")
+    expect becomes_true(15s, () => nav.is_visible("Your turn to write the notes"))
+    expect becomes_true(15s, () => dri.is_visible("Your navigator is writing"))
+    expect nav.count(css(".map")) == 1 and dri.count(css(".map")) == 0
+  })
+}
+
+test "a player leaves their seat, and the organizer turns away the other" {
+  play(() => {
+    Cast { id, org, dri, .. } = formed_cast()
+    dri.open_tab("/rallies/{id}").click("Leave my seat")
+    tab = org.open_tab("/rallies/{id}")
+    tab.click("Turn away nav")
+    tab.click(css("dialog button", text: "Turn away"))
+    expect tab.is_visible("Nobody has entered yet.")
   })
 }

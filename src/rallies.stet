@@ -1,9 +1,14 @@
-// The list of rallies, and starting a new one.
+// Listing rallies, starting a new one and closing one.
+import calls { Seen }
 import server/backend { Tx, User }
 import ../share/terms { Terms }
 import ./access
 import ./account
 import ./state { Rally, State, Status }
+import ./steps { Step, organizers_step, players_step }
+
+// How many pairs have been admitted, and how many of those have driven.
+pub data Progress { admitted: Int, finished: Int }
 
 // A rally as one user sees it.
 pub data Summary {
@@ -12,6 +17,8 @@ pub data Summary {
   length: Int,
   status: Status,
   organizer: Text,
+  progress: Progress,
+  step: Step,
   may_see_road: Bool,
 }
 
@@ -22,8 +29,29 @@ fn summary(db: State, user: User, id: Str, rally: Rally) -> Summary {
     length: rally.length,
     status: rally.status,
     organizer: account.name_of(db, rally.organizer_id),
+    progress: progress(db, user, id),
+    step: step(db, user, id, rally),
     may_see_road: access.may_see_road(db, user, id),
   }
+}
+
+fn progress(db: State, user: User, id: Str) -> Progress {
+  stages = access.pairs(db, user, id).map(((_, pair)) => pair.stage)
+  Progress {
+    admitted: stages.count(stage => stage != :forming),
+    finished: stages.count(stage => stage == :finished),
+  }
+}
+
+fn step(db: State, user: User, id: Str, rally: Rally) -> Step {
+  if access.is_organizer(user, rally) {
+    pairs = access.pairs(db, user, id)
+    is_waiting = pairs.any(((_, pair)) => pair.stage == :forming and pair.is_full())
+    return organizers_step(rally.status, is_waiting)
+  }
+
+  entry = access.entry(db, user, id) else return if rally.status == :open { :enter } else { :over }
+  players_step(rally.status, entry.pair.stage, entry.seat, entry.pair.is_full())
 }
 
 export query list(user: User, db: State) -> List<Summary> {
@@ -39,4 +67,11 @@ export mutation create(user: User, edit db: State, edit tx: Tx, terms: Terms) ->
   id = tx.new_id()
   db.rallies.insert(id, Rally { organizer_id: user.id, terms })
   id
+}
+
+// Closing shuts out the pairs that haven't driven, so the organizer has to know how many there are.
+export mutation close(user: User, edit db: State, id: Text, seen: Seen<Progress>) {
+  rally = access.own_open_rally(db, user, id)
+  seen.check_unchanged(progress(db, user, id))
+  db.rallies.put(id, Rally { ..rally, status: :over })
 }

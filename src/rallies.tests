@@ -1,10 +1,15 @@
 import test_tabs { css, open_tab }
-import server/scenarios { anonymous }
+import server/scenarios { TestClient, anonymous }
 import ./account { join_by_form, joined }
 import ./main { play }
+import ./pairs { Cast, admit_newest, admitted_cast, formed_cast, newest_crew }
 import ./roads { opened_rally }
 
 with scenarios, test_tabs
+
+pub fn close_rally(id: Str, org: TestClient) {
+  org.send(Server.rallies.close(id, Seen.of(org.send(Server.rallies.one(id)).progress)))
+}
 
 test "a new rally is listed for its organizer, and for nobody else" {
   play(() => {
@@ -28,5 +33,41 @@ test "the organizer sees an open rally's road, and others see only its terms" {
     expect organizer.texts(css(".sign")) == ["160", "40", "90"]
     expect onlooker.texts(css(".facts li")) == ["0.5 km", "Tarmac", "8 words", "By org"]
     expect onlooker.count(css(".map")) == 0
+  })
+}
+
+test "only the organizer closes a rally, and not if a pair has been admitted since they looked" {
+  play(() => {
+    Cast { id, org, nav, .. } = formed_cast()
+    expect close_rally(id, nav) fails e and e.message == "Only the organizer can do that."
+    admit_newest(id, org)
+    expect org.send(Server.rallies.close(id, Seen.of(Progress {
+      admitted: 0,
+      finished: 0,
+    }))) fails e and e.code == "changed_elsewhere"
+  })
+}
+
+test "nobody enters or is admitted to a rally that's over" {
+  play(() => {
+    (Cast { id, org, nav, .. }, bo) = (formed_cast(), joined("bo"))
+    close_rally(id, org)
+    over = "This rally is over."
+    expect admit_newest(id, org) fails e and e.message == over
+    expect bo.send(Server.pairs.start(id, :driver)) fails e and e.message == over
+    expect bo.send(Server.pairs.join(id, newest_crew(id, bo))) fails e and e.message == over
+    expect nav.send(Server.roads.design(id)) fails e and e.kind is :forbidden
+  })
+}
+
+test "an organizer is told who would be shut out before closing" {
+  play(() => {
+    Cast { id, org, dri, .. } = admitted_cast()
+    tab = org.open_tab("/rallies/{id}")
+    tab.click("Close the rally")
+    expect tab.is_visible("1 pair hasn't driven yet, and won't be able to.")
+    tab.click("Close it")
+    expect tab.is_visible("This rally is over") and tab.is_visible("Didn't finish")
+    expect dri.open_tab("/rallies/{id}").is_visible("The rally closed before your run")
   })
 }

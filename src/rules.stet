@@ -37,9 +37,9 @@ pub fn Change.keeps_roads(self) -> Bool {
 pub fn Change.in_open_rally(self) -> Bool {
   @after.pairs.all_changes(@before.pairs, (key, was, now) => {
     rally = @before.rallies.get(key.0) else return false
-    seats_organizer =
-      (now?.navigator_id == rally.organizer_id and was?.navigator_id != rally.organizer_id)
-        or (now?.driver_id == rally.organizer_id and was?.driver_id != rally.organizer_id)
+    seats_organizer = (now?.navigator_id == rally.organizer_id
+        and was?.navigator_id != rally.organizer_id)
+      or (now?.driver_id == rally.organizer_id and was?.driver_id != rally.organizer_id)
     rally.status == :open and not seats_organizer
   })
 }

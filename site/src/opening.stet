@@ -3,6 +3,7 @@ import calls
 import router
 import widgets/dialog
 import ../../src/roads { Design }
+import ./next_step { StepCard }
 import ./road_map { RoadMap }
 
 pub view Opening(id: Text, design: Design) {
@@ -23,19 +24,13 @@ pub view Opening(id: Text, design: Design) {
     }
   }
 
-  <div class="card next-step">
-    <div>
-      <h2>"Only you can see this rally"</h2>
-      <p>"Open it when you're happy with the road, and pairs can start to form."</p>
-    </div>
-    <div class="row">
-      <button class="ghost" on.click={await delete()}>"Delete"</button>
-      <a class="button" class.primary={not @has_road} href="/rallies/{id}/build">"Edit the road"</a>
-      if @has_road {
-        <button class="primary" on.click={await open()}>"Open the rally"</button>
-      }
-    </div>
-  </div>
+  <StepCard step={:build}>
+    <button class="ghost" on.click={await delete()}>"Delete"</button>
+    <a class="button" class.primary={not @has_road} href="/rallies/{id}/build">"Edit the road"</a>
+    if @has_road {
+      <button class="primary" on.click={await open()}>"Open the rally"</button>
+    }
+  </StepCard>
   if @has_road {
     <RoadMap pieces={design.road.pieces} surface={design.terms.surface}/>
   }

@@ -1,0 +1,59 @@
+// The card that says where a person stands in a rally, and has what they can do next.
+import calls
+import widgets/dialog
+import ../../src/pairs
+import ../../src/rallies { Summary }
+import ../../src/steps { Step }
+import ./step_words { advice, headline }
+
+// `children` are the buttons.
+pub view StepCard(step: Step, children: view()) {
+  <div class="card next-step">
+    <div>
+      <h2>{headline(step)}</h2>
+      <p>{advice(step)}</p>
+    </div>
+    <div class="row">children()</div>
+  </div>
+}
+
+pub view NextStep(rally: Summary) {
+  <StepCard step={rally.step}>
+    match rally.step {
+      :enter => {
+        <button on.click={await Server.pairs.start(rally.id, :navigator)}>
+          "Start as navigator"
+        </button>
+        <button on.click={await Server.pairs.start(rally.id, :driver)}>"Start as driver"</button>
+      }
+      :find_partner | :await_admission => {
+        <button on.click={await Server.pairs.leave(rally.id)}>"Leave my seat"</button>
+      }
+      :admit | :organize => <CloseButton rally={rally}/>
+      else => {}
+    }
+  </StepCard>
+}
+
+view CloseButton(rally: Summary) {
+  fn close() {
+    progress = rally.progress
+    left = progress.admitted - progress.finished
+    detail = if left == 0 {
+      "Nobody else will be able to enter, and it can't be opened again."
+    } else {
+      "{left.with_noun("pair hasn't", "pairs haven't")} driven yet, and won't be able to."
+    }
+
+    if await dialog.confirm(
+      "Close this rally?",
+      detail: detail,
+      accept: "Close it",
+      is_destructive: true,
+    ) {
+      await Server.rallies.close(rally.id, calls.Seen.of(progress))
+    }
+  }
+
+  <button on.click={await close()}>"Close the rally"</button>
+}
