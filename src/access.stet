@@ -3,8 +3,9 @@
 import calls
 import server/backend { User }
 import server/private_rows
+import ../share/notes { PinnedNote }
 import ../share/road { Road }
-import ./state { Pair, PairKey, Rally, Seat, State }
+import ./state { Pair, PairKey, Rally, Seat, Stage, State }
 
 // ## Rallies
 
@@ -113,6 +114,24 @@ fn check_is_forming(found: Pair) {
   }
 }
 
+// Returns the user's entry, if it's their turn in this seat.
+pub fn entry_to_play(db: State, user: User, rally_id: Str, seat: Seat) -> Entry {
+  check_is_open(rally(db, user, rally_id))
+  own = own_entry(db, user, rally_id)
+  if own.seat != seat { fail calls.forbidden("Only your {seat.name} can do that.") }
+  if turn_refusal(seat, own.pair.stage) is some(reason) { fail calls.forbidden(reason) }
+  own
+}
+
+table turn_refusal(seat: Seat, stage: Stage) -> Str? {
+  _          | :forming  => "Your pair hasn't been admitted yet."
+  :navigator | :writing  => none
+  :navigator | _         => "The notes have been handed over, so they're locked."
+  :driver    | :writing  => "The notes haven't been handed over yet."
+  :driver    | :driving  => none
+  :driver    | :finished => "You've already driven your one run."
+}
+
 // ## Roads
 
 pub fn may_see_road(db: State, user: User, rally_id: Str) -> Bool {
@@ -133,4 +152,21 @@ pub fn road(db: State, user: User, rally_id: Str) -> Road {
 
   stored = db.roads.get(rally_id) else return Road {}
   stored.read(private_rows.read_as(rally_id))?.road else panic("a road belongs to its rally")
+}
+
+// ## Notes
+
+pub fn own_notes(db: State, user: User, rally_id: Str) -> List<PinnedNote> {
+  notes(db, user, own_entry(db, user, rally_id).key)
+}
+
+pub fn notes(db: State, user: User, key: PairKey) -> List<PinnedNote> {
+  found = pair(db, user, key.0, key.1)
+  is_handed_over = found.stage is :driving | :finished
+  if not (found.navigator_id == user.id or (found.driver_id == user.id and is_handed_over)) {
+    fail calls.forbidden("The notes haven't been handed over to you.")
+  }
+
+  stored = db.notes.get(key) else return []
+  stored.read(private_rows.read_as(key.0))?.pinned else panic("notes belong to their rally")
 }

@@ -1,11 +1,15 @@
+import calls { Edit, Seen }
 import server/access_test { Customer }
-import server/scenarios { anonymous }
+import server/scenarios { TestClient, anonymous }
 import server/two_worlds
+import ../share/notes { Note }
 import ./account { joined, signed_in }
 import ./main { play }
-import ./pairs { form_pair }
+import ./pace_notes { hand_over_notes, pin_note }
+import ./pairs { admit_newest, form_pair }
 import ./people { invited }
 import ./roads { built_rally, opened_rally }
+import ./state { Stage }
 
 // This fails if a user can see or change what's another's, or use what's only for staff. It finds
 // each export by itself, so whatever the app is meant to share is listed here.
@@ -51,8 +55,7 @@ fn set_up_users(name: Str) -> Customer {
   ((clerk, _), (leaver, leaver_id)) =
     (invited("clerk-{name}", :staff), invited("left-{name}", :staff))
   (nav, dri) = (joined("nav-{name}"), joined("dri-{name}"))
-  _ = built_rally(user)
-  form_pair(opened_rally(user), nav, dri)
+  add_rallies(name, user, nav, dri)
   Customer {
     people: [user, nav, dri],
     staff: [copy admin, copy clerk],  // They may see every user's data.
@@ -60,4 +63,27 @@ fn set_up_users(name: Str) -> Customer {
     refused: [(signed_out, "/_calls/account/my_name"), (clerk, only_for_admins)],
     leavers: [(leaver, admin.new_call(Server.people.set_disabled(leaver_id, true)))],
   }
+}
+
+// Adds a rally for each stage that a pair can be at, and calls each export on the way.
+fn add_rallies(name: Str, org: TestClient, nav: TestClient, dri: TestClient) {
+  _ = built_rally(org)
+  for stage in [Stage.forming, Stage.writing, Stage.driving] {
+    id = opened_rally(org)
+    form_pair(id, nav, dri)
+    if stage == :forming { continue }
+    admit_newest(id, org)
+    write_notes(id, name, nav)
+    if stage == :writing { continue }
+    hand_over_notes(id, nav)
+  }
+}
+
+fn write_notes(id: Str, name: Str, nav: TestClient) {
+  pin_note(id, nav, 0, "{name} go")
+  pin_note(id, nav, 100, "{name} slow")
+  [first, second] = nav.send(Server.pace_notes.own(id)) else panic("two were pinned")
+  change = Edit.of(first.note, Note { at: 10, text: "{name} fast" })
+  _ = nav.send(Server.pace_notes.reword(id, first.id, change))
+  nav.send(Server.pace_notes.remove(id, Seen.of(second)))
 }

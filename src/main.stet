@@ -17,8 +17,8 @@ import ./people
 import ./routes
 import ./state { database }
 
-// Nothing else can look inside a saved road.
-claim never uses private_rows.read_as except [access.road]
+// Nothing else can look inside a saved road or saved notes. The rules send nothing to anyone.
+claim never uses private_rows.read_as except [access.road, access.notes, state.State.rules]
 
 fn main() {
   system.private_file_modes()  // so that this machine's other users can't read what it saves

@@ -1,6 +1,8 @@
 // What a change to the saved data may do. `State.rules` holds every change to each of these, and
 // state.tests breaks each on purpose. In the closures, `was` is none for a row that's being added,
 // and `now` is none for one that's being removed.
+import server/private_rows
+import ../share/notes { are_on_road, words_used }
 import ./state { Rally, State }
 
 // The data before and after a change, and who made it.
@@ -71,5 +73,24 @@ pub fn Change.takes_turns(self) -> Bool {
       (:driving, :finished) => was?.driver_id == @user_id
       else => false
     }
+  })
+}
+
+pub fn Change.locks_notes(self) -> Bool {
+  @after.notes.all_changes(@before.notes, (key, _, _) => {
+    @before.pairs.get(key) is some(pair)
+      and pair.stage == :writing
+      and pair.navigator_id == @user_id
+      and @before.rallies.get(key.0)?.status == :open
+  })
+}
+
+pub fn Change.limits_notes(self) -> Bool {
+  @after.notes.all_changes(@before.notes, (key, _, now) => {
+    stored = now else return true
+    @after.rallies.get(key.0) is some(rally)
+      and stored.read(private_rows.read_as(key.0)) is some(saved)
+      and words_used(saved.pinned) <= rally.terms.word_limit
+      and are_on_road(saved.pinned, rally.length)
   })
 }

@@ -4,6 +4,7 @@ import server/members
 import server/private_rows { Private }
 import server/saved_state
 import server/store
+import ../share/notes { PinnedNote }
 import ../share/road { Road }
 import ../share/terms { Terms }
 import ./roles { Role }
@@ -44,6 +45,9 @@ pub PairIndexes is store.Indexes<PairKey, Pair> {
   }
 }
 
+// They're in the order that they come on the road.
+pub data SavedNotes { pinned: List<PinnedNote> }
+
 // Only access.stet can look inside the private rows. Each one's owner is its rally's id.
 pub type State {
   // By user id. Show these to others, and not email addresses.
@@ -51,6 +55,7 @@ pub type State {
   pub rallies: store.Table<Text, Rally> = store.Table(),             // by id
   pub roads: store.Table<Text, Private<SavedRoad>> = store.Table(),  // by rally id
   pub pairs: store.Table<PairKey, Pair, store.InMemory, PairIndexes> = store.Table(),
+  pub notes: store.Table<PairKey, Private<SavedNotes>> = store.Table(),
 }
 
 pub State is store.Tables
@@ -77,7 +82,7 @@ pub State is saved_state.Stored {
   // nothing is saved. `stet prove` shows that nothing can break those that are `proved require`d.
   fn rules(before: State, after: State, edit tx: saved_state.Tx) {
     // A new table won't compile until it's listed here. Give it a rule too.
-    State { names, rallies: _, roads: _, pairs: _ } = after
+    State { names, rallies: _, roads: _, pairs: _, notes: _ } = after
     change = rules.Change { before, after, user_id: tx.user_id }
 
     only_own_name = names.all_changes(before.names, (member_id, _, _) => member_id == tx.user_id)
@@ -98,5 +103,9 @@ pub State is saved_state.Stored {
     proved require seats
     turns = tx.keeps_rule("a pair moves on one turn at a time", change.takes_turns())
     proved require turns
+    locks = tx.keeps_rule("notes lock once they're handed over", change.locks_notes())
+    proved require locks
+    limits = tx.keeps_rule("notes fit the word limit and the road", change.limits_notes())
+    proved require limits
   }
 }

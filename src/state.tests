@@ -1,5 +1,6 @@
 // These tests break each rule in `State.rules` on purpose. The mutations never do, so nothing else
 // would notice if a rule were weakened or removed.
+import ../share/notes { Note }
 import ../share/road { short_road }
 
 // Org is still building one rally, has opened another, and has closed a third. The open one has a
@@ -95,4 +96,24 @@ test "a pair moves on one turn at a time" {
   expect not is_allowed(each("org", "writing-dri"), db => set_stage(edit db, :writing, :driving))
   expect not is_allowed(each("org", "driving-nav"), db => set_stage(edit db, :driving, :writing))
   expect not is_allowed("finished-dri", db => set_stage(edit db, :finished, :driving))
+}
+
+fn write_note(edit db: State, stage: Stage, at: Int, text: Str) {
+  pinned: List<PinnedNote> = [PinnedNote { id: "1", note: Note { at, text } }]
+  db.notes.put(("open", stage.name), Private("open", SavedNotes { pinned }))
+}
+
+test "only the navigator writes notes, and they lock once they're handed over" {
+  for stage in Stage.all {
+    expect is_allowed("{stage.name}-nav", db => write_note(edit db, stage, 0, "go"))
+      == (stage == :writing)
+  }
+
+  expect not is_allowed(each("org", "writing-dri"), db => write_note(edit db, :writing, 0, "go"))
+}
+
+test "notes fit the word limit and the road" {
+  expect is_allowed("writing-nav", db => write_note(edit db, :writing, 499, "1 2 3 4 5"))
+  expect not is_allowed("writing-nav", db => write_note(edit db, :writing, 0, "1 2 3 4 5 6"))
+  expect not is_allowed("writing-nav", db => write_note(edit db, :writing, 500, "go"))
 }

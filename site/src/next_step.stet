@@ -36,9 +36,10 @@ pub view NextStep(rally: Summary) {
 }
 
 view CloseButton(rally: Summary) {
+  live decision = calls.deciding_on(rally.progress)
+
   fn close() {
-    progress = rally.progress
-    left = progress.admitted - progress.finished
+    left = rally.progress.admitted - rally.progress.finished
     detail = if left == 0 {
       "Nobody else will be able to enter, and it can't be opened again."
     } else {
@@ -51,7 +52,7 @@ view CloseButton(rally: Summary) {
       accept: "Close it",
       is_destructive: true,
     ) {
-      await Server.rallies.close(rally.id, calls.Seen.of(progress))
+      await Server.rallies.close(rally.id, @decision.seen)
     }
   }
 
