@@ -3,7 +3,7 @@
 /* Marshals' orange on the warm gray of a road book. */
 @palette { color: #d9480f; gray: warm }
 
-:root { --radius: 0.5rem }
+:root { --radius: 0.5rem; --paper: light-dark(#fef3c7, #3a3018) }
 
 h1 { font-weight: 800; font-style: italic; letter-spacing: -0.02em }
 
@@ -33,6 +33,11 @@ fieldset[name=code] { display: contents }
   .workbench { grid-template-columns: minmax(0, 5fr) minmax(0, 6fr) }
   .workbench > .stays { position: sticky; top: 5rem }
 }
+
+@media (width < 60rem) {
+  .map-first > .stays { order: -1 }
+}
+.car-facts { margin: 0; font-size: 0.8125rem }
 
 .next-step { display: flex; flex-wrap: wrap; align-items: center; justify-content: space-between; gap: 1rem; border-inline-start: 4px solid var(--primary) }
 .next-step > :first-child { flex: 1 1 18rem }

@@ -1,11 +1,12 @@
 import tasks
-import server/scenarios { TestClient }
+import test_tabs { css }
+import server/scenarios { TestClient, wait }
 import ./account { joined }
 import ./main { play }
 import ./pairs { Cast, admitted_cast, formed_cast }
 import ./rallies { close_rally }
 
-with scenarios
+with scenarios, test_tabs
 
 pub fn pin_note(id: Str, navigator: TestClient, at: Int, text: Str) {
   navigator.send(Server.pace_notes.pin(id, Note { at, text }))
@@ -97,5 +98,77 @@ test "no notes are handed over if there are none, or from a screen that's behind
     seen = Seen.of(nav.send(Server.pace_notes.own(id)))
     pin_note(id, nav, 100, "half a thought")
     expect nav.send(Server.pace_notes.hand_over(id, seen)) fails e and e.code == "changed_elsewhere"
+  })
+}
+
+// ## Through the page
+
+test "a navigator pins, rewords and removes notes, and hands over the rest" {
+  play(() => {
+    Cast { id, nav, dri, .. } = admitted_cast()
+    tab = nav.open_tab("/rallies/{id}")
+    tab.click("Write the notes")
+    expect tab.texts(css(".stretch small")) == ["0–300 m", "300–400 m", "400–500 m"]
+    expect tab.texts(css(".limit")) == ["160", "40", "90"] and tab.is_disabled("Hand over")
+
+    for (at, text) in [(400, "crest"), (300, "hairpin left"), (0, "flat out now")] {
+      tab.click("Pin a note at {at} m")
+      tab.type("Note", text)
+      tab.click("Pin it")
+    }
+
+    expect tab.is_visible("2 of 8 words left")
+    tab.click("Edit note 2")
+    tab.type("At (m)", "200")
+    tab.type("Note", "brake 40")
+    tab.click("Save")
+    tab.click("Remove note 3")
+    expect tab.texts(css(".road-book > li:first-child .slip-text")) == ["flat out now", "brake 40"]
+    expect tab.texts(css(".slip-at")) == ["0 m", "200 m"] and tab.is_visible("3 of 8 words left")
+
+    tab.click("Hand over")
+    tab.click("Hand them over")
+    tab.click("Read your notes")
+    expect tab.count(css(".slip")) == 2 and tab.count(css(".road-book button")) == 0
+    expect dri.send(Server.rallies.one(id)).step == :drive
+  })
+}
+
+test "the chart has each safe speed and each note where it belongs" {
+  play(() => {
+    Cast { id, nav, .. } = briefed_cast()
+    tab = nav.open_tab("/rallies/{id}/notes")
+
+    // The road takes 148 pixels for each 100 m from x = 44, and 0.9 for each km/h up from y = 216.
+    expect tab.attribute(css(".chart .kind-left path"), "d") == "M488 180H636"
+    expect tab.count(css(`.chart g[transform="translate(414.0 14)"]`)) == 1
+  })
+}
+
+test "a note that's too long is explained, and stays to be shortened" {
+  play(() => {
+    Cast { id, nav, .. } = admitted_cast()
+    tab = nav.open_tab("/rallies/{id}/notes")
+    tab.click("Pin a note at 0 m")
+    tab.type("Note", "flat-out-then-left")
+    tab.click("Pin it")
+    expect tab.is_visible("A word can have at most 12 characters.")
+    tab.type("Note", "1 2 3 4 5 6 7 8 9")
+    tab.click("Pin it")
+    expect tab.is_visible("That's 1 word more than you have left.")
+    expect tab.value("Note") == "1 2 3 4 5 6 7 8 9"
+  })
+}
+
+test "a note is pinned once, whatever the network does" {
+  play(() => {
+    Cast { id, nav, .. } = admitted_cast()
+    tab = nav.open_tab("/rallies/{id}/notes")
+    tab.click("Pin a note at 0 m")
+    tab.type("Note", "go")
+    tab.set_network(each(:lost_request(1), :lost_reply(1), :repeat(5s)))
+    tab.click("Pin it")
+    wait(45s)
+    expect tab.texts(css(".slip-text")) == ["go"]
   })
 }

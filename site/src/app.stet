@@ -6,6 +6,7 @@ import ./layout { Layout }
 import ./account_screen
 import ./build_screen
 import ./home_screen
+import ./notes_screen
 import ./people_screen
 import ./rally_screen
 import ./reset_screens

@@ -29,6 +29,8 @@ pub view NextStep(rally: Summary) {
       :find_partner | :await_admission => {
         <button on.click={await Server.pairs.leave(rally.id)}>"Leave my seat"</button>
       }
+      :write => <a class="button primary" href="/rallies/{rally.id}/notes">"Write the notes"</a>
+      :await_run => <a class="button" href="/rallies/{rally.id}/notes">"Read your notes"</a>
       :admit | :organize => <CloseButton rally={rally}/>
       else => {}
     }

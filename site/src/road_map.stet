@@ -1,8 +1,10 @@
 // A road from above, with a sign for each piece's safe speed.
 import extra/zoomable { Zoomable }
+import ../../share/notes { PinnedNote }
 import ../../share/road { Piece, Stretch, length_of, stretches }
 import ../../share/terms { Surface }
 import ./course { Course, Point, map_height, map_width }
+import ./speed_chart { Pin }
 
 // `overlay` draws whatever goes on top of the road, such as notes or a car.
 pub view RoadMap(pieces: [Piece], surface: Surface, overlay: view(Course)) {
@@ -30,6 +32,12 @@ pub view RoadMap(pieces: [Piece], surface: Surface, overlay: view(Course)) {
       overlay(@course)
     </svg>
   </Zoomable>
+}
+
+pub view MapPins(course: Course, notes: [PinnedNote]) {
+  for i, pinned in notes {
+    <Pin number={i + 1} transform={placed_at(course.at(F64(pinned.note.at)))}/>
+  }
 }
 
 // The `transform` that moves a drawing to a point, and leaves it upright.

@@ -1,0 +1,109 @@
+// Where a navigator studies the road and writes their notes.
+import calls
+import icons { Icon }
+import router
+import widgets/dialog
+import ../../share/notes { PinnedNote, words_used }
+import ../../share/road { Stretch, stretches }
+import ../../src/pace_notes
+import ../../src/rallies { Summary }
+import ../../src/roads
+import ./car_facts { CarFacts }
+import ./kind_icon { KindIcon }
+import ./layout { Shell }
+import ./next_step { StepCard }
+import ./note_forms { EditableSlip, NewNoteForm, Slip }
+import ./rally_header { RallyHeader }
+import ./road_map { MapPins, RoadMap }
+import ./speed_chart { SafeSpeeds, SpeedChart }
+import ./wording { meters, span }
+
+view NotesScreen(id: Text) at "/rallies/{id}/notes" in Shell {
+  live rally = await Server.rallies.one(id)
+  live design = await Server.roads.design(id)
+  live pinned = await Server.pace_notes.own(id)
+  live pieces = @design.road.pieces
+
+  <RallyHeader rally={@rally} part="Pace notes"/>
+  if @rally.step != :write { <StepCard step={@rally.step}/> }
+  <div class="workbench map-first">
+    <ol class="road-book">
+      for stretch in stretches(@pieces) key stretch.from {
+        <RoadBookRow rally={@rally} stretch={stretch} pinned={@pinned}/>
+      }
+    </ol>
+    <div class="stack stays">
+      if @rally.step == :write { <HandOver rally={@rally} pinned={@pinned}/> }
+      <RoadMap pieces={@pieces} surface={@rally.terms.surface}>
+        view overlay(course) { <MapPins course={course} notes={@pinned}/> }
+      </RoadMap>
+      <SpeedChart length={@rally.length} label="Safe speeds along the road" notes={@pinned}>
+        view layers(scale) { <SafeSpeeds scale={scale} pieces={@pieces}/> }
+      </SpeedChart>
+      <CarFacts surface={@rally.terms.surface}/>
+    </div>
+  </div>
+}
+
+// One piece of the road, and the notes that are pinned along it.
+view RoadBookRow(rally: Summary, stretch: Stretch, pinned: [PinnedNote]) {
+  var is_adding = false
+  live may_write = rally.step == :write
+
+  <li tabindex="-1">
+    <div class="stretch">
+      <KindIcon kind={stretch.piece.kind}/>
+      <div>
+        <strong>{stretch.piece.kind.label}</strong><small>{span(stretch.from, stretch.to)}</small>
+      </div>
+      <span class="limit" aria-label="Safe at {stretch.piece.safe_speed} km/h" role="img">
+        "{stretch.piece.safe_speed}"
+      </span>
+      if @may_write {
+        <button
+          class="small"
+          aria-label="Pin a note at {meters(stretch.from)}"
+          on.click={@is_adding = true}
+        >
+          <Icon name={icons.pin}/>
+          "Note"
+        </button>
+      }
+    </div>
+    for i, it in pinned if stretch.from <= it.note.at < stretch.to {
+      if @may_write {
+        <EditableSlip rally_id={rally.id} number={i + 1} pinned={it}/>
+      } else {
+        <Slip number={i + 1} note={it.note}/>
+      }
+    }
+    if @is_adding and @may_write {
+      <NewNoteForm rally_id={rally.id} at={stretch.from} on.close={@is_adding = false}/>
+    }
+  </li>
+}
+
+view HandOver(rally: Summary, pinned: List<PinnedNote>) {
+  live decision = calls.deciding_on(pinned)
+  live used = words_used(pinned)
+  live limit = rally.terms.word_limit
+
+  fn hand_over() {
+    detail = "Your driver gets these {@used.with_noun("word", "words")} and nothing else, and you can't change them afterward."
+    if await dialog.confirm("Hand over your notes?", detail: detail, accept: "Hand them over") {
+      await Server.pace_notes.hand_over(rally.id, @decision.seen)
+      router.push("/rallies/{rally.id}")
+    }
+  }
+
+  <div class="card word-count">
+    <div>
+      <output><strong>"{@limit - @used}"</strong>" of {@limit} words left"</output>
+      <progress aria-label="Words used" value={@used} max={@limit}></progress>
+    </div>
+    <button class="primary" disabled={pinned.is_empty()} on.click={await hand_over()}>
+      <Icon name={icons.send}/>
+      "Hand over"
+    </button>
+  </div>
+}

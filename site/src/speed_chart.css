@@ -1,0 +1,18 @@
+.chart { display: block; width: 100%; font-size: 13px }
+text { dominant-baseline: central; text-anchor: middle; fill: var(--muted-foreground) }
+.speed-tick { text-anchor: end }
+.grid { stroke: var(--border) }
+.axis { stroke: var(--muted-foreground) }
+
+.safe rect { fill: var(--kind); opacity: 0.16 }
+.safe path { stroke: var(--kind); stroke-width: 2.5 }
+
+.pin circle { fill: var(--foreground); stroke: var(--background); stroke-width: 1.5 }
+.pin text { fill: var(--background); font-size: 12px; font-weight: 700 }
+.pin-line { stroke: var(--foreground); stroke-dasharray: 2 4; opacity: 0.4 }
+
+/* The drawing shrinks with the screen, so its words have to grow. */
+@media (width < 40rem) {
+  .chart { font-size: 20px }
+  .chart .pin { scale: 1.4 }
+}
