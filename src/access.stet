@@ -5,6 +5,7 @@ import server/backend { User }
 import server/private_rows
 import ../share/notes { PinnedNote }
 import ../share/road { Road }
+import ../share/run { Run }
 import ./state { Pair, PairKey, Rally, Seat, Stage, State }
 
 // ## Rallies
@@ -162,11 +163,36 @@ pub fn own_notes(db: State, user: User, rally_id: Str) -> List<PinnedNote> {
 
 pub fn notes(db: State, user: User, key: PairKey) -> List<PinnedNote> {
   found = pair(db, user, key.0, key.1)
-  is_handed_over = found.stage is :driving | :finished
-  if not (found.navigator_id == user.id or (found.driver_id == user.id and is_handed_over)) {
+  may_read = match found.stage {
+    :forming | :writing => found.navigator_id == user.id
+    :driving => found.navigator_id == user.id or found.driver_id == user.id
+    :finished => may_see_replays(db, user, key.0)
+  }
+
+  if not may_read {
     fail calls.forbidden("The notes haven't been handed over to you.")
   }
 
   stored = db.notes.get(key) else return []
   stored.read(private_rows.read_as(key.0))?.pinned else panic("notes belong to their rally")
+}
+
+// ## Runs
+
+// A navigator waits for their own driver, or they could copy the notes that did best.
+pub fn may_see_replays(db: State, user: User, rally_id: Str) -> Bool {
+  is_still_playing = db.rallies.get(rally_id)?.status == :open
+    and entry(db, user, rally_id) is some(own)
+    and own.pair.stage != :finished
+  may_see_road(db, user, rally_id) and not is_still_playing
+}
+
+pub fn run(db: State, user: User, key: PairKey) -> Run {
+  _ = rally(db, user, key.0)
+  if not may_see_replays(db, user, key.0) {
+    fail calls.forbidden("Replays are only shown to pairs who have had their own run.")
+  }
+
+  stored = db.runs.get(key) else fail calls.not_found("That pair hasn't driven.")
+  stored.read(private_rows.read_as(key.0))?.run else panic("a run belongs to its rally")
 }

@@ -9,6 +9,7 @@ import ./pace_notes { hand_over_notes, pin_note }
 import ./pairs { admit_newest, form_pair }
 import ./people { invited }
 import ./roads { built_rally, opened_rally }
+import ./runs { steady }
 import ./state { Stage }
 
 // This fails if a user can see or change what's another's, or use what's only for staff. It finds
@@ -68,7 +69,7 @@ fn set_up_users(name: Str) -> Customer {
 // Adds a rally for each stage that a pair can be at, and calls each export on the way.
 fn add_rallies(name: Str, org: TestClient, nav: TestClient, dri: TestClient) {
   _ = built_rally(org)
-  for stage in [Stage.forming, Stage.writing, Stage.driving] {
+  for stage in Stage.all {
     id = opened_rally(org)
     form_pair(id, nav, dri)
     if stage == :forming { continue }
@@ -76,6 +77,7 @@ fn add_rallies(name: Str, org: TestClient, nav: TestClient, dri: TestClient) {
     write_notes(id, name, nav)
     if stage == :writing { continue }
     hand_over_notes(id, nav)
+    if stage == :finished { _ = dri.send(Server.runs.commit(id, steady)) }
   }
 }
 

@@ -17,8 +17,13 @@ import ./people
 import ./routes
 import ./state { database }
 
-// Nothing else can look inside a saved road or saved notes. The rules send nothing to anyone.
-claim never uses private_rows.read_as except [access.road, access.notes, state.State.rules]
+// Nothing else can look inside a saved road, notes or run. The rules send nothing to anyone.
+claim never uses private_rows.read_as except [
+  access.road,
+  access.notes,
+  access.run,
+  state.State.rules,
+]
 
 fn main() {
   system.private_file_modes()  // so that this machine's other users can't read what it saves

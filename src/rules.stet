@@ -3,6 +3,7 @@
 // and `now` is none for one that's being removed.
 import server/private_rows
 import ../share/notes { are_on_road, words_used }
+import ../share/run { drive }
 import ./state { Rally, State }
 
 // The data before and after a change, and who made it.
@@ -92,5 +93,33 @@ pub fn Change.limits_notes(self) -> Bool {
       and stored.read(private_rows.read_as(key.0)) is some(saved)
       and words_used(saved.pinned) <= rally.terms.word_limit
       and are_on_road(saved.pinned, rally.length)
+  })
+}
+
+// A run is added just as its pair finishes, which `takes_turns` lets only the driver do, and once.
+pub fn Change.allows_one_run(self) -> Bool {
+  only_at_finish = @after.runs.all_changes(@before.runs, (key, _, now) => {
+    now is not none
+      and @before.pairs.get(key)?.stage == :driving
+      and @after.pairs.get(key)?.stage == :finished
+  })
+
+  no_finish_without = @after.pairs.all_changes(@before.pairs, (key, _, now) => {
+    now?.stage != :finished or @after.runs.has(key)
+  })
+
+  only_at_finish and no_finish_without
+}
+
+pub fn Change.runs_are_true(self) -> Bool {
+  @after.runs.all_changes(@before.runs, (key, _, now) => {
+    reader = private_rows.read_as(key.0)
+    @after.rallies.get(key.0) is some(rally)
+      and @after.roads.get(key.0) is some(stored_road)
+      and stored_road.read(reader)?.road.safe_speeds() is some(safe_speeds)
+      and now is some(stored_run)
+      and stored_run.read(reader) is some(saved)
+      and saved.run.splits.size == safe_speeds.size
+      and saved.run == drive(rally.terms.surface, safe_speeds, saved.run.plan())
   })
 }

@@ -6,6 +6,7 @@ import server/saved_state
 import server/store
 import ../share/notes { PinnedNote }
 import ../share/road { Road }
+import ../share/run { Run }
 import ../share/terms { Terms }
 import ./roles { Role }
 import ./rules
@@ -48,6 +49,8 @@ pub PairIndexes is store.Indexes<PairKey, Pair> {
 // They're in the order that they come on the road.
 pub data SavedNotes { pinned: List<PinnedNote> }
 
+pub data SavedRun { run: Run }
+
 // Only access.stet can look inside the private rows. Each one's owner is its rally's id.
 pub type State {
   // By user id. Show these to others, and not email addresses.
@@ -56,6 +59,7 @@ pub type State {
   pub roads: store.Table<Text, Private<SavedRoad>> = store.Table(),  // by rally id
   pub pairs: store.Table<PairKey, Pair, store.InMemory, PairIndexes> = store.Table(),
   pub notes: store.Table<PairKey, Private<SavedNotes>> = store.Table(),
+  pub runs: store.Table<PairKey, Private<SavedRun>> = store.Table(),
 }
 
 pub State is store.Tables
@@ -82,7 +86,7 @@ pub State is saved_state.Stored {
   // nothing is saved. `stet prove` shows that nothing can break those that are `proved require`d.
   fn rules(before: State, after: State, edit tx: saved_state.Tx) {
     // A new table won't compile until it's listed here. Give it a rule too.
-    State { names, rallies: _, roads: _, pairs: _, notes: _ } = after
+    State { names, rallies: _, roads: _, pairs: _, notes: _, runs: _ } = after
     change = rules.Change { before, after, user_id: tx.user_id }
 
     only_own_name = names.all_changes(before.names, (member_id, _, _) => member_id == tx.user_id)
@@ -107,5 +111,8 @@ pub State is saved_state.Stored {
     proved require locks
     limits = tx.keeps_rule("notes fit the word limit and the road", change.limits_notes())
     proved require limits
+    one_run = tx.keeps_rule("a driver has one run, which never changes", change.allows_one_run())
+    proved require one_run
+    tx.guard_rule("a run is what the car makes of its plan on that road", change.runs_are_true())
   }
 }

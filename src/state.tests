@@ -1,7 +1,9 @@
 // These tests break each rule in `State.rules` on purpose. The mutations never do, so nothing else
 // would notice if a rule were weakened or removed.
+import ../share/car { Speed }
 import ../share/notes { Note }
 import ../share/road { short_road }
+import ../share/run { drive }
 
 // Org is still building one rally, has opened another, and has closed a third. The open one has a
 // pair at each stage, such as writing-nav and writing-dri.
@@ -116,4 +118,28 @@ test "notes fit the word limit and the road" {
   expect is_allowed("writing-nav", db => write_note(edit db, :writing, 499, "1 2 3 4 5"))
   expect not is_allowed("writing-nav", db => write_note(edit db, :writing, 0, "1 2 3 4 5 6"))
   expect not is_allowed("writing-nav", db => write_note(edit db, :writing, 500, "go"))
+}
+
+fn add_run(edit db: State, stage: Stage, safe_speeds: [Speed]) {
+  driven = drive(:gravel, safe_speeds, List.filled(safe_speeds.size, Speed(60)))
+  db.runs.put(("open", stage.name), Private("open", SavedRun { run: driven }))
+}
+
+fn finish(edit db: State, safe_speeds: [Speed]) {
+  set_stage(edit db, :driving, :finished)
+  add_run(edit db, :driving, safe_speeds)
+}
+
+test "a driver has one run, which never changes" {
+  safe_speeds = short_road().safe_speeds()
+  expect is_allowed("driving-dri", db => finish(edit db, safe_speeds))
+  expect not is_allowed(each("org", "driving-nav"), db => finish(edit db, safe_speeds))
+  expect not is_allowed("driving-dri", db => set_stage(edit db, :driving, :finished))
+  expect not is_allowed("driving-dri", db => add_run(edit db, :driving, safe_speeds))
+  expect not is_allowed("finished-dri", db => add_run(edit db, :finished, safe_speeds))
+}
+
+test "a run is what the car makes of its plan on that road" {
+  expect not is_allowed("driving-dri", db => finish(edit db, [200, 200, 200, 200, 200]))
+  expect not is_allowed("driving-dri", db => finish(edit db, [160, 160, 160]))
 }

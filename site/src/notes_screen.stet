@@ -72,6 +72,7 @@ view RoadBookRow(rally: Summary, stretch: Stretch, pinned: [PinnedNote]) {
     </div>
     for i, it in pinned if stretch.from <= it.note.at < stretch.to {
       if @may_write {
+        // allow(old-index): the number is only a label, and the slip goes by the id of its note.
         <EditableSlip rally_id={rally.id} number={i + 1} pinned={it}/>
       } else {
         <Slip number={i + 1} note={it.note}/>

@@ -1,0 +1,41 @@
+// Committing a pair's one run, and playing it back.
+import calls
+import server/backend { User }
+import server/private_rows { Private }
+import ../share/car { Speed, section_length }
+import ../share/notes { PinnedNote }
+import ../share/road { Road }
+import ../share/run { Run, drive, perfect }
+import ./access
+import ./pairs { Crew, crew }
+import ./state { Pair, SavedRun, State }
+
+// `plan` has a speed for each section. Returns the pair's id, which is also its replay's.
+export mutation commit(user: User, edit db: State, rally_id: Text, plan: List<Speed>) -> Text {
+  entry = access.entry_to_play(db, user, rally_id, :driver)
+  rally = access.rally(db, user, rally_id)
+  sections = rally.length / section_length
+  if plan.size != sections {
+    fail calls.invalid("Give a speed for each of the {sections} sections.")
+  }
+
+  // The run is spent before the road is looked at, so no refusal can say anything about the road.
+  db.pairs.put(entry.key, Pair { ..entry.pair, stage: :finished })
+  driven = drive(rally.terms.surface, access.road(db, user, rally_id).safe_speeds(), plan)
+  db.runs.put(entry.key, Private(rally_id, SavedRun { run: driven }))
+  entry.key.1
+}
+
+pub data Replay { crew: Crew, road: Road, notes: List<PinnedNote>, run: Run, perfect: Run }
+
+export query replay(user: User, db: State, rally_id: Text, pair_id: Text) -> Replay {
+  driven = access.run(db, user, (rally_id, pair_id))
+  course = access.road(db, user, rally_id)
+  Replay {
+    crew: crew(db, pair_id, access.pair(db, user, rally_id, pair_id)),
+    notes: access.notes(db, user, (rally_id, pair_id)),
+    run: driven,
+    perfect: perfect(access.rally(db, user, rally_id).terms.surface, course.safe_speeds()),
+    road: course,
+  }
+}

@@ -1,0 +1,100 @@
+import tasks
+import server/scenarios { TestClient, kill, start }
+import ./account { joined, signed_in }
+import ./main { play }
+import ./pace_notes { briefed_cast, hand_over_notes, pin_note }
+import ./pairs { Cast, admit_newest, admitted_cast, form_pair }
+import ./rallies { close_rally }
+import ./roads
+
+with scenarios
+
+// On the short road, this slides through the hairpin by 20 km/h.
+pub const steady: List<Speed> = [60, 60, 60, 60, 60]
+
+// This one doesn't slide.
+pub const careful: List<Speed> = [100, 100, 40, 40, 90]
+
+// Adds a pair to the cast's rally, and returns its navigator and its driver, whose turn it is.
+pub fn rivals(cast: Cast, navigator: Str, driver: Str) -> (TestClient, TestClient) {
+  (nav, dri) = (joined(navigator), joined(driver))
+  form_pair(cast.id, nav, dri)
+  admit_newest(cast.id, cast.org)
+  pin_note(cast.id, nav, 100, "{navigator} says slow")
+  hand_over_notes(cast.id, nav)
+  (nav, dri)
+}
+
+test "once the driver has committed, both partners see the road and the run" {
+  play(() => {
+    Cast { id, nav, dri, .. } = briefed_cast()
+    pair_id = dri.send(Server.runs.commit(id, steady))
+    for partner in [nav, dri] {
+      shown = partner.send(Server.runs.replay(id, pair_id))
+      expect shown.run.splits.map(split => split.penalty) == [0, 0, 0, 1_000, 0]
+      expect shown.road.pieces.size == 3 and shown.notes.size == 2
+    }
+  })
+}
+
+test "only the driver drives, after the hand-over, with a speed for every section" {
+  play(() => {
+    Cast { id, org, nav, dri } = admitted_cast()
+    expect dri.send(Server.runs.commit(id, steady)) fails e
+      and e.message == "The notes haven't been handed over yet."
+    pin_note(id, nav, 0, "go")
+    hand_over_notes(id, nav)
+    expect nav.send(Server.runs.commit(id, steady)) fails e
+      and e.message == "Only your driver can do that."
+    expect org.send(Server.runs.commit(id, steady)) fails e and e.kind is :forbidden
+    expect dri.send(Server.runs.commit(id, each(steady[1..].list(), steady + careful))) fails e
+      and e.message == "Give a speed for each of the 5 sections."
+    expect dri.send(Server.roads.design(id)) fails e and e.kind is :forbidden
+  })
+}
+
+test "of two runs that are committed at once, one counts, and it lasts through a restart" {
+  play(() => {
+    (Cast { id, dri, .. }, plans) = (briefed_cast(), [steady, careful])
+    replies = tasks.map_index(2, i => dri.post_call(Server.runs.commit(id, plans[i])))
+    expect replies.count(reply => reply.contains("already driven your one run")) == 1
+    winner = replies.find_where(reply => reply.status() == 200) else panic("neither was saved")
+
+    kill()
+    start([])
+    pair_id = copy dri.send(Server.pairs.list(id))[0].id
+    expect dri.send(Server.runs.replay(id, pair_id)).run.plan() == plans[winner]
+  })
+}
+
+test "a run is saved whole or not at all, even if the server crashes or its disk fails" {
+  play(() => {
+    Cast { id, dri, .. } = briefed_cast()
+    same_call = dri.with_header("idempotency-key", "the-run")
+    _ = simulate(() => same_call.post_call(Server.runs.commit(id, steady)))
+    pair_id = same_call.send(Server.runs.commit(id, steady))
+    expect dri.send(Server.runs.replay(id, pair_id)).run.plan() == steady
+  })
+}
+
+test "a replay is kept from everyone who hasn't earned it, even once the rally is over" {
+  play(() => {
+    cast = briefed_cast()
+    (nav, dri) = rivals(cast, "bo", "cy")
+    watching = Server.runs.replay(cast.id, cast.dri.send(Server.runs.commit(cast.id, steady)))
+    outsiders = [copy dri, joined("di"), signed_in("admin")]
+    expect nav.send(watching) fails e and e.kind is :forbidden
+    for outsider in outsiders {
+      expect outsider.send(watching) fails e and e.kind is :forbidden
+    }
+
+    close_rally(cast.id, cast.org)
+    expect dri.send(Server.runs.commit(cast.id, steady)) fails e
+      and e.message == "This rally is over."
+    for outsider in outsiders {
+      expect outsider.send(watching) fails e and e.kind is :forbidden
+    }
+
+    for insider in [nav, copy cast.org] { expect insider.send(watching).run.plan() == steady }
+  })
+}
