@@ -1,5 +1,6 @@
 import tasks
-import server/scenarios { TestClient, kill, start }
+import test_tabs { css }
+import server/scenarios { TestClient, kill, start, wait }
 import ./account { joined, signed_in }
 import ./main { play }
 import ./pace_notes { briefed_cast, hand_over_notes, pin_note }
@@ -7,7 +8,7 @@ import ./pairs { Cast, admit_newest, admitted_cast, form_pair }
 import ./rallies { close_rally }
 import ./roads
 
-with scenarios
+with scenarios, test_tabs
 
 // On the short road, this slides through the hairpin by 20 km/h.
 pub const steady: List<Speed> = [60, 60, 60, 60, 60]
@@ -96,5 +97,73 @@ test "a replay is kept from everyone who hasn't earned it, even once the rally i
     }
 
     for insider in [nav, copy cast.org] { expect insider.send(watching).run.plan() == steady }
+  })
+}
+
+// ## Through the page
+
+fn own_plan(id: Str, driver: TestClient) -> List<Speed> {
+  pair_id = copy driver.send(Server.pairs.list(id))[0].id
+  driver.send(Server.runs.replay(id, pair_id)).run.plan()
+}
+
+test "a driver sets speeds by the notes alone, and each carries on until the next" {
+  play(() => {
+    Cast { id, dri, .. } = briefed_cast()
+    tab = dri.open_tab("/rallies/{id}")
+    tab.click("Read the notes and drive")
+    expect tab.texts(css(".sections > li:nth-child(3) .slip-text")) == ["brake hairpin"]
+    expect not tab.received_text().contains("safe_speed")
+
+    // The first 100 m take 8.13 s, and each of the rest takes 6 s.
+    expect tab.texts(css("output")) == ["0:32.13"]
+    tab.type("Slider for 0–100 m", "200")
+    tab.type("Speed for 200–300 m", "40")
+    tab.type("Speed for 400–500 m", "90")
+    expect tab.texts(css(".where small"))
+      == ["0 → 99", "99 → 137", "137 → 40", "Holds 40", "40 → 90"]
+
+    tab.click("Commit the run")
+    tab.click("Drive it")
+    expect own_plan(id, dri) == [200, 200, 40, 40, 90]
+  })
+}
+
+test "a driver is warned where the car can't slow down in time" {
+  play(() => {
+    Cast { id, dri, .. } = briefed_cast()
+    tab = dri.open_tab("/rallies/{id}/drive")
+    tab.type("Speed for 0–100 m", "200")
+    tab.type("Speed for 300–400 m", "30")
+    expect tab.texts(css(".where .warning")) == ["167 → only 93"]
+  })
+}
+
+test "a plan isn't committed by mistake, and outlasts a reload" {
+  play(() => {
+    Cast { id, dri, .. } = briefed_cast()
+    tab = dri.open_tab("/rallies/{id}/drive")
+    tab.type("Speed for 100–200 m", "20")
+    tab.click("Commit the run")
+    expect tab.is_visible("Choose a speed from 30 to 200 km/h.")
+    tab.type("Speed for 100–200 m", "120")
+    tab.click("Commit the run")
+    tab.click("Cancel")
+    wait(2s)
+    tab.reload()
+    expect tab.value("Speed for 100–200 m") == "120"
+    expect dri.send(Server.rallies.one(id)).step == :drive
+  })
+}
+
+test "a driver whose reply is lost still gets to their replay" {
+  play(() => {
+    Cast { id, dri, .. } = briefed_cast()
+    tab = dri.open_tab("/rallies/{id}/drive")
+    tab.click("Commit the run")
+    tab.set_network(:lost_reply(1))
+    tab.click("Drive it")
+    wait(20s)
+    expect tab.address().contains("/replays/") and own_plan(id, dri) == steady
   })
 }

@@ -5,6 +5,7 @@ import site
 import ./layout { Layout }
 import ./account_screen
 import ./build_screen
+import ./drive_screen
 import ./home_screen
 import ./notes_screen
 import ./people_screen

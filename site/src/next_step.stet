@@ -30,6 +30,9 @@ pub view NextStep(rally: Summary) {
         <button on.click={await Server.pairs.leave(rally.id)}>"Leave my seat"</button>
       }
       :write => <a class="button primary" href="/rallies/{rally.id}/notes">"Write the notes"</a>
+      :drive => <a class="button primary" href="/rallies/{rally.id}/drive">
+        "Read the notes and drive"
+      </a>
       :await_run => <a class="button" href="/rallies/{rally.id}/notes">"Read your notes"</a>
       :admit | :organize => <CloseButton rally={rally}/>
       else => {}

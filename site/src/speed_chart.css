@@ -7,6 +7,10 @@ text { dominant-baseline: central; text-anchor: middle; fill: var(--muted-foregr
 .safe rect { fill: var(--kind); opacity: 0.16 }
 .safe path { stroke: var(--kind); stroke-width: 2.5 }
 
+polyline { fill: none; stroke-linejoin: round }
+.trace { stroke: var(--primary); stroke-width: 3 }
+.ghost-trace { stroke: var(--ghost); stroke-width: 2; stroke-dasharray: 5 4 }
+
 .pin circle { fill: var(--foreground); stroke: var(--background); stroke-width: 1.5 }
 .pin text { fill: var(--background); font-size: 12px; font-weight: 700 }
 .pin-line { stroke: var(--foreground); stroke-dasharray: 2 4; opacity: 0.4 }

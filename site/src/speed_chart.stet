@@ -1,5 +1,5 @@
 // Speed against distance. Each screen draws the layers that its reader may see.
-import ../../share/car { fastest }
+import ../../share/car { Reading, fastest, step_length }
 import ../../share/notes { PinnedNote }
 import ../../share/road { Piece, stretches }
 import ./wording { meters }
@@ -57,4 +57,13 @@ pub view SafeSpeeds(scale: Scale, pieces: [Piece]) {
       <path d="M{from} {y}H{to}"/>
     </g>
   }
+}
+
+// A car's speed along the road. A ghost is one that's there for comparison.
+pub view Trace(scale: Scale, readings: [Reading], is_ghost: Bool = false) {
+  live points = List.filled_by(readings.size, i => {
+    "{scale.x(F64(i * step_length)).to_fixed(1)},{scale.y(readings[i]).to_fixed(1)}"
+  })
+
+  <polyline class={if is_ghost { "ghost-trace" } else { "trace" }} points={@points.join(" ")}/>
 }

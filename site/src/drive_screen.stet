@@ -1,0 +1,153 @@
+// Where a driver reads the notes and sets a speed for each section. Nothing here knows the road.
+import drafts
+import editing { Draft }
+import icons { Icon }
+import router
+import widgets/dialog
+import ../../share/car { Reading, Speed, fastest, in_section, section_length, slowest, trace }
+import ../../share/notes { PinnedNote }
+import ../../share/run { time_taken }
+import ../../src/pace_notes
+import ../../src/rallies { Summary }
+import ../../src/runs
+import ./car_facts { CarFacts }
+import ./layout { Shell }
+import ./next_step { NextStep }
+import ./note_forms { Slip }
+import ./rally_header { RallyHeader }
+import ./speed_chart { SpeedChart, Trace }
+import ./wording { clock, span }
+
+view DriveScreen(id: Text) at "/rallies/{id}/drive" in Shell {
+  live rally = await Server.rallies.one(id)
+  live pinned = await Server.pace_notes.own(id)
+
+  <RallyHeader rally={@rally} part="Your run"/>
+  if @rally.step == :drive {
+    <PlanForm rally={@rally} pinned={@pinned}/>
+  } else {
+    <NextStep rally={@rally}/>
+  }
+}
+
+// A section that's left blank keeps the speed of the one before it.
+data Choices { speeds: List<Speed?> }
+
+const first_speed = 60
+
+fn fill_in(chosen: [Speed?]) -> List<Speed> {
+  var plan = List<Speed>()
+  for speed in chosen { plan.push(speed else plan.last() else first_speed) }
+  plan
+}
+
+view PlanForm(rally: Summary, pinned: List<PinnedNote>) {
+  var draft = Draft.of(Choices { speeds: List<Speed?>.filled(rally.length / section_length, none) })
+  live plan = fill_in(@draft.speeds.map(speed => speed.value()))
+  live readings = trace(rally.terms.surface, @plan)
+  live time = List.filled_by(@plan.size, i => time_taken(in_section(@readings, i))).sum()
+
+  // Returns whether the driver went through with it.
+  fn commit(choices: Choices) -> Bool {
+    detail = "You only get one. If the car doesn't slide, it will take {clock(@time)}."
+    if not await dialog.confirm("Commit this run?", detail: detail, accept: "Drive it") {
+      return false
+    }
+
+    pair_id = await Server.runs.commit(rally.id, fill_in(choices.speeds))
+    router.push("/rallies/{rally.id}/replays/{pair_id}")
+    true
+  }
+
+  <form
+    class="whole-width"
+    edits={edit @draft}
+    key={rally.id}
+    on.submit={if await commit(form) { form.reset() }}
+  >
+    <drafts.Autosave name="plan"/>
+    <div class="workbench">
+      <div class="stack">
+        <p class="muted">
+          "Work down from the start. A section that you leave alone keeps the speed before it."
+        </p>
+        <ol class="sections">
+          for i, speed in @plan key i {
+            <SectionRow
+              section={i}
+              chosen={edit @draft.speeds[i]}
+              speed={speed}
+              readings={in_section(@readings, i)}
+              pinned={pinned}
+            />
+          }
+        </ol>
+      </div>
+      <div class="stack stays">
+        <SpeedChart
+          length={rally.length}
+          label="How fast your plan makes the car go"
+          notes={pinned}
+        >
+          view layers(scale) { <Trace scale={scale} readings={@readings}/> }
+        </SpeedChart>
+        <div class="card commit">
+          <div><small class="muted">"If nothing slides"</small><output>{clock(@time)}</output></div>
+          <button class="primary"><Icon name={icons.flag}/>"Commit the run"</button>
+        </div>
+        <CarFacts surface={rally.terms.surface}/>
+      </div>
+    </div>
+  </form>
+}
+
+view SectionRow(
+  section: Int,
+  edit chosen: Draft<Speed?>,
+  speed: Speed,
+  readings: [Reading],
+  pinned: [PinnedNote],
+) {
+  live from = section * section_length
+  live name = span(@from, @from + section_length)
+
+  <li>
+    for i, it in pinned if it.note.at / section_length == section {
+      <Slip number={i + 1} note={it.note}/>
+    }
+    <div class="section" class.is-carried={@chosen.value() is none}>
+      <div class="where">{@name}<Outcome speed={speed} readings={readings}/></div>
+      <input
+        type="range"
+        aria-label="Slider for {@name}"
+        tabindex="-1"
+        min={slowest}
+        max={fastest}
+        step="5"
+        value={speed}
+        on.input={@chosen.set(value)}
+      />
+      <input
+        type="number"
+        aria-label="Speed for {@name}"
+        placeholder="{speed}"
+        value={edit @chosen}
+      />
+    </div>
+  </li>
+}
+
+// What the car will really do in a section, which may fall short of what's asked.
+view Outcome(speed: Speed, readings: [Reading]) {
+  (enters, leaves) = (readings[0], readings[readings.size - 1])
+
+  <small class.warning={leaves > speed}>
+    if enters == leaves {
+      "Holds {leaves}"
+    } else if leaves > speed {
+      "{enters} → only {leaves}"
+    } else {
+      "{enters} → {leaves}"
+    }
+  </small>
+}
