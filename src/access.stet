@@ -196,3 +196,19 @@ pub fn run(db: State, user: User, key: PairKey) -> Run {
   stored = db.runs.get(key) else fail calls.not_found("That pair hasn't driven.")
   stored.read(private_rows.read_as(key.0))?.run else panic("a run belongs to its rally")
 }
+
+// What a run came to, which says nothing of where on the road anything happened.
+pub data Score { total: Int, penalties: Int, slides: Int }
+
+// Returns none while the times are sealed, since even a total hints at how fast the road is.
+pub fn scores(db: State, user: User, rally_id: Str) -> List<(PairKey, Score)>? {
+  if rally(db, user, rally_id).status != :over and not may_see_replays(db, user, rally_id) {
+    return none
+  }
+
+  db.runs.all().under(rally_id).to_list().map(((key, stored)) => {
+    driven =
+      stored.read(private_rows.read_as(rally_id))?.run else panic("a run belongs to its rally")
+    (key, Score { total: driven.total, penalties: driven.penalties(), slides: driven.slides() })
+  })
+}

@@ -22,6 +22,7 @@ claim never uses private_rows.read_as except [
   access.road,
   access.notes,
   access.run,
+  access.scores,
   state.State.rules,
 ]
 

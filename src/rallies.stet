@@ -19,7 +19,9 @@ pub data Summary {
   organizer: Text,
   progress: Progress,
   step: Step,
+  pair_id: Text?,
   may_see_road: Bool,
+  may_see_replays: Bool,
 }
 
 fn summary(db: State, user: User, id: Str, rally: Rally) -> Summary {
@@ -31,7 +33,9 @@ fn summary(db: State, user: User, id: Str, rally: Rally) -> Summary {
     organizer: account.name_of(db, rally.organizer_id),
     progress: progress(db, user, id),
     step: step(db, user, id, rally),
+    pair_id: access.entry(db, user, id).map(entry => entry.key.1),
     may_see_road: access.may_see_road(db, user, id),
+    may_see_replays: access.may_see_replays(db, user, id),
   }
 }
 

@@ -1,35 +1,76 @@
 // One rally, as far as this person may see it.
-import ../../src/pairs
+import icons { Icon }
+import ../../src/pairs { Crew }
 import ../../src/rallies { Summary }
 import ../../src/roads
+import ../../src/standings { Standing }
 import ./layout { Shell }
 import ./next_step { NextStep }
 import ./opening { Opening }
 import ./pair_list { PairList }
 import ./rally_header { RallyHeader }
 import ./road_map { RoadMap }
+import ./standings_table { StandingsTable }
 
 view RallyScreen(id: Text) at "/rallies/{id}" in Shell {
   live rally = await Server.rallies.one(id)
   live crews = await Server.pairs.list(id)
-
-  // A pair that was never admitted took no part in a rally that's over.
-  live still_out = @crews.filter(crew => {
-    crew.stage != :finished and (@rally.status == :open or crew.stage != :forming)
-  })
+  live ranked = await Server.standings.list(id)
 
   <RallyHeader rally={@rally}/>
-  if @rally.status != :building { <NextStep rally={@rally}/> }
-  if @rally.status == :open and @crews.is_empty() { <p class="empty">"Nobody has entered yet."</p> }
-  if not @still_out.is_empty() {
-    <section>
-      <h2>
-        if @rally.status == :open { "Still to drive" } else { "Also entered" }
-      </h2>
-      <PairList rally={@rally} crews={@still_out}/>
-    </section>
+  if @rally.status != :building {
+    <NextStep rally={@rally}/>
+    if @ranked is some(standings) and not standings.is_empty() {
+      <Standings rally={@rally} standings={standings}/>
+    }
+    <Entries rally={@rally} crews={@crews} is_sealed={@ranked is none}/>
   }
   if @rally.may_see_road { <TheRoad rally={@rally}/> }
+}
+
+view Standings(rally: Summary, standings: [Standing]) {
+  <section>
+    <h2>
+      if rally.status == :over { "Final standings" } else { "Standings so far" }
+    </h2>
+    if rally.may_see_replays { <p class="muted">"Choose a pair to watch their replay."</p> }
+    <StandingsTable rally={rally} standings={standings}/>
+  </section>
+}
+
+// The pairs that aren't in the standings. One that was never admitted took no part in a rally
+// that's over.
+view Entries(rally: Summary, crews: [Crew], is_sealed: Bool) {
+  live unranked = crews.filter(crew => match crew.stage {
+    :forming => rally.status == :open
+    :writing | :driving => true
+    :finished => is_sealed
+  })
+
+  if not @unranked.is_empty() {
+    <section>
+      <h2>
+        if is_sealed {
+          "Pairs"
+        } else if rally.status == :open {
+          "Still to drive"
+        } else {
+          "Also entered"
+        }
+      </h2>
+      if is_sealed and rally.progress.finished > 0 {
+        <p class="muted row">
+          <Icon name={icons.lock}/>
+          "Times are sealed until your own run is in, or the rally is over."
+        </p>
+      }
+      <PairList rally={rally} crews={@unranked}/>
+    </section>
+  } else if rally.progress.finished == 0 {
+    <p class="empty">
+      if rally.status == :open { "Nobody has entered yet." } else { "Nobody took part." }
+    </p>
+  }
 }
 
 view TheRoad(rally: Summary) {

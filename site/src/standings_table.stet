@@ -1,0 +1,72 @@
+// The pairs that have driven, fastest first.
+import fields
+import extra/data_table
+import ../../src/rallies { Summary }
+import ../../src/standings { Standing }
+import ./pair_list { crew_name }
+import ./wording { clock, seconds }
+
+data Line {
+  id: Text,
+  place: Int,
+  pair: Text,
+  slides: Int,
+  penalties: Int,
+  total: Int,
+  gap: Int,
+  is_own: Bool,
+}
+
+Line is fields.Fields
+
+pub view StandingsTable(rally: Summary, standings: [Standing]) {
+  live best = standings.first()?.score.total else 0
+  live lines = standings.map(it => Line {
+    id: it.crew.id,
+    place: it.place,
+    pair: crew_name(it.crew),
+    slides: it.score.slides,
+    penalties: it.score.penalties,
+    total: it.score.total,
+    gap: it.score.total - @best,
+    is_own: it.is_own,
+  })
+
+  live columns = [
+    data_table.column("pair", "Place and pair", sortable: false, cell_class: "wrap"),
+    data_table.column("slides", "Slides"),
+    data_table.column("total", "Total"),
+    data_table.column("gap", "Behind", sortable: false),
+  ]
+
+  live table =
+    data_table.table(@lines, line => line.id, @columns, default_sort: "total")
+
+  <data_table.Table table={@table} label="Standings" class="standings">
+    view cell(line, field) {
+      match field {
+        "pair" => <PairCell rally={rally} line={line}/>
+        "slides" => <span class="slides" class.success={line.slides == 0}>
+          if line.slides == 0 { "Clean" } else { "{line.slides} (+{seconds(line.penalties)})" }
+        </span>
+        "total" => <strong class="total">{clock(line.total)}</strong>
+        else => <span class="gap muted">
+          if line.gap == 0 { "–" } else { "+{seconds(line.gap)}" }
+        </span>
+      }
+    }
+  </data_table.Table>
+  if @table.page_count > 1 { <data_table.Footer table={@table}/> }
+}
+
+view PairCell(rally: Summary, line: Line) {
+  <span class="pair">
+    <span class="place place-{line.place}">"{line.place}"</span>
+    if rally.may_see_replays {
+      <a class="row-link" href="/rallies/{rally.id}/replays/{line.id}">{line.pair}</a>
+    } else {
+      {line.pair}
+    }
+    if line.is_own { <span class="badge primary own">"You"</span> }
+  </span>
+}

@@ -1,0 +1,50 @@
+import test_tabs { css }
+import server/scenarios
+import ./account { joined }
+import ./main { play }
+import ./pace_notes { briefed_cast }
+import ./rallies { close_rally }
+import ./runs { careful, rivals, steady }
+
+with scenarios, test_tabs
+
+// The times are from a model in exact fractions. The steady plan takes 32.13 s and a 10 s penalty,
+// and the careful one takes 32.10 s.
+test "the standings rank by time and penalties, and equal totals share a place" {
+  play(() => {
+    cast = briefed_cast()
+
+    // This is the quickest on the road, at 26.60 s, but it slides twice for 32 s.
+    _ = cast.dri.send(Server.runs.commit(cast.id, [100, 100, 100, 40, 100]))
+    for (nav, dri, plan) in [("bo", "cy", careful), ("di", "ed", steady), ("flo", "gus", careful)] {
+      _ = rivals(cast, nav, dri).1.send(Server.runs.commit(cast.id, plan))
+    }
+
+    tab = cast.nav.open_tab("/rallies/{cast.id}")
+    expect tab.texts(css("tbody .place")) == ["1", "1", "3", "4"]
+    expect tab.texts(css("tbody .row-link")) == ["bo & cy", "flo & gus", "di & ed", "nav & dri"]
+    expect tab.texts(css("tbody .total")) == ["0:32.10", "0:32.10", "0:42.13", "0:58.60"]
+    expect tab.texts(css("tbody .gap")) == ["–", "–", "+10.03", "+26.50"]
+    expect tab.texts(css("tbody .slides")) == ["Clean", "Clean", "1 (+10.00)", "2 (+32.00)"]
+    expect tab.texts(css("tr:has(.own) .row-link")) == ["nav & dri"]
+  })
+}
+
+test "times are sealed for whoever hasn't had their run, until the rally is over" {
+  play(() => {
+    cast = briefed_cast()
+    (nav, dri) = rivals(cast, "bo", "cy")
+    _ = cast.dri.send(Server.runs.commit(cast.id, steady))
+    for waiting in [nav, copy dri, joined("di")] {
+      expect waiting.send(Server.standings.list(cast.id)) is none
+    }
+
+    tab = dri.open_tab("/rallies/{cast.id}")
+    expect tab.has_text(css("main"), "Times are sealed") and tab.is_visible("Finished")
+
+    close_rally(cast.id, cast.org)
+    tab.reload()
+    expect tab.texts(css("tbody .total")) == ["0:42.13"]
+    expect tab.count(css(".row-link")) == 0 and tab.count(css(".map")) == 0
+  })
+}
