@@ -3,7 +3,12 @@
 /* Marshals' orange on the warm gray of a road book. */
 @palette { color: #d9480f; gray: warm }
 
-:root { --radius: 0.5rem; --paper: light-dark(#fef3c7, #3a3018); --ghost: light-dark(#0f766e, #5eead4) }
+:root {
+  --radius: 0.5rem;
+  --paper: light-dark(#fef3c7, #3a3018);
+  --ghost: light-dark(#0f766e, #5eead4);
+  --slide: light-dark(#be123c, #fb7185);
+}
 
 h1 { font-weight: 800; font-style: italic; letter-spacing: -0.02em }
 

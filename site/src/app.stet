@@ -10,6 +10,7 @@ import ./home_screen
 import ./notes_screen
 import ./people_screen
 import ./rally_screen
+import ./replay_screen
 import ./reset_screens
 import ./sign_in { SignInForm }
 

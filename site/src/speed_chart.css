@@ -7,6 +7,8 @@ text { dominant-baseline: central; text-anchor: middle; fill: var(--muted-foregr
 .safe rect { fill: var(--kind); opacity: 0.16 }
 .safe path { stroke: var(--kind); stroke-width: 2.5 }
 
+.slide { fill: var(--slide); opacity: 0.2 }
+
 polyline { fill: none; stroke-linejoin: round }
 .trace { stroke: var(--primary); stroke-width: 3 }
 .ghost-trace { stroke: var(--ghost); stroke-width: 2; stroke-dasharray: 5 4 }

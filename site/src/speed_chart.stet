@@ -1,7 +1,8 @@
 // Speed against distance. Each screen draws the layers that its reader may see.
-import ../../share/car { Reading, fastest, step_length }
+import ../../share/car { Reading, fastest, section_length, step_length }
 import ../../share/notes { PinnedNote }
 import ../../share/road { Piece, stretches }
+import ../../share/run { Split }
 import ./wording { meters }
 
 const left = 44.0
@@ -66,4 +67,11 @@ pub view Trace(scale: Scale, readings: [Reading], is_ghost: Bool = false) {
   })
 
   <polyline class={if is_ghost { "ghost-trace" } else { "trace" }} points={@points.join(" ")}/>
+}
+
+pub view Slides(scale: Scale, splits: [Split]) {
+  for i, split in splits if split.has_slid() key i {
+    (from, to) = (scale.x(F64(i * section_length)), scale.x(F64((i + 1) * section_length)))
+    <rect class="slide" x={from} y={top} width={to - from} height={height}/>
+  }
 }

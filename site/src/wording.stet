@@ -12,6 +12,8 @@ pub fn seconds(time: Int) -> Text {
   "{sign}{time.abs() / 100}.{(time.abs() % 100).zero_pad(2)}"
 }
 
+pub fn signed(time: Int) -> Text { if time > 0 { "+{seconds(time)}" } else { seconds(time) } }
+
 // A time as it's shown on a stage clock.
 pub fn clock(time: Int) -> Text {
   "{time / 6_000}:{seconds(time % 6_000).pad_start(5, fill: '0')}"

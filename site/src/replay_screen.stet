@@ -1,0 +1,62 @@
+// A pair's run: where they slid, and where they lost time.
+import ../../src/rallies
+import ../../src/runs { Replay }
+import ../../src/standings
+import ./debrief { Debrief }
+import ./layout { Shell }
+import ./pair_list { crew_name }
+import ./rally_header { RallyHeader }
+import ./speed_chart { SafeSpeeds, Slides, SpeedChart, Trace }
+import ./splits_table { SplitsTable, lines_of }
+import ./wording { clock, signed }
+
+view ReplayScreen(id: Text, pair_id: Text) at "/rallies/{id}/replays/{pair_id}" in Shell {
+  live rally = await Server.rallies.one(id)
+  live replay = await Server.runs.replay(id, pair_id)
+  live ranked = await Server.standings.list(id)
+  live lines = lines_of(@replay)
+
+  <RallyHeader rally={@rally} part={crew_name(@replay.crew)}/>
+  <dl class="stats">
+    <div><dt>"Total"</dt><dd>{clock(@replay.run.total)}</dd></div>
+    if @ranked is some(all) and all.first_where(it => it.crew.id == pair_id) is some(standing) {
+      <div>
+        <dt>if @rally.status == :over { "Place" } else { "Place so far" }</dt>
+        <dd>"{standing.place} of {all.size}"</dd>
+      </div>
+    }
+    <div><dt>"Slides"</dt><dd>"{@replay.run.slides()}"</dd></div>
+    <div>
+      <dt>"Off the perfect {clock(@replay.perfect.total)}"</dt>
+      <dd>"{signed(@replay.run.total - @replay.perfect.total)} s"</dd>
+    </div>
+  </dl>
+  <RunChart length={@rally.length} replay={@replay}/>
+  <section>
+    <h2>"Where the time went"</h2>
+    <Debrief lines={@lines} notes={@replay.notes}/>
+  </section>
+  <section>
+    <h2>"Section by section"</h2>
+    <SplitsTable lines={@lines} total={@replay.run.total}/>
+  </section>
+}
+
+view RunChart(length: Int, replay: Replay) {
+  <figure class="run-chart">
+    <SpeedChart length={length} label="The car's speed, against the safe speeds" notes={replay.notes}>
+      view layers(scale) {
+        <SafeSpeeds scale={scale} pieces={replay.road.pieces}/>
+        <Slides scale={scale} splits={replay.run.splits}/>
+        <Trace scale={scale} readings={replay.perfect.readings} is_ghost={true}/>
+        <Trace scale={scale} readings={replay.run.readings}/>
+      }
+    </SpeedChart>
+    <figcaption class="legend">
+      <span class="key-run">"This run, km/h"</span>
+      <span class="key-ghost">"The perfect run"</span>
+      <span class="key-safe">"Safe speed"</span>
+      <span class="key-slide">"Slide"</span>
+    </figcaption>
+  </figure>
+}

@@ -1,0 +1,79 @@
+// A run section by section, beside the perfect one.
+import fields
+import extra/data_table { Query }
+import ../../share/car { section_length }
+import ../../share/road { Kind, by_section }
+import ../../src/runs { Replay }
+import ./kind_icon { KindIcon }
+import ./wording { seconds, signed, span }
+
+// `lost` is against the perfect run. It's negative where the car was quicker, and paid for it later.
+pub data Line {
+  from: Int,
+  kind: Kind,
+  safe_speed: Int,
+  target: Int,
+  perfect_target: Int,
+  top_speed: Int,
+  time: Int,
+  penalty: Int,
+  lost: Int,
+}
+
+pub Line is fields.Fields
+
+pub fn Line.span(self) -> Text { span(@from, @from + section_length) }
+
+pub fn lines_of(replay: Replay) -> List<Line> {
+  pieces = by_section(replay.road.pieces)
+  List.filled_by(pieces.size, i => {
+    split = replay.run.splits[i]
+    Line {
+      from: i * section_length,
+      kind: pieces[i].kind,
+      safe_speed: pieces[i].safe_speed,
+      target: split.target,
+      perfect_target: replay.perfect.splits[i].target,
+      top_speed: split.top_speed,
+      time: split.time,
+      penalty: split.penalty,
+      lost: split.total() - replay.perfect.splits[i].total(),
+    }
+  })
+}
+
+pub view SplitsTable(lines: List<Line>, total: Int) {
+  // The longest road fits on one page.
+  var query = Query { page_size: 50 }
+  live columns = [
+    data_table.column("from", "Section"),
+    data_table.column("safe_speed", "Safe km/h"),
+    data_table.column("target", "Asked"),
+    data_table.column("top_speed", "Reached"),
+    data_table.column("time", "Time (s)"),
+    data_table.column("penalty", "Penalty (s)"),
+    data_table.column("lost", "Lost (s)"),
+  ]
+
+  live table = data_table.table(lines, line => "{line.from}", @columns, @query, default_sort: "from", on.query: @query = value)
+
+  <data_table.Table table={@table} label="Sections" class="splits pin-first" cards={false}>
+    view cell(line, field) {
+      match field {
+        "from" => <span class="section"><KindIcon kind={line.kind}/>{line.span()}</span>
+        "top_speed" => <span class.slid={line.penalty > 0}>"{line.top_speed}"</span>
+        "time" => <span class="time">{seconds(line.time)}</span>
+        "penalty" => <span class="penalty" class.slid={line.penalty > 0}>
+          if line.penalty > 0 { {signed(line.penalty)} } else { "–" }
+        </span>
+        "lost" => <span class="lost">if line.lost == 0 { "–" } else { {signed(line.lost)} }</span>
+        else => "{@table.cell_text(line, field)}"
+      }
+    }
+  </data_table.Table>
+  <p class="sum">
+    "{seconds(lines.sum(line => line.time))} s of driving + "
+    "{seconds(lines.sum(line => line.penalty))} s of penalties = "
+    <strong>"{seconds(total)} s"</strong>
+  </p>
+}
