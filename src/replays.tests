@@ -1,6 +1,6 @@
 // What a replay's screen shows. The figures are from a model of the car in exact fractions.
 import test_tabs { BrowserTab, css }
-import server/scenarios
+import server/scenarios { wait }
 import ../share/car { Speed }
 import ./main { play }
 import ./pace_notes { briefed_cast }
@@ -66,5 +66,25 @@ test "a perfect run has lost no time" {
     tab = watch([200, 200, 40, 40, 90])
     expect tab.texts(css(".stats dd")) == ["0:28.87", "1 of 1", "0", "0.00 s"]
     expect tab.is_visible("Nowhere. It couldn't have been driven faster.")
+  })
+}
+
+test "the replay can be wound to any moment, and plays to the finish" {
+  play(() => {
+    tab = watch(late)
+    expect tab.count(css(".skid")) == 2
+    expect tab.texts(css(".dials strong")) == ["0", "0:00.00", "0.00"]
+    expect tab.texts(css("[aria-current] .slip-text")) == ["flat out"]
+
+    // The car reaches the hairpin after 7.18 + 3.60 + 3.60 s.
+    tab.type("Moment of the run", "1438")
+    expect tab.texts(css(".dials strong")) == ["100", "0:14.38", "+26.00"]
+    expect tab.texts(css("[aria-current] .slip-text")) == ["brake hairpin"]
+    expect tab.count(css(".is-sliding")) == 1
+
+    tab.click("Play")
+    wait(4s)
+    expect tab.texts(css(".dials strong")) == ["100", "0:26.60", "+32.00"]
+      and tab.is_visible("Play")
   })
 }

@@ -8,7 +8,9 @@ import ./wording { signed }
 pub view Debrief(lines: [Line], notes: [PinnedNote]) {
   live worst = lines.filter(line => line.lost > 0).sorted_by(line => -line.lost)
 
-  if @worst.is_empty() { <p class="empty">"Nowhere. It couldn't have been driven faster."</p> }
+  if @worst.is_empty() {
+    <p class="empty">"Nowhere. It couldn't have been driven faster."</p>
+  }
   <ol class="columns debrief">
     for line in @worst[..min(3, @worst.size)] key line.from {
       <li class="card" class.has-slid={line.penalty > 0}>

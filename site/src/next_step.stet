@@ -35,7 +35,9 @@ pub view NextStep(rally: Summary) {
       </a>
       :await_run => <a class="button" href="/rallies/{rally.id}/notes">"Read your notes"</a>
       :review => if rally.pair_id is some(pair_id) {
-        <a class="button primary" href="/rallies/{rally.id}/replays/{pair_id}">"Watch your replay"</a>
+        <a class="button primary" href="/rallies/{rally.id}/replays/{pair_id}">
+          "Watch your replay"
+        </a>
       }
       :admit | :organize => <CloseButton rally={rally}/>
       else => {}

@@ -5,6 +5,7 @@ import ../../src/standings
 import ./debrief { Debrief }
 import ./layout { Shell }
 import ./pair_list { crew_name }
+import ./playback { Playback }
 import ./rally_header { RallyHeader }
 import ./speed_chart { SafeSpeeds, Slides, SpeedChart, Trace }
 import ./splits_table { SplitsTable, lines_of }
@@ -21,7 +22,9 @@ view ReplayScreen(id: Text, pair_id: Text) at "/rallies/{id}/replays/{pair_id}" 
     <div><dt>"Total"</dt><dd>{clock(@replay.run.total)}</dd></div>
     if @ranked is some(all) and all.first_where(it => it.crew.id == pair_id) is some(standing) {
       <div>
-        <dt>if @rally.status == :over { "Place" } else { "Place so far" }</dt>
+        <dt>
+          if @rally.status == :over { "Place" } else { "Place so far" }
+        </dt>
         <dd>"{standing.place} of {all.size}"</dd>
       </div>
     }
@@ -31,6 +34,7 @@ view ReplayScreen(id: Text, pair_id: Text) at "/rallies/{id}/replays/{pair_id}" 
       <dd>"{signed(@replay.run.total - @replay.perfect.total)} s"</dd>
     </div>
   </dl>
+  <Playback replay={@replay} surface={@rally.terms.surface}/>
   <RunChart length={@rally.length} replay={@replay}/>
   <section>
     <h2>"Where the time went"</h2>
@@ -44,7 +48,11 @@ view ReplayScreen(id: Text, pair_id: Text) at "/rallies/{id}/replays/{pair_id}" 
 
 view RunChart(length: Int, replay: Replay) {
   <figure class="run-chart">
-    <SpeedChart length={length} label="The car's speed, against the safe speeds" notes={replay.notes}>
+    <SpeedChart
+      length={length}
+      label="The car's speed, against the safe speeds"
+      notes={replay.notes}
+    >
       view layers(scale) {
         <SafeSpeeds scale={scale} pieces={replay.road.pieces}/>
         <Slides scale={scale} splits={replay.run.splits}/>

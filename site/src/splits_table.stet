@@ -7,7 +7,8 @@ import ../../src/runs { Replay }
 import ./kind_icon { KindIcon }
 import ./wording { seconds, signed, span }
 
-// `lost` is against the perfect run. It's negative where the car was quicker, and paid for it later.
+// `lost` is against the perfect run. It's negative where the car was quicker, and paid for it
+// later.
 pub data Line {
   from: Int,
   kind: Kind,
@@ -55,7 +56,14 @@ pub view SplitsTable(lines: List<Line>, total: Int) {
     data_table.column("lost", "Lost (s)"),
   ]
 
-  live table = data_table.table(lines, line => "{line.from}", @columns, @query, default_sort: "from", on.query: @query = value)
+  live table = data_table.table(
+    lines,
+    line => "{line.from}",
+    @columns,
+    @query,
+    default_sort: "from",
+    on.query: @query = value,
+  )
 
   <data_table.Table table={@table} label="Sections" class="splits pin-first" cards={false}>
     view cell(line, field) {
@@ -66,7 +74,9 @@ pub view SplitsTable(lines: List<Line>, total: Int) {
         "penalty" => <span class="penalty" class.slid={line.penalty > 0}>
           if line.penalty > 0 { {signed(line.penalty)} } else { "–" }
         </span>
-        "lost" => <span class="lost">if line.lost == 0 { "–" } else { {signed(line.lost)} }</span>
+        "lost" => <span class="lost">
+          if line.lost == 0 { "–" } else { {signed(line.lost)} }
+        </span>
         else => "{@table.cell_text(line, field)}"
       }
     }

@@ -39,8 +39,7 @@ pub view StandingsTable(rally: Summary, standings: [Standing]) {
     data_table.column("gap", "Behind", sortable: false),
   ]
 
-  live table =
-    data_table.table(@lines, line => line.id, @columns, default_sort: "total")
+  live table = data_table.table(@lines, line => line.id, @columns, default_sort: "total")
 
   <data_table.Table table={@table} label="Standings" class="standings">
     view cell(line, field) {

@@ -12,7 +12,9 @@ pub fn seconds(time: Int) -> Text {
   "{sign}{time.abs() / 100}.{(time.abs() % 100).zero_pad(2)}"
 }
 
-pub fn signed(time: Int) -> Text { if time > 0 { "+{seconds(time)}" } else { seconds(time) } }
+pub fn signed(time: Int) -> Text {
+  if time > 0 { "+{seconds(time)}" } else { seconds(time) }
+}
 
 // A time as it's shown on a stage clock.
 pub fn clock(time: Int) -> Text {
