@@ -53,3 +53,7 @@ fieldset[name=code] { display: contents }
 .kind-left, .kind-right { --kind: light-dark(#2563eb, #60a5fa) }
 .kind-crest { --kind: light-dark(#a16207, #facc15) }
 .kind-icon { display: inline-grid; flex: none; place-items: center; width: 1.875rem; height: 1.875rem; border-radius: 0.375rem; color: var(--kind); background: color-mix(in srgb, var(--kind) 14%, transparent) }
+
+.on-tarmac { --ground: light-dark(#dde9c8, #1f2b1c); --tree: light-dark(#b4cd98, #30432a); --lane: #4b5058 }
+.on-gravel { --ground: light-dark(#ece3c4, #2b2719); --tree: light-dark(#c4c894, #3f4226); --lane: #8d7355 }
+.on-snow { --ground: light-dark(#eef4f9, #1b2530); --tree: light-dark(#c3d7dc, #2b3d49); --lane: #8499ad }

@@ -2,8 +2,10 @@ import test_tabs { css, open_tab }
 import server/scenarios { TestClient, anonymous }
 import ./account { join_by_form, joined }
 import ./main { play }
+import ./pace_notes { briefed_cast }
 import ./pairs { Cast, admit_newest, admitted_cast, formed_cast, newest_crew }
 import ./roads { opened_rally }
+import ./runs { rivals, steady }
 
 with scenarios, test_tabs
 
@@ -69,5 +71,22 @@ test "an organizer is told who would be shut out before closing" {
     tab.click("Close it")
     expect tab.is_visible("This rally is over") and tab.is_visible("Didn't finish")
     expect dri.open_tab("/rallies/{id}").is_visible("The rally closed before your run")
+  })
+}
+
+test "the first screen puts a rally under Your move only for the person whose turn it is" {
+  play(() => {
+    expect joined("early").open_tab("/").has_text(css("main"), "No rally is open.")
+    cast = briefed_cast()
+    _ = rivals(cast, "bo", "cy").1.send(Server.runs.commit(cast.id, steady))
+    (driver, navigator) = (cast.dri.open_tab("/"), cast.nav.open_tab("/"))
+    expect driver.texts(css(`[aria-label="Your move"] .badge`)) == ["Your turn to drive"]
+    expect navigator.texts(css(`[aria-label="Under way"] .badge`)) == ["Your driver has the notes"]
+    expect navigator.texts(css(".rally-card small")) == ["1 of 2 driven"]
+
+    close_rally(cast.id, cast.org)
+    driver.reload()
+    expect driver.count(css(".rally-card")) == 0
+    expect driver.texts(css("tbody td")) == ["Col de Turini", "org", "Tarmac", "0.5 km", "1"]
   })
 }

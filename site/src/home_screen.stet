@@ -4,11 +4,17 @@ import router
 import widgets/dialog
 import ../../share/terms { Surface }
 import ../../src/rallies { Summary }
+import ./how_to_play { HowToPlay }
 import ./layout { Field, Shell }
+import ./past_rallies { PastRallies }
 import ./rally_header { Facts }
+import ./step_words { headline, is_your_move }
 
 view HomeScreen() at "/" in Shell {
   live all = await Server.rallies.list()
+  live waiting_for_you = @all.filter(rally => is_your_move(rally.step))
+  live under_way = @all.filter(rally => rally.status == :open and not is_your_move(rally.step))
+  live past = @all.filter(rally => rally.status == :over)
   var is_organizing = false
 
   <header>
@@ -18,16 +24,47 @@ view HomeScreen() at "/" in Shell {
       "Organize a rally"
     </button>
   </header>
-  <ul class="rally-cards">
-    for rally in @all { <RallyCard rally={rally}/> }
-  </ul>
+  if @waiting_for_you.is_empty() and @under_way.is_empty() {
+    <p class="empty">"No rally is open. Why not build a road for your friends?"</p>
+  }
+  <RallyCards heading="Your move" rallies={@waiting_for_you}/>
+  <RallyCards heading="Under way" rallies={@under_way}/>
+  if not @past.is_empty() {
+    <section><h2>"Past rallies"</h2><PastRallies rallies={@past}/></section>
+  }
+  <section><h2>"How to play"</h2><HowToPlay/></section>
   if @is_organizing { <NewRallyDialog on.close={@is_organizing = false}/> }
 }
 
+view RallyCards(heading: Str, rallies: [Summary]) {
+  if not rallies.is_empty() {
+    <section aria-label={heading}>
+      <h2>{heading}</h2>
+      <ul class="rally-cards">
+        for rally in rallies { <RallyCard rally={rally}/> }
+      </ul>
+    </section>
+  }
+}
+
 view RallyCard(rally: Summary) {
-  <li class="card rally-card">
+  <li class="card rally-card on-{rally.terms.surface.name}">
     <h3><a href="/rallies/{rally.id}">{rally.terms.title}</a></h3>
     <Facts rally={rally}/>
+    <div class="row">
+      <span
+        class="badge"
+        class.primary={is_your_move(rally.step)}
+        class.success={rally.step == :enter}
+      >
+        {headline(rally.step)}
+      </span>
+      if rally.progress.admitted > 0 {
+        <small class="muted end">
+          "{rally.progress.finished} of {rally.progress.admitted} driven"
+        </small>
+      }
+    </div>
   </li>
 }
 

@@ -1,10 +1,6 @@
 .map-frame { border-radius: var(--radius); overflow: hidden; border: 1px solid var(--border) }
 .map { display: block; width: 100% }
 
-.on-tarmac { --ground: light-dark(#dde9c8, #1f2b1c); --tree: light-dark(#b4cd98, #30432a); --lane: #4b5058 }
-.on-gravel { --ground: light-dark(#ece3c4, #2b2719); --tree: light-dark(#c4c894, #3f4226); --lane: #8d7355 }
-.on-snow { --ground: light-dark(#eef4f9, #1b2530); --tree: light-dark(#c3d7dc, #2b3d49); --lane: #8499ad }
-
 .ground { fill: var(--ground) }
 .tree { fill: var(--tree) }
 
