@@ -32,7 +32,7 @@ test "the section times and penalties on the screen add up to the total" {
     // The perfect run takes 7.18, 3.04, 4.65, 9.00 and 5.00 s.
     expect tab.is_visible("Off the perfect 0:28.87")
     expect tab.texts(css(".splits .lost")) == ["–", "+0.56", "−1.05", "+24.32", "+5.90"]
-    expect tab.texts(css(".splits tbody tr:nth-child(5) td"))[1..4].list() == ["90", "100", "100"]
+    expect tab.texts(css(".splits tbody tr:nth-child(5) td"))[4..].list() == ["90", "100", "100"]
   })
 }
 

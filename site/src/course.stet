@@ -5,7 +5,7 @@ import ../../share/car { step_length }
 import ../../share/road { Piece }
 
 pub const map_width = 800.0
-pub const map_height = 400.0
+pub const map_height = 380.0
 const margin = 56.0
 const degree = 3.141592653589793 / 180.0
 
@@ -51,7 +51,11 @@ pub fn Course.line(self, from: Int, to: Int) -> Text {
 // Returns places for trees, clear of the road and its signs.
 pub fn Course.trees(self) -> List<Point> {
   var rng = random.new(7)
-  spots = List.filled_by(90, _ => Point { x: rng.float() * map_width, y: rng.float() * map_height })
+  spots = List.filled_by(90, _ => Point {
+    x: rng.float() * map_width,
+    y: rng.float() * (map_height - 10.0),
+  })
+
   spots.filter(spot => @points.all(it => (it.x - spot.x).abs() + (it.y - spot.y).abs() > 75.0))
 }
 

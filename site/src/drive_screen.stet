@@ -69,7 +69,7 @@ view PlanForm(rally: Summary, pinned: List<PinnedNote>) {
     <div class="workbench">
       <div class="stack">
         <p class="muted">
-          "Work down from the start. A section that you leave alone keeps the speed before it."
+          "Work down from the start, setting speeds in km/h. A section that you leave alone keeps the speed before it."
         </p>
         <ol class="sections">
           for i, speed in @plan key i {
@@ -84,6 +84,7 @@ view PlanForm(rally: Summary, pinned: List<PinnedNote>) {
         </ol>
       </div>
       <div class="stack stays">
+        <h2>"What the car will do"</h2>
         <SpeedChart
           length={rally.length}
           label="How fast your plan makes the car go"

@@ -39,13 +39,12 @@ pub view NextStep(rally: Summary) {
           "Watch your replay"
         </a>
       }
-      :admit | :organize => <CloseButton rally={rally}/>
       else => {}
     }
   </StepCard>
 }
 
-view CloseButton(rally: Summary) {
+pub view CloseButton(rally: Summary) {
   live decision = calls.deciding_on(rally.progress)
 
   fn close() {

@@ -5,7 +5,7 @@ import ../../src/rallies { Summary }
 import ../../src/roads
 import ../../src/standings { Standing }
 import ./layout { Shell }
-import ./next_step { NextStep }
+import ./next_step { CloseButton, NextStep }
 import ./opening { Opening }
 import ./pair_list { PairList }
 import ./rally_header { RallyHeader }
@@ -17,7 +17,9 @@ view RallyScreen(id: Text) at "/rallies/{id}" in Shell {
   live crews = await Server.pairs.list(id)
   live ranked = await Server.standings.list(id)
 
-  <RallyHeader rally={@rally}/>
+  <RallyHeader rally={@rally}>
+    if @rally.step is :admit | :organize { <CloseButton rally={@rally}/> }
+  </RallyHeader>
   if @rally.status != :building {
     <NextStep rally={@rally}/>
     if @ranked is some(standings) and not standings.is_empty() {

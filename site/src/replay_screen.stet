@@ -42,6 +42,9 @@ view ReplayScreen(id: Text, pair_id: Text) at "/rallies/{id}/replays/{pair_id}" 
   </section>
   <section>
     <h2>"Section by section"</h2>
+    <p class="muted">
+      "Time is lost against the perfect run, which is the fastest one with no slide."
+    </p>
     <SplitsTable lines={@lines} total={@replay.run.total}/>
   </section>
 }

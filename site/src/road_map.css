@@ -1,7 +1,8 @@
-.map-frame { border-radius: var(--radius); overflow: hidden; border: 1px solid var(--border) }
+/* The zoom buttons sit in the padding, where they hide none of the road. */
+.map-frame { padding-bottom: 1.75rem; border: 1px solid var(--border); border-radius: var(--radius); overflow: hidden; background: var(--ground) }
+.map-frame :global(.zoomable-frame) { background: none }
 .map { display: block; width: 100% }
 
-.ground { fill: var(--ground) }
 .tree { fill: var(--tree) }
 
 .paving { fill: none; stroke-linejoin: round }

@@ -12,14 +12,13 @@ pub view RoadMap(pieces: [Piece], surface: Surface, overlay: view(Course)) {
   live placed = stretches(pieces)
   live length = length_of(pieces)
 
-  <Zoomable label="Map of the road" class="map-frame">
+  <Zoomable label="Map of the road" class="map-frame on-{surface.name}">
     <svg
-      class="map on-{surface.name}"
+      class="map"
       viewBox="0 0 {map_width} {map_height}"
       role="img"
       aria-label="The road from above"
     >
-      <rect class="ground" width={map_width} height={map_height}/>
       for i, tree in @course.trees() key i {
         <path class="tree" transform={placed_at(tree)} d="M0-13 6-3H3L9 6H-9L-3-3H-6Z"/>
       }

@@ -1,3 +1,4 @@
+.chart-box { container-type: inline-size }
 .chart { display: block; width: 100%; font-size: 13px }
 text { dominant-baseline: central; text-anchor: middle; fill: var(--muted-foreground) }
 .speed-tick { text-anchor: end }
@@ -17,8 +18,13 @@ polyline { fill: none; stroke-linejoin: round }
 .pin text { fill: var(--background); font-size: 12px; font-weight: 700 }
 .pin-line { stroke: var(--foreground); stroke-dasharray: 2 4; opacity: 0.4 }
 
-/* The drawing shrinks with the screen, so its words have to grow. */
-@media (width < 40rem) {
+/* The drawing scales with its box, so its words have to scale the other way. */
+@container (width > 52rem) {
+  .chart { font-size: 9px }
+  .chart .pin { scale: 0.75 }
+}
+
+@container (width < 30rem) {
   .chart { font-size: 20px }
   .chart .pin { scale: 1.4 }
 }

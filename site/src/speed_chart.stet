@@ -21,24 +21,26 @@ pub view SpeedChart(length: Int, label: Str, notes: [PinnedNote], layers: view(S
   live scale = Scale { length }
   live tick = if length <= 1_000 { 100 } else { 500 }
 
-  <svg class="chart" viewBox="0 0 800 244" role="img" aria-label={label}>
-    for speed in 50..=fastest by 50 {
-      <path class="grid" d="M{left} {@scale.y(speed)}h{width}"/>
-      <text class="speed-tick" x={left - 6.0} y={@scale.y(speed)}>"{speed}"</text>
-    }
-    for distance in List.filled_by(length.ceil_div(@tick), i => i * @tick) {
-      <path class="grid" d="M{@scale.x(F64(distance))} {top}v{height + 4.0}"/>
-      <text class="distance-tick" x={@scale.x(F64(distance))} y="234">{meters(distance)}</text>
-    }
-    layers(@scale)
-    <path class="axis" d="M{left} {top + height}h{width}"/>
-    for i, pinned in notes {
-      <g transform="translate({@scale.x(F64(pinned.note.at)).to_fixed(1)} 14)">
-        <path class="pin-line" d="M0 0V{top + height - 14.0}"/>
-        <Pin number={i + 1}/>
-      </g>
-    }
-  </svg>
+  <div class="chart-box">
+    <svg class="chart" viewBox="0 0 800 244" role="img" aria-label={label}>
+      for speed in 50..=fastest by 50 {
+        <path class="grid" d="M{left} {@scale.y(speed)}h{width}"/>
+        <text class="speed-tick" x={left - 6.0} y={@scale.y(speed)}>"{speed}"</text>
+      }
+      for distance in List.filled_by(length.ceil_div(@tick), i => i * @tick) {
+        <path class="grid" d="M{@scale.x(F64(distance))} {top}v{height + 4.0}"/>
+        <text class="distance-tick" x={@scale.x(F64(distance))} y="234">{meters(distance)}</text>
+      }
+      layers(@scale)
+      <path class="axis" d="M{left} {top + height}h{width}"/>
+      for i, pinned in notes {
+        <g transform="translate({@scale.x(F64(pinned.note.at)).to_fixed(1)} 14)">
+          <path class="pin-line" d="M0 0V{top + height - 14.0}"/>
+          <Pin number={i + 1}/>
+        </g>
+      }
+    </svg>
+  </div>
 }
 
 // A note's number, for a chart or a map.

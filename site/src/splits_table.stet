@@ -48,12 +48,12 @@ pub view SplitsTable(lines: List<Line>, total: Int) {
   var query = Query { page_size: 50 }
   live columns = [
     data_table.column("from", "Section"),
-    data_table.column("safe_speed", "Safe km/h"),
-    data_table.column("target", "Asked"),
-    data_table.column("top_speed", "Reached"),
     data_table.column("time", "Time (s)"),
     data_table.column("penalty", "Penalty (s)"),
     data_table.column("lost", "Lost (s)"),
+    data_table.column("safe_speed", "Safe km/h"),
+    data_table.column("target", "Asked"),
+    data_table.column("top_speed", "Reached"),
   ]
 
   live table = data_table.table(

@@ -22,7 +22,8 @@ pub table headline(step: Step) -> Str {
 pub fn advice(step: Step) -> Str {
   match step {
     :build => "Open it when you're happy with the road, and pairs can start to form."
-    :admit => "Admit them if you know that they're two people. Their navigator then sees the road."
+    :admit =>
+      "Admit them below, if you know that they're two people. Their navigator then sees the road."
     :organize => "Send people this page's address, and close the rally when everyone has driven."
     :enter =>
       "Take a free seat below, or start a pair. A navigator sees the road, and a driver doesn't."
