@@ -135,6 +135,25 @@ table turn_refusal(seat: Seat, stage: Stage) -> Str? {
 
 // ## Roads
 
+// Whether the user is the driver of a pair in this rally that hasn't had its run.
+spec fn has_yet_to_drive(db: State, user_id: Str, rally_id: Str) -> Bool {
+  any pair_id: Text {
+    db.pairs.row((rally_id, pair_id)) is some(found)
+      and found.driver_id == user_id
+      and found.stage != :finished
+  }
+}
+
+// Whether it's too late for the user to drive in this rally, now or later. By `State.rules`, an
+// organizer can't take a seat, and the seats of an admitted pair can't be left.
+spec fn has_no_run_ahead(db: State, user_id: Str, rally_id: Str) -> Bool {
+  db.rallies.row(rally_id)?.organizer_id == user_id or any pair_id: Text {
+    db.pairs.row((rally_id, pair_id)) is some(found)
+      and ((found.navigator_id == user_id and found.stage != :forming)
+        or (found.driver_id == user_id and found.stage == :finished))
+  }
+}
+
 pub fn may_see_road(db: State, user: User, rally_id: Str) -> Bool {
   own = entry(db, user, rally_id) else return db.rallies.get(rally_id)?.organizer_id == user.id
   match own.seat {
@@ -144,6 +163,9 @@ pub fn may_see_road(db: State, user: User, rally_id: Str) -> Bool {
 }
 
 pub fn road(db: State, user: User, rally_id: Str) -> Road {
+  claim if has_yet_to_drive(db, user.id, rally_id) { fails }
+  claim if succeeds { has_no_run_ahead(db, user.id, rally_id) }
+
   _ = rally(db, user, rally_id)
   if not may_see_road(db, user, rally_id) {
     fail calls.forbidden(
@@ -162,6 +184,13 @@ pub fn own_notes(db: State, user: User, rally_id: Str) -> List<PinnedNote> {
 }
 
 pub fn notes(db: State, user: User, key: PairKey) -> List<PinnedNote> {
+  // Until notes are handed over, only their navigator reads them.
+  claim if succeeds
+      and db.pairs.row(key) is some(writers)
+      and writers.stage is :forming | :writing {
+    writers.navigator_id == user.id
+  }
+
   found = pair(db, user, key.0, key.1)
   may_read = match found.stage {
     :forming | :writing => found.navigator_id == user.id
@@ -188,6 +217,9 @@ pub fn may_see_replays(db: State, user: User, rally_id: Str) -> Bool {
 }
 
 pub fn run(db: State, user: User, key: PairKey) -> Run {
+  claim if has_yet_to_drive(db, user.id, key.0) { fails }
+  claim if succeeds { has_no_run_ahead(db, user.id, key.0) }
+
   _ = rally(db, user, key.0)
   if not may_see_replays(db, user, key.0) {
     fail calls.forbidden("Replays are only shown to pairs who have had their own run.")
@@ -202,6 +234,10 @@ pub data Score { total: Int, penalties: Int, slides: Int }
 
 // Returns none while the times are sealed, since even a total hints at how fast the road is.
 pub fn scores(db: State, user: User, rally_id: Str) -> List<(PairKey, Score)>? {
+  claim if succeeds and has_yet_to_drive(db, user.id, rally_id) {
+    result is none or db.rallies.row(rally_id)?.status == :over
+  }
+
   if rally(db, user, rally_id).status != :over and not may_see_replays(db, user, rally_id) {
     return none
   }

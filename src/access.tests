@@ -1,5 +1,6 @@
 import calls { Edit, Seen }
 import server/access_test { Customer }
+import server/request_search
 import server/scenarios { TestClient, anonymous }
 import server/two_worlds
 import ../share/notes { Note }
@@ -27,7 +28,14 @@ test "each route keeps users apart" with scenarios {
   ])
 }
 
-// The test above lets a `:shared` route send anything. This one plays a scene twice, changing only
+// A rule that's broken gives a 500, so this finds a mutation that lacks a refusal of its own. A
+// search takes most of a minute, so it has one fixed seed.
+test "no request breaks a rule" with scenarios {
+  set_time_limit(10m)
+  request_search.run(play, 1, set_up_users)
+}
+
+// The first test lets a `:shared` route send anything. This one plays a scene twice, changing only
 // a secret, and fails if any route then sends an outsider something different.
 test "only staff can tell what a member's email address is" with scenarios {
   set_time_limit(5m)

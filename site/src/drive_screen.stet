@@ -42,6 +42,7 @@ fn fill_in(chosen: [Speed?]) -> List<Speed> {
 }
 
 view PlanForm(rally: Summary, pinned: List<PinnedNote>) {
+  // allow(unchecked-edit): a plan starts blank, and the server takes only one.
   var draft = Draft.of(Choices { speeds: List<Speed?>.filled(rally.length / section_length, none) })
   live plan = fill_in(@draft.speeds.map(speed => speed.value()))
   live readings = trace(rally.terms.surface, @plan)
