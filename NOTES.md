@@ -44,3 +44,6 @@ The brief leaves these open. Each has the answer that the app gives today.
 - Time lost is measured against the perfect run, which is the fastest one with no slide.
 - The organizer allows 5 to 200 words. Words are separated by spaces, and have at most 12 characters each, so that a sentence can't pass as one word.
 - A navigator has to write at least one note before handing over.
+- A section that a driver leaves blank keeps the speed before it, and the first starts at 60 km/h. A plan that isn't committed yet is kept only on their device.
+- A navigator is mailed when their pair is admitted and when their driver has finished, and a driver when the notes are handed over. An organizer isn't mailed, and sees waiting pairs on their first screen.
+- A rally has no deadline. It's open until its organizer closes it.

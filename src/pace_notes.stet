@@ -4,6 +4,7 @@ import server/backend { Tx, User }
 import server/private_rows { Private }
 import ../share/notes { Note, PinnedNote, are_on_road, words_used }
 import ./access
+import ./post
 import ./state { Pair, SavedNotes, State }
 
 // The notes of the user's own pair, in the order that they come on the road.
@@ -42,6 +43,7 @@ export mutation remove(user: User, edit db: State, rally_id: Text, seen: Seen<Pi
 export mutation hand_over(
   user: User,
   edit db: State,
+  edit tx: Tx,
   rally_id: Text,
   seen: Seen<List<PinnedNote>>,
 ) {
@@ -53,6 +55,7 @@ export mutation hand_over(
   }
 
   db.pairs.put(entry.key, Pair { ..entry.pair, stage: :driving })
+  post.tell_partner(edit tx, rally_id, entry.pair, :handed_over)
 }
 
 fn notes_to_write(db: State, user: User, rally_id: Str) -> List<PinnedNote> {

@@ -3,6 +3,7 @@ import calls { Seen }
 import server/backend { Tx, User }
 import ./access
 import ./account
+import ./post
 import ./state { Pair, Seat, Stage, State }
 
 // The id tells apart two people who have the same name.
@@ -53,12 +54,13 @@ export mutation leave(user: User, edit db: State, rally_id: Text) {
 }
 
 // This shows the navigator the road, so it has to be the two people that the organizer saw.
-export mutation admit(user: User, edit db: State, rally_id: Text, seen: Seen<Crew>) {
+export mutation admit(user: User, edit db: State, edit tx: Tx, rally_id: Text, seen: Seen<Crew>) {
   id = seen.value.id
   pair = access.pair_to_judge(db, user, rally_id, id)
   seen.check_unchanged(crew(db, id, pair))
   if not pair.is_full() { fail calls.invalid("That pair still has a free seat.") }
   db.pairs.put((rally_id, id), Pair { ..pair, stage: :writing })
+  post.tell_partner(edit tx, rally_id, pair, :admitted)
 }
 
 export mutation turn_away(user: User, edit db: State, rally_id: Text, seen: Seen<Crew>) {

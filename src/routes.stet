@@ -6,6 +6,7 @@ import ./account_mail
 import ./pace_notes
 import ./pairs
 import ./people
+import ./post
 import ./rallies
 import ./reset
 import ./roads
@@ -16,7 +17,7 @@ import ./state { database }
 // To keep one user from filling the server, add `calls_per_tenant` (`stet doc OVERLOAD`).
 pub fn config() -> http.Config {
   http.Config {
-    logged_params: ["id"],  // The log shows each mutation's id, so it mustn't be a secret.
+    logged_params: ["id", "rally_id"],  // The log shows these, so they mustn't be secrets.
   }
 }
 
@@ -34,6 +35,7 @@ pub fn add(edit router: backend.Router) {
   backend.add_sign_out(edit router, database)
   router.background(() => account_mail.send_codes(database))
   router.background(() => account_mail.send_links(database))
+  router.background(() => post.send_letters())
 }
 
 // Says who sent each request.

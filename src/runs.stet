@@ -1,6 +1,6 @@
 // Committing a pair's one run, and playing it back.
 import calls
-import server/backend { User }
+import server/backend { Tx, User }
 import server/private_rows { Private }
 import ../share/car { Speed, section_length }
 import ../share/notes { PinnedNote }
@@ -8,10 +8,11 @@ import ../share/road { Road }
 import ../share/run { Run, drive, perfect }
 import ./access
 import ./pairs { Crew, crew }
+import ./post
 import ./state { Pair, SavedRun, State }
 
 // `plan` has a speed for each section. Returns the pair's id, which is also its replay's.
-export mutation commit(user: User, edit db: State, rally_id: Text, plan: List<Speed>) -> Text {
+export mutation commit(user: User, edit db: State, edit tx: Tx, rally_id: Text, plan: List<Speed>) -> Text {
   entry = access.entry_to_play(db, user, rally_id, :driver)
   rally = access.rally(db, user, rally_id)
   sections = rally.length / section_length
@@ -23,6 +24,7 @@ export mutation commit(user: User, edit db: State, rally_id: Text, plan: List<Sp
   db.pairs.put(entry.key, Pair { ..entry.pair, stage: :finished })
   driven = drive(rally.terms.surface, access.road(db, user, rally_id).safe_speeds(), plan)
   db.runs.put(entry.key, Private(rally_id, SavedRun { run: driven }))
+  post.tell_partner(edit tx, rally_id, entry.pair, :driven)
   entry.key.1
 }
 

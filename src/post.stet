@@ -1,0 +1,63 @@
+// The mail that tells a partner that it's their turn. It has a link, and never the road, the notes
+// or a time.
+import error
+import json { Json }
+import smtp
+import server/backend { Tx }
+import server/jobs
+import server/mail
+import ./mail_settings { Mailer }
+import ./state { Pair, database }
+
+pub table News | subject: Str {
+  admitted     | "The road is ready for your notes"
+  handed_over  | "Your pace notes have arrived"
+  driven       | "Your driver has finished"
+}
+
+data Letter { to: Text, rally_id: Text, news: News }
+
+Letter is Json { is_saved = true }
+
+data Letters {}
+
+Letters is jobs.Queue {
+  name = "letters"
+  Value = Letter
+}
+
+// Call this in the change that moves a pair on, so that a crash can't lose the mail.
+pub fn tell_partner(edit tx: Tx, rally_id: Str, pair: Pair, news: News) {
+  partner = if news == :handed_over { pair.driver_id } else { pair.navigator_id }
+  to = partner else panic("an admitted pair is full")
+  Letters {}.add(edit tx, to, Letter { to, rally_id, news })
+}
+
+// Sends the letters until the server stops. account_mail.stet logs what's wrong with the settings.
+pub fn send_letters() {
+  (mailer, site_url) = (mail_settings.mailer(), mail_settings.site_url()) catch _ { return }
+  Letters {}.run_calls(
+    database,
+    :one_peer,
+    job => send(mailer, site_url, job.value, job.idempotency_key),
+  )
+}
+
+// If this fails, it's called again later.
+fn send(mailer: Mailer, site_url: Href, letter: Letter, key: Str) {
+  member = database.members().get(letter.to) else return
+  rally = database.state().rallies.get(letter.rally_id) else return
+  if member.disabled { return }
+
+  address = smtp.Address.parse_international(member.name)
+    else fail jobs.give_up(error.other("a member's address can't be mailed"))
+  link: Href = "{site_url}/rallies/{letter.rally_id}"
+  message = smtp.Mail {
+    sender: smtp.Mailbox { name: "Pace Notes by Post", address: mailer.sender },
+    to: [smtp.Mailbox { name: "", address }],
+    subject: letter.news.subject,
+    text: "{letter.news.subject}, in {rally.terms.title}.\n\n{link}\n",
+  }
+
+  with mail.Transport = mailer.relay { jobs.require_sent(mail.try_send(key, message)) }
+}
