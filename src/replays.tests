@@ -2,9 +2,12 @@
 import test_tabs { BrowserTab, css }
 import server/scenarios { wait }
 import ../share/car { Speed }
+import ../share/road { Piece, Road }
+import ./account { joined }
 import ./main { play }
-import ./pace_notes { briefed_cast }
-import ./pairs { Cast }
+import ./pace_notes { briefed_cast, hand_over_notes, pin_note }
+import ./pairs { Cast, admit_newest, form_pair }
+import ./roads { opened_rally }
 import ./runs
 
 with scenarios, test_tabs
@@ -86,5 +89,43 @@ test "the replay can be wound to any moment, and plays to the finish" {
     wait(4s)
     expect tab.texts(css(".dials strong")) == ["100", "0:26.60", "+32.00"]
       and tab.is_visible("Play")
+  })
+}
+
+test "the cars, the notes and the slides are at the right places on the map" {
+  play(() => {
+    tab = watch(late)
+    expect place_of(tab, ".map .own") == place_of(tab, ".map .pin:not(.pin + .pin)")
+
+    // The hairpin is the first slide. The car gets there after 14.38 s, and the ghost after 14.87.
+    skid = tab.attribute(css(".skid:not(.skid + .skid)"), "points") else ""
+    hairpin = "translate({skid.cut(' ').0.replace(",", " ")}"
+    tab.type("Moment of the run", "1438")
+    expect place_of(tab, ".map .own") == hairpin and place_of(tab, ".map .ghost") != hairpin
+    tab.type("Moment of the run", "1487")
+    expect place_of(tab, ".map .ghost") == hairpin
+  })
+}
+
+fn place_of(tab: BrowserTab, selector: Str) -> Text {
+  transform = tab.attribute(css(selector), "transform") else panic("it isn't placed")
+  Text(transform.cut(')').0)
+}
+
+test "every section of the longest and slowest road is listed" {
+  play(() => {
+    (org, nav, dri) = (joined("org"), joined("nav"), joined("dri"))
+    pieces = List.filled_by(40, id => Piece { id, kind: :left, length: 100, safe_speed: 30 })
+    id = opened_rally(org, Road { pieces })
+    form_pair(id, nav, dri)
+    admit_newest(id, org)
+    pin_note(id, nav, 3_999, "sorry")
+    hand_over_notes(id, nav)
+    pair_id = dri.send(Server.runs.commit(id, List.filled(40, Speed(31))))
+
+    // Each section is 1 km/h too fast, which costs 2.40 s.
+    tab = dri.open_tab("/rallies/{id}/replays/{pair_id}")
+    expect tab.texts(css(".splits .penalty")) == List.filled(40, "+2.40")
+    expect tab.has_text(css(".sum"), "96.00 s of penalties")
   })
 }

@@ -12,7 +12,13 @@ import ./post
 import ./state { Pair, SavedRun, State }
 
 // `plan` has a speed for each section. Returns the pair's id, which is also its replay's.
-export mutation commit(user: User, edit db: State, edit tx: Tx, rally_id: Text, plan: List<Speed>) -> Text {
+export mutation commit(
+  user: User,
+  edit db: State,
+  edit tx: Tx,
+  rally_id: Text,
+  plan: List<Speed>,
+) -> Text {
   entry = access.entry_to_play(db, user, rally_id, :driver)
   rally = access.rally(db, user, rally_id)
   sections = rally.length / section_length

@@ -136,6 +136,7 @@ test "a driver is warned where the car can't slow down in time" {
     tab.type("Speed for 0–100 m", "200")
     tab.type("Speed for 300–400 m", "30")
     expect tab.texts(css(".where .warning")) == ["167 → only 93"]
+    expect tab.has_text(css(".car-facts"), "from 160 down to 79 km/h, or from 120 to 30.")
   })
 }
 
