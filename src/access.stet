@@ -184,11 +184,9 @@ pub fn own_notes(db: State, user: User, rally_id: Str) -> List<PinnedNote> {
 }
 
 pub fn notes(db: State, user: User, key: PairKey) -> List<PinnedNote> {
-  // Until notes are handed over, only their navigator reads them.
-  claim if succeeds
-      and db.pairs.row(key) is some(writers)
-      and writers.stage is :forming | :writing {
-    writers.navigator_id == user.id
+  // Until notes are handed over only their navigator reads them, and until the run only the pair.
+  claim if succeeds and db.pairs.row(key) is some(owners) and owners.stage != :finished {
+    owners.navigator_id == user.id or (owners.driver_id == user.id and owners.stage == :driving)
   }
 
   found = pair(db, user, key.0, key.1)

@@ -104,6 +104,10 @@ test "the cars, the notes and the slides are at the right places on the map" {
     expect place_of(tab, ".map .own") == hairpin and place_of(tab, ".map .ghost") != hairpin
     tab.type("Moment of the run", "1487")
     expect place_of(tab, ".map .ghost") == hairpin
+
+    // The second note is at 250 m, which the car passes after 7.18 + 3.60 + 1.80 s.
+    tab.type("Moment of the run", "1258")
+    expect place_of(tab, ".map .own") == place_of(tab, ".map .pin + .pin")
   })
 }
 

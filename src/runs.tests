@@ -123,6 +123,9 @@ test "a driver sets speeds by the notes alone, and each carries on until the nex
     expect tab.texts(css(".where small"))
       == ["0 → 99", "99 → 137", "137 → 40", "Holds 40", "40 → 90"]
 
+    // The chart takes 148 pixels for each 100 m from x = 44, and 0.9 for each km/h up from y = 216.
+    expect (tab.attribute(css(".trace"), "points") else "").contains(" 340.0,92.7 ")
+
     tab.click("Commit the run")
     tab.click("Drive it")
     expect own_plan(id, dri) == [200, 200, 40, 40, 90]

@@ -27,6 +27,10 @@ test "the standings rank by time and penalties, and equal totals share a place" 
     expect tab.texts(css("tbody .gap")) == ["–", "–", "+10.03", "+26.50"]
     expect tab.texts(css("tbody .slides")) == ["Clean", "Clean", "1 (+10.00)", "2 (+32.00)"]
     expect tab.texts(css("tr:has(.own) .row-link")) == ["nav & dri"]
+
+    tab.click("di & ed")
+    expect tab.texts(css(".stats dd"))[..2].list() == ["0:42.13", "3 of 4"]
+    expect tab.texts(css(".slip-text")) == ["di says slow"]
   })
 }
 
