@@ -30,10 +30,22 @@ pub spec fn brakes_within_limit(surface: Surface, before: Int, after: Int) -> Bo
   (before * before - after * after) * 100 <= 2 * surface.braking * 10 * 36 * 36
 }
 
+pub spec fn speeds_up_within_limit(surface: Surface, before: Int, after: Int) -> Bool {
+  (after * after - before * before) * 100 <= 2 * surface.acceleration * 10 * 36 * 36
+}
+
+// Whether one step takes the car toward `target`, and stops short of it only at a limit.
+pub spec fn heads_for(surface: Surface, before: Int, after: Int, target: Int) -> Bool {
+  min(before, target) <= after <= max(before, target)
+    and (after <= target or not brakes_within_limit(surface, before, after - 1))
+    and (after >= target or not speeds_up_within_limit(surface, before, after + 1))
+}
+
 // Returns the speed one step later, which is as near to `target` as the car can get.
 pub fn step(surface: Surface, speed: Reading, target: Speed) -> Reading {
   claim brakes_within_limit(surface, speed, result)
-  claim min(speed, target) <= result <= max(speed, target)
+  claim speeds_up_within_limit(surface, speed, result)
+  claim heads_for(surface, speed, result, target)
 
   var next = speed
   while next > target and is_within(surface.braking, next - 1, speed) { next -= 1 }
@@ -45,6 +57,11 @@ pub fn step(surface: Surface, speed: Reading, target: Speed) -> Reading {
 pub fn trace(surface: Surface, plan: [Speed]) -> List<Reading> {
   claim result.size == plan.size * steps_per_section + 1
   claim every i in 1..result.size { brakes_within_limit(surface, result[i - 1], result[i]) }
+  claim every i in 1..result.size { speeds_up_within_limit(surface, result[i - 1], result[i]) }
+  claim result[0] == 0
+  claim every i in 1..result.size {
+    heads_for(surface, result[i - 1], result[i], plan[(i - 1) / steps_per_section])
+  }
 
   var readings: List<Reading> = [0]
   for i in 0..plan.size * steps_per_section {

@@ -23,9 +23,17 @@ pub fn Run.slides(self) -> Int { @splits.count(split => split.has_slid()) }
 // Runs the car along a road, given the safe speed and the driver's speed for each section.
 pub fn drive(surface: Surface, safe_speeds: [Speed], plan: [Speed]) -> Run {
   require plan.size == safe_speeds.size
-  claim result.splits.size == plan.size
+  claim result.splits.size == plan.size and result.readings.size == plan.size * 10 + 1
   claim every i in 1..result.readings.size {
     car.brakes_within_limit(surface, result.readings[i - 1], result.readings[i])
+      and car.speeds_up_within_limit(surface, result.readings[i - 1], result.readings[i])
+  }
+
+  // The run records the driver's speeds, and they're the ones that the car follows, from rest.
+  claim every i, split in result.splits { split.target == plan[i] }
+  claim result.readings[0] == 0
+  claim every i in 1..result.readings.size {
+    car.heads_for(surface, result.readings[i - 1], result.readings[i], plan[(i - 1) / 10])
   }
 
   // A slide always costs time, and nobody who kept to the safe speed is penalized.

@@ -19,6 +19,15 @@ export mutation commit(
   rally_id: Text,
   plan: List<Speed>,
 ) -> Text {
+  // The run is saved for the caller's own pair, with just the speeds that they sent.
+  claim if succeeds {
+    db.pairs.row((rally_id, result))?.driver_id == user.id
+      and db.runs.row((rally_id, result)) is some(stored)
+      and stored.read(private_rows.read_as(rally_id)) is some(saved)
+      and saved.run.splits.size == plan.size
+      and every i, split in saved.run.splits { split.target == plan[i] }
+  }
+
   entry = access.entry_to_play(db, user, rally_id, :driver)
   rally = access.rally(db, user, rally_id)
   sections = rally.length / section_length
@@ -29,6 +38,7 @@ export mutation commit(
   // The run is spent before the road is looked at, so no refusal can say anything about the road.
   db.pairs.put(entry.key, Pair { ..entry.pair, stage: :finished })
   driven = drive(rally.terms.surface, access.road(db, user, rally_id).safe_speeds(), plan)
+  prove entry.key.0 == rally_id
   db.runs.put(entry.key, Private(rally_id, SavedRun { run: driven }))
   post.tell_partner(edit tx, rally_id, entry.pair, :driven)
   entry.key.1
