@@ -20,6 +20,11 @@ pub fn Run.plan(self) -> List<Speed> { @splits.map(split => split.target) }
 pub fn Run.penalties(self) -> Int { @splits.sum(split => split.penalty) }
 pub fn Run.slides(self) -> Int { @splits.count(split => split.has_slid()) }
 
+// The penalties that are shown beside a total are all that it has besides the section times.
+pub proof fn times_and_penalties_add_up(run: Run) {
+  claim run.total == run.splits.sum(split => split.time) + run.penalties()
+}
+
 // Runs the car along a road, given the safe speed and the driver's speed for each section.
 pub fn drive(surface: Surface, safe_speeds: [Speed], plan: [Speed]) -> Run {
   require plan.size == safe_speeds.size
@@ -40,6 +45,13 @@ pub fn drive(surface: Surface, safe_speeds: [Speed], plan: [Speed]) -> Run {
   claim every i, split in result.splits {
     was_too_fast = any at in i * 10..=i * 10 + 10 { result.readings[at] > safe_speeds[i] }
     if was_too_fast { split.penalty > 0 } else { split.penalty == 0 }
+  }
+
+  // It costs 2 s, and 0.4 s for each km/h by which the section's top speed was too fast.
+  claim every i, split in result.splits {
+    (every at in i * 10..=i * 10 + 10 { result.readings[at] <= split.top_speed })
+      and (any at in i * 10..=i * 10 + 10 { result.readings[at] == split.top_speed })
+      and (split.penalty == 0 or split.penalty == 200 + 40 * (split.top_speed - safe_speeds[i]))
   }
 
   readings = car.trace(surface, plan)
