@@ -6,6 +6,9 @@ import server/private_rows
 import ../share/notes { PinnedNote }
 import ../share/road { Road }
 import ../share/run { Run }
+import ./sight {
+  awaits_own_driver, has_earned_replays, has_no_run_ahead, has_yet_to_drive, holds_notes, is_over,
+}
 import ./state { Pair, PairKey, Rally, Seat, Stage, State }
 
 // ## Rallies
@@ -135,25 +138,6 @@ table turn_refusal(seat: Seat, stage: Stage) -> Str? {
 
 // ## Roads
 
-// Whether the user is the driver of a pair in this rally that hasn't had its run.
-spec fn has_yet_to_drive(db: State, user_id: Str, rally_id: Str) -> Bool {
-  any pair_id: Text {
-    db.pairs.row((rally_id, pair_id)) is some(found)
-      and found.driver_id == user_id
-      and found.stage != :finished
-  }
-}
-
-// Whether it's too late for the user to drive in this rally, now or later. By `State.rules`, an
-// organizer can't take a seat, and the seats of an admitted pair can't be left.
-spec fn has_no_run_ahead(db: State, user_id: Str, rally_id: Str) -> Bool {
-  db.rallies.row(rally_id)?.organizer_id == user_id or any pair_id: Text {
-    db.pairs.row((rally_id, pair_id)) is some(found)
-      and ((found.navigator_id == user_id and found.stage != :forming)
-        or (found.driver_id == user_id and found.stage == :finished))
-  }
-}
-
 pub fn may_see_road(db: State, user: User, rally_id: Str) -> Bool {
   own = entry(db, user, rally_id) else return db.rallies.get(rally_id)?.organizer_id == user.id
   match own.seat {
@@ -189,6 +173,13 @@ pub fn notes(db: State, user: User, key: PairKey) -> List<PinnedNote> {
     owners.navigator_id == user.id or (owners.driver_id == user.id and owners.stage == :driving)
   }
 
+  // Another pair's notes describe the road, so they're kept just as its replay is.
+  spec are_own = holds_notes(db, user.id, key)
+  claim if succeeds and not are_own { has_earned_replays(db, user.id, key.0) }
+  claim if succeeds and not are_own { has_no_run_ahead(db, user.id, key.0) }
+  claim if has_yet_to_drive(db, user.id, key.0) and not are_own { fails }
+  claim if awaits_own_driver(db, user.id, key.0) and not are_own { fails }
+
   found = pair(db, user, key.0, key.1)
   may_read = match found.stage {
     :forming | :writing => found.navigator_id == user.id
@@ -216,7 +207,9 @@ pub fn may_see_replays(db: State, user: User, rally_id: Str) -> Bool {
 
 pub fn run(db: State, user: User, key: PairKey) -> Run {
   claim if has_yet_to_drive(db, user.id, key.0) { fails }
+  claim if awaits_own_driver(db, user.id, key.0) { fails }
   claim if succeeds { has_no_run_ahead(db, user.id, key.0) }
+  claim if succeeds { has_earned_replays(db, user.id, key.0) }
 
   _ = rally(db, user, key.0)
   if not may_see_replays(db, user, key.0) {
@@ -232,9 +225,20 @@ pub data Score { total: Int, penalties: Int, slides: Int }
 
 // Returns none while the times are sealed, since even a total hints at how fast the road is.
 pub fn scores(db: State, user: User, rally_id: Str) -> List<(PairKey, Score)>? {
-  claim if succeeds and has_yet_to_drive(db, user.id, rally_id) {
-    result is none or db.rallies.row(rally_id)?.status == :over
+  claim if succeeds and result is not none and not is_over(db, rally_id) {
+    has_earned_replays(db, user.id, rally_id)
   }
+
+  // So a member can't read them first, and take a driver's seat afterwards.
+  claim if succeeds and result is not none and not is_over(db, rally_id) {
+    has_no_run_ahead(db, user.id, rally_id)
+  }
+
+  claim if succeeds and has_yet_to_drive(db, user.id, rally_id) {
+    result is none or is_over(db, rally_id)
+  }
+
+  claim if succeeds and awaits_own_driver(db, user.id, rally_id) { result is none }
 
   if rally(db, user, rally_id).status != :over and not may_see_replays(db, user, rally_id) {
     return none
