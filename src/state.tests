@@ -5,16 +5,23 @@ import ../share/notes { Note }
 import ../share/road { short_road }
 import ../share/run { drive }
 
-// Org is still building one rally, has opened another, and has closed a third. The open one has a
-// pair at each stage, such as writing-nav and writing-dri.
-fn sample_state() -> State {
+// Org is still building one rally, has opened another, and has closed a third. The last two have a
+// pair at each stage, such as writing-nav and writing-dri, with its notes and its run.
+pub fn sample_state() -> State {
   var sample = State {}
   for status in Status.all {
-    sample.rallies.insert(status.name, rally_of("org", status))
-    sample.roads.insert(status.name, Private(status.name, SavedRoad { road: short_road() }))
+    id = status.name
+    sample.rallies.insert(id, rally_of("org", status))
+    set_road(edit sample, id, short_road())
+    if status == :building { continue }
+    for stage in Stage.all {
+      sample.pairs.insert((id, stage.name), pair_at(stage))
+      if stage != :forming { write_note(edit sample, stage, 0, "flat out", rally_id: id) }
+    }
+
+    add_run(edit sample, :finished, short_road().safe_speeds(), rally_id: id)
   }
 
-  for stage in Stage.all { sample.pairs.insert(("open", stage.name), pair_at(stage)) }
   sample
 }
 
@@ -22,124 +29,164 @@ fn pair_at(stage: Stage) -> Pair {
   Pair { navigator_id: "{stage.name}-nav", driver_id: "{stage.name}-dri", stage }
 }
 
-fn set_stage(edit db: State, from: Stage, to: Stage) {
-  db.pairs.put(("open", from.name), Pair { ..pair_at(from), stage: to })
-}
-
 fn rally_of(organizer_id: Str, status: Status) -> Rally {
   terms = Terms { title: "Col de Turini", surface: :gravel, word_limit: 5 }
   Rally { organizer_id, terms, length: 500, status }
 }
 
-// Returns whether the rules let `user_id` make this edit to the sample.
-fn is_allowed(user_id: Str, role: Int = 0, make_edit: fn(edit State)) -> Bool {
+fn set_road(edit db: State, rally_id: Str, built: Road) {
+  db.roads.put(rally_id, Private(rally_id, SavedRoad { road: built }))
+}
+
+fn set_stage(edit db: State, from: Stage, to: Stage, rally_id: Str = "open") {
+  db.pairs.put((rally_id, from.name), Pair { ..pair_at(from), stage: to })
+}
+
+fn write_note(edit db: State, stage: Stage, at: Int, text: Str, rally_id: Str = "open") {
+  pinned: List<PinnedNote> = [PinnedNote { id: "1", note: Note { at, text } }]
+  db.notes.put((rally_id, stage.name), Private(rally_id, SavedNotes { pinned }))
+}
+
+fn add_run(
+  edit db: State,
+  stage: Stage,
+  safe_speeds: [Speed],
+  speed: Speed = 60,
+  rally_id: Str = "open",
+) {
+  driven = drive(:gravel, safe_speeds, List.filled(safe_speeds.size, speed))
+  db.runs.put((rally_id, stage.name), Private(rally_id, SavedRun { run: driven }))
+}
+
+fn finish(edit db: State, safe_speeds: [Speed], rally_id: Str = "open") {
+  set_stage(edit db, :driving, :finished, rally_id: rally_id)
+  add_run(edit db, :driving, safe_speeds, rally_id: rally_id)
+}
+
+// Returns the first rule that `user_id` would break by making this edit to the sample. The tests
+// name the rule, or a weakened one could hide behind another that happens to refuse the same edit.
+fn broken_by(user_id: Str, role: Int = 0, make_edit: fn(edit State)) -> Text? {
   before = sample_state()
   var after = copy before, tx = saved_state.fake_tx(user_id, Moment.epoch(), role)
   make_edit(edit after)
   saved_state.run_rules(before, after, edit tx)
-  tx.broken_rule is none
+  tx.broken_rule.map(broken => Text(broken.text()))
 }
 
 test "only staff can set someone else's name" {
-  expect is_allowed("ann", db => db.names.put("ann", "Ann"))
-  expect not is_allowed("bo", db => db.names.put("ann", "Ann"))
-  expect is_allowed("bo", Role.staff.rank(), db => db.names.put("ann", "Ann"))
+  rule = "only staff can set someone else's name"
+  expect broken_by("ann", db => db.names.put("ann", "Ann")) is none
+  expect broken_by("bo", db => db.names.put("ann", "Ann")) == rule
+  expect broken_by("bo", Role.staff.rank(), db => db.names.put("ann", "Ann")) is none
 }
 
 test "only its organizer changes a rally" {
-  expect is_allowed("org", db => db.rallies.put("building", rally_of("org", :open)))
-  expect not is_allowed("bo", db => db.rallies.put("building", rally_of("org", :open)))
-  expect not is_allowed(each("org", "bo"), db => db.rallies.put("building", rally_of("bo", :open)))
-  expect not is_allowed("bo", db => db.rallies.put("new", rally_of("org", :building)))
+  rule = "only its organizer changes a rally"
+  expect broken_by("org", db => db.rallies.put("building", rally_of("org", :open))) is none
+  expect broken_by("bo", db => db.rallies.put("building", rally_of("org", :open))) == rule
+  expect broken_by(each("org", "bo"), db => db.rallies.put("building", rally_of("bo", :open)))
+    == rule
+  expect broken_by("bo", db => db.rallies.put("new", rally_of("org", :building))) == rule
 }
 
 test "an open rally can only be closed" {
-  expect is_allowed("org", db => db.rallies.put("open", rally_of("org", :over)))
-  expect not is_allowed("org", db => db.rallies.put("open", rally_of("org", :building)))
-  expect not is_allowed("org", db => db.rallies.put("over", rally_of("org", :open)))
-  expect not is_allowed("org", db => db.rallies.remove(each("open", "over")))
-  expect not is_allowed("org", db => {
+  rule = "an open rally can only be closed"
+  expect broken_by("org", db => db.rallies.put("open", rally_of("org", :over))) is none
+  expect broken_by("org", db => db.rallies.put("open", rally_of("org", :building))) == rule
+  expect broken_by("org", db => db.rallies.put("over", rally_of("org", :open))) == rule
+  expect broken_by("org", db => db.rallies.put("new", rally_of("org", each(:open, :over)))) == rule
+  expect broken_by("org", db => db.rallies.remove(each("open", "over"))) == rule
+  expect rule == broken_by("org", db => {
     _ = db.rallies.update("open", rally => { rally.terms.word_limit = 6 })
   })
+
+  var reworded = rally_of("org", :over)
+  reworded.terms.surface = :snow
+  expect broken_by("org", db => db.rallies.put(each("open", "over"), reworded)) == rule
 }
 
 test "a road is locked once its rally opens" {
-  expect is_allowed("org", db => db.roads.remove("building"))
-  expect not is_allowed("bo", db => db.roads.remove("building"))
-  expect not is_allowed("org", db => db.roads.put("open", Private("open", SavedRoad {
-    road: Road {},
-  })))
+  rule = "a road is locked once its rally opens"
+  backward = Road { pieces: short_road().pieces.reversed() }
+  expect broken_by("org", db => db.roads.remove("building")) is none
+  expect broken_by("bo", db => db.roads.remove("building")) == rule
+  expect broken_by("org", db => set_road(edit db, "building", backward)) is none
+  expect broken_by("org", db => set_road(edit db, each("open", "over"), each(Road {}, backward)))
+    == rule
 }
 
 test "pairs play in someone else's open rally" {
-  expect is_allowed("bo", db => db.pairs.put(("open", "new"), Pair { driver_id: "bo" }))
-  expect not is_allowed("org", db => db.pairs.put(("open", "new"), Pair { driver_id: "org" }))
-  expect not is_allowed("bo", db => {
-    db.pairs.put((each("building", "over", "missing"), "new"), Pair { driver_id: "bo" })
-  })
+  rule = "pairs play in someone else's open rally"
+  expect broken_by("bo", db => db.pairs.put(("open", "new"), Pair { driver_id: "bo" })) is none
+  for seated in [Pair { driver_id: "org" }, Pair { navigator_id: "org" }] {
+    expect broken_by("org", db => db.pairs.put(("open", "new"), seated)) == rule
+  }
+
+  for id in ["building", "over", "missing"] {
+    expect broken_by("bo", db => db.pairs.put((id, "new"), Pair { driver_id: "bo" })) == rule
+  }
+
+  expect broken_by("writing-nav", db => set_stage(edit db, :writing, :driving, "over")) == rule
+  expect broken_by("driving-dri", db => finish(edit db, short_road().safe_speeds(), "over")) == rule
 }
 
 test "people take and leave their own seats, and only until they're admitted" {
-  expect not is_allowed("cy", db => db.pairs.put(("open", "new"), Pair { driver_id: "bo" }))
+  rule = "people take and leave their own seats"
+  expect broken_by("cy", db => db.pairs.put(("open", "new"), Pair { driver_id: "bo" })) == rule
   alone = Pair { navigator_id: "forming-nav" }
-  expect is_allowed("forming-dri", db => db.pairs.put(("open", "forming"), alone))
-  expect not is_allowed("forming-nav", db => db.pairs.put(("open", "forming"), alone))
-  expect is_allowed("org", db => db.pairs.remove(("open", "forming")))
-  expect not is_allowed(each("org", "writing-nav"), db => db.pairs.remove(("open", "writing")))
+  expect broken_by("forming-dri", db => db.pairs.put(("open", "forming"), alone)) is none
+  expect broken_by("forming-nav", db => db.pairs.put(("open", "forming"), alone)) == rule
+  expect broken_by("org", db => db.pairs.remove(("open", "forming"))) is none
+  expect broken_by("bo", db => db.pairs.remove(("open", "forming"))) == rule
+  expect broken_by(each("org", "writing-nav"), db => db.pairs.remove(("open", "writing"))) == rule
 
   swapped = Pair { navigator_id: "writing-dri", driver_id: "writing-nav", stage: :driving }
-  expect not is_allowed("writing-nav", db => db.pairs.put(("open", "writing"), swapped))
+  expect broken_by("writing-nav", db => db.pairs.put(("open", "writing"), swapped)) == rule
 }
 
 test "a pair moves on one turn at a time" {
-  expect is_allowed("org", db => set_stage(edit db, :forming, :writing))
-  expect not is_allowed("forming-nav", db => set_stage(edit db, :forming, :writing))
-  expect is_allowed("writing-nav", db => set_stage(edit db, :writing, :driving))
-  expect not is_allowed(each("org", "writing-dri"), db => set_stage(edit db, :writing, :driving))
-  expect not is_allowed(each("org", "driving-nav"), db => set_stage(edit db, :driving, :writing))
-  expect not is_allowed("finished-dri", db => set_stage(edit db, :finished, :driving))
-}
-
-fn write_note(edit db: State, stage: Stage, at: Int, text: Str) {
-  pinned: List<PinnedNote> = [PinnedNote { id: "1", note: Note { at, text } }]
-  db.notes.put(("open", stage.name), Private("open", SavedNotes { pinned }))
+  rule = "a pair moves on one turn at a time"
+  expect broken_by("org", db => set_stage(edit db, :forming, :writing)) is none
+  expect broken_by("forming-nav", db => set_stage(edit db, :forming, :writing)) == rule
+  expect broken_by("writing-nav", db => set_stage(edit db, :writing, :driving)) is none
+  expect broken_by(each("org", "writing-dri"), db => set_stage(edit db, :writing, :driving)) == rule
+  expect broken_by(each("org", "driving-nav"), db => set_stage(edit db, :driving, :writing)) == rule
+  expect broken_by("finished-dri", db => set_stage(edit db, :finished, :driving)) == rule
 }
 
 test "only the navigator writes notes, and they lock once they're handed over" {
-  for stage in Stage.all {
-    expect is_allowed("{stage.name}-nav", db => write_note(edit db, stage, 0, "go"))
-      == (stage == :writing)
+  rule = "notes lock once they're handed over"
+  expect broken_by("writing-nav", db => write_note(edit db, :writing, 0, "go")) is none
+  for stage in [Stage.forming, :driving, :finished] {
+    expect broken_by("{stage.name}-nav", db => write_note(edit db, stage, 0, "go")) == rule
   }
 
-  expect not is_allowed(each("org", "writing-dri"), db => write_note(edit db, :writing, 0, "go"))
+  expect broken_by(each("org", "writing-dri"), db => write_note(edit db, :writing, 0, "go")) == rule
+  expect broken_by("driving-nav", db => db.notes.remove(("open", "driving"))) == rule
+  expect broken_by("writing-nav", db => write_note(edit db, :writing, 0, "go", "over")) == rule
 }
 
 test "notes fit the word limit and the road" {
-  expect is_allowed("writing-nav", db => write_note(edit db, :writing, 499, "1 2 3 4 5"))
-  expect not is_allowed("writing-nav", db => write_note(edit db, :writing, 0, "1 2 3 4 5 6"))
-  expect not is_allowed("writing-nav", db => write_note(edit db, :writing, 500, "go"))
-}
-
-fn add_run(edit db: State, stage: Stage, safe_speeds: [Speed]) {
-  driven = drive(:gravel, safe_speeds, List.filled(safe_speeds.size, Speed(60)))
-  db.runs.put(("open", stage.name), Private("open", SavedRun { run: driven }))
-}
-
-fn finish(edit db: State, safe_speeds: [Speed]) {
-  set_stage(edit db, :driving, :finished)
-  add_run(edit db, :driving, safe_speeds)
+  rule = "notes fit the word limit and the road"
+  expect broken_by("writing-nav", db => write_note(edit db, :writing, 499, "1 2 3 4 5")) is none
+  expect broken_by("writing-nav", db => write_note(edit db, :writing, 0, "1 2 3 4 5 6")) == rule
+  expect broken_by("writing-nav", db => write_note(edit db, :writing, 500, "go")) == rule
 }
 
 test "a driver has one run, which never changes" {
+  rule = "a driver has one run, which never changes"
   safe_speeds = short_road().safe_speeds()
-  expect is_allowed("driving-dri", db => finish(edit db, safe_speeds))
-  expect not is_allowed(each("org", "driving-nav"), db => finish(edit db, safe_speeds))
-  expect not is_allowed("driving-dri", db => set_stage(edit db, :driving, :finished))
-  expect not is_allowed("driving-dri", db => add_run(edit db, :driving, safe_speeds))
-  expect not is_allowed("finished-dri", db => add_run(edit db, :finished, safe_speeds))
+  expect broken_by("driving-dri", db => finish(edit db, safe_speeds)) is none
+  expect broken_by(each("org", "driving-nav"), db => finish(edit db, safe_speeds))
+    == "a pair moves on one turn at a time"
+  expect broken_by("driving-dri", db => set_stage(edit db, :driving, :finished)) == rule
+  expect broken_by("driving-dri", db => add_run(edit db, :driving, safe_speeds)) == rule
+  expect broken_by("finished-dri", db => add_run(edit db, :finished, safe_speeds, 40)) == rule
+  expect broken_by(each("org", "finished-dri"), db => db.runs.remove(("open", "finished"))) == rule
 }
 
 test "a run is what the car makes of its plan on that road" {
-  expect not is_allowed("driving-dri", db => finish(edit db, [200, 200, 200, 200, 200]))
-  expect not is_allowed("driving-dri", db => finish(edit db, [160, 160, 160]))
+  rule = "a run is what the car makes of its plan on that road"
+  expect broken_by("driving-dri", db => finish(edit db, [200, 200, 200, 200, 200])) == rule
+  expect broken_by("driving-dri", db => finish(edit db, [160, 160, 160])) == rule
 }
