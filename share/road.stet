@@ -28,7 +28,12 @@ pub fn by_section(pieces: [Piece]) -> List<Piece> {
   pieces.flat_map(piece => List.filled(piece.length / section_length, piece))
 }
 
-pub fn Road.safe_speeds(self) -> List<Speed> { by_section(@pieces).map(piece => piece.safe_speed) }
+pub fn Road.safe_speeds(self) -> List<Speed> {
+  // A driver is only told the length, so that has to say how many speeds a plan needs.
+  claim result.size * section_length == length_of(@pieces)
+
+  by_section(@pieces).map(piece => piece.safe_speed)
+}
 
 // A piece, and how far along the road it begins and ends.
 pub data Stretch { piece: Piece, from: Int, to: Int }

@@ -8,6 +8,7 @@ import ../share/notes { PinnedNote }
 import ../share/road { Road }
 import ../share/run { Run }
 import ../share/terms { Terms }
+import ./invariants
 import ./roles { Role }
 import ./rules
 
@@ -114,5 +115,16 @@ pub State is saved_state.Stored {
     one_run = tx.keeps_rule("a driver has one run, which never changes", change.allows_one_run())
     proved require one_run
     tx.guard_rule("a run is what the car makes of its plan on that road", change.runs_are_true())
+
+    // No change can make valid rows invalid, so none is refused by the invariants below.
+    if not tx.skips_proof {
+      proved require if invariants.is_valid(before) { invariants.is_valid(after) }
+    }
+  }
+
+  // These run after the rules, and on all the rows when a new release starts.
+  fn invariants(before: State, after: State, edit checks: saved_state.Checks) {
+    lengths = invariants.lengths_are_true(before, after)
+    checks.guard_rule("a rally is as long as its road", lengths)
   }
 }

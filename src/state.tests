@@ -1,5 +1,5 @@
-// These tests break each rule in `State.rules` on purpose. The mutations never do, so nothing else
-// would notice if a rule were weakened or removed.
+// These tests break each rule and invariant on purpose. The mutations never do, so nothing else
+// would notice if one were weakened or removed.
 import ../share/car { Speed }
 import ../share/notes { Note }
 import ../share/road { short_road }
@@ -36,6 +36,11 @@ fn rally_of(organizer_id: Str, status: Status) -> Rally {
 
 fn set_road(edit db: State, rally_id: Str, built: Road) {
   db.roads.put(rally_id, Private(rally_id, SavedRoad { road: built }))
+}
+
+fn delete_rally(edit db: State, id: Str) {
+  db.rallies.remove(id)
+  db.roads.remove(id)
 }
 
 fn set_stage(edit db: State, from: Stage, to: Stage, rally_id: Str = "open") {
@@ -108,7 +113,7 @@ test "an open rally can only be closed" {
 test "a road is locked once its rally opens" {
   rule = "a road is locked once its rally opens"
   backward = Road { pieces: short_road().pieces.reversed() }
-  expect broken_by("org", db => db.roads.remove("building")) is none
+  expect broken_by("org", db => delete_rally(edit db, "building")) is none
   expect broken_by("bo", db => db.roads.remove("building")) == rule
   expect broken_by("org", db => set_road(edit db, "building", backward)) is none
   expect broken_by("org", db => set_road(edit db, each("open", "over"), each(Road {}, backward)))
@@ -189,4 +194,25 @@ test "a run is what the car makes of its plan on that road" {
   rule = "a run is what the car makes of its plan on that road"
   expect broken_by("driving-dri", db => finish(edit db, [200, 200, 200, 200, 200])) == rule
   expect broken_by("driving-dri", db => finish(edit db, [160, 160, 160])) == rule
+}
+
+test "a rally is as long as its road" {
+  rule = "a rally is as long as its road"
+  sample = rally_of("org", :building)
+  shorter = Road { pieces: short_road().pieces[..2].list() }
+  expect broken_by("org", db => set_road(edit db, "building", shorter)) == rule
+  expect broken_by("org", db => db.rallies.put("building", Rally {
+    ..sample,
+    length: each(400, 600),
+  })) == rule
+
+  expect broken_by("org", db => db.rallies.put("new", sample)) == rule
+  expect broken_by("org", db => db.roads.remove("building")) == rule
+  expect broken_by("org", db => db.rallies.remove("building")) == rule
+
+  expect broken_by("org", db => db.rallies.put("new", Rally { ..sample, length: 0 })) is none
+  expect broken_by("org", db => {
+    set_road(edit db, "building", shorter)
+    db.rallies.put("building", Rally { ..sample, length: 400 })
+  }) is none
 }
