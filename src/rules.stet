@@ -24,7 +24,7 @@ pub fn Change.rallies_go_forward(self) -> Bool {
   @after.rallies.all_changes(@before.rallies, (_, was, now) => {
     previous = was else return now?.status == :building
     match previous.status {
-      :building => true
+      :building => now?.status != :over
       :open => now == Rally { ..previous, status: :over }
       :over => false
     }

@@ -98,7 +98,7 @@ pub State is saved_state.Stored {
 
     organizers = tx.keeps_rule("only its organizer changes a rally", change.by_organizer())
     proved require organizers
-    statuses = tx.keeps_rule("an open rally can only be closed", change.rallies_go_forward())
+    statuses = tx.keeps_rule("a rally is built, then open, then over", change.rallies_go_forward())
     proved require statuses
     roads = tx.keeps_rule("a road is locked once its rally opens", change.keeps_roads())
     proved require roads
@@ -126,5 +126,9 @@ pub State is saved_state.Stored {
   fn invariants(before: State, after: State, edit checks: saved_state.Checks) {
     lengths = invariants.lengths_are_true(before, after)
     checks.guard_rule("a rally is as long as its road", lengths)
+    roads = invariants.opened_have_roads(before, after)
+    checks.guard_rule("a rally that has opened has a road", roads)
+    notes = invariants.handed_over_have_notes(before, after)
+    checks.guard_rule("a pair that has handed over has notes", notes)
   }
 }

@@ -94,11 +94,12 @@ test "only its organizer changes a rally" {
   expect broken_by("bo", db => db.rallies.put("new", rally_of("org", :building))) == rule
 }
 
-test "an open rally can only be closed" {
-  rule = "an open rally can only be closed"
+test "a rally is built, then open, then over" {
+  rule = "a rally is built, then open, then over"
   expect broken_by("org", db => db.rallies.put("open", rally_of("org", :over))) is none
   expect broken_by("org", db => db.rallies.put("open", rally_of("org", :building))) == rule
   expect broken_by("org", db => db.rallies.put("over", rally_of("org", :open))) == rule
+  expect broken_by("org", db => db.rallies.put("building", rally_of("org", :over))) == rule
   expect broken_by("org", db => db.rallies.put("new", rally_of("org", each(:open, :over)))) == rule
   expect broken_by("org", db => db.rallies.remove(each("open", "over"))) == rule
   expect rule == broken_by("org", db => {
@@ -215,4 +216,31 @@ test "a rally is as long as its road" {
     set_road(edit db, "building", shorter)
     db.rallies.put("building", Rally { ..sample, length: 400 })
   }) is none
+}
+
+test "a rally that has opened has a road" {
+  rule = "a rally that has opened has a road"
+  expect rule == broken_by("org", db => {
+    if each(true, false) {
+      db.roads.remove("building")
+    } else {
+      set_road(edit db, "building", Road {})
+    }
+
+    db.rallies.put("building", Rally { ..rally_of("org", :open), length: 0 })
+  })
+}
+
+test "a pair that has handed over has notes" {
+  rule = "a pair that has handed over has notes"
+  blank = Private("open", SavedNotes { pinned: [] })
+  expect rule == broken_by("writing-nav", db => {
+    if each(true, false) {
+      db.notes.remove(("open", "writing"))
+    } else {
+      db.notes.put(("open", "writing"), blank)
+    }
+
+    set_stage(edit db, :writing, :driving)
+  })
 }
