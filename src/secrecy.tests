@@ -1,17 +1,18 @@
 // Each test plays a scene twice, changing only a secret, and fails if any call then gives an
 // outsider a different answer. That includes calls that are added later.
 import calls { Edit, Seen }
-import server/scenarios { anonymous }
+import server/scenarios { TestClient, anonymous }
 import server/two_worlds
 import ../share/notes { Note }
 import ../share/road { Piece, Road, short_road }
 import ./account { joined, signed_in }
 import ./main { play }
 import ./pace_notes { briefed_cast, hand_over_notes, pin_note }
-import ./pairs { admit_newest, admitted_cast, form_pair }
+import ./pairs { Cast, admit_newest, admitted_cast, form_pair }
 import ./roads { built_rally, change_of_road }
 import ./runs { careful, rivals, steady }
-import ./rallies
+import ./rallies { close_rally }
+import ./standings
 
 with scenarios
 
@@ -20,24 +21,90 @@ fn other_road() -> Road {
   Road { pieces: [Piece { id: 9, kind: :right, length: 500, safe_speed: 55 }] }
 }
 
+// Opens a rally on a different road in each world, and returns its id.
+fn open_either_road(
+  edit worlds: two_worlds.Worlds,
+  org: TestClient,
+  outsiders: [TestClient],
+) -> Text {
+  id = built_rally(org, Road {})
+  _ = worlds.secretly_either(
+    owner: org,
+    outsiders: outsiders,
+    () => org.post_call(Server.roads.save(id, change_of_road(Road {}, short_road()))),
+    () => org.post_call(Server.roads.save(id, change_of_road(Road {}, other_road()))),
+  )
+
+  org.send(Server.roads.open(id, Seen.of(org.send(Server.roads.design(id)))))
+  id
+}
+
 test "a driver can't tell one road from another before their run" {
   set_time_limit(5m)
   two_worlds.run(play, worlds => {
     (org, nav, dri) = (joined("org"), joined("nav"), joined("dri"))
-    id = built_rally(org, Road {})
-    _ = worlds.secretly_either(
-      owner: org,
-      outsiders: [dri, joined("bo"), signed_in("admin"), anonymous()],
-      () => org.post_call(Server.roads.save(id, change_of_road(Road {}, short_road()))),
-      () => org.post_call(Server.roads.save(id, change_of_road(Road {}, other_road()))),
-    )
-
-    org.send(Server.roads.open(id, Seen.of(org.send(Server.roads.design(id)))))
+    id = open_either_road(edit worlds, org, [dri, joined("bo"), signed_in("admin"), anonymous()])
     form_pair(id, nav, dri)
     admit_newest(id, org)
     pin_note(id, nav, 0, "good luck")
     hand_over_notes(id, nav)
     expect dri.send(Server.runs.commit(id, [60])) fails e and e.kind is :invalid
+  })
+}
+
+// The steady plan slides once on one road, and in every section on the other.
+test "another pair's run tells nobody who could still drive which road it was" {
+  set_time_limit(5m)
+  two_worlds.run(play, worlds => {
+    (org, nav, dri, late) = (joined("org"), joined("nav"), joined("dri"), joined("late"))
+    id = open_either_road(edit worlds, org, [dri, late])
+    form_pair(id, nav, dri)
+    admit_newest(id, org)
+    _ = rivals(Cast { id, org, nav, dri }, "bo", "cy").1.send(Server.runs.commit(id, steady))
+
+    // Late looks with no seat, and then from one that can still be swapped for a driver's.
+    _ = late.send(Server.standings.list(id))
+    late.send(Server.pairs.start(id, :navigator))
+  })
+}
+
+// The standings are public by then, so the rivals crawl, which scores the same on both roads.
+test "a driver who never drove can't tell one road from another once the rally is over" {
+  set_time_limit(5m)
+  two_worlds.run(play, worlds => {
+    (org, nav, dri) = (joined("org"), joined("nav"), joined("dri"))
+    (unbriefed, unadmitted) = (joined("unbriefed"), joined("unadmitted"))
+    id = open_either_road(edit worlds, org, [dri, unbriefed, unadmitted])
+    form_pair(id, nav, dri)
+    admit_newest(id, org)
+    pin_note(id, nav, 0, "good luck")
+    hand_over_notes(id, nav)
+    form_pair(id, joined("di"), unbriefed)
+    admit_newest(id, org)
+    unadmitted.send(Server.pairs.start(id, :driver))
+    (_, rival) = rivals(Cast { id, org, nav, dri }, "bo", "cy")
+    _ = rival.send(Server.runs.commit(id, [30, 30, 30, 30, 30]))
+
+    close_rally(id, org)
+    expect dri.send(Server.standings.list(id))?.size == 1
+    expect dri.send(Server.runs.commit(id, steady)) fails e and e.message == "This rally is over."
+  })
+}
+
+test "a finished pair's notes are kept from everyone who is still playing, or could be" {
+  set_time_limit(5m)
+  two_worlds.run(play, worlds => {
+    cast = admitted_cast()
+    (nav, dri) = rivals(cast, "bo", "cy")
+    _ = worlds.secretly_either(
+      owner: cast.nav,
+      outsiders: [nav, dri, joined("di")],
+      () => cast.nav.post_call(Server.pace_notes.pin(cast.id, Note { at: 300, text: "hairpin" })),
+      () => cast.nav.post_call(Server.pace_notes.pin(cast.id, Note { at: 0, text: "flat out" })),
+    )
+
+    hand_over_notes(cast.id, cast.nav)
+    _ = cast.dri.send(Server.runs.commit(cast.id, steady))
   })
 }
 
