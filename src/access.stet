@@ -239,6 +239,9 @@ pub fn scores(db: State, user: User, rally_id: Str) -> List<(PairKey, Score)>? {
   }
 
   claim if succeeds and awaits_own_driver(db, user.id, rally_id) { result is none }
+  claim if succeeds and result is some(shown) {
+    every it in shown { it.0.0 == rally_id }
+  }
 
   if rally(db, user, rally_id).status != :over and not may_see_replays(db, user, rally_id) {
     return none

@@ -6,7 +6,9 @@ import ./state { Pair, PairKey, Rally, SavedNotes, SavedRoad, State }
 pub spec fn is_valid(db: State) -> Bool {
   (every id: Text { has_true_length(id, db.rallies.row(id), db.roads.row(id)) })
     and (every id: Text { has_road_if_opened(db.rallies.row(id)) })
-    and (every key: PairKey { has_notes_if_handed_over(key.0, db.pairs.row(key), db.notes.row(key)) })
+    and (every key: PairKey {
+      has_notes_if_handed_over(key.0, db.pairs.row(key), db.notes.row(key))
+    })
 }
 
 pub proof fn new_state_is_valid() { claim is_valid(State {}) }

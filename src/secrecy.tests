@@ -96,15 +96,17 @@ test "a finished pair's notes are kept from everyone who is still playing, or co
   two_worlds.run(play, worlds => {
     cast = admitted_cast()
     (nav, dri) = rivals(cast, "bo", "cy")
+    outsiders = [nav, dri, joined("di")]
     _ = worlds.secretly_either(
       owner: cast.nav,
-      outsiders: [nav, dri, joined("di")],
+      outsiders: outsiders,
       () => cast.nav.post_call(Server.pace_notes.pin(cast.id, Note { at: 300, text: "hairpin" })),
       () => cast.nav.post_call(Server.pace_notes.pin(cast.id, Note { at: 0, text: "flat out" })),
     )
 
     hand_over_notes(cast.id, cast.nav)
-    _ = cast.dri.send(Server.runs.commit(cast.id, steady))
+    pair_id = cast.dri.send(Server.runs.commit(cast.id, steady))
+    for outsider in outsiders { _ = outsider.post_call(Server.runs.replay(cast.id, pair_id)) }
   })
 }
 

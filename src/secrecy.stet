@@ -1,0 +1,101 @@
+// Proves that no query's reply depends on a road, notes or a run that its caller may not see.
+// Nothing calls this. secrecy.tests tries the same on the whole server, including its mutations.
+import server/backend { User }
+import server/private_rows { Private }
+import ./pace_notes
+import ./pairs
+import ./rallies
+import ./roads
+import ./runs
+import ./sight { has_earned_replays, has_no_run_ahead, holds_notes, is_over }
+import ./standings
+import ./state { PairKey, SavedNotes, SavedRoad, SavedRun, State }
+
+// Every query about a rally, with its arguments. Add a case for each new one.
+pub type Query =
+  | rallies
+  | rally(Text)
+  | design(Text)
+  | pairs(Text)
+  | notes(Text)
+  | standings(Text)
+  | replay(PairKey)
+
+// Swapping a rally's road for any other changes nothing for someone who could still drive it, or
+// who never did.
+pub fn road_changes_no_reply(
+  db: State,
+  user: User,
+  query: Query,
+  rally_id: Text,
+  road: Private<SavedRoad>,
+) -> ProofOnly<Bool> fails nothing {
+  claim result
+
+  var other = copy db
+
+  // allow(lost-edit): it's only there to be compared.
+  other.roads.put(rally_id, road)
+  is_same = gets_same_reply(db, other, user, query)
+  proof_only(is_same or has_no_run_ahead(db, user.id, rally_id))
+}
+
+pub fn notes_change_no_reply(
+  db: State,
+  user: User,
+  query: Query,
+  key: PairKey,
+  notes: Private<SavedNotes>,
+) -> ProofOnly<Bool> fails nothing {
+  claim result
+
+  var other = copy db
+
+  // allow(lost-edit): it's only there to be compared.
+  other.notes.put(key, notes)
+  is_same = gets_same_reply(db, other, user, query)
+  proof_only(is_same or holds_notes(db, user.id, key) or has_earned_replays(db, user.id, key.0))
+}
+
+// The standings are left out, since they walk the runs, and a proof can't compare two walks.
+// `access.scores` claims who gets those, and that they're only the rally's own.
+pub fn run_changes_no_reply(
+  db: State,
+  user: User,
+  query: Query,
+  key: PairKey,
+  run: Private<SavedRun>,
+) -> ProofOnly<Bool> fails nothing {
+  claim result
+
+  var other = copy db
+
+  // allow(lost-edit): it's only there to be compared.
+  other.runs.put(key, run)
+  is_same = gets_same_reply(db, other, user, query)
+  proof_only(is_same or query is :standings(_) or has_earned_replays(db, user.id, key.0))
+}
+
+fn gets_same_reply(a: State, b: State, user: User, query: Query) -> ProofOnly<Bool> {
+  match query {
+    :rallies => agree(a, b, db => rallies.list(user, db))
+    :rally(id) => agree(a, b, db => rallies.one(user, db, id))
+    :design(id) => agree(a, b, db => roads.design(user, db, id))
+    :pairs(id) => agree(a, b, db => pairs.list(user, db, id))
+    :notes(id) => agree(a, b, db => pace_notes.own(user, db, id))
+    :standings(id) => agree(a, b, db => standings.list(user, db, id))
+    :replay(key) => agree(a, b, db => runs.replay(user, db, key.0, key.1))
+  }
+}
+
+// A refusal could give a secret away too, so it's compared as a reply is.
+type Outcome<T, E> = replied(T) | refused(E)
+
+fn agree<T, E>(a: State, b: State, ask: fn(State) -> T fails E) -> ProofOnly<Bool> {
+  (first, second) = (outcome(() => ask(a)), outcome(() => ask(b)))
+  proof_only(identical(first, second))
+}
+
+fn outcome<T, E>(ask: fn() -> T fails E) -> Outcome<T, E> {
+  :replied(ask() catch refusal { return :refused(refusal) })
+}
