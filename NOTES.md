@@ -4,7 +4,7 @@
 The brief leaves these open. Each has the answer that the app gives today.
 
 - **What is a section, to a driver who can't see the road?** If sections were the straights, bends and crests themselves, their lengths would give the road away. So every road is cut into sections of 100 m, and each straight, bend or crest is a whole number of them. A driver learns only how long the road is.
-- **May a driver who never drove see the road once the rally is over?** No. The brief says never, so they get the standings and nothing else.
+- **May a driver who never drove see the road once the rally is over?** No. The brief says never, so they get the standings and nothing else. Those have each pair's total, penalties and number of slides, which hint at how fast the road is but not where.
 - **What stops a driver from navigating under a second account?** Only the organizer, who admits each pair by name. The app can't tell that two accounts are one person, or stop partners from talking.
 - **What if a partner vanishes?** The pair doesn't finish. Seats can't be changed once a pair is admitted, since its navigator has seen the road.
 
@@ -23,27 +23,26 @@ The brief leaves these open. Each has the answer that the app gives today.
 
 ### Who does what
 - Anyone who is signed in can organize a rally. Only its organizer builds its road, opens it, admits or turns away pairs, and closes it.
-- A rally is built, then open, then over, and never goes back. Once it's open it can't be deleted, and its road, surface and word limit don't change.
+- A rally is built, then open, then over, and never goes back or skips a step. It can't open without a road, and its length is always its road's. Once it's open it can't be deleted, and its road, surface and word limit don't change.
 - People take their own seats, and can leave them until their pair is admitted.
 - Only a pair's navigator writes its notes. They never have more words than the rally allows, and each is pinned to a distance on the road.
-- Notes lock once they're handed over.
-- Only a pair's driver drives, once, after the notes are handed over, with a speed for every section. A run is never changed or removed.
+- A navigator has to write at least one note before handing over, and notes lock once they're handed over.
+- Only a pair's driver drives, once, after the notes are handed over, with a speed for every section. A run has the speeds that they committed, and is never changed or removed.
 - Once a rally is over, nobody enters, writes or drives.
 
 ### The car and the clock
-- The car never brakes harder than its limit.
+- The car never brakes or speeds up harder than its limits.
 - A run's section times and penalties add up exactly to its total, to the hundredth of a second that's shown.
 - The car slides in a section exactly when it goes faster than the safe speed anywhere in it, and only a slide is penalized.
 - A pair is ranked ahead of another exactly when its total is lower. Equal totals share a place.
 
 ## Other rules that a player would notice
-- A road is at most 4 km long, and has at least one piece when it opens. A piece is 100 m to 1 km long. Speeds are whole numbers from 30 to 200 km/h.
+- A road is at most 4 km long. A piece is 100 m to 1 km long. Speeds are whole numbers from 30 to 200 km/h.
 - The car starts from rest. From the start of each section it speeds up or brakes toward that section's speed, and then holds it. It doesn't look ahead, so a driver has to brake in the section before a bend.
 - The braking limit is 8 m/s² on tarmac, 5 on gravel and 3 on snow. The car speeds up at no more than 4, 3 and 2 m/s². Everyone is told the surface.
 - A slide costs 2 s, and 0.4 s for each km/h over the safe speed, in each section where it happens. It doesn't slow the car.
 - Time lost is measured against the perfect run, which is the fastest one with no slide.
 - The organizer allows 5 to 200 words. Words are separated by spaces, and have at most 12 characters each, so that a sentence can't pass as one word.
-- A navigator has to write at least one note before handing over.
 - A section that a driver leaves blank keeps the speed before it, and the first starts at 60 km/h. A plan that isn't committed yet is kept only on their device.
 - A navigator is mailed when their pair is admitted and when their driver has finished, and a driver when the notes are handed over. An organizer isn't mailed, and sees waiting pairs on their first screen.
 - A rally has no deadline. It's open until its organizer closes it.
