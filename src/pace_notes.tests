@@ -134,6 +134,23 @@ test "a navigator pins, rewords and removes notes, and hands over the rest" {
   })
 }
 
+test "notes aren't handed over while a correction is still in its form" {
+  play(() => {
+    Cast { id, nav, dri, .. } = admitted_cast()
+    pin_note(id, nav, 200, "left 140")
+    tab = nav.open_tab("/rallies/{id}/notes")
+    tab.click("Edit note 1")
+    tab.type("Note", "left 40")
+    expect tab.is_disabled("Hand over")
+    expect tab.is_visible("Save or cancel the note that you're writing first.")
+
+    tab.click("Save")
+    tab.click("Hand over")
+    tab.click("Hand them over")
+    expect dri.send(Server.pace_notes.own(id)).map(it => it.note.text) == ["left 40"]
+  })
+}
+
 test "the chart has each safe speed and each note where it belongs" {
   play(() => {
     Cast { id, nav, .. } = briefed_cast()

@@ -115,6 +115,24 @@ test "an unsaved road is still there after a reload" {
   })
 }
 
+const unsaved_warning = "You've made changes that aren't saved"
+
+test "an organizer is warned before opening a rally without a change that they haven't saved" {
+  play(() => {
+    org = joined("org")
+    id = built_rally(org)
+    tab = org.open_tab("/rallies/{id}/build")
+    tab.type("Safe speed of piece 2", "55")
+    tab.click("Col de Turini")
+    tab.click("Open the rally")
+    expect tab.has_text(css("dialog"), unsaved_warning)
+
+    tab.click("Open it without them")
+    expect org.send(Server.rallies.one(id)).status == :open
+    expect org.send(Server.roads.design(id)).road == short_road()
+  })
+}
+
 test "an organizer deletes a rally that hasn't opened" {
   play(() => {
     org = joined("org")
