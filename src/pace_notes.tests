@@ -1,5 +1,5 @@
 import tasks
-import test_tabs { css }
+import test_tabs { BrowserTab, css }
 import server/scenarios { TestClient, wait }
 import ./account { joined }
 import ./main { play }
@@ -148,6 +148,61 @@ test "notes aren't handed over while a correction is still in its form" {
     tab.click("Hand over")
     tab.click("Hand them over")
     expect dri.send(Server.pace_notes.own(id)).map(it => it.note.text) == ["left 40"]
+  })
+}
+
+// The short road's book has three rows. These tests keep at most one form open in each.
+type Row = Int where 0 <= it < 3
+type Move = add | correct | type_words | type_too_many | type_distance | submit | cancel
+type Moves = List<(Row, Move, Move)> where it.size <= 4
+
+const row_starts = [0, 300, 400]
+
+fn in_row(row: Row, selector: Str) -> Text { ".road-book > li:nth-child({row + 1}) {selector}" }
+
+// A move that needs a form opens one first.
+fn make_move(tab: BrowserTab, row: Row, move: Move) {
+  if tab.count(css(in_row(row, "form"))) == 0 {
+    opener = if move == :add { ".stretch button" } else { `.stretch + .slip [aria-label^="Edit"]` }
+    tab.click(css(in_row(row, opener)))
+  }
+
+  match move {
+    :add | :correct => {}
+    :type_words => tab.type(css(in_row(row, "[placeholder]")), "slow now")
+    :type_too_many => tab.type(css(in_row(row, "[placeholder]")), "1 2 3 4 5 6 7 8 9")
+    :type_distance => tab.type(css(in_row(row, "[type=number]")), "{row_starts[row] + 50}")
+    :submit => tab.click(css(in_row(row, "form button:last-child")))
+    :cancel => tab.click(css(in_row(row, "form button"), text: "Cancel"))
+  }
+}
+
+// Reads every note off the screen, whether it's on a slip or in a form that isn't blank.
+fn notes_on_screen(tab: BrowserTab) -> List<Text> {
+  (places, texts) = (tab.texts(css(".slip-at")), tab.texts(css(".slip-text")))
+  var shown = List.filled_by(places.size, i => "{places[i]}: {texts[i]}")
+  for row in 0..3 {
+    if tab.count(css(in_row(row, "form"))) == 0 { continue }
+    at = tab.value(css(in_row(row, "[type=number]")))
+    text = tab.value(css(in_row(row, "[placeholder]")))
+    if text != "" or at != "{row_starts[row]}" { shown.push("{at} m: {text}") }
+  }
+
+  shown.sorted()
+}
+
+test "notes can be handed over just when the driver would get what's on the screen" (moves: Moves) {
+  play(() => {
+    Cast { id, nav, .. } = admitted_cast()
+    for at in row_starts { pin_note(id, nav, at, "go") }
+    tab = nav.open_tab("/rallies/{id}/notes")
+    for (row, first, second) in moves {
+      for move in [first, second] {
+        make_move(tab, row, move)
+        saved = nav.send(Server.pace_notes.own(id)).map(it => "{it.note.at} m: {it.note.text}")
+        expect tab.is_disabled("Hand over") == (notes_on_screen(tab) != saved.sorted())
+      }
+    }
   })
 }
 

@@ -133,6 +133,43 @@ test "an organizer is warned before opening a rally without a change that they h
   })
 }
 
+type Change = rename | resurface | change_speed | add_piece | remove_piece
+type Ending = saved | discarded | left | reloaded | left_open | for_another_rally
+
+test "an organizer is warned just when this rally has changes that aren't saved" {
+  play(() => {
+    (org, change, ending) = (joined("org"), each(Change.all), each(Ending.all))
+    id = built_rally(org)
+    edited_id = if ending == :for_another_rally { built_rally(org) } else { copy id }
+    editor = org.open_tab("/rallies/{edited_id}/build")
+    match change {
+      :rename => editor.type("Name", "Ouninpohja")
+      :resurface => editor.type("Surface", "Snow")
+      :change_speed => editor.type("Safe speed of piece 2", "55")
+      :add_piece => editor.click("Add a crest")
+      :remove_piece => editor.click("Remove piece 1")
+    }
+
+    match ending {
+      :saved => editor.click("Save the road")
+      :discarded => {
+        editor.reload()
+        editor.click("Discard")
+      }
+      :left | :for_another_rally => editor.click("Col de Turini")
+      :reloaded => editor.reload()
+      :left_open => {}
+    }
+
+    wait(2s)
+    tab = org.open_tab("/rallies/{id}")
+    is_unsaved = ending is :left | :reloaded | :left_open
+    expect tab.has_text(css("main"), unsaved_warning) == is_unsaved
+    tab.click("Open the rally")
+    expect tab.has_text(css("dialog"), unsaved_warning) == is_unsaved
+  })
+}
+
 test "an organizer deletes a rally that hasn't opened" {
   play(() => {
     org = joined("org")
