@@ -43,6 +43,7 @@ The brief leaves these open. Each has the answer that the app gives today.
 - A slide costs 2 s, and 0.4 s for each km/h over the safe speed, in each section where it happens. It doesn't slow the car.
 - Time lost is measured against the perfect run, which is the fastest one with no slide.
 - The organizer allows 5 to 200 words. Words are separated by spaces, and have at most 12 characters each, so that a sentence can't pass as one word.
+- Notes can't be handed over while one on that screen has typing that isn't saved. An organizer who has unsaved changes to a rally on their device is warned before they open it.
 - A section that a driver leaves blank keeps the speed before it, and the first starts at 60 km/h. A plan that isn't committed yet is kept only on their device.
 - A navigator is mailed when their pair is admitted and when their driver has finished, and a driver when the notes are handed over. An organizer isn't mailed, and sees waiting pairs on their first screen.
 - A rally has no deadline. It's open until its organizer closes it.

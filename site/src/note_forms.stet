@@ -1,8 +1,10 @@
 // A note as its navigator sees it, and the forms that pin one and change one.
 import calls
 import editing { Draft }
+import form_state
 import icons { Icon }
 import ../../share/notes { Note, PinnedNote, count_words }
+import ../../share/road { Piece, stretches }
 import ../../src/pace_notes
 import ./wording { meters }
 
@@ -42,11 +44,18 @@ pub view EditableSlip(rally_id: Text, number: Int, pinned: PinnedNote) {
   }
 }
 
-// `at` is the distance that's suggested.
+// Whether any of the road book's forms has typing that isn't saved.
+pub fn has_unsaved_note(pieces: [Piece], pinned: [PinnedNote]) -> Bool {
+  stretches(pieces).any(stretch => form_state.is_dirty("new-note-{stretch.from}"))
+    or pinned.any(it => form_state.is_dirty("note-{it.id}"))
+}
+
+// `at` is the distance that's suggested, where a piece of road begins.
 pub view NewNoteForm(rally_id: Text, at: Int, on.close) {
   var draft = Draft<Note>.blank().preset((edit new) => new.at.set(at))
 
   <form
+    id="new-note-{at}"
     class="note-form"
     edits={edit @draft}
     key={at}
@@ -63,6 +72,7 @@ view NoteEditor(rally_id: Text, pinned: PinnedNote, on.close) {
   var draft = Draft.of(pinned.note)
 
   <form
+    id="note-{pinned.id}"
     class="note-form"
     edits={edit @draft}
     key={pinned.id}

@@ -12,7 +12,7 @@ import ./car_facts { CarFacts }
 import ./kind_icon { KindIcon }
 import ./layout { Shell }
 import ./next_step { StepCard }
-import ./note_forms { EditableSlip, NewNoteForm, Slip }
+import ./note_forms { EditableSlip, NewNoteForm, Slip, has_unsaved_note }
 import ./rally_header { RallyHeader }
 import ./road_map { MapPins, RoadMap }
 import ./speed_chart { SafeSpeeds, SpeedChart }
@@ -33,7 +33,9 @@ view NotesScreen(id: Text) at "/rallies/{id}/notes" in Shell {
       }
     </ol>
     <div class="stack stays">
-      if @rally.step == :write { <HandOver rally={@rally} pinned={@pinned}/> }
+      if @rally.step == :write {
+        <HandOver rally={@rally} pinned={@pinned} is_writing={has_unsaved_note(@pieces, @pinned)}/>
+      }
       <RoadMap pieces={@pieces} surface={@rally.terms.surface}>
         view overlay(course) { <MapPins course={course} notes={@pinned}/> }
       </RoadMap>
@@ -84,7 +86,8 @@ view RoadBookRow(rally: Summary, stretch: Stretch, pinned: [PinnedNote]) {
   </li>
 }
 
-view HandOver(rally: Summary, pinned: List<PinnedNote>) {
+// Handing over locks only what's saved, so it waits while the navigator `is_writing` a note.
+view HandOver(rally: Summary, pinned: List<PinnedNote>, is_writing: Bool) {
   live decision = calls.deciding_on(pinned)
   live used = words_used(pinned)
   live limit = rally.terms.word_limit
@@ -101,8 +104,11 @@ view HandOver(rally: Summary, pinned: List<PinnedNote>) {
     <div>
       <output><strong>"{@limit - @used}"</strong>" of {@limit} words left"</output>
       <progress aria-label="Words used" value={@used} max={@limit}></progress>
+      if is_writing {
+        <small class="muted">"Save or cancel the note that you're writing first."</small>
+      }
     </div>
-    <button class="primary" disabled={pinned.is_empty()} on.click={await hand_over()}>
+    <button class="primary" disabled={pinned.is_empty() or is_writing} on.click={await hand_over()}>
       <Icon name={icons.send}/>
       "Hand over"
     </button>
