@@ -72,6 +72,33 @@ test "a perfect run has lost no time" {
   })
 }
 
+test "a perfect run that has lost to a slide isn't called the fastest" {
+  play(() => {
+    (org, nav, dri) = (joined("org"), joined("nav"), joined("dri"))
+    id = opened_rally(org, Road {
+      pieces: [
+        Piece { id: 1, kind: :straight, length: 100, safe_speed: 160 },
+        Piece { id: 2, kind: :left, length: 100, safe_speed: 30 },
+        Piece { id: 3, kind: :straight, length: 300, safe_speed: 160 },
+      ],
+    })
+
+    form_pair(id, nav, dri)
+    admit_newest(id, org)
+    pin_note(id, nav, 0, "hairpin")
+    hand_over_notes(id, nav)
+    pair_id = dri.send(Server.runs.commit(id, [30, 30, 160, 160, 160]))
+
+    // The rivals take 35.45 s, including their penalty.
+    (_, rival) = runs.rivals(Cast { id, org, nav, dri }, "bo", "cy")
+    _ = rival.send(Server.runs.commit(id, [43, 43, 160, 160, 160]))
+    tab = nav.open_tab("/rallies/{id}/replays/{pair_id}")
+    expect tab.texts(css(".stats dd")) == ["0:35.90", "2 of 2", "0", "0.00 s"]
+    expect tab.texts(css(".empty"))
+      == ["Nowhere. It couldn't have been driven faster without a slide."]
+  })
+}
+
 test "the replay can be wound to any moment, and plays to the finish" {
   play(() => {
     tab = watch(late)
