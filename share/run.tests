@@ -26,6 +26,43 @@ test "the perfect run never slides" (surface: Surface, safe_speeds: List<Speed>)
   expect perfect(surface, safe_speeds).slides() == 0
 }
 
+// Tries every speed in every section, keeping the best time for each speed that the car can have
+// between two of them. It shares the car with `perfect`, but none of its reasoning.
+fn lowest_total(surface: Surface, safe_speeds: [Speed], may_slide: Bool) -> Int {
+  var best = Map<Reading, Int>()
+  best[0] = 0
+  for safe_speed in safe_speeds {
+    var next = Map<Reading, Int>()
+    for entry, so_far in best {
+      for target in car.slowest..=car.fastest {
+        var readings: List<Reading> = [entry]
+        for i in 0..10 { readings.push(car.step(surface, readings[i], target)) }
+        split = time_section(readings, safe_speed, target)
+        if split.has_slid() and not may_slide { continue }
+        total = so_far + split.total()
+        next[readings[10]] = min(total, next.get(readings[10]) else total)
+      }
+    }
+
+    best = next
+  }
+
+  best.values().min() else panic("the slowest speed never slides")
+}
+
+type ShortRoad = List<Speed> where it.size <= 6
+
+test "of all the plans with no slide, the perfect one is the fastest" (
+  surface: Surface,
+  safe_speeds: ShortRoad,
+) {
+  expect lowest_total(surface, safe_speeds, false) == perfect(surface, safe_speeds).total
+}
+
+test "no plan at all beats the perfect one" (surface: Surface, safe_speeds: ShortRoad) {
+  expect lowest_total(surface, safe_speeds, true) == perfect(surface, safe_speeds).total
+}
+
 test "no plan that's near the perfect one beats it, even by sliding" (
   surface: Surface,
   sections: List<(Speed, i8)>,
