@@ -6,6 +6,7 @@ The brief leaves these open. Each has the answer that the app gives today.
 - **What is a section, to a driver who can't see the road?** If sections were the straights, bends and crests themselves, their lengths would give the road away. So every road is cut into sections of 100 m, and each straight, bend or crest is a whole number of them. A driver learns only how long the road is.
 - **May a driver who never drove see the road once the rally is over?** No. The brief says never, so they get the standings and nothing else. Those have each pair's total, penalties and number of slides, which hint at how fast the road is but not where.
 - **What stops a driver from navigating under a second account?** Only the organizer, who admits each pair by name. The app can't tell that two accounts are one person, or stop partners from talking.
+- **Should a slide ever pay?** It can, in a bend that's safe at under 40 km/h, where it may save a little more time than its penalty costs. Such a run ranks ahead of the perfect one. A higher penalty would end that, but a rally that's under way would have to keep the old one.
 - **What if a partner vanishes?** The pair doesn't finish. Seats can't be changed once a pair is admitted, since its navigator has seen the road.
 
 ## Rules that always hold

@@ -59,11 +59,18 @@ test "of all the plans with no slide, the perfect one is the fastest" (
   expect lowest_total(surface, safe_speeds, false) == perfect(surface, safe_speeds).total
 }
 
-test "no plan at all beats the perfect one" (surface: Surface, safe_speeds: ShortRoad) {
+// Below 40 km/h, a little more speed can save more time than its penalty costs.
+expect lowest_total(:gravel, [41, 30, 62], true) == perfect(:gravel, [41, 30, 62]).total - 2
+
+test "no slide pays on a road whose safe speeds are all 40 or more" (
+  surface: Surface,
+  drawn: ShortRoad,
+) {
+  safe_speeds: List<Speed> = drawn.map(speed => max(speed, 40))
   expect lowest_total(surface, safe_speeds, true) == perfect(surface, safe_speeds).total
 }
 
-test "no plan that's near the perfect one beats it, even by sliding" (
+test "no plan that's near the perfect one beats it, except by sliding on a very slow road" (
   surface: Surface,
   sections: List<(Speed, i8)>,
 ) {
@@ -74,11 +81,12 @@ test "no plan that's near the perfect one beats it, even by sliding" (
     plan[i] = (plan[i] + Int(section.1) / 4).clamp(car.slowest, car.fastest)
   }
 
-  expect drive(surface, safe_speeds, plan).total >= best.total
+  near = drive(surface, safe_speeds, plan)
+  expect near.total >= best.total or (near.slides() > 0 and safe_speeds.any(speed => speed < 40))
 }
 
-// A slide has the most to gain in a lone hairpin, where it saves braking and speeding up too.
-test "it never pays to slide through a hairpin" {
+// A slide here saves braking and speeding up too.
+test "it doesn't pay to slide through a hairpin between long straights" {
   safe_speeds: List<Speed> = [200, 200, 200, 200, 200, 200, 30, 200, 200, 200, 200, 200, 200, 200]
   for surface in Surface.all {
     for speed in 31..=200 {

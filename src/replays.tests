@@ -68,7 +68,7 @@ test "a perfect run has lost no time" {
   play(() => {
     tab = watch([200, 200, 40, 40, 90])
     expect tab.texts(css(".stats dd")) == ["0:28.87", "1 of 1", "0", "0.00 s"]
-    expect tab.is_visible("Nowhere. It couldn't have been driven faster.")
+    expect tab.is_visible("Nowhere. It couldn't have been driven faster without a slide.")
   })
 }
 

@@ -9,7 +9,7 @@ pub view Debrief(lines: [Line], notes: [PinnedNote]) {
   live worst = lines.filter(line => line.lost > 0).sorted_by(line => -line.lost)
 
   if @worst.is_empty() {
-    <p class="empty">"Nowhere. It couldn't have been driven faster."</p>
+    <p class="empty">"Nowhere. It couldn't have been driven faster without a slide."</p>
   }
   <ol class="columns debrief">
     for line in @worst[..min(3, @worst.size)] key line.from {
