@@ -53,6 +53,19 @@ test "the three costliest sections are explained, with the note that the driver 
   })
 }
 
+// From 30 km/h the car only gets to 103 in the second section, so asking for 120 costs it nothing.
+test "a speed that the car never reached isn't blamed for the time lost" {
+  play(() => {
+    tab = watch([30, 120, 40, 40, 90])
+    expect tab.texts(css(".debrief .cost")) == ["+6.02 s", "+2.48 s", "+2.35 s"]
+    expect tab.texts(css(".debrief p:not(.muted)")) == [
+      "Asked for 30 km/h, where the perfect run asks for 160.",
+      "Came in slower than the perfect run.",
+      "Came in slower than the perfect run.",
+    ]
+  })
+}
+
 test "the chart marks the slides, and follows the car's speed" {
   play(() => {
     tab = watch(late)
