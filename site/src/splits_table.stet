@@ -2,8 +2,8 @@
 import fields
 import extra/data_table { Query }
 import ../../share/car { section_length }
-import ../../share/road { Kind, by_section }
-import ../../src/runs { Replay }
+import ../../share/road { Kind, Road, by_section }
+import ../../share/run { Run }
 import ./kind_icon { KindIcon }
 import ./wording { seconds, signed, span }
 
@@ -25,20 +25,20 @@ pub Line is fields.Fields
 
 pub fn Line.span(self) -> Text { span(@from, @from + section_length) }
 
-pub fn lines_of(replay: Replay) -> List<Line> {
-  pieces = by_section(replay.road.pieces)
+pub fn lines_of(course: Road, driven: Run, perfect: Run) -> List<Line> {
+  pieces = by_section(course.pieces)
   List.filled_by(pieces.size, i => {
-    split = replay.run.splits[i]
+    split = driven.splits[i]
     Line {
       from: i * section_length,
       kind: pieces[i].kind,
       safe_speed: pieces[i].safe_speed,
       target: split.target,
-      perfect_target: replay.perfect.splits[i].target,
+      perfect_target: perfect.splits[i].target,
       top_speed: split.top_speed,
       time: split.time,
       penalty: split.penalty,
-      lost: split.total() - replay.perfect.splits[i].total(),
+      lost: split.total() - perfect.splits[i].total(),
     }
   })
 }
