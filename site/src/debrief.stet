@@ -34,6 +34,6 @@ fn what_happened(line: Line) -> Text {
     return "{cause} at {line.top_speed} km/h, where {line.safe_speed} was safe."
   }
 
-  if line.target >= line.perfect_target { return "Came in slower than the perfect run." }
+  if not line.asked_too_little { return "Came in slower than the perfect run." }
   "Asked for {line.target} km/h, where the perfect run asks for {line.perfect_target}."
 }

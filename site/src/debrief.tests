@@ -15,7 +15,7 @@ test "the reason that's given for each loss is true" (surface: Surface, sections
     Piece { id, kind: :straight, length: 100, safe_speed: safe_speeds[id] }
   })
 
-  for i, line in lines_of(Road { pieces }, driven, best) {
+  for i, line in lines_of(surface, Road { pieces }, driven, best) {
     if line.lost <= 0 { continue }
     var mended = copy plan
     mended[i] = best.plan()[i]

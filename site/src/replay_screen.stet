@@ -15,7 +15,7 @@ view ReplayScreen(id: Text, pair_id: Text) at "/rallies/{id}/replays/{pair_id}" 
   live rally = await Server.rallies.one(id)
   live replay = await Server.runs.replay(id, pair_id)
   live ranked = await Server.standings.list(id)
-  live lines = lines_of(@replay.road, @replay.run, @replay.perfect)
+  live lines = lines_of(@rally.terms.surface, @replay.road, @replay.run, @replay.perfect)
 
   <RallyHeader rally={@rally} part={crew_name(@replay.crew)}/>
   <dl class="stats">

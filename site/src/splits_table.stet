@@ -1,20 +1,23 @@
 // A run section by section, beside the perfect one.
 import fields
 import extra/data_table { Query }
-import ../../share/car { section_length }
+import ../../share/car { exit_speed, in_section, section_length }
 import ../../share/road { Kind, Road, by_section }
 import ../../share/run { Run }
+import ../../share/terms { Surface }
 import ./kind_icon { KindIcon }
 import ./wording { seconds, signed, span }
 
 // `lost` is against the perfect run. It's negative where the car was quicker, and paid for it
-// later.
+// later. The driver `asked_too_little` if the perfect run's speed would have made the car go
+// faster, which it wouldn't if the car was already speeding up as hard as it could.
 pub data Line {
   from: Int,
   kind: Kind,
   safe_speed: Int,
   target: Int,
   perfect_target: Int,
+  asked_too_little: Bool,
   top_speed: Int,
   time: Int,
   penalty: Int,
@@ -25,16 +28,19 @@ pub Line is fields.Fields
 
 pub fn Line.span(self) -> Text { span(@from, @from + section_length) }
 
-pub fn lines_of(course: Road, driven: Run, perfect: Run) -> List<Line> {
+pub fn lines_of(surface: Surface, course: Road, driven: Run, perfect: Run) -> List<Line> {
   pieces = by_section(course.pieces)
   List.filled_by(pieces.size, i => {
-    split = driven.splits[i]
+    (split, perfect_target) = (driven.splits[i], perfect.splits[i].target)
+    readings = in_section(driven.readings, i)
     Line {
       from: i * section_length,
       kind: pieces[i].kind,
       safe_speed: pieces[i].safe_speed,
       target: split.target,
-      perfect_target: perfect.splits[i].target,
+      perfect_target,
+      asked_too_little: exit_speed(surface, readings[0], perfect_target)
+        > readings[readings.size - 1],
       top_speed: split.top_speed,
       time: split.time,
       penalty: split.penalty,
