@@ -32,6 +32,14 @@ pub fn Road.safe_speeds(self) -> List<Speed> {
   // A driver is only told the length, so that has to say how many speeds a plan needs.
   claim result.size * section_length == length_of(@pieces)
 
+  // Each section has the safe speed of the piece that it lies on.
+  claim every i, piece in @pieces {
+    start = @pieces[..i].sum(earlier => earlier.length)
+    every section, speed in result {
+      if start <= section * 100 < start + piece.length { speed == piece.safe_speed }
+    }
+  }
+
   by_section(@pieces).map(piece => piece.safe_speed)
 }
 

@@ -8,6 +8,17 @@ pub data Standing { place: Int, crew: Crew, score: Score, is_own: Bool }
 
 // Gives the fastest first, or none while the times are kept from this user.
 export query list(user: User, db: State, rally_id: Text) -> List<Standing>? {
+  // The pairs are listed by their totals, and a pair is placed ahead just when its total is lower.
+  claim if succeeds and result is some(shown) {
+    every i in 1..shown.size { shown[i - 1].score.total <= shown[i].score.total }
+  }
+
+  claim if succeeds and result is some(shown) {
+    every a in shown {
+      every b in shown { (a.place < b.place) == (a.score.total < b.score.total) }
+    }
+  }
+
   scores = try access.scores(db, user, rally_id)
   totals = scores.map(((_, score)) => score.total)
   own_key = access.entry(db, user, rally_id)?.key
