@@ -4,12 +4,14 @@ import server/request_search
 import server/scenarios { TestClient, anonymous }
 import server/two_worlds
 import ../share/notes { Note }
+import ../share/road { short_road }
 import ./account { joined, signed_in }
 import ./main { play }
 import ./pace_notes { hand_over_notes, pin_note }
-import ./pairs { admit_newest, form_pair }
+import ./pairs { admit_newest, form_pair, newest_crew }
 import ./people { invited }
-import ./roads { built_rally, opened_rally }
+import ./rallies { close_rally }
+import ./roads { built_rally, opened_rally, seen_design }
 import ./runs { steady }
 import ./state { Stage }
 
@@ -65,6 +67,7 @@ fn set_up_users(name: Str) -> Customer {
     (invited("clerk-{name}", :staff), invited("left-{name}", :staff))
   (nav, dri) = (joined("nav-{name}"), joined("dri-{name}"))
   add_rallies(name, user, nav, dri)
+  call_things_off(name, user, nav, dri)
   Customer {
     people: [user, nav, dri],
     staff: [copy admin, copy clerk],  // They may see every user's data.
@@ -87,6 +90,21 @@ fn add_rallies(name: Str, org: TestClient, nav: TestClient, dri: TestClient) {
     hand_over_notes(id, nav)
     if stage == :finished { _ = dri.send(Server.runs.commit(id, steady)) }
   }
+}
+
+// Deletes a rally, breaks up a pair, and closes a rally before its driver's run.
+fn call_things_off(name: Str, org: TestClient, nav: TestClient, dri: TestClient) {
+  org.send(Server.roads.delete(built_rally(org), seen_design(short_road())))
+  id = opened_rally(org)
+  form_pair(id, nav, dri)
+  dri.send(Server.pairs.leave(id))
+  org.send(Server.pairs.turn_away(id, newest_crew(id, org)))
+
+  form_pair(id, nav, dri)
+  admit_newest(id, org)
+  pin_note(id, nav, 0, "{name} go")
+  hand_over_notes(id, nav)
+  close_rally(id, org)
 }
 
 fn write_notes(id: Str, name: Str, nav: TestClient) {
