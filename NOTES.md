@@ -4,8 +4,9 @@
 The brief leaves these open. Each has the answer that the app gives today.
 
 - **What is a section, to a driver who can't see the road?** If sections were the straights, bends and crests themselves, their lengths would give the road away. So every road is cut into sections of 100 m, and each straight, bend or crest is a whole number of them. A driver learns only how long the road is.
-- **May a driver who never drove see the road once the rally is over?** No. The brief says never, so they get the standings and nothing else. Those have each pair's total, penalties and number of slides, which hint at how fast the road is but not where.
-- **What stops a driver from navigating under a second account?** Only the organizer, who admits each pair by name. The app can't tell that two accounts are one person, or stop partners from talking.
+- **May a driver who never drove see the road once the rally is over?** No. The brief says never, so they get the standings and nothing else. Those have each pair's total, penalties and number of slides, which hint at how fast the road is. On a very short road they can give a safe speed exactly, so a road isn't secret enough to use twice.
+- **What stops a driver from navigating under a second account?** Only the organizer, who admits each pair by name. The app can't tell that two accounts are one person, or stop partners from talking. Names needn't be unique and are all that the organizer sees, so a cheat can also pose as someone they trust. The alternatives are unique names, or showing the organizer each address.
+- **Who clears up unwanted rallies?** Nobody. Any member can open as many as they like, and all of them are listed on everyone's first screen. Only its organizer can close one, so a rally whose organizer has left or been disabled stays open, with its times sealed. The alternatives are a limit for each organizer, and letting staff close or remove a rally.
 - **Should a slide ever pay?** It can, in a bend that's safe at under 40 km/h, where it may save a little more time than its penalty costs. Such a run ranks ahead of the perfect one. A higher penalty would end that, but a rally that's under way would have to keep the old one.
 - **What if a partner vanishes?** The pair doesn't finish. Seats can't be changed once a pair is admitted, since its navigator has seen the road.
 
@@ -43,7 +44,7 @@ The brief leaves these open. Each has the answer that the app gives today.
 - The braking limit is 8 m/s² on tarmac, 5 on gravel and 3 on snow. The car speeds up at no more than 4, 3 and 2 m/s². Everyone is told the surface.
 - A slide costs 2 s, and 0.4 s for each km/h over the safe speed, in each section where it happens. It doesn't slow the car.
 - Time lost is measured against the perfect run, which is the fastest one with no slide.
-- The organizer allows 5 to 200 words. Words are separated by spaces, and have at most 12 characters each, so that a sentence can't pass as one word.
+- The organizer allows 5 to 200 words. Words are separated by spaces, and have at most 12 characters each, so that a sentence can't pass as one word. Punctuation counts, and so does an accent or a part of an emoji that's sent as a character of its own.
 - Notes can't be handed over while one on that screen has typing that isn't saved. An organizer who has unsaved changes to a rally on their device is warned before they open it.
 - A section that a driver leaves blank keeps the speed before it, and the first starts at 60 km/h. A plan that isn't committed yet is kept only on their device.
 - A navigator is mailed when their pair is admitted and when their driver has finished, and a driver when the notes are handed over. An organizer isn't mailed, and sees waiting pairs on their first screen.
