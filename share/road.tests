@@ -9,6 +9,11 @@ pub fn short_road() -> Road {
   }
 }
 
+// One section, which takes 7.18 s on tarmac at 100 km/h.
+pub fn one_straight() -> Road {
+  Road { pieces: [Piece { id: 1, kind: :straight, length: 100, safe_speed: 160 }] }
+}
+
 expect short_road().safe_speeds() == [160, 160, 160, 40, 90]
 expect Road {}.safe_speeds().is_empty()
 

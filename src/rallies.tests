@@ -1,10 +1,12 @@
+import tasks
 import test_tabs { css, open_tab }
 import server/scenarios { TestClient, anonymous }
+import ../share/road { one_straight }
 import ./account { join_by_form, joined }
 import ./main { play }
 import ./pace_notes { briefed_cast }
 import ./pairs { Cast, admit_newest, admitted_cast, formed_cast, newest_crew }
-import ./roads { opened_rally }
+import ./roads { built_rally, opened_rally, seen_design, usual_terms }
 import ./runs { rivals, steady }
 
 with scenarios, test_tabs
@@ -88,5 +90,52 @@ test "the first screen puts a rally under Your move only for the person whose tu
     driver.reload()
     expect driver.count(css(".rally-card")) == 0
     expect driver.texts(css("tbody td")) == ["Col de Turini", "org", "Tarmac", "0.5 km", "1"]
+  })
+}
+
+// ## The limit on rallies
+
+const at_limit = "You already have 10 rallies under way. Close or delete one first."
+
+fn expect_room_for_just_one(org: TestClient) {
+  _ = org.send(Server.rallies.create(usual_terms()))
+  expect org.send(Server.rallies.create(usual_terms())) fails e and e.message == at_limit
+}
+
+test "an eleventh rally is refused until one is deleted or closed" {
+  play(() => {
+    (org, bo) = (joined("org"), joined("bo"))
+    opened = List.filled_by(6, _ => opened_rally(org, one_straight()))
+    built = List.filled_by(4, _ => built_rally(org, one_straight()))
+
+    tab = org.open_tab("/")
+    tab.click("Organize a rally")
+    tab.type("Name", "Ouninpohja")
+    tab.type("Surface", "snow")
+    tab.type("Words for each navigator", "12")
+    tab.click("Build the road")
+    expect tab.has_text(css("dialog form"), at_limit)
+    expect tab.value("Name") == "Ouninpohja" and tab.value("Surface") == "snow"
+    expect tab.value("Words for each navigator") == "12"
+    _ = bo.send(Server.rallies.create(usual_terms()))
+
+    org.send(Server.roads.delete(built[0], seen_design(one_straight())))
+    expect_room_for_just_one(org)
+    _ = bo.send(Server.rallies.create(usual_terms()))
+
+    close_rally(opened[0], org)
+    expect_room_for_just_one(org)
+    _ = bo.send(Server.rallies.create(usual_terms()))
+  })
+}
+
+test "of two rallies that are started at once with room for one, one is made" {
+  play(() => {
+    org = joined("org")
+    for _ in 0..9 { _ = org.send(Server.rallies.create(usual_terms())) }
+    replies = tasks.map_index(2, _ => org.post_call(Server.rallies.create(usual_terms())))
+    expect replies.count(reply => reply.status() == 200) == 1
+    expect replies.count(reply => reply.contains(at_limit)) == 1
+    expect org.send(Server.rallies.list()).size == 10
   })
 }
