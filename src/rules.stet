@@ -4,7 +4,7 @@
 import server/private_rows
 import ../share/notes { are_on_road, words_used }
 import ../share/run { drive }
-import ./state { Rally, State }
+import ./state { Rally, State, max_under_way }
 
 // The data before and after a change, and who made it.
 pub data Change { before: read State, after: read State, user_id: Text }
@@ -28,6 +28,13 @@ pub fn Change.rallies_go_forward(self) -> Bool {
       :open => now == Rally { ..previous, status: :over }
       :over => false
     }
+  })
+}
+
+// Only a new rally is tested, so that someone who is already over the limit can finish theirs.
+pub fn Change.limits_rallies(self) -> Bool {
+  @after.rallies.all_new_values(@before.rallies, rally => rally.organizer_id, organizer_id => {
+    @after.rallies.count_by(it => it.under_way, organizer_id) <= max_under_way
   })
 }
 

@@ -21,6 +21,18 @@ pub type Status = building | open | over
 // `length` is in meters, and is all that a driver is told about the road.
 pub data Rally { organizer_id: Text, terms: Terms, length: Size = 0, status: Status = :building }
 
+// How many rallies that aren't over one member may organize.
+pub const max_under_way = 10
+
+// `under_way` is the organizer's id, for a rally that isn't over.
+pub data RallyIndexes { under_way: store.Index<Text> }
+
+pub RallyIndexes is store.Indexes<Text, Rally> {
+  fn add_keys(edit self, _id: Text, rally: Rally) {
+    if rally.status != :over { @under_way.add(rally.organizer_id) }
+  }
+}
+
 pub data SavedRoad { road: Road }
 
 pub type Seat = navigator | driver
@@ -56,7 +68,7 @@ pub data SavedRun { run: Run }
 pub type State {
   // By user id. Show these to others, and not email addresses.
   pub names: store.Table<Text, UserName> = store.Table(),
-  pub rallies: store.Table<Text, Rally> = store.Table(),             // by id
+  pub rallies: store.Table<Text, Rally, store.InMemory, RallyIndexes> = store.Table(),  // by id
   pub roads: store.Table<Text, Private<SavedRoad>> = store.Table(),  // by rally id
   pub pairs: store.Table<PairKey, Pair, store.InMemory, PairIndexes> = store.Table(),
   pub notes: store.Table<PairKey, Private<SavedNotes>> = store.Table(),
@@ -100,6 +112,8 @@ pub State is saved_state.Stored {
     proved require organizers
     statuses = tx.keeps_rule("a rally is built, then open, then over", change.rallies_go_forward())
     proved require statuses
+    quota = tx.keeps_rule("nobody starts an eleventh rally under way", change.limits_rallies())
+    proved require quota
     roads = tx.keeps_rule("a road is locked once its rally opens", change.keeps_roads())
     proved require roads
     entries = tx.keeps_rule("pairs play in someone else's open rally", change.in_open_rally())

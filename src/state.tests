@@ -70,8 +70,12 @@ fn finish(edit db: State, safe_speeds: [Speed], rally_id: Str = "open") {
 
 // Returns the first rule that `user_id` would break by making this edit to the sample. The tests
 // name the rule, or a weakened one could hide behind another that happens to refuse the same edit.
-fn broken_by(user_id: Str, role: Int = 0, make_edit: fn(edit State)) -> Text? {
-  before = sample_state()
+fn broken_by(
+  user_id: Str,
+  role: Int = 0,
+  before: State = sample_state(),
+  make_edit: fn(edit State),
+) -> Text? {
   var after = copy before, tx = saved_state.fake_tx(user_id, Moment.epoch(), role)
   make_edit(edit after)
   saved_state.run_rules(before, after, edit tx)
@@ -109,6 +113,39 @@ test "a rally is built, then open, then over" {
   var reworded = rally_of("org", :over)
   reworded.terms.surface = :snow
   expect broken_by("org", db => db.rallies.put(each("open", "over"), reworded)) == rule
+}
+
+// The sample, in which Ann also has this many rallies at each status.
+fn with_anns_rallies(building: Int, open: Int, over: Int) -> State {
+  var sample = sample_state()
+  for (status, count) in [(Status.building, building), (Status.open, open), (Status.over, over)] {
+    for i in 0..count {
+      sample.rallies.insert("{status.name}-{i}", rally_of("ann", status))
+      set_road(edit sample, "{status.name}-{i}", short_road())
+    }
+  }
+
+  sample
+}
+
+test "nobody starts an eleventh rally under way" {
+  (building, open) = (each(0..=11), each(0..=11))
+  before = with_anns_rallies(building, open, each(0, 11))
+  unbuilt = Rally { ..rally_of("ann", :building), length: 0 }
+  broken = broken_by("ann", before: before, db => db.rallies.put("new", unbuilt))
+  if building + open < 10 {
+    expect broken is none
+  } else {
+    expect broken == "nobody starts an eleventh rally under way"
+  }
+}
+
+test "someone who is over the limit can still open, close and delete their rallies" {
+  expect none == broken_by("ann", before: with_anns_rallies(12, 12, 0), db => {
+    db.rallies.put("building-0", rally_of("ann", :open))
+    db.rallies.put("open-0", rally_of("ann", :over))
+    delete_rally(edit db, "building-1")
+  })
 }
 
 test "a road is locked once its rally opens" {
