@@ -25,6 +25,7 @@ The brief leaves these open. Each has the answer that the app gives today.
 
 ### Who does what
 - Anyone who is signed in can organize a rally. Only its organizer builds its road, opens it, admits or turns away pairs, and closes it.
+- Nobody starts a rally while they have 10 that aren't over, counting those being built. Someone who has more from before that limit keeps them.
 - A rally is built, then open, then over, and never goes back or skips a step. It can't open without a road, and its length is always its road's. Once it's open it can't be deleted, and its road, surface and word limit don't change.
 - People take their own seats, and can leave them until their pair is admitted.
 - Only a pair's navigator writes its notes. They never have more words than the rally allows, and each is pinned to a distance on the road.

@@ -9,7 +9,7 @@ import ../share/run { Run }
 import ./sight {
   awaits_own_driver, has_earned_replays, has_no_run_ahead, has_yet_to_drive, holds_notes, is_over,
 }
-import ./state { Pair, PairKey, Rally, Seat, Stage, State }
+import ./state { Pair, PairKey, Rally, Seat, Stage, State, max_under_way }
 
 // ## Rallies
 
@@ -27,6 +27,14 @@ pub fn rallies(db: State, user: User) -> List<(Text, Rally)> {
 pub fn rally(db: State, user: User, id: Str) -> Rally {
   if db.rallies.get(id) is some(saved) and may_see_rally(user, saved) { return saved }
   fail calls.not_found("There's no such rally.")
+}
+
+pub fn check_may_organize(db: State, user: User) {
+  if db.rallies.count_by(it => it.under_way, user.id) >= max_under_way {
+    fail calls.forbidden(
+      "You already have {max_under_way} rallies under way. Close or delete one first."
+    )
+  }
 }
 
 pub fn own_rally(db: State, user: User, id: Str) -> Rally {

@@ -68,6 +68,7 @@ export query one(user: User, db: State, id: Text) -> Summary {
 
 // Returns the new rally's id.
 export mutation create(user: User, edit db: State, edit tx: Tx, terms: Terms) -> Text {
+  access.check_may_organize(db, user)
   id = tx.new_id()
   db.rallies.insert(id, Rally { organizer_id: user.id, terms })
   id
