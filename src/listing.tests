@@ -6,8 +6,9 @@ import ./account { joined, signed_in }
 import ./main { play }
 import ./people { invited }
 import ./rallies { close_rally }
-import ./roads { opened_rally }
+import ./roads { built_rally, opened_rally }
 import ./runs { play_until }
+import ./state { Stage, Status }
 
 with scenarios, test_tabs
 
@@ -55,5 +56,70 @@ test "a disabled organizer's rallies are left out until they're enabled again" {
     admin.send(Server.people.set_disabled(org_id, false))
     for client in [bo, clerk, dri] { expect listed_for(client) == [open, over] }
     expect becomes_true(5s, () => tab.count(css(".rally-card, tbody tr")) == 2)
+  })
+}
+
+// ## Every kind of rally, for every kind of person
+
+type Viewer = organizer | seated | staff | member
+
+table belongs_in_list(viewer: Viewer, status: Status, has_run: Bool, is_disabled: Bool) -> Bool {
+  :organizer | _         | _     | _     => true
+  _          | :building | _     | _     => false
+  :seated    | _         | _     | _     => true
+  :staff     | :open     | _     | _     => true
+  _          | _         | _     | true  => false
+  _          | :open     | _     | false => true
+  _          | :over     | true  | false => true
+  _          | :over     | false | false => false
+}
+
+// `stage` is that of its one pair, if it has one.
+data Sample { id: Text, status: Status, stage: Stage? }
+
+fn rallies_of_every_kind(org: TestClient, nav: TestClient, dri: TestClient) -> List<Sample> {
+  var samples: List<Sample> = [Sample { id: built_rally(org), status: :building, stage: none }]
+  stages: List<Stage?> = [none, :forming, :writing, :driving, :finished]
+  for status in [Status.open, Status.over] {
+    for stage in stages {
+      id = opened_rally(org, one_straight())
+      if stage is some(reached) { play_until(reached, id, org, nav, dri) }
+      if status == :over { close_rally(id, org) }
+      samples.push(Sample { id, status, stage })
+    }
+  }
+
+  samples
+}
+
+test "each person has just the rallies that concern them, and can reach the rest by address" {
+  play(() => {
+    ((org, org_id), (nav, nav_id), dri) = (invited("org"), invited("nav"), joined("dri"))
+    (admin, (clerk, _), bo) = (signed_in("admin"), invited("clerk", :staff), joined("bo"))
+    samples = rallies_of_every_kind(org, nav, dri)
+
+    // Disabling a player makes no difference to a rally.
+    disabled_id = each("", org_id, nav_id)
+    if disabled_id != "" { admin.send(Server.people.set_disabled(disabled_id, true)) }
+    var people: List<(TestClient, Viewer)> = [
+      (dri, :seated),
+      (admin, :staff),
+      (clerk, :staff),
+      (bo, :member),
+    ]
+    if disabled_id != org_id { people.push((org, :organizer)) }
+    if disabled_id != nav_id { people.push((nav, :seated)) }
+
+    for (client, viewer) in people {
+      expected = samples.filter(sample => {
+        here = if viewer == :seated and sample.stage is none { Viewer.member } else { viewer }
+        belongs_in_list(here, sample.status, sample.stage == :finished, disabled_id == org_id)
+      })
+
+      expect listed_for(client) == expected.map(sample => sample.id)
+      for sample in samples.filter(it => it.status != :building) {
+        expect client.send(Server.rallies.one(sample.id)).status == sample.status
+      }
+    }
   })
 }
