@@ -49,4 +49,6 @@ The brief leaves these open. Each has the answer that the app gives today.
 - Notes can't be handed over while one on that screen has typing that isn't saved. An organizer who has unsaved changes to a rally on their device is warned before they open it.
 - A section that a driver leaves blank keeps the speed before it, and the first starts at 60 km/h. A plan that isn't committed yet is kept only on their device.
 - A navigator is mailed when their pair is admitted and when their driver has finished, and a driver when the notes are handed over. An organizer isn't mailed, and sees waiting pairs on their first screen.
+- The first screen leaves out a rally that's over with no run, and any rally whose organizer is disabled. Such a rally isn't sent in the list, though its address works. It's still listed for its organizer and for anyone with a seat in it, and for staff and admins while it's open.
+- The first screen shows other people's changes within about 2 seconds.
 - A rally has no deadline. It's open until its organizer closes it.

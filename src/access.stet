@@ -6,6 +6,7 @@ import server/private_rows
 import ../share/notes { PinnedNote }
 import ../share/road { Road }
 import ../share/run { Run }
+import ./roles { Role }
 import ./sight {
   awaits_own_driver, has_earned_replays, has_no_run_ahead, has_yet_to_drive, holds_notes, is_over,
 }
@@ -19,9 +20,30 @@ fn may_see_rally(user: User, saved: Rally) -> Bool {
   saved.status != :building or is_organizer(user, saved)
 }
 
-// Returns the rallies that the user may know of, with their ids, newest first.
-pub fn rallies(db: State, user: User) -> List<(Text, Rally)> {
-  db.rallies.all().reversed().to_list().filter(((_, saved)) => may_see_rally(user, saved))
+fn is_staff(user: User) -> Bool { user.role >= Role.staff.rank() }
+
+// Returns the rallies for the user's first screen, with their ids, newest first. `is_disabled` is
+// asked about an account's id.
+pub fn rallies(db: State, user: User, is_disabled: fn(Str) -> Bool) -> List<(Text, Rally)> {
+  // secrecy.stet's proofs can follow a read of `db` in a `map`, but not in a `filter`.
+  judged = db.rallies.all().reversed().to_list().map(((id, saved)) => {
+    (id, saved, is_listed(db, user, id, saved, is_disabled(saved.organizer_id)))
+  })
+
+  judged.filter(it => it.2).map(it => (it.0, it.1))
+}
+
+fn is_listed(db: State, user: User, id: Str, saved: Rally, has_disabled_organizer: Bool) -> Bool {
+  if is_organizer(user, saved) or entry(db, user, id) is not none { return true }
+  match saved.status {
+    :building => false
+    :open => is_staff(user) or not has_disabled_organizer
+    :over => has_run(db, id) and not has_disabled_organizer
+  }
+}
+
+fn has_run(db: State, rally_id: Str) -> Bool {
+  db.pairs.all().under(rally_id).values().any(found => found.stage == :finished)
 }
 
 pub fn rally(db: State, user: User, id: Str) -> Rally {

@@ -1,10 +1,10 @@
 // Listing rallies, starting a new one and closing one.
 import calls { Seen }
-import server/backend { Tx, User }
+import server/backend { Request, Tx, User }
 import ../share/terms { Terms }
 import ./access
 import ./account
-import ./state { Rally, State, Status }
+import ./state { Rally, State, Status, database }
 import ./steps { Step, organizers_step, players_step }
 
 // How many pairs have been admitted, and how many of those have driven.
@@ -58,8 +58,14 @@ fn step(db: State, user: User, id: Str, rally: Rally) -> Step {
   players_step(rally.status, entry.pair.stage, entry.seat, entry.pair.is_full())
 }
 
-export query list(user: User, db: State) -> List<Summary> {
-  access.rallies(db, user).map(((id, rally)) => summary(db, user, id, rally))
+// A query that takes `db` can't read the accounts, so this one fetches both.
+export query list(user: User, request: Request) -> List<Summary> {
+  accounts = database.members()
+  database.read(request, db => listed(user, db, id => accounts.get(id)?.disabled == true))
+}
+
+pub fn listed(user: User, db: State, is_disabled: fn(Str) -> Bool) -> List<Summary> {
+  access.rallies(db, user, is_disabled).map(((id, rally)) => summary(db, user, id, rally))
 }
 
 export query one(user: User, db: State, id: Text) -> Summary {

@@ -33,9 +33,11 @@ pub fn Change.rallies_go_forward(self) -> Bool {
 
 // Only a new rally is tested, so that someone who is already over the limit can finish theirs.
 pub fn Change.limits_rallies(self) -> Bool {
-  @after.rallies.all_new_values(@before.rallies, rally => rally.organizer_id, organizer_id => {
-    @after.rallies.count_by(it => it.under_way, organizer_id) <= max_under_way
-  })
+  @after.rallies.all_new_values(
+    @before.rallies,
+    rally => rally.organizer_id,
+    organizer_id => @after.rallies.count_by(it => it.under_way, organizer_id) <= max_under_way,
+  )
 }
 
 pub fn Change.keeps_roads(self) -> Bool {

@@ -13,7 +13,7 @@ import ./state { PairKey, SavedNotes, SavedRoad, SavedRun, State }
 
 // Every query about a rally, with its arguments. Add a case for each new one.
 pub type Query =
-  | rallies
+  | rallies(disabled_ids: Set<Text>)
   | rally(Text)
   | design(Text)
   | pairs(Text)
@@ -78,7 +78,8 @@ pub fn run_changes_no_reply(
 
 fn gets_same_reply(a: State, b: State, user: User, query: Query) -> ProofOnly<Bool> {
   match query {
-    :rallies => agree(a, b, db => rallies.list(user, db))
+    :rallies(disabled_ids) =>
+      agree(a, b, db => rallies.listed(user, db, id => disabled_ids.has(id)))
     :rally(id) => agree(a, b, db => rallies.one(user, db, id))
     :design(id) => agree(a, b, db => roads.design(user, db, id))
     :pairs(id) => agree(a, b, db => pairs.list(user, db, id))

@@ -17,7 +17,7 @@ fn seen_by(rally_id: Str, user_id: Str) -> Text {
   times = (standings.list(user, db, rally_id) is not none) catch _ { false }
 
   // The page offers its screens by these.
-  for summary in rallies.list(user, db).filter(it => it.id == rally_id) {
+  for summary in rallies.listed(user, db, _ => false).filter(it => it.id == rally_id) {
     expect summary.may_see_road == road
     expect summary.may_see_replays == replays or summary.status == :building
   }
