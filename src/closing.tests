@@ -1,0 +1,82 @@
+// Staff and admins closing someone else's rally. rallies.tests has the organizer closing their own.
+import calls { Seen }
+import test_tabs { css }
+import server/scenarios
+import ../share/road { one_straight }
+import ./account { joined, signed_in }
+import ./main { play }
+import ./pairs { admit_newest, newest_crew }
+import ./people { invited }
+import ./rallies { Progress, close_rally }
+import ./roads { built_rally, opened_rally }
+import ./runs { play_until }
+import ./pace_notes
+
+with scenarios, test_tabs
+
+test "an admin closes an abandoned rally, and then sees only what any member does" {
+  play(() => {
+    (org, admin, late) = (joined("org"), signed_in("admin"), joined("late"))
+    id = opened_rally(org, one_straight())
+    play_until(:finished, id, org, joined("nav"), joined("dri"))
+    pair_id = copy newest_crew(id, admin).value.id
+    play_until(:driving, id, org, joined("bo"), late)
+
+    tab = admin.open_tab("/rallies/{id}")
+    expect tab.has_text(css("main"), "Times are sealed") and tab.is_visible("Close the rally")
+    tab.click("Close the rally")
+    expect tab.is_visible("1 pair hasn't driven yet, and won't be able to.")
+    tab.click("Close it")
+    expect tab.texts(css("tbody .place")) == ["1"] and tab.texts(css("tbody .total")) == ["0:07.18"]
+    expect not tab.is_visible("Close the rally")
+    expect admin.send(Server.roads.design(id)) fails e and e.kind is :forbidden
+    expect admin.send(Server.pace_notes.own(id)) fails e and e.kind is :forbidden
+    expect admin.send(Server.runs.replay(id, pair_id)) fails e and e.kind is :forbidden
+
+    expect late.send(Server.runs.commit(id, [100])) fails e and e.message == "This rally is over."
+    expect late.send(Server.roads.design(id)) fails e and e.kind is :forbidden
+    expect not late.open_tab("/rallies/{id}").has_text(css(".next-step"), "organizer")
+  })
+}
+
+test "staff who have a seat can't close a rally, and nor can an ordinary member" {
+  play(() => {
+    (org, (clerk, _), bo) = (joined("org"), invited("clerk", :staff), joined("bo"))
+    id = opened_rally(org, one_straight())
+    play_until(each(:forming, :finished), id, org, joined("nav"), clerk)
+    for client in [copy clerk, copy bo] {
+      expect not client.open_tab("/rallies/{id}").is_visible("Close the rally")
+    }
+
+    expect close_rally(id, clerk) fails e
+      and e.message == "You can't close a rally that you have a seat in."
+    expect close_rally(id, bo) fails e and e.message == "Only the organizer can do that."
+  })
+}
+
+test "staff don't judge another's pairs, or find a rally that's being built" {
+  play(() => {
+    (org, (clerk, _)) = (joined("org"), invited("clerk", :staff))
+    id = opened_rally(org, one_straight())
+    play_until(:forming, id, org, joined("nav"), joined("dri"))
+    refusal = "Only the organizer can do that."
+    expect admit_newest(id, clerk) fails e and e.message == refusal
+    expect clerk.send(Server.pairs.turn_away(id, newest_crew(id, clerk))) fails e
+      and e.message == refusal
+    expect clerk.open_tab("/rallies/{id}").count(css(".crew button")) == 0
+
+    unplayed = Seen.of(Progress { admitted: 0, finished: 0 })
+    expect clerk.send(Server.rallies.close(built_rally(org, one_straight()), unplayed)) fails e
+      and e.message == "There's no such rally."
+  })
+}
+
+test "staff don't close a rally if a pair has been admitted since they looked" {
+  play(() => {
+    (org, (clerk, _)) = (joined("org"), invited("clerk", :staff))
+    id = opened_rally(org, one_straight())
+    as_it_was = Seen.of(clerk.send(Server.rallies.one(id)).progress)
+    play_until(:writing, id, org, joined("nav"), joined("dri"))
+    expect clerk.send(Server.rallies.close(id, as_it_was)) fails e and e.code == "changed_elsewhere"
+  })
+}
