@@ -4,6 +4,7 @@ import server/backend { Request, Tx, User }
 import ../share/terms { Terms }
 import ./access
 import ./account
+import ./sight { is_over, may_end }
 import ./state { Rally, State, Status, database }
 import ./steps { Step, organizers_step, players_step }
 
@@ -82,6 +83,14 @@ export mutation create(user: User, edit db: State, edit tx: Tx, terms: Terms) ->
 
 // Closing shuts out the pairs that haven't driven, so the organizer has to know how many there are.
 export mutation close(user: User, edit db: State, id: Text, seen: Seen<Progress>) {
+  // Just these people can close a rally, and only a screen that's out of date can stop them.
+  spec is_allowed = may_end(old db, user.id, user.role, id)
+  claim if succeeds { is_allowed and is_over(db, id) }
+  claim if is_allowed and seen.value == progress(old db, user, id) { succeeds }
+
+  // Whoever closes it, no road, seat, note or run changes.
+  claim identical(db, State { ..old db, rallies: db.rallies })
+
   rally = access.own_open_rally(db, user, id)
   seen.check_unchanged(progress(db, user, id))
   db.rallies.put(id, Rally { ..rally, status: :over })

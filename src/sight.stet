@@ -1,5 +1,6 @@
-// The table of who sees what, from NOTES.md, for the claims to use. It reads the saved rows itself
-// and calls nothing in access.stet, so that a slip there can't change both.
+// Who sees and does what, from NOTES.md, for the claims to use. It reads the saved rows itself and
+// calls nothing in access.stet, so that a slip there can't change both.
+import ./roles { Role }
 import ./state { PairKey, Stage, State }
 
 pub spec fn organizes(db: State, user_id: Str, rally_id: Str) -> Bool {
@@ -7,6 +8,22 @@ pub spec fn organizes(db: State, user_id: Str, rally_id: Str) -> Bool {
 }
 
 pub spec fn is_over(db: State, rally_id: Str) -> Bool { db.rallies.row(rally_id)?.status == :over }
+
+pub spec fn is_open(db: State, rally_id: Str) -> Bool { db.rallies.row(rally_id)?.status == :open }
+
+// Whether the user is in any of this rally's pairs, admitted or not.
+pub spec fn has_seat(db: State, user_id: Str, rally_id: Str) -> Bool {
+  any pair_id: Text {
+    db.pairs.row((rally_id, pair_id)) is some(pair)
+      and (pair.navigator_id == user_id or pair.driver_id == user_id)
+  }
+}
+
+pub spec fn may_end(db: State, user_id: Str, rank: Int, rally_id: Str) -> Bool {
+  is_open(db, rally_id)
+    and (organizes(db, user_id, rally_id)
+      or (rank >= Role.staff.rank() and not has_seat(db, user_id, rally_id)))
+}
 
 // Whether the user is the driver of a pair in this rally that hasn't had its run.
 pub spec fn has_yet_to_drive(db: State, user_id: Str, rally_id: Str) -> Bool {
