@@ -24,7 +24,8 @@ The brief leaves these open. Each has the answer that the app gives today.
 - Only its organizer sees a rally that hasn't opened. A visitor who isn't signed in sees nothing.
 
 ### Who does what
-- Anyone who is signed in can organize a rally. Only its organizer builds its road, opens it, admits or turns away pairs, and closes it.
+- Anyone who is signed in can organize a rally. Only its organizer builds its road, opens it, deletes it, and admits or turns away pairs.
+- Only its organizer closes a rally, or staff or an admin with no seat in it, admitted or not. The effect is the same whoever does, and staff see no more of it than any other member.
 - Nobody starts a rally while they have 10 that aren't over, counting those being built. Someone who has more from before that limit keeps them.
 - A rally is built, then open, then over, and never goes back or skips a step. It can't open without a road, and its length is always its road's. Once it's open it can't be deleted, and its road, surface and word limit don't change.
 - People take their own seats, and can leave them until their pair is admitted.
@@ -51,4 +52,4 @@ The brief leaves these open. Each has the answer that the app gives today.
 - A navigator is mailed when their pair is admitted and when their driver has finished, and a driver when the notes are handed over. An organizer isn't mailed, and sees waiting pairs on their first screen.
 - The first screen leaves out a rally that's over with no run, and any rally whose organizer is disabled. Such a rally isn't sent in the list, though its address works. It's still listed for its organizer and for anyone with a seat in it, and for staff and admins while it's open.
 - The first screen shows other people's changes within about 2 seconds.
-- A rally has no deadline. It's open until its organizer closes it.
+- A rally has no deadline. It's open until someone closes it.

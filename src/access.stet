@@ -14,6 +14,8 @@ import ./state { Pair, PairKey, Rally, Seat, Stage, State, max_under_way }
 
 // ## Rallies
 
+const only_the_organizer = "Only the organizer can do that."
+
 pub fn is_organizer(user: User, saved: Rally) -> Bool { saved.organizer_id == user.id }
 
 fn may_see_rally(user: User, saved: Rally) -> Bool {
@@ -61,7 +63,7 @@ pub fn check_may_organize(db: State, user: User) {
 
 pub fn own_rally(db: State, user: User, id: Str) -> Rally {
   saved = rally(db, user, id)
-  if not is_organizer(user, saved) { fail calls.forbidden("Only the organizer can do that.") }
+  if not is_organizer(user, saved) { fail calls.forbidden(only_the_organizer) }
   saved
 }
 
@@ -78,6 +80,25 @@ pub fn own_open_rally(db: State, user: User, id: Str) -> Rally {
   saved = own_rally(db, user, id)
   check_is_open(saved)
   saved
+}
+
+pub fn may_close(db: State, user: User, id: Str, saved: Rally) -> Bool {
+  saved.status == :open and closing_refusal(db, user, id, saved) is none
+}
+
+pub fn rally_to_close(db: State, user: User, id: Str) -> Rally {
+  saved = rally(db, user, id)
+  if closing_refusal(db, user, id, saved) is some(reason) { fail calls.forbidden(reason) }
+  check_is_open(saved)
+  saved
+}
+
+// Staff can end a rally that's been abandoned, but with a seat they could shut out their rivals.
+fn closing_refusal(db: State, user: User, id: Str, saved: Rally) -> Text? {
+  if is_organizer(user, saved) { return none }
+  if not is_staff(user) { return only_the_organizer }
+  if entry(db, user, id) is not none { return "You can't close a rally that you have a seat in." }
+  none
 }
 
 fn check_is_open(saved: Rally) {

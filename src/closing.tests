@@ -1,5 +1,6 @@
 // Staff and admins closing someone else's rally. rallies.tests has the organizer closing their own.
 import calls { Seen }
+import tasks
 import test_tabs { css }
 import server/scenarios
 import ../share/road { one_straight }
@@ -78,5 +79,25 @@ test "staff don't close a rally if a pair has been admitted since they looked" {
     as_it_was = Seen.of(clerk.send(Server.rallies.one(id)).progress)
     play_until(:writing, id, org, joined("nav"), joined("dri"))
     expect clerk.send(Server.rallies.close(id, as_it_was)) fails e and e.code == "changed_elsewhere"
+  })
+}
+
+test "of three closings and a run that are sent at once, just one counts" {
+  play(() => {
+    (org, dri) = (joined("org"), joined("dri"))
+    closers = [copy org, invited("clerk", :staff).0, signed_in("admin")]
+    id = opened_rally(org, one_straight())
+    play_until(:driving, id, org, joined("nav"), dri)
+    (seen, drivers_turn) = (Seen.of(org.send(Server.rallies.one(id)).progress), each(0..4))
+    replies = tasks.map_index(4, i => {
+      if i == drivers_turn { return dri.post_call(Server.runs.commit(id, [100])) }
+      closers[if i < drivers_turn { i } else { i - 1 }].post_call(Server.rallies.close(id, seen))
+    })
+
+    // If the run came first, every closer's screen was out of date.
+    has_driven = replies[drivers_turn].status() == 200
+    after = org.send(Server.rallies.one(id))
+    expect replies.count(reply => reply.status() == 200) == 1
+    expect (after.status == :open) == has_driven and (after.progress.finished == 1) == has_driven
   })
 }

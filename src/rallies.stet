@@ -23,6 +23,7 @@ pub data Summary {
   pair_id: Text?,
   may_see_road: Bool,
   may_see_replays: Bool,
+  may_close: Bool,
 }
 
 fn summary(db: State, user: User, id: Str, rally: Rally) -> Summary {
@@ -37,6 +38,7 @@ fn summary(db: State, user: User, id: Str, rally: Rally) -> Summary {
     pair_id: access.entry(db, user, id).map(entry => entry.key.1),
     may_see_road: access.may_see_road(db, user, id),
     may_see_replays: access.may_see_replays(db, user, id),
+    may_close: access.may_close(db, user, id, rally),
   }
 }
 
@@ -81,7 +83,7 @@ export mutation create(user: User, edit db: State, edit tx: Tx, terms: Terms) ->
   id
 }
 
-// Closing shuts out the pairs that haven't driven, so the organizer has to know how many there are.
+// Closing shuts out the pairs that haven't driven, so the caller has to know how many there are.
 export mutation close(user: User, edit db: State, id: Text, seen: Seen<Progress>) {
   // Just these people can close a rally, and only a screen that's out of date can stop them.
   spec is_allowed = may_end(old db, user.id, user.role, id)
@@ -91,7 +93,7 @@ export mutation close(user: User, edit db: State, id: Text, seen: Seen<Progress>
   // Whoever closes it, no road, seat, note or run changes.
   claim identical(db, State { ..old db, rallies: db.rallies })
 
-  rally = access.own_open_rally(db, user, id)
+  rally = access.rally_to_close(db, user, id)
   seen.check_unchanged(progress(db, user, id))
   db.rallies.put(id, Rally { ..rally, status: :over })
 }

@@ -4,17 +4,28 @@
 import server/private_rows
 import ../share/notes { are_on_road, words_used }
 import ../share/run { drive }
+import ./roles { Role }
 import ./state { Rally, State, max_under_way }
 
 // The data before and after a change, and who made it.
-pub data Change { before: read State, after: read State, user_id: Text }
+pub data Change { before: read State, after: read State, user_id: Text, rank: Int }
 
 fn Change.is_organizer(self, rally_id: Str) -> Bool {
   @before.rallies.get(rally_id)?.organizer_id == @user_id
 }
 
-pub fn Change.by_organizer(self) -> Bool {
-  @after.rallies.all_changes(@before.rallies, (_, was, now) => {
+fn Change.is_staff_with_no_seat(self, rally_id: Str) -> Bool {
+  @rank >= Role.staff.rank()
+    and @before.pairs.find(it => it.player, (rally_id, @user_id)) is none
+    and @after.pairs.find(it => it.player, (rally_id, @user_id)) is none
+}
+
+pub fn Change.by_organizer_or_staff(self) -> Bool {
+  @after.rallies.all_changes(@before.rallies, (id, was, now) => {
+    is_closing = was is some(previous)
+      and previous.status == :open
+      and now == Rally { ..previous, status: :over }
+    if is_closing and @is_staff_with_no_seat(id) { return true }
     (was is none or was?.organizer_id == @user_id)
       and (now is none or now?.organizer_id == @user_id)
   })

@@ -100,7 +100,7 @@ pub State is saved_state.Stored {
   fn rules(before: State, after: State, edit tx: saved_state.Tx) {
     // A new table won't compile until it's listed here. Give it a rule too.
     State { names, rallies: _, roads: _, pairs: _, notes: _, runs: _ } = after
-    change = rules.Change { before, after, user_id: tx.user_id }
+    change = rules.Change { before, after, user_id: tx.user_id, rank: tx.role }
 
     only_own_name = names.all_changes(before.names, (member_id, _, _) => member_id == tx.user_id)
     tx.guard_rule(
@@ -108,7 +108,10 @@ pub State is saved_state.Stored {
       only_own_name or tx.role >= Role.staff.rank(),
     )
 
-    organizers = tx.keeps_rule("only its organizer changes a rally", change.by_organizer())
+    organizers = tx.keeps_rule(
+      "only its organizer changes a rally, or staff with no seat close it",
+      change.by_organizer_or_staff(),
+    )
     proved require organizers
     statuses = tx.keeps_rule("a rally is built, then open, then over", change.rallies_go_forward())
     proved require statuses

@@ -89,13 +89,42 @@ test "only staff can set someone else's name" {
   expect broken_by("bo", Role.staff.rank(), db => db.names.put("ann", "Ann")) is none
 }
 
+const organizers_rule = "only its organizer changes a rally, or staff with no seat close it"
+
 test "only its organizer changes a rally" {
-  rule = "only its organizer changes a rally"
-  expect broken_by("org", db => db.rallies.put("building", rally_of("org", :open))) is none
-  expect broken_by("bo", db => db.rallies.put("building", rally_of("org", :open))) == rule
-  expect broken_by(each("org", "bo"), db => db.rallies.put("building", rally_of("bo", :open)))
+  (rule, rank) = (organizers_rule, each(Role.all).rank())
+  expect broken_by("org", rank, db => db.rallies.put("building", rally_of("org", :open))) is none
+  expect broken_by("bo", rank, db => db.rallies.put("building", rally_of("org", :open))) == rule
+  expect broken_by(each("org", "bo"), rank, db => db.rallies.put("building", rally_of("bo", :open)))
     == rule
-  expect broken_by("bo", db => db.rallies.put("new", rally_of("org", :building))) == rule
+  expect broken_by("bo", rank, db => db.rallies.put("new", rally_of("org", :building))) == rule
+  expect broken_by("bo", rank, db => db.rallies.put("building", rally_of("org", :over))) == rule
+  expect broken_by("bo", rank, db => db.rallies.put("open", rally_of("bo", :over))) == rule
+  expect broken_by("bo", rank, db => delete_rally(edit db, each("building", "open"))) == rule
+}
+
+fn close_open_rally(edit db: State) { db.rallies.put("open", rally_of("org", :over)) }
+
+test "staff and admins with no seat may close a rally too" {
+  (rule, rank) = (organizers_rule, each(Role.staff, Role.admin).rank())
+  expect broken_by("bo", rank, db => close_open_rally(edit db)) is none
+  expect broken_by("bo", db => close_open_rally(edit db)) == rule
+  for stage in Stage.all {
+    for seated in ["{stage.name}-nav", "{stage.name}-dri"] {
+      expect broken_by(seated, rank, db => close_open_rally(edit db)) == rule
+    }
+  }
+
+  // Nor can they leave a seat or take one as they close it.
+  expect rule == broken_by("forming-dri", rank, db => {
+    db.pairs.put(("open", "forming"), Pair { navigator_id: "forming-nav" })
+    close_open_rally(edit db)
+  })
+
+  expect rule == broken_by("bo", rank, db => {
+    db.pairs.put(("open", "new"), Pair { driver_id: "bo" })
+    close_open_rally(edit db)
+  })
 }
 
 test "a rally is built, then open, then over" {

@@ -18,7 +18,7 @@ view RallyScreen(id: Text) at "/rallies/{id}" in Shell {
   live ranked = await Server.standings.list(id)
 
   <RallyHeader rally={@rally}>
-    if @rally.step is :admit | :organize { <CloseButton rally={@rally}/> }
+    if @rally.may_close { <CloseButton rally={@rally}/> }
   </RallyHeader>
   if @rally.status != :building {
     <NextStep rally={@rally}/>

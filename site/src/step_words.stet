@@ -35,7 +35,7 @@ pub fn advice(step: Step) -> Str {
     :drive => "The notes have arrived. You have one run, and nothing else to go by."
     :await_run => "Your notes are locked. There's nothing left to do but hold on."
     :review => "See where you slid, where you lost time, and what the other navigators wrote."
-    :unfinished => "The organizer has closed it, so nobody can write or drive any more."
+    :unfinished => "It has been closed, so nobody can write or drive any more."
     :over => "The standings are final."
   }
 }
