@@ -101,3 +101,16 @@ test "of three closings and a run that are sent at once, just one counts" {
     expect (after.status == :open) == has_driven and (after.progress.finished == 1) == has_driven
   })
 }
+
+test "on a wide screen, a header's button is at its right edge" {
+  play(() => {
+    org = joined("org")
+    id = opened_rally(org, one_straight())
+    for (address, button) in [("/", "Organize a rally"), ("/rallies/{id}", "Close the rally")] {
+      tab = org.open_tab(address)
+      tab.resize(1280, 800)
+      (header, box) = (tab.bounding_box(css("main > header")), tab.bounding_box(button))
+      expect (header.x + header.width - box.x - box.width).abs() < 1.0
+    }
+  })
+}
