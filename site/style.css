@@ -26,7 +26,7 @@ h1 { font-weight: 800; font-style: italic; letter-spacing: -0.02em }
 .sign-in-again::backdrop { background: var(--background) }
 fieldset[name=code] { display: contents }
 
-.rally-header > .stack { --gap: 0.375rem; min-width: 0 }
+.rally-header > .stack { --gap: 0.375rem; flex: 1 1 18rem; min-width: 0 }
 .rally-header h1 { overflow-wrap: anywhere }
 .back { display: inline-flex; align-items: center; gap: 0.25rem; font-size: 0.875rem; text-decoration: none }
 .facts { display: flex; flex-wrap: wrap; gap: 0.25rem 1rem; margin: 0; padding: 0; list-style: none }
