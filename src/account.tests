@@ -11,9 +11,14 @@ import ./people { invited }
 // Their address is made from `name`, which is also what others see unless they have an `alias`.
 pub fn joined(name: Str, alias: Str? = none) -> TestClient {
   if not anyone_may_join { return invited(name, alias: alias).0 }
+  as_user(name).with_login(join_with_code(name, alias))
+}
+
+// Returns the reply that signs them in.
+pub fn join_with_code(name: Str, alias: Str?) -> Reply {
   since = checkpoint()
   _ = post_join(name, none, alias)
-  as_user(name).with_login(post_join(name, mailed_code(name, since), alias))
+  post_join(name, mailed_code(name, since), alias)
 }
 
 fn post_join(name: Str, code: Text?, alias: Str? = none) -> Reply {

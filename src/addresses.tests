@@ -1,13 +1,15 @@
 // Who is told a player's email address.
 import calls { Seen }
 import test_tabs { BrowserTab, css }
-import server/scenarios { becomes_true, wait }
+import server/scenarios { TestClient, becomes_true, wait }
 import ../share/road { one_straight }
 import ./account { joined, signed_in }
 import ./main { play }
-import ./pairs { Cast }
+import ./pairs { Cast, form_pair }
+import ./people { invited }
 import ./rallies { close_rally }
 import ./roads { opened_rally }
+import ./state { Seat }
 
 with scenarios, test_tabs
 
@@ -69,5 +71,69 @@ test "a free seat has the warning beside it" {
     tab = joined("bo").open_tab("/rallies/{two_anns().id}")
     expect tab.texts(css(".crew button")) == ["Drive for ann"]
     expect tab.has_text(css(".crew:has(button)"), warning)
+  })
+}
+
+// ## Whatever has happened
+
+type Player = ann | eve | flo | gus
+type Move = start(Player, Seat) | join(Player) | leave(Player) | admit | turn_away | close
+type Moves = List<Move> where it.size <= 8
+
+// Joining, admitting and turning away go for the oldest pair that they could. A move may be
+// refused.
+fn make_move(move: Move, id: Str, org: TestClient, players: [TestClient]) {
+  forming = org.send(Server.pairs.list(id)).filter(crew => crew.stage == :forming)
+  with_free_seat = forming.first_where(crew => crew.navigator is none or crew.driver is none)
+  match move {
+    :start(player, seat) => _ = players[Int(player)].post_call(Server.pairs.start(id, seat))
+    :join(player) => if with_free_seat is some(crew) {
+      _ = players[Int(player)].post_call(Server.pairs.join(id, Seen.of(crew)))
+    }
+    :leave(player) => _ = players[Int(player)].post_call(Server.pairs.leave(id))
+    :admit => if forming.first() is some(crew) {
+      _ = org.post_call(Server.pairs.admit(id, Seen.of(crew)))
+    }
+    :turn_away => if forming.first() is some(crew) {
+      _ = org.post_call(Server.pairs.turn_away(id, Seen.of(crew)))
+    }
+    :close => _ = close_rally(id, org) catch _ {}
+  }
+}
+
+// The ids of those who sit in a pair that could still be admitted, in the list's order.
+fn waiting_in(id: Str, org: TestClient) -> List<Text> {
+  if org.send(Server.rallies.one(id)).status != :open { return [] }
+  forming = org.send(Server.pairs.list(id)).filter(crew => crew.stage == :forming)
+  forming.flat_map(crew => [crew.navigator, crew.driver].filter_map(player => player?.id))
+}
+
+test "the organizer has the address of just those who are waiting, and nobody else has any" (
+  moves: Moves,
+) {
+  set_time_limit(5m)
+  play(() => {
+    (org, names) = (joined("org"), Player.all.map(player => player.name))
+    accounts = names.map(name => invited(name, alias: "ann"))
+    (players, name_of) =
+      (accounts.map(it => it.0), Map.of(Player.all, it => (accounts[Int(it)].1, Text(it.name))))
+    id = opened_rally(org, one_straight())
+    form_pair(id, players[0], players[1])
+    tab = org.open_tab("/rallies/{id}")
+    others = [copy players[0], signed_in("admin")].map(it => it.open_tab("/rallies/{id}"))
+
+    for i, move in moves {
+      make_move(move, id, org, players)
+      waiting = waiting_in(id, org).map(it => name_of[it])
+      expected = waiting.map(name => "{name}@example.com")
+      expect becomes_true(1s, () => tab.texts(css(".seat .address")) == expected)
+
+      fresh = org.open_tab("/rallies/{id}", browser: "after-{i}")
+      expect addresses_sent(fresh, names) == waiting.sorted()
+      fresh.close()
+    }
+
+    wait(3s)
+    for other in others { expect addresses_sent(other, names).is_empty() }
   })
 }

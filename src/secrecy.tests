@@ -1,15 +1,15 @@
 // Each test plays a scene twice, changing only a secret, and fails if any call then gives an
 // outsider a different answer. That includes calls that are added later.
 import calls { Edit, Seen }
-import server/scenarios { TestClient, anonymous }
+import server/scenarios { TestClient, anonymous, as_user }
 import server/two_worlds
 import ../share/notes { Note }
 import ../share/road { Piece, Road, short_road }
-import ./account { joined, signed_in }
+import ./account { join_with_code, joined, signed_in }
 import ./main { play }
 import ./pace_notes { briefed_cast, hand_over_notes, pin_note }
 import ./pairs { Cast, admit_newest, admitted_cast, form_pair }
-import ./roads { built_rally, change_of_road }
+import ./roads { built_rally, change_of_road, opened_rally }
 import ./runs { careful, rivals, steady }
 import ./rallies { close_rally }
 import ./standings
@@ -139,4 +139,34 @@ test "nobody else can tell what a navigator is writing" {
       () => cast.nav.post_call(Server.pace_notes.pin(cast.id, Note { at: 0, text: "hairpin" })),
     )
   })
+}
+
+type Fate = waiting | admitted | closed
+
+// Someone named Ann has one of two addresses, which the admin can tell by the list of members.
+fn seat_either_ann(edit worlds: two_worlds.Worlds, fate: Fate) {
+  (org, dri, rival) = (joined("org"), joined("dri"), joined("rival"))
+  var outsiders: List<TestClient> = [dri, rival, joined("bo"), anonymous()]
+  if fate != :waiting { outsiders.push(org) }
+  login = worlds.secretly_either(
+    owner: signed_in("admin"),
+    outsiders: outsiders,
+    () => join_with_code("ann", "Ann"),
+    () => join_with_code("eve", "Ann"),
+  )
+
+  id = opened_rally(org)
+  form_pair(id, as_user("nav").with_login(login), dri)
+  if fate == :admitted { admit_newest(id, org) }
+  rival.send(Server.pairs.start(id, :driver))
+  if fate == :closed { close_rally(id, org) }
+}
+
+test "a player's address is kept from all but the organizer, and from them once they've decided" {
+  set_time_limit(5m)
+  fate = each(Fate.all)
+
+  // For these two, the outsiders would be lent Ann's own mailed code and password.
+  with_her_secrets = ["POST /_calls/account/join", "POST /_calls/account/sign_in"]
+  two_worlds.run(play, worlds => seat_either_ann(edit worlds, fate), except: with_her_secrets)
 }
