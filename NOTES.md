@@ -21,6 +21,7 @@ The brief leaves these open. Each has the answer that the app gives today.
 
 - A driver never sees the road, or anyone's replay of it, before committing their run.
 - Nobody who could have seen a road ever drives it. An organizer has no seat in their own rally, nobody has two seats in one rally, and the seats of an admitted pair never change.
+- A rally tells a player's email address only to its organizer, while it's open and that player's pair isn't admitted. Partners, rivals, staff and admins never get it from a rally.
 - Only its organizer sees a rally that hasn't opened. A visitor who isn't signed in sees nothing.
 
 ### Who does what
@@ -47,6 +48,7 @@ The brief leaves these open. Each has the answer that the app gives today.
 - A slide costs 2 s, and 0.4 s for each km/h over the safe speed, in each section where it happens. It doesn't slow the car.
 - Time lost is measured against the perfect run, which is the fastest one with no slide.
 - The organizer allows 5 to 200 words. Words are separated by spaces, and have at most 12 characters each, so that a sentence can't pass as one word. Punctuation counts, and so does an accent or a part of an emoji that's sent as a character of its own.
+- Wherever a seat can be taken, the page says that the organizer will see the player's address. A pair's Admit button waits until both addresses are on the screen.
 - Notes can't be handed over while one on that screen has typing that isn't saved. An organizer who has unsaved changes to a rally on their device is warned before they open it.
 - A section that a driver leaves blank keeps the speed before it, and the first starts at 60 km/h. A plan that isn't committed yet is kept only on their device.
 - A navigator is mailed when their pair is admitted and when their driver has finished, and a driver when the notes are handed over. An organizer isn't mailed, and sees waiting pairs on their first screen.

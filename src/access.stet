@@ -8,7 +8,8 @@ import ../share/road { Road }
 import ../share/run { Run }
 import ./roles { Role }
 import ./sight {
-  awaits_own_driver, has_earned_replays, has_no_run_ahead, has_yet_to_drive, holds_notes, is_over,
+  awaits_admission, awaits_own_driver, has_earned_replays, has_no_run_ahead, has_yet_to_drive,
+  holds_notes, is_open, is_over, organizes,
 }
 import ./state { Pair, PairKey, Rally, Seat, Stage, State, max_under_way }
 
@@ -161,6 +162,28 @@ pub fn pair_to_judge(db: State, user: User, rally_id: Str, id: Str) -> Pair {
   found = pair(db, user, rally_id, id)
   check_is_forming(found)
   found
+}
+
+// Returns the ids of the players whose email addresses the user may see.
+pub fn players_to_identify(db: State, user: User, rally_id: Str) -> List<Text> {
+  claim succeeds == (organizes(db, user.id, rally_id) and is_open(db, rally_id))
+  claim if succeeds {
+    every id in result { awaits_admission(db, id, rally_id) }
+  }
+
+  claim if succeeds {
+    every id: Text {
+      if awaits_admission(db, id, rally_id) { result.has(id) }
+    }
+  }
+
+  _ = own_open_rally(db, user, rally_id)
+  forming = pairs(db, user, rally_id).filter(it => it.1.stage == :forming)
+  prove every it in forming {
+    db.pairs.row((rally_id, it.0.1)) == it.1 and it.1.stage == :forming
+  }
+
+  forming.filter_map(it => it.1.navigator_id) + forming.filter_map(it => it.1.driver_id)
 }
 
 fn check_is_forming(found: Pair) {

@@ -48,6 +48,7 @@ test "the organizer can tell two people with one name apart, and nobody else get
       wait(5s)
       expect other.texts(css(".seat strong")) == ["ann", "dri", "ann"]
       expect addresses_sent(other, ["ann", "eve"]).is_empty()
+      expect client.send(Server.pairs.addresses(id)) fails e and e.kind is :forbidden
     }
   })
 }
@@ -63,6 +64,19 @@ test "an address is no longer sent once its pair is admitted, or the rally is ov
     close_rally(id, org)
     expect becomes_true(1s, () => tab.count(css(".address")) == 0)
     expect addresses_sent(org.open_tab("/rallies/{id}", browser: "last"), players).is_empty()
+    expect org.send(Server.pairs.addresses(id)) fails e and e.message == "This rally is over."
+  })
+}
+
+test "a pair can't be admitted until its addresses are on the screen" {
+  play(() => {
+    Cast { id, org, .. } = two_anns()
+    tab = org.open_tab("/")
+    tab.set_network(:late_request(5s), only: "/_calls/pairs/addresses")
+    tab.click("Col de Turini")
+    expect tab.count(css(".address")) == 0 and tab.is_disabled("Admit ann & dri")
+    wait(10s)
+    expect tab.count(css(".address")) == 3 and tab.is_enabled("Admit ann & dri")
   })
 }
 

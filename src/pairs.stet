@@ -1,10 +1,10 @@
 // Forming pairs. People take their own seats, and the organizer admits each full pair.
 import calls { Seen }
-import server/backend { Tx, User }
+import server/backend { Request, Tx, User }
 import ./access
 import ./account
 import ./post
-import ./state { Pair, Seat, Stage, State }
+import ./state { Pair, Seat, Stage, State, database }
 
 // The id tells apart two people who have the same name.
 pub data Player { id: Text, name: Text }
@@ -22,6 +22,14 @@ pub fn crew(db: State, id: Str, pair: Pair) -> Crew {
 
 export query list(user: User, db: State, rally_id: Text) -> List<Crew> {
   access.pairs(db, user, rally_id).map(((key, pair)) => crew(db, key.1, pair))
+}
+
+// The email addresses of those who are waiting, by their ids, so that the organizer can tell whom
+// they're admitting. These aren't in a Crew, since everyone is sent those.
+export query addresses(user: User, request: Request, rally_id: Text) -> Map<Text, Text> {
+  ids = database.read(request, db => access.players_to_identify(db, user, rally_id))
+  accounts = database.members()
+  Map.of(ids, id => (id, accounts.get(id)?.name else panic("a player has an account")))
 }
 
 // Starts a pair whose other seat is free.

@@ -2,6 +2,7 @@
 // Nothing calls this. secrecy.tests tries the same on the whole server, including its mutations.
 import server/backend { User }
 import server/private_rows { Private }
+import ./access
 import ./pace_notes
 import ./pairs
 import ./rallies
@@ -11,12 +12,14 @@ import ./sight { has_earned_replays, has_no_run_ahead, holds_notes, is_over }
 import ./standings
 import ./state { PairKey, SavedNotes, SavedRoad, SavedRun, State }
 
-// Every query about a rally, with its arguments. Add a case for each new one.
+// Every query about a rally, with its arguments. Add a case for each new one. For one that also
+// reads the accounts, this calls the function that it passes to `database.read`.
 pub type Query =
   | rallies(disabled_ids: Set<Text>)
   | rally(Text)
   | design(Text)
   | pairs(Text)
+  | addresses(Text)
   | notes(Text)
   | standings(Text)
   | replay(PairKey)
@@ -83,6 +86,7 @@ fn gets_same_reply(a: State, b: State, user: User, query: Query) -> ProofOnly<Bo
     :rally(id) => agree(a, b, db => rallies.one(user, db, id))
     :design(id) => agree(a, b, db => roads.design(user, db, id))
     :pairs(id) => agree(a, b, db => pairs.list(user, db, id))
+    :addresses(id) => agree(a, b, db => access.players_to_identify(db, user, id))
     :notes(id) => agree(a, b, db => pace_notes.own(user, db, id))
     :standings(id) => agree(a, b, db => standings.list(user, db, id))
     :replay(key) => agree(a, b, db => runs.replay(user, db, key.0, key.1))

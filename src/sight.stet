@@ -19,6 +19,14 @@ pub spec fn has_seat(db: State, user_id: Str, rally_id: Str) -> Bool {
   }
 }
 
+pub spec fn awaits_admission(db: State, user_id: Str, rally_id: Str) -> Bool {
+  any pair_id: Text {
+    db.pairs.row((rally_id, pair_id)) is some(pair)
+      and pair.stage == :forming
+      and (pair.navigator_id == user_id or pair.driver_id == user_id)
+  }
+}
+
 pub spec fn may_end(db: State, user_id: Str, rank: Int, rally_id: Str) -> Bool {
   is_open(db, rally_id)
     and (organizes(db, user_id, rally_id)

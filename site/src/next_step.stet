@@ -4,7 +4,7 @@ import widgets/dialog
 import ../../src/pairs
 import ../../src/rallies { Summary }
 import ../../src/steps { Step }
-import ./step_words { advice, headline }
+import ./step_words { address_warning, advice, headline }
 
 // `children` are the buttons.
 pub view StepCard(step: Step, children: view()) {
@@ -12,6 +12,7 @@ pub view StepCard(step: Step, children: view()) {
     <div>
       <h2>{headline(step)}</h2>
       <p>{advice(step)}</p>
+      if step == :enter { <p>{address_warning}</p> }
     </div>
     <div class="row">children()</div>
   </div>

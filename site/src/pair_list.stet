@@ -6,21 +6,44 @@ import widgets/dialog
 import ../../src/pairs { Crew, Player }
 import ../../src/rallies { Summary }
 import ../../src/state { Stage }
+import ./step_words { address_warning }
 
 pub view PairList(rally: Summary, crews: [Crew]) {
   <ul class="list crews">
-    for crew in crews { <PairRow rally={rally} crew={crew}/> }
+    if rally.step is :admit | :organize {
+      <OrganizersRows rally={rally} crews={crews}/>
+    } else {
+      for crew in crews { <PairRow rally={rally} crew={crew}/> }
+    }
   </ul>
+}
+
+view OrganizersRows(rally: Summary, crews: [Crew]) {
+  live addresses = Server.pairs.addresses(rally.id)
+
+  // That query is only run every 2 seconds, and a newcomer's address is wanted at once.
+  task refresh {
+    restart on crews
+
+    Server.refresh()
+  }
+
+  for crew in crews {
+    <PairRow rally={rally} crew={crew} addresses={@addresses else Map()}/>
+  }
 }
 
 pub fn crew_name(crew: Crew) -> Text {
   [crew.navigator, crew.driver].filter_map(player => player?.name).join(" & ")
 }
 
-view PairRow(rally: Summary, crew: Crew) {
+// `addresses` are by player id.
+view PairRow(rally: Summary, crew: Crew, addresses: Map<Text, Text> = Map()) {
   live decision = calls.deciding_on(crew)
   live is_full = crew.navigator is not none and crew.driver is not none
   live name = crew_name(crew)
+  live navigators_address = address_of(crew.navigator, addresses)
+  live drivers_address = address_of(crew.driver, addresses)
 
   fn turn_away() {
     if await dialog.confirm("Turn away {@name}?", accept: "Turn away", is_destructive: true) {
@@ -29,8 +52,8 @@ view PairRow(rally: Summary, crew: Crew) {
   }
 
   <li class="crew">
-    <SeatHolder seat="Navigator" player={crew.navigator}/>
-    <SeatHolder seat="Driver" player={crew.driver}/>
+    <SeatHolder seat="Navigator" player={crew.navigator} address={@navigators_address}/>
+    <SeatHolder seat="Driver" player={crew.driver} address={@drivers_address}/>
     <div class="row crew-state">
       if crew.stage == :forming and rally.step is :admit | :organize {
         <button class="ghost small" aria-label="Turn away {@name}" on.click={await turn_away()}>
@@ -40,6 +63,7 @@ view PairRow(rally: Summary, crew: Crew) {
           <button
             class="primary small"
             aria-label="Admit {@name}"
+            disabled={@navigators_address is none or @drivers_address is none}
             on.click={await Server.pairs.admit(rally.id, @decision.seen)}
           >
             "Admit"
@@ -49,11 +73,16 @@ view PairRow(rally: Summary, crew: Crew) {
         <button class="small" on.click={await Server.pairs.join(rally.id, @decision.seen)}>
           if crew.driver is none { "Drive for {@name}" } else { "Navigate for {@name}" }
         </button>
+        <small class="muted">{address_warning}</small>
       } else {
         <span class="badge">{state_of(crew.stage, @is_full, rally.status == :over)}</span>
       }
     </div>
   </li>
+}
+
+fn address_of(player: Player?, addresses: Map<Text, Text>) -> Text? {
+  addresses.get(try player?.id)
 }
 
 table state_of(stage: Stage, is_full: Bool, is_over: Bool) -> Str {
@@ -65,11 +94,15 @@ table state_of(stage: Stage, is_full: Bool, is_over: Bool) -> Str {
   :driving  | _     | _    => "Ready to drive"
 }
 
-view SeatHolder(seat: Str, player: Player?) {
+view SeatHolder(seat: Str, player: Player?, address: Text?) {
   <div class="seat">
     if player is some(holder) {
       <Avatar name={holder.name}/>
-      <div><strong>{holder.name}</strong><small>{seat}</small></div>
+      <div>
+        <strong>{holder.name}</strong>
+        if address is some(email) { <div class="address">{email}</div> }
+        <small>{seat}</small>
+      </div>
     } else {
       <span class="free"><Icon name={icons.user_plus}/></span>
       <div><span class="muted">"Free seat"</span><small>{seat}</small></div>

@@ -1,6 +1,9 @@
 // What a person is told at each step of a rally.
 import ../../src/steps { Step }
 
+// This goes wherever a seat can be taken.
+pub const address_warning = "The organizer will see your email address."
+
 pub fn is_your_move(step: Step) -> Bool { step is :build | :admit | :write | :drive }
 
 pub table headline(step: Step) -> Str {
