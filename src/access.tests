@@ -67,7 +67,9 @@ fn set_up_users(name: Str) -> Customer {
     (invited("clerk-{name}", :staff), invited("left-{name}", :staff))
   (nav, dri) = (joined("nav-{name}"), joined("dri-{name}"))
   add_rallies(name, user, nav, dri)
-  call_things_off(name, user, nav, dri)
+
+  // These have another organizer, or the search's replays would run into the limit on rallies.
+  call_things_off(name, nav, user, dri)
   Customer {
     people: [user, nav, dri],
     staff: [copy admin, copy clerk],  // They may see every user's data.
