@@ -1,14 +1,10 @@
 # Notes
 
 ## Open questions
-The brief leaves these open. Each has the answer that the app gives today.
+Each has the answer that the app gives today.
 
-- **What is a section, to a driver who can't see the road?** If sections were the straights, bends and crests themselves, their lengths would give the road away. So every road is cut into sections of 100 m, and each straight, bend or crest is a whole number of them. A driver learns only how long the road is.
-- **May a driver who never drove see the road once the rally is over?** No. The brief says never, so they get the standings and nothing else. Those have each pair's total, penalties and number of slides, which hint at how fast the road is. On a very short road they can give a safe speed exactly, so a road isn't secret enough to use twice.
-- **What stops a driver from navigating under a second account?** Only the organizer, who admits each pair by name. The app can't tell that two accounts are one person, or stop partners from talking. Names needn't be unique and are all that the organizer sees, so a cheat can also pose as someone they trust. The alternatives are unique names, or showing the organizer each address.
-- **Who clears up unwanted rallies?** Nobody. Any member can open as many as they like, and all of them are listed on everyone's first screen. Only its organizer can close one, so a rally whose organizer has left or been disabled stays open, with its times sealed. The alternatives are a limit for each organizer, and letting staff close or remove a rally.
-- **Should a slide ever pay?** It can, in a bend that's safe at under 40 km/h, where it may save a little more time than its penalty costs. Such a run ranks ahead of the perfect one. A higher penalty would end that, but a rally that's under way would have to keep the old one.
-- **What if a partner vanishes?** The pair doesn't finish. Seats can't be changed once a pair is admitted, since its navigator has seen the road.
+- **Should a player who took a seat before the warning existed have their address shown?** It's shown like any other, if their pair is still waiting, though they were never told that it would be. They can leave their seat.
+- **Should rallies that are over be limited too?** They aren't. Someone with two spare accounts can drive each of their rallies once and close it, and so fill everyone's past rallies until staff disable them. Those that are left out of the list still take the server a little time to skip.
 
 ## Rules that always hold
 ### Who sees what
@@ -19,7 +15,7 @@ The brief leaves these open. Each has the answer that the app gives today.
 | A driver | Once they have driven | Their own once handed over, and with each replay | All, once they have driven | Once they have driven or the rally is over |
 | Anyone else who is signed in, even an admin | Never | Never | Never | Once the rally is over |
 
-- A driver never sees the road, or anyone's replay of it, before committing their run.
+- A driver never sees the road, or anyone's replay of it, before committing their run. One who never drove never sees it, even once the rally is over.
 - Nobody who could have seen a road ever drives it. An organizer has no seat in their own rally, nobody has two seats in one rally, and the seats of an admitted pair never change.
 - A rally tells a player's email address only to its organizer, while it's open and that player's pair isn't admitted. Partners, rivals, staff and admins never get it from a rally.
 - Only its organizer sees a rally that hasn't opened. A visitor who isn't signed in sees nothing.
@@ -42,6 +38,7 @@ The brief leaves these open. Each has the answer that the app gives today.
 - A pair is ranked ahead of another exactly when its total is lower. Equal totals share a place.
 
 ## Other rules that a player would notice
+- Every road is cut into sections of 100 m, and each straight, bend or crest is a whole number of them. So a driver learns only how long the road is.
 - A road is at most 4 km long. A piece is 100 m to 1 km long. Speeds are whole numbers from 30 to 200 km/h.
 - The car starts from rest. From the start of each section it speeds up or brakes toward that section's speed, and then holds it. It doesn't look ahead, so a driver has to brake in the section before a bend.
 - The braking limit is 8 m/s² on tarmac, 5 on gravel and 3 on snow. The car speeds up at no more than 4, 3 and 2 m/s². Everyone is told the surface.
@@ -55,3 +52,9 @@ The brief leaves these open. Each has the answer that the app gives today.
 - The first screen leaves out a rally that's over with no run, and any rally whose organizer is disabled. Such a rally isn't sent in the list, though its address works. It's still listed for its organizer and for anyone with a seat in it, and for staff and admins while it's open.
 - The first screen shows other people's changes within about 2 seconds.
 - A rally has no deadline. It's open until someone closes it.
+
+### Limits that the owner has accepted
+- A closed rally's standings show each pair's total, penalties and number of slides to every member. On a very short road those can give a safe speed exactly, so a road isn't secret enough to use twice.
+- A slide may pay in a bend that's safe at under 40 km/h, as in real rallying, by saving a little more time than its penalty costs. Such a run ranks ahead of the perfect one.
+- A pair whose partner vanishes doesn't finish, since its seats can't be changed once it's admitted.
+- Names needn't be unique. The app can't tell that two accounts are one person, or stop partners from talking.
