@@ -19,7 +19,8 @@ pub view PairList(rally: Summary, crews: [Crew]) {
 }
 
 view OrganizersRows(rally: Summary, crews: [Crew]) {
-  live addresses = Server.pairs.addresses(rally.id)
+  live loaded = Server.pairs.addresses(rally.id)
+  live addresses = @loaded else Map<Text, Text>()
 
   // That query is only run every 2 seconds, and a newcomer's address is wanted at once.
   task refresh {
@@ -29,7 +30,7 @@ view OrganizersRows(rally: Summary, crews: [Crew]) {
   }
 
   for crew in crews {
-    <PairRow rally={rally} crew={crew} addresses={@addresses else Map()}/>
+    <PairRow rally={rally} crew={crew} addresses={@addresses}/>
   }
 }
 
