@@ -88,6 +88,21 @@ test "a free seat has the warning beside it" {
   })
 }
 
+test "on a phone, each waiting player has the row's full width, and their address one line" {
+  play(() => {
+    org = joined("org")
+    id = opened_rally(org, one_straight())
+    form_pair(id, joined("fabrizia.pons"), joined("michele.mouton"))
+    tab = org.open_tab("/rallies/{id}")
+    tab.resize(390, 800)
+    row = tab.bounding_box(css(".crew-state"))
+    for seat in [".seat:nth-child(1)", ".seat:nth-child(2)"] {
+      expect (tab.bounding_box(css(seat)).width - row.width).abs() < 1.0
+      expect tab.bounding_box(css("{seat} .address")).height < 30.0
+    }
+  })
+}
+
 // ## Whatever has happened
 
 type Player = ann | eve | flo | gus

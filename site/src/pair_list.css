@@ -7,5 +7,6 @@
 
 @media (width < 40rem) {
   .crew { grid-template-columns: 1fr 1fr }
+  .crew.is-waiting { grid-template-columns: 1fr }
   .crew-state { grid-column: 1 / -1; justify-content: start }
 }

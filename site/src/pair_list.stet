@@ -52,7 +52,7 @@ view PairRow(rally: Summary, crew: Crew, addresses: Map<Text, Text> = Map()) {
     }
   }
 
-  <li class="crew">
+  <li class="crew" class.is-waiting={crew.stage == :forming}>
     <SeatHolder seat="Navigator" player={crew.navigator} address={@navigators_address}/>
     <SeatHolder seat="Driver" player={crew.driver} address={@drivers_address}/>
     <div class="row crew-state">
