@@ -11,7 +11,7 @@ import ./sight {
   awaits_admission, awaits_own_driver, has_earned_replays, has_no_run_ahead, has_yet_to_drive,
   holds_notes, is_open, is_over, organizes,
 }
-import ./state { Pair, PairKey, Rally, Seat, Stage, State, max_under_way }
+import ./state { Pair, PairKey, Rally, Seat, Turn, State, max_under_way }
 
 // ## Rallies
 
@@ -46,7 +46,7 @@ fn is_listed(db: State, user: User, id: Str, saved: Rally, has_disabled_organize
 }
 
 fn has_run(db: State, rally_id: Str) -> Bool {
-  db.pairs.all().under(rally_id).values().any(found => found.stage == :finished)
+  db.pairs.all().under(rally_id).values().any(found => found.turn == :finished)
 }
 
 pub fn rally(db: State, user: User, id: Str) -> Rally {
@@ -178,16 +178,16 @@ pub fn players_to_identify(db: State, user: User, rally_id: Str) -> List<Text> {
   }
 
   _ = own_open_rally(db, user, rally_id)
-  forming = pairs(db, user, rally_id).filter(it => it.1.stage == :forming)
+  forming = pairs(db, user, rally_id).filter(it => it.1.turn == :forming)
   prove every it in forming {
-    db.pairs.row((rally_id, it.0.1)) == it.1 and it.1.stage == :forming
+    db.pairs.row((rally_id, it.0.1)) == it.1 and it.1.turn == :forming
   }
 
   forming.filter_map(it => it.1.navigator_id) + forming.filter_map(it => it.1.driver_id)
 }
 
 fn check_is_forming(found: Pair) {
-  if found.stage != :forming {
+  if found.turn != :forming {
     fail calls.forbidden("The pair has been admitted, so its seats can't be changed.")
   }
 }
@@ -197,11 +197,11 @@ pub fn entry_to_play(db: State, user: User, rally_id: Str, seat: Seat) -> Entry 
   check_is_open(rally(db, user, rally_id))
   own = own_entry(db, user, rally_id)
   if own.seat != seat { fail calls.forbidden("Only your {seat.name} can do that.") }
-  if turn_refusal(seat, own.pair.stage) is some(reason) { fail calls.forbidden(reason) }
+  if turn_refusal(seat, own.pair.turn) is some(reason) { fail calls.forbidden(reason) }
   own
 }
 
-table turn_refusal(seat: Seat, stage: Stage) -> Str? {
+table turn_refusal(seat: Seat, turn: Turn) -> Str? {
   _          | :forming  => "Your pair hasn't been admitted yet."
   :navigator | :writing  => none
   :navigator | _         => "The notes have been handed over, so they're locked."
@@ -215,8 +215,8 @@ table turn_refusal(seat: Seat, stage: Stage) -> Str? {
 pub fn may_see_road(db: State, user: User, rally_id: Str) -> Bool {
   own = entry(db, user, rally_id) else return db.rallies.get(rally_id)?.organizer_id == user.id
   match own.seat {
-    :navigator => own.pair.stage != :forming
-    :driver => own.pair.stage == :finished
+    :navigator => own.pair.turn != :forming
+    :driver => own.pair.turn == :finished
   }
 }
 
@@ -243,8 +243,8 @@ pub fn own_notes(db: State, user: User, rally_id: Str) -> List<PinnedNote> {
 
 pub fn notes(db: State, user: User, key: PairKey) -> List<PinnedNote> {
   // Until notes are handed over only their navigator reads them, and until the run only the pair.
-  claim if succeeds and db.pairs.row(key) is some(owners) and owners.stage != :finished {
-    owners.navigator_id == user.id or (owners.driver_id == user.id and owners.stage == :driving)
+  claim if succeeds and db.pairs.row(key) is some(owners) and owners.turn != :finished {
+    owners.navigator_id == user.id or (owners.driver_id == user.id and owners.turn == :driving)
   }
 
   // Another pair's notes describe the road, so they're kept just as its replay is.
@@ -255,7 +255,7 @@ pub fn notes(db: State, user: User, key: PairKey) -> List<PinnedNote> {
   claim if awaits_own_driver(db, user.id, key.0) and not are_own { fails }
 
   found = pair(db, user, key.0, key.1)
-  may_read = match found.stage {
+  may_read = match found.turn {
     :forming | :writing => found.navigator_id == user.id
     :driving => found.navigator_id == user.id or found.driver_id == user.id
     :finished => may_see_replays(db, user, key.0)
@@ -275,7 +275,7 @@ pub fn notes(db: State, user: User, key: PairKey) -> List<PinnedNote> {
 pub fn may_see_replays(db: State, user: User, rally_id: Str) -> Bool {
   is_still_playing = db.rallies.get(rally_id)?.status == :open
     and entry(db, user, rally_id) is some(own)
-    and own.pair.stage != :finished
+    and own.pair.turn != :finished
   may_see_road(db, user, rally_id) and not is_still_playing
 }
 

@@ -13,7 +13,7 @@ import ./people { invited }
 import ./rallies { close_rally }
 import ./roads { built_rally, opened_rally, seen_design }
 import ./runs { steady }
-import ./state { Stage }
+import ./state { Turn }
 
 // This fails if a user can see or change what's another's, or use what's only for staff. It finds
 // each export by itself, so whatever the app is meant to share is listed here.
@@ -79,18 +79,18 @@ fn set_up_users(name: Str) -> Customer {
   }
 }
 
-// Adds a rally for each stage that a pair can be at, and calls each export on the way.
+// Adds a rally for each turn that a pair can be at, and calls each export on the way.
 fn add_rallies(name: Str, org: TestClient, nav: TestClient, dri: TestClient) {
   _ = built_rally(org)
-  for stage in Stage.all {
+  for turn in Turn.all {
     id = opened_rally(org)
     form_pair(id, nav, dri)
-    if stage == :forming { continue }
+    if turn == :forming { continue }
     admit_newest(id, org)
     write_notes(id, name, nav)
-    if stage == :writing { continue }
+    if turn == :writing { continue }
     hand_over_notes(id, nav)
-    if stage == :finished { _ = dri.send(Server.runs.commit(id, steady)) }
+    if turn == :finished { _ = dri.send(Server.runs.commit(id, steady)) }
   }
 }
 

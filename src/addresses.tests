@@ -112,7 +112,7 @@ type Moves = List<Move> where it.size <= 8
 // Joining, admitting and turning away go for the oldest pair that they could. A move may be
 // refused.
 fn make_move(move: Move, id: Str, org: TestClient, players: [TestClient]) {
-  forming = org.send(Server.pairs.list(id)).filter(crew => crew.stage == :forming)
+  forming = org.send(Server.pairs.list(id)).filter(crew => crew.turn == :forming)
   with_free_seat = forming.first_where(crew => crew.navigator is none or crew.driver is none)
   match move {
     :start(player, seat) => _ = players[Int(player)].post_call(Server.pairs.start(id, seat))
@@ -133,7 +133,7 @@ fn make_move(move: Move, id: Str, org: TestClient, players: [TestClient]) {
 // The ids of those who sit in a pair that could still be admitted, in the list's order.
 fn waiting_in(id: Str, org: TestClient) -> List<Text> {
   if org.send(Server.rallies.one(id)).status != :open { return [] }
-  forming = org.send(Server.pairs.list(id)).filter(crew => crew.stage == :forming)
+  forming = org.send(Server.pairs.list(id)).filter(crew => crew.turn == :forming)
   forming.flat_map(crew => [crew.navigator, crew.driver].filter_map(player => player?.id))
 }
 

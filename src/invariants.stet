@@ -55,7 +55,7 @@ pub fn handed_over_have_notes(before: State, after: State) -> Bool {
 }
 
 fn has_notes_if_handed_over(rally_id: Str, pair: Pair?, notes: Private<SavedNotes>?) -> Bool {
-  if (pair?.stage else :forming) is :forming | :writing { return true }
+  if (pair?.turn else :forming) is :forming | :writing { return true }
   notes is some(stored)
     and stored.read(private_rows.read_as(rally_id)) is some(saved)
     and not saved.pinned.is_empty()

@@ -8,7 +8,7 @@ import ./people { invited }
 import ./rallies { close_rally }
 import ./roads { built_rally, opened_rally }
 import ./runs { play_until }
-import ./state { Stage, Status }
+import ./state { Turn, Status }
 
 with scenarios, test_tabs
 
@@ -74,18 +74,18 @@ table belongs_in_list(viewer: Viewer, status: Status, has_run: Bool, is_disabled
   _          | :over     | false | false => false
 }
 
-// `stage` is that of its one pair, if it has one.
-data Sample { id: Text, status: Status, stage: Stage? }
+// `turn` is that of its one pair, if it has one.
+data Sample { id: Text, status: Status, turn: Turn? }
 
 fn rallies_of_every_kind(org: TestClient, nav: TestClient, dri: TestClient) -> List<Sample> {
-  var samples: List<Sample> = [Sample { id: built_rally(org), status: :building, stage: none }]
-  stages: List<Stage?> = [none, :forming, :writing, :driving, :finished]
+  var samples: List<Sample> = [Sample { id: built_rally(org), status: :building, turn: none }]
+  turns: List<Turn?> = [none, :forming, :writing, :driving, :finished]
   for status in [Status.open, Status.over] {
-    for stage in stages {
+    for turn in turns {
       id = opened_rally(org, one_straight())
-      if stage is some(reached) { play_until(reached, id, org, nav, dri) }
+      if turn is some(reached) { play_until(reached, id, org, nav, dri) }
       if status == :over { close_rally(id, org) }
-      samples.push(Sample { id, status, stage })
+      samples.push(Sample { id, status, turn })
     }
   }
 
@@ -112,8 +112,8 @@ test "each person has just the rallies that concern them, and can reach the rest
 
     for (client, viewer) in people {
       expected = samples.filter(sample => {
-        here = if viewer == :seated and sample.stage is none { Viewer.member } else { viewer }
-        belongs_in_list(here, sample.status, sample.stage == :finished, disabled_id == org_id)
+        here = if viewer == :seated and sample.turn is none { Viewer.member } else { viewer }
+        belongs_in_list(here, sample.status, sample.turn == :finished, disabled_id == org_id)
       })
 
       expect listed_for(client) == expected.map(sample => sample.id)

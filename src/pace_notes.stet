@@ -54,7 +54,7 @@ export mutation hand_over(
     fail calls.invalid("Write at least one note before you hand over.")
   }
 
-  db.pairs.put(entry.key, Pair { ..entry.pair, stage: :driving })
+  db.pairs.put(entry.key, Pair { ..entry.pair, turn: :driving })
   post.tell_partner(edit tx, rally_id, entry.pair, :handed_over)
 }
 

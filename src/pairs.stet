@@ -4,19 +4,19 @@ import server/backend { Request, Tx, User }
 import ./access
 import ./account
 import ./post
-import ./state { Pair, Seat, Stage, State, database }
+import ./state { Pair, Seat, Turn, State, database }
 
 // The id tells apart two people who have the same name.
 pub data Player { id: Text, name: Text }
 
-pub data Crew { key id: Text, navigator: Player?, driver: Player?, stage: Stage }
+pub data Crew { key id: Text, navigator: Player?, driver: Player?, turn: Turn }
 
 pub fn crew(db: State, id: Str, pair: Pair) -> Crew {
   Crew {
     id,
     navigator: pair.navigator_id.map(it => Player { id: it, name: account.name_of(db, it) }),
     driver: pair.driver_id.map(it => Player { id: it, name: account.name_of(db, it) }),
-    stage: pair.stage,
+    turn: pair.turn,
   }
 }
 
@@ -67,7 +67,7 @@ export mutation admit(user: User, edit db: State, edit tx: Tx, rally_id: Text, s
   pair = access.pair_to_judge(db, user, rally_id, id)
   seen.check_unchanged(crew(db, id, pair))
   if not pair.is_full() { fail calls.invalid("That pair still has a free seat.") }
-  db.pairs.put((rally_id, id), Pair { ..pair, stage: :writing })
+  db.pairs.put((rally_id, id), Pair { ..pair, turn: :writing })
   post.tell_partner(edit tx, rally_id, pair, :admitted)
 }
 

@@ -43,22 +43,22 @@ fn summary(db: State, user: User, id: Str, rally: Rally) -> Summary {
 }
 
 fn progress(db: State, user: User, id: Str) -> Progress {
-  stages = access.pairs(db, user, id).map(((_, pair)) => pair.stage)
+  turns = access.pairs(db, user, id).map(((_, pair)) => pair.turn)
   Progress {
-    admitted: stages.count(stage => stage != :forming),
-    finished: stages.count(stage => stage == :finished),
+    admitted: turns.count(turn => turn != :forming),
+    finished: turns.count(turn => turn == :finished),
   }
 }
 
 fn step(db: State, user: User, id: Str, rally: Rally) -> Step {
   if access.is_organizer(user, rally) {
     pairs = access.pairs(db, user, id)
-    is_waiting = pairs.any(((_, pair)) => pair.stage == :forming and pair.is_full())
+    is_waiting = pairs.any(((_, pair)) => pair.turn == :forming and pair.is_full())
     return organizers_step(rally.status, is_waiting)
   }
 
   entry = access.entry(db, user, id) else return if rally.status == :open { :enter } else { :over }
-  players_step(rally.status, entry.pair.stage, entry.seat, entry.pair.is_full())
+  players_step(rally.status, entry.pair.turn, entry.seat, entry.pair.is_full())
 }
 
 // A query that takes `db` can't read the accounts, so this one fetches both.

@@ -70,7 +70,7 @@ pub fn Change.in_open_rally(self) -> Bool {
 // Once a pair is admitted its seats are fixed, since its navigator has seen the road.
 pub fn Change.keeps_seats(self) -> Bool {
   @after.pairs.all_changes(@before.pairs, (key, was, now) => {
-    if was is some(pair) and pair.stage != :forming {
+    if was is some(pair) and pair.turn != :forming {
       return now?.navigator_id == pair.navigator_id and now?.driver_id == pair.driver_id
     }
 
@@ -87,7 +87,7 @@ fn Change.is_own_move(self, was: Text?, now: Text?) -> Bool {
 
 pub fn Change.takes_turns(self) -> Bool {
   @after.pairs.all_changes(@before.pairs, (key, was, now) => {
-    match (was?.stage else :forming, now?.stage else :forming) {
+    match (was?.turn else :forming, now?.turn else :forming) {
       (:forming, :forming) => true
       (:forming, :writing) => @is_organizer(key.0)
       (:writing, :driving) => was?.navigator_id == @user_id
@@ -100,7 +100,7 @@ pub fn Change.takes_turns(self) -> Bool {
 pub fn Change.locks_notes(self) -> Bool {
   @after.notes.all_changes(@before.notes, (key, _, _) => {
     @before.pairs.get(key) is some(pair)
-      and pair.stage == :writing
+      and pair.turn == :writing
       and pair.navigator_id == @user_id
       and @before.rallies.get(key.0)?.status == :open
   })
@@ -120,12 +120,12 @@ pub fn Change.limits_notes(self) -> Bool {
 pub fn Change.allows_one_run(self) -> Bool {
   only_at_finish = @after.runs.all_changes(@before.runs, (key, _, now) => {
     now is not none
-      and @before.pairs.get(key)?.stage == :driving
-      and @after.pairs.get(key)?.stage == :finished
+      and @before.pairs.get(key)?.turn == :driving
+      and @after.pairs.get(key)?.turn == :finished
   })
 
   no_finish_without = @after.pairs.all_changes(@before.pairs, (key, _, now) => {
-    now?.stage != :finished or @after.runs.has(key)
+    now?.turn != :finished or @after.runs.has(key)
   })
 
   only_at_finish and no_finish_without

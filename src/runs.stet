@@ -36,7 +36,7 @@ export mutation commit(
   }
 
   // The run is spent before the road is looked at, so no refusal can say anything about the road.
-  db.pairs.put(entry.key, Pair { ..entry.pair, stage: :finished })
+  db.pairs.put(entry.key, Pair { ..entry.pair, turn: :finished })
   driven = drive(rally.terms.surface, access.road(db, user, rally_id).safe_speeds(), plan)
   prove entry.key.0 == rally_id
   db.runs.put(entry.key, Private(rally_id, SavedRun { run: driven }))

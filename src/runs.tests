@@ -7,7 +7,7 @@ import ./pace_notes { briefed_cast, hand_over_notes, pin_note }
 import ./pairs { Cast, admit_newest, admitted_cast, form_pair }
 import ./rallies { close_rally }
 import ./roads
-import ./state { Stage }
+import ./state { Turn }
 
 with scenarios, test_tabs
 
@@ -27,15 +27,15 @@ pub fn rivals(cast: Cast, navigator: Str, driver: Str) -> (TestClient, TestClien
   (nav, dri)
 }
 
-// Adds a pair to a rally on `one_straight`, and plays it up to this stage. Its run is at 100 km/h.
-pub fn play_until(stage: Stage, id: Str, org: TestClient, nav: TestClient, dri: TestClient) {
+// Adds a pair to a rally on `one_straight`, and plays it up to this turn. Its run is at 100 km/h.
+pub fn play_until(turn: Turn, id: Str, org: TestClient, nav: TestClient, dri: TestClient) {
   form_pair(id, nav, dri)
-  if stage == :forming { return }
+  if turn == :forming { return }
   admit_newest(id, org)
-  if stage == :writing { return }
+  if turn == :writing { return }
   pin_note(id, nav, 0, "flat out")
   hand_over_notes(id, nav)
-  if stage == :finished { _ = dri.send(Server.runs.commit(id, [100])) }
+  if turn == :finished { _ = dri.send(Server.runs.commit(id, [100])) }
 }
 
 test "once the driver has committed, both partners see the road and the run" {

@@ -1,7 +1,7 @@
 // Who sees and does what, from NOTES.md, for the claims to use. It reads the saved rows itself and
 // calls nothing in access.stet, so that a slip there can't change both.
 import ./roles { Role }
-import ./state { PairKey, Stage, State }
+import ./state { PairKey, Turn, State }
 
 pub spec fn organizes(db: State, user_id: Str, rally_id: Str) -> Bool {
   db.rallies.row(rally_id)?.organizer_id == user_id
@@ -22,7 +22,7 @@ pub spec fn has_seat(db: State, user_id: Str, rally_id: Str) -> Bool {
 pub spec fn awaits_admission(db: State, user_id: Str, rally_id: Str) -> Bool {
   any pair_id: Text {
     db.pairs.row((rally_id, pair_id)) is some(pair)
-      and pair.stage == :forming
+      and pair.turn == :forming
       and (pair.navigator_id == user_id or pair.driver_id == user_id)
   }
 }
@@ -38,7 +38,7 @@ pub spec fn has_yet_to_drive(db: State, user_id: Str, rally_id: Str) -> Bool {
   any pair_id: Text {
     db.pairs.row((rally_id, pair_id)) is some(pair)
       and pair.driver_id == user_id
-      and pair.stage != :finished
+      and pair.turn != :finished
   }
 }
 
@@ -47,7 +47,7 @@ pub spec fn awaits_own_driver(db: State, user_id: Str, rally_id: Str) -> Bool {
   db.rallies.row(rally_id)?.status == :open and any pair_id: Text {
     db.pairs.row((rally_id, pair_id)) is some(pair)
       and pair.navigator_id == user_id
-      and pair.stage != :finished
+      and pair.turn != :finished
   }
 }
 
@@ -56,14 +56,14 @@ pub spec fn awaits_own_driver(db: State, user_id: Str, rally_id: Str) -> Bool {
 pub spec fn has_no_run_ahead(db: State, user_id: Str, rally_id: Str) -> Bool {
   organizes(db, user_id, rally_id) or any pair_id: Text {
     db.pairs.row((rally_id, pair_id)) is some(pair)
-      and ((pair.navigator_id == user_id and pair.stage != :forming)
-        or (pair.driver_id == user_id and pair.stage == :finished))
+      and ((pair.navigator_id == user_id and pair.turn != :forming)
+        or (pair.driver_id == user_id and pair.turn == :finished))
   }
 }
 
 pub spec fn has_earned_replays(db: State, user_id: Str, rally_id: Str) -> Bool {
   organizes(db, user_id, rally_id) or any pair_id: Text {
-    db.pairs.row((rally_id, pair_id)) is some(pair) and match pair.stage {
+    db.pairs.row((rally_id, pair_id)) is some(pair) and match pair.turn {
       :forming => false
       :writing | :driving => pair.navigator_id == user_id and is_over(db, rally_id)
       :finished => pair.navigator_id == user_id or pair.driver_id == user_id
@@ -75,5 +75,5 @@ pub spec fn has_earned_replays(db: State, user_id: Str, rally_id: Str) -> Bool {
 pub spec fn holds_notes(db: State, user_id: Str, key: PairKey) -> Bool {
   db.pairs.row(key) is some(pair)
     and (pair.navigator_id == user_id
-      or (pair.driver_id == user_id and pair.stage is :driving | :finished))
+      or (pair.driver_id == user_id and pair.turn is :driving | :finished))
 }

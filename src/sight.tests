@@ -1,4 +1,4 @@
-// The table of who sees what, worked out by hand for every seat at every stage. The claims say
+// The table of who sees what, worked out by hand for every seat at every turn. The claims say
 // who is refused, so this is what shows that the others aren't.
 import server/backend
 import ./pace_notes

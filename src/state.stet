@@ -38,11 +38,14 @@ pub data SavedRoad { road: Road }
 pub type Seat = navigator | driver
 
 // A pair is forming until it's admitted. Then it's the navigator's turn, and then the driver's.
-pub type Stage = forming | writing | driving | finished
+pub type Turn = forming | writing | driving | finished
 
-pub data Pair { navigator_id: Text? = none, driver_id: Text? = none, stage: Stage = :forming }
+pub data Pair { navigator_id: Text? = none, driver_id: Text? = none, turn: Turn = :forming }
   where navigator_id != driver_id,
-    stage == :forming or (navigator_id is not none and driver_id is not none)
+    turn == :forming or (navigator_id is not none and driver_id is not none)
+
+// A turn was called a stage when pairs were first saved.
+pub Pair is store.Row { turn as "stage" }
 
 pub fn Pair.is_full(self) -> Bool { @navigator_id is not none and @driver_id is not none }
 

@@ -6,7 +6,7 @@ import ../share/road { short_road }
 import ../share/run { drive }
 
 // Org is still building one rally, has opened another, and has closed a third. The last two have a
-// pair at each stage, such as writing-nav and writing-dri, with its notes and its run.
+// pair at each turn, such as writing-nav and writing-dri, with its notes and its run.
 pub fn sample_state() -> State {
   var sample = State {}
   for status in Status.all {
@@ -14,9 +14,9 @@ pub fn sample_state() -> State {
     sample.rallies.insert(id, rally_of("org", status))
     set_road(edit sample, id, short_road())
     if status == :building { continue }
-    for stage in Stage.all {
-      sample.pairs.insert((id, stage.name), pair_at(stage))
-      if stage != :forming { write_note(edit sample, stage, 0, "flat out", rally_id: id) }
+    for turn in Turn.all {
+      sample.pairs.insert((id, turn.name), pair_at(turn))
+      if turn != :forming { write_note(edit sample, turn, 0, "flat out", rally_id: id) }
     }
 
     add_run(edit sample, :finished, short_road().safe_speeds(), rally_id: id)
@@ -25,8 +25,8 @@ pub fn sample_state() -> State {
   sample
 }
 
-fn pair_at(stage: Stage) -> Pair {
-  Pair { navigator_id: "{stage.name}-nav", driver_id: "{stage.name}-dri", stage }
+fn pair_at(turn: Turn) -> Pair {
+  Pair { navigator_id: "{turn.name}-nav", driver_id: "{turn.name}-dri", turn }
 }
 
 fn rally_of(organizer_id: Str, status: Status) -> Rally {
@@ -43,28 +43,28 @@ fn delete_rally(edit db: State, id: Str) {
   db.roads.remove(id)
 }
 
-fn set_stage(edit db: State, from: Stage, to: Stage, rally_id: Str = "open") {
-  db.pairs.put((rally_id, from.name), Pair { ..pair_at(from), stage: to })
+fn set_turn(edit db: State, from: Turn, to: Turn, rally_id: Str = "open") {
+  db.pairs.put((rally_id, from.name), Pair { ..pair_at(from), turn: to })
 }
 
-fn write_note(edit db: State, stage: Stage, at: Int, text: Str, rally_id: Str = "open") {
+fn write_note(edit db: State, turn: Turn, at: Int, text: Str, rally_id: Str = "open") {
   pinned: List<PinnedNote> = [PinnedNote { id: "1", note: Note { at, text } }]
-  db.notes.put((rally_id, stage.name), Private(rally_id, SavedNotes { pinned }))
+  db.notes.put((rally_id, turn.name), Private(rally_id, SavedNotes { pinned }))
 }
 
 fn add_run(
   edit db: State,
-  stage: Stage,
+  turn: Turn,
   safe_speeds: [Speed],
   speed: Speed = 60,
   rally_id: Str = "open",
 ) {
   driven = drive(:gravel, safe_speeds, List.filled(safe_speeds.size, speed))
-  db.runs.put((rally_id, stage.name), Private(rally_id, SavedRun { run: driven }))
+  db.runs.put((rally_id, turn.name), Private(rally_id, SavedRun { run: driven }))
 }
 
 fn finish(edit db: State, safe_speeds: [Speed], rally_id: Str = "open") {
-  set_stage(edit db, :driving, :finished, rally_id: rally_id)
+  set_turn(edit db, :driving, :finished, rally_id: rally_id)
   add_run(edit db, :driving, safe_speeds, rally_id: rally_id)
 }
 
@@ -109,8 +109,8 @@ test "staff and admins with no seat may close a rally too" {
   (rule, rank) = (organizers_rule, each(Role.staff, Role.admin).rank())
   expect broken_by("bo", rank, db => close_open_rally(edit db)) is none
   expect broken_by("bo", db => close_open_rally(edit db)) == rule
-  for stage in Stage.all {
-    for seated in ["{stage.name}-nav", "{stage.name}-dri"] {
+  for turn in Turn.all {
+    for seated in ["{turn.name}-nav", "{turn.name}-dri"] {
       expect broken_by(seated, rank, db => close_open_rally(edit db)) == rule
     }
   }
@@ -198,7 +198,7 @@ test "pairs play in someone else's open rally" {
     expect broken_by("bo", db => db.pairs.put((id, "new"), Pair { driver_id: "bo" })) == rule
   }
 
-  expect broken_by("writing-nav", db => set_stage(edit db, :writing, :driving, "over")) == rule
+  expect broken_by("writing-nav", db => set_turn(edit db, :writing, :driving, "over")) == rule
   expect broken_by("driving-dri", db => finish(edit db, short_road().safe_speeds(), "over")) == rule
 }
 
@@ -212,25 +212,25 @@ test "people take and leave their own seats, and only until they're admitted" {
   expect broken_by("bo", db => db.pairs.remove(("open", "forming"))) == rule
   expect broken_by(each("org", "writing-nav"), db => db.pairs.remove(("open", "writing"))) == rule
 
-  swapped = Pair { navigator_id: "writing-dri", driver_id: "writing-nav", stage: :driving }
+  swapped = Pair { navigator_id: "writing-dri", driver_id: "writing-nav", turn: :driving }
   expect broken_by("writing-nav", db => db.pairs.put(("open", "writing"), swapped)) == rule
 }
 
 test "a pair moves on one turn at a time" {
   rule = "a pair moves on one turn at a time"
-  expect broken_by("org", db => set_stage(edit db, :forming, :writing)) is none
-  expect broken_by("forming-nav", db => set_stage(edit db, :forming, :writing)) == rule
-  expect broken_by("writing-nav", db => set_stage(edit db, :writing, :driving)) is none
-  expect broken_by(each("org", "writing-dri"), db => set_stage(edit db, :writing, :driving)) == rule
-  expect broken_by(each("org", "driving-nav"), db => set_stage(edit db, :driving, :writing)) == rule
-  expect broken_by("finished-dri", db => set_stage(edit db, :finished, :driving)) == rule
+  expect broken_by("org", db => set_turn(edit db, :forming, :writing)) is none
+  expect broken_by("forming-nav", db => set_turn(edit db, :forming, :writing)) == rule
+  expect broken_by("writing-nav", db => set_turn(edit db, :writing, :driving)) is none
+  expect broken_by(each("org", "writing-dri"), db => set_turn(edit db, :writing, :driving)) == rule
+  expect broken_by(each("org", "driving-nav"), db => set_turn(edit db, :driving, :writing)) == rule
+  expect broken_by("finished-dri", db => set_turn(edit db, :finished, :driving)) == rule
 }
 
 test "only the navigator writes notes, and they lock once they're handed over" {
   rule = "notes lock once they're handed over"
   expect broken_by("writing-nav", db => write_note(edit db, :writing, 0, "go")) is none
-  for stage in [Stage.forming, :driving, :finished] {
-    expect broken_by("{stage.name}-nav", db => write_note(edit db, stage, 0, "go")) == rule
+  for turn in [Turn.forming, :driving, :finished] {
+    expect broken_by("{turn.name}-nav", db => write_note(edit db, turn, 0, "go")) == rule
   }
 
   expect broken_by(each("org", "writing-dri"), db => write_note(edit db, :writing, 0, "go")) == rule
@@ -251,7 +251,7 @@ test "a driver has one run, which never changes" {
   expect broken_by("driving-dri", db => finish(edit db, safe_speeds)) is none
   expect broken_by(each("org", "driving-nav"), db => finish(edit db, safe_speeds))
     == "a pair moves on one turn at a time"
-  expect broken_by("driving-dri", db => set_stage(edit db, :driving, :finished)) == rule
+  expect broken_by("driving-dri", db => set_turn(edit db, :driving, :finished)) == rule
   expect broken_by("driving-dri", db => add_run(edit db, :driving, safe_speeds)) == rule
   expect broken_by("finished-dri", db => add_run(edit db, :finished, safe_speeds, 40)) == rule
   expect broken_by(each("org", "finished-dri"), db => db.runs.remove(("open", "finished"))) == rule
@@ -307,6 +307,6 @@ test "a pair that has handed over has notes" {
       db.notes.put(("open", "writing"), blank)
     }
 
-    set_stage(edit db, :writing, :driving)
+    set_turn(edit db, :writing, :driving)
   })
 }

@@ -1,5 +1,5 @@
 // Where a person stands in a rally, which decides what its screens tell them and offer them.
-import ./state { Seat, Stage, Status }
+import ./state { Seat, Turn, Status }
 
 pub type Step =
   | build
@@ -23,7 +23,7 @@ pub table organizers_step(status: Status, has_pair_waiting: Bool) -> Step {
   :over     | _     => :over
 }
 
-pub table players_step(status: Status, stage: Stage, seat: Seat, has_partner: Bool) -> Step {
+pub table players_step(status: Status, turn: Turn, seat: Seat, has_partner: Bool) -> Step {
   _     | :finished | _          | _     => :review
   :over | :forming  | _          | _     => :over
   :over | _         | _          | _     => :unfinished

@@ -5,7 +5,7 @@ import icons { Icon }
 import widgets/dialog
 import ../../src/pairs { Crew, Player }
 import ../../src/rallies { Summary }
-import ../../src/state { Stage }
+import ../../src/state { Turn }
 import ./step_words { address_warning }
 
 pub view PairList(rally: Summary, crews: [Crew]) {
@@ -52,11 +52,11 @@ view PairRow(rally: Summary, crew: Crew, addresses: Map<Text, Text> = Map()) {
     }
   }
 
-  <li class="crew" class.is-waiting={crew.stage == :forming}>
+  <li class="crew" class.is-waiting={crew.turn == :forming}>
     <SeatHolder seat="Navigator" player={crew.navigator} address={@navigators_address}/>
     <SeatHolder seat="Driver" player={crew.driver} address={@drivers_address}/>
     <div class="row crew-state">
-      if crew.stage == :forming and rally.step is :admit | :organize {
+      if crew.turn == :forming and rally.step is :admit | :organize {
         <button class="ghost small" aria-label="Turn away {@name}" on.click={await turn_away()}>
           "Turn away"
         </button>
@@ -76,7 +76,7 @@ view PairRow(rally: Summary, crew: Crew, addresses: Map<Text, Text> = Map()) {
         </button>
         <small class="muted">{address_warning}</small>
       } else {
-        <span class="badge">{state_of(crew.stage, @is_full, rally.status == :over)}</span>
+        <span class="badge">{state_of(crew.turn, @is_full, rally.status == :over)}</span>
       }
     </div>
   </li>
@@ -86,7 +86,7 @@ fn address_of(player: Player?, addresses: Map<Text, Text>) -> Text? {
   addresses.get(try player?.id)
 }
 
-table state_of(stage: Stage, is_full: Bool, is_over: Bool) -> Str {
+table state_of(turn: Turn, is_full: Bool, is_over: Bool) -> Str {
   :finished | _     | _    => "Finished"
   _         | _     | true => "Didn't finish"
   :forming  | false | _    => "Needs a partner"

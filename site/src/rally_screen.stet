@@ -43,7 +43,7 @@ view Standings(rally: Summary, standings: [Standing]) {
 // The pairs that aren't in the standings. One that was never admitted took no part in a rally
 // that's over.
 view Entries(rally: Summary, crews: [Crew], is_sealed: Bool) {
-  live unranked = crews.filter(crew => match crew.stage {
+  live unranked = crews.filter(crew => match crew.turn {
     :forming => rally.status == :open
     :writing | :driving => true
     :finished => is_sealed
