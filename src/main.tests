@@ -1,16 +1,33 @@
 // Scenes run the real main on a simulated network, disk and clock.
 import server/scenarios
 import ./account { joined }  // so that stet eval has it
+import ./old_release
 
-// Starts the server and runs a scene. Put any settings that the server needs here, as in "LIMIT=5".
-pub fn play(scene: fn()) {
-  settings: [Str] = [
+// Put any settings that the server needs here, as in "LIMIT=5".
+fn test_settings() -> List<Text> {
+  [
     "ADMIN_EMAIL=admin@example.com",
     "ADMIN_PASSWORD=a-password",
     "SMTP={scenarios.mail_relay_address("smtp")}",
     "MAIL_FROM=app@example.com",
     "SITE_URL=https://app.example",
   ]
+}
 
-  scenarios.run(main, settings: settings, scene)
+// Starts the server and runs a scene.
+pub fn play(scene: fn()) { scenarios.run(main, settings: test_settings(), scene) }
+
+// Has the old release save its data. The scene starts this one with `start(["RELEASE=new"])`.
+pub fn play_after_old_release(scene: fn()) {
+  scenarios.run(either_release, autostart: false, settings: test_settings(), () => {
+    scenarios.start([])
+    scenarios.wait(5s)
+    scene()
+  })
+}
+
+fn either_release() -> u8 {
+  if Env.get("RELEASE") == "new" { return main() }
+  old_release.save_rallies(state.store_options) catch _ { return 1 }
+  0
 }

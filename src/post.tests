@@ -7,7 +7,7 @@ import ./runs { steady }
 with scenarios
 
 // Returns the lines of the one mail that this person has been sent.
-fn only_mail(since: Checkpoint, name: Str) -> List<Text> {
+pub fn only_mail(since: Checkpoint, name: Str) -> List<Text> {
   wait(20s)
   sent = since.outgoing_calls("MAIL {name}@example.com")
   expect sent.size == 1

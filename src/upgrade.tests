@@ -1,0 +1,66 @@
+// Starting on the data that was saved before rallies had stages.
+import test_tabs { css }
+import server/scenarios { checkpoint, start, wait }
+import ./account { signed_in }
+import ./main { play_after_old_release }
+import ./pace_notes { hand_over_notes, pin_note }
+import ./post { only_mail }
+
+with scenarios, test_tabs
+
+fn play_on_old_data(scene: fn()) {
+  play_after_old_release(() => {
+    before_upgrade = checkpoint()
+    start(["RELEASE=new"])
+    expect only_mail(before_upgrade, "driving-dri")
+      == ["Your pace notes have arrived, in Col de Turini.", "https://app.example/rallies/open"]
+    scene()
+  })
+}
+
+test "every old road, note, run and place is where its link leads" {
+  play_on_old_data(() => {
+    org = signed_in("org").open_tab("/")
+    for id in ["building", "open", "over"] {
+      org.visit("/rallies/{id}")
+      expect org.texts(css(".facts li")) == ["0.5 km", "Tarmac", "8 words", "By org"]
+      expect org.texts(css(".sign")) == ["160", "40", "90"]
+      expect not org.screen().contains("Overall") and not org.screen().contains("tage")
+      if id == "building" { continue }
+
+      expect org.texts(css("tbody .place")) == ["1"]
+      org.click("finished-nav & finished-dri")
+      expect org.address() == "/rallies/{id}/replays/finished"
+      expect org.texts(css(".stats dd")) == ["0:42.13", "1 of 1", "1", "+13.26 s"]
+      for turn in ["writing", "driving", "finished"] {
+        notes = signed_in("{turn}-nav").open_tab("/rallies/{id}/notes")
+        expect notes.texts(css(".slip-at, .slip-text")) == ["250 m", "brake {turn}"]
+      }
+    }
+  })
+}
+
+test "the pairs of an old rally play on from each turn, and finish after one run" {
+  play_on_old_data(() => {
+    org = signed_in("org").open_tab("/rallies/open")
+    expect org.texts(css(".crew .badge")) == ["Ready to drive", "Writing notes"]
+    org.click("Admit forming-nav & forming-dri")
+    pin_note("open", signed_in("forming-nav"), 250, "brake forming")
+    for turn in ["forming", "writing"] { hand_over_notes("open", signed_in("{turn}-nav")) }
+
+    for turn in ["forming", "writing", "driving"] {
+      tab = signed_in("{turn}-dri").open_tab("/rallies/open/drive")
+      expect tab.texts(css(".slip-text")) == ["brake {turn}"]
+      tab.click("Commit the run")
+      tab.click("Drive it")
+      tab.visit("/rallies/open")
+      expect tab.is_visible("Your run is in")
+    }
+
+    start([])
+    wait(5s)
+    org.reload()
+    expect org.texts(css("tbody .total")) == List.filled(4, "0:42.13")
+    expect org.count(css(".crew")) == 0
+  })
+}
