@@ -13,4 +13,14 @@ pub table Surface | label: Str | braking: Int | acceleration: Int {
   snow            | "Snow"     | 3            | 2
 }
 
+pub const max_stages = 6
+
+pub type StageNumber = Int where 1 <= it <= max_stages
+
+// Returns 1, 2 and so on, up to `last`.
+pub fn stage_numbers(last: StageNumber) -> List<StageNumber> {
+  List.filled_by(last, i => StageNumber(i + 1))
+}
+
+// What a new rally starts with. The surface and the word limit are its first stage's.
 pub data Terms { title: Title, surface: Surface, word_limit: WordLimit }

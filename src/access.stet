@@ -6,12 +6,13 @@ import server/private_rows
 import ../share/notes { PinnedNote }
 import ../share/road { Road }
 import ../share/run { Run }
+import ../share/terms { StageNumber }
 import ./roles { Role }
 import ./sight {
   awaits_admission, awaits_own_driver, has_earned_replays, has_no_run_ahead, has_yet_to_drive,
   holds_notes, is_open, is_over, organizes,
 }
-import ./state { Pair, PairKey, Rally, Seat, Turn, State, max_under_way }
+import ./state { AttemptKey, Stage, Pair, PairKey, Rally, Seat, Turn, State, max_under_way }
 
 // ## Rallies
 
@@ -52,6 +53,10 @@ fn has_run(db: State, rally_id: Str) -> Bool {
 pub fn rally(db: State, user: User, id: Str) -> Rally {
   if db.rallies.get(id) is some(saved) and may_see_rally(user, saved) { return saved }
   fail calls.not_found("There's no such rally.")
+}
+
+pub fn stage_of(db: State, user: User, rally_id: Str, stage: StageNumber) -> Stage {
+  rally(db, user, rally_id).stage(stage) else fail calls.not_found("There's no such stage.")
 }
 
 pub fn check_may_organize(db: State, user: User) {
@@ -231,7 +236,7 @@ pub fn road(db: State, user: User, rally_id: Str) -> Road {
     )
   }
 
-  stored = db.roads.get(rally_id) else return Road {}
+  stored = db.roads.get((rally_id, 1)) else return Road {}
   stored.read(private_rows.read_as(rally_id))?.road else panic("a road belongs to its rally")
 }
 
@@ -265,7 +270,7 @@ pub fn notes(db: State, user: User, key: PairKey) -> List<PinnedNote> {
     fail calls.forbidden("The notes haven't been handed over to you.")
   }
 
-  stored = db.notes.get(key) else return []
+  stored = db.notes.get((key.0, 1, key.1)) else return []
   stored.read(private_rows.read_as(key.0))?.pinned else panic("notes belong to their rally")
 }
 
@@ -290,7 +295,7 @@ pub fn run(db: State, user: User, key: PairKey) -> Run {
     fail calls.forbidden("Replays are only shown to pairs who have had their own run.")
   }
 
-  stored = db.runs.get(key) else fail calls.not_found("That pair hasn't driven.")
+  stored = db.runs.get((key.0, 1, key.1)) else fail calls.not_found("That pair hasn't driven.")
   stored.read(private_rows.read_as(key.0))?.run else panic("a run belongs to its rally")
 }
 
@@ -324,6 +329,9 @@ pub fn scores(db: State, user: User, rally_id: Str) -> List<(PairKey, Score)>? {
   db.runs.all().under(rally_id).to_list().map(((key, stored)) => {
     driven =
       stored.read(private_rows.read_as(rally_id))?.run else panic("a run belongs to its rally")
-    (key, Score { total: driven.total, penalties: driven.penalties(), slides: driven.slides() })
+    (
+      (key.0, key.2),
+      Score { total: driven.total, penalties: driven.penalties(), slides: driven.slides() },
+    )
   })
 }

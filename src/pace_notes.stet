@@ -69,16 +69,16 @@ fn position_of(pinned: [PinnedNote], id: Str) -> Size {
 
 fn save(edit db: State, user: User, rally_id: Str, unsorted: [PinnedNote]) {
   key = access.entry_to_play(db, user, rally_id, :navigator).key
-  rally = access.rally(db, user, key.0)
+  limits = access.stage_of(db, user, key.0, 1)
   pinned = unsorted.sorted_by(it => it.note.at)
-  if not are_on_road(pinned, rally.length) {
-    fail calls.invalid("Pin the note before the finish, at {rally.length.with_commas()} m.")
+  if not are_on_road(pinned, limits.length) {
+    fail calls.invalid("Pin the note before the finish, at {limits.length.with_commas()} m.")
   }
 
-  excess = words_used(pinned) - rally.terms.word_limit
+  excess = words_used(pinned) - limits.word_limit
   if excess > 0 {
     fail calls.invalid("That's {excess.with_noun("word", "words")} more than you have left.")
   }
 
-  db.notes.put(key, Private(key.0, SavedNotes { pinned }))
+  db.notes.put((key.0, 1, key.1), Private(key.0, SavedNotes { pinned }))
 }

@@ -56,7 +56,7 @@ fn send(mailer: Mailer, site_url: Href, letter: Letter, key: Str) {
     sender: smtp.Mailbox { name: "Pace Notes by Post", address: mailer.sender },
     to: [smtp.Mailbox { name: "", address }],
     subject: letter.news.subject,
-    text: "{letter.news.subject}, in {rally.terms.title}.\n\n{link}\n",
+    text: "{letter.news.subject}, in {rally.title}.\n\n{link}\n",
   }
 
   with mail.Transport = mailer.relay { jobs.require_sent(mail.try_send(key, message)) }

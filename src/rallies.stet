@@ -5,7 +5,7 @@ import ../share/terms { Terms }
 import ./access
 import ./account
 import ./sight { is_over, may_end }
-import ./state { Rally, State, Status, database }
+import ./state { Rally, Stage, State, Status, database }
 import ./steps { Step, organizers_step, players_step }
 
 // How many pairs have been admitted, and how many of those have driven.
@@ -27,10 +27,11 @@ pub data Summary {
 }
 
 fn summary(db: State, user: User, id: Str, rally: Rally) -> Summary {
+  Stage { surface, word_limit, length } = rally.stages[0]
   Summary {
     id,
-    terms: rally.terms,
-    length: rally.length,
+    terms: Terms { title: rally.title, surface, word_limit },
+    length,
     status: rally.status,
     organizer: account.name_of(db, rally.organizer_id),
     progress: progress(db, user, id),
@@ -79,7 +80,8 @@ export query one(user: User, db: State, id: Text) -> Summary {
 export mutation create(user: User, edit db: State, edit tx: Tx, terms: Terms) -> Text {
   access.check_may_organize(db, user)
   id = tx.new_id()
-  db.rallies.insert(id, Rally { organizer_id: user.id, terms })
+  first = Stage { surface: terms.surface, word_limit: terms.word_limit, length: 0 }
+  db.rallies.insert(id, Rally { organizer_id: user.id, title: terms.title, stages: [first] })
   id
 }
 

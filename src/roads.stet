@@ -5,13 +5,15 @@ import server/private_rows { Private }
 import ../share/road { Road, length_of }
 import ../share/terms { Terms }
 import ./access
-import ./state { Rally, SavedRoad, State }
+import ./state { Rally, SavedRoad, Stage, State }
 
 // All that an organizer decides before a rally opens.
 pub data Design { terms: Terms, road: Road }
 
 fn design_of(db: State, user: User, id: Str) -> Design {
-  Design { terms: access.rally(db, user, id).terms, road: access.road(db, user, id) }
+  Stage { surface, word_limit, .. } = access.stage_of(db, user, id, 1)
+  terms = Terms { title: access.rally(db, user, id).title, surface, word_limit }
+  Design { terms, road: access.road(db, user, id) }
 }
 
 export query design(user: User, db: State, id: Text) -> Design { design_of(db, user, id) }
@@ -19,8 +21,10 @@ export query design(user: User, db: State, id: Text) -> Design { design_of(db, u
 export mutation save(user: User, edit db: State, id: Text, change: Edit<Design>) -> Design {
   rally = access.rally_to_build(db, user, id)
   saved = change.over(design_of(db, user, id))
-  db.rallies.put(id, Rally { ..rally, terms: saved.terms, length: length_of(saved.road.pieces) })
-  db.roads.put(id, Private(id, SavedRoad { road: saved.road }))
+  Terms { title, surface, word_limit } = saved.terms
+  only = Stage { surface, word_limit, length: length_of(saved.road.pieces) }
+  db.rallies.put(id, Rally { ..rally, title, stages: [only] })
+  db.roads.put((id, 1), Private(id, SavedRoad { road: saved.road }))
   saved
 }
 
@@ -28,7 +32,7 @@ export mutation save(user: User, edit db: State, id: Text, change: Edit<Design>)
 export mutation open(user: User, edit db: State, id: Text, seen: Seen<Design>) {
   rally = access.rally_to_build(db, user, id)
   seen.check_unchanged(design_of(db, user, id))
-  if rally.length == 0 {
+  if rally.stages[0].length == 0 {
     fail calls.invalid("Add a piece of road before you open the rally.")
   }
 
@@ -39,5 +43,5 @@ export mutation delete(user: User, edit db: State, id: Text, seen: Seen<Design>)
   _ = access.rally_to_build(db, user, id)
   seen.check_unchanged(design_of(db, user, id))
   db.rallies.remove(id)
-  db.roads.remove(id)
+  db.roads.remove((id, 1))
 }

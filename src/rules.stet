@@ -52,8 +52,8 @@ pub fn Change.limits_rallies(self) -> Bool {
 }
 
 pub fn Change.keeps_roads(self) -> Bool {
-  @after.roads.all_changes(@before.roads, (id, _, _) => {
-    @is_organizer(id) and @before.rallies.get(id)?.status == :building
+  @after.roads.all_changes(@before.roads, (key, _, _) => {
+    @is_organizer(key.0) and @before.rallies.get(key.0)?.status == :building
   })
 }
 
@@ -99,7 +99,7 @@ pub fn Change.takes_turns(self) -> Bool {
 
 pub fn Change.locks_notes(self) -> Bool {
   @after.notes.all_changes(@before.notes, (key, _, _) => {
-    @before.pairs.get(key) is some(pair)
+    @before.pairs.get((key.0, key.2)) is some(pair)
       and pair.turn == :writing
       and pair.navigator_id == @user_id
       and @before.rallies.get(key.0)?.status == :open
@@ -110,9 +110,10 @@ pub fn Change.limits_notes(self) -> Bool {
   @after.notes.all_changes(@before.notes, (key, _, now) => {
     stored = now else return true
     @after.rallies.get(key.0) is some(rally)
+      and rally.stage(key.1) is some(stage)
       and stored.read(private_rows.read_as(key.0)) is some(saved)
-      and words_used(saved.pinned) <= rally.terms.word_limit
-      and are_on_road(saved.pinned, rally.length)
+      and words_used(saved.pinned) <= stage.word_limit
+      and are_on_road(saved.pinned, stage.length)
   })
 }
 
@@ -120,12 +121,12 @@ pub fn Change.limits_notes(self) -> Bool {
 pub fn Change.allows_one_run(self) -> Bool {
   only_at_finish = @after.runs.all_changes(@before.runs, (key, _, now) => {
     now is not none
-      and @before.pairs.get(key)?.turn == :driving
-      and @after.pairs.get(key)?.turn == :finished
+      and @before.pairs.get((key.0, key.2))?.turn == :driving
+      and @after.pairs.get((key.0, key.2))?.turn == :finished
   })
 
   no_finish_without = @after.pairs.all_changes(@before.pairs, (key, _, now) => {
-    now?.turn != :finished or @after.runs.has(key)
+    now?.turn != :finished or @after.runs.has((key.0, 1, key.1))
   })
 
   only_at_finish and no_finish_without
@@ -135,11 +136,12 @@ pub fn Change.runs_are_true(self) -> Bool {
   @after.runs.all_changes(@before.runs, (key, _, now) => {
     reader = private_rows.read_as(key.0)
     @after.rallies.get(key.0) is some(rally)
-      and @after.roads.get(key.0) is some(stored_road)
+      and rally.stage(key.1) is some(stage)
+      and @after.roads.get((key.0, key.1)) is some(stored_road)
       and stored_road.read(reader)?.road.safe_speeds() is some(safe_speeds)
       and now is some(stored_run)
       and stored_run.read(reader) is some(saved)
       and saved.run.splits.size == safe_speeds.size
-      and saved.run == drive(rally.terms.surface, safe_speeds, saved.run.plan())
+      and saved.run == drive(stage.surface, safe_speeds, saved.run.plan())
   })
 }

@@ -9,7 +9,7 @@ import ../share/run { Run, drive, perfect }
 import ./access
 import ./pairs { Crew, crew }
 import ./post
-import ./state { Pair, SavedRun, State }
+import ./state { Pair, SavedRun, Stage, State }
 
 // `plan` has a speed for each section. Returns the pair's id, which is also its replay's.
 export mutation commit(
@@ -22,24 +22,24 @@ export mutation commit(
   // The run is saved for the caller's own pair, with just the speeds that they sent.
   claim if succeeds {
     db.pairs.row((rally_id, result))?.driver_id == user.id
-      and db.runs.row((rally_id, result)) is some(stored)
+      and db.runs.row((rally_id, 1, result)) is some(stored)
       and stored.read(private_rows.read_as(rally_id)) is some(saved)
       and saved.run.splits.size == plan.size
       and every i, split in saved.run.splits { split.target == plan[i] }
   }
 
   entry = access.entry_to_play(db, user, rally_id, :driver)
-  rally = access.rally(db, user, rally_id)
-  sections = rally.length / section_length
+  Stage { surface, length, .. } = access.stage_of(db, user, rally_id, 1)
+  sections = length / section_length
   if plan.size != sections {
     fail calls.invalid("Give a speed for each of the {sections} sections.")
   }
 
   // The run is spent before the road is looked at, so no refusal can say anything about the road.
   db.pairs.put(entry.key, Pair { ..entry.pair, turn: :finished })
-  driven = drive(rally.terms.surface, access.road(db, user, rally_id).safe_speeds(), plan)
+  driven = drive(surface, access.road(db, user, rally_id).safe_speeds(), plan)
   prove entry.key.0 == rally_id
-  db.runs.put(entry.key, Private(rally_id, SavedRun { run: driven }))
+  db.runs.put((rally_id, 1, entry.key.1), Private(rally_id, SavedRun { run: driven }))
   post.tell_partner(edit tx, rally_id, entry.pair, :driven)
   entry.key.1
 }
@@ -53,7 +53,7 @@ export query replay(user: User, db: State, rally_id: Text, pair_id: Text) -> Rep
     crew: crew(db, pair_id, access.pair(db, user, rally_id, pair_id)),
     notes: access.notes(db, user, (rally_id, pair_id)),
     run: driven,
-    perfect: perfect(access.rally(db, user, rally_id).terms.surface, course.safe_speeds()),
+    perfect: perfect(access.stage_of(db, user, rally_id, 1).surface, course.safe_speeds()),
     road: course,
   }
 }

@@ -38,7 +38,7 @@ pub fn road_changes_no_reply(
   var other = copy db
 
   // allow(lost-edit): it's only there to be compared.
-  other.roads.put(rally_id, road)
+  other.roads.put((rally_id, 1), road)
   is_same = gets_same_reply(db, other, user, query)
   proof_only(is_same or has_no_run_ahead(db, user.id, rally_id))
 }
@@ -55,7 +55,7 @@ pub fn notes_change_no_reply(
   var other = copy db
 
   // allow(lost-edit): it's only there to be compared.
-  other.notes.put(key, notes)
+  other.notes.put((key.0, 1, key.1), notes)
   is_same = gets_same_reply(db, other, user, query)
   proof_only(is_same or holds_notes(db, user.id, key) or has_earned_replays(db, user.id, key.0))
 }
@@ -74,7 +74,7 @@ pub fn run_changes_no_reply(
   var other = copy db
 
   // allow(lost-edit): it's only there to be compared.
-  other.runs.put(key, run)
+  other.runs.put((key.0, 1, key.1), run)
   is_same = gets_same_reply(db, other, user, query)
   proof_only(is_same or query is :standings(_) or has_earned_replays(db, user.id, key.0))
 }

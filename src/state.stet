@@ -7,7 +7,7 @@ import server/store
 import ../share/notes { PinnedNote }
 import ../share/road { Road }
 import ../share/run { Run }
-import ../share/terms { Terms }
+import ../share/terms { StageNumber, Surface, Terms, Title, WordLimit, max_stages }
 import ./invariants
 import ./roles { Role }
 import ./rules
@@ -19,7 +19,36 @@ pub type UserName = Text
 pub type Status = building | open | over
 
 // `length` is in meters, and is all that a driver is told about the road.
-pub data Rally { organizer_id: Text, terms: Terms, length: Size = 0, status: Status = :building }
+pub data Stage { surface: Surface, word_limit: WordLimit, length: Size }
+
+pub data Rally { organizer_id: Text, title: Title, stages: List<Stage>, status: Status = :building }
+  where 1 <= stages.size <= max_stages
+
+pub fn Rally.stage(self, number: StageNumber) -> Stage? { @stages.get(number - 1) }
+
+pub Rally is store.Row {
+  version = 2
+
+  fn upgrade(take old: RallyV1) -> Rally {
+    only = Stage {
+      surface: old.terms.surface,
+      word_limit: old.terms.word_limit,
+      length: old.length,
+    }
+
+    Rally {
+      organizer_id: old.organizer_id,
+      title: old.terms.title,
+      stages: [only],
+      status: old.status,
+    }
+  }
+}
+
+// A rally as it was saved before there were stages.
+data RallyV1 { organizer_id: Text, terms: Terms, length: Size = 0, status: Status = :building }
+
+pub RallyV1 is store.Row
 
 // How many rallies that aren't over one member may organize.
 pub const max_under_way = 10
@@ -32,6 +61,9 @@ pub RallyIndexes is store.Indexes<Text, Rally> {
     if rally.status != :over { @under_way.add(rally.organizer_id) }
   }
 }
+
+// The rally's id, and then the stage.
+pub type StageKey = (Text, StageNumber)
 
 pub data SavedRoad { road: Road }
 
@@ -62,6 +94,9 @@ pub PairIndexes is store.Indexes<PairKey, Pair> {
   }
 }
 
+// One pair's go at one stage: the rally's id, the stage, and then the pair's id.
+pub type AttemptKey = (Text, StageNumber, Text)
+
 // They're in the order that they come on the road.
 pub data SavedNotes { pinned: List<PinnedNote> }
 
@@ -72,13 +107,21 @@ pub type State {
   // By user id. Show these to others, and not email addresses.
   pub names: store.Table<Text, UserName> = store.Table(),
   pub rallies: store.Table<Text, Rally, store.InMemory, RallyIndexes> = store.Table(),  // by id
-  pub roads: store.Table<Text, Private<SavedRoad>> = store.Table(),  // by rally id
+  pub roads: store.Table<StageKey, Private<SavedRoad>> = store.Table(),
   pub pairs: store.Table<PairKey, Pair, store.InMemory, PairIndexes> = store.Table(),
-  pub notes: store.Table<PairKey, Private<SavedNotes>> = store.Table(),
-  pub runs: store.Table<PairKey, Private<SavedRun>> = store.Table(),
+  pub notes: store.Table<AttemptKey, Private<SavedNotes>> = store.Table(),
+  pub runs: store.Table<AttemptKey, Private<SavedRun>> = store.Table(),
 }
 
-pub State is store.Tables
+// Whatever was saved before there were stages belongs to stage 1.
+pub State is store.Tables {
+  roads as store.key_version(2, by: first_stage_of)
+  notes as store.key_version(2, by: first_attempt_of)
+  runs as store.key_version(2, by: first_attempt_of)
+}
+
+fn first_stage_of(rally_id: Text) -> StageKey? { (rally_id, 1) }
+fn first_attempt_of(key: PairKey) -> AttemptKey? { (key.0, 1, key.1) }
 
 pub const database = saved_state.Database<State>.new()
 
@@ -145,9 +188,9 @@ pub State is saved_state.Stored {
   // These run after the rules, and on all the rows when a new release starts.
   fn invariants(before: State, after: State, edit checks: saved_state.Checks) {
     lengths = invariants.lengths_are_true(before, after)
-    checks.guard_rule("a rally is as long as its road", lengths)
+    checks.guard_rule("a stage is as long as its road", lengths)
     roads = invariants.opened_have_roads(before, after)
-    checks.guard_rule("a rally that has opened has a road", roads)
+    checks.guard_rule("a rally that has opened has every road", roads)
     notes = invariants.handed_over_have_notes(before, after)
     checks.guard_rule("a pair that has handed over has notes", notes)
   }

@@ -29,18 +29,18 @@ fn pair_at(turn: Turn) -> Pair {
   Pair { navigator_id: "{turn.name}-nav", driver_id: "{turn.name}-dri", turn }
 }
 
-fn rally_of(organizer_id: Str, status: Status) -> Rally {
-  terms = Terms { title: "Col de Turini", surface: :gravel, word_limit: 5 }
-  Rally { organizer_id, terms, length: 500, status }
+fn rally_of(organizer_id: Str, status: Status, length: Size = 500) -> Rally {
+  only = Stage { surface: :gravel, word_limit: 5, length }
+  Rally { organizer_id, title: "Col de Turini", stages: [only], status }
 }
 
 fn set_road(edit db: State, rally_id: Str, built: Road) {
-  db.roads.put(rally_id, Private(rally_id, SavedRoad { road: built }))
+  db.roads.put((rally_id, 1), Private(rally_id, SavedRoad { road: built }))
 }
 
 fn delete_rally(edit db: State, id: Str) {
   db.rallies.remove(id)
-  db.roads.remove(id)
+  db.roads.remove((id, 1))
 }
 
 fn set_turn(edit db: State, from: Turn, to: Turn, rally_id: Str = "open") {
@@ -49,7 +49,7 @@ fn set_turn(edit db: State, from: Turn, to: Turn, rally_id: Str = "open") {
 
 fn write_note(edit db: State, turn: Turn, at: Int, text: Str, rally_id: Str = "open") {
   pinned: List<PinnedNote> = [PinnedNote { id: "1", note: Note { at, text } }]
-  db.notes.put((rally_id, turn.name), Private(rally_id, SavedNotes { pinned }))
+  db.notes.put((rally_id, 1, turn.name), Private(rally_id, SavedNotes { pinned }))
 }
 
 fn add_run(
@@ -60,7 +60,7 @@ fn add_run(
   rally_id: Str = "open",
 ) {
   driven = drive(:gravel, safe_speeds, List.filled(safe_speeds.size, speed))
-  db.runs.put((rally_id, turn.name), Private(rally_id, SavedRun { run: driven }))
+  db.runs.put((rally_id, 1, turn.name), Private(rally_id, SavedRun { run: driven }))
 }
 
 fn finish(edit db: State, safe_speeds: [Speed], rally_id: Str = "open") {
@@ -136,11 +136,11 @@ test "a rally is built, then open, then over" {
   expect broken_by("org", db => db.rallies.put("new", rally_of("org", each(:open, :over)))) == rule
   expect broken_by("org", db => db.rallies.remove(each("open", "over"))) == rule
   expect rule == broken_by("org", db => {
-    _ = db.rallies.update("open", rally => { rally.terms.word_limit = 6 })
+    _ = db.rallies.update("open", rally => { rally.stages[0].word_limit = 6 })
   })
 
   var reworded = rally_of("org", :over)
-  reworded.terms.surface = :snow
+  reworded.stages[0].surface = :snow
   expect broken_by("org", db => db.rallies.put(each("open", "over"), reworded)) == rule
 }
 
@@ -160,7 +160,7 @@ fn with_anns_rallies(building: Int, open: Int, over: Int) -> State {
 test "nobody starts an eleventh rally under way" {
   (building, open) = (each(0..=11), each(0..=11))
   before = with_anns_rallies(building, open, each(0, 11))
-  unbuilt = Rally { ..rally_of("ann", :building), length: 0 }
+  unbuilt = rally_of("ann", :building, 0)
   broken = broken_by("ann", before: before, db => db.rallies.put("new", unbuilt))
   if building + open < 10 {
     expect broken is none
@@ -181,7 +181,7 @@ test "a road is locked once its rally opens" {
   rule = "a road is locked once its rally opens"
   backward = Road { pieces: short_road().pieces.reversed() }
   expect broken_by("org", db => delete_rally(edit db, "building")) is none
-  expect broken_by("bo", db => db.roads.remove("building")) == rule
+  expect broken_by("bo", db => db.roads.remove(("building", 1))) == rule
   expect broken_by("org", db => set_road(edit db, "building", backward)) is none
   expect broken_by("org", db => set_road(edit db, each("open", "over"), each(Road {}, backward)))
     == rule
@@ -234,7 +234,7 @@ test "only the navigator writes notes, and they lock once they're handed over" {
   }
 
   expect broken_by(each("org", "writing-dri"), db => write_note(edit db, :writing, 0, "go")) == rule
-  expect broken_by("driving-nav", db => db.notes.remove(("open", "driving"))) == rule
+  expect broken_by("driving-nav", db => db.notes.remove(("open", 1, "driving"))) == rule
   expect broken_by("writing-nav", db => write_note(edit db, :writing, 0, "go", "over")) == rule
 }
 
@@ -254,7 +254,8 @@ test "a driver has one run, which never changes" {
   expect broken_by("driving-dri", db => set_turn(edit db, :driving, :finished)) == rule
   expect broken_by("driving-dri", db => add_run(edit db, :driving, safe_speeds)) == rule
   expect broken_by("finished-dri", db => add_run(edit db, :finished, safe_speeds, 40)) == rule
-  expect broken_by(each("org", "finished-dri"), db => db.runs.remove(("open", "finished"))) == rule
+  expect broken_by(each("org", "finished-dri"), db => db.runs.remove(("open", 1, "finished")))
+    == rule
 }
 
 test "a run is what the car makes of its plan on that road" {
@@ -263,37 +264,37 @@ test "a run is what the car makes of its plan on that road" {
   expect broken_by("driving-dri", db => finish(edit db, [160, 160, 160])) == rule
 }
 
-test "a rally is as long as its road" {
-  rule = "a rally is as long as its road"
+test "a stage is as long as its road" {
+  rule = "a stage is as long as its road"
   sample = rally_of("org", :building)
   shorter = Road { pieces: short_road().pieces[..2].list() }
   expect broken_by("org", db => set_road(edit db, "building", shorter)) == rule
-  expect broken_by("org", db => db.rallies.put("building", Rally {
-    ..sample,
-    length: each(400, 600),
-  })) == rule
+  expect broken_by(
+    "org",
+    db => db.rallies.put("building", rally_of("org", :building, each(400, 600))),
+  ) == rule
 
   expect broken_by("org", db => db.rallies.put("new", sample)) == rule
-  expect broken_by("org", db => db.roads.remove("building")) == rule
+  expect broken_by("org", db => db.roads.remove(("building", 1))) == rule
   expect broken_by("org", db => db.rallies.remove("building")) == rule
 
-  expect broken_by("org", db => db.rallies.put("new", Rally { ..sample, length: 0 })) is none
+  expect broken_by("org", db => db.rallies.put("new", rally_of("org", :building, 0))) is none
   expect broken_by("org", db => {
     set_road(edit db, "building", shorter)
-    db.rallies.put("building", Rally { ..sample, length: 400 })
+    db.rallies.put("building", rally_of("org", :building, 400))
   }) is none
 }
 
-test "a rally that has opened has a road" {
-  rule = "a rally that has opened has a road"
+test "a rally that has opened has every road" {
+  rule = "a rally that has opened has every road"
   expect rule == broken_by("org", db => {
     if each(true, false) {
-      db.roads.remove("building")
+      db.roads.remove(("building", 1))
     } else {
       set_road(edit db, "building", Road {})
     }
 
-    db.rallies.put("building", Rally { ..rally_of("org", :open), length: 0 })
+    db.rallies.put("building", rally_of("org", :open, 0))
   })
 }
 
@@ -302,9 +303,9 @@ test "a pair that has handed over has notes" {
   blank = Private("open", SavedNotes { pinned: [] })
   expect rule == broken_by("writing-nav", db => {
     if each(true, false) {
-      db.notes.remove(("open", "writing"))
+      db.notes.remove(("open", 1, "writing"))
     } else {
-      db.notes.put(("open", "writing"), blank)
+      db.notes.put(("open", 1, "writing"), blank)
     }
 
     set_turn(edit db, :writing, :driving)
