@@ -9,8 +9,8 @@ import ../share/run { Run }
 import ../share/terms { StageNumber }
 import ./roles { Role }
 import ./sight {
-  awaits_admission, awaits_own_driver, has_earned_replays, has_no_run_ahead, has_yet_to_drive,
-  holds_notes, is_open, is_over, organizes,
+  awaits_admission, awaits_own_driver, has_earned_replays, has_earned_road, has_yet_to_reach,
+  saved_total, stages_driven, has_yet_to_drive, holds_notes, is_open, is_over, organizes,
 }
 import ./state { AttemptKey, Stage, Pair, PairKey, Rally, Seat, Turn, State, max_under_way }
 
@@ -47,7 +47,7 @@ fn is_listed(db: State, user: User, id: Str, saved: Rally, has_disabled_organize
 }
 
 fn has_run(db: State, rally_id: Str) -> Bool {
-  db.pairs.all().under(rally_id).values().any(found => found.turn == :finished)
+  db.pairs.all().under(rally_id).values().any(found => found.has_driven(1))
 }
 
 pub fn rally(db: State, user: User, id: Str) -> Rally {
@@ -116,7 +116,7 @@ fn check_is_open(saved: Rally) {
 }
 
 // ## Pairs
-// Whoever can see a rally can see who is in it, and whose turn it is.
+// Whoever can see a rally can see who is in it, which stage they're on, and whose turn it is.
 
 // A user's own pair, and their seat in it.
 pub data Entry { key: PairKey, pair: Pair, seat: Seat }
@@ -197,12 +197,21 @@ fn check_is_forming(found: Pair) {
   }
 }
 
-// Returns the user's entry, if it's their turn in this seat.
-pub fn entry_to_play(db: State, user: User, rally_id: Str, seat: Seat) -> Entry {
+const not_reached = "Your pair hasn't reached that stage."
+
+// Returns the user's entry, if it's their turn in this seat on this stage.
+pub fn entry_to_play(
+  db: State,
+  user: User,
+  rally_id: Str,
+  stage: StageNumber,
+  seat: Seat,
+) -> Entry {
   check_is_open(rally(db, user, rally_id))
   own = own_entry(db, user, rally_id)
   if own.seat != seat { fail calls.forbidden("Only your {seat.name} can do that.") }
-  if turn_refusal(seat, own.pair.turn) is some(reason) { fail calls.forbidden(reason) }
+  turn = own.pair.turn_on(stage) else fail calls.forbidden(not_reached)
+  if turn_refusal(seat, turn) is some(reason) { fail calls.forbidden(reason) }
   own
 }
 
@@ -217,121 +226,117 @@ table turn_refusal(seat: Seat, turn: Turn) -> Str? {
 
 // ## Roads
 
-pub fn may_see_road(db: State, user: User, rally_id: Str) -> Bool {
+pub fn may_see_road(db: State, user: User, rally_id: Str, stage: StageNumber) -> Bool {
   own = entry(db, user, rally_id) else return db.rallies.get(rally_id)?.organizer_id == user.id
   match own.seat {
-    :navigator => own.pair.turn != :forming
-    :driver => own.pair.turn == :finished
+    :navigator => own.pair.has_reached(stage)
+    :driver => own.pair.has_driven(stage)
   }
 }
 
-pub fn road(db: State, user: User, rally_id: Str) -> Road {
-  claim if has_yet_to_drive(db, user.id, rally_id) { fails }
-  claim if succeeds { has_no_run_ahead(db, user.id, rally_id) }
+pub fn road(db: State, user: User, rally_id: Str, stage: StageNumber) -> Road {
+  claim if has_yet_to_drive(db, user.id, rally_id, stage) { fails }
+  claim if has_yet_to_reach(db, user.id, rally_id, stage) { fails }
+  claim if succeeds { has_earned_road(db, user.id, rally_id, stage) }
 
-  _ = rally(db, user, rally_id)
-  if not may_see_road(db, user, rally_id) {
+  _ = stage_of(db, user, rally_id, stage)
+  if not may_see_road(db, user, rally_id, stage) {
+    if entry(db, user, rally_id) is some(own) and own.pair.turn_on(stage) is none {
+      fail calls.forbidden(not_reached)
+    }
+
     fail calls.forbidden(
       "This road is only shown to navigators, and to drivers who have driven it."
     )
   }
 
-  stored = db.roads.get((rally_id, 1)) else return Road {}
+  stored = db.roads.get((rally_id, stage)) else return Road {}
   stored.read(private_rows.read_as(rally_id))?.road else panic("a road belongs to its rally")
 }
 
 // ## Notes
 
-pub fn own_notes(db: State, user: User, rally_id: Str) -> List<PinnedNote> {
-  notes(db, user, own_entry(db, user, rally_id).key)
+pub fn own_notes(db: State, user: User, rally_id: Str, stage: StageNumber) -> List<PinnedNote> {
+  notes(db, user, (rally_id, stage, own_entry(db, user, rally_id).key.1))
 }
 
-pub fn notes(db: State, user: User, key: PairKey) -> List<PinnedNote> {
+pub fn notes(db: State, user: User, key: AttemptKey) -> List<PinnedNote> {
   // Until notes are handed over only their navigator reads them, and until the run only the pair.
-  claim if succeeds and db.pairs.row(key) is some(owners) and owners.turn != :finished {
-    owners.navigator_id == user.id or (owners.driver_id == user.id and owners.turn == :driving)
+  spec are_own = holds_notes(db, user.id, key)
+  claim if succeeds
+      and db.pairs.row((key.0, key.2)) is some(owners)
+      and key.1 > stages_driven(owners) {
+    are_own
   }
 
   // Another pair's notes describe the road, so they're kept just as its replay is.
-  spec are_own = holds_notes(db, user.id, key)
-  claim if succeeds and not are_own { has_earned_replays(db, user.id, key.0) }
-  claim if succeeds and not are_own { has_no_run_ahead(db, user.id, key.0) }
-  claim if has_yet_to_drive(db, user.id, key.0) and not are_own { fails }
-  claim if awaits_own_driver(db, user.id, key.0) and not are_own { fails }
+  claim if succeeds and not are_own { has_earned_replays(db, user.id, key.0, key.1) }
+  claim if succeeds and not are_own { has_earned_road(db, user.id, key.0, key.1) }
+  claim if has_yet_to_drive(db, user.id, key.0, key.1) and not are_own { fails }
+  claim if awaits_own_driver(db, user.id, key.0, key.1) and not are_own { fails }
+  claim if has_yet_to_reach(db, user.id, key.0, key.1) and not are_own { fails }
 
-  found = pair(db, user, key.0, key.1)
-  may_read = match found.turn {
+  found = pair(db, user, key.0, key.2)
+  turn = found.turn_on(key.1) else fail calls.forbidden(not_reached)
+  may_read = match turn {
     :forming | :writing => found.navigator_id == user.id
     :driving => found.navigator_id == user.id or found.driver_id == user.id
-    :finished => may_see_replays(db, user, key.0)
+    :finished => may_see_replays(db, user, key.0, key.1)
   }
 
   if not may_read {
     fail calls.forbidden("The notes haven't been handed over to you.")
   }
 
-  stored = db.notes.get((key.0, 1, key.1)) else return []
+  stored = db.notes.get(key) else return []
   stored.read(private_rows.read_as(key.0))?.pinned else panic("notes belong to their rally")
 }
 
 // ## Runs
 
 // A navigator waits for their own driver, or they could copy the notes that did best.
-pub fn may_see_replays(db: State, user: User, rally_id: Str) -> Bool {
+pub fn may_see_replays(db: State, user: User, rally_id: Str, stage: StageNumber) -> Bool {
   is_still_playing = db.rallies.get(rally_id)?.status == :open
     and entry(db, user, rally_id) is some(own)
-    and own.pair.turn != :finished
-  may_see_road(db, user, rally_id) and not is_still_playing
+    and not own.pair.has_driven(stage)
+  may_see_road(db, user, rally_id, stage) and not is_still_playing
 }
 
-pub fn run(db: State, user: User, key: PairKey) -> Run {
-  claim if has_yet_to_drive(db, user.id, key.0) { fails }
-  claim if awaits_own_driver(db, user.id, key.0) { fails }
-  claim if succeeds { has_no_run_ahead(db, user.id, key.0) }
-  claim if succeeds { has_earned_replays(db, user.id, key.0) }
+pub fn run(db: State, user: User, key: AttemptKey) -> Run {
+  claim if has_yet_to_drive(db, user.id, key.0, key.1) { fails }
+  claim if has_yet_to_reach(db, user.id, key.0, key.1) { fails }
+  claim if awaits_own_driver(db, user.id, key.0, key.1) { fails }
+  claim if succeeds { has_earned_road(db, user.id, key.0, key.1) }
+  claim if succeeds { has_earned_replays(db, user.id, key.0, key.1) }
 
-  _ = rally(db, user, key.0)
-  if not may_see_replays(db, user, key.0) {
+  _ = stage_of(db, user, key.0, key.1)
+  if not may_see_replays(db, user, key.0, key.1) {
     fail calls.forbidden("Replays are only shown to pairs who have had their own run.")
   }
 
-  stored = db.runs.get((key.0, 1, key.1)) else fail calls.not_found("That pair hasn't driven.")
+  stored = db.runs.get(key) else fail calls.not_found("That pair hasn't driven.")
   stored.read(private_rows.read_as(key.0))?.run else panic("a run belongs to its rally")
+}
+
+// Times are sealed like replays until the end, since even a total hints at how fast the road is.
+pub fn may_see_times(db: State, user: User, rally_id: Str, stage: StageNumber) -> Bool {
+  db.rallies.get(rally_id)?.status == :over or may_see_replays(db, user, rally_id, stage)
 }
 
 // What a run came to, which says nothing of where on the road anything happened.
 pub data Score { total: Int, penalties: Int, slides: Int }
 
-// Returns none while the times are sealed, since even a total hints at how fast the road is.
-pub fn scores(db: State, user: User, rally_id: Str) -> List<(PairKey, Score)>? {
-  claim if succeeds and result is not none and not is_over(db, rally_id) {
-    has_earned_replays(db, user.id, rally_id)
-  }
+pub fn score(db: State, user: User, key: AttemptKey) -> Score {
+  claim if succeeds and not is_over(db, key.0) { has_earned_replays(db, user.id, key.0, key.1) }
 
   // So a member can't read them first, and take a driver's seat afterwards.
-  claim if succeeds and result is not none and not is_over(db, rally_id) {
-    has_no_run_ahead(db, user.id, rally_id)
-  }
+  claim if succeeds and not is_over(db, key.0) { has_earned_road(db, user.id, key.0, key.1) }
+  claim if has_yet_to_drive(db, user.id, key.0, key.1) and not is_over(db, key.0) { fails }
+  claim if awaits_own_driver(db, user.id, key.0, key.1) { fails }
+  claim if succeeds { saved_total(db, key) == result.total }
 
-  claim if succeeds and has_yet_to_drive(db, user.id, rally_id) {
-    result is none or is_over(db, rally_id)
-  }
-
-  claim if succeeds and awaits_own_driver(db, user.id, rally_id) { result is none }
-  claim if succeeds and result is some(shown) {
-    every it in shown { it.0.0 == rally_id }
-  }
-
-  if rally(db, user, rally_id).status != :over and not may_see_replays(db, user, rally_id) {
-    return none
-  }
-
-  db.runs.all().under(rally_id).to_list().map(((key, stored)) => {
-    driven =
-      stored.read(private_rows.read_as(rally_id))?.run else panic("a run belongs to its rally")
-    (
-      (key.0, key.2),
-      Score { total: driven.total, penalties: driven.penalties(), slides: driven.slides() },
-    )
-  })
+  if not may_see_times(db, user, key.0, key.1) { fail calls.forbidden("Those times are sealed.") }
+  stored = db.runs.get(key) else fail calls.not_found("That pair hasn't driven.")
+  driven = stored.read(private_rows.read_as(key.0))?.run else panic("a run belongs to its rally")
+  Score { total: driven.total, penalties: driven.penalties(), slides: driven.slides() }
 }

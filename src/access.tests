@@ -90,7 +90,7 @@ fn add_rallies(name: Str, org: TestClient, nav: TestClient, dri: TestClient) {
     write_notes(id, name, nav)
     if turn == :writing { continue }
     hand_over_notes(id, nav)
-    if turn == :finished { _ = dri.send(Server.runs.commit(id, steady)) }
+    if turn == :finished { _ = dri.send(Server.runs.commit(id, 1, steady)) }
   }
 }
 
@@ -112,8 +112,8 @@ fn call_things_off(name: Str, org: TestClient, nav: TestClient, dri: TestClient)
 fn write_notes(id: Str, name: Str, nav: TestClient) {
   pin_note(id, nav, 0, "{name} go")
   pin_note(id, nav, 100, "{name} slow")
-  [first, second] = nav.send(Server.pace_notes.own(id)) else panic("two were pinned")
+  [first, second] = nav.send(Server.pace_notes.own(id, 1)) else panic("two were pinned")
   change = Edit.of(first.note, Note { at: 10, text: "{name} fast" })
-  _ = nav.send(Server.pace_notes.reword(id, first.id, change))
-  nav.send(Server.pace_notes.remove(id, Seen.of(second)))
+  _ = nav.send(Server.pace_notes.reword(id, 1, first.id, change))
+  nav.send(Server.pace_notes.remove(id, 1, Seen.of(second)))
 }

@@ -30,12 +30,13 @@ test "an admin closes an abandoned rally, and then sees only what any member doe
     tab.click("Close it")
     expect tab.texts(css("tbody .place")) == ["1"] and tab.texts(css("tbody .total")) == ["0:07.18"]
     expect not tab.is_visible("Close the rally")
-    expect admin.send(Server.roads.design(id)) fails e and e.kind is :forbidden
-    expect admin.send(Server.pace_notes.own(id)) fails e and e.kind is :forbidden
-    expect admin.send(Server.runs.replay(id, pair_id)) fails e and e.kind is :forbidden
+    expect admin.send(Server.roads.one(id, 1)) fails e and e.kind is :forbidden
+    expect admin.send(Server.pace_notes.own(id, 1)) fails e and e.kind is :forbidden
+    expect admin.send(Server.runs.replay(id, 1, pair_id)) fails e and e.kind is :forbidden
 
-    expect late.send(Server.runs.commit(id, [100])) fails e and e.message == "This rally is over."
-    expect late.send(Server.roads.design(id)) fails e and e.kind is :forbidden
+    expect late.send(Server.runs.commit(id, 1, [100])) fails e
+      and e.message == "This rally is over."
+    expect late.send(Server.roads.one(id, 1)) fails e and e.kind is :forbidden
     expect not late.open_tab("/rallies/{id}").has_text(css(".next-step"), "organizer")
   })
 }
@@ -90,7 +91,7 @@ test "of three closings and a run that are sent at once, just one counts" {
     play_until(:driving, id, org, joined("nav"), dri)
     (seen, drivers_turn) = (Seen.of(org.send(Server.rallies.one(id)).progress), each(0..4))
     replies = tasks.map_index(4, i => {
-      if i == drivers_turn { return dri.post_call(Server.runs.commit(id, [100])) }
+      if i == drivers_turn { return dri.post_call(Server.runs.commit(id, 1, [100])) }
       closers[if i < drivers_turn { i } else { i - 1 }].post_call(Server.rallies.close(id, seen))
     })
 

@@ -63,7 +63,7 @@ pub fn handed_over_have_notes(before: State, after: State) -> Bool {
 }
 
 fn has_notes_if_handed_over(key: AttemptKey, pair: Pair?, notes: Private<SavedNotes>?) -> Bool {
-  if key.1 > 1 or (pair?.turn else :forming) is :forming | :writing { return true }
+  if (pair?.turn_on(key.1) else :forming) is :forming | :writing { return true }
   notes is some(stored)
     and stored.read(private_rows.read_as(key.0)) is some(saved)
     and not saved.pinned.is_empty()

@@ -50,8 +50,8 @@ test "a disabled organizer's rallies are left out until they're enabled again" {
     expect listed_for(bo).is_empty()
     expect becomes_true(5s, () => tab.count(css(".rally-card, tbody tr")) == 0)
     expect listed_for(clerk) == [open] and listed_for(dri) == [open]
-    pair_id = dri.send(Server.runs.commit(open, [100]))
-    expect dri.send(Server.runs.replay(open, pair_id)).run.total == 718
+    pair_id = dri.send(Server.runs.commit(open, 1, [100]))
+    expect dri.send(Server.runs.replay(open, 1, pair_id)).run.total == 718
 
     admin.send(Server.people.set_disabled(org_id, false))
     for client in [bo, clerk, dri] { expect listed_for(client) == [open, over] }

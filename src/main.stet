@@ -23,7 +23,7 @@ claim never uses private_rows.read_as except [
   access.road,
   access.notes,
   access.run,
-  access.scores,
+  access.score,
   state.State.rules,
   state.State.invariants,
 ]

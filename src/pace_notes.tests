@@ -5,16 +5,21 @@ import ./account { joined }
 import ./main { play }
 import ./pairs { Cast, admitted_cast, formed_cast }
 import ./rallies { close_rally }
+import ./runs
 
 with scenarios, test_tabs
 
-pub fn pin_note(id: Str, navigator: TestClient, at: Int, text: Str) {
-  navigator.send(Server.pace_notes.pin(id, Note { at, text }))
+pub fn pin_note(id: Str, navigator: TestClient, at: Int, text: Str, stage: StageNumber = 1) {
+  navigator.send(Server.pace_notes.pin(id, stage, Note { at, text }))
 }
 
-pub fn hand_over_notes(id: Str, navigator: TestClient) {
+pub fn hand_over_notes(id: Str, navigator: TestClient, stage: StageNumber = 1) {
   navigator.send(
-    Server.pace_notes.hand_over(id, Seen.of(navigator.send(Server.pace_notes.own(id))))
+    Server.pace_notes.hand_over(
+      id,
+      stage,
+      Seen.of(navigator.send(Server.pace_notes.own(id, stage))),
+    )
   )
 }
 
@@ -32,21 +37,22 @@ test "the driver reads the notes in order, and only once they're handed over" {
     Cast { id, nav, dri, .. } = admitted_cast()
     pin_note(id, nav, 300, "left")
     pin_note(id, nav, 0, "go")
-    expect dri.send(Server.pace_notes.own(id)) fails e and e.message.contains("handed over")
+    expect dri.send(Server.pace_notes.own(id, 1)) fails e and e.message.contains("handed over")
     hand_over_notes(id, nav)
-    expect dri.send(Server.pace_notes.own(id)).map(it => it.note.text) == ["go", "left"]
+    expect dri.send(Server.pace_notes.own(id, 1)).map(it => it.note.text) == ["go", "left"]
   })
 }
 
 test "notes lock once they're handed over" {
   play(() => {
     Cast { id, nav, .. } = briefed_cast()
-    first = copy nav.send(Server.pace_notes.own(id))[0]
+    first = copy nav.send(Server.pace_notes.own(id, 1))[0]
     change = Edit.of(first.note, Note { at: 0, text: "careful" })
     locked = "The notes have been handed over, so they're locked."
     expect pin_note(id, nav, 400, "crest") fails e and e.message == locked
-    expect nav.send(Server.pace_notes.reword(id, first.id, change)) fails e and e.message == locked
-    expect nav.send(Server.pace_notes.remove(id, Seen.of(first))) fails e and e.message == locked
+    expect nav.send(Server.pace_notes.reword(id, 1, first.id, change)) fails e
+      and e.message == locked
+    expect nav.send(Server.pace_notes.remove(id, 1, Seen.of(first))) fails e and e.message == locked
     expect hand_over_notes(id, nav) fails e and e.message == locked
   })
 }
@@ -58,12 +64,23 @@ test "only the navigator of an admitted pair writes, and only while the rally is
     pairs.admit_newest(id, org)
     for other in [dri, copy org, joined("bo")] {
       expect pin_note(id, other, 0, "go") fails e and e.kind is :forbidden
-      expect other.send(Server.pace_notes.hand_over(id, Seen.of([]))) fails e
+      expect other.send(Server.pace_notes.hand_over(id, 1, Seen.of([]))) fails e
         and e.kind is :forbidden
     }
 
     close_rally(id, org)
     expect pin_note(id, nav, 0, "go") fails e and e.message == "This rally is over."
+  })
+}
+
+test "a stage that a pair hasn't reached takes no notes and no speeds" {
+  play(() => {
+    Cast { id, nav, dri, .. } = admitted_cast()
+    refusal = "Your pair hasn't reached that stage."
+    expect pin_note(id, nav, 0, "go", stage: 2) fails e and e.message == refusal
+    expect nav.send(Server.pace_notes.own(id, 2)) fails e and e.message == refusal
+    expect nav.send(Server.pace_notes.own(id, 1)).is_empty()
+    expect dri.send(Server.runs.commit(id, 2, [60])) fails e and e.message == refusal
   })
 }
 
@@ -74,9 +91,9 @@ test "notes may use every word, but no more, and have to be on the road" {
     pin_note(id, nav, 499, "1 2 3 4 5 6")
     expect pin_note(id, nav, 0, "7 8 9") fails e and e.message.contains("1 word more")
     pin_note(id, nav, 0, "7 8")
-    first = copy nav.send(Server.pace_notes.own(id))[0]
+    first = copy nav.send(Server.pace_notes.own(id, 1))[0]
     longer = Edit.of(first.note, Note { at: 0, text: "7 8 9 10" })
-    expect nav.send(Server.pace_notes.reword(id, first.id, longer)) fails e
+    expect nav.send(Server.pace_notes.reword(id, 1, first.id, longer)) fails e
       and e.message.contains("2 words more")
   })
 }
@@ -84,7 +101,7 @@ test "notes may use every word, but no more, and have to be on the road" {
 test "notes that are pinned at the same time can't add up to more than the limit" {
   play(() => {
     Cast { id, nav, .. } = admitted_cast()
-    pinning = Server.pace_notes.pin(id, Note { at: 0, text: "one two three" })
+    pinning = Server.pace_notes.pin(id, 1, Note { at: 0, text: "one two three" })
     replies = tasks.map_index(4, _ => nav.post_call(pinning))
     expect replies.count(reply => reply.status() == 200) == 2
   })
@@ -95,9 +112,10 @@ test "no notes are handed over if there are none, or from a screen that's behind
     Cast { id, nav, .. } = admitted_cast()
     expect hand_over_notes(id, nav) fails e and e.message.contains("at least one note")
     pin_note(id, nav, 0, "go")
-    seen = Seen.of(nav.send(Server.pace_notes.own(id)))
+    seen = Seen.of(nav.send(Server.pace_notes.own(id, 1)))
     pin_note(id, nav, 100, "half a thought")
-    expect nav.send(Server.pace_notes.hand_over(id, seen)) fails e and e.code == "changed_elsewhere"
+    expect nav.send(Server.pace_notes.hand_over(id, 1, seen)) fails e
+      and e.code == "changed_elsewhere"
   })
 }
 
@@ -147,7 +165,7 @@ test "notes aren't handed over while a correction is still in its form" {
     tab.click("Save")
     tab.click("Hand over")
     tab.click("Hand them over")
-    expect dri.send(Server.pace_notes.own(id)).map(it => it.note.text) == ["left 40"]
+    expect dri.send(Server.pace_notes.own(id, 1)).map(it => it.note.text) == ["left 40"]
   })
 }
 
@@ -199,7 +217,7 @@ test "notes can be handed over just when the driver would get what's on the scre
     for (row, first, second) in moves {
       for move in [first, second] {
         make_move(tab, row, move)
-        saved = nav.send(Server.pace_notes.own(id)).map(it => "{it.note.at} m: {it.note.text}")
+        saved = nav.send(Server.pace_notes.own(id, 1)).map(it => "{it.note.at} m: {it.note.text}")
         expect tab.is_disabled("Hand over") == (notes_on_screen(tab) != saved.sorted())
       }
     }

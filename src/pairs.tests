@@ -40,10 +40,10 @@ pub fn newest_crew(id: Str, client: TestClient) -> Seen<Crew> {
 test "the navigator sees the road once the pair is admitted, and the driver doesn't" {
   play(() => {
     Cast { id, org, nav, dri } = formed_cast()
-    expect nav.send(Server.roads.design(id)) fails e and e.kind is :forbidden
+    expect nav.send(Server.roads.one(id, 1)) fails e and e.kind is :forbidden
     admit_newest(id, org)
-    expect nav.send(Server.roads.design(id)).road.pieces.size == 3
-    expect dri.send(Server.roads.design(id)) fails e and e.kind is :forbidden
+    expect nav.send(Server.roads.one(id, 1)).pieces.size == 3
+    expect dri.send(Server.roads.one(id, 1)) fails e and e.kind is :forbidden
   })
 }
 

@@ -28,7 +28,7 @@ test "each partner is mailed a link when it's their turn, and nothing more" {
       == ["Your pace notes have arrived, in Col de Turini.", link]
 
     before_run = checkpoint()
-    _ = dri.send(Server.runs.commit(id, steady))
+    _ = dri.send(Server.runs.commit(id, 1, steady))
     expect only_mail(before_run, "nav") == ["Your driver has finished, in Col de Turini.", link]
   })
 }

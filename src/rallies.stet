@@ -37,8 +37,8 @@ fn summary(db: State, user: User, id: Str, rally: Rally) -> Summary {
     progress: progress(db, user, id),
     step: step(db, user, id, rally),
     pair_id: access.entry(db, user, id).map(entry => entry.key.1),
-    may_see_road: access.may_see_road(db, user, id),
-    may_see_replays: access.may_see_replays(db, user, id),
+    may_see_road: access.may_see_road(db, user, id, 1),
+    may_see_replays: access.may_see_replays(db, user, id, 1),
     may_close: access.may_close(db, user, id, rally),
   }
 }

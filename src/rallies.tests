@@ -60,7 +60,7 @@ test "nobody enters or is admitted to a rally that's over" {
     expect admit_newest(id, org) fails e and e.message == over
     expect bo.send(Server.pairs.start(id, :driver)) fails e and e.message == over
     expect bo.send(Server.pairs.join(id, newest_crew(id, bo))) fails e and e.message == over
-    expect nav.send(Server.roads.design(id)) fails e and e.kind is :forbidden
+    expect nav.send(Server.roads.one(id, 1)) fails e and e.kind is :forbidden
   })
 }
 
@@ -80,7 +80,7 @@ test "the first screen puts a rally under Your move only for the person whose tu
   play(() => {
     expect joined("early").open_tab("/").has_text(css("main"), "No rally is open.")
     cast = briefed_cast()
-    _ = rivals(cast, "bo", "cy").1.send(Server.runs.commit(cast.id, steady))
+    _ = rivals(cast, "bo", "cy").1.send(Server.runs.commit(cast.id, 1, steady))
     (driver, navigator) = (cast.dri.open_tab("/"), cast.nav.open_tab("/"))
     expect driver.texts(css(`[aria-label="Your move"] .badge`)) == ["Your turn to drive"]
     expect navigator.texts(css(`[aria-label="Under way"] .badge`)) == ["Your driver has the notes"]

@@ -18,7 +18,7 @@ const late: List<Speed> = [100, 100, 100, 40, 100]
 // Has the driver commit this plan, and opens the replay as their navigator.
 fn watch(plan: List<Speed>) -> BrowserTab {
   Cast { id, nav, dri, .. } = briefed_cast()
-  _ = dri.send(Server.runs.commit(id, plan))
+  _ = dri.send(Server.runs.commit(id, 1, plan))
   tab = nav.open_tab("/rallies/{id}")
   tab.click("Watch your replay")
   tab
@@ -100,11 +100,11 @@ test "a perfect run that has lost to a slide isn't called the fastest" {
     admit_newest(id, org)
     pin_note(id, nav, 0, "hairpin")
     hand_over_notes(id, nav)
-    pair_id = dri.send(Server.runs.commit(id, [30, 30, 160, 160, 160]))
+    pair_id = dri.send(Server.runs.commit(id, 1, [30, 30, 160, 160, 160]))
 
     // The rivals take 35.45 s, including their penalty.
     (_, rival) = runs.rivals(Cast { id, org, nav, dri }, "bo", "cy")
-    _ = rival.send(Server.runs.commit(id, [43, 43, 160, 160, 160]))
+    _ = rival.send(Server.runs.commit(id, 1, [43, 43, 160, 160, 160]))
     tab = nav.open_tab("/rallies/{id}/replays/{pair_id}")
     expect tab.texts(css(".stats dd")) == ["0:35.90", "2 of 2", "0", "0.00 s"]
     expect tab.texts(css(".empty"))
@@ -165,7 +165,7 @@ test "every section of the longest and slowest road is listed" {
     admit_newest(id, org)
     pin_note(id, nav, 3_999, "sorry")
     hand_over_notes(id, nav)
-    pair_id = dri.send(Server.runs.commit(id, List.filled(40, Speed(31))))
+    pair_id = dri.send(Server.runs.commit(id, 1, List.filled(40, Speed(31))))
 
     // Each section is 1 km/h too fast, which costs 2.40 s.
     tab = dri.open_tab("/rallies/{id}/replays/{pair_id}")

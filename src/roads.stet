@@ -3,7 +3,7 @@ import calls { Edit, Seen }
 import server/backend { User }
 import server/private_rows { Private }
 import ../share/road { Road, length_of }
-import ../share/terms { Terms }
+import ../share/terms { StageNumber, Terms }
 import ./access
 import ./state { Rally, SavedRoad, Stage, State }
 
@@ -13,10 +13,14 @@ pub data Design { terms: Terms, road: Road }
 fn design_of(db: State, user: User, id: Str) -> Design {
   Stage { surface, word_limit, .. } = access.stage_of(db, user, id, 1)
   terms = Terms { title: access.rally(db, user, id).title, surface, word_limit }
-  Design { terms, road: access.road(db, user, id) }
+  Design { terms, road: access.road(db, user, id, 1) }
 }
 
 export query design(user: User, db: State, id: Text) -> Design { design_of(db, user, id) }
+
+export query one(user: User, db: State, rally_id: Text, stage: StageNumber) -> Road {
+  access.road(db, user, rally_id, stage)
+}
 
 export mutation save(user: User, edit db: State, id: Text, change: Edit<Design>) -> Design {
   rally = access.rally_to_build(db, user, id)

@@ -1,4 +1,4 @@
-// Committing a pair's one run, and playing it back.
+// Committing a pair's one run on a stage, and playing it back.
 import calls
 import server/backend { Tx, User }
 import server/private_rows { Private }
@@ -6,6 +6,7 @@ import ../share/car { Speed, section_length }
 import ../share/notes { PinnedNote }
 import ../share/road { Road }
 import ../share/run { Run, drive, perfect }
+import ../share/terms { StageNumber }
 import ./access
 import ./pairs { Crew, crew }
 import ./post
@@ -17,19 +18,20 @@ export mutation commit(
   edit db: State,
   edit tx: Tx,
   rally_id: Text,
+  stage: StageNumber,
   plan: List<Speed>,
 ) -> Text {
   // The run is saved for the caller's own pair, with just the speeds that they sent.
   claim if succeeds {
     db.pairs.row((rally_id, result))?.driver_id == user.id
-      and db.runs.row((rally_id, 1, result)) is some(stored)
+      and db.runs.row((rally_id, stage, result)) is some(stored)
       and stored.read(private_rows.read_as(rally_id)) is some(saved)
       and saved.run.splits.size == plan.size
       and every i, split in saved.run.splits { split.target == plan[i] }
   }
 
-  entry = access.entry_to_play(db, user, rally_id, :driver)
-  Stage { surface, length, .. } = access.stage_of(db, user, rally_id, 1)
+  entry = access.entry_to_play(db, user, rally_id, stage, :driver)
+  Stage { surface, length, .. } = access.stage_of(db, user, rally_id, stage)
   sections = length / section_length
   if plan.size != sections {
     fail calls.invalid("Give a speed for each of the {sections} sections.")
@@ -37,23 +39,29 @@ export mutation commit(
 
   // The run is spent before the road is looked at, so no refusal can say anything about the road.
   db.pairs.put(entry.key, Pair { ..entry.pair, turn: :finished })
-  driven = drive(surface, access.road(db, user, rally_id).safe_speeds(), plan)
+  driven = drive(surface, access.road(db, user, rally_id, stage).safe_speeds(), plan)
   prove entry.key.0 == rally_id
-  db.runs.put((rally_id, 1, entry.key.1), Private(rally_id, SavedRun { run: driven }))
+  db.runs.put((rally_id, stage, entry.key.1), Private(rally_id, SavedRun { run: driven }))
   post.tell_partner(edit tx, rally_id, entry.pair, :driven)
   entry.key.1
 }
 
 pub data Replay { crew: Crew, road: Road, notes: List<PinnedNote>, run: Run, perfect: Run }
 
-export query replay(user: User, db: State, rally_id: Text, pair_id: Text) -> Replay {
-  driven = access.run(db, user, (rally_id, pair_id))
-  course = access.road(db, user, rally_id)
+export query replay(
+  user: User,
+  db: State,
+  rally_id: Text,
+  stage: StageNumber,
+  pair_id: Text,
+) -> Replay {
+  driven = access.run(db, user, (rally_id, stage, pair_id))
+  course = access.road(db, user, rally_id, stage)
   Replay {
     crew: crew(db, pair_id, access.pair(db, user, rally_id, pair_id)),
-    notes: access.notes(db, user, (rally_id, pair_id)),
+    notes: access.notes(db, user, (rally_id, stage, pair_id)),
     run: driven,
-    perfect: perfect(access.stage_of(db, user, rally_id, 1).surface, course.safe_speeds()),
+    perfect: perfect(access.stage_of(db, user, rally_id, stage).surface, course.safe_speeds()),
     road: course,
   }
 }

@@ -35,15 +35,15 @@ pub fn play_until(turn: Turn, id: Str, org: TestClient, nav: TestClient, dri: Te
   if turn == :writing { return }
   pin_note(id, nav, 0, "flat out")
   hand_over_notes(id, nav)
-  if turn == :finished { _ = dri.send(Server.runs.commit(id, [100])) }
+  if turn == :finished { _ = dri.send(Server.runs.commit(id, 1, [100])) }
 }
 
 test "once the driver has committed, both partners see the road and the run" {
   play(() => {
     Cast { id, nav, dri, .. } = briefed_cast()
-    pair_id = dri.send(Server.runs.commit(id, steady))
+    pair_id = dri.send(Server.runs.commit(id, 1, steady))
     for partner in [nav, dri] {
-      shown = partner.send(Server.runs.replay(id, pair_id))
+      shown = partner.send(Server.runs.replay(id, 1, pair_id))
       expect shown.run.splits.map(split => split.penalty) == [0, 0, 0, 1_000, 0]
       expect shown.road.pieces.size == 3 and shown.notes.size == 2
     }
@@ -53,30 +53,30 @@ test "once the driver has committed, both partners see the road and the run" {
 test "only the driver drives, after the hand-over, with a speed for every section" {
   play(() => {
     Cast { id, org, nav, dri } = admitted_cast()
-    expect dri.send(Server.runs.commit(id, steady)) fails e
+    expect dri.send(Server.runs.commit(id, 1, steady)) fails e
       and e.message == "The notes haven't been handed over yet."
     pin_note(id, nav, 0, "go")
     hand_over_notes(id, nav)
-    expect nav.send(Server.runs.commit(id, steady)) fails e
+    expect nav.send(Server.runs.commit(id, 1, steady)) fails e
       and e.message == "Only your driver can do that."
-    expect org.send(Server.runs.commit(id, steady)) fails e and e.kind is :forbidden
-    expect dri.send(Server.runs.commit(id, each(steady[1..].list(), steady + careful))) fails e
+    expect org.send(Server.runs.commit(id, 1, steady)) fails e and e.kind is :forbidden
+    expect dri.send(Server.runs.commit(id, 1, each(steady[1..].list(), steady + careful))) fails e
       and e.message == "Give a speed for each of the 5 sections."
-    expect dri.send(Server.roads.design(id)) fails e and e.kind is :forbidden
+    expect dri.send(Server.roads.one(id, 1)) fails e and e.kind is :forbidden
   })
 }
 
 test "of two runs that are committed at once, one counts, and it lasts through a restart" {
   play(() => {
     (Cast { id, dri, .. }, plans) = (briefed_cast(), [steady, careful])
-    replies = tasks.map_index(2, i => dri.post_call(Server.runs.commit(id, plans[i])))
+    replies = tasks.map_index(2, i => dri.post_call(Server.runs.commit(id, 1, plans[i])))
     expect replies.count(reply => reply.contains("already driven your one run")) == 1
     winner = replies.find_where(reply => reply.status() == 200) else panic("neither was saved")
 
     kill()
     start([])
     pair_id = copy dri.send(Server.pairs.list(id))[0].id
-    expect dri.send(Server.runs.replay(id, pair_id)).run.plan() == plans[winner]
+    expect dri.send(Server.runs.replay(id, 1, pair_id)).run.plan() == plans[winner]
   })
 }
 
@@ -84,9 +84,9 @@ test "a run is saved whole or not at all, even if the server crashes or its disk
   play(() => {
     Cast { id, dri, .. } = briefed_cast()
     same_call = dri.with_header("idempotency-key", "the-run")
-    _ = simulate(() => same_call.post_call(Server.runs.commit(id, steady)))
-    pair_id = same_call.send(Server.runs.commit(id, steady))
-    expect dri.send(Server.runs.replay(id, pair_id)).run.plan() == steady
+    _ = simulate(() => same_call.post_call(Server.runs.commit(id, 1, steady)))
+    pair_id = same_call.send(Server.runs.commit(id, 1, steady))
+    expect dri.send(Server.runs.replay(id, 1, pair_id)).run.plan() == steady
   })
 }
 
@@ -94,7 +94,7 @@ test "a replay is kept from everyone who hasn't earned it, even once the rally i
   play(() => {
     cast = briefed_cast()
     (nav, dri) = rivals(cast, "bo", "cy")
-    watching = Server.runs.replay(cast.id, cast.dri.send(Server.runs.commit(cast.id, steady)))
+    watching = Server.runs.replay(cast.id, 1, cast.dri.send(Server.runs.commit(cast.id, 1, steady)))
     outsiders = [copy dri, joined("di"), signed_in("admin")]
     expect nav.send(watching) fails e and e.kind is :forbidden
     for outsider in outsiders {
@@ -102,7 +102,7 @@ test "a replay is kept from everyone who hasn't earned it, even once the rally i
     }
 
     close_rally(cast.id, cast.org)
-    expect dri.send(Server.runs.commit(cast.id, steady)) fails e
+    expect dri.send(Server.runs.commit(cast.id, 1, steady)) fails e
       and e.message == "This rally is over."
     for outsider in outsiders {
       expect outsider.send(watching) fails e and e.kind is :forbidden
@@ -116,7 +116,7 @@ test "a replay is kept from everyone who hasn't earned it, even once the rally i
 
 fn own_plan(id: Str, driver: TestClient) -> List<Speed> {
   pair_id = copy driver.send(Server.pairs.list(id))[0].id
-  driver.send(Server.runs.replay(id, pair_id)).run.plan()
+  driver.send(Server.runs.replay(id, 1, pair_id)).run.plan()
 }
 
 test "a driver sets speeds by the notes alone, and each carries on until the next" {

@@ -8,9 +8,9 @@ import ./pairs
 import ./rallies
 import ./roads
 import ./runs
-import ./sight { has_earned_replays, has_no_run_ahead, holds_notes, is_over }
+import ./sight { has_earned_replays, has_earned_road, holds_notes, is_over }
 import ./standings
-import ./state { PairKey, SavedNotes, SavedRoad, SavedRun, State }
+import ./state { AttemptKey, StageKey, SavedNotes, SavedRoad, SavedRun, State }
 
 // Every query about a rally, with its arguments. Add a case for each new one. For one that also
 // reads the accounts, this calls the function that it passes to `database.read`.
@@ -20,17 +20,18 @@ pub type Query =
   | design(Text)
   | pairs(Text)
   | addresses(Text)
-  | notes(Text)
-  | standings(Text)
-  | replay(PairKey)
+  | road(StageKey)
+  | notes(StageKey)
+  | standings(StageKey)
+  | replay(AttemptKey)
 
-// Swapping a rally's road for any other changes nothing for someone who could still drive it, or
-// who never did.
+// Swapping a stage's road for any other changes nothing for someone who could still drive it, who
+// never did, or whose pair hasn't reached it.
 pub fn road_changes_no_reply(
   db: State,
   user: User,
   query: Query,
-  rally_id: Text,
+  key: StageKey,
   road: Private<SavedRoad>,
 ) -> ProofOnly<Bool> fails nothing {
   claim result
@@ -38,16 +39,16 @@ pub fn road_changes_no_reply(
   var other = copy db
 
   // allow(lost-edit): it's only there to be compared.
-  other.roads.put((rally_id, 1), road)
+  other.roads.put(key, road)
   is_same = gets_same_reply(db, other, user, query)
-  proof_only(is_same or has_no_run_ahead(db, user.id, rally_id))
+  proof_only(is_same or has_earned_road(db, user.id, key.0, key.1))
 }
 
 pub fn notes_change_no_reply(
   db: State,
   user: User,
   query: Query,
-  key: PairKey,
+  key: AttemptKey,
   notes: Private<SavedNotes>,
 ) -> ProofOnly<Bool> fails nothing {
   claim result
@@ -55,18 +56,19 @@ pub fn notes_change_no_reply(
   var other = copy db
 
   // allow(lost-edit): it's only there to be compared.
-  other.notes.put((key.0, 1, key.1), notes)
+  other.notes.put(key, notes)
   is_same = gets_same_reply(db, other, user, query)
-  proof_only(is_same or holds_notes(db, user.id, key) or has_earned_replays(db, user.id, key.0))
+  proof_only(
+    is_same or holds_notes(db, user.id, key) or has_earned_replays(db, user.id, key.0, key.1)
+  )
 }
 
-// The standings are left out, since they walk the runs, and a proof can't compare two walks.
-// `access.scores` claims who gets those, and that they're only the rally's own.
+// Once a rally is over, its standings tell everyone what a run came to.
 pub fn run_changes_no_reply(
   db: State,
   user: User,
   query: Query,
-  key: PairKey,
+  key: AttemptKey,
   run: Private<SavedRun>,
 ) -> ProofOnly<Bool> fails nothing {
   claim result
@@ -74,9 +76,10 @@ pub fn run_changes_no_reply(
   var other = copy db
 
   // allow(lost-edit): it's only there to be compared.
-  other.runs.put((key.0, 1, key.1), run)
+  other.runs.put(key, run)
   is_same = gets_same_reply(db, other, user, query)
-  proof_only(is_same or query is :standings(_) or has_earned_replays(db, user.id, key.0))
+  spec is_public = query is :standings(_) and is_over(db, key.0)
+  proof_only(is_same or is_public or has_earned_replays(db, user.id, key.0, key.1))
 }
 
 fn gets_same_reply(a: State, b: State, user: User, query: Query) -> ProofOnly<Bool> {
@@ -87,9 +90,10 @@ fn gets_same_reply(a: State, b: State, user: User, query: Query) -> ProofOnly<Bo
     :design(id) => agree(a, b, db => roads.design(user, db, id))
     :pairs(id) => agree(a, b, db => pairs.list(user, db, id))
     :addresses(id) => agree(a, b, db => access.players_to_identify(db, user, id))
-    :notes(id) => agree(a, b, db => pace_notes.own(user, db, id))
-    :standings(id) => agree(a, b, db => standings.list(user, db, id))
-    :replay(key) => agree(a, b, db => runs.replay(user, db, key.0, key.1))
+    :road(key) => agree(a, b, db => roads.one(user, db, key.0, key.1))
+    :notes(key) => agree(a, b, db => pace_notes.own(user, db, key.0, key.1))
+    :standings(key) => agree(a, b, db => standings.list(user, db, key.0, key.1))
+    :replay(key) => agree(a, b, db => runs.replay(user, db, key.0, key.1, key.2))
   }
 }
 

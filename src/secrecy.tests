@@ -48,7 +48,7 @@ test "a driver can't tell one road from another before their run" {
     admit_newest(id, org)
     pin_note(id, nav, 0, "good luck")
     hand_over_notes(id, nav)
-    expect dri.send(Server.runs.commit(id, [60])) fails e and e.kind is :invalid
+    expect dri.send(Server.runs.commit(id, 1, [60])) fails e and e.kind is :invalid
   })
 }
 
@@ -60,10 +60,10 @@ test "another pair's run tells nobody who could still drive which road it was" {
     id = open_either_road(edit worlds, org, [dri, late])
     form_pair(id, nav, dri)
     admit_newest(id, org)
-    _ = rivals(Cast { id, org, nav, dri }, "bo", "cy").1.send(Server.runs.commit(id, steady))
+    _ = rivals(Cast { id, org, nav, dri }, "bo", "cy").1.send(Server.runs.commit(id, 1, steady))
 
     // Late looks with no seat, and then from one that can still be swapped for a driver's.
-    _ = late.send(Server.standings.list(id))
+    _ = late.send(Server.standings.list(id, 1))
     late.send(Server.pairs.start(id, :navigator))
   })
 }
@@ -83,11 +83,12 @@ test "a driver who never drove can't tell one road from another once the rally i
     admit_newest(id, org)
     unadmitted.send(Server.pairs.start(id, :driver))
     (_, rival) = rivals(Cast { id, org, nav, dri }, "bo", "cy")
-    _ = rival.send(Server.runs.commit(id, [30, 30, 30, 30, 30]))
+    _ = rival.send(Server.runs.commit(id, 1, [30, 30, 30, 30, 30]))
 
     close_rally(id, org)
-    expect dri.send(Server.standings.list(id))?.size == 1
-    expect dri.send(Server.runs.commit(id, steady)) fails e and e.message == "This rally is over."
+    expect dri.send(Server.standings.list(id, 1))?.size == 1
+    expect dri.send(Server.runs.commit(id, 1, steady)) fails e
+      and e.message == "This rally is over."
   })
 }
 
@@ -100,13 +101,18 @@ test "a finished pair's notes are kept from everyone who is still playing, or co
     _ = worlds.secretly_either(
       owner: cast.nav,
       outsiders: outsiders,
-      () => cast.nav.post_call(Server.pace_notes.pin(cast.id, Note { at: 300, text: "hairpin" })),
-      () => cast.nav.post_call(Server.pace_notes.pin(cast.id, Note { at: 0, text: "flat out" })),
+      () => cast.nav.post_call(Server.pace_notes.pin(cast.id, 1, Note {
+        at: 300,
+        text: "hairpin",
+      })),
+      () => cast.nav.post_call(Server.pace_notes.pin(cast.id, 1, Note { at: 0, text: "flat out" })),
     )
 
     hand_over_notes(cast.id, cast.nav)
-    pair_id = cast.dri.send(Server.runs.commit(cast.id, steady))
-    for outsider in outsiders { _ = outsider.post_call(Server.runs.replay(cast.id, pair_id)) }
+    pair_id = cast.dri.send(Server.runs.commit(cast.id, 1, steady))
+    for outsider in outsiders {
+      _ = outsider.post_call(Server.runs.replay(cast.id, 1, pair_id))
+    }
   })
 }
 
@@ -118,13 +124,13 @@ test "a pair that hasn't driven can't tell how another pair's run went" {
     _ = worlds.secretly_either(
       owner: rival,
       outsiders: [cast.nav, cast.dri, joined("di")],
-      () => rival.post_call(Server.runs.commit(cast.id, steady)),
-      () => rival.post_call(Server.runs.commit(cast.id, careful)),
+      () => rival.post_call(Server.runs.commit(cast.id, 1, steady)),
+      () => rival.post_call(Server.runs.commit(cast.id, 1, careful)),
     )
 
     pair_id = rival.send(Server.rallies.one(cast.id)).pair_id else panic("they have a seat")
     for partner in [cast.nav, cast.dri] {
-      _ = partner.post_call(Server.runs.replay(cast.id, pair_id))
+      _ = partner.post_call(Server.runs.replay(cast.id, 1, pair_id))
     }
   })
 }
@@ -136,7 +142,7 @@ test "nobody else can tell what a navigator is writing" {
     _ = worlds.secretly(
       owner: cast.nav,
       outsiders: [cast.dri, cast.org, rivals(cast, "bo", "cy").0],
-      () => cast.nav.post_call(Server.pace_notes.pin(cast.id, Note { at: 0, text: "hairpin" })),
+      () => cast.nav.post_call(Server.pace_notes.pin(cast.id, 1, Note { at: 0, text: "hairpin" })),
     )
   })
 }

@@ -11,10 +11,10 @@ import ./state { sample_state }
 // Asks each query, and lists what it gave. The notes are those of the user's own pair.
 fn seen_by(rally_id: Str, user_id: Str) -> Text {
   (db, user) = (sample_state(), backend.fake_user(user_id))
-  road = (roads.design(user, db, rally_id).road.pieces.size == 3) catch _ { false }
-  notes = (pace_notes.own(user, db, rally_id).size == 1) catch _ { false }
-  replays = (runs.replay(user, db, rally_id, "finished").notes.size == 1) catch _ { false }
-  times = (standings.list(user, db, rally_id) is not none) catch _ { false }
+  road = (roads.one(user, db, rally_id, 1).pieces.size == 3) catch _ { false }
+  notes = (pace_notes.own(user, db, rally_id, 1).size == 1) catch _ { false }
+  replays = (runs.replay(user, db, rally_id, 1, "finished").notes.size == 1) catch _ { false }
+  times = (standings.list(user, db, rally_id, 1) is not none) catch _ { false }
 
   // The page offers its screens by these.
   for summary in rallies.listed(user, db, _ => false).filter(it => it.id == rally_id) {

@@ -1,13 +1,15 @@
-// Ranking the pairs that have driven.
+// Ranking the pairs that have driven a stage.
 import server/backend { User }
+import ../share/terms { StageNumber }
 import ./access { Score }
 import ./pairs { Crew, crew }
+import ./sight { saved_total }
 import ./state { State }
 
 pub data Standing { place: Int, crew: Crew, score: Score, is_own: Bool }
 
 // Gives the fastest first, or none while the times are kept from this user.
-export query list(user: User, db: State, rally_id: Text) -> List<Standing>? {
+export query list(user: User, db: State, rally_id: Text, stage: StageNumber) -> List<Standing>? {
   // The pairs are listed by their totals, and a pair is placed ahead just when its total is lower.
   claim if succeeds and result is some(shown) {
     every i in 1..shown.size { shown[i - 1].score.total <= shown[i].score.total }
@@ -19,12 +21,23 @@ export query list(user: User, db: State, rally_id: Text) -> List<Standing>? {
     }
   }
 
-  scores = try access.scores(db, user, rally_id)
-  totals = scores.map(((_, score)) => score.total)
+  // Each has the total of its own run, on this stage of this rally.
+  claim if succeeds and result is some(shown) {
+    every it in shown {
+      saved_total(db, (rally_id, stage, it.crew.id)) == it.score.total
+    }
+  }
+
+  _ = access.stage_of(db, user, rally_id, stage)
+  if not access.may_see_times(db, user, rally_id, stage) { return none }
+  driven = access.pairs(db, user, rally_id).filter(((_, pair)) => pair.has_driven(stage))
+  scores =
+    driven.map(((key, pair)) => (key, pair, access.score(db, user, (rally_id, stage, key.1))))
+  totals = scores.map(((_, _, score)) => score.total)
   own_key = access.entry(db, user, rally_id)?.key
-  standings = scores.map(((key, score)) => Standing {
+  standings = scores.map(((key, pair, score)) => Standing {
     place: place_of(score.total, totals),
-    crew: crew(db, key.1, access.pair(db, user, rally_id, key.1)),
+    crew: crew(db, key.1, pair),
     score,
     is_own: own_key == key,
   })

@@ -15,9 +15,9 @@ test "the standings rank by time and penalties, and equal totals share a place" 
     cast = briefed_cast()
 
     // This is the quickest on the road, at 26.60 s, but it slides twice for 32 s.
-    _ = cast.dri.send(Server.runs.commit(cast.id, [100, 100, 100, 40, 100]))
+    _ = cast.dri.send(Server.runs.commit(cast.id, 1, [100, 100, 100, 40, 100]))
     for (nav, dri, plan) in [("bo", "cy", careful), ("di", "ed", steady), ("flo", "gus", careful)] {
-      _ = rivals(cast, nav, dri).1.send(Server.runs.commit(cast.id, plan))
+      _ = rivals(cast, nav, dri).1.send(Server.runs.commit(cast.id, 1, plan))
     }
 
     tab = cast.nav.open_tab("/rallies/{cast.id}")
@@ -38,9 +38,9 @@ test "times are sealed for whoever hasn't had their run, until the rally is over
   play(() => {
     cast = briefed_cast()
     (nav, dri) = rivals(cast, "bo", "cy")
-    _ = cast.dri.send(Server.runs.commit(cast.id, steady))
+    _ = cast.dri.send(Server.runs.commit(cast.id, 1, steady))
     for waiting in [nav, copy dri, joined("di")] {
-      expect waiting.send(Server.standings.list(cast.id)) is none
+      expect waiting.send(Server.standings.list(cast.id, 1)) is none
     }
 
     tab = dri.open_tab("/rallies/{cast.id}")

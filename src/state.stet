@@ -69,17 +69,37 @@ pub data SavedRoad { road: Road }
 
 pub type Seat = navigator | driver
 
-// A pair is forming until it's admitted. Then it's the navigator's turn, and then the driver's.
+// A pair is forming until it's admitted. On each stage it's then the navigator's turn, and then the
+// driver's. It has finished once it has driven the last.
 pub type Turn = forming | writing | driving | finished
 
-pub data Pair { navigator_id: Text? = none, driver_id: Text? = none, turn: Turn = :forming }
+// `stage` is the latest that the pair has reached, or the first while it's forming.
+pub data Pair {
+  navigator_id: Text? = none,
+  driver_id: Text? = none,
+  turn: Turn = :forming,
+  stage: StageNumber = 1,
+}
   where navigator_id != driver_id,
-    turn == :forming or (navigator_id is not none and driver_id is not none)
+    turn == :forming or (navigator_id is not none and driver_id is not none),
+    turn != :forming or stage == 1
 
 // A turn was called a stage when pairs were first saved.
-pub Pair is store.Row { turn as "stage" }
+pub Pair is store.Row {
+  turn as "stage"
+  stage as "stage_number"
+}
 
 pub fn Pair.is_full(self) -> Bool { @navigator_id is not none and @driver_id is not none }
+
+// How far the pair has got with one stage, or none if that's still ahead of it.
+pub fn Pair.turn_on(self, stage: StageNumber) -> Turn? {
+  if stage > @stage { return none }
+  if stage < @stage { Turn.finished } else { @turn }
+}
+
+pub fn Pair.has_reached(self, stage: StageNumber) -> Bool { @turn != :forming and stage <= @stage }
+pub fn Pair.has_driven(self, stage: StageNumber) -> Bool { @turn_on(stage) == :finished }
 
 // The rally's id, and then the pair's.
 pub type PairKey = (Text, Text)

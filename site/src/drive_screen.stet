@@ -20,7 +20,7 @@ import ./wording { clock, span }
 
 view DriveScreen(id: Text) at "/rallies/{id}/drive" in Shell {
   live rally = await Server.rallies.one(id)
-  live pinned = await Server.pace_notes.own(id)
+  live pinned = await Server.pace_notes.own(id, 1)
 
   <RallyHeader rally={@rally} part="Your run"/>
   if @rally.step == :drive {
@@ -55,7 +55,7 @@ view PlanForm(rally: Summary, pinned: List<PinnedNote>) {
       return false
     }
 
-    pair_id = await Server.runs.commit(rally.id, fill_in(choices.speeds))
+    pair_id = await Server.runs.commit(rally.id, 1, fill_in(choices.speeds))
     router.push("/rallies/{rally.id}/replays/{pair_id}")
     true
   }

@@ -36,7 +36,7 @@ pub view EditableSlip(rally_id: Text, number: Int, pinned: PinnedNote) {
       <button
         class="ghost icon small"
         aria-label="Remove note {number}"
-        on.click={await Server.pace_notes.remove(rally_id, @decision.seen)}
+        on.click={await Server.pace_notes.remove(rally_id, 1, @decision.seen)}
       >
         <Icon name={icons.trash_2}/>
       </button>
@@ -60,7 +60,7 @@ pub view NewNoteForm(rally_id: Text, at: Int, on.close) {
     edits={edit @draft}
     key={at}
     on.submit={
-      await Server.pace_notes.pin(rally_id, form)
+      await Server.pace_notes.pin(rally_id, 1, form)
       on.close()
     }
   >
@@ -77,7 +77,7 @@ view NoteEditor(rally_id: Text, pinned: PinnedNote, on.close) {
     edits={edit @draft}
     key={pinned.id}
     on.submit={
-      await Server.pace_notes.reword(rally_id, pinned.id, form)
+      await Server.pace_notes.reword(rally_id, 1, pinned.id, form)
       on.close()
     }
   >

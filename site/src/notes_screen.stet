@@ -21,7 +21,7 @@ import ./wording { meters, span }
 view NotesScreen(id: Text) at "/rallies/{id}/notes" in Shell {
   live rally = await Server.rallies.one(id)
   live design = await Server.roads.design(id)
-  live pinned = await Server.pace_notes.own(id)
+  live pinned = await Server.pace_notes.own(id, 1)
   live pieces = @design.road.pieces
 
   <RallyHeader rally={@rally} part="Pace notes"/>
@@ -95,7 +95,7 @@ view HandOver(rally: Summary, pinned: List<PinnedNote>, is_writing: Bool) {
   fn hand_over() {
     detail = "Your driver gets these {@used.with_noun("word", "words")} and nothing else, and you can't change them afterward."
     if await dialog.confirm("Hand over your notes?", detail: detail, accept: "Hand them over") {
-      await Server.pace_notes.hand_over(rally.id, @decision.seen)
+      await Server.pace_notes.hand_over(rally.id, 1, @decision.seen)
       router.push("/rallies/{rally.id}")
     }
   }

@@ -15,7 +15,7 @@ import ./standings_table { StandingsTable }
 view RallyScreen(id: Text) at "/rallies/{id}" in Shell {
   live rally = await Server.rallies.one(id)
   live crews = await Server.pairs.list(id)
-  live ranked = await Server.standings.list(id)
+  live ranked = await Server.standings.list(id, 1)
 
   <RallyHeader rally={@rally}>
     if @rally.may_close { <CloseButton rally={@rally}/> }

@@ -13,8 +13,8 @@ import ./wording { clock, signed }
 
 view ReplayScreen(id: Text, pair_id: Text) at "/rallies/{id}/replays/{pair_id}" in Shell {
   live rally = await Server.rallies.one(id)
-  live replay = await Server.runs.replay(id, pair_id)
-  live ranked = await Server.standings.list(id)
+  live replay = await Server.runs.replay(id, 1, pair_id)
+  live ranked = await Server.standings.list(id, 1)
   live lines = lines_of(@rally.terms.surface, @replay.road, @replay.run, @replay.perfect)
 
   <RallyHeader rally={@rally} part={crew_name(@replay.crew)}/>
