@@ -12,6 +12,9 @@ pub spec fn is_valid(db: State) -> Bool {
     and (every key: AttemptKey {
       has_notes_if_handed_over(key, db.pairs.row((key.0, key.2)), db.notes.row(key))
     })
+    and (every key: AttemptKey {
+      has_run_if_driven(key, db.pairs.row((key.0, key.2)), db.runs.row(key) is not none)
+    })
 }
 
 pub proof fn new_state_is_valid() { claim is_valid(State {}) }
@@ -67,4 +70,24 @@ fn has_notes_if_handed_over(key: AttemptKey, pair: Pair?, notes: Private<SavedNo
   notes is some(stored)
     and stored.read(private_rows.read_as(key.0)) is some(saved)
     and not saved.pinned.is_empty()
+}
+
+pub fn runs_are_in_order(before: State, after: State) -> Bool {
+  for_pairs = after.pairs.all_changes(before.pairs, (key, _, now) => {
+    stage_numbers(max_stages).all(stage => {
+      attempt: AttemptKey = (key.0, stage, key.1)
+      has_run_if_driven(attempt, now, after.runs.has(attempt))
+    })
+  })
+
+  for_runs = after.runs.all_changes(before.runs, (key, _, now) => {
+    has_run_if_driven(key, after.pairs.get((key.0, key.2)), now is not none)
+  })
+
+  for_pairs and for_runs
+}
+
+// A pair has a run on every stage that's behind it, and on no other.
+fn has_run_if_driven(key: AttemptKey, pair: Pair?, has_run: Bool) -> Bool {
+  has_run == (pair?.has_driven(key.1) == true)
 }

@@ -56,8 +56,8 @@ export mutation leave(user: User, edit db: State, rally_id: Text) {
   entry = access.entry_to_leave(db, user, rally_id)
   if not entry.pair.is_full() { return db.pairs.remove(entry.key) }
   db.pairs.put(entry.key, match entry.seat {
-    :navigator => Pair { driver_id: entry.pair.driver_id }
-    :driver => Pair { navigator_id: entry.pair.navigator_id }
+    :navigator => Pair { ..entry.pair, navigator_id: none }
+    :driver => Pair { ..entry.pair, driver_id: none }
   })
 }
 

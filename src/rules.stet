@@ -85,13 +85,17 @@ fn Change.is_own_move(self, was: Text?, now: Text?) -> Bool {
   was == now or (was is none and now == @user_id) or (was == @user_id and now is none)
 }
 
+// Only a run takes a pair to the next stage, and only a run on the last one finishes it.
 pub fn Change.takes_turns(self) -> Bool {
   @after.pairs.all_changes(@before.pairs, (key, was, now) => {
+    (from, to) = (was?.stage else 1, now?.stage else 1)
+    has_next = @before.rallies.get(key.0) is some(rally) and from < rally.stages.size
     match (was?.turn else :forming, now?.turn else :forming) {
       (:forming, :forming) => true
-      (:forming, :writing) => @is_organizer(key.0)
-      (:writing, :driving) => was?.navigator_id == @user_id
-      (:driving, :finished) => was?.driver_id == @user_id
+      (:forming, :writing) => to == from and @is_organizer(key.0)
+      (:writing, :driving) => to == from and was?.navigator_id == @user_id
+      (:driving, :writing) => to == from + 1 and has_next and was?.driver_id == @user_id
+      (:driving, :finished) => to == from and not has_next and was?.driver_id == @user_id
       else => false
     }
   })
@@ -100,6 +104,7 @@ pub fn Change.takes_turns(self) -> Bool {
 pub fn Change.locks_notes(self) -> Bool {
   @after.notes.all_changes(@before.notes, (key, _, _) => {
     @before.pairs.get((key.0, key.2)) is some(pair)
+      and pair.stage == key.1
       and pair.turn == :writing
       and pair.navigator_id == @user_id
       and @before.rallies.get(key.0)?.status == :open
@@ -117,16 +122,20 @@ pub fn Change.limits_notes(self) -> Bool {
   })
 }
 
-// A run is added just as its pair finishes, which `takes_turns` lets only the driver do, and once.
+// A stage's run is added just as the driver's turn there ends, which `takes_turns` lets only the
+// driver do, and once.
 pub fn Change.allows_one_run(self) -> Bool {
   only_at_finish = @after.runs.all_changes(@before.runs, (key, _, now) => {
     now is not none
-      and @before.pairs.get((key.0, key.2))?.turn == :driving
-      and @after.pairs.get((key.0, key.2))?.turn == :finished
+      and @before.pairs.get((key.0, key.2)) is some(pair)
+      and pair.stage == key.1
+      and pair.turn == :driving
+      and @after.pairs.get((key.0, key.2))?.has_driven(key.1) == true
   })
 
-  no_finish_without = @after.pairs.all_changes(@before.pairs, (key, _, now) => {
-    now?.turn != :finished or @after.runs.has((key.0, 1, key.1))
+  no_finish_without = @after.pairs.all_changes(@before.pairs, (key, was, _) => {
+    pair = was else return true
+    pair.turn != :driving or @after.runs.has((key.0, pair.stage, key.1))
   })
 
   only_at_finish and no_finish_without

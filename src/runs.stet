@@ -10,7 +10,7 @@ import ../share/terms { StageNumber }
 import ./access
 import ./pairs { Crew, crew }
 import ./post
-import ./state { Pair, SavedRun, Stage, State }
+import ./state { Pair, Rally, SavedRun, Stage, State }
 
 // `plan` has a speed for each section. Returns the pair's id, which is also its replay's.
 export mutation commit(
@@ -21,7 +21,8 @@ export mutation commit(
   stage: StageNumber,
   plan: List<Speed>,
 ) -> Text {
-  // The run is saved for the caller's own pair, with just the speeds that they sent.
+  // The run is saved for the caller's own pair and the stage that they named, with just the speeds
+  // that they sent.
   claim if succeeds {
     db.pairs.row((rally_id, result))?.driver_id == user.id
       and db.runs.row((rally_id, stage, result)) is some(stored)
@@ -38,12 +39,17 @@ export mutation commit(
   }
 
   // The run is spent before the road is looked at, so no refusal can say anything about the road.
-  db.pairs.put(entry.key, Pair { ..entry.pair, turn: :finished })
+  db.pairs.put(entry.key, after_run(entry.pair, access.rally(db, user, rally_id)))
   driven = drive(surface, access.road(db, user, rally_id, stage).safe_speeds(), plan)
   prove entry.key.0 == rally_id
   db.runs.put((rally_id, stage, entry.key.1), Private(rally_id, SavedRun { run: driven }))
   post.tell_partner(edit tx, rally_id, entry.pair, :driven)
   entry.key.1
+}
+
+fn after_run(pair: Pair, rally: Rally) -> Pair {
+  if pair.stage >= rally.stages.size { return Pair { ..pair, turn: :finished } }
+  Pair { ..pair, stage: pair.stage + 1, turn: :writing }
 }
 
 pub data Replay { crew: Crew, road: Road, notes: List<PinnedNote>, run: Run, perfect: Run }

@@ -1,23 +1,26 @@
 // The table of who sees what, worked out by hand for every seat at every turn. The claims say
 // who is refused, so this is what shows that the others aren't.
 import server/backend
+import ../share/terms { StageNumber }
 import ./pace_notes
 import ./rallies
 import ./roads
 import ./runs
 import ./standings
-import ./state { sample_state }
+import ./state { sample_state, staged_sample }
 
 // Asks each query, and lists what it gave. The notes are those of the user's own pair.
-fn seen_by(rally_id: Str, user_id: Str) -> Text {
-  (db, user) = (sample_state(), backend.fake_user(user_id))
-  road = (roads.one(user, db, rally_id, 1).pieces.size == 3) catch _ { false }
-  notes = (pace_notes.own(user, db, rally_id, 1).size == 1) catch _ { false }
-  replays = (runs.replay(user, db, rally_id, 1, "finished").notes.size == 1) catch _ { false }
-  times = (standings.list(user, db, rally_id, 1) is not none) catch _ { false }
+fn seen_in(db: State, rally_id: Str, stage: StageNumber, user_id: Str) -> Text {
+  (user, pieces) = (backend.fake_user(user_id), if stage == 1 { 3 } else { 1 })
+  road = (roads.one(user, db, rally_id, stage).pieces.size == pieces) catch _ { false }
+  notes = (pace_notes.own(user, db, rally_id, stage).size == 1) catch _ { false }
+  replays = (runs.replay(user, db, rally_id, stage, "finished").notes.size == 1) catch _ { false }
+  times = (standings.list(user, db, rally_id, stage) is not none) catch _ { false }
 
   // The page offers its screens by these.
-  for summary in rallies.listed(user, db, _ => false).filter(it => it.id == rally_id) {
+  for summary in rallies
+      .listed(user, db, _ => false)
+      .filter(it => it.id == rally_id and stage == 1) {
     expect summary.may_see_road == road
     expect summary.may_see_replays == replays or summary.status == :building
   }
@@ -25,6 +28,8 @@ fn seen_by(rally_id: Str, user_id: Str) -> Text {
   shown = [("road", road), ("notes", notes), ("replays", replays), ("times", times)]
   shown.filter(it => it.1).map(it => it.0).join(" ")
 }
+
+fn seen_by(rally_id: Str, user_id: Str) -> Text { seen_in(sample_state(), rally_id, 1, user_id) }
 
 test seen_by {
   "building", "org"      => "road times"
@@ -49,4 +54,34 @@ test seen_by {
   "over", "driving-dri"  => "notes times"
   "over", "finished-nav" => "road notes replays times"
   "over", "finished-dri" => "road notes replays times"
+}
+
+fn seen_by_stage(rally_id: Str, user_id: Str) -> List<Text> {
+  List.filled_by(3, i => seen_in(staged_sample(), rally_id, i + 1, user_id))
+}
+
+const all = "road notes replays times"
+
+// The pairs that are writing and driving are on stage 2.
+test seen_by_stage {
+  "open", "org"          => ["road replays times", "road replays times", "road replays times"]
+  "open", "stranger"     => ["", "", ""]
+  "open", "forming-nav"  => ["", "", ""]
+  "open", "forming-dri"  => ["", "", ""]
+  "open", "writing-nav"  => [all, "road notes", ""]
+  "open", "writing-dri"  => [all, "", ""]
+  "open", "driving-nav"  => [all, "road notes", ""]
+  "open", "driving-dri"  => [all, "notes", ""]
+  "open", "finished-nav" => [all, all, all]
+  "open", "finished-dri" => [all, all, all]
+  "over", "org"          => ["road replays times", "road replays times", "road replays times"]
+  "over", "stranger"     => ["times", "times", "times"]
+  "over", "forming-nav"  => ["times", "times", "times"]
+  "over", "forming-dri"  => ["times", "times", "times"]
+  "over", "writing-nav"  => [all, all, "times"]
+  "over", "writing-dri"  => [all, "times", "times"]
+  "over", "driving-nav"  => [all, all, "times"]
+  "over", "driving-dri"  => [all, "notes times", "times"]
+  "over", "finished-nav" => [all, all, all]
+  "over", "finished-dri" => [all, all, all]
 }

@@ -213,5 +213,7 @@ pub State is saved_state.Stored {
     checks.guard_rule("a rally that has opened has every road", roads)
     notes = invariants.handed_over_have_notes(before, after)
     checks.guard_rule("a pair that has handed over has notes", notes)
+    runs = invariants.runs_are_in_order(before, after)
+    checks.guard_rule("a pair has a run on just the stages that are behind it", runs)
   }
 }

@@ -2,7 +2,7 @@
 // would notice if one were weakened or removed.
 import ../share/car { Speed }
 import ../share/notes { Note }
-import ../share/road { short_road }
+import ../share/road { one_straight, short_road }
 import ../share/run { drive }
 
 // Org is still building one rally, has opened another, and has closed a third. The last two have a
@@ -47,9 +47,16 @@ fn set_turn(edit db: State, from: Turn, to: Turn, rally_id: Str = "open") {
   db.pairs.put((rally_id, from.name), Pair { ..pair_at(from), turn: to })
 }
 
-fn write_note(edit db: State, turn: Turn, at: Int, text: Str, rally_id: Str = "open") {
+fn write_note(
+  edit db: State,
+  turn: Turn,
+  at: Int,
+  text: Str,
+  rally_id: Str = "open",
+  stage: StageNumber = 1,
+) {
   pinned: List<PinnedNote> = [PinnedNote { id: "1", note: Note { at, text } }]
-  db.notes.put((rally_id, 1, turn.name), Private(rally_id, SavedNotes { pinned }))
+  db.notes.put((rally_id, stage, turn.name), Private(rally_id, SavedNotes { pinned }))
 }
 
 fn add_run(
@@ -310,4 +317,138 @@ test "a pair that has handed over has notes" {
 
     set_turn(edit db, :writing, :driving)
   })
+}
+
+// ## Several stages
+
+// The sample, with three stages in each rally. Each admitted pair has driven the first and is at
+// its turn on the second, except that the one that has finished has driven them all.
+pub fn staged_sample() -> State {
+  var sample = sample_state()
+  second = Stage { surface: :snow, word_limit: 6, length: 100 }
+  for status in Status.all {
+    id = status.name
+    _ = sample.rallies.update(id, rally => { rally.stages = [rally.stages[0], second, second] })
+    for stage in 2..=3 {
+      sample.roads.put((id, stage), Private(id, SavedRoad { road: one_straight() }))
+    }
+
+    if status == :building { continue }
+    for turn in [Turn.writing, :driving, :finished] {
+      pair = Pair { ..pair_at(turn), stage: if turn == :finished { 3 } else { 2 } }
+      sample.pairs.put((id, turn.name), pair)
+      add_run(edit sample, turn, short_road().safe_speeds(), rally_id: id)
+      for stage in 2..=pair.stage {
+        write_note(edit sample, turn, 0, "go", rally_id: id, stage: stage)
+        if turn == :finished { drive_straight(edit sample, (id, stage, turn.name)) }
+      }
+    }
+  }
+
+  sample
+}
+
+fn drive_straight(edit db: State, key: AttemptKey, surface: Surface = :snow) {
+  db.runs.put(key, Private(key.0, SavedRun { run: drive(surface, [160], [60]) }))
+}
+
+fn broken_on_stages(user_id: Str, make_edit: fn(edit State)) -> Text? {
+  broken_by(user_id, before: staged_sample(), make_edit)
+}
+
+fn move_pair(edit db: State, from: Turn, to: Turn, stage: StageNumber) {
+  db.pairs.put(("open", from.name), Pair { ..pair_at(from), turn: to, stage })
+}
+
+test "a pair takes the stages in order, and finishes only on the last" {
+  (from, to, stage) = (each(Turn.all), each(Turn.all[1..].list()), each(1..=4))
+  if staged_sample().pairs.get(("open", from.name)) == Pair { ..pair_at(from), turn: to, stage } {
+    return
+  }
+
+  mover = ["org", "writing-nav", "driving-dri", "finished-dri"][Int(from)]
+  broken = broken_on_stages(mover, db => {
+    move_pair(edit db, from, to, stage)
+    if from == :driving { drive_straight(edit db, ("open", 2, "driving")) }
+  })
+
+  if (from, to, stage) is (:forming, :writing, 1)
+      | (:writing, :driving, 2)
+      | (:driving, :writing, 3) {
+    expect broken is none
+  } else {
+    expect broken == "a pair moves on one turn at a time"
+  }
+}
+
+test "no pair goes on past the last stage" {
+  expect "a pair moves on one turn at a time" == broken_by("driving-dri", db => {
+    move_pair(edit db, :driving, :writing, 2)
+    add_run(edit db, :driving, short_road().safe_speeds())
+  })
+}
+
+test "notes go only on the stage that the pair is on, and fit that stage" {
+  expect broken_on_stages(
+    "writing-nav",
+    db => write_note(edit db, :writing, 99, "1 2 3 4 5 6", stage: 2),
+  ) is none
+  expect broken_on_stages(
+    "writing-nav",
+    db => write_note(edit db, :writing, 0, "stop", stage: each(1, 3)),
+  ) == "notes lock once they're handed over"
+  for (at, text) in [(100, "stop"), (0, "1 2 3 4 5 6 7")] {
+    expect broken_on_stages("writing-nav", db => write_note(edit db, :writing, at, text, stage: 2))
+      == "notes fit the word limit and the road"
+  }
+}
+
+test "a run goes only on the stage that the pair is on, with that stage's surface" {
+  for stage in [1, 3] {
+    expect "a driver has one run, which never changes" == broken_on_stages("driving-dri", db => {
+      move_pair(edit db, :driving, :writing, 3)
+      if each(true, false) { drive_straight(edit db, ("open", 2, "driving")) }
+      drive_straight(edit db, ("open", stage, "driving"))
+    })
+  }
+
+  expect "a run is what the car makes of its plan on that road"
+    == broken_on_stages("driving-dri", db => {
+      move_pair(edit db, :driving, :writing, 3)
+      drive_straight(edit db, ("open", 2, "driving"), :gravel)
+    })
+}
+
+test "every stage needs its road to open, and is locked afterward" {
+  expect "a rally that has opened has every road" == broken_on_stages("org", db => {
+    db.roads.remove(("building", 3))
+    _ = db.rallies.update("building", rally => {
+      rally.stages[2].length = 0
+      rally.status = :open
+    })
+  })
+
+  for (id, rule) in [
+    ("building", "a stage is as long as its road"),
+    ("open", "a rally is built, then open, then over"),
+  ] {
+    expect rule == broken_on_stages("org", db => {
+      _ = db.rallies.update(id, rally => {
+        rally.stages = each(rally.stages.reversed(), rally.stages[..2].list())
+      })
+    })
+  }
+}
+
+// The rules stop any change from making such rows, so this checks them as a start would.
+test "a pair has a run on just the stages that are behind it" {
+  var sample = staged_sample()
+  expect invariants.runs_are_in_order(State {}, sample)
+  if each(true, false) {
+    sample.runs.remove(("open", each(1..=3), "finished"))
+  } else {
+    drive_straight(edit sample, ("open", each(2, 3), each("driving", "missing")))
+  }
+
+  expect not invariants.runs_are_in_order(State {}, sample)
 }
