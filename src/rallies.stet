@@ -1,45 +1,73 @@
 // Listing rallies, starting a new one and closing one.
 import calls { Seen }
 import server/backend { Request, Tx, User }
-import ../share/terms { Terms }
+import ../share/terms { StageNumber, Surface, Terms, stage_numbers }
 import ./access
 import ./account
 import ./sight { is_over, may_end }
 import ./state { Rally, Stage, State, Status, database }
 import ./steps { Step, organizers_step, players_step }
 
-// How many pairs have been admitted, and how many of those have driven.
+// How many pairs have been admitted, and how many of those have driven every stage.
 pub data Progress { admitted: Int, finished: Int }
 
-// A rally as one user sees it.
+// A stage as one user sees it.
+pub data StageSummary {
+  key number: StageNumber,
+  surface: Surface,
+  word_limit: Int,
+  length: Int,
+  may_see_road: Bool,
+  may_see_replays: Bool,
+  may_see_times: Bool,
+}
+
+// A rally as one user sees it. `own_stage` is the one that their pair is on, once it's admitted.
 pub data Summary {
   key id: Text,
-  terms: Terms,
-  length: Int,
+  title: Text,
+  stages: List<StageSummary>,
   status: Status,
   organizer: Text,
   progress: Progress,
   step: Step,
   pair_id: Text?,
-  may_see_road: Bool,
-  may_see_replays: Bool,
+  own_stage: StageNumber?,
   may_close: Bool,
 }
 
 fn summary(db: State, user: User, id: Str, rally: Rally) -> Summary {
-  Stage { surface, word_limit, length } = rally.stages[0]
+  entry = access.entry(db, user, id)
   Summary {
     id,
-    terms: Terms { title: rally.title, surface, word_limit },
-    length,
+    title: rally.title,
+    stages: stage_numbers(rally.stages.size)
+      .map(number => stage_summary(db, user, id, number, rally.stages[number - 1])),
     status: rally.status,
     organizer: account.name_of(db, rally.organizer_id),
     progress: progress(db, user, id),
     step: step(db, user, id, rally),
-    pair_id: access.entry(db, user, id).map(entry => entry.key.1),
-    may_see_road: access.may_see_road(db, user, id, 1),
-    may_see_replays: access.may_see_replays(db, user, id, 1),
+    pair_id: entry.map(own => own.key.1),
+    own_stage: if entry is some(own) and own.pair.turn != :forming { own.pair.stage } else { none },
     may_close: access.may_close(db, user, id, rally),
+  }
+}
+
+fn stage_summary(
+  db: State,
+  user: User,
+  id: Str,
+  number: StageNumber,
+  stage: Stage,
+) -> StageSummary {
+  StageSummary {
+    number,
+    surface: stage.surface,
+    word_limit: stage.word_limit,
+    length: stage.length,
+    may_see_road: access.may_see_road(db, user, id, number),
+    may_see_replays: access.may_see_replays(db, user, id, number),
+    may_see_times: access.may_see_times(db, user, id, number),
   }
 }
 

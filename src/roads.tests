@@ -84,7 +84,7 @@ test "an organizer builds a road piece by piece, and opens the rally" {
     tab.click("Open it")
     expect org.send(Server.roads.design(id)).road.safe_speeds()
       == [45, 160, 160, 160, 160, 160, 100]
-    expect joined("bo").send(Server.rallies.one(id)).length == 700
+    expect joined("bo").send(Server.rallies.one(id)).stages[0].length == 700
   })
 }
 

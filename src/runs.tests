@@ -183,3 +183,15 @@ test "a driver whose reply is lost still gets to their replay" {
     expect tab.address().contains("/replays/") and own_plan(id, dri) == steady
   })
 }
+
+test "a stage's screens are at its number, and there are none past the last" {
+  play(() => {
+    Cast { id, nav, dri, .. } = briefed_cast()
+    expect nav.open_tab("/rallies/{id}/stages/1/notes").count(css(".slip")) == 2
+    expect dri.open_tab("/rallies/{id}/stages/1/drive").is_visible("Commit the run")
+    pair_id = dri.send(Server.runs.commit(id, 1, steady))
+    expect dri.open_tab("/rallies/{id}/stages/1/replays/{pair_id}").is_visible("0:42.13")
+    expect dri.open_tab("/rallies/{id}/stages/2/replays/{pair_id}")
+      .is_visible("There's no such stage.")
+  })
+}

@@ -18,11 +18,10 @@ fn seen_in(db: State, rally_id: Str, stage: StageNumber, user_id: Str) -> Text {
   times = (standings.list(user, db, rally_id, stage) is not none) catch _ { false }
 
   // The page offers its screens by these.
-  for summary in rallies
-      .listed(user, db, _ => false)
-      .filter(it => it.id == rally_id and stage == 1) {
-    expect summary.may_see_road == road
-    expect summary.may_see_replays == replays or summary.status == :building
+  for summary in rallies.listed(user, db, _ => false).filter(it => it.id == rally_id) {
+    offered = summary.stages[stage - 1]
+    expect offered.may_see_road == road and offered.may_see_times == times
+    expect offered.may_see_replays == replays or summary.status == :building
   }
 
   shown = [("road", road), ("notes", notes), ("replays", replays), ("times", times)]

@@ -7,8 +7,9 @@ import widgets/dialog
 import ../../share/car { Reading, Speed, fastest, in_section, section_length, slowest, trace }
 import ../../share/notes { PinnedNote }
 import ../../share/run { time_taken }
+import ../../share/terms { StageNumber }
 import ../../src/pace_notes
-import ../../src/rallies { Summary }
+import ../../src/rallies { StageSummary, Summary }
 import ../../src/runs
 import ./car_facts { CarFacts }
 import ./layout { Shell }
@@ -16,17 +17,29 @@ import ./next_step { NextStep }
 import ./note_forms { Slip }
 import ./rally_header { RallyHeader }
 import ./speed_chart { SpeedChart, Trace }
+import ./stages { stage_of, stage_path, step_on }
 import ./wording { clock, span }
 
-view DriveScreen(id: Text) at "/rallies/{id}/drive" in Shell {
+view DriveScreen(id: Text, number: StageNumber) at "/rallies/{id}/stages/{number}/drive" in Shell {
+  live rally = await Server.rallies.one(id)
+  live pinned = await Server.pace_notes.own(id, number)
+
+  <Drive rally={@rally} stage={stage_of(@rally, number)} pinned={@pinned}/>
+}
+
+view FirstDriveScreen(id: Text) at "/rallies/{id}/drive" in Shell {
   live rally = await Server.rallies.one(id)
   live pinned = await Server.pace_notes.own(id, 1)
 
-  <RallyHeader rally={@rally} part="Your run"/>
-  if @rally.step == :drive {
-    <PlanForm rally={@rally} pinned={@pinned}/>
+  <Drive rally={@rally} stage={stage_of(@rally, 1)} pinned={@pinned}/>
+}
+
+view Drive(rally: Summary, stage: StageSummary, pinned: List<PinnedNote>) {
+  <RallyHeader rally={rally} part="Your run" stage={stage}/>
+  if step_on(rally, stage.number) == :drive {
+    <PlanForm rally={rally} stage={stage} pinned={pinned}/>
   } else {
-    <NextStep rally={@rally}/>
+    <NextStep rally={rally}/>
   }
 }
 
@@ -41,11 +54,12 @@ fn fill_in(chosen: [Speed?]) -> List<Speed> {
   plan
 }
 
-view PlanForm(rally: Summary, pinned: List<PinnedNote>) {
+// A draft belongs to its screen's address, so one stage's speeds never show up on another.
+view PlanForm(rally: Summary, stage: StageSummary, pinned: List<PinnedNote>) {
   // allow(unchecked-edit): a plan starts blank, and the server takes only one.
-  var draft = Draft.of(Choices { speeds: List<Speed?>.filled(rally.length / section_length, none) })
+  var draft = Draft.of(Choices { speeds: List<Speed?>.filled(stage.length / section_length, none) })
   live plan = fill_in(@draft.speeds.map(speed => speed.value()))
-  live readings = trace(rally.terms.surface, @plan)
+  live readings = trace(stage.surface, @plan)
   live time = List.filled_by(@plan.size, i => time_taken(in_section(@readings, i))).sum()
 
   // Returns whether the driver went through with it.
@@ -55,8 +69,8 @@ view PlanForm(rally: Summary, pinned: List<PinnedNote>) {
       return false
     }
 
-    pair_id = await Server.runs.commit(rally.id, 1, fill_in(choices.speeds))
-    router.push("/rallies/{rally.id}/replays/{pair_id}")
+    pair_id = await Server.runs.commit(rally.id, stage.number, fill_in(choices.speeds))
+    router.push("{stage_path(rally, stage.number)}/replays/{pair_id}")
     true
   }
 
@@ -87,7 +101,7 @@ view PlanForm(rally: Summary, pinned: List<PinnedNote>) {
       <div class="stack stays">
         <h2>"What the car will do"</h2>
         <SpeedChart
-          length={rally.length}
+          length={stage.length}
           label="How fast your plan makes the car go"
           notes={pinned}
         >
@@ -97,7 +111,7 @@ view PlanForm(rally: Summary, pinned: List<PinnedNote>) {
           <div><small class="muted">"If nothing slides"</small><output>{clock(@time)}</output></div>
           <button class="primary"><Icon name={icons.flag}/>"Commit the run"</button>
         </div>
-        <CarFacts surface={rally.terms.surface}/>
+        <CarFacts surface={stage.surface}/>
       </div>
     </div>
   </form>

@@ -48,8 +48,8 @@ view RallyCards(heading: Str, rallies: [Summary]) {
 }
 
 view RallyCard(rally: Summary) {
-  <li class="card rally-card on-{rally.terms.surface.name}">
-    <h3><a href="/rallies/{rally.id}">{rally.terms.title}</a></h3>
+  <li class="card rally-card on-{rally.stages[0].surface.name}">
+    <h3><a href="/rallies/{rally.id}">{rally.title}</a></h3>
     <Facts rally={rally}/>
     <div class="row">
       <span

@@ -4,6 +4,7 @@ import widgets/dialog
 import ../../src/pairs
 import ../../src/rallies { Summary }
 import ../../src/steps { Step }
+import ./stages { stage_path }
 import ./step_words { address_warning, advice, headline }
 
 // `children` are the buttons.
@@ -19,6 +20,8 @@ pub view StepCard(step: Step, children: view()) {
 }
 
 pub view NextStep(rally: Summary) {
+  live path = stage_path(rally, rally.own_stage else 1)
+
   <StepCard step={rally.step}>
     match rally.step {
       :enter => {
@@ -30,15 +33,11 @@ pub view NextStep(rally: Summary) {
       :find_partner | :await_admission => {
         <button on.click={await Server.pairs.leave(rally.id)}>"Leave my seat"</button>
       }
-      :write => <a class="button primary" href="/rallies/{rally.id}/notes">"Write the notes"</a>
-      :drive => <a class="button primary" href="/rallies/{rally.id}/drive">
-        "Read the notes and drive"
-      </a>
-      :await_run => <a class="button" href="/rallies/{rally.id}/notes">"Read your notes"</a>
+      :write => <a class="button primary" href="{@path}/notes">"Write the notes"</a>
+      :drive => <a class="button primary" href="{@path}/drive">"Read the notes and drive"</a>
+      :await_run => <a class="button" href="{@path}/notes">"Read your notes"</a>
       :review => if rally.pair_id is some(pair_id) {
-        <a class="button primary" href="/rallies/{rally.id}/replays/{pair_id}">
-          "Watch your replay"
-        </a>
+        <a class="button primary" href="{@path}/replays/{pair_id}">"Watch your replay"</a>
       }
       else => {}
     }

@@ -5,6 +5,7 @@ import form_state
 import icons { Icon }
 import ../../share/notes { Note, PinnedNote, count_words }
 import ../../share/road { Piece, stretches }
+import ../../share/terms { StageNumber }
 import ../../src/pace_notes
 import ./wording { meters }
 
@@ -18,12 +19,12 @@ pub view Slip(number: Int, note: Note, children: view()) {
   </div>
 }
 
-pub view EditableSlip(rally_id: Text, number: Int, pinned: PinnedNote) {
+pub view EditableSlip(rally_id: Text, stage: StageNumber, number: Int, pinned: PinnedNote) {
   live decision = calls.deciding_on(pinned)
   var is_editing = false
 
   if @is_editing {
-    <NoteEditor rally_id={rally_id} pinned={pinned} on.close={@is_editing = false}/>
+    <NoteEditor rally_id={rally_id} stage={stage} pinned={pinned} on.close={@is_editing = false}/>
   } else {
     <Slip number={number} note={pinned.note}>
       <button
@@ -36,7 +37,7 @@ pub view EditableSlip(rally_id: Text, number: Int, pinned: PinnedNote) {
       <button
         class="ghost icon small"
         aria-label="Remove note {number}"
-        on.click={await Server.pace_notes.remove(rally_id, 1, @decision.seen)}
+        on.click={await Server.pace_notes.remove(rally_id, stage, @decision.seen)}
       >
         <Icon name={icons.trash_2}/>
       </button>
@@ -51,7 +52,7 @@ pub fn has_unsaved_note(pieces: [Piece], pinned: [PinnedNote]) -> Bool {
 }
 
 // `at` is the distance that's suggested, where a piece of road begins.
-pub view NewNoteForm(rally_id: Text, at: Int, on.close) {
+pub view NewNoteForm(rally_id: Text, stage: StageNumber, at: Int, on.close) {
   var draft = Draft<Note>.blank().preset((edit new) => new.at.set(at))
 
   <form
@@ -60,7 +61,7 @@ pub view NewNoteForm(rally_id: Text, at: Int, on.close) {
     edits={edit @draft}
     key={at}
     on.submit={
-      await Server.pace_notes.pin(rally_id, 1, form)
+      await Server.pace_notes.pin(rally_id, stage, form)
       on.close()
     }
   >
@@ -68,7 +69,7 @@ pub view NewNoteForm(rally_id: Text, at: Int, on.close) {
   </form>
 }
 
-view NoteEditor(rally_id: Text, pinned: PinnedNote, on.close) {
+view NoteEditor(rally_id: Text, stage: StageNumber, pinned: PinnedNote, on.close) {
   var draft = Draft.of(pinned.note)
 
   <form
@@ -77,7 +78,7 @@ view NoteEditor(rally_id: Text, pinned: PinnedNote, on.close) {
     edits={edit @draft}
     key={pinned.id}
     on.submit={
-      await Server.pace_notes.reword(rally_id, 1, pinned.id, form)
+      await Server.pace_notes.reword(rally_id, stage, pinned.id, form)
       on.close()
     }
   >

@@ -4,9 +4,10 @@ import icons { Icon }
 import router
 import widgets/dialog
 import ../../share/notes { PinnedNote, words_used }
-import ../../share/road { Stretch, stretches }
+import ../../share/road { Piece, Stretch, stretches }
+import ../../share/terms { StageNumber }
 import ../../src/pace_notes
-import ../../src/rallies { Summary }
+import ../../src/rallies { StageSummary, Summary }
 import ../../src/roads
 import ./car_facts { CarFacts }
 import ./kind_icon { KindIcon }
@@ -16,41 +17,60 @@ import ./note_forms { EditableSlip, NewNoteForm, Slip, has_unsaved_note }
 import ./rally_header { RallyHeader }
 import ./road_map { MapPins, RoadMap }
 import ./speed_chart { SafeSpeeds, SpeedChart }
+import ./stages { stage_of, step_on }
 import ./wording { meters, span }
 
-view NotesScreen(id: Text) at "/rallies/{id}/notes" in Shell {
+view NotesScreen(id: Text, number: StageNumber) at "/rallies/{id}/stages/{number}/notes" in Shell {
   live rally = await Server.rallies.one(id)
-  live design = await Server.roads.design(id)
-  live pinned = await Server.pace_notes.own(id, 1)
-  live pieces = @design.road.pieces
+  live course = await Server.roads.one(id, number)
+  live pinned = await Server.pace_notes.own(id, number)
 
-  <RallyHeader rally={@rally} part="Pace notes"/>
-  if @rally.step != :write { <StepCard step={@rally.step}/> }
+  <Notes rally={@rally} stage={stage_of(@rally, number)} pieces={@course.pieces} pinned={@pinned}/>
+}
+
+view FirstNotesScreen(id: Text) at "/rallies/{id}/notes" in Shell {
+  live rally = await Server.rallies.one(id)
+  live course = await Server.roads.one(id, 1)
+  live pinned = await Server.pace_notes.own(id, 1)
+
+  <Notes rally={@rally} stage={stage_of(@rally, 1)} pieces={@course.pieces} pinned={@pinned}/>
+}
+
+view Notes(rally: Summary, stage: StageSummary, pieces: [Piece], pinned: List<PinnedNote>) {
+  live step = step_on(rally, stage.number)
+
+  <RallyHeader rally={rally} part="Pace notes" stage={stage}/>
+  if @step != :write { <StepCard step={@step}/> }
   <div class="workbench map-first">
     <ol class="road-book">
-      for stretch in stretches(@pieces) key stretch.from {
-        <RoadBookRow rally={@rally} stretch={stretch} pinned={@pinned}/>
+      for stretch in stretches(pieces) key stretch.from {
+        <RoadBookRow rally={rally} stage={stage.number} stretch={stretch} pinned={pinned}/>
       }
     </ol>
     <div class="stack stays">
-      if @rally.step == :write {
-        <HandOver rally={@rally} pinned={@pinned} is_writing={has_unsaved_note(@pieces, @pinned)}/>
+      if @step == :write {
+        <HandOver
+          rally={rally}
+          stage={stage}
+          pinned={pinned}
+          is_writing={has_unsaved_note(pieces, pinned)}
+        />
       }
-      <RoadMap pieces={@pieces} surface={@rally.terms.surface}>
-        view overlay(course) { <MapPins course={course} notes={@pinned}/> }
+      <RoadMap pieces={pieces} surface={stage.surface}>
+        view overlay(course) { <MapPins course={course} notes={pinned}/> }
       </RoadMap>
-      <SpeedChart length={@rally.length} label="Safe speeds along the road" notes={@pinned}>
-        view layers(scale) { <SafeSpeeds scale={scale} pieces={@pieces}/> }
+      <SpeedChart length={stage.length} label="Safe speeds along the road" notes={pinned}>
+        view layers(scale) { <SafeSpeeds scale={scale} pieces={pieces}/> }
       </SpeedChart>
-      <CarFacts surface={@rally.terms.surface}/>
+      <CarFacts surface={stage.surface}/>
     </div>
   </div>
 }
 
 // One piece of the road, and the notes that are pinned along it.
-view RoadBookRow(rally: Summary, stretch: Stretch, pinned: [PinnedNote]) {
+view RoadBookRow(rally: Summary, stage: StageNumber, stretch: Stretch, pinned: [PinnedNote]) {
   var is_adding = false
-  live may_write = rally.step == :write
+  live may_write = step_on(rally, stage) == :write
 
   <li tabindex="-1">
     <div class="stretch">
@@ -75,27 +95,32 @@ view RoadBookRow(rally: Summary, stretch: Stretch, pinned: [PinnedNote]) {
     for i, it in pinned if stretch.from <= it.note.at < stretch.to {
       if @may_write {
         // allow(old-index): the number is only a label, and the slip goes by the id of its note.
-        <EditableSlip rally_id={rally.id} number={i + 1} pinned={it}/>
+        <EditableSlip rally_id={rally.id} stage={stage} number={i + 1} pinned={it}/>
       } else {
         <Slip number={i + 1} note={it.note}/>
       }
     }
     if @is_adding and @may_write {
-      <NewNoteForm rally_id={rally.id} at={stretch.from} on.close={@is_adding = false}/>
+      <NewNoteForm
+        rally_id={rally.id}
+        stage={stage}
+        at={stretch.from}
+        on.close={@is_adding = false}
+      />
     }
   </li>
 }
 
 // Handing over locks only what's saved, so it waits while the navigator `is_writing` a note.
-view HandOver(rally: Summary, pinned: List<PinnedNote>, is_writing: Bool) {
+view HandOver(rally: Summary, stage: StageSummary, pinned: List<PinnedNote>, is_writing: Bool) {
   live decision = calls.deciding_on(pinned)
   live used = words_used(pinned)
-  live limit = rally.terms.word_limit
+  live limit = stage.word_limit
 
   fn hand_over() {
     detail = "Your driver gets these {@used.with_noun("word", "words")} and nothing else, and you can't change them afterward."
     if await dialog.confirm("Hand over your notes?", detail: detail, accept: "Hand them over") {
-      await Server.pace_notes.hand_over(rally.id, 1, @decision.seen)
+      await Server.pace_notes.hand_over(rally.id, stage.number, @decision.seen)
       router.push("/rallies/{rally.id}")
     }
   }

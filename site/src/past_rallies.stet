@@ -1,7 +1,9 @@
 // The rallies that are over, newest first.
 import fields
 import extra/data_table
+import ../../share/terms { Surface }
 import ../../src/rallies { Summary }
+import ./stages { total_length }
 import ./wording { kilometers }
 
 data Line { id: Text, title: Text, organizer: Text, surface: Text, length: Int, finishers: Int }
@@ -11,10 +13,10 @@ Line is fields.Fields
 pub view PastRallies(rallies: [Summary]) {
   live lines = rallies.map(rally => Line {
     id: rally.id,
-    title: rally.terms.title,
+    title: rally.title,
     organizer: rally.organizer,
-    surface: rally.terms.surface.label,
-    length: rally.length,
+    surface: surfaces_of(rally),
+    length: total_length(rally),
     finishers: rally.progress.finished,
   })
 
@@ -38,4 +40,9 @@ pub view PastRallies(rallies: [Summary]) {
     }
   </data_table.Table>
   if @table.page_count > 1 { <data_table.Footer table={@table}/> }
+}
+
+fn surfaces_of(rally: Summary) -> Text {
+  used = Surface.all.filter(surface => rally.stages.any(stage => stage.surface == surface))
+  used.map(surface => surface.label).join(", ")
 }

@@ -27,7 +27,7 @@ view RallyScreen(id: Text) at "/rallies/{id}" in Shell {
     }
     <Entries rally={@rally} crews={@crews} is_sealed={@ranked is none}/>
   }
-  if @rally.may_see_road { <TheRoad rally={@rally}/> }
+  if @rally.stages[0].may_see_road { <TheRoad rally={@rally}/> }
 }
 
 view Standings(rally: Summary, standings: [Standing]) {
@@ -35,8 +35,10 @@ view Standings(rally: Summary, standings: [Standing]) {
     <h2>
       if rally.status == :over { "Final standings" } else { "Standings so far" }
     </h2>
-    if rally.may_see_replays { <p class="muted">"Choose a pair to watch their replay."</p> }
-    <StandingsTable rally={rally} standings={standings}/>
+    if rally.stages[0].may_see_replays {
+      <p class="muted">"Choose a pair to watch their replay."</p>
+    }
+    <StandingsTable rally={rally} stage={rally.stages[0]} standings={standings}/>
   </section>
 }
 

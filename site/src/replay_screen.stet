@@ -1,7 +1,8 @@
 // A pair's run: where they slid, and where they lost time.
-import ../../src/rallies
+import ../../share/terms { StageNumber }
+import ../../src/rallies { StageSummary, Summary }
 import ../../src/runs { Replay }
-import ../../src/standings
+import ../../src/standings { Standing }
 import ./debrief { Debrief }
 import ./layout { Shell }
 import ./pair_list { crew_name }
@@ -9,43 +10,62 @@ import ./playback { Playback }
 import ./rally_header { RallyHeader }
 import ./speed_chart { SafeSpeeds, Slides, SpeedChart, Trace }
 import ./splits_table { SplitsTable, lines_of }
+import ./stages { stage_of }
 import ./wording { clock, signed }
 
-view ReplayScreen(id: Text, pair_id: Text) at "/rallies/{id}/replays/{pair_id}" in Shell {
+view ReplayScreen(
+  id: Text,
+  number: StageNumber,
+  pair_id: Text,
+) at "/rallies/{id}/stages/{number}/replays/{pair_id}" in Shell {
+  live rally = await Server.rallies.one(id)
+  live replay = await Server.runs.replay(id, number, pair_id)
+  live ranked = await Server.standings.list(id, number)
+
+  <RunReport rally={@rally} stage={stage_of(@rally, number)} replay={@replay} ranked={@ranked}/>
+}
+
+view FirstReplayScreen(id: Text, pair_id: Text) at "/rallies/{id}/replays/{pair_id}" in Shell {
   live rally = await Server.rallies.one(id)
   live replay = await Server.runs.replay(id, 1, pair_id)
   live ranked = await Server.standings.list(id, 1)
-  live lines = lines_of(@rally.terms.surface, @replay.road, @replay.run, @replay.perfect)
 
-  <RallyHeader rally={@rally} part={crew_name(@replay.crew)}/>
+  <RunReport rally={@rally} stage={stage_of(@rally, 1)} replay={@replay} ranked={@ranked}/>
+}
+
+view RunReport(rally: Summary, stage: StageSummary, replay: Replay, ranked: List<Standing>?) {
+  live lines = lines_of(stage.surface, replay.road, replay.run, replay.perfect)
+
+  <RallyHeader rally={rally} part={crew_name(replay.crew)} stage={stage}/>
   <dl class="stats">
-    <div><dt>"Total"</dt><dd>{clock(@replay.run.total)}</dd></div>
-    if @ranked is some(all) and all.first_where(it => it.crew.id == pair_id) is some(standing) {
+    <div><dt>"Total"</dt><dd>{clock(replay.run.total)}</dd></div>
+    if ranked is some(all)
+        and all.first_where(it => it.crew.id == replay.crew.id) is some(standing) {
       <div>
         <dt>
-          if @rally.status == :over { "Place" } else { "Place so far" }
+          if rally.status == :over { "Place" } else { "Place so far" }
         </dt>
         <dd>"{standing.place} of {all.size}"</dd>
       </div>
     }
-    <div><dt>"Slides"</dt><dd>"{@replay.run.slides()}"</dd></div>
+    <div><dt>"Slides"</dt><dd>"{replay.run.slides()}"</dd></div>
     <div>
-      <dt>"Off the perfect {clock(@replay.perfect.total)}"</dt>
-      <dd>"{signed(@replay.run.total - @replay.perfect.total)} s"</dd>
+      <dt>"Off the perfect {clock(replay.perfect.total)}"</dt>
+      <dd>"{signed(replay.run.total - replay.perfect.total)} s"</dd>
     </div>
   </dl>
-  <Playback replay={@replay} surface={@rally.terms.surface}/>
-  <RunChart length={@rally.length} replay={@replay}/>
+  <Playback replay={replay} surface={stage.surface}/>
+  <RunChart length={stage.length} replay={replay}/>
   <section>
     <h2>"Where the time went"</h2>
-    <Debrief lines={@lines} notes={@replay.notes}/>
+    <Debrief lines={@lines} notes={replay.notes}/>
   </section>
   <section>
     <h2>"Section by section"</h2>
     <p class="muted">
       "Time is lost against the perfect run, which is the fastest one with no slide."
     </p>
-    <SplitsTable lines={@lines} total={@replay.run.total}/>
+    <SplitsTable lines={@lines} total={replay.run.total}/>
   </section>
 }
 

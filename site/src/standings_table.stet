@@ -1,9 +1,10 @@
-// The pairs that have driven, fastest first.
+// The pairs that have driven a stage, fastest first.
 import fields
 import extra/data_table
-import ../../src/rallies { Summary }
+import ../../src/rallies { StageSummary, Summary }
 import ../../src/standings { Standing }
 import ./pair_list { crew_name }
+import ./stages { stage_path }
 import ./wording { clock, seconds }
 
 data Line {
@@ -19,7 +20,7 @@ data Line {
 
 Line is fields.Fields
 
-pub view StandingsTable(rally: Summary, standings: [Standing]) {
+pub view StandingsTable(rally: Summary, stage: StageSummary, standings: [Standing]) {
   live best = standings.first()?.score.total else 0
   live lines = standings.map(it => Line {
     id: it.crew.id,
@@ -44,7 +45,7 @@ pub view StandingsTable(rally: Summary, standings: [Standing]) {
   <data_table.Table table={@table} label="Standings" class="standings">
     view cell(line, field) {
       match field {
-        "pair" => <PairCell rally={rally} line={line}/>
+        "pair" => <PairCell rally={rally} stage={stage} line={line}/>
         "slides" => <span class="slides" class.success={line.slides == 0}>
           if line.slides == 0 { "Clean" } else { "{line.slides} (+{seconds(line.penalties)})" }
         </span>
@@ -58,11 +59,11 @@ pub view StandingsTable(rally: Summary, standings: [Standing]) {
   if @table.page_count > 1 { <data_table.Footer table={@table}/> }
 }
 
-view PairCell(rally: Summary, line: Line) {
+view PairCell(rally: Summary, stage: StageSummary, line: Line) {
   <span class="pair">
     <span class="place place-{line.place}">"{line.place}"</span>
-    if rally.may_see_replays {
-      <a class="row-link" href="/rallies/{rally.id}/replays/{line.id}">{line.pair}</a>
+    if stage.may_see_replays {
+      <a class="row-link" href="{stage_path(rally, stage.number)}/replays/{line.id}">{line.pair}</a>
     } else {
       {line.pair}
     }

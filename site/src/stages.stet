@@ -1,0 +1,20 @@
+// What the screens need to know of a rally's stages. A rally with only one doesn't speak of them.
+import ../../share/terms { StageNumber }
+import ../../src/rallies { StageSummary, Summary }
+import ../../src/steps { Step }
+
+pub fn has_stages(rally: Summary) -> Bool { rally.stages.size > 1 }
+
+pub fn stage_of(rally: Summary, number: StageNumber) -> StageSummary { rally.stages[number - 1] }
+
+pub fn total_length(rally: Summary) -> Int { rally.stages.sum(stage => stage.length) }
+
+// The address of a stage's own screen, which its notes, its run and its replays are under.
+pub fn stage_path(rally: Summary, number: StageNumber) -> Href {
+  if has_stages(rally) { "/rallies/{rally.id}/stages/{number}" } else { "/rallies/{rally.id}" }
+}
+
+// Where a player stands on one stage, which their pair may have left behind.
+pub fn step_on(rally: Summary, number: StageNumber) -> Step {
+  if rally.own_stage is some(own) and number < own { :review } else { rally.step }
+}
