@@ -1,19 +1,33 @@
-// Building a rally's road, and opening the rally once it's ready.
+// Building a rally's stages, and opening the rally once it's ready.
 import calls { Edit, Seen }
 import server/backend { User }
 import server/private_rows { Private }
 import ../share/road { Road, length_of }
-import ../share/terms { StageNumber, Terms }
+import ../share/terms { StageNumber, Surface, Title, WordLimit, max_stages, stage_numbers }
 import ./access
 import ./state { Rally, SavedRoad, Stage, State }
 
+// `id` stays with a stage while the organizer moves it about.
+pub data StageDesign { key id: Int, surface: Surface, word_limit: WordLimit, road: Road }
+
 // All that an organizer decides before a rally opens.
-pub data Design { terms: Terms, road: Road }
+pub data Design { title: Title, stages: List<StageDesign> }
+  where stages.size >= 1, "A rally needs at least one stage.",
+    stages.size <= max_stages, "A rally can have at most 6 stages."
 
 fn design_of(db: State, user: User, id: Str) -> Design {
-  Stage { surface, word_limit, .. } = access.stage_of(db, user, id, 1)
-  terms = Terms { title: access.rally(db, user, id).title, surface, word_limit }
-  Design { terms, road: access.road(db, user, id, 1) }
+  rally = access.rally(db, user, id)
+  stages = stage_numbers(rally.stages.size).map(number => {
+    stage = rally.stages[number - 1]
+    StageDesign {
+      id: stage.id,
+      surface: stage.surface,
+      word_limit: stage.word_limit,
+      road: access.road(db, user, id, number),
+    }
+  })
+
+  Design { title: rally.title, stages }
 }
 
 export query design(user: User, db: State, id: Text) -> Design { design_of(db, user, id) }
@@ -25,18 +39,34 @@ export query one(user: User, db: State, rally_id: Text, stage: StageNumber) -> R
 export mutation save(user: User, edit db: State, id: Text, change: Edit<Design>) -> Design {
   rally = access.rally_to_build(db, user, id)
   saved = change.over(design_of(db, user, id))
-  Terms { title, surface, word_limit } = saved.terms
-  only = Stage { surface, word_limit, length: length_of(saved.road.pieces) }
-  db.rallies.put(id, Rally { ..rally, title, stages: [only] })
-  db.roads.put((id, 1), Private(id, SavedRoad { road: saved.road }))
+  stages = saved.stages.map(it => Stage {
+    id: it.id,
+    surface: it.surface,
+    word_limit: it.word_limit,
+    length: length_of(it.road.pieces),
+  })
+
+  db.rallies.put(id, Rally { ..rally, title: saved.title, stages })
+  replace_roads(edit db, id, saved.stages)
   saved
+}
+
+fn replace_roads(edit db: State, id: Str, stages: [StageDesign]) {
+  for number in 1..=max_stages {
+    if stages.get(number - 1) is some(stage) {
+      db.roads.put((id, number), Private(id, SavedRoad { road: stage.road }))
+    } else {
+      db.roads.remove((id, number))
+    }
+  }
 }
 
 // Opening locks the design, so it has to be the one that the organizer is looking at.
 export mutation open(user: User, edit db: State, id: Text, seen: Seen<Design>) {
   rally = access.rally_to_build(db, user, id)
   seen.check_unchanged(design_of(db, user, id))
-  if rally.stages[0].length == 0 {
+  if rally.stages.find_where(stage => stage.length == 0) is some(at) {
+    if rally.stages.size > 1 { fail calls.invalid("Stage {at + 1} has no road.") }
     fail calls.invalid("Add a piece of road before you open the rally.")
   }
 
@@ -47,5 +77,5 @@ export mutation delete(user: User, edit db: State, id: Text, seen: Seen<Design>)
   _ = access.rally_to_build(db, user, id)
   seen.check_unchanged(design_of(db, user, id))
   db.rallies.remove(id)
-  db.roads.remove((id, 1))
+  replace_roads(edit db, id, [])
 }

@@ -1,6 +1,7 @@
 import test_tabs { css }
 import server/scenarios { TestClient, wait }
 import ../share/road { short_road }
+import ../share/terms { Terms }
 import ./account { joined }
 import ./main { play }
 import ./rallies
@@ -25,11 +26,14 @@ pub fn opened_rally(organizer: TestClient, built: Road = short_road()) -> Text {
 }
 
 pub fn change_of_road(from: Road, to: Road) -> Edit<Design> {
-  Edit.of(Design { terms: usual_terms(), road: from }, Design { terms: usual_terms(), road: to })
+  Edit.of(usual_design(from), usual_design(to))
 }
 
-pub fn seen_design(seen: Road) -> Seen<Design> {
-  Seen.of(Design { terms: usual_terms(), road: seen })
+pub fn seen_design(seen: Road) -> Seen<Design> { Seen.of(usual_design(seen)) }
+
+fn usual_design(only: Road) -> Design {
+  Terms { title, surface, word_limit } = usual_terms()
+  Design { title, stages: [StageDesign { id: 0, surface, word_limit, road: only }] }
 }
 
 test "a rally doesn't open without a road, or with one that its organizer hasn't seen" {
@@ -82,8 +86,7 @@ test "an organizer builds a road piece by piece, and opens the rally" {
     tab.click("Save the road")
     tab.click("Open the rally")
     tab.click("Open it")
-    expect org.send(Server.roads.design(id)).road.safe_speeds()
-      == [45, 160, 160, 160, 160, 160, 100]
+    expect org.send(Server.roads.one(id, 1)).safe_speeds() == [45, 160, 160, 160, 160, 160, 100]
     expect joined("bo").send(Server.rallies.one(id)).stages[0].length == 700
   })
 }
@@ -129,7 +132,7 @@ test "an organizer is warned before opening a rally without a change that they h
 
     tab.click("Open it without them")
     expect org.send(Server.rallies.one(id)).status == :open
-    expect org.send(Server.roads.design(id)).road == short_road()
+    expect org.send(Server.roads.one(id, 1)) == short_road()
   })
 }
 

@@ -18,8 +18,9 @@ pub type UserName = Text
 
 pub type Status = building | open | over
 
-// `length` is in meters, and is all that a driver is told about the road.
-pub data Stage { surface: Surface, word_limit: WordLimit, length: Size }
+// `length` is in meters, and is all that a driver is told about the road. `id` is only for the
+// organizer's form, and everything else goes by a stage's number.
+pub data Stage { id: Int = 0, surface: Surface, word_limit: WordLimit, length: Size }
 
 pub data Rally { organizer_id: Text, title: Title, stages: List<Stage>, status: Status = :building }
   where 1 <= stages.size <= max_stages

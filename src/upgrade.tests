@@ -2,9 +2,11 @@
 import test_tabs { css }
 import server/scenarios { checkpoint, start, wait }
 import ./account { signed_in }
+import ./building { change_of_stages, three_stages }
 import ./main { play_after_old_release }
 import ./pace_notes { hand_over_notes, pin_note }
 import ./post { only_mail }
+import ./roads
 
 with scenarios, test_tabs
 
@@ -62,5 +64,18 @@ test "the pairs of an old rally play on from each turn, and finish after one run
     org.reload()
     expect org.texts(css("tbody .total")) == List.filled(4, "0:42.13")
     expect org.count(css(".crew")) == 0
+  })
+}
+
+test "only an old rally that's still being built can be given a second stage" {
+  play_on_old_data(() => {
+    org = signed_in("org")
+    tab = org.open_tab("/rallies/building/build")
+    for button in ["Add a stage", "Add a crest", "Save the stages"] { tab.click(button) }
+    expect tab.texts(css(".stage-list .facts li:first-child")) == ["0.5 km", "0.1 km"]
+    for id in ["open", "over"] {
+      expect org.send(Server.roads.save(id, change_of_stages(id, org, three_stages()))) fails e
+        and e.message.contains("has already opened")
+    }
   })
 }

@@ -11,6 +11,7 @@ import ./people_screen
 import ./rally_screen
 import ./replay_screen
 import ./reset_screens
+import ./stage_screen
 import ./welcome { Welcome }
 
 // The page's settings, which an ordinary app leaves as they are.

@@ -6,13 +6,15 @@ import router
 import extra/sortable { Sortable }
 import widgets/dialog
 import ../../share/road { Kind, Piece, Road, length_of, longest_road }
-import ../../share/terms { Surface, Terms }
+import ../../share/terms { Surface }
 import ../../src/rallies
-import ../../src/roads
+import ../../src/roads { Design, StageDesign }
 import ./kind_icon { KindIcon }
 import ./layout { Field, Shell }
 import ./rally_header { RallyHeader }
 import ./road_map { RoadMap }
+import ./stage_order { AddStageButton, StageOrder, new_id }
+import ./stages { has_stages }
 import ./surprise { surprise_road }
 import ./wording { kilometers }
 
@@ -20,60 +22,93 @@ view BuildScreen(id: Text) at "/rallies/{id}/build" in Shell {
   live rally = await Server.rallies.one(id)
   live design = await Server.roads.design(id)
 
-  <RallyHeader rally={@rally} part="Build the road"/>
+  <RallyHeader
+    rally={@rally}
+    part={if has_stages(@rally) { "Build the stages" } else { "Build the road" }}
+  />
   if @rally.status == :building {
     <DesignForm id={id} design={@design}/>
+  } else if has_stages(@rally) {
+    <p class="alert">"This rally has opened, so its stages can't be changed."</p>
   } else {
     <p class="alert">"This rally has opened, so its road can't be changed."</p>
   }
 }
 
-view DesignForm(id: Text, design: roads.Design) {
+view DesignForm(id: Text, design: Design) {
   var draft = Draft.of(design)
+  var chosen_id: Int? = none
 
-  // A piece is left off the map while one of its fields doesn't fit.
-  live pieces = @draft.road.pieces.filter_map(piece => piece.value())
-  live length = length_of(@pieces)
+  // The first stage is shown until another is chosen, and again if that one goes.
+  live at = @draft.stages.find_where(stage => stage.id.value() == @chosen_id) else 0
+  live is_staged = @draft.stages.size > 1
 
   <form
     class="whole-width"
     edits={edit @draft}
     key={id}
     on.submit={
+      // A field that doesn't fit stops the form, so it mustn't be on a stage that's out of sight.
+      unfit = @draft.stages.find_where(stage => stage.value() is none)
+      if unfit is some(i) { @chosen_id = @draft.stages[i].id.value() }
       await Server.roads.save(id, form)
       router.push("/rallies/{id}")
     }
   >
     <drafts.Autosave name="design"/>
-    <TermsFields terms={edit @draft.terms}/>
-    <div class="workbench">
-      <div class="stack">
-        <PieceList road={edit @draft.road}/>
-        <AddButtons road={edit @draft.road}/>
+    if @is_staged {
+      <Field label="Name" value={edit @draft.title} required/>
+      <StageOrder design={edit @draft} chosen={@at} on.choose={@chosen_id = value}/>
+      <AddStageButton design={edit @draft} on.add={@chosen_id = value}/>
+      <h2>"Stage {@at + 1}"</h2>
+    }
+    for i, stage in @draft.stages if i == @at {
+      <div class="columns terms">
+        if not @is_staged { <Field label="Name" value={edit @draft.title} required/> }
+        <TermsFields stage={edit @draft.stages[i]}/>
       </div>
-      <div class="stack stays">
-        <RoadMap pieces={@pieces} surface={@draft.terms.surface.value() else design.terms.surface}/>
-        <div class="row">
-          <output class.danger={@length > longest_road}>
-            "{kilometers(@length)} of at most {kilometers(longest_road)}"
-          </output>
-          <button class="primary end">"Save the road"</button>
-        </div>
-      </div>
-    </div>
+      <RoadFields road={edit @draft.stages[i].road} surface={stage.surface.value() else :gravel}>
+        <button class="primary end">
+          if @is_staged { "Save the stages" } else { "Save the road" }
+        </button>
+      </RoadFields>
+    }
+    if not @is_staged {
+      <AddStageButton design={edit @draft} on.add={@chosen_id = value}/>
+    }
   </form>
 }
 
-view TermsFields(edit terms: Draft<Terms>) {
-  <div class="columns terms">
-    <Field label="Name" value={edit @terms.title} required/>
-    <label>
-      "Surface"
-      <select value={edit @terms.surface}>
-        for surface in Surface.all { <option value={surface.name}>{surface.label}</option> }
-      </select>
-    </label>
-    <Field label="Words for each navigator" type="number" value={edit @terms.word_limit} required/>
+view TermsFields(edit stage: Draft<StageDesign>) {
+  <label>
+    "Surface"
+    <select value={edit @stage.surface}>
+      for surface in Surface.all { <option value={surface.name}>{surface.label}</option> }
+    </select>
+  </label>
+  <Field label="Words for each navigator" type="number" value={edit @stage.word_limit} required/>
+}
+
+// `children` is the button that saves.
+view RoadFields(edit road: Draft<Road>, surface: Surface, children: view()) {
+  // A piece is left off the map while one of its fields doesn't fit.
+  live pieces = @road.pieces.filter_map(piece => piece.value())
+  live length = length_of(@pieces)
+
+  <div class="workbench">
+    <div class="stack">
+      <PieceList road={edit @road}/>
+      <AddButtons road={edit @road}/>
+    </div>
+    <div class="stack stays">
+      <RoadMap pieces={@pieces} surface={surface}/>
+      <div class="row">
+        <output class.danger={@length > longest_road}>
+          "{kilometers(@length)} of at most {kilometers(longest_road)}"
+        </output>
+        children()
+      </div>
+    </div>
   </div>
 }
 
@@ -163,8 +198,6 @@ view AddButtons(edit road: Draft<Road>) {
     </button>
   </div>
 }
-
-fn new_id() -> Int { Random.below(1 << 50) }
 
 fn usual_piece(kind: Kind, id: Int) -> Piece {
   match kind {

@@ -3,14 +3,14 @@ import icons { Icon }
 import ../../src/pairs { Crew }
 import ../../src/rallies { Summary }
 import ../../src/roads
-import ../../src/standings { Standing }
+import ../../src/standings
 import ./layout { Shell }
 import ./next_step { CloseButton, NextStep }
 import ./opening { Opening }
 import ./pair_list { PairList }
-import ./rally_header { RallyHeader }
-import ./road_map { RoadMap }
-import ./standings_table { StandingsTable }
+import ./rally_header { RallyHeader, StageFacts }
+import ./stage_screen { Standings, TheRoad }
+import ./stages { has_stages, stage_path }
 
 view RallyScreen(id: Text) at "/rallies/{id}" in Shell {
   live rally = await Server.rallies.one(id)
@@ -20,25 +20,33 @@ view RallyScreen(id: Text) at "/rallies/{id}" in Shell {
   <RallyHeader rally={@rally}>
     if @rally.may_close { <CloseButton rally={@rally}/> }
   </RallyHeader>
-  if @rally.status != :building {
+  if @rally.status == :building {
+    <Unopened id={id}/>
+  } else {
     <NextStep rally={@rally}/>
-    if @ranked is some(standings) and not standings.is_empty() {
-      <Standings rally={@rally} standings={standings}/>
+    if not has_stages(@rally) and @ranked is some(standings) and not standings.is_empty() {
+      <Standings rally={@rally} stage={@rally.stages[0]} standings={standings}/>
     }
     <Entries rally={@rally} crews={@crews} is_sealed={@ranked is none}/>
   }
-  if @rally.stages[0].may_see_road { <TheRoad rally={@rally}/> }
+  if has_stages(@rally) {
+    <StageList rally={@rally}/>
+  } else if @rally.status != :building and @rally.stages[0].may_see_road {
+    <TheRoad id={id} stage={@rally.stages[0]}/>
+  }
 }
 
-view Standings(rally: Summary, standings: [Standing]) {
+view StageList(rally: Summary) {
   <section>
-    <h2>
-      if rally.status == :over { "Final standings" } else { "Standings so far" }
-    </h2>
-    if rally.stages[0].may_see_replays {
-      <p class="muted">"Choose a pair to watch their replay."</p>
-    }
-    <StandingsTable rally={rally} stage={rally.stages[0]} standings={standings}/>
+    <h2>"Stages"</h2>
+    <ol class="stage-list">
+      for stage in rally.stages {
+        <li class="card on-{stage.surface.name}">
+          <h3><a href={stage_path(rally, stage.number)}>"Stage {stage.number}"</a></h3>
+          <ul class="facts"><StageFacts stage={stage}/></ul>
+        </li>
+      }
+    </ol>
   </section>
 }
 
@@ -77,17 +85,8 @@ view Entries(rally: Summary, crews: [Crew], is_sealed: Bool) {
   }
 }
 
-view TheRoad(rally: Summary) {
-  live loaded = Server.roads.design(rally.id)
+view Unopened(id: Text) {
+  live loaded = Server.roads.design(id)
 
-  design = @loaded else return
-
-  if rally.status == :building {
-    <Opening id={rally.id} design={design}/>
-  } else {
-    <section>
-      <h2>"The road"</h2>
-      <RoadMap pieces={design.road.pieces} surface={design.terms.surface}/>
-    </section>
-  }
+  if @loaded is some(design) { <Opening id={id} design={design}/> }
 }
