@@ -46,6 +46,7 @@ fieldset[name=code] { display: contents }
 
 .next-step { display: flex; flex-wrap: wrap; align-items: center; justify-content: space-between; gap: 1rem; border-inline-start: 4px solid var(--primary) }
 .next-step > :first-child { flex: 1 1 18rem }
+.next-step .caption { color: var(--primary); font-weight: 700 }
 .next-step h2, .next-step p { margin: 0 }
 .next-step p { margin-top: 0.25rem; color: var(--muted-foreground) }
 

@@ -1,6 +1,7 @@
 // Forming pairs. People take their own seats, and the organizer admits each full pair.
 import calls { Seen }
 import server/backend { Request, Tx, User }
+import ../share/terms { StageNumber }
 import ./access
 import ./account
 import ./post
@@ -9,13 +10,14 @@ import ./state { Pair, Seat, Turn, State, database }
 // The id tells apart two people who have the same name.
 pub data Player { id: Text, name: Text }
 
-pub data Crew { key id: Text, navigator: Player?, driver: Player?, turn: Turn }
+pub data Crew { key id: Text, navigator: Player?, driver: Player?, stage: StageNumber, turn: Turn }
 
 pub fn crew(db: State, id: Str, pair: Pair) -> Crew {
   Crew {
     id,
     navigator: pair.navigator_id.map(it => Player { id: it, name: account.name_of(db, it) }),
     driver: pair.driver_id.map(it => Player { id: it, name: account.name_of(db, it) }),
+    stage: pair.stage,
     turn: pair.turn,
   }
 }

@@ -8,6 +8,7 @@ import ./how_to_play { HowToPlay }
 import ./layout { Field, Shell }
 import ./past_rallies { PastRallies }
 import ./rally_header { Facts }
+import ./stages { has_stages, stage_in_play }
 import ./step_words { headline, is_your_move }
 
 view HomeScreen() at "/" in Shell {
@@ -57,11 +58,13 @@ view RallyCard(rally: Summary) {
         class.primary={is_your_move(rally.step)}
         class.success={rally.step == :enter}
       >
+        if stage_in_play(rally) is some(number) { "Stage {number} · " }
         {headline(rally.step)}
       </span>
       if rally.progress.admitted > 0 {
         <small class="muted end">
-          "{rally.progress.finished} of {rally.progress.admitted} driven"
+          "{rally.progress.finished} of {rally.progress.admitted} "
+          if has_stages(rally) { "finished" } else { "driven" }
         </small>
       }
     </div>

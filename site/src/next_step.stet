@@ -4,13 +4,14 @@ import widgets/dialog
 import ../../src/pairs
 import ../../src/rallies { Summary }
 import ../../src/steps { Step }
-import ./stages { stage_path }
+import ./stages { has_stages, stage_in_play, stage_path }
 import ./step_words { address_warning, advice, headline }
 
-// `children` are the buttons.
-pub view StepCard(step: Step, children: view()) {
+// `caption` goes above the headline, and `children` are the buttons.
+pub view StepCard(step: Step, caption: Text? = none, children: view()) {
   <div class="card next-step">
     <div>
+      if caption is some(words) { <small class="caption">{words}</small> }
       <h2>{headline(step)}</h2>
       <p>{advice(step)}</p>
       if step == :enter { <p>{address_warning}</p> }
@@ -21,8 +22,17 @@ pub view StepCard(step: Step, children: view()) {
 
 pub view NextStep(rally: Summary) {
   live path = stage_path(rally, rally.own_stage else 1)
+  live in_play = stage_in_play(rally)
 
-  <StepCard step={rally.step}>
+  <StepCard
+    step={rally.step}
+    caption={@in_play.map(number => "Stage {number} of {rally.stages.size}")}
+  >
+    if @in_play is some(number) and number > 1 and rally.pair_id is some(pair_id) {
+      <a class="button" href="{stage_path(rally, number - 1)}/replays/{pair_id}">
+        "Watch your stage {number - 1} replay"
+      </a>
+    }
     match rally.step {
       :enter => {
         <button on.click={await Server.pairs.start(rally.id, :navigator)}>
@@ -37,7 +47,13 @@ pub view NextStep(rally: Summary) {
       :drive => <a class="button primary" href="{@path}/drive">"Read the notes and drive"</a>
       :await_run => <a class="button" href="{@path}/notes">"Read your notes"</a>
       :review => if rally.pair_id is some(pair_id) {
-        <a class="button primary" href="{@path}/replays/{pair_id}">"Watch your replay"</a>
+        <a class="button primary" href="{@path}/replays/{pair_id}">
+          if has_stages(rally) {
+            "Watch your stage {rally.stages.size} replay"
+          } else {
+            "Watch your replay"
+          }
+        </a>
       }
       else => {}
     }
@@ -49,10 +65,11 @@ pub view CloseButton(rally: Summary) {
 
   fn close() {
     left = rally.progress.admitted - rally.progress.finished
+    extent = if has_stages(rally) { "every stage" } else { "yet" }
     detail = if left == 0 {
       "Nobody else will be able to enter, and it can't be opened again."
     } else {
-      "{left.with_noun("pair hasn't", "pairs haven't")} driven yet, and won't be able to."
+      "{left.with_noun("pair hasn't", "pairs haven't")} driven {extent}, and won't be able to."
     }
 
     if await dialog.confirm(

@@ -6,6 +6,7 @@ import widgets/dialog
 import ../../src/pairs { Crew, Player }
 import ../../src/rallies { Summary }
 import ../../src/state { Turn }
+import ./stages { has_stages }
 import ./step_words { address_warning }
 
 pub view PairList(rally: Summary, crews: [Crew]) {
@@ -76,7 +77,7 @@ view PairRow(rally: Summary, crew: Crew, addresses: Map<Text, Text> = Map()) {
         </button>
         <small class="muted">{address_warning}</small>
       } else {
-        <span class="badge">{state_of(crew.turn, @is_full, rally.status == :over)}</span>
+        <span class="badge">{progress_of(rally, crew, @is_full)}</span>
       }
     </div>
   </li>
@@ -84,6 +85,16 @@ view PairRow(rally: Summary, crew: Crew, addresses: Map<Text, Text> = Map()) {
 
 fn address_of(player: Player?, addresses: Map<Text, Text>) -> Text? {
   addresses.get(try player?.id)
+}
+
+fn progress_of(rally: Summary, crew: Crew, is_full: Bool) -> Text {
+  state = state_of(crew.turn, is_full, rally.status == :over)
+  if not has_stages(rally) or crew.turn is :forming | :finished { return state }
+  if rally.status == :over {
+    "Stopped on stage {crew.stage}"
+  } else {
+    "Stage {crew.stage} · {state}"
+  }
 }
 
 table state_of(turn: Turn, is_full: Bool, is_over: Bool) -> Str {

@@ -10,7 +10,7 @@ import ./opening { Opening }
 import ./pair_list { PairList }
 import ./rally_header { RallyHeader, StageFacts }
 import ./stage_screen { Standings, TheRoad }
-import ./stages { has_stages, stage_path }
+import ./stages { has_run, has_stages, stage_path }
 
 view RallyScreen(id: Text) at "/rallies/{id}" in Shell {
   live rally = await Server.rallies.one(id)
@@ -27,7 +27,7 @@ view RallyScreen(id: Text) at "/rallies/{id}" in Shell {
     if not has_stages(@rally) and @ranked is some(standings) and not standings.is_empty() {
       <Standings rally={@rally} stage={@rally.stages[0]} standings={standings}/>
     }
-    <Entries rally={@rally} crews={@crews} is_sealed={@ranked is none}/>
+    <Entries rally={@rally} crews={@crews}/>
   }
   if has_stages(@rally) {
     <StageList rally={@rally}/>
@@ -50,19 +50,20 @@ view StageList(rally: Summary) {
   </section>
 }
 
-// The pairs that aren't in the standings. One that was never admitted took no part in a rally
-// that's over.
-view Entries(rally: Summary, crews: [Crew], is_sealed: Bool) {
+// The pairs that aren't in the last stage's standings. One that was never admitted took no part in
+// a rally that's over.
+view Entries(rally: Summary, crews: [Crew]) {
+  live first_sealed = rally.stages.first_where(stage => not stage.may_see_times)?.number
   live unranked = crews.filter(crew => match crew.turn {
     :forming => rally.status == :open
     :writing | :driving => true
-    :finished => is_sealed
+    :finished => @first_sealed is not none
   })
 
   if not @unranked.is_empty() {
     <section>
       <h2>
-        if is_sealed {
+        if @first_sealed is not none {
           "Pairs"
         } else if rally.status == :open {
           "Still to drive"
@@ -70,10 +71,14 @@ view Entries(rally: Summary, crews: [Crew], is_sealed: Bool) {
           "Also entered"
         }
       </h2>
-      if is_sealed and rally.progress.finished > 0 {
+      if @first_sealed is some(number) and has_run(crews, number) {
         <p class="muted row">
           <Icon name={icons.lock}/>
-          "Times are sealed until your own run is in, or the rally is over."
+          if has_stages(rally) {
+            "A stage's times are sealed until your own run on it is in, or the rally is over."
+          } else {
+            "Times are sealed until your own run is in, or the rally is over."
+          }
         </p>
       }
       <PairList rally={rally} crews={@unranked}/>

@@ -1,5 +1,6 @@
 // What the screens need to know of a rally's stages. A rally with only one doesn't speak of them.
 import ../../share/terms { StageNumber }
+import ../../src/pairs { Crew }
 import ../../src/rallies { StageSummary, Summary }
 import ../../src/steps { Step }
 
@@ -17,4 +18,13 @@ pub fn stage_path(rally: Summary, number: StageNumber) -> Href {
 // Where a player stands on one stage, which their pair may have left behind.
 pub fn step_on(rally: Summary, number: StageNumber) -> Step {
   if rally.own_stage is some(own) and number < own { :review } else { rally.step }
+}
+
+// The stage that the user's pair is on, unless it has finished or the rally has only one.
+pub fn stage_in_play(rally: Summary) -> StageNumber? {
+  if has_stages(rally) and rally.step != :review { rally.own_stage } else { none }
+}
+
+pub fn has_run(crews: [Crew], number: StageNumber) -> Bool {
+  crews.any(crew => crew.stage > number or crew.turn == :finished)
 }

@@ -1,0 +1,192 @@
+// Playing a rally of several stages.
+import calls { Edit, Seen }
+import tasks
+import test_tabs { css }
+import server/scenarios { TestClient, wait }
+import ../share/car { Speed }
+import ../share/notes { Note }
+import ../share/terms { StageNumber }
+import ./account { joined }
+import ./building { opened_stages, three_stages }
+import ./main { play }
+import ./pace_notes { hand_over_notes, pin_note }
+import ./pairs { Cast, admit_newest, form_pair }
+import ./rallies { close_rally }
+import ./roads { StageDesign }
+import ./runs
+
+with scenarios, test_tabs
+
+// Admits a pair whose partners are named after it, as a1 and a2 are after "a".
+pub fn admitted_pair(id: Str, org: TestClient, name: Str) -> Cast {
+  (nav, dri) = (joined("{name}1"), joined("{name}2"))
+  form_pair(id, nav, dri)
+  admit_newest(id, org)
+  Cast { id, org, nav, dri }
+}
+
+// Opens a rally with these stages, and admits the pair "a".
+pub fn staged_cast(stages: List<StageDesign> = three_stages()) -> Cast {
+  org = joined("org")
+  admitted_pair(opened_stages(org, stages), org, "a")
+}
+
+pub fn brief(cast: Cast, stage: StageNumber) {
+  pin_note(cast.id, cast.nav, 0, "go {stage}", stage: stage)
+  hand_over_notes(cast.id, cast.nav, stage: stage)
+}
+
+// Returns the pair's id.
+pub fn play_stage(cast: Cast, stage: StageNumber, plan: List<Speed>) -> ignorable Text {
+  brief(cast, stage)
+  cast.dri.send(Server.runs.commit(cast.id, stage, plan))
+}
+
+pub fn roads_shown(id: Str, client: TestClient) -> List<Int> {
+  [1, 2, 3].filter(stage => client.post_call(Server.roads.one(id, stage)).status() != 403)
+}
+
+test "a run takes a pair to the next stage, which has its own road, words and hand-over" {
+  play(() => {
+    cast = staged_cast()
+    Cast { id, nav, dri, .. } = cast
+    expect roads_shown(id, nav) == [1] and roads_shown(id, dri).is_empty()
+    for stage in [2, 3] {
+      expect pin_note(id, nav, 0, "go", stage: stage) fails e and e.kind is :forbidden
+    }
+
+    pair_id = play_stage(cast, 1, [100])
+    expect roads_shown(id, nav) == [1, 2] and roads_shown(id, dri) == [1]
+    expect dri.send(Server.runs.replay(id, 1, pair_id)).run.total == 718
+    expect pin_note(id, nav, 0, "1 2 3 4 5 6 7 8 9 10 11", stage: 2) fails e
+      and e.message == "That's 1 word more than you have left."
+    pin_note(id, nav, 199, "1 2 3 4 5 6 7 8 9 10", stage: 2)
+    expect dri.send(Server.runs.commit(id, 2, [70, 60])) fails e
+      and e.message == "The notes haven't been handed over yet."
+
+    hand_over_notes(id, nav, stage: 2)
+    expect dri.send(Server.runs.commit(id, 3, [50])) fails e and e.kind is :forbidden
+    _ = dri.send(Server.runs.commit(id, 2, [70, 60]))
+    second = copy dri.send(Server.runs.replay(id, 2, pair_id)).run
+    expect second.total == 2_055 and second.penalties() == 600 and second.readings[0] == 0
+  })
+}
+
+test "a pair plays every stage through the page, and everyone sees which it's on" {
+  play(() => {
+    Cast { id, nav, dri, .. } = staged_cast()
+    (navigator, driver) = (nav.open_tab("/rallies/{id}"), dri.open_tab("/"))
+    onlooker = joined("bo").open_tab("/rallies/{id}")
+    for i, total in ["0:08.13", "0:14.97", "0:16.48"] {
+      stage = "Stage {i + 1}"
+      expect onlooker.texts(css(".crew .badge")) == ["{stage} · Writing notes"]
+      expect onlooker.has_text(css("main"), "times are sealed") == (i > 0)
+      expect navigator.texts(css(".next-step .caption")) == ["{stage} of 3"]
+      expect navigator.is_visible("Watch your stage {i} replay") == (i > 0)
+      for button in ["Write the notes", "Pin a note at 0 m"] { navigator.click(button) }
+      navigator.type("Note", stage)
+      navigator.click("Pin it")
+      expect navigator.is_visible(if i == 1 { "8 of 10 words left" } else { "3 of 5 words left" })
+      for button in ["Hand over", "Hand them over"] { navigator.click(button) }
+
+      driver.visit("/")
+      expect driver.texts(css(".rally-card .badge")) == ["{stage} · Your turn to drive"]
+      for link in ["Col de Turini", "Read the notes and drive"] { driver.click(link) }
+      expect driver.texts(css(".slip-text")) == [stage]
+      for button in ["Commit the run", "Drive it"] { driver.click(button) }
+      expect driver.texts(css(".stats dd"))[0] == total and driver.is_visible("{stage} of 3")
+      wait(5s)
+    }
+
+    expect onlooker.texts(css(".crew .badge")) == ["Finished"]
+    navigator.click("Watch your stage 3 replay")
+    expect navigator.texts(css(".stats dd"))[0] == "0:16.48"
+  })
+}
+
+test "a run on any stage keeps a closed rally listed" {
+  play(() => {
+    cast = staged_cast()
+    play_stage(cast, 1, [100])
+    close_rally(cast.id, cast.org)
+    expect pin_note(cast.id, cast.nav, 0, "go", stage: 2) fails e
+      and e.message == "This rally is over."
+    tab = joined("bo").open_tab("/")
+    expect tab.texts(css("tbody td"))
+      == ["Col de Turini", "org", "Tarmac, Gravel, Snow", "0.4 km", "0"]
+    tab.click("Col de Turini")
+    expect tab.texts(css(".crew .badge")) == ["Stopped on stage 2"]
+  })
+}
+
+// ## Screens that are out of date
+// The stages are alike, so whatever was meant for the first would fit the second.
+
+fn twin_stages() -> List<StageDesign> { [1, 2].map(id => StageDesign { ..three_stages()[0], id }) }
+
+const locked = "The notes have been handed over, so they're locked."
+const spent = "You've already driven your one run."
+
+test "notes and speeds from a tab that's still on stage 1 don't land on stage 2" {
+  play(() => {
+    cast = staged_cast(twin_stages())
+    Cast { id, nav, dri, .. } = cast
+    first: Text = each("/rallies/{id}/stages/1", "/rallies/{id}")
+    old_notes = nav.open_tab("{first}/notes")
+    old_notes.click("Pin a note at 0 m")
+    old_notes.type("Note", "stale")
+    old_notes.set_network(:offline)
+    brief(cast, 1)
+    old_speeds = dri.open_tab("{first}/drive")
+    old_speeds.type("Speed for 0–100 m", "45")
+    old_speeds.click("Commit the run")
+    wait(2s)
+    old_speeds.set_network(:offline)
+
+    pair_id = dri.send(Server.runs.commit(id, 1, [100]))
+    old_notes.click("Pin it")
+    old_notes.set_network(:ok)
+    wait(20s)
+    expect old_notes.screen().contains(locked) and nav.send(Server.pace_notes.own(id, 2)).is_empty()
+    expect old_notes.count(css(".road-book button")) == 0
+
+    brief(cast, 2)
+    old_speeds.click("Drive it")
+    old_speeds.set_network(:ok)
+    wait(20s)
+    expect old_speeds.screen().contains(spent) and not old_speeds.is_visible("Commit the run")
+    expect dri.send(Server.runs.replay(id, 1, pair_id)).run.total == 718
+    old_speeds.click("Read the notes and drive")
+    expect old_speeds.is_visible("Stage 2 of 2") and old_speeds.value("Speed for 0–100 m") == ""
+  })
+}
+
+test "a change or a hand-over that was meant for stage 1 leaves stage 2 alone" {
+  play(() => {
+    cast = staged_cast(twin_stages())
+    Cast { id, nav, .. } = cast
+    play_stage(cast, 1, [100])
+    pin_note(id, nav, 0, "go 1", stage: 2)
+    pinned = nav.send(Server.pace_notes.own(id, 2))
+    change = Edit.of(pinned[0].note, Note { at: 0, text: "stop" })
+    expect nav.send(Server.pace_notes.reword(id, 1, pinned[0].id, change)) fails e
+      and e.message == locked
+    expect nav.send(Server.pace_notes.remove(id, 1, Seen.of(pinned[0]))) fails e
+      and e.message == locked
+    expect nav.send(Server.pace_notes.hand_over(id, 1, Seen.of(pinned))) fails e
+      and e.message == locked
+    expect nav.send(Server.pace_notes.own(id, 2)) == pinned
+  })
+}
+
+test "runs that are committed at once move a pair on by one stage" {
+  play(() => {
+    cast = staged_cast(twin_stages())
+    brief(cast, 1)
+    replies =
+      tasks.map_index(4, i => cast.dri.post_call(Server.runs.commit(cast.id, 1 + i % 2, [100])))
+    after = cast.dri.send(Server.rallies.one(cast.id))
+    expect replies.count(reply => reply.status() == 200) == 1
+    expect after.own_stage == 2 and after.step == :await_notes
+  })
+}
