@@ -6,6 +6,7 @@ import smtp
 import server/backend { Tx }
 import server/jobs
 import server/mail
+import ../share/terms { StageNumber }
 import ./mail_settings { Mailer }
 import ./state { Pair, database }
 
@@ -15,7 +16,7 @@ pub table News | subject: Str {
   driven       | "Your driver has finished"
 }
 
-data Letter { to: Text, rally_id: Text, news: News }
+data Letter { to: Text, rally_id: Text, news: News, stage: StageNumber = 1 }
 
 Letter is Json { is_saved = true }
 
@@ -26,11 +27,12 @@ Letters is jobs.Queue {
   Value = Letter
 }
 
-// Call this in the change that moves a pair on, so that a crash can't lose the mail.
+// Call this in the change that moves a pair on, so that a crash can't lose the mail. `pair` is as
+// it was before that.
 pub fn tell_partner(edit tx: Tx, rally_id: Str, pair: Pair, news: News) {
   partner = if news == :handed_over { pair.driver_id } else { pair.navigator_id }
   to = partner else panic("an admitted pair is full")
-  Letters {}.add(edit tx, to, Letter { to, rally_id, news })
+  Letters {}.add(edit tx, to, Letter { to, rally_id, news, stage: pair.stage })
 }
 
 // Sends the letters until the server stops. account_mail.stet logs what's wrong with the settings.
@@ -52,12 +54,25 @@ fn send(mailer: Mailer, site_url: Href, letter: Letter, key: Str) {
   address = smtp.Address.parse_international(member.name)
     else fail jobs.give_up(error.other("a member's address can't be mailed"))
   link: Href = "{site_url}/rallies/{letter.rally_id}"
+  subject = subject_of(letter, rally.stages.size)
   message = smtp.Mail {
     sender: smtp.Mailbox { name: "Pace Notes by Post", address: mailer.sender },
     to: [smtp.Mailbox { name: "", address }],
-    subject: letter.news.subject,
-    text: "{letter.news.subject}, in {rally.title}.\n\n{link}\n",
+    subject,
+    text: "{subject}, in {rally.title}.\n\n{link}\n",
   }
 
   with mail.Transport = mailer.relay { jobs.require_sent(mail.try_send(key, message)) }
+}
+
+fn subject_of(letter: Letter, stage_count: Int) -> Text {
+  if stage_count == 1 { return letter.news.subject }
+  stage = letter.stage
+  match letter.news {
+    :admitted => "Stage {stage}'s road is ready for your notes"
+    :handed_over => "Your pace notes for stage {stage} have arrived"
+    :driven if stage < stage_count =>
+      "Stage {stage} is driven, and stage {stage + 1}'s road is ready for your notes"
+    :driven => "Stage {stage} is driven, and your pair has finished"
+  }
 }

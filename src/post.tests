@@ -1,7 +1,10 @@
 import server/scenarios { Checkpoint, checkpoint, last_as_reply, wait }
+import ./account { joined }
+import ./building { opened_stages }
 import ./main { play }
 import ./pace_notes { hand_over_notes, pin_note }
-import ./pairs { Cast, admit_newest, formed_cast }
+import ./pairs { Cast, admit_newest, form_pair, formed_cast }
+import ./playing { play_stage }
 import ./runs { steady }
 
 with scenarios
@@ -30,5 +33,29 @@ test "each partner is mailed a link when it's their turn, and nothing more" {
     before_run = checkpoint()
     _ = dri.send(Server.runs.commit(id, 1, steady))
     expect only_mail(before_run, "nav") == ["Your driver has finished, in Col de Turini.", link]
+  })
+}
+
+test "each mail names its stage, and the one after a run says when the next road is ready" {
+  play(() => {
+    (org, nav, dri) = (joined("org"), joined("nav"), joined("dri"))
+    id = opened_stages(org)
+    form_pair(id, nav, dri)
+    (link, before_admission) = ("https://app.example/rallies/{id}", checkpoint())
+    admit_newest(id, org)
+    expect only_mail(before_admission, "nav")
+      == ["Stage 1's road is ready for your notes, in Col de Turini.", link]
+
+    for (stage, sections, news) in [
+      (1, 1, "Stage 1 is driven, and stage 2's road is ready for your notes"),
+      (2, 2, "Stage 2 is driven, and stage 3's road is ready for your notes"),
+      (3, 1, "Stage 3 is driven, and your pair has finished"),
+    ] {
+      before_stage = checkpoint()
+      play_stage(Cast { id, org, nav, dri }, stage, steady[..sections].list())
+      expect only_mail(before_stage, "dri")
+        == ["Your pace notes for stage {stage} have arrived, in Col de Turini.", link]
+      expect only_mail(before_stage, "nav") == ["{news}, in Col de Turini.", link]
+    }
   })
 }
