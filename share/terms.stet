@@ -17,9 +17,11 @@ pub const max_stages = 6
 
 pub type StageNumber = Int where 1 <= it <= max_stages
 
-// Returns 1, 2 and so on, up to `last`.
-pub fn stage_numbers(last: StageNumber) -> List<StageNumber> {
-  List.filled_by(last, i => StageNumber(i + 1))
+// Returns the numbers of the first `count` stages.
+pub fn stage_numbers(count: Size) -> List<StageNumber> {
+  require count <= max_stages
+
+  List.filled_by(count, i => StageNumber(i + 1))
 }
 
 // What a new rally starts with. The surface and the word limit are its first stage's.

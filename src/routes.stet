@@ -3,6 +3,7 @@ import server/backend
 import server/http
 import ./account
 import ./account_mail
+import ./overall
 import ./pace_notes
 import ./pairs
 import ./people
@@ -24,6 +25,7 @@ pub fn config() -> http.Config {
 // A file's add_routes serves its queries and mutations.
 pub fn add(edit router: backend.Router) {
   account.add_routes(edit router)
+  overall.add_routes(edit router)
   pace_notes.add_routes(edit router)
   pairs.add_routes(edit router)
   people.add_routes(edit router)

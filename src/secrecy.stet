@@ -3,6 +3,7 @@
 import server/backend { User }
 import server/private_rows { Private }
 import ./access
+import ./overall
 import ./pace_notes
 import ./pairs
 import ./rallies
@@ -23,6 +24,7 @@ pub type Query =
   | road(StageKey)
   | notes(StageKey)
   | standings(StageKey)
+  | overall(StageKey)
   | replay(AttemptKey)
 
 // Swapping a stage's road for any other changes nothing for someone who could still drive it, who
@@ -78,7 +80,7 @@ pub fn run_changes_no_reply(
   // allow(lost-edit): it's only there to be compared.
   other.runs.put(key, run)
   is_same = gets_same_reply(db, other, user, query)
-  spec is_public = query is :standings(_) and is_over(db, key.0)
+  spec is_public = query is :standings(_) | :overall(_) and is_over(db, key.0)
   proof_only(is_same or is_public or has_earned_replays(db, user.id, key.0, key.1))
 }
 
@@ -93,6 +95,7 @@ fn gets_same_reply(a: State, b: State, user: User, query: Query) -> ProofOnly<Bo
     :road(key) => agree(a, b, db => roads.one(user, db, key.0, key.1))
     :notes(key) => agree(a, b, db => pace_notes.own(user, db, key.0, key.1))
     :standings(key) => agree(a, b, db => standings.list(user, db, key.0, key.1))
+    :overall(key) => agree(a, b, db => overall.after(user, db, key.0, key.1))
     :replay(key) => agree(a, b, db => runs.replay(user, db, key.0, key.1, key.2))
   }
 }

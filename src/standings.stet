@@ -46,7 +46,7 @@ export query list(user: User, db: State, rally_id: Text, stage: StageNumber) -> 
 }
 
 // Equal totals share a place, and the next one skips past them.
-fn place_of(total: Int, totals: [Int]) -> Int { 1 + totals.count(other => other < total) }
+pub fn place_of(total: Int, totals: [Int]) -> Int { 1 + totals.count(other => other < total) }
 
 // Nobody is ranked behind a pair that was slower, or apart from one that was as fast.
 pub proof fn faster_is_ahead(totals: [Int], a: Int, b: Int) {
