@@ -1,15 +1,18 @@
 // The overall standings. The times are the ticket's, on `three_stages`.
-import server/scenarios { TestClient }
+import test_tabs { BrowserTab, css }
+import server/scenarios { TestClient, wait }
 import ../share/car { Speed }
+import ../share/road { Piece, Road }
 import ./account { joined }
 import ./building { opened_stages }
 import ./main { play }
 import ./pairs { Cast, form_pair }
 import ./playing { admitted_pair, play_stage, roads_shown }
 import ./rallies { close_rally }
+import ./roads { StageDesign }
 import ./runs
 
-with scenarios
+with scenarios, test_tabs
 
 table plans_of(name: Str) -> List<List<Speed>> {
   "a"  => [[100], [70, 60], [50]]
@@ -154,4 +157,129 @@ test "every pair is listed once, by its sum, with its place and its gap" (field:
   }
 
   expect rank(tallies, 2) == expected + tallies.filter(it => it.totals.size < 2)
+}
+
+// ## Through the page
+
+fn rows_on(tab: BrowserTab) -> List<Text> {
+  List.filled_by(tab.count(css(".overall tbody tr")), i => {
+    parts = ".place, .names, .own, .stage-total, .total, .gap, .unfinished"
+    tab.texts(css(".overall tbody tr:nth-child({i + 1}) :is({parts})")).join(" ")
+  })
+}
+
+fn choose(tab: BrowserTab, stage: Int) { tab.click(css("[role=tab]", text: "{stage}")) }
+
+test "the page starts at the latest standings that each may see, and offers the earlier ones" {
+  play(() => {
+    Cast { id, org, nav, dri } = three_pairs()
+    tab = org.open_tab("/rallies/{id}")
+    expect tab.is_visible("Overall standings after stage 3")
+    expect rows_on(tab) == [
+      "1 a1 & a2 0:07.18 0:20.55 0:10.93 0:38.66 –",
+      "2 b1 & b2 0:08.13 0:14.97 0:16.48 0:39.58 +0.92",
+      "c1 & c2 0:07.63 0:16.88 –",
+    ]
+
+    choose(tab, 1)
+    expect rows_on(tab) == [
+      "1 a1 & a2 0:07.18 0:07.18 –",
+      "2 c1 & c2 0:07.63 0:07.63 +0.45",
+      "3 b1 & b2 0:08.13 0:08.13 +0.95",
+    ]
+
+    for partner in [nav, dri].map(it => it.open_tab("/rallies/{id}")) {
+      expect partner.texts(css("[role=tab]")) == ["1", "2"]
+      expect rows_on(partner) == [
+        "1 b1 & b2 0:08.13 0:14.97 0:23.10 –",
+        "2 c1 & c2 You 0:07.63 0:16.88 0:24.51 +1.41",
+        "3 a1 & a2 0:07.18 0:20.55 0:27.73 +4.63",
+      ]
+    }
+
+    expect not joined("bo").open_tab("/rallies/{id}").screen().contains("Overall")
+  })
+}
+
+test "the overall standings wait for a run, and follow the latest" {
+  play(() => {
+    org = joined("org")
+    cast = admitted_pair(opened_stages(org), org, "a")
+    tab = org.open_tab("/rallies/{cast.id}")
+    expect not tab.screen().contains("Overall")
+    for i, sum in ["0:07.18", "0:27.73"] {
+      play_stage(cast, i + 1, plans_of("a")[i])
+      wait(5s)
+      expect tab.count(css("[role=tab]")) == i + 1 and tab.texts(css(".overall .total")) == [sum]
+    }
+  })
+}
+
+test "each stage has its own standings and replays" {
+  play(() => {
+    Cast { id, nav, .. } = three_pairs()
+    tab = nav.open_tab("/rallies/{id}")
+    tab.click(css(".stage-list a", text: "Stage 2"))
+    expect tab.texts(css("tbody .row-link")) == ["b1 & b2", "c1 & c2", "a1 & a2"]
+    expect tab.texts(css(".sign")) == ["160", "60"]
+    tab.click("a1 & a2")
+    expect tab.texts(css(".stats dd")) == ["0:20.55", "3 of 3", "1", "+5.58 s"]
+
+    tab.visit("/rallies/{id}/stages/3")
+    expect tab.has_text(css("main"), "times are sealed") and tab.texts(css(".sign")) == ["50"]
+  })
+}
+
+test "closing counts the pairs with a stage to go, and marks them where one is missing" {
+  play(() => {
+    Cast { id, org, .. } = three_pairs()
+    entered(id, org, "e")
+    closer = org.open_tab("/rallies/{id}")
+    closer.click("Close the rally")
+    expect closer.is_visible("2 pairs haven't driven every stage, and won't be able to.")
+    closer.click("Close it")
+
+    tab = joined("bo").open_tab("/rallies/{id}")
+    expect rows_on(tab)[2..].list()
+      == ["c1 & c2 0:07.63 0:16.88 – Did not finish", "e1 & e2 – – – Did not finish"]
+    for stage in [2, 1] {
+      choose(tab, stage)
+      expect tab.texts(css("tr:has(.unfinished) .names")) == ["e1 & e2"]
+    }
+  })
+}
+
+// Six stages of 4 km. Two pairs have driven them all, and a third has one left. Returns the second.
+pub fn longest_rally() -> Cast {
+  org = joined("org")
+  id = opened_stages(org, List.filled_by(6, i => {
+    pieces =
+      List.filled_by(40, at => Piece { id: i * 40 + at, kind: :crest, length: 100, safe_speed: 60 })
+    StageDesign { id: i, surface: :snow, word_limit: 200, road: Road { pieces } }
+  }))
+
+  casts = ["fabrizia.pons", "michele.mouton", "c"].map(name => admitted_pair(id, org, name))
+  for i, (speed, stages) in [(60, 6), (200, 6), (30, 5)] {
+    for stage in 1..=stages { play_stage(casts[i], stage, List.filled(40, Speed(speed))) }
+  }
+
+  casts[1]
+}
+
+test "with six stages, every figure is in view and unbroken on a phone and on a tablet" {
+  set_time_limit(2m)
+  play(() => {
+    Cast { id, org, nav, .. } = longest_rally()
+    close_rally(id, org)
+    tab = nav.open_tab("/rallies/{id}")
+    for width in [340, 700, 1_000] {
+      tab.resize(width, 800)
+      cells = List.filled_by(8, i => ".overall tr:nth-child(2) td:nth-child({i + 2}) > *")
+      for part in cells + ["[role=tab]:last-of-type", ".unfinished"] {
+        box = tab.bounding_box(css(part))
+        expect box.width > 0.0 and box.x >= 0.0 and box.x + box.width <= F64(width)
+        expect box.height < 50.0
+      }
+    }
+  })
 }

@@ -7,6 +7,7 @@ import ../../src/standings
 import ./layout { Shell }
 import ./next_step { CloseButton, NextStep }
 import ./opening { Opening }
+import ./overall_standings { OverallStandings }
 import ./pair_list { PairList }
 import ./rally_header { RallyHeader, StageFacts }
 import ./stage_screen { Standings, TheRoad }
@@ -24,7 +25,9 @@ view RallyScreen(id: Text) at "/rallies/{id}" in Shell {
     <Unopened id={id}/>
   } else {
     <NextStep rally={@rally}/>
-    if not has_stages(@rally) and @ranked is some(standings) and not standings.is_empty() {
+    if has_stages(@rally) {
+      <OverallStandings rally={@rally} crews={@crews}/>
+    } else if @ranked is some(standings) and not standings.is_empty() {
       <Standings rally={@rally} stage={@rally.stages[0]} standings={standings}/>
     }
     <Entries rally={@rally} crews={@crews}/>
@@ -39,6 +42,9 @@ view RallyScreen(id: Text) at "/rallies/{id}" in Shell {
 view StageList(rally: Summary) {
   <section>
     <h2>"Stages"</h2>
+    if rally.status != :building {
+      <p class="muted">"Each stage has its own standings and replays."</p>
+    }
     <ol class="stage-list">
       for stage in rally.stages {
         <li class="card on-{stage.surface.name}">

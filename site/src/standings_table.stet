@@ -50,9 +50,7 @@ pub view StandingsTable(rally: Summary, stage: StageSummary, standings: [Standin
           if line.slides == 0 { "Clean" } else { "{line.slides} (+{seconds(line.penalties)})" }
         </span>
         "total" => <strong class="total">{clock(line.total)}</strong>
-        else => <span class="gap muted">
-          if line.gap == 0 { "–" } else { "+{seconds(line.gap)}" }
-        </span>
+        else => <Gap gap={line.gap}/>
       }
     }
   </data_table.Table>
@@ -60,13 +58,26 @@ pub view StandingsTable(rally: Summary, stage: StageSummary, standings: [Standin
 }
 
 view PairCell(rally: Summary, stage: StageSummary, line: Line) {
-  <span class="pair">
-    <span class="place place-{line.place}">"{line.place}"</span>
+  <PlacedPair place={line.place} is_own={line.is_own}>
     if stage.may_see_replays {
       <a class="row-link" href="{stage_path(rally, stage.number)}/replays/{line.id}">{line.pair}</a>
     } else {
       {line.pair}
     }
-    if line.is_own { <span class="badge primary own">"You"</span> }
+  </PlacedPair>
+}
+
+// `children` is the pair's name.
+pub view PlacedPair(place: Int?, is_own: Bool, children: view()) {
+  <span class="pair">
+    if place is some(number) { <span class="place place-{number}">"{number}"</span> }
+    children()
+    if is_own { <span class="badge primary own">"You"</span> }
+  </span>
+}
+
+pub view Gap(gap: Int) {
+  <span class="gap muted">
+    if gap == 0 { "–" } else { "+{seconds(gap)}" }
   </span>
 }
