@@ -296,7 +296,7 @@ pub fn notes(db: State, user: User, key: AttemptKey) -> List<PinnedNote> {
 
 // A navigator waits for their own driver, or they could copy the notes that did best.
 pub fn may_see_replays(db: State, user: User, rally_id: Str, stage: StageNumber) -> Bool {
-  is_still_playing = db.rallies.get(rally_id)?.status == :open
+  is_still_playing = db.rallies.get(rally_id)?.status != :over
     and entry(db, user, rally_id) is some(own)
     and not own.pair.has_driven(stage)
   may_see_road(db, user, rally_id, stage) and not is_still_playing
@@ -326,17 +326,19 @@ pub fn may_see_times(db: State, user: User, rally_id: Str, stage: StageNumber) -
 // What a run came to, which says nothing of where on the road anything happened.
 pub data Score { total: Int, penalties: Int, slides: Int }
 
-pub fn score(db: State, user: User, key: AttemptKey) -> Score {
-  claim if succeeds and not is_over(db, key.0) { has_earned_replays(db, user.id, key.0, key.1) }
+// Returns none if there's no such run, or while the times are sealed.
+pub fn score(db: State, user: User, key: AttemptKey) -> Score? {
+  spec is_shown_early = result is not none and not is_over(db, key.0)
+  claim if is_shown_early { has_earned_replays(db, user.id, key.0, key.1) }
 
   // So a member can't read them first, and take a driver's seat afterwards.
-  claim if succeeds and not is_over(db, key.0) { has_earned_road(db, user.id, key.0, key.1) }
-  claim if has_yet_to_drive(db, user.id, key.0, key.1) and not is_over(db, key.0) { fails }
-  claim if awaits_own_driver(db, user.id, key.0, key.1) { fails }
-  claim if succeeds { saved_total(db, key) == result.total }
+  claim if is_shown_early { has_earned_road(db, user.id, key.0, key.1) }
+  claim if has_yet_to_drive(db, user.id, key.0, key.1) { not is_shown_early }
+  claim if awaits_own_driver(db, user.id, key.0, key.1) { result is none }
+  claim if result is some(shown) { saved_total(db, key) == shown.total }
 
-  if not may_see_times(db, user, key.0, key.1) { fail calls.forbidden("Those times are sealed.") }
-  stored = db.runs.get(key) else fail calls.not_found("That pair hasn't driven.")
+  if not may_see_times(db, user, key.0, key.1) { return none }
+  stored = try db.runs.get(key)
   driven = stored.read(private_rows.read_as(key.0))?.run else panic("a run belongs to its rally")
   Score { total: driven.total, penalties: driven.penalties(), slides: driven.slides() }
 }

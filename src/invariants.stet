@@ -33,7 +33,7 @@ pub fn lengths_are_true(before: State, after: State) -> Bool {
 }
 
 // A road needs a stage, and a stage with no road has no length.
-fn has_true_length(key: StageKey, rally: Rally?, road: Private<SavedRoad>?) -> Bool {
+pub fn has_true_length(key: StageKey, rally: Rally?, road: Private<SavedRoad>?) -> Bool {
   stage = rally?.stage(key.1)
   stored = road else return stage is none or stage?.length == 0
   stored.read(private_rows.read_as(key.0)) is some(saved)

@@ -28,6 +28,10 @@ export query after(user: User, db: State, rally_id: Text, stage: StageNumber) ->
   if not access.may_see_times(db, user, rally_id, stage) { return none }
   own_key = access.entry(db, user, rally_id)?.key
   admitted = access.pairs(db, user, rally_id).filter(((_, pair)) => pair.turn != :forming)
+  prove every it in admitted {
+    db.pairs.row((rally_id, it.0.1)) == it.1 and it.1.turn != :forming
+  }
+
   tallies = admitted.map(((key, pair)) => Tally {
     crew: crew(db, key.1, pair),
     totals: totals_of(db, user, rally_id, stage, key.1, pair),
@@ -35,6 +39,7 @@ export query after(user: User, db: State, rally_id: Text, stage: StageNumber) ->
     is_own: own_key == key,
   })
 
+  prove every it in tallies { has_own_totals(db, rally_id, stage, it.crew.id, it.totals) }
   rank(tallies, stage)
 }
 
@@ -46,14 +51,28 @@ fn totals_of(
   pair_id: Str,
   pair: Pair,
 ) -> List<Int> {
-  runs = if pair.has_driven(pair.stage) { pair.stage } else { pair.stage - 1 }
-  stage_numbers(min(runs, last))
-    .map(stage => access.score(db, user, (rally_id, stage, pair_id)).total)
+  claim result.size == min(stages_driven(pair), last)
+  claim every stage: StageNumber {
+    if stage <= result.size {
+      saved_total(db, (rally_id, stage, pair_id)) == result[stage - 1]
+    }
+  }
+
+  runs = if pair.turn == :finished { pair.stage } else { pair.stage - 1 }
+  stage_numbers(min(runs, last)).map(stage => {
+    access.score(db, user, (rally_id, stage, pair_id))?.total
+      else panic("a stage's times come with the earlier ones")
+  })
 }
 
 // Places the pairs that have `stages` totals. The rest follow, in the order that they were given.
 fn rank(tallies: [Tally], stages: Int) -> List<Tally> {
   claim is_ranked(result, stages)
+  claim every it in result {
+    any given in tallies {
+      given.crew.id == it.crew.id and identical(given.totals, it.totals)
+    }
+  }
 
   sums = tallies.filter(it => it.totals.size == stages).map(it => it.totals.sum())
   best = sums.min()
@@ -68,6 +87,11 @@ fn rank(tallies: [Tally], stages: Int) -> List<Tally> {
     Tally { ..it, placing }
   })
 
+  prove every it in placed {
+    if it.placing is some(own) { sums.has(own.sum) and own.place == place_of(own.sum, sums) }
+  }
+
+  prove is_ranked(placed, stages)
   placed.sorted_by(it => it.placing?.place else sums.size + 1)
 }
 

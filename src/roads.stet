@@ -5,6 +5,7 @@ import server/private_rows { Private }
 import ../share/road { Road, length_of }
 import ../share/terms { StageNumber, Surface, Title, WordLimit, max_stages, stage_numbers }
 import ./access
+import ./invariants
 import ./state { Rally, SavedRoad, Stage, State }
 
 // `id` stays with a stage while the organizer moves it about.
@@ -17,13 +18,18 @@ pub data Design { title: Title, stages: List<StageDesign> }
 
 fn design_of(db: State, user: User, id: Str) -> Design {
   rally = access.rally(db, user, id)
+
+  // Any refusal comes here, since secrecy.stet's proofs can't follow one out of a `map`.
+  _ = access.road(db, user, id, rally.stages.size)
   stages = stage_numbers(rally.stages.size).map(number => {
     stage = rally.stages[number - 1]
     StageDesign {
       id: stage.id,
       surface: stage.surface,
       word_limit: stage.word_limit,
-      road: access.road(db, user, id, number),
+      road: access.road(db, user, id, number) catch _ {
+        panic("the last road comes after the rest")
+      },
     }
   })
 
@@ -46,19 +52,40 @@ export mutation save(user: User, edit db: State, id: Text, change: Edit<Design>)
     length: length_of(it.road.pieces),
   })
 
+  prove every i, stage in stages {
+    stage.length == saved.stages[i].road.pieces.sum(piece => piece.length)
+  }
+
   db.rallies.put(id, Rally { ..rally, title: saved.title, stages })
   replace_roads(edit db, id, saved.stages)
+  prove every number: StageNumber {
+    invariants.has_true_length((id, number), db.rallies.row(id), db.roads.row((id, number)))
+  }
+
   saved
 }
 
 fn replace_roads(edit db: State, id: Str, stages: [StageDesign]) {
+  claim every number: StageNumber { has_road_of(db, id, number, stages) }
+
   for number in 1..=max_stages {
+    invariant every done: StageNumber {
+      if done < number { has_road_of(db, id, done, stages) }
+    }
+
     if stages.get(number - 1) is some(stage) {
       db.roads.put((id, number), Private(id, SavedRoad { road: stage.road }))
     } else {
       db.roads.remove((id, number))
     }
   }
+}
+
+spec fn has_road_of(db: State, id: Str, number: StageNumber, stages: [StageDesign]) -> Bool {
+  stored = db.roads.row((id, number)) else return number > stages.size
+  number <= stages.size
+    and stored.read(private_rows.read_as(id)) is some(saved)
+    and identical(saved.road, stages[number - 1].road)
 }
 
 // Opening locks the design, so it has to be the one that the organizer is looking at.

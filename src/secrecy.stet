@@ -65,7 +65,9 @@ pub fn notes_change_no_reply(
   )
 }
 
-// Once a rally is over, its standings tell everyone what a run came to.
+// Once a rally is over, its standings tell everyone what a run came to. The overall standings are
+// left out, since a proof can't compare a `map` inside a `map`. `overall.after` claims who gets
+// those, and just which totals they have.
 pub fn run_changes_no_reply(
   db: State,
   user: User,
@@ -80,8 +82,10 @@ pub fn run_changes_no_reply(
   // allow(lost-edit): it's only there to be compared.
   other.runs.put(key, run)
   is_same = gets_same_reply(db, other, user, query)
-  spec is_public = query is :standings(_) | :overall(_) and is_over(db, key.0)
-  proof_only(is_same or is_public or has_earned_replays(db, user.id, key.0, key.1))
+  spec is_public = query is :standings(_) and is_over(db, key.0)
+  proof_only(
+    is_same or is_public or query is :overall(_) or has_earned_replays(db, user.id, key.0, key.1)
+  )
 }
 
 fn gets_same_reply(a: State, b: State, user: User, query: Query) -> ProofOnly<Bool> {

@@ -3,7 +3,7 @@ import server/backend { User }
 import ../share/terms { StageNumber }
 import ./access { Score }
 import ./pairs { Crew, crew }
-import ./sight { saved_total }
+import ./sight { has_earned_replays, is_over, saved_total }
 import ./state { State }
 
 pub data Standing { place: Int, crew: Crew, score: Score, is_own: Bool }
@@ -21,6 +21,10 @@ export query list(user: User, db: State, rally_id: Text, stage: StageNumber) -> 
     }
   }
 
+  claim if succeeds and result is not none and not is_over(db, rally_id) {
+    has_earned_replays(db, user.id, rally_id, stage)
+  }
+
   // Each has the total of its own run, on this stage of this rally.
   claim if succeeds and result is some(shown) {
     every it in shown {
@@ -31,8 +35,14 @@ export query list(user: User, db: State, rally_id: Text, stage: StageNumber) -> 
   _ = access.stage_of(db, user, rally_id, stage)
   if not access.may_see_times(db, user, rally_id, stage) { return none }
   driven = access.pairs(db, user, rally_id).filter(((_, pair)) => pair.has_driven(stage))
-  scores =
-    driven.map(((key, pair)) => (key, pair, access.score(db, user, (rally_id, stage, key.1))))
+  scores = driven.map(
+    ((key, pair)) => (
+      key,
+      pair,
+      access.score(db, user, (rally_id, stage, key.1))
+        else panic("a pair that has driven has a run"),
+    )
+  )
   totals = scores.map(((_, _, score)) => score.total)
   own_key = access.entry(db, user, rally_id)?.key
   standings = scores.map(((key, pair, score)) => Standing {
@@ -41,6 +51,14 @@ export query list(user: User, db: State, rally_id: Text, stage: StageNumber) -> 
     score,
     is_own: own_key == key,
   })
+
+  prove every it in standings {
+    totals.has(it.score.total) and it.place == place_of(it.score.total, totals)
+  }
+
+  prove every a in standings {
+    every b in standings { (a.place < b.place) == (a.score.total < b.score.total) }
+  }
 
   standings.sorted_by(standing => standing.place)
 }
