@@ -6,10 +6,12 @@ import server/two_worlds
 import ../share/notes { Note }
 import ../share/road { short_road }
 import ./account { joined, signed_in }
+import ./building { opened_stages }
 import ./main { play }
 import ./pace_notes { hand_over_notes, pin_note }
-import ./pairs { admit_newest, form_pair, newest_crew }
+import ./pairs { Cast, admit_newest, form_pair, newest_crew }
 import ./people { invited }
+import ./playing { brief, play_stage }
 import ./rallies { close_rally }
 import ./roads { built_rally, opened_rally, seen_design }
 import ./runs { steady }
@@ -24,6 +26,7 @@ test "each route keeps users apart" with scenarios {
     :shared("/_calls/reset/*"),
     :shared("/_calls/rallies/list"),
     :shared("/_calls/rallies/one"),
+    :shared("/_calls/overall/after"),  // once a rally is over. secrecy.tests has the rest.
     :shared("/_calls/pairs/list"),
     :shared("/_calls/pairs/start"),
     :shared("/_calls/pairs/join"),
@@ -70,6 +73,7 @@ fn set_up_users(name: Str) -> Customer {
 
   // These have another organizer, or the search's replays would run into the limit on rallies.
   call_things_off(name, nav, user, dri)
+  reach_second_stage(dri, user, nav)
   Customer {
     people: [user, nav, dri],
     staff: [copy admin, copy clerk],  // They may see every user's data.
@@ -92,6 +96,14 @@ fn add_rallies(name: Str, org: TestClient, nav: TestClient, dri: TestClient) {
     hand_over_notes(id, nav)
     if turn == :finished { _ = dri.send(Server.runs.commit(id, 1, steady)) }
   }
+}
+
+fn reach_second_stage(org: TestClient, nav: TestClient, dri: TestClient) {
+  cast = Cast { id: opened_stages(org), org, nav, dri }
+  form_pair(cast.id, nav, dri)
+  admit_newest(cast.id, org)
+  play_stage(cast, 1, [60])
+  brief(cast, 2)
 }
 
 // Deletes a rally, breaks up a pair, and closes a rally before its driver's run.

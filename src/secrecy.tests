@@ -6,9 +6,12 @@ import server/two_worlds
 import ../share/notes { Note }
 import ../share/road { Piece, Road, short_road }
 import ./account { join_with_code, joined, signed_in }
+import ./building { change_of_stages, open_rally, three_stages }
 import ./main { play }
 import ./pace_notes { briefed_cast, hand_over_notes, pin_note }
 import ./pairs { Cast, admit_newest, admitted_cast, form_pair }
+import ./overall
+import ./playing { admitted_pair, brief, play_stage, staged_cast }
 import ./roads { built_rally, change_of_road, opened_rally }
 import ./runs { careful, rivals, steady }
 import ./rallies { close_rally }
@@ -39,8 +42,19 @@ fn open_either_road(
   id
 }
 
+// The test makes up calls by itself too, but may not get a rally, a stage and a pair to agree.
+fn ask_about_each_stage(id: Str, pair_id: Str, outsider: TestClient) {
+  for stage in 1..=3 {
+    _ = outsider.post_call(Server.roads.one(id, stage))
+    _ = outsider.post_call(Server.pace_notes.own(id, stage))
+    _ = outsider.post_call(Server.runs.replay(id, stage, pair_id))
+    _ = outsider.post_call(Server.standings.list(id, stage))
+    _ = outsider.post_call(Server.overall.after(id, stage))
+  }
+}
+
 test "a driver can't tell one road from another before their run" {
-  set_time_limit(5m)
+  set_time_limit(10m)
   two_worlds.run(play, worlds => {
     (org, nav, dri) = (joined("org"), joined("nav"), joined("dri"))
     id = open_either_road(edit worlds, org, [dri, joined("bo"), signed_in("admin"), anonymous()])
@@ -54,23 +68,25 @@ test "a driver can't tell one road from another before their run" {
 
 // The steady plan slides once on one road, and in every section on the other.
 test "another pair's run tells nobody who could still drive which road it was" {
-  set_time_limit(5m)
+  set_time_limit(10m)
   two_worlds.run(play, worlds => {
     (org, nav, dri, late) = (joined("org"), joined("nav"), joined("dri"), joined("late"))
     id = open_either_road(edit worlds, org, [dri, late])
     form_pair(id, nav, dri)
     admit_newest(id, org)
-    _ = rivals(Cast { id, org, nav, dri }, "bo", "cy").1.send(Server.runs.commit(id, 1, steady))
+    pair_id =
+      rivals(Cast { id, org, nav, dri }, "bo", "cy").1.send(Server.runs.commit(id, 1, steady))
 
     // Late looks with no seat, and then from one that can still be swapped for a driver's.
     _ = late.send(Server.standings.list(id, 1))
     late.send(Server.pairs.start(id, :navigator))
+    for outsider in [dri, late] { ask_about_each_stage(id, pair_id, outsider) }
   })
 }
 
 // The standings are public by then, so the rivals crawl, which scores the same on both roads.
 test "a driver who never drove can't tell one road from another once the rally is over" {
-  set_time_limit(5m)
+  set_time_limit(10m)
   two_worlds.run(play, worlds => {
     (org, nav, dri) = (joined("org"), joined("nav"), joined("dri"))
     (unbriefed, unadmitted) = (joined("unbriefed"), joined("unadmitted"))
@@ -83,9 +99,13 @@ test "a driver who never drove can't tell one road from another once the rally i
     admit_newest(id, org)
     unadmitted.send(Server.pairs.start(id, :driver))
     (_, rival) = rivals(Cast { id, org, nav, dri }, "bo", "cy")
-    _ = rival.send(Server.runs.commit(id, 1, [30, 30, 30, 30, 30]))
+    pair_id = rival.send(Server.runs.commit(id, 1, [30, 30, 30, 30, 30]))
 
     close_rally(id, org)
+    for outsider in [copy dri, unbriefed, unadmitted] {
+      ask_about_each_stage(id, pair_id, outsider)
+    }
+
     expect dri.send(Server.standings.list(id, 1))?.size == 1
     expect dri.send(Server.runs.commit(id, 1, steady)) fails e
       and e.message == "This rally is over."
@@ -93,7 +113,7 @@ test "a driver who never drove can't tell one road from another once the rally i
 }
 
 test "a finished pair's notes are kept from everyone who is still playing, or could be" {
-  set_time_limit(5m)
+  set_time_limit(10m)
   two_worlds.run(play, worlds => {
     cast = admitted_cast()
     (nav, dri) = rivals(cast, "bo", "cy")
@@ -110,14 +130,12 @@ test "a finished pair's notes are kept from everyone who is still playing, or co
 
     hand_over_notes(cast.id, cast.nav)
     pair_id = cast.dri.send(Server.runs.commit(cast.id, 1, steady))
-    for outsider in outsiders {
-      _ = outsider.post_call(Server.runs.replay(cast.id, 1, pair_id))
-    }
+    for outsider in outsiders { ask_about_each_stage(cast.id, pair_id, outsider) }
   })
 }
 
 test "a pair that hasn't driven can't tell how another pair's run went" {
-  set_time_limit(5m)
+  set_time_limit(10m)
   two_worlds.run(play, worlds => {
     cast = briefed_cast()
     (_, rival) = rivals(cast, "bo", "cy")
@@ -129,14 +147,12 @@ test "a pair that hasn't driven can't tell how another pair's run went" {
     )
 
     pair_id = rival.send(Server.rallies.one(cast.id)).pair_id else panic("they have a seat")
-    for partner in [cast.nav, cast.dri] {
-      _ = partner.post_call(Server.runs.replay(cast.id, 1, pair_id))
-    }
+    for partner in [cast.nav, cast.dri] { ask_about_each_stage(cast.id, pair_id, partner) }
   })
 }
 
 test "nobody else can tell what a navigator is writing" {
-  set_time_limit(5m)
+  set_time_limit(10m)
   two_worlds.run(play, worlds => {
     cast = admitted_cast()
     _ = worlds.secretly(
@@ -144,6 +160,57 @@ test "nobody else can tell what a navigator is writing" {
       outsiders: [cast.dri, cast.org, rivals(cast, "bo", "cy").0],
       () => cast.nav.post_call(Server.pace_notes.pin(cast.id, 1, Note { at: 0, text: "hairpin" })),
     )
+  })
+}
+
+// Once the rally is over its times are public, so A then crawls, which scores the same on both.
+test "a pair can't tell one road from another on a stage that it hasn't reached" {
+  set_time_limit(10m)
+  is_closed = each(false, true)
+  two_worlds.run(play, worlds => {
+    (org, nav, dri) = (joined("org"), joined("nav"), joined("dri"))
+    id = built_rally(org, Road {})
+    var others = three_stages()
+    others[2].road = Road { pieces: [Piece { id: 9, kind: :right, length: 100, safe_speed: 55 }] }
+    changes = [three_stages(), others].map(stages => change_of_stages(id, org, stages))
+    _ = worlds.secretly_either(
+      owner: org,
+      outsiders: [nav, dri],
+      () => org.post_call(Server.roads.save(id, changes[0])),
+      () => org.post_call(Server.roads.save(id, changes[1])),
+    )
+
+    open_rally(id, org)
+    form_pair(id, nav, dri)
+    admit_newest(id, org)
+    play_stage(Cast { id, org, nav, dri }, 1, [60])
+    a = admitted_pair(id, org, "a")
+    play_stage(a, 1, [100])
+    play_stage(a, 2, [70, 60])
+    pair_id = play_stage(a, 3, [if is_closed { 30 } else { 60 }])
+    if is_closed { close_rally(id, org) }
+    for outsider in [nav, dri] { ask_about_each_stage(id, pair_id, outsider) }
+  })
+}
+
+test "a pair that has driven one stage can't tell how another drove the later ones" {
+  set_time_limit(10m)
+  two_worlds.run(play, worlds => {
+    a = staged_cast()
+    b = admitted_pair(a.id, a.org, "b")
+    play_stage(b, 1, [60])
+    pair_id = play_stage(a, 1, [100])
+    for (stage, sections) in [(2, 2), (3, 1)] {
+      brief(a, stage)
+      _ = worlds.secretly_either(
+        owner: a.dri,
+        outsiders: [b.nav, b.dri],
+        () => a.dri.post_call(Server.runs.commit(a.id, stage, steady[..sections].list())),
+        () => a.dri.post_call(Server.runs.commit(a.id, stage, careful[..sections].list())),
+      )
+    }
+
+    for outsider in [b.nav, b.dri] { ask_about_each_stage(a.id, pair_id, outsider) }
   })
 }
 
@@ -169,7 +236,7 @@ fn seat_either_ann(edit worlds: two_worlds.Worlds, fate: Fate) {
 }
 
 test "a player's address is kept from all but the organizer, and from them once they've decided" {
-  set_time_limit(5m)
+  set_time_limit(10m)
   fate = each(Fate.all)
 
   // For these two, the outsiders would be lent Ann's own mailed code and password.
