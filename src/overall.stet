@@ -39,7 +39,6 @@ export query after(user: User, db: State, rally_id: Text, stage: StageNumber) ->
     is_own: own_key == key,
   })
 
-  prove every it in tallies { has_own_totals(db, rally_id, stage, it.crew.id, it.totals) }
   rank(tallies, stage)
 }
 
