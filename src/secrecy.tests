@@ -134,21 +134,29 @@ test "a finished pair's notes are kept from everyone who is still playing, or co
   })
 }
 
+fn drive_either_plan(edit worlds: two_worlds.Worlds, cast: Cast) {
+  (_, rival) = rivals(cast, "bo", "cy")
+  _ = worlds.secretly_either(
+    owner: rival,
+    outsiders: [cast.nav, cast.dri, joined("di")],
+    () => rival.post_call(Server.runs.commit(cast.id, 1, steady)),
+    () => rival.post_call(Server.runs.commit(cast.id, 1, careful)),
+  )
+
+  pair_id = rival.send(Server.rallies.one(cast.id)).pair_id else panic("they have a seat")
+  for partner in [cast.nav, cast.dri] { ask_about_each_stage(cast.id, pair_id, partner) }
+}
+
 test "a pair that hasn't driven can't tell how another pair's run went" {
   set_time_limit(10m)
-  two_worlds.run(play, worlds => {
-    cast = briefed_cast()
-    (_, rival) = rivals(cast, "bo", "cy")
-    _ = worlds.secretly_either(
-      owner: rival,
-      outsiders: [cast.nav, cast.dri, joined("di")],
-      () => rival.post_call(Server.runs.commit(cast.id, 1, steady)),
-      () => rival.post_call(Server.runs.commit(cast.id, 1, careful)),
-    )
-
-    pair_id = rival.send(Server.rallies.one(cast.id)).pair_id else panic("they have a seat")
-    for partner in [cast.nav, cast.dri] { ask_about_each_stage(cast.id, pair_id, partner) }
-  })
+  is_briefed = each(false, true)
+  if is_briefed {
+    // This driver can commit their own run, which is meant to show them the others.
+    own_run = ["POST /_calls/runs/commit"]
+    two_worlds.run(play, worlds => drive_either_plan(edit worlds, briefed_cast()), except: own_run)
+  } else {
+    two_worlds.run(play, worlds => drive_either_plan(edit worlds, admitted_cast()))
+  }
 }
 
 test "nobody else can tell what a navigator is writing" {
