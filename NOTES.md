@@ -1,11 +1,11 @@
 # Notes
 
 ## Open questions
-None.
+- **Is it all right that a pair can't swap the stage that it's on, even before it has notes there?** The ticket on swaps only rules out a stage with notes. But a navigator can see the road as soon as their pair reaches it, and nobody who could have seen a road ever drives it. So only a stage that's still ahead can be swapped, which is never stage 1. To allow more, a road would have to stay hidden until its navigator asks for it.
 
 ## Rules that always hold
 ### Who sees what
-This goes for each stage separately. A pair reaches stage 1 when it's admitted, and the next stage when its driver commits a run.
+This goes for each stage separately. A pair reaches stage 1 when it's admitted, and the next stage when its driver commits a run. Here and below, a navigator or a driver is whoever has that seat on the stage in question.
 
 | | A stage's road | Its notes | Its replays | Its times |
 |-|-|-|-|-|
@@ -17,7 +17,7 @@ This goes for each stage separately. A pair reaches stage 1 when it's admitted, 
 - A driver never sees a stage's road, or anyone's replay of it, before committing their run on it. One who never drove it never sees it, even once the rally is over.
 - While a rally is open, nothing that a pair is sent hints at a road that it hasn't reached, beyond the length.
 - Only those who may see a stage's times get the overall standings after it.
-- Nobody who could have seen a road ever drives it. An organizer has no seat in their own rally, nobody has two seats in one rally, and the seats of an admitted pair never change.
+- Nobody who could have seen a road ever drives it. An organizer has no seat in their own rally, nobody has two seats in one rally, an admitted pair's partners never change, and nor do its seats on a stage that it has reached.
 - A rally tells a player's email address only to its organizer, while it's open and that player's pair isn't admitted. Partners, rivals, staff and admins never get it from a rally.
 - Only its organizer sees a rally that hasn't opened. A visitor who isn't signed in sees nothing.
 
@@ -27,6 +27,8 @@ This goes for each stage separately. A pair reaches stage 1 when it's admitted, 
 - Nobody starts a rally while they have 10 that aren't over, counting those being built. A rally counts once, however many stages it has. Someone who has more from before that limit keeps them.
 - A rally is built, then open, then over, and never goes back or skips a step. It has 1 to 6 stages, and can't open until each has a road. A stage's length is always its road's. Once a rally is open it can't be deleted, and its stages, with their order, roads, surfaces and word limits, don't change.
 - People take their own seats, and can leave them until their pair is admitted.
+- After that, seats change only by a swap: one partner offers it for one stage of an open rally, and the other accepts that same offer. It changes the seats on that stage alone, and never a note, a run, a time or a place.
+- Only a pair's partners see, make, withdraw or decline its offers.
 - A pair is admitted once, and takes the stages in order. Notes or speeds that are meant for one stage never land on another.
 - Only a pair's navigator writes its notes. They never have more words than their stage allows, and each is pinned to a distance on its road.
 - A navigator has to write at least one note before handing over, and notes lock once they're handed over.
@@ -51,10 +53,13 @@ This goes for each stage separately. A pair reaches stage 1 when it's admitted, 
 - Wherever a seat can be taken, the page says that the organizer will see the player's address. A pair's Admit button waits until both addresses are on the screen.
 - Notes can't be handed over while one on that screen has typing that isn't saved. An organizer who has unsaved changes to a rally on their device is warned before they open it.
 - A section that a driver leaves blank keeps the speed before it, and the first starts at 60 km/h. A plan that isn't committed yet is kept only on their device.
-- A navigator is mailed when their pair is admitted and after each run, and a driver when notes are handed over. Each mail names its stage, and the one after a run says when the next road is ready. An organizer isn't mailed, and sees waiting pairs on their first screen.
+- A navigator is mailed when their pair is admitted and after each run, and a driver when notes are handed over. Each mail names its stage, and the one after a run says when the next road is ready. If the seats change for the next stage, that one tells the navigator that they drive it, and the driver is mailed that its road is ready. Offers and swaps aren't mailed. An organizer isn't mailed, and sees waiting pairs on their first screen.
+- Each stage can have one offer waiting. A second is refused, even from the other partner, who can accept the first. An offer lapses when the pair reaches its stage or the rally closes. Swapping a stage again puts its seats back.
+- A pair is named with its navigator first: as it entered in the overall standings, and by that stage's seats in a stage's standings and replays. The list of pairs has the seats of the stage that each is on, which is the last once it has finished.
+- In all standings, a gap of a minute or more is written like a total, as "+2:43.24", and a smaller one as "+51.87".
 - Adding, removing and moving stages are saved along with the roads. A new stage starts with the surface and word limit of the last one.
 - In the overall standings, admitted pairs with a stage missing follow the rest, in the order that they entered. The page starts at the latest stage whose times the person may see and that has a run, and has no overall table until there is one.
-- A rally of one stage has no overall table, and its screens and mail don't speak of stages, except to offer its organizer a second. An address that names no stage is stage 1's.
+- A rally of one stage has no overall table and no swaps, and its screens and mail don't speak of stages, except to offer its organizer a second. An address that names no stage is stage 1's.
 - The first screen leaves out a rally that's over with no run on any stage, and any rally whose organizer is disabled. Such a rally isn't sent in the list, though its address works. It's still listed for its organizer and for anyone with a seat in it, and for staff and admins while it's open.
 - The first screen shows other people's changes within about 2 seconds.
 - A rally has no deadline. It's open until someone closes it.
@@ -62,7 +67,7 @@ This goes for each stage separately. A pair reaches stage 1 when it's admitted, 
 ### Limits that the owner has accepted
 - A closed rally's standings show each pair's total, penalties and number of slides to every member. On a very short road those can give a safe speed exactly, so a road isn't secret enough to use twice.
 - A slide may pay in a bend that's safe at under 40 km/h, as in real rallying, by saving a little more time than its penalty costs. Such a run ranks ahead of the perfect one.
-- A pair whose partner vanishes doesn't finish, since its seats can't be changed once it's admitted.
+- A pair whose partner vanishes doesn't finish, since nobody else can take a seat in it once it's admitted.
 - Names needn't be unique. The app can't tell that two accounts are one person, or stop partners from talking.
 - A player who took a seat before the warning existed has their address shown like any other while their pair is waiting. They can leave their seat.
 - Rallies that are over aren't limited. Someone with two spare accounts can fill everyone's past rallies until staff disable them, and those that are left out of the list still take the server a little time to skip.
