@@ -230,6 +230,27 @@ test "each stage has its own standings and replays" {
   })
 }
 
+test "a gap of a minute or more is written as a total is, on a stage and overall" {
+  play(() => {
+    org = joined("org")
+    road = Road { pieces: [Piece { id: 9, kind: :straight, length: 1_000, safe_speed: 160 }] }
+    stages = [1, 2].map(id => StageDesign { id, surface: :tarmac, word_limit: 5, road })
+    id = opened_stages(org, stages)
+    for (name, speed) in [("a", 100), ("b", 40), ("c", 30)] {
+      cast = admitted_pair(id, org, name)
+      for stage in 1..=2 { play_stage(cast, stage, List.filled(10, Speed(speed))) }
+    }
+
+    tab = org.open_tab("/rallies/{id}")
+    expect tab.texts(css("tbody .gap")) == ["–", "+1:43.74", "+2:43.24"]
+    for stage in 1..=2 {
+      tab.visit("/rallies/{id}/stages/{stage}")
+      expect tab.texts(css("tbody .total")) == ["0:39.58", "1:31.45", "2:01.20"]
+      expect tab.texts(css("tbody .gap")) == ["–", "+51.87", "+1:21.62"]
+    }
+  })
+}
+
 test "closing counts the pairs with a stage to go, and marks them where one is missing" {
   play(() => {
     Cast { id, org, .. } = three_pairs()

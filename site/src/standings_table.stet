@@ -5,7 +5,7 @@ import ../../src/rallies { StageSummary, Summary }
 import ../../src/standings { Standing }
 import ./pair_list { crew_name }
 import ./stages { stage_path }
-import ./wording { clock, seconds }
+import ./wording { behind, clock, seconds }
 
 data Line {
   id: Text,
@@ -78,6 +78,6 @@ pub view PlacedPair(place: Int?, is_own: Bool, children: view()) {
 
 pub view Gap(gap: Int) {
   <span class="gap muted">
-    if gap == 0 { "–" } else { "+{seconds(gap)}" }
+    if gap == 0 { "–" } else { {behind(gap)} }
   </span>
 }

@@ -21,7 +21,13 @@ pub fn clock(time: Int) -> Text {
   "{time / 6_000}:{seconds(time % 6_000).pad_start(5, fill: '0')}"
 }
 
+// How far a pair is behind the leader.
+pub fn behind(gap: Int) -> Text {
+  if gap < 6_000 { "+{seconds(gap)}" } else { "+{clock(gap)}" }
+}
+
 expect seconds(5) == "0.05" and seconds(-130) == "−1.30"
 expect clock(6_507) == "1:05.07" and clock(5_999) == "0:59.99"
+expect behind(5_999) == "+59.99" and behind(6_000) == "+1:00.00"
 expect span(900, 1_200) == "900–1,200 m"
 expect kilometers(2_300) == "2.3 km" and kilometers(500) == "0.5 km"
