@@ -2,6 +2,7 @@
 import server/scenarios
 import ./account { joined }  // so that stet eval has it
 import ./old_release
+import ./staged_release
 
 // Put any settings that the server needs here, as in "LIMIT=5".
 fn test_settings() -> List<Text> {
@@ -17,17 +18,23 @@ fn test_settings() -> List<Text> {
 // Starts the server and runs a scene.
 pub fn play(scene: fn()) { scenarios.run(main, settings: test_settings(), scene) }
 
-// Has the old release save its data. The scene starts this one with `start(["RELEASE=new"])`.
-pub fn play_after_old_release(scene: fn()) {
-  scenarios.run(either_release, autostart: false, settings: test_settings(), () => {
-    scenarios.start([])
+pub type OldRelease = before_stages | before_swaps
+
+// Has an old release save its data. The scene starts this one with `start(["RELEASE=new"])`.
+pub fn play_after_old_release(release: OldRelease, scene: fn()) {
+  scenarios.run(any_release, autostart: false, settings: test_settings(), () => {
+    scenarios.start(["RELEASE={release.name}"])
     scenarios.wait(5s)
     scene()
   })
 }
 
-fn either_release() -> u8 {
-  if Env.get("RELEASE") == "new" { return main() }
-  old_release.save_rallies(state.store_options) catch _ { return 1 }
+fn any_release() -> u8 {
+  release = OldRelease.from_name(Env.get("RELEASE") else "new") else return main()
+  match release {
+    :before_stages => old_release.save_rallies(state.store_options) catch _ { return 1 }
+    :before_swaps => staged_release.save_rally(state.store_options) catch _ { return 1 }
+  }
+
   0
 }

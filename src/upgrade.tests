@@ -1,4 +1,4 @@
-// Starting on the data that was saved before rallies had stages.
+// Starting on the data that was saved before rallies had stages, and before pairs could swap seats.
 import test_tabs { css }
 import server/scenarios { checkpoint, start, wait }
 import ./account { signed_in }
@@ -11,7 +11,7 @@ import ./roads
 with scenarios, test_tabs
 
 fn play_on_old_data(scene: fn()) {
-  play_after_old_release(() => {
+  play_after_old_release(:before_stages, () => {
     before_upgrade = checkpoint()
     start(["RELEASE=new"])
     expect only_mail(before_upgrade, "driving-dri")
@@ -77,5 +77,29 @@ test "only an old rally that's still being built can be given a second stage" {
       expect org.send(Server.roads.save(id, change_of_stages(id, org, three_stages()))) fails e
         and e.message.contains("has already opened")
     }
+  })
+}
+
+// ## From before swaps
+
+fn expect_stage_1_as_saved() {
+  tab = signed_in("q").open_tab("/rallies/open")
+  expect tab.texts(css(".crew strong")) == ["p", "q", "r", "s"]
+  expect tab.texts(css(".crew .badge")) == List.filled(2, "Stage 2 · Writing notes")
+  expect tab.texts(css(".overall :is(.place, .names, .total)"))
+    == ["1", "p & q", "0:07.18", "2", "r & s", "0:08.13"]
+  for (pair, total, note) in [
+    ("p & q", "0:07.18", "p says 100"), ("r & s", "0:08.13", "r says 60"),
+  ] {
+    tab.visit("/rallies/open/stages/1")
+    tab.click(pair)
+    expect tab.texts(css(".stats dd"))[0] == total and tab.texts(css(".slip-text")) == [note]
+  }
+}
+
+test "a rally of stages keeps every seat, note, run and place" {
+  play_after_old_release(:before_swaps, () => {
+    start(["RELEASE=new"])
+    expect_stage_1_as_saved()
   })
 }
