@@ -118,12 +118,17 @@ fn check_is_open(saved: Rally) {
 // ## Pairs
 // Whoever can see a rally can see who is in it, which stage they're on, and whose turn it is.
 
-// A user's own pair, and their seat in it.
-pub data Entry { key: PairKey, pair: Pair, seat: Seat }
+// A user's own pair, and the seat that they entered in.
+pub data Entry { key: PairKey, pair: Pair, entered_as: Seat }
+
+pub fn Entry.seat_on(self, stage: StageNumber) -> Seat {
+  if @pair.swapped.has(stage) { @entered_as.other() } else { @entered_as }
+}
 
 pub fn entry(db: State, user: User, rally_id: Str) -> Entry? {
   (key, found) = try db.pairs.find(it => it.player, (rally_id, user.id))
-  Entry { key, pair: found, seat: if found.driver_id == user.id { :driver } else { :navigator } }
+  entered_as: Seat = if found.driver_id == user.id { :driver } else { :navigator }
+  Entry { key, pair: found, entered_as }
 }
 
 // Returns a rally's pairs, oldest first.
@@ -209,7 +214,7 @@ pub fn entry_to_play(
 ) -> Entry {
   check_is_open(rally(db, user, rally_id))
   own = own_entry(db, user, rally_id)
-  if own.seat != seat { fail calls.forbidden("Only your {seat.name} can do that.") }
+  if own.seat_on(stage) != seat { fail calls.forbidden("Only your {seat.name} can do that.") }
   turn = own.pair.turn_on(stage) else fail calls.forbidden(not_reached)
   if turn_refusal(seat, turn) is some(reason) { fail calls.forbidden(reason) }
   own
@@ -228,7 +233,7 @@ table turn_refusal(seat: Seat, turn: Turn) -> Str? {
 
 pub fn may_see_road(db: State, user: User, rally_id: Str, stage: StageNumber) -> Bool {
   own = entry(db, user, rally_id) else return db.rallies.get(rally_id)?.organizer_id == user.id
-  match own.seat {
+  match own.seat_on(stage) {
     :navigator => own.pair.has_reached(stage)
     :driver => own.pair.has_driven(stage)
   }
@@ -279,7 +284,7 @@ pub fn notes(db: State, user: User, key: AttemptKey) -> List<PinnedNote> {
   found = pair(db, user, key.0, key.2)
   turn = found.turn_on(key.1) else fail calls.forbidden(not_reached)
   may_read = match turn {
-    :forming | :writing => found.navigator_id == user.id
+    :forming | :writing => found.navigator_on(key.1) == user.id
     :driving => found.navigator_id == user.id or found.driver_id == user.id
     :finished => may_see_replays(db, user, key.0, key.1)
   }

@@ -12,6 +12,7 @@ pub data Player { id: Text, name: Text }
 
 pub data Crew { key id: Text, navigator: Player?, driver: Player?, stage: StageNumber, turn: Turn }
 
+// The pair as it entered.
 pub fn crew(db: State, id: Str, pair: Pair) -> Crew {
   Crew {
     id,
@@ -22,8 +23,15 @@ pub fn crew(db: State, id: Str, pair: Pair) -> Crew {
   }
 }
 
+// The pair as it's seated on one stage.
+pub fn crew_on(db: State, id: Str, pair: Pair, stage: StageNumber) -> Crew {
+  entered = crew(db, id, pair)
+  if not pair.swapped.has(stage) { return entered }
+  Crew { ..entered, navigator: entered.driver, driver: entered.navigator }
+}
+
 export query list(user: User, db: State, rally_id: Text) -> List<Crew> {
-  access.pairs(db, user, rally_id).map(((key, pair)) => crew(db, key.1, pair))
+  access.pairs(db, user, rally_id).map(((key, pair)) => crew_on(db, key.1, pair, pair.stage))
 }
 
 // The email addresses of those who are waiting, by their ids, so that the organizer can tell whom
@@ -57,7 +65,7 @@ export mutation join(user: User, edit db: State, rally_id: Text, seen: Seen<Crew
 export mutation leave(user: User, edit db: State, rally_id: Text) {
   entry = access.entry_to_leave(db, user, rally_id)
   if not entry.pair.is_full() { return db.pairs.remove(entry.key) }
-  db.pairs.put(entry.key, match entry.seat {
+  db.pairs.put(entry.key, match entry.entered_as {
     :navigator => Pair { ..entry.pair, navigator_id: none }
     :driver => Pair { ..entry.pair, driver_id: none }
   })

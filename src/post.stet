@@ -30,7 +30,12 @@ Letters is jobs.Queue {
 // Call this in the change that moves a pair on, so that a crash can't lose the mail. `pair` is as
 // it was before that.
 pub fn tell_partner(edit tx: Tx, rally_id: Str, pair: Pair, news: News) {
-  partner = if news == :handed_over { pair.driver_id } else { pair.navigator_id }
+  partner = if news == :handed_over {
+    pair.driver_on(pair.stage)
+  } else {
+    pair.navigator_on(pair.stage)
+  }
+
   to = partner else panic("an admitted pair is full")
   Letters {}.add(edit tx, to, Letter { to, rally_id, news, stage: pair.stage })
 }

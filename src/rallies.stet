@@ -87,7 +87,7 @@ fn step(db: State, user: User, id: Str, rally: Rally) -> Step {
   }
 
   entry = access.entry(db, user, id) else return if rally.status == :open { :enter } else { :over }
-  players_step(rally.status, entry.pair.turn, entry.seat, entry.pair.is_full())
+  players_step(rally.status, entry.pair.turn, entry.seat_on(entry.pair.stage), entry.pair.is_full())
 }
 
 // A query that takes `db` can't read the accounts, so this one fetches both.

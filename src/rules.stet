@@ -93,9 +93,9 @@ pub fn Change.takes_turns(self) -> Bool {
     match (was?.turn else :forming, now?.turn else :forming) {
       (:forming, :forming) => true
       (:forming, :writing) => to == from and @is_organizer(key.0)
-      (:writing, :driving) => to == from and was?.navigator_id == @user_id
-      (:driving, :writing) => to == from + 1 and has_next and was?.driver_id == @user_id
-      (:driving, :finished) => to == from and not has_next and was?.driver_id == @user_id
+      (:writing, :driving) => to == from and was?.navigator_on(from) == @user_id
+      (:driving, :writing) => to == from + 1 and has_next and was?.driver_on(from) == @user_id
+      (:driving, :finished) => to == from and not has_next and was?.driver_on(from) == @user_id
       else => false
     }
   })
@@ -106,7 +106,7 @@ pub fn Change.locks_notes(self) -> Bool {
     @before.pairs.get((key.0, key.2)) is some(pair)
       and pair.stage == key.1
       and pair.turn == :writing
-      and pair.navigator_id == @user_id
+      and pair.navigator_on(key.1) == @user_id
       and @before.rallies.get(key.0)?.status == :open
   })
 }

@@ -8,8 +8,9 @@ import ../share/road { Road }
 import ../share/run { Run, drive, perfect }
 import ../share/terms { StageNumber }
 import ./access
-import ./pairs { Crew, crew }
+import ./pairs { Crew, crew_on }
 import ./post
+import ./sight { drives }
 import ./state { Pair, Rally, SavedRun, Stage, State }
 
 // `plan` has a speed for each section. Returns the pair's id, which is also its replay's.
@@ -24,7 +25,8 @@ export mutation commit(
   // The run is saved for the caller's own pair and the stage that they named, with just the speeds
   // that they sent.
   claim if succeeds {
-    db.pairs.row((rally_id, result))?.driver_id == user.id
+    db.pairs.row((rally_id, result)) is some(pair)
+      and drives(pair, user.id, stage)
       and db.runs.row((rally_id, stage, result)) is some(stored)
       and stored.read(private_rows.read_as(rally_id)) is some(saved)
       and saved.run.splits.size == plan.size
@@ -64,7 +66,7 @@ export query replay(
   driven = access.run(db, user, (rally_id, stage, pair_id))
   course = access.road(db, user, rally_id, stage)
   Replay {
-    crew: crew(db, pair_id, access.pair(db, user, rally_id, pair_id)),
+    crew: crew_on(db, pair_id, access.pair(db, user, rally_id, pair_id), stage),
     notes: access.notes(db, user, (rally_id, stage, pair_id)),
     run: driven,
     perfect: perfect(access.stage_of(db, user, rally_id, stage).surface, course.safe_speeds()),

@@ -7,7 +7,7 @@ import ./rallies
 import ./roads
 import ./runs
 import ./standings
-import ./state { sample_state, staged_sample }
+import ./state { sample_state, staged_sample, swapped_sample }
 
 // Asks each query, and lists what it gave. The notes are those of the user's own pair.
 fn seen_in(db: State, rally_id: Str, stage: StageNumber, user_id: Str) -> Text {
@@ -81,6 +81,26 @@ test seen_by_stage {
   "over", "writing-dri"  => [all, "times", "times"]
   "over", "driving-nav"  => [all, all, "times"]
   "over", "driving-dri"  => [all, "notes times", "times"]
+  "over", "finished-nav" => [all, all, all]
+  "over", "finished-dri" => [all, all, all]
+}
+
+fn seen_with_swap(rally_id: Str, user_id: Str) -> List<Text> {
+  List.filled_by(3, i => seen_in(swapped_sample(), rally_id, i + 1, user_id))
+}
+
+// The same pairs, with their seats swapped for stage 2.
+test seen_with_swap {
+  "open", "writing-nav"  => [all, "", ""]
+  "open", "writing-dri"  => [all, "road notes", ""]
+  "open", "driving-nav"  => [all, "notes", ""]
+  "open", "driving-dri"  => [all, "road notes", ""]
+  "open", "finished-nav" => [all, all, all]
+  "open", "finished-dri" => [all, all, all]
+  "over", "writing-nav"  => [all, "times", "times"]
+  "over", "writing-dri"  => [all, all, "times"]
+  "over", "driving-nav"  => [all, "notes times", "times"]
+  "over", "driving-dri"  => [all, all, "times"]
   "over", "finished-nav" => [all, all, all]
   "over", "finished-dri" => [all, all, all]
 }

@@ -2,7 +2,7 @@
 import server/backend { User }
 import ../share/terms { StageNumber }
 import ./access { Score }
-import ./pairs { Crew, crew }
+import ./pairs { Crew, crew_on }
 import ./sight { has_earned_replays, is_over, saved_total }
 import ./state { State }
 
@@ -47,7 +47,7 @@ export query list(user: User, db: State, rally_id: Text, stage: StageNumber) -> 
   own_key = access.entry(db, user, rally_id)?.key
   standings = scores.map(((key, pair, score)) => Standing {
     place: place_of(score.total, totals),
-    crew: crew(db, key.1, pair),
+    crew: crew_on(db, key.1, pair, stage),
     score,
     is_own: own_key == key,
   })

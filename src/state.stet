@@ -70,16 +70,23 @@ pub data SavedRoad { road: Road }
 
 pub type Seat = navigator | driver
 
+pub fn Seat.other(self) -> Seat {
+  if self == :driver { :navigator } else { :driver }
+}
+
 // A pair is forming until it's admitted. On each stage it's then the navigator's turn, and then the
 // driver's. It has finished once it has driven the last.
 pub type Turn = forming | writing | driving | finished
 
-// `stage` is the latest that the pair has reached, or the first while it's forming.
+// The ids are by the seats that the partners entered in, and each has the other's on the stages
+// that are `swapped`. `stage` is the latest that the pair has reached, or the first while it's
+// forming.
 pub data Pair {
   navigator_id: Text? = none,
   driver_id: Text? = none,
   turn: Turn = :forming,
   stage: StageNumber = 1,
+  swapped: Set<StageNumber> = Set(),
 }
   where navigator_id != driver_id,
     turn == :forming or (navigator_id is not none and driver_id is not none),
@@ -92,6 +99,14 @@ pub Pair is store.Row {
 }
 
 pub fn Pair.is_full(self) -> Bool { @navigator_id is not none and @driver_id is not none }
+
+pub fn Pair.navigator_on(self, stage: StageNumber) -> Text? {
+  if @swapped.has(stage) { @driver_id } else { @navigator_id }
+}
+
+pub fn Pair.driver_on(self, stage: StageNumber) -> Text? {
+  if @swapped.has(stage) { @navigator_id } else { @driver_id }
+}
 
 // How far the pair has got with one stage, or none if that's still ahead of it.
 pub fn Pair.turn_on(self, stage: StageNumber) -> Turn? {

@@ -452,3 +452,45 @@ test "a pair has a run on just the stages that are behind it" {
 
   expect not invariants.runs_are_in_order(State {}, sample)
 }
+
+// ## Swapped seats
+
+// The sample with stages, in which each admitted pair has swapped seats for stage 2.
+pub fn swapped_sample() -> State {
+  var sample = staged_sample()
+  for id in ["open", "over"] {
+    for turn in Turn.all[1..] {
+      _ = sample.pairs.update((id, turn.name), pair => { pair.swapped.add(2) })
+    }
+  }
+
+  sample
+}
+
+test "on a swapped stage, only the other partner writes, hands over or drives" {
+  (before, turns) = (swapped_sample(), "a pair moves on one turn at a time")
+  is_right = each(true, false)
+  (writer, driver) = if is_right {
+    ("writing-dri", "driving-nav")
+  } else {
+    ("writing-nav", "driving-dri")
+  }
+
+  wrote = broken_by(writer, before: before, db => write_note(edit db, :writing, 0, "on", stage: 2))
+  handed_over = broken_by(writer, before: before, db => {
+    _ = db.pairs.update(("open", "writing"), pair => { pair.turn = :driving })
+  })
+
+  drove = broken_by(driver, before: before, db => {
+    _ = db.pairs.update(("open", "driving"), pair => { (pair.turn, pair.stage) = (:writing, 3) })
+    drive_straight(edit db, ("open", 2, "driving"))
+  })
+
+  if is_right {
+    expect wrote is none and handed_over is none and drove is none
+  } else {
+    expect wrote == "notes lock once they're handed over"
+      and handed_over == turns
+      and drove == turns
+  }
+}
