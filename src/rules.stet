@@ -4,8 +4,9 @@
 import server/private_rows
 import ../share/notes { are_on_road, words_used }
 import ../share/run { drive }
+import ../share/terms { max_stages, stage_numbers }
 import ./roles { Role }
-import ./state { Rally, State, max_under_way }
+import ./state { Pair, Rally, State, max_under_way }
 
 // The data before and after a change, and who made it.
 pub data Change { before: read State, after: read State, user_id: Text, rank: Int }
@@ -67,7 +68,7 @@ pub fn Change.in_open_rally(self) -> Bool {
   })
 }
 
-// Once a pair is admitted its seats are fixed, since its navigator has seen the road.
+// Once a pair is admitted its partners are fixed, since one of them has seen a road.
 pub fn Change.keeps_seats(self) -> Bool {
   @after.pairs.all_changes(@before.pairs, (key, was, now) => {
     if was is some(pair) and pair.turn != :forming {
@@ -85,9 +86,50 @@ fn Change.is_own_move(self, was: Text?, now: Text?) -> Bool {
   was == now or (was is none and now == @user_id) or (was == @user_id and now is none)
 }
 
+// A navigator can see a stage's road as soon as their pair reaches it, so they mustn't drive it.
+pub fn Change.fixes_seats(self) -> Bool {
+  @after.pairs.all_changes(@before.pairs, (_, was, now) => {
+    previous = was else return true
+    stage_numbers(max_stages).all(stage => {
+      not previous.has_reached(stage)
+        or (now?.navigator_on(stage) == previous.navigator_on(stage)
+          and now?.driver_on(stage) == previous.driver_on(stage))
+    })
+  })
+}
+
+// One partner takes up the other's offer for that very stage, which is then spent.
+pub fn Change.swaps_by_consent(self) -> Bool {
+  @after.pairs.all_changes(@before.pairs, (key, was, now) => {
+    pair = now else return true
+    stage_numbers(max_stages).all(stage => {
+      if pair.swapped.has(stage) == (was?.swapped.has(stage) == true) { return true }
+      @before.offers.get((key.0, stage, key.1)) is some(offer)
+        and offer.maker_id != @user_id
+        and was?.has_partner(offer.maker_id) == true
+        and was?.has_partner(@user_id) == true
+        and not @after.offers.has((key.0, stage, key.1))
+    })
+  })
+}
+
+// An offer is made in its maker's own name, and is never edited.
+pub fn Change.keeps_offers(self) -> Bool {
+  @after.offers.all_changes(@before.offers, (key, was, now) => {
+    @before.pairs.get((key.0, key.2)) is some(pair)
+      and pair.turn != :forming
+      and pair.has_partner(@user_id)
+      and @before.rallies.get(key.0) is some(rally)
+      and rally.status == :open
+      and key.1 <= rally.stages.size
+      and (now is none or (was is none and now?.maker_id == @user_id))
+  })
+}
+
 // Only a run takes a pair to the next stage, and only a run on the last one finishes it.
 pub fn Change.takes_turns(self) -> Bool {
   @after.pairs.all_changes(@before.pairs, (key, was, now) => {
+    if stays_put(was, now) { return true }
     (from, to) = (was?.stage else 1, now?.stage else 1)
     has_next = @before.rallies.get(key.0) is some(rally) and from < rally.stages.size
     match (was?.turn else :forming, now?.turn else :forming) {
@@ -99,6 +141,11 @@ pub fn Change.takes_turns(self) -> Bool {
       else => false
     }
   })
+}
+
+// Whether the pair is still at the same turn on the same stage.
+fn stays_put(was: Pair?, now: Pair?) -> Bool {
+  now?.turn == was?.turn and now?.stage == was?.stage
 }
 
 pub fn Change.locks_notes(self) -> Bool {
@@ -133,9 +180,9 @@ pub fn Change.allows_one_run(self) -> Bool {
       and @after.pairs.get((key.0, key.2))?.has_driven(key.1) == true
   })
 
-  no_finish_without = @after.pairs.all_changes(@before.pairs, (key, was, _) => {
+  no_finish_without = @after.pairs.all_changes(@before.pairs, (key, was, now) => {
     pair = was else return true
-    pair.turn != :driving or @after.runs.has((key.0, pair.stage, key.1))
+    pair.turn != :driving or stays_put(was, now) or @after.runs.has((key.0, pair.stage, key.1))
   })
 
   only_at_finish and no_finish_without

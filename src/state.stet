@@ -100,6 +100,10 @@ pub Pair is store.Row {
 
 pub fn Pair.is_full(self) -> Bool { @navigator_id is not none and @driver_id is not none }
 
+pub fn Pair.has_partner(self, user_id: Str) -> Bool {
+  @navigator_id == user_id or @driver_id == user_id
+}
+
 pub fn Pair.navigator_on(self, stage: StageNumber) -> Text? {
   if @swapped.has(stage) { @driver_id } else { @navigator_id }
 }
@@ -138,6 +142,10 @@ pub data SavedNotes { pinned: List<PinnedNote> }
 
 pub data SavedRun { run: Run }
 
+// One partner's offer to swap seats for a stage. `id` tells it apart from an earlier one that's
+// still on a screen.
+pub data Offer { id: Text, maker_id: Text }
+
 // Only access.stet can look inside the private rows. Each one's owner is its rally's id.
 pub type State {
   // By user id. Show these to others, and not email addresses.
@@ -147,6 +155,7 @@ pub type State {
   pub pairs: store.Table<PairKey, Pair, store.InMemory, PairIndexes> = store.Table(),
   pub notes: store.Table<AttemptKey, Private<SavedNotes>> = store.Table(),
   pub runs: store.Table<AttemptKey, Private<SavedRun>> = store.Table(),
+  pub offers: store.Table<AttemptKey, Offer> = store.Table(),
 }
 
 // Whatever was saved before there were stages belongs to stage 1.
@@ -181,7 +190,7 @@ pub State is saved_state.Stored {
   // nothing is saved. `stet prove` shows that nothing can break those that are `proved require`d.
   fn rules(before: State, after: State, edit tx: saved_state.Tx) {
     // A new table won't compile until it's listed here. Give it a rule too.
-    State { names, rallies: _, roads: _, pairs: _, notes: _, runs: _ } = after
+    State { names, rallies: _, roads: _, pairs: _, notes: _, runs: _, offers: _ } = after
     change = rules.Change { before, after, user_id: tx.user_id, rank: tx.role }
 
     only_own_name = names.all_changes(before.names, (member_id, _, _) => member_id == tx.user_id)
@@ -205,6 +214,12 @@ pub State is saved_state.Stored {
     proved require entries
     seats = tx.keeps_rule("people take and leave their own seats", change.keeps_seats())
     proved require seats
+    blind = tx.keeps_rule("a stage's seats are fixed once it's reached", change.fixes_seats())
+    proved require blind
+    swaps = tx.keeps_rule("a swap takes both partners' consent", change.swaps_by_consent())
+    proved require swaps
+    offers = tx.keeps_rule("only partners make or end their offers", change.keeps_offers())
+    proved require offers
     turns = tx.keeps_rule("a pair moves on one turn at a time", change.takes_turns())
     proved require turns
     locks = tx.keeps_rule("notes lock once they're handed over", change.locks_notes())

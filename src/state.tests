@@ -494,3 +494,88 @@ test "on a swapped stage, only the other partner writes, hands over or drives" {
       and drove == turns
   }
 }
+
+fn offer_from(maker_id: Str) -> Offer { Offer { id: "1", maker_id } }
+
+// The sample with stages, with an offer to the pair at this turn.
+fn with_offer(turn: Turn, stage: StageNumber, maker_id: Str) -> State {
+  var sample = staged_sample()
+  sample.offers.put(("open", stage, turn.name), offer_from(maker_id))
+  sample
+}
+
+fn take_up(edit db: State, turn: Turn, stage: StageNumber) {
+  _ = db.pairs.update(("open", turn.name), pair => { pair.swapped.add(stage) })
+  db.offers.remove(("open", stage, turn.name))
+}
+
+test "a stage's seats are fixed once it's reached, even if both partners agree" {
+  (turn, stage) = (each(Turn.writing, :driving, :finished), each(1..=3))
+  before = with_offer(turn, stage, "{turn.name}-nav")
+  broken = broken_by("{turn.name}-dri", before: before, db => take_up(edit db, turn, stage))
+  if stage == 3 and turn != :finished {
+    expect broken is none
+  } else {
+    expect broken == "a stage's seats are fixed once it's reached"
+  }
+}
+
+test "a swap takes one partner's offer for that stage, and the other's acceptance" {
+  rule = "a swap takes both partners' consent"
+  offered = with_offer(:writing, 3, "writing-nav")
+  for user_id in ["writing-nav", "org", "driving-dri"] {
+    expect broken_by(user_id, before: offered, db => take_up(edit db, :writing, 3)) == rule
+  }
+
+  for before in [
+    staged_sample(),
+    with_offer(:writing, 2, "writing-nav"),
+    with_offer(:writing, 3, "org"),
+    with_offer(:driving, 3, "writing-nav"),
+  ] {
+    expect broken_by("writing-dri", before: before, db => take_up(edit db, :writing, 3)) == rule
+  }
+
+  // An offer that stayed could be accepted twice.
+  expect rule == broken_by("writing-dri", before: offered, db => {
+    _ = db.pairs.update(("open", "writing"), pair => { pair.swapped.add(3) })
+  })
+
+  expect rule == broken_by("bo", db => {
+    db.pairs.put(("open", "new"), Pair { driver_id: "bo", swapped: Set.of([StageNumber(2)]) })
+  })
+}
+
+test "swapping back takes consent too" {
+  var before = staged_sample()
+  take_up(edit before, :writing, 3)
+  expect "a swap takes both partners' consent" == broken_by("writing-dri", before: before, db => {
+    _ = db.pairs.update(("open", "writing"), pair => { pair.swapped = Set() })
+  })
+}
+
+test "only an admitted pair's partners make or end its offers, in an open rally" {
+  rule = "only partners make or end their offers"
+  key: AttemptKey = ("open", 3, "writing")
+  offered = with_offer(:writing, 3, "writing-nav")
+  for user_id in ["writing-nav", "writing-dri", "org", "driving-nav"] {
+    expected: Text? = if user_id.starts_with("writing") { none } else { rule }
+    expect broken_on_stages(user_id, db => db.offers.put(key, offer_from(user_id))) == expected
+    expect broken_by(user_id, before: offered, db => db.offers.remove(key)) == expected
+  }
+
+  expect broken_on_stages("writing-dri", db => db.offers.put(key, offer_from("writing-nav")))
+    == rule
+  expect rule == broken_by(
+    "writing-dri",
+    before: offered,
+    db => db.offers.put(key, offer_from("writing-dri")),
+  )
+  for (id, stage, pair) in [
+    ("open", 3, "forming"), ("open", 4, "writing"), ("over", 3, "writing"),
+  ] {
+    maker_id = "{pair}-nav"
+    expect broken_on_stages(maker_id, db => db.offers.put((id, stage, pair), offer_from(maker_id)))
+      == rule
+  }
+}
