@@ -12,7 +12,7 @@ import ./sight {
   awaits_admission, awaits_own_driver, has_earned_replays, has_earned_road, has_yet_to_reach,
   saved_total, stages_driven, has_yet_to_drive, holds_notes, is_open, is_over, organizes,
 }
-import ./state { AttemptKey, Stage, Pair, PairKey, Rally, Seat, Turn, State, max_under_way }
+import ./state { AttemptKey, Stage, Offer, Pair, PairKey, Rally, Seat, Turn, State, max_under_way }
 
 // ## Rallies
 
@@ -202,6 +202,7 @@ fn check_is_forming(found: Pair) {
   }
 }
 
+const not_admitted = "Your pair hasn't been admitted yet."
 const not_reached = "Your pair hasn't reached that stage."
 
 // Returns the user's entry, if it's their turn in this seat on this stage.
@@ -221,12 +222,55 @@ pub fn entry_to_play(
 }
 
 table turn_refusal(seat: Seat, turn: Turn) -> Str? {
-  _          | :forming  => "Your pair hasn't been admitted yet."
+  _          | :forming  => not_admitted
   :navigator | :writing  => none
   :navigator | _         => "The notes have been handed over, so they're locked."
   :driver    | :writing  => "The notes haven't been handed over yet."
   :driver    | :driving  => none
   :driver    | :finished => "You've already driven your one run."
+}
+
+// ## Swaps
+// Only a pair's partners see its offers, and its seats on the stages that are ahead.
+
+pub fn admitted_entry(db: State, user: User, rally_id: Str) -> Entry {
+  own = own_entry(db, user, rally_id)
+  if own.pair.turn == :forming { fail calls.forbidden(not_admitted) }
+  own
+}
+
+pub fn may_swap(db: State, own: Entry, stage: StageNumber) -> Bool {
+  db.rallies.get(own.key.0)?.status == :open and swap_refusal(own.pair, stage) is none
+}
+
+pub fn entry_to_swap(db: State, user: User, rally_id: Str, stage: StageNumber) -> Entry {
+  saved = rally(db, user, rally_id)
+  check_is_open(saved)
+  own = admitted_entry(db, user, rally_id)
+  if saved.stages.size == 1 {
+    fail calls.forbidden("Seats can only be swapped in a rally of several stages.")
+  }
+
+  _ = stage_of(db, user, rally_id, stage)
+  if swap_refusal(own.pair, stage) is some(reason) { fail calls.forbidden(reason) }
+  own
+}
+
+// It's too late even before there are notes. Nor does the reason say whether there are any, since
+// the driver isn't told that.
+fn swap_refusal(found: Pair, stage: StageNumber) -> Text? {
+  if found.has_driven(stage) { return "Your pair has already driven that stage." }
+  if found.has_reached(stage) {
+    return "Your pair has reached that stage, so its navigator may have seen the road."
+  }
+
+  none
+}
+
+pub fn is_own_offer(user: User, offer: Offer) -> Bool { offer.maker_id == user.id }
+
+pub fn check_may_accept(user: User, offer: Offer) {
+  if is_own_offer(user, offer) { fail calls.forbidden("Only your partner can accept your offer.") }
 }
 
 // ## Roads

@@ -1,0 +1,210 @@
+// Swapping seats. P entered as navigator and Q as driver, and the times are the ticket's.
+import tasks
+import server/scenarios { TestClient, wait }
+import ./account { joined, signed_in }
+import ./building { opened_stages }
+import ./main { play }
+import ./pace_notes { pin_note }
+import ./pairs { Cast, admit_newest, admitted_cast, form_pair }
+import ./playing { admitted_pair, brief, play_stage, roads_shown }
+import ./rallies { close_rally }
+import ./runs
+
+with scenarios
+
+pub fn p_and_q() -> Cast {
+  (org, nav, dri) = (joined("org"), joined("p"), joined("q"))
+  id = opened_stages(org)
+  form_pair(id, nav, dri)
+  admit_newest(id, org)
+  Cast { id, org, nav, dri }
+}
+
+// The cast as it plays a swapped stage.
+pub fn reversed(cast: Cast) -> Cast { Cast { ..cast, nav: cast.dri, dri: cast.nav } }
+
+pub fn seen_by(id: Str, partner: TestClient, stage: StageNumber) -> Seen<Seating> {
+  Seen.of(partner.send(Server.swaps.lineup(id)).stages[stage - 1])
+}
+
+pub fn offer_swap(id: Str, partner: TestClient, stage: StageNumber) {
+  partner.send(Server.swaps.offer(id, seen_by(id, partner, stage)))
+}
+
+// `cast.nav` offers, and `cast.dri` accepts.
+pub fn swap(cast: Cast, stage: StageNumber) {
+  offer_swap(cast.id, cast.nav, stage)
+  cast.dri.send(Server.swaps.accept(cast.id, seen_by(cast.id, cast.dri, stage)))
+}
+
+// Who navigates each stage, which both partners have to be told alike.
+pub fn navigators(cast: Cast) -> Text {
+  told = [cast.nav, cast.dri].map(partner => {
+    shown = partner.send(Server.swaps.lineup(cast.id))
+    shown.stages
+      .map(it => if it.own_seat == :navigator { shown.own_name } else { shown.partner_name })
+      .join(" ")
+  })
+
+  expect told[0] == told[1]
+  told[0]
+}
+
+// What someone could make up who was never shown the stage.
+fn made_up(stage: StageNumber) -> Seen<Seating> {
+  Seen.of(Seating { stage, own_seat: :navigator, may_swap: true, offer: none })
+}
+
+const gone = "That offer is no longer waiting."
+const reached = "Your pair has reached that stage, so its navigator may have seen the road."
+
+test "a swap is made when the other partner accepts, on that stage alone" {
+  play(() => {
+    cast = p_and_q()
+    Cast { id, nav: p, dri: q, .. } = cast
+    offer_swap(id, p, 2)
+    offer_swap(id, p, 3)
+    expect navigators(cast) == "p p p"
+    expect p.send(Server.swaps.accept(id, seen_by(id, p, 2))) fails e
+      and e.message == "Only your partner can accept your offer."
+    expect offer_swap(id, each(p, q), 2) fails e and e.message.contains("already waiting")
+    q.send(Server.swaps.accept(id, seen_by(id, q, 2)))
+    expect navigators(cast) == "p q p" and seen_by(id, q, 3).value.offer is not none
+    expect roads_shown(id, p) == [1] and roads_shown(id, q).is_empty()
+  })
+}
+
+test "an offer can be declined or withdrawn, and swapping again puts the seats back" {
+  play(() => {
+    cast = p_and_q()
+    Cast { id, nav: p, dri: q, .. } = cast
+    for ender in [p, q] {
+      offer_swap(id, q, 3)
+      on_screen = seen_by(id, p, 3)
+      ender.send(Server.swaps.call_off(id, seen_by(id, ender, 3)))
+      expect p.send(Server.swaps.accept(id, on_screen)) fails e and e.message == gone
+      expect navigators(cast) == "p p p"
+    }
+
+    swap(cast, 3)
+    expect navigators(cast) == "p p q"
+    swap(reversed(cast), 3)
+    expect navigators(cast) == "p p p"
+  })
+}
+
+test "a second click on Accept swaps nothing back, even if there's a new offer" {
+  play(() => {
+    cast = p_and_q()
+    Cast { id, nav: p, dri: q, .. } = cast
+    unswapped = seen_by(id, q, 3)
+    offer_swap(id, p, 3)
+    first = seen_by(id, q, 3)
+    q.send(Server.swaps.accept(id, first))
+    expect q.send(Server.swaps.accept(id, first)) fails e and e.message == gone
+    expect q.send(Server.swaps.offer(id, unswapped)) fails e and e.code == "changed_elsewhere"
+
+    for expected in ["p p q", "p p p"] {
+      offer_swap(id, p, 3)
+      expect q.send(Server.swaps.accept(id, first)) fails e and e.code == "changed_elsewhere"
+      expect q.send(Server.swaps.call_off(id, first)) fails e and e.code == "changed_elsewhere"
+      expect navigators(cast) == expected
+      q.send(Server.swaps.accept(id, seen_by(id, q, 3)))
+    }
+  })
+}
+
+test "a navigator who could have seen the road can't swap to drive it, with or without notes" {
+  play(() => {
+    cast = p_and_q()
+    Cast { id, nav: p, dri: q, .. } = cast
+    expect offer_swap(id, each(p, q), 1) fails e and e.message == reached
+
+    // This offer is still waiting when the pair gets there.
+    offer_swap(id, p, 2)
+    on_screen = seen_by(id, q, 2)
+    play_stage(cast, 1, [100])
+    for has_notes in [false, true] {
+      if has_notes { pin_note(id, p, 0, "go", stage: 2) }
+      expect q.send(Server.swaps.accept(id, on_screen)) fails e and e.message == reached
+      expect offer_swap(id, p, 2) fails e and e.message == reached
+      expect seen_by(id, q, 2).value.offer is none and navigators(cast) == "p p p"
+    }
+  })
+}
+
+test "an offer that can't be made is refused with the reason" {
+  play(() => {
+    cast = p_and_q()
+    Cast { id, org, nav: p, .. } = cast
+    play_stage(cast, 1, [100])
+    waiting = joined("waiting1")
+    form_pair(id, waiting, joined("waiting2"))
+    for (client, stage, reason) in [
+      (p, 1, "Your pair has already driven that stage."),
+      (p, 4, "There's no such stage."),
+      (waiting, 3, "Your pair hasn't been admitted yet."),
+      (joined("bo"), 3, "You don't have a seat in this rally."),
+      (org, 3, "You don't have a seat in this rally."),
+    ] {
+      expect client.send(Server.swaps.offer(id, made_up(stage))) fails e and e.message == reason
+    }
+  })
+}
+
+test "a rally of one stage has no swaps" {
+  play(() => {
+    Cast { id, nav, .. } = admitted_cast()
+    expect nav.send(Server.swaps.offer(id, made_up(each(1, 2)))) fails e
+      and e.message == "Seats can only be swapped in a rally of several stages."
+  })
+}
+
+test "nobody else can answer a pair's offer, and nor can the partner once the rally is over" {
+  play(() => {
+    cast = p_and_q()
+    Cast { id, org, nav: p, dri: q } = cast
+    rivals = admitted_pair(id, org, "r")
+    offer_swap(id, p, 3)
+    if each(true, false) { offer_swap(id, rivals.nav, 3) }
+    for outsider in [org, signed_in("admin"), rivals.nav, rivals.dri] {
+      for seen in [seen_by(id, p, 3), seen_by(id, q, 3)] {
+        expect outsider.send(Server.swaps.accept(id, seen)) fails _
+        expect outsider.send(Server.swaps.call_off(id, seen)) fails _
+      }
+    }
+
+    on_screen = seen_by(id, q, 3)
+    expect on_screen.value.offer is not none
+    close_rally(id, org)
+    expect q.send(Server.swaps.accept(id, on_screen)) fails e and e.message == "This rally is over."
+    expect navigators(cast) == "p p p" and navigators(rivals) == "r1 r1 r1"
+  })
+}
+
+test "two acceptances, a withdrawal and a run at once make at most one swap, before the road shows" {
+  play(() => {
+    cast = p_and_q()
+    Cast { id, nav: p, dri: q, .. } = cast
+    brief(cast, 1)
+    offer_swap(id, p, 2)
+    (own, theirs) = (seen_by(id, p, 2), seen_by(id, q, 2))
+    (first, head_start) = (each(0..4), each(0ms, 1s))
+    replies = tasks.map_index(4, i => {
+      if i != first { wait(head_start) }
+      match i {
+        0 | 1 => q.post_call(Server.swaps.accept(id, theirs))
+        2 => p.post_call(Server.swaps.call_off(id, own))
+        else => q.post_call(Server.runs.commit(id, 1, [100]))
+      }
+    })
+
+    went_through = replies.map(reply => reply.status() == 200)
+    expect went_through[3] and went_through.count(it => it) <= 2
+    expect head_start == 0ms or went_through[first]
+    expect replies.all(reply => reply.status() < 500)
+    is_swapped = went_through[0] or went_through[1]
+    expect navigators(cast) == if is_swapped { "p q p" } else { "p p p" }
+    expect roads_shown(id, if is_swapped { p } else { q }) == [1]
+  })
+}
