@@ -10,11 +10,8 @@ import ../share/terms { StageNumber }
 import ./mail_settings { Mailer }
 import ./state { Pair, database }
 
-pub table News | subject: Str {
-  admitted     | "The road is ready for your notes"
-  handed_over  | "Your pace notes have arrived"
-  driven       | "Your driver has finished"
-}
+// The last two take the place of `driven` when the seats change for the next stage.
+pub type News = admitted | handed_over | driven | drives_next | navigates_next
 
 data Letter { to: Text, rally_id: Text, news: News, stage: StageNumber = 1 }
 
@@ -30,14 +27,21 @@ Letters is jobs.Queue {
 // Call this in the change that moves a pair on, so that a crash can't lose the mail. `pair` is as
 // it was before that.
 pub fn tell_partner(edit tx: Tx, rally_id: Str, pair: Pair, news: News) {
-  partner = if news == :handed_over {
-    pair.driver_on(pair.stage)
-  } else {
-    pair.navigator_on(pair.stage)
+  stage = pair.stage
+  is_for_driver = news is :handed_over | :navigates_next
+  partner = if is_for_driver { pair.driver_on(stage) } else { pair.navigator_on(stage) }
+  to = partner else panic("an admitted pair is full")
+  Letters {}.add(edit tx, to, Letter { to, rally_id, news, stage })
+}
+
+// `was` is the pair before its run, and `now` is the pair after it.
+pub fn tell_of_run(edit tx: Tx, rally_id: Str, was: Pair, now: Pair) {
+  if now.driver_on(now.stage) == was.driver_on(was.stage) {
+    return tell_partner(edit tx, rally_id, was, :driven)
   }
 
-  to = partner else panic("an admitted pair is full")
-  Letters {}.add(edit tx, to, Letter { to, rally_id, news, stage: pair.stage })
+  tell_partner(edit tx, rally_id, was, :drives_next)
+  tell_partner(edit tx, rally_id, was, :navigates_next)
 }
 
 // Sends the letters until the server stops. account_mail.stet logs what's wrong with the settings.
@@ -71,13 +75,17 @@ fn send(mailer: Mailer, site_url: Href, letter: Letter, key: Str) {
 }
 
 fn subject_of(letter: Letter, stage_count: Int) -> Text {
-  if stage_count == 1 { return letter.news.subject }
   stage = letter.stage
   match letter.news {
+    :admitted if stage_count == 1 => "The road is ready for your notes"
+    :handed_over if stage_count == 1 => "Your pace notes have arrived"
+    :driven if stage_count == 1 => "Your driver has finished"
     :admitted => "Stage {stage}'s road is ready for your notes"
     :handed_over => "Your pace notes for stage {stage} have arrived"
     :driven if stage < stage_count =>
       "Stage {stage} is driven, and stage {stage + 1}'s road is ready for your notes"
     :driven => "Stage {stage} is driven, and your pair has finished"
+    :drives_next => "Stage {stage} is driven, and you drive stage {stage + 1}"
+    :navigates_next => "Stage {stage + 1}'s road is ready for your notes"
   }
 }

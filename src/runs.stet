@@ -41,11 +41,12 @@ export mutation commit(
   }
 
   // The run is spent before the road is looked at, so no refusal can say anything about the road.
-  db.pairs.put(entry.key, after_run(entry.pair, access.rally(db, user, rally_id)))
+  moved_on = after_run(entry.pair, access.rally(db, user, rally_id))
+  db.pairs.put(entry.key, moved_on)
   driven = drive(surface, access.road(db, user, rally_id, stage).safe_speeds(), plan)
   prove entry.key.0 == rally_id
   db.runs.put((rally_id, stage, entry.key.1), Private(rally_id, SavedRun { run: driven }))
-  post.tell_partner(edit tx, rally_id, entry.pair, :driven)
+  post.tell_of_run(edit tx, rally_id, entry.pair, moved_on)
   entry.key.1
 }
 
