@@ -1,5 +1,6 @@
 // Swapping seats. P entered as navigator and Q as driver, and the times are the ticket's.
 import tasks
+import test_tabs { BrowserTab, css }
 import server/scenarios { TestClient, wait }
 import ./account { joined, signed_in }
 import ./building { opened_stages }
@@ -10,7 +11,7 @@ import ./playing { admitted_pair, brief, play_stage, roads_shown }
 import ./rallies { close_rally }
 import ./runs
 
-with scenarios
+with scenarios, test_tabs
 
 pub fn p_and_q() -> Cast {
   (org, nav, dri) = (joined("org"), joined("p"), joined("q"))
@@ -157,6 +158,8 @@ test "a rally of one stage has no swaps" {
     Cast { id, nav, .. } = admitted_cast()
     expect nav.send(Server.swaps.offer(id, made_up(each(1, 2)))) fails e
       and e.message == "Seats can only be swapped in a rally of several stages."
+    screen = nav.open_tab("/rallies/{id}").screen()
+    expect not screen.contains("swap") and not screen.contains("Your seats")
   })
 }
 
@@ -206,5 +209,75 @@ test "two acceptances, a withdrawal and a run at once make at most one swap, bef
     is_swapped = went_through[0] or went_through[1]
     expect navigators(cast) == if is_swapped { "p q p" } else { "p p p" }
     expect roads_shown(id, if is_swapped { p } else { q }) == [1]
+  })
+}
+
+// ## Through the page
+
+// Each stage's navigator, and then its driver.
+pub fn seats_on(tab: BrowserTab) -> List<Text> {
+  tab.texts(css(".holder span")).chunks(2).map(names => names.join(", "))
+}
+
+test "both partners see the seats and the offer, and then the swap" {
+  play(() => {
+    Cast { id, org, nav, dri } = p_and_q()
+    (p, q) = (nav.open_tab("/rallies/{id}"), dri.open_tab("/rallies/{id}"))
+    expect not p.is_visible("Offer to swap for stage 1")
+    p.click("Offer to swap for stage 2")
+    wait(5s)
+    expect p.texts(css(".offer")) == ["You've offered to swap, so that you'd drive."]
+    expect q.texts(css(".offer")) == ["p offers to swap, so that you'd navigate."]
+    expect seats_on(p) == List.filled(3, "p (you), q")
+      and seats_on(q) == List.filled(3, "p, q (you)")
+    expect not p.is_visible("Accept the swap for stage 2")
+
+    q.click("Accept the swap for stage 2")
+    wait(5s)
+    expect seats_on(p) == ["p (you), q", "q, p (you)", "p (you), q"]
+    expect seats_on(q) == ["p, q (you)", "q (you), p", "p, q (you)"]
+    expect p.count(css(".offer")) == 0 and p.texts(css(".crew strong")) == ["p", "q"]
+    for outsider in [org, joined("bo")] {
+      expect not outsider.open_tab("/rallies/{id}").screen().contains("swap")
+    }
+  })
+}
+
+test "an offer is declined, withdrawn or accepted too late, and a lost reply swaps only once" {
+  play(() => {
+    cast = p_and_q()
+    (p, q) = (cast.nav.open_tab("/rallies/{cast.id}"), cast.dri.open_tab("/rallies/{cast.id}"))
+    q.click("Offer to swap for stage 3")
+    wait(5s)
+    p.click("Decline the swap for stage 3")
+    wait(5s)
+    q.click("Offer to swap for stage 3")
+    wait(5s)
+    p.set_network(:offline)
+    q.click("Withdraw the offer to swap for stage 3")
+    p.click("Accept the swap for stage 3")
+    p.set_network(:ok)
+    wait(20s)
+    expect p.screen().contains(gone) and navigators(cast) == "p p p"
+
+    for (maker, taker, expected) in [(p, q, "p p q"), (q, p, "p p p")] {
+      maker.click("Offer to swap for stage 3")
+      wait(5s)
+      taker.set_network(:lost_reply(1))
+      taker.click("Accept the swap for stage 3")
+      wait(20s)
+      expect navigators(cast) == expected and taker.count(css(".offer")) == 0
+    }
+  })
+}
+
+test "a closed rally shows the seats, and no offer" {
+  play(() => {
+    cast = p_and_q()
+    swap(cast, 2)
+    offer_swap(cast.id, cast.nav, 3)
+    close_rally(cast.id, cast.org)
+    tab = cast.dri.open_tab("/rallies/{cast.id}")
+    expect seats_on(tab)[1] == "q (you), p" and not tab.screen().contains("swap")
   })
 }

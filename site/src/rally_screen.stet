@@ -10,6 +10,7 @@ import ./opening { Opening }
 import ./overall_standings { OverallStandings }
 import ./pair_list { PairList }
 import ./rally_header { RallyHeader, StageFacts }
+import ./seat_list { SeatList }
 import ./stage_screen { Standings, TheRoad }
 import ./stages { has_run, has_stages, stage_path }
 
@@ -26,6 +27,7 @@ view RallyScreen(id: Text) at "/rallies/{id}" in Shell {
   } else {
     <NextStep rally={@rally}/>
     if has_stages(@rally) {
+      if @rally.own_stage is not none { <SeatList rally={@rally}/> }
       <OverallStandings rally={@rally} crews={@crews}/>
     } else if @ranked is some(standings) and not standings.is_empty() {
       <Standings rally={@rally} stage={@rally.stages[0]} standings={standings}/>
