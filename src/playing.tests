@@ -14,6 +14,7 @@ import ./pairs { Cast, admit_newest, form_pair }
 import ./rallies { close_rally }
 import ./roads { StageDesign }
 import ./runs
+import ./swaps { navigators, p_and_q, reversed, swap }
 
 with scenarios, test_tabs
 
@@ -188,5 +189,65 @@ test "runs that are committed at once move a pair on by one stage" {
     after = cast.dri.send(Server.rallies.one(cast.id))
     expect replies.count(reply => reply.status() == 200) == 1
     expect after.own_stage == 2 and after.step == :await_notes
+  })
+}
+
+// ## Swapped seats
+
+test "on a swapped stage each partner plays the other's part, and it's still one pair" {
+  play(() => {
+    cast = p_and_q()
+    Cast { id, nav, dri, .. } = cast
+    swap(cast, 2)
+    play_stage(cast, 1, [100])
+    (p, q) = (nav.open_tab("/rallies/{id}"), dri.open_tab("/rallies/{id}"))
+    expect p.is_visible("Your navigator is writing") and p.texts(css(".crew strong")) == ["q", "p"]
+    expect roads_shown(id, nav) == [1] and roads_shown(id, dri) == [1, 2]
+    expect pin_note(id, nav, 0, "go", stage: 2) fails e
+      and e.message == "Only your navigator can do that."
+    for button in ["Write the notes", "Pin a note at 0 m"] { q.click(button) }
+    q.type("Note", "left 60")
+    for button in ["Pin it", "Hand over", "Hand them over"] { q.click(button) }
+    expect dri.send(Server.runs.commit(id, 2, [70, 60])) fails e
+      and e.message == "Only your driver can do that."
+
+    wait(5s)
+    p.click("Read the notes and drive")
+    expect p.texts(css(".slip-text")) == ["left 60"]
+    p.type("Speed for 0–100 m", "70")
+    p.type("Speed for 100–200 m", "60")
+    for button in ["Commit the run", "Drive it"] { p.click(button) }
+    expect p.texts(css(".stats dd"))[0] == "0:20.55"
+    expect roads_shown(id, nav) == [1, 2, 3] and roads_shown(id, dri) == [1, 2]
+
+    play_stage(cast, 3, [50])
+    q.reload()
+    expect q.texts(css(".overall :is(.names, .stage-total, .total)"))
+      == ["p & q", "0:07.18", "0:20.55", "0:10.93", "0:38.66"]
+    for i, (navigator, driver) in [("p", "q"), ("q", "p"), ("p", "q")] {
+      q.visit("/rallies/{id}/stages/{i + 1}")
+      q.click("{navigator} & {driver}")
+      expect q.texts(css("h1, .seats"))
+        == ["{navigator} & {driver}", "{navigator} navigated, and {driver} drove."]
+    }
+  })
+}
+
+test "a pair that finishes swapped is named as it entered, and its rivals keep their seats" {
+  play(() => {
+    cast = p_and_q()
+    rivals = admitted_pair(cast.id, cast.org, "r")
+    for stage in [2, 3] { swap(cast, stage) }
+    expect navigators(cast) == "p q q" and navigators(rivals) == "r1 r1 r1"
+    plans: List<List<Speed>> = [[100], [70, 60], [50]]
+    for i, plan in plans {
+      play_stage(if i == 0 { cast } else { reversed(cast) }, i + 1, plan)
+      play_stage(rivals, i + 1, plan)
+    }
+
+    tab = cast.org.open_tab("/rallies/{cast.id}")
+    expect tab.texts(css(".overall .names")) == ["p & q", "r1 & r2"]
+    tab.click(css(".stage-list a", text: "Stage 3"))
+    expect tab.texts(css("tbody .row-link")) == ["q & p", "r1 & r2"]
   })
 }

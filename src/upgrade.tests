@@ -1,12 +1,15 @@
 // Starting on the data that was saved before rallies had stages, and before pairs could swap seats.
 import test_tabs { css }
-import server/scenarios { checkpoint, start, wait }
+import server/scenarios { checkpoint, kill, start, wait }
 import ./account { signed_in }
 import ./building { change_of_stages, three_stages }
 import ./main { play_after_old_release }
 import ./pace_notes { hand_over_notes, pin_note }
+import ./pairs { Cast }
+import ./playing { play_stage, roads_shown }
 import ./post { only_mail }
 import ./roads
+import ./swaps { navigators, offer_swap, seen_by, swap }
 
 with scenarios, test_tabs
 
@@ -97,9 +100,21 @@ fn expect_stage_1_as_saved() {
   }
 }
 
-test "a rally of stages keeps every seat, note, run and place" {
+test "a rally of stages keeps every seat, note, run and place, and its pairs can swap" {
   play_after_old_release(:before_swaps, () => {
     start(["RELEASE=new"])
     expect_stage_1_as_saved()
+    cast = Cast { id: "open", org: signed_in("org"), nav: signed_in("p"), dri: signed_in("q") }
+    expect navigators(cast) == "p p p"
+    swap(cast, 3)
+    offer_swap("open", signed_in("r"), 3)
+
+    kill()
+    start(["RELEASE=new"])
+    expect navigators(cast) == "p p q"
+      and seen_by("open", signed_in("s"), 3).value.offer is not none
+    expect_stage_1_as_saved()
+    play_stage(cast, 2, [70, 60])
+    expect roads_shown("open", cast.nav) == [1, 2] and roads_shown("open", cast.dri) == [1, 2, 3]
   })
 }

@@ -10,7 +10,7 @@ import ./playback { Playback }
 import ./rally_header { RallyHeader }
 import ./speed_chart { SafeSpeeds, Slides, SpeedChart, Trace }
 import ./splits_table { SplitsTable, lines_of }
-import ./stages { stage_of }
+import ./stages { has_stages, stage_of }
 import ./wording { clock, signed }
 
 view ReplayScreen(
@@ -37,6 +37,11 @@ view RunReport(rally: Summary, stage: StageSummary, replay: Replay, ranked: List
   live lines = lines_of(stage.surface, replay.road, replay.run, replay.perfect)
 
   <RallyHeader rally={rally} part={crew_name(replay.crew)} stage={stage}/>
+  if has_stages(rally)
+      and replay.crew.navigator is some(navigator)
+      and replay.crew.driver is some(driver) {
+    <p class="muted seats">"{navigator.name} navigated, and {driver.name} drove."</p>
+  }
   <dl class="stats">
     <div><dt>"Total"</dt><dd>{clock(replay.run.total)}</dd></div>
     if ranked is some(all)
