@@ -270,7 +270,9 @@ fn swap_refusal(found: Pair, stage: StageNumber) -> Text? {
 pub fn is_own_offer(user: User, offer: Offer) -> Bool { offer.maker_id == user.id }
 
 pub fn check_may_accept(user: User, offer: Offer) {
-  if is_own_offer(user, offer) { fail calls.forbidden("Only your partner can accept your offer.") }
+  if is_own_offer(user, offer) {
+    fail calls.forbidden("Only your partner can accept your offer.")
+  }
 }
 
 // ## Roads

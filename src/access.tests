@@ -16,6 +16,7 @@ import ./rallies { close_rally }
 import ./roads { built_rally, opened_rally, seen_design }
 import ./runs { steady }
 import ./state { Turn }
+import ./swaps { offer_swap, seen_by, swap }
 
 // This fails if a user can see or change what's another's, or use what's only for staff. It finds
 // each export by itself, so whatever the app is meant to share is listed here.
@@ -102,8 +103,12 @@ fn reach_second_stage(org: TestClient, nav: TestClient, dri: TestClient) {
   cast = Cast { id: opened_stages(org), org, nav, dri }
   form_pair(cast.id, nav, dri)
   admit_newest(cast.id, org)
+  offer_swap(cast.id, nav, 2)
+  dri.send(Server.swaps.call_off(cast.id, seen_by(cast.id, dri, 2)))
+  swap(cast, 3)
   play_stage(cast, 1, [60])
   brief(cast, 2)
+  offer_swap(cast.id, dri, 3)
 }
 
 // Deletes a rally, breaks up a pair, and closes a rally before its driver's run.

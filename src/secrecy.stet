@@ -12,6 +12,7 @@ import ./runs
 import ./sight { has_earned_replays, has_earned_road, holds_notes, is_over }
 import ./standings
 import ./state { AttemptKey, StageKey, SavedNotes, SavedRoad, SavedRun, State }
+import ./swaps
 
 // Every query about a rally, with its arguments. Add a case for each new one. For one that also
 // reads the accounts, this calls the function that it passes to `database.read`.
@@ -21,6 +22,7 @@ pub type Query =
   | design(Text)
   | pairs(Text)
   | addresses(Text)
+  | lineup(Text)
   | road(StageKey)
   | notes(StageKey)
   | standings(StageKey)
@@ -96,6 +98,7 @@ fn gets_same_reply(a: State, b: State, user: User, query: Query) -> ProofOnly<Bo
     :design(id) => agree(a, b, db => roads.design(user, db, id))
     :pairs(id) => agree(a, b, db => pairs.list(user, db, id))
     :addresses(id) => agree(a, b, db => access.players_to_identify(db, user, id))
+    :lineup(id) => agree(a, b, db => swaps.lineup(user, db, id))
     :road(key) => agree(a, b, db => roads.one(user, db, key.0, key.1))
     :notes(key) => agree(a, b, db => pace_notes.own(user, db, key.0, key.1))
     :standings(key) => agree(a, b, db => standings.list(user, db, key.0, key.1))

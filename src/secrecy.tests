@@ -16,6 +16,7 @@ import ./roads { built_rally, change_of_road, opened_rally }
 import ./runs { careful, rivals, steady }
 import ./rallies { close_rally }
 import ./standings
+import ./swaps { p_and_q, reversed, seen_by, swap }
 
 with scenarios
 
@@ -219,6 +220,52 @@ test "a pair that has driven one stage can't tell how another drove the later on
     }
 
     for outsider in [b.nav, b.dri] { ask_about_each_stage(a.id, pair_id, outsider) }
+  })
+}
+
+test "a navigator who has swapped to drive a stage can't tell one road from another there" {
+  set_time_limit(10m)
+  two_worlds.run(play, worlds => {
+    (org, nav, dri) = (joined("org"), joined("nav"), joined("dri"))
+    id = built_rally(org, Road {})
+    var others = three_stages()
+    others[1].road = Road { pieces: [Piece { id: 9, kind: :right, length: 200, safe_speed: 55 }] }
+    changes = [three_stages(), others].map(stages => change_of_stages(id, org, stages))
+    _ = worlds.secretly_either(
+      owner: org,
+      outsiders: [nav],
+      () => org.post_call(Server.roads.save(id, changes[0])),
+      () => org.post_call(Server.roads.save(id, changes[1])),
+    )
+
+    open_rally(id, org)
+    form_pair(id, nav, dri)
+    admit_newest(id, org)
+    cast = Cast { id, org, nav, dri }
+    swap(cast, 2)
+    pair_id = play_stage(cast, 1, [60])
+    brief(reversed(cast), 2)
+    _ = nav.post_call(Server.swaps.offer(id, seen_by(id, nav, 2)))
+    ask_about_each_stage(id, pair_id, nav)
+  })
+}
+
+test "nobody but the partners can tell that they have an offer waiting" {
+  set_time_limit(10m)
+  two_worlds.run(play, worlds => {
+    Cast { id, org, nav, .. } = p_and_q()
+    outsiders = [copy org, admitted_pair(id, org, "r").dri]
+    seen = seen_by(id, nav, 2)
+    _ = worlds.secretly(
+      owner: nav,
+      outsiders: outsiders,
+      () => nav.post_call(Server.swaps.offer(id, seen)),
+    )
+
+    for outsider in outsiders {
+      _ = outsider.post_call(Server.swaps.lineup(id))
+      _ = outsider.post_call(Server.swaps.accept(id, seen))
+    }
   })
 }
 

@@ -3,12 +3,13 @@ import tasks
 import test_tabs { BrowserTab, css }
 import server/scenarios { TestClient, wait }
 import ./account { joined, signed_in }
-import ./building { opened_stages }
+import ./building { opened_stages, three_stages }
 import ./main { play }
 import ./pace_notes { pin_note }
 import ./pairs { Cast, admit_newest, admitted_cast, form_pair }
-import ./playing { admitted_pair, brief, play_stage, roads_shown }
+import ./playing { admitted_pair, brief, play_stage, roads_shown, staged_cast }
 import ./rallies { close_rally }
+import ./roads { StageDesign }
 import ./runs
 
 with scenarios, test_tabs
@@ -209,6 +210,59 @@ test "two acceptances, a withdrawal and a run at once make at most one swap, bef
     is_swapped = went_through[0] or went_through[1]
     expect navigators(cast) == if is_swapped { "p q p" } else { "p p p" }
     expect roads_shown(id, if is_swapped { p } else { q }) == [1]
+  })
+}
+
+// ## Against a model
+
+type Move = offer | accept | call_off | play
+type Position = Int where 0 <= it <= 2
+
+// `is_first` says whether it's the partner who entered as navigator.
+data Attempt { move: Move, is_first: Bool, at: Position }
+
+type Attempts = List<Attempt> where it.size <= 24
+
+test "seats follow the ticket through any calls, and nobody drives a road that they were shown" (
+  attempts: Attempts,
+) {
+  set_time_limit(5m)
+  play(() => {
+    cast = staged_cast([1, 2, 3].map(id => StageDesign { ..three_stages()[0], id }))
+    (id, names) = (cast.id, ["a1", "a2"])
+
+    // By each stage's position, these have who navigates it and who has made an offer.
+    var navigator = [0, 0, 0], offerer = List<Int?>.filled(3, none), driven = 0
+    var shown = Set<(Int, Int)>()
+    for Attempt { move, is_first, at } in attempts {
+      for who, partner in [cast.nav, cast.dri] {
+        for stage in roads_shown(id, partner) { shown.add((who, stage - 1)) }
+      }
+
+      if move == :play {
+        if driven == 3 { continue }
+        expect not shown.has((1 - navigator[driven], driven))
+        play_stage(if navigator[driven] == 0 { cast } else { reversed(cast) }, driven + 1, [100])
+        driven += 1
+        continue
+      }
+
+      (who, partner) = if is_first { (0, cast.nav) } else { (1, cast.dri) }
+      seen = seen_by(id, partner, at + 1)
+      (reply, is_due) = match move {
+        :offer => (partner.post_call(Server.swaps.offer(id, seen)), offerer[at] is none)
+        :accept => (partner.post_call(Server.swaps.accept(id, seen)), offerer[at] == 1 - who)
+        else => (partner.post_call(Server.swaps.call_off(id, seen)), offerer[at] is not none)
+      }
+
+      expect reply.status() < 500 and (reply.status() == 200) == (is_due and at > driven)
+      if reply.status() == 200 {
+        offerer[at] = if move == :offer { who } else { none }
+        if move == :accept { navigator[at] = 1 - navigator[at] }
+      }
+
+      expect navigators(cast) == navigator.map(it => names[it]).join(" ")
+    }
   })
 }
 
