@@ -125,6 +125,10 @@ pub fn Entry.seat_on(self, stage: StageNumber) -> Seat {
   if @pair.swapped.has(stage) { @entered_as.other() } else { @entered_as }
 }
 
+pub fn Entry.partner_id(self) -> Text? {
+  if @entered_as == :driver { @pair.navigator_id } else { @pair.driver_id }
+}
+
 pub fn entry(db: State, user: User, rally_id: Str) -> Entry? {
   (key, found) = try db.pairs.find(it => it.player, (rally_id, user.id))
   entered_as: Seat = if found.driver_id == user.id { :driver } else { :navigator }
@@ -269,8 +273,8 @@ fn swap_refusal(found: Pair, stage: StageNumber) -> Text? {
 
 pub fn is_own_offer(user: User, offer: Offer) -> Bool { offer.maker_id == user.id }
 
-pub fn check_may_accept(user: User, offer: Offer) {
-  if is_own_offer(user, offer) {
+pub fn check_may_accept(own: Entry, offer: Offer) {
+  if own.partner_id() != offer.maker_id {
     fail calls.forbidden("Only your partner can accept your offer.")
   }
 }

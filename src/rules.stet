@@ -144,9 +144,7 @@ pub fn Change.takes_turns(self) -> Bool {
 }
 
 // Whether the pair is still at the same turn on the same stage.
-fn stays_put(was: Pair?, now: Pair?) -> Bool {
-  now?.turn == was?.turn and now?.stage == was?.stage
-}
+fn stays_put(was: Pair?, now: Pair?) -> Bool { now?.turn == was?.turn and now?.stage == was?.stage }
 
 pub fn Change.locks_notes(self) -> Bool {
   @after.notes.all_changes(@before.notes, (key, _, _) => {

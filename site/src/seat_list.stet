@@ -24,7 +24,7 @@ pub view SeatList(rally: Summary) {
 }
 
 view SeatRow(rally_id: Text, lineup: Lineup, seating: Seating) {
-  // The row is meant to change as the partners answer each other, so only the server checks it.
+  // allow(unchecked-edit): the row is meant to change as the partners answer each other.
   live seen = Seen.of(seating)
   live swap = "swap for stage {seating.stage}"
   live new_part = if seating.own_seat == :driver { "navigate" } else { "drive" }
@@ -45,7 +45,9 @@ view SeatRow(rally_id: Text, lineup: Lineup, seating: Seating) {
             "Withdraw"
           </button>
         } else {
-          <span class="offer">"{lineup.partner_name} offers to swap, so that you'd {@new_part}."</span>
+          <span class="offer">
+            "{lineup.partner_name} offers to swap, so that you'd {@new_part}."
+          </span>
           <button
             class="ghost small"
             aria-label="Decline the {@swap}"

@@ -38,7 +38,9 @@ pub view Standings(rally: Summary, stage: StageSummary, standings: [Standing]) {
       if rally.status == :over { "Final standings" } else { "Standings so far" }
     </h2>
     if stage.may_see_replays { <p class="muted">"Choose a pair to watch their replay."</p> }
-    if has_stages(rally) { <p class="muted">"This stage's navigators are named first."</p> }
+    if has_stages(rally) {
+      <p class="muted">"This stage's navigators are named first."</p>
+    }
     <StandingsTable rally={rally} stage={stage} standings={standings}/>
   </section>
 }
