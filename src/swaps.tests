@@ -335,3 +335,18 @@ test "a closed rally shows the seats, and no offer" {
     expect seats_on(tab)[1] == "q (you), p" and not tab.screen().contains("swap")
   })
 }
+
+test "the seats come before the standings until there's no stage left to swap" {
+  play(() => {
+    cast = p_and_q()
+    tab = cast.nav.open_tab("/rallies/{cast.id}")
+    play_stage(cast, 1, [100])
+    wait(5s)
+    expect tab.texts(css("section h2"))[..2].list()
+      == ["Your seats", "Overall standings after stage 1"]
+    play_stage(cast, 2, [70, 60])
+    wait(5s)
+    expect tab.texts(css("section h2"))[..2].list()
+      == ["Overall standings after stage 2", "Your seats"]
+  })
+}

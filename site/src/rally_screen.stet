@@ -18,6 +18,8 @@ view RallyScreen(id: Text) at "/rallies/{id}" in Shell {
   live rally = await Server.rallies.one(id)
   live crews = await Server.pairs.list(id)
   live ranked = await Server.standings.list(id, 1)
+  live has_stage_ahead =
+    @rally.status == :open and @rally.own_stage is some(own) and own < @rally.stages.size
 
   <RallyHeader rally={@rally}>
     if @rally.may_close { <CloseButton rally={@rally}/> }
@@ -27,8 +29,10 @@ view RallyScreen(id: Text) at "/rallies/{id}" in Shell {
   } else {
     <NextStep rally={@rally}/>
     if has_stages(@rally) {
-      if @rally.own_stage is not none { <SeatList rally={@rally}/> }
+      // The seats come first for as long as an offer could be waiting.
+      if @has_stage_ahead { <SeatList rally={@rally}/> }
       <OverallStandings rally={@rally} crews={@crews}/>
+      if @rally.own_stage is not none and not @has_stage_ahead { <SeatList rally={@rally}/> }
     } else if @ranked is some(standings) and not standings.is_empty() {
       <Standings rally={@rally} stage={@rally.stages[0]} standings={standings}/>
     }
