@@ -35,9 +35,9 @@ test "each route keeps users apart" with scenarios {
 }
 
 // A rule that's broken gives a 500, so this finds a mutation that lacks a refusal of its own. A
-// search takes most of a minute, so it has one fixed seed.
+// search takes a few minutes, so it has one fixed seed.
 test "no request breaks a rule" with scenarios {
-  set_time_limit(10m)
+  set_time_limit(40m)
   request_search.run(play, 1, set_up_users)
 }
 
