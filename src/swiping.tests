@@ -1,0 +1,75 @@
+// Scrolling the driver's screen with a finger.
+import test_tabs { BrowserTab, css, open_blank_tab }
+import server/scenarios
+import ../share/road { Piece, Road }
+import ./account { sign_in_by_form }
+import ./building { three_stages }
+import ./main { play }
+import ./playing { brief, staged_cast }
+import ./roads { StageDesign }
+
+with scenarios, test_tabs
+
+// A laptop's screen can take a finger too, though its main pointer is a mouse.
+type Device = phone | laptop
+
+const typed: List<(Int, Text)> = [(0, "160"), (5, "120"), (6, "50"), (9, "160")]
+
+fn field(section: Int) -> Text {
+  "Speed for {(section * 100).with_commas()}–{(section * 100 + 100).with_commas()} m"
+}
+
+fn row(section: Int) -> Text { css(".sections > li:nth-child({section + 1}) .section") }
+
+// The driver of an 1,800 m road has typed four speeds, and is back at the top of the page.
+fn planned_tab(device: Device) -> BrowserTab {
+  pieces: List<Piece> = [
+    Piece { id: 1, kind: :straight, length: 700, safe_speed: 160 },
+    Piece { id: 2, kind: :left, length: 200, safe_speed: 50 },
+    Piece { id: 3, kind: :straight, length: 900, safe_speed: 160 },
+  ]
+  cast = staged_cast([StageDesign { ..three_stages()[0], road: Road { pieces } }])
+  brief(cast, 1)
+  tab = open_blank_tab()
+  if device == :phone { tab.add_touch_screen() }
+  tab.resize(390, 800)
+  tab.visit("/rallies/{cast.id}/drive")
+  sign_in_by_form(tab, "a2", "a-password")
+  for (section, speed) in typed { tab.type(field(section), speed) }
+  tab.scroll_by(row(9), 0.0, -2_000.0)
+  tab
+}
+
+// `x` is from the window's left edge.
+fn swipe(tab: BrowserTab, section: Int, x: F64, down: F64, across: F64 = 0.0) {
+  box = tab.bounding_box(row(section))
+  tab.finger_down(row(section), x - box.x, box.height / 2.0)
+  tab.finger_move(row(section), x - box.x + across, box.height / 2.0 + down)
+  tab.finger_up()
+}
+
+fn top_of(tab: BrowserTab) -> F64 { tab.bounding_box(row(0)).y }
+
+fn expect_plan_as_typed(tab: BrowserTab) {
+  for section in 0..18 {
+    expected = typed.first_where(it => it.0 == section)?.1 else ""
+    expect tab.value(field(section)) == expected
+  }
+
+  expect tab.texts(css("output")) == ["1:02.72"]
+}
+
+test "a swipe up to the button leaves the speeds as typed, and so the run" {
+  set_time_limit(2m)
+  play(() => {
+    tab = planned_tab(:phone)
+    (section, x) = each((6, 250.0), (3, 200.0))
+    before = top_of(tab)
+    swipe(tab, section, x, -600.0)
+    expect top_of(tab) < before - 500.0
+    expect_plan_as_typed(tab)
+
+    for button in ["Commit the run", "Drive it"] { tab.tap(button) }
+    expect tab.texts(css(".stats dd"))[..3].list() == ["1:02.72", "1 of 1", "0"]
+  })
+}
