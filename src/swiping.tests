@@ -73,3 +73,46 @@ test "a swipe up to the button leaves the speeds as typed, and so the run" {
     expect tab.texts(css(".stats dd"))[..3].list() == ["1:02.72", "1 of 1", "0"]
   })
 }
+
+test "no swipe changes a speed or fills a section, wherever in a row it starts" {
+  set_time_limit(3m)
+  play(() => {
+    // Section 6 has a speed, and section 3 is blank.
+    (tab, section) = (planned_tab(each(Device.all)), each(3, 6))
+
+    // The steps are narrower than a slider's handle, so one of them is on it.
+    for x in 20..=370 by 14 {
+      drift = F64(x % 3 - 1) * 30.0
+      before = top_of(tab)
+      swipe(tab, section, F64(x), -150.0, across: drift)
+      scrolled = top_of(tab)
+      swipe(tab, section, F64(x), 200.0, across: drift)
+      expect scrolled < before and top_of(tab) == before
+      expect tab.texts(css("output")) == ["1:02.72"]
+    }
+
+    expect_plan_as_typed(tab)
+    tab.reload()
+    expect_plan_as_typed(tab)
+  })
+}
+
+test "a mouse and the keys still work a slider that a finger has swiped over" {
+  set_time_limit(2m)
+  play(() => {
+    (tab, slider) = (planned_tab(:laptop), "Slider for 300–400 m")
+    swipe(tab, 3, 200.0, -100.0)
+    expect tab.value(slider) == "160"
+
+    box = tab.bounding_box(slider)
+    tab.point_at(slider, box.width / 2.0, box.height / 2.0)
+    tab.pointer_down()
+    tab.point_at(slider, box.width, box.height / 2.0)
+    tab.pointer_up()
+    expect tab.value(field(3)) == "200"
+
+    swipe(tab, 3, 200.0, 100.0)
+    tab.press_in(slider, "left")
+    expect tab.value(field(3)) == "195"
+  })
+}
