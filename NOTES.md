@@ -32,7 +32,8 @@ This goes for each stage separately. A pair reaches stage 1 when it's admitted, 
 - A pair is admitted once, and takes the stages in order. Notes or speeds that are meant for one stage never land on another.
 - Only a pair's navigator writes its notes. They never have more words than their stage allows, and each is pinned to a distance on its road.
 - A navigator has to write at least one note before handing over, and notes lock once they're handed over.
-- Only a pair's driver drives, once on each stage, after its notes are handed over, with a speed for every section. A run has the speeds that they committed, and is never changed or removed.
+- Only a pair's driver drives, once on each stage, after its notes are handed over, with a speed for every section. A run is never changed or removed.
+- A run has just the speeds that its driver chose. A swipe that scrolls changes no speed and fills no blank section, wherever it starts.
 - Once a rally is over, nobody enters, writes or drives.
 
 ### The car and the clock
@@ -53,6 +54,7 @@ This goes for each stage separately. A pair reaches stage 1 when it's admitted, 
 - Wherever a seat can be taken, the page says that the organizer will see the player's address. A pair's Admit button waits until both addresses are on the screen.
 - Notes can't be handed over while one on that screen has typing that isn't saved. An organizer who has unsaved changes to a rally on their device is warned before they open it.
 - A section that a driver leaves blank keeps the speed before it, and the first starts at 60 km/h. A plan that isn't committed yet is kept only on their device.
+- On a phone or a tablet, speeds are typed, and there are no sliders. Where a device has a mouse and a touch screen, a finger or a pen doesn't work them.
 - A navigator is mailed when their pair is admitted and after each run, and a driver when notes are handed over. Each mail names its stage, and the one after a run says when the next road is ready. If the seats change for the next stage, that one tells the navigator that they drive it, and the driver is mailed that its road is ready. Offers and swaps aren't mailed. An organizer isn't mailed, and sees waiting pairs on their first screen.
 - Each stage can have one offer waiting. A second is refused, even from the other partner, who can accept the first. An offer lapses when the pair reaches its stage or the rally closes. Swapping a stage again puts its seats back.
 - A pair is named with its navigator first: as it entered in the overall standings, and by that stage's seats in a stage's standings and replays. The list of pairs has the seats of the stage that each is on, which is the last once it has finished.

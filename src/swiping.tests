@@ -1,5 +1,5 @@
 // Scrolling the driver's screen with a finger.
-import test_tabs { BrowserTab, css, open_blank_tab }
+import test_tabs { BrowserTab, becomes_true, css, open_blank_tab }
 import server/scenarios
 import ../share/road { Piece, Road }
 import ./account { sign_in_by_form }
@@ -40,15 +40,15 @@ fn planned_tab(device: Device) -> BrowserTab {
   tab
 }
 
-// `x` is from the window's left edge.
+// `x` is from the window's left edge. The page has to follow the finger, though how far it goes
+// depends on how many of the moves a busy Chromium takes in.
 fn swipe(tab: BrowserTab, section: Int, x: F64, down: F64, across: F64 = 0.0) {
   box = tab.bounding_box(row(section))
   tab.finger_down(row(section), x - box.x, box.height / 2.0)
   tab.finger_move(row(section), x - box.x + across, box.height / 2.0 + down)
   tab.finger_up()
+  expect becomes_true(2s, () => (tab.bounding_box(row(section)).y - box.y) * down > 0.0)
 }
-
-fn top_of(tab: BrowserTab) -> F64 { tab.bounding_box(row(0)).y }
 
 fn expect_plan_as_typed(tab: BrowserTab) {
   for section in 0..18 {
@@ -63,10 +63,8 @@ test "a swipe up to the button leaves the speeds as typed, and so the run" {
   set_time_limit(2m)
   play(() => {
     tab = planned_tab(:phone)
-    (section, x) = each((6, 250.0), (3, 200.0))
-    before = top_of(tab)
-    swipe(tab, section, x, -600.0)
-    expect top_of(tab) < before - 500.0
+    (section, x, down) = each((6, 250.0, -600.0), (3, 200.0, -400.0))
+    swipe(tab, section, x, down)
     expect_plan_as_typed(tab)
 
     for button in ["Commit the run", "Drive it"] { tab.tap(button) }
@@ -80,14 +78,12 @@ test "no swipe changes a speed or fills a section, wherever in a row it starts" 
     // Section 6 has a speed, and section 3 is blank.
     (tab, section) = (planned_tab(each(Device.all)), each(3, 6))
 
-    // The steps are narrower than a slider's handle, so one of them is on it.
-    for x in 20..=370 by 14 {
-      drift = F64(x % 3 - 1) * 30.0
-      before = top_of(tab)
-      swipe(tab, section, F64(x), -150.0, across: drift)
-      scrolled = top_of(tab)
-      swipe(tab, section, F64(x), 200.0, across: drift)
-      expect scrolled < before and top_of(tab) == before
+    // These are on the words, the handles for 50 and 160, the track, the field and its arrows.
+    for i, x in [60.0, 168.0, 248.0, 200.0, 330.0, 355.0] {
+      drift = F64(i % 3 - 1) * 30.0
+      swipe(tab, section, x, -150.0, across: drift)
+      swipe(tab, section, x, 200.0, across: drift)
+      tab.scroll_by(row(section), 0.0, -2_000.0)
       expect tab.texts(css("output")) == ["1:02.72"]
     }
 

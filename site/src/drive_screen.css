@@ -8,6 +8,11 @@
 .section input::placeholder { font-weight: 400 }
 .is-carried input[type=range] { opacity: 0.45; filter: grayscale(1) }
 
+@media (pointer: coarse) {
+  .section { grid-template-columns: minmax(0, 1fr) 4.75rem }
+  .section input[type=range] { display: none }
+}
+
 .where { font-size: 0.875rem; font-variant-numeric: tabular-nums; line-height: 1.25 }
 .where small { display: block }
 .where small:not(.warning) { color: var(--muted-foreground) }

@@ -127,6 +127,10 @@ view SectionRow(
   live from = section * section_length
   live name = span(@from, @from + section_length)
 
+  // A browser moves a slider to a finger or a pen as it lands, before it can tell that it's
+  // scrolling. So a slider takes nothing from either, and a phone doesn't show it.
+  var is_touched = false
+
   <li>
     for i, it in pinned if it.note.at / section_length == section {
       <Slip number={i + 1} note={it.note}/>
@@ -141,7 +145,9 @@ view SectionRow(
         max={fastest}
         step="5"
         value={speed}
-        on.input={@chosen.set(value)}
+        on.pointerdown={@is_touched = event.touch or event.pen}
+        on.keydown={@is_touched = false}
+        on.input={if not @is_touched { @chosen.set(value) }}
       />
       <input
         type="number"
