@@ -1,13 +1,14 @@
 // What signing out does with unsaved work.
 import test_tabs { BrowserTab, TabStorageArea, css }
-import server/scenarios { wait }
+import server/scenarios { TestClient, anonymous, checkpoint, wait }
 import ../share/road { Piece, Road }
-import ./account { joined, sign_in_by_form }
+import ./account { joined, mailed_code, sign_in_by_form, signed_in }
 import ./main { play }
 import ./pace_notes { briefed_cast }
-import ./pairs { Cast }
+import ./pairs { Cast, admitted_cast }
 import ./roads { built_rally }
 import ../share/car { Speed }
+import ./reset
 
 with scenarios, test_tabs
 
@@ -61,5 +62,112 @@ test "a driver's speeds outlast a reload but not a sign-out, and they can still 
     expect tab.count(css(".section.is-carried")) == 5
     for button in ["Commit the run", "Drive it"] { tab.click(button) }
     expect tab.texts(css(".stats dd"))[0] == "0:42.13"
+  })
+}
+
+// ## Every kind of work, wherever it was left
+
+table Work | worker: Str | field: Str              | button: Str      | is_warned_of: Bool {
+  road     | "org"       | "Safe speed of piece 1" | "Save the road"  | true
+  speeds   | "dri"       | "Speed for 0–100 m"     | "Commit the run" | true
+  note     | "nav"       | "Note"                  | "Pin it"         | false
+}
+
+// Returns whoever typed it, and their tab.
+fn type_unsaved(work: Work) -> (TestClient, BrowserTab) {
+  (client, address): (TestClient, Text) = match work {
+    :road => {
+      org = joined("org")
+      (org, "/rallies/{built_rally(org)}/build")
+    }
+    :speeds => {
+      cast = briefed_cast()
+      (cast.dri, "/rallies/{cast.id}/drive")
+    }
+    :note => {
+      cast = admitted_cast()
+      (cast.nav, "/rallies/{cast.id}/notes")
+    }
+  }
+
+  tab = client.open_tab(address)
+  if work == :note { tab.click("Pin a note at 0 m") }
+  tab.type(work.field, "173")
+  wait(2s)
+  (client, tab)
+}
+
+fn send(work: Work, tab: BrowserTab) {
+  tab.click(work.button)
+  if work == :speeds { tab.click("Drive it") }
+}
+
+type Place =
+  | on_screen
+  | on_last_screen
+  | in_other_tab
+  | in_closed_tab
+  | being_sent
+  | being_sent_by_other_tab
+  | saved
+
+test "signing out leaves nothing stored, and asks just when stages or speeds would be lost" {
+  set_time_limit(2m)
+  play(() => {
+    (work, place) = (each(Work.all), each(Place.all))
+    (client, first) = type_unsaved(work)
+    match place {
+      :on_screen | :in_other_tab => {}
+      :on_last_screen => first.click("Col de Turini")
+      :in_closed_tab => first.close()
+      :being_sent | :being_sent_by_other_tab => {
+        first.set_network(:late_request(5m))
+        send(work, first)
+      }
+      :saved => send(work, first)
+    }
+
+    is_elsewhere = place is :in_other_tab | :in_closed_tab | :being_sent_by_other_tab
+    tab = if is_elsewhere { client.open_tab("/") } else { first }
+    tab.click("Sign out")
+    if work.is_warned_of and place != :saved {
+      expect tab.has_text(css("dialog"), loss_warning)
+      tab.click("Discard and sign out")
+    }
+
+    wait(1m)
+    expect left_behind(tab, work.worker).is_empty()
+  })
+}
+
+test "someone else's new password signs the browser's user out in the same way" {
+  play(() => {
+    work = each(Work.road, Work.speeds)
+    (_, tab) = type_unsaved(work)
+    (_, since) = (joined("ann"), checkpoint())
+    anonymous().send(Server.reset.send_link("ann@example.com"))
+    tab.visit("/reset#{mailed_code("ann", since)}")
+    tab.type("Password", "another-password")
+    for button in ["Set password", "Sign in with it"] { tab.click(button) }
+    expect tab.has_text(css("dialog"), loss_warning)
+    tab.click("Discard and sign out")
+    expect left_behind(tab, work.worker).is_empty()
+  })
+}
+
+test "a session that ends by itself keeps the work, even if another member signs in and out" {
+  play(() => {
+    work = each(Work.road, Work.speeds)
+    (client, first) = type_unsaved(work)
+    address = first.address()
+    first.close()
+    wait(31 * 24h)
+
+    tab = client.open_tab("/")
+    sign_in_by_form(tab, "admin", "a-password")
+    tab.click("Sign out")
+    sign_in_by_form(tab, work.worker, "a-password")
+    tab.visit(address)
+    expect tab.value(work.field) == "173"
   })
 }
