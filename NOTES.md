@@ -19,6 +19,7 @@ This goes for each stage separately. A pair reaches stage 1 when it's admitted, 
 - Only those who may see a stage's times get the overall standings after it.
 - Nobody who could have seen a road ever drives it. An organizer has no seat in their own rally, nobody has two seats in one rally, an admitted pair's partners never change, and nor do its seats on a stage that it has reached.
 - A rally tells a player's email address only to its organizer, while it's open and that player's pair isn't admitted. Partners, rivals, staff and admins never get it from a rally.
+- Once someone has signed out, the browser stores nothing of a road that they saw or edited.
 - Only its organizer sees a rally that hasn't opened. A visitor who isn't signed in sees nothing.
 
 ### Who does what
@@ -54,6 +55,7 @@ This goes for each stage separately. A pair reaches stage 1 when it's admitted, 
 - Wherever a seat can be taken, the page says that the organizer will see the player's address. A pair's Admit button waits until both addresses are on the screen.
 - Notes can't be handed over while one on that screen has typing that isn't saved. An organizer who has unsaved changes to a rally on their device is warned before they open it.
 - A section that a driver leaves blank keeps the speed before it, and the first starts at 60 km/h. A plan that isn't committed yet is kept only on their device.
+- Signing out erases all of that account's unsaved work from the device, in every tab. If that includes speeds, or any change on a build screen, it first says that they'll be lost, and can be canceled. Otherwise it asks nothing, even if a note is half typed. "Sign in with it", after a password is set, signs out in the same way.
 - On a phone or a tablet, speeds are typed, and there are no sliders. Where a device has a mouse and a touch screen, a finger or a pen doesn't work them.
 - A navigator is mailed when their pair is admitted and after each run, and a driver when notes are handed over. Each mail names its stage, and the one after a run says when the next road is ready. If the seats change for the next stage, that one tells the navigator that they drive it, and the driver is mailed that its road is ready. Offers and swaps aren't mailed. An organizer isn't mailed, and sees waiting pairs on their first screen.
 - Each stage can have one offer waiting. A second is refused, even from the other partner, who can accept the first. An offer lapses when the pair reaches its stage or the rally closes. Swapping a stage again puts its seats back.

@@ -116,19 +116,19 @@ test "signing out leaves nothing stored, and asks just when stages or speeds wou
   play(() => {
     (work, place) = (each(Work.all), each(Place.all))
     (client, first) = type_unsaved(work)
+    is_elsewhere = place is :in_other_tab | :in_closed_tab | :being_sent_by_other_tab
+    tab = if is_elsewhere { client.open_tab("/") } else { first }
     match place {
       :on_screen | :in_other_tab => {}
       :on_last_screen => first.click("Col de Turini")
       :in_closed_tab => first.close()
       :being_sent | :being_sent_by_other_tab => {
-        first.set_network(:late_request(5m))
+        first.set_network(:offline)
         send(work, first)
       }
       :saved => send(work, first)
     }
 
-    is_elsewhere = place is :in_other_tab | :in_closed_tab | :being_sent_by_other_tab
-    tab = if is_elsewhere { client.open_tab("/") } else { first }
     tab.click("Sign out")
     if work.is_warned_of and place != :saved {
       expect tab.has_text(css("dialog"), loss_warning)
@@ -136,6 +136,8 @@ test "signing out leaves nothing stored, and asks just when stages or speeds wou
     }
 
     wait(1m)
+    tab.set_network(:ok)
+    tab.visit("/")
     expect left_behind(tab, work.worker).is_empty()
   })
 }

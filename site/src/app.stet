@@ -12,10 +12,14 @@ import ./rally_screen
 import ./replay_screen
 import ./reset_screens
 import ./stage_screen
+import ./unsaved_work
 import ./welcome { Welcome }
 
 // The page's settings, which an ordinary app leaves as they are.
 const config = site.Config {}
+
+// Any other way of signing out would leave unsaved roads on the device.
+claim never uses Server.sign_out except [unsaved_work.sign_out]
 
 // This takes a screen's place if there's no such address, or if a query that the screen awaits is
 // refused.

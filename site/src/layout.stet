@@ -5,6 +5,7 @@ import icons { Icon }
 import widgets/dialog
 import ../../src/account
 import ./sign_in { SignInAgain }
+import ./unsaved_work { sign_out }
 
 // Goes around every screen.
 pub view Layout(children: view()) {
@@ -12,7 +13,10 @@ pub view Layout(children: view()) {
   if Server.session_ended { <SignInAgain/> }
 
   // An invisible screen keeps its typing and its scroll position.
-  <div class.signed-out={Server.session_ended}>children()</div>
+  <div class.signed-out={Server.session_ended}>
+    children()
+    <dialog.ConfirmDialog/>
+  </div>
 
   // The last title wins, and the screen's may be private.
   if Server.session_ended { <title>"Sign in again"</title> }
@@ -35,7 +39,7 @@ pub view Shell(children: view()) in Layout {
           <Avatar name={@name}/>
           <span class="wide-only">{@name}</span>
         </a>
-        <button class="ghost small" on.click={Server.sign_out("/")}>"Sign out"</button>
+        <button class="ghost small" on.click={await sign_out()}>"Sign out"</button>
       </div>
     </header>
     <main class="flow">
@@ -43,7 +47,6 @@ pub view Shell(children: view()) in Layout {
       <drafts.UnsavedDrafts/>
     </main>
   </div>
-  <dialog.ConfirmDialog/>
 }
 
 // An input and its label. If what's typed is refused, Stet puts the reason after the label, inside
