@@ -14,9 +14,9 @@ import ./runs
 
 with scenarios, test_tabs
 
-pub fn p_and_q() -> Cast {
+pub fn p_and_q(stages: List<StageDesign> = three_stages()) -> Cast {
   (org, nav, dri) = (joined("org"), joined("p"), joined("q"))
-  id = opened_stages(org)
+  id = opened_stages(org, stages)
   form_pair(id, nav, dri)
   admit_newest(id, org)
   Cast { id, org, nav, dri }
@@ -348,5 +348,55 @@ test "the seats come before the standings until there's no stage left to swap" {
     wait(5s)
     expect tab.texts(css("section h2"))[..2].list()
       == ["Overall standings after stage 2", "Your seats"]
+  })
+}
+
+// ## On the driving screen
+
+fn ends_offer(stage: Int) -> Text {
+  "Committing this run ends the offer to swap seats for stage {stage}"
+}
+
+// P has handed over the first of three straights, and Q has typed 100 for it.
+fn about_to_drive() -> (Cast, BrowserTab) {
+  cast = p_and_q([1, 2, 3].map(id => StageDesign { ..three_stages()[0], id }))
+  brief(cast, 1)
+  tab = cast.dri.open_tab("/rallies/{cast.id}/stages/1/drive")
+  tab.type("Speed for 0–100 m", "100")
+  (cast, tab)
+}
+
+test "a driver hears of an offer that their run would end, and can answer it first" {
+  play(() => {
+    (cast, q) = about_to_drive()
+    offer_swap(cast.id, cast.nav, 3)
+    wait(5s)
+    expect not q.screen().contains("swap")
+    offer_swap(cast.id, cast.nav, 2)
+    wait(5s)
+    expect q.has_text(css("form"), ends_offer(2))
+    q.click("Commit the run")
+    expect q.has_text(css("dialog"), ends_offer(2))
+
+    for step in ["Cancel", "See the offer", "Accept the swap for stage 2"] { q.click(step) }
+    q.click("Read the notes and drive")
+    expect q.value("Speed for 0–100 m") == "100" and not q.screen().contains("swap")
+    for button in ["Commit the run", "Drive it"] { q.click(button) }
+    expect q.texts(css(".stats dd"))[0] == "0:07.18" and navigators(cast) == "p q p"
+    expect seen_by(cast.id, cast.dri, 3).value.offer is not none
+  })
+}
+
+test "a driver is warned of their own offer too, and can commit anyway" {
+  play(() => {
+    (cast, q) = about_to_drive()
+    offer_swap(cast.id, cast.dri, 2)
+    wait(5s)
+    expect q.has_text(css("form"), ends_offer(2))
+    q.click("Commit the run")
+    expect q.has_text(css("dialog"), ends_offer(2))
+    q.click("Drive it")
+    expect q.texts(css(".stats dd"))[0] == "0:07.18" and navigators(cast) == "p p p"
+    expect seen_by(cast.id, cast.dri, 2).value.offer is none
   })
 }
