@@ -400,3 +400,51 @@ test "a driver is warned of their own offer too, and can commit anyway" {
     expect seen_by(cast.id, cast.dri, 2).value.offer is none
   })
 }
+
+fn stages_on_offer(cast: Cast) -> List<Int> {
+  stages = cast.dri.send(Server.swaps.lineup(cast.id)).stages
+  stages.filter(it => it.offer is not none).map(it => it.stage)
+}
+
+fn stages_warned_of(tab: BrowserTab, part: Str) -> List<Int> {
+  [1, 2, 3, 4].filter(stage => tab.has_text(css(part), ends_offer(stage)))
+}
+
+test "a driver is warned of just the offers that their run then ends" {
+  set_time_limit(2m)
+  play(() => {
+    cast = p_and_q([1, 2, 3].map(id => StageDesign { ..three_stages()[0], id }))
+    (stage, maker) = (each(1..=3), each(cast.nav, cast.dri))
+    for driven in 1..stage { play_stage(cast, driven, [100]) }
+    brief(cast, stage)
+    tab = cast.dri.open_tab("/rallies/{cast.id}/stages/{stage}/drive")
+    for ahead in stage + 1..=3 {
+      offer_swap(cast.id, maker, ahead)
+      if each(false, true) {
+        wait(5s)
+        maker.send(Server.swaps.call_off(cast.id, seen_by(cast.id, maker, ahead)))
+      }
+    }
+
+    wait(5s)
+    (waiting, on_screen) = (stages_on_offer(cast), stages_warned_of(tab, "form"))
+    tab.click("Commit the run")
+    in_question = stages_warned_of(tab, "dialog")
+    tab.click("Drive it")
+    left = stages_on_offer(cast)
+    expect tab.address().contains("/replays/")
+    expect on_screen == waiting.filter(it => not left.has(it)) and in_question == on_screen
+  })
+}
+
+test "the question has an offer that came while the driver's screen was out of touch" {
+  play(() => {
+    (cast, q) = about_to_drive()
+    q.set_network(:offline)
+    offer_swap(cast.id, cast.nav, 2)
+    q.click("Commit the run")
+    q.set_network(:ok)
+    wait(20s)
+    expect q.has_text(css("dialog"), ends_offer(2))
+  })
+}
