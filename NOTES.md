@@ -59,6 +59,7 @@ This goes for each stage separately. A pair reaches stage 1 when it's admitted, 
 - On a phone or a tablet, speeds are typed, and there are no sliders. Where a device has a mouse and a touch screen, a finger or a pen doesn't work them.
 - A navigator is mailed when their pair is admitted and after each run, and a driver when notes are handed over. Each mail names its stage, and the one after a run says when the next road is ready. If the seats change for the next stage, that one tells the navigator that they drive it, and the driver is mailed that its road is ready. Offers and swaps aren't mailed. An organizer isn't mailed, and sees waiting pairs on their first screen.
 - Each stage can have one offer waiting. A second is refused, even from the other partner, who can accept the first. An offer lapses when the pair reaches its stage or the rally closes. Swapping a stage again puts its seats back.
+- While an offer for the next stage is waiting, from either partner, the driving screen and "Commit this run?" say that the run ends it, and the screen links to it. Offers for later stages aren't mentioned. The driver can still commit, and an offer that arrives after the question has opened lapses with no warning.
 - A pair is named with its navigator first: as it entered in the overall standings, and by that stage's seats in a stage's standings and replays. The list of pairs has the seats of the stage that each is on, which is the last once it has finished.
 - In all standings, a gap of a minute or more is written like a total, as "+2:43.24", and a smaller one as "+51.87".
 - Adding, removing and moving stages are saved along with the roads. A new stage starts with the surface and word limit of the last one.

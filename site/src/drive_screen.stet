@@ -11,6 +11,7 @@ import ../../share/terms { StageNumber }
 import ../../src/pace_notes
 import ../../src/rallies { StageSummary, Summary }
 import ../../src/runs
+import ../../src/swaps { Lineup }
 import ./car_facts { CarFacts }
 import ./layout { Shell }
 import ./next_step { NextStep }
@@ -61,10 +62,18 @@ view PlanForm(rally: Summary, stage: StageSummary, pinned: List<PinnedNote>) {
   live plan = fill_in(@draft.speeds.map(speed => speed.value()))
   live readings = trace(stage.surface, @plan)
   live time = List.filled_by(@plan.size, i => time_taken(in_section(@readings, i))).sum()
+  live has_next_stage = stage.number < rally.stages.size
 
   // Returns whether the driver went through with it.
   fn commit(choices: Choices) -> Bool {
-    detail = "You only get one. If the car doesn't slide, it will take {clock(@time)}."
+    var detail = "You only get one. If the car doesn't slide, it will take {clock(@time)}."
+
+    // The screen may be behind, and the run can't be taken back, so this asks the server.
+    if @has_next_stage {
+      lineup = await Server.swaps.lineup(rally.id)
+      if offer_warning(lineup, stage.number) is some(warning) { detail.add(" {warning}") }
+    }
+
     if not await dialog.confirm("Commit this run?", detail: detail, accept: "Drive it") {
       return false
     }
@@ -107,6 +116,7 @@ view PlanForm(rally: Summary, stage: StageSummary, pinned: List<PinnedNote>) {
         >
           view layers(scale) { <Trace scale={scale} readings={@readings}/> }
         </SpeedChart>
+        if @has_next_stage { <OfferAtStake rally_id={rally.id} stage={stage.number}/> }
         <div class="card commit">
           <div><small class="muted">"If nothing slides"</small><output>{clock(@time)}</output></div>
           <button class="primary"><Icon name={icons.flag}/>"Commit the run"</button>
@@ -115,6 +125,22 @@ view PlanForm(rally: Summary, stage: StageSummary, pinned: List<PinnedNote>) {
       </div>
     </div>
   </form>
+}
+
+// A run takes the pair to the next stage, where it's too late to swap.
+fn offer_warning(lineup: Lineup, driven: StageNumber) -> Text? {
+  next = try lineup.stages.first_where(it => it.stage == driven + 1 and it.offer is not none)
+  "Committing this run ends the offer to swap seats for stage {next.stage}."
+}
+
+view OfferAtStake(rally_id: Text, stage: StageNumber) {
+  live loaded = Server.swaps.lineup(rally_id)
+
+  if @loaded is some(lineup) and offer_warning(lineup, stage) is some(warning) {
+    <div class="alert warning" role="status">
+      <p>"{warning} " <a href="/rallies/{rally_id}">"See the offer"</a></p>
+    </div>
+  }
 }
 
 view SectionRow(
