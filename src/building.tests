@@ -186,3 +186,28 @@ test "a rally doesn't open if its stages have been moved since the organizer loo
     expect org.send(Server.roads.open(id, seen)) fails e and e.code == "changed_elsewhere"
   })
 }
+
+// ## Changes from two devices
+
+const conflict = "Your unsaved changes conflict with ones that have been saved since"
+
+test "removing a different one of two stages on each device is a conflict, which can be discarded" {
+  play(() => {
+    (org, is_closed) = (joined("org"), each(false, true))
+    id = built_stages(org, three_stages()[..2].list())
+    (first, second) =
+      (org.open_tab("/rallies/{id}/build"), org.open_tab("/rallies/{id}/build", browser: "phone"))
+    for button in ["Remove stage 2", "Remove it"] { first.click(button) }
+    if is_closed { first.close() }
+    for button in ["Remove stage 1", "Remove it", "Save the road"] { second.click(button) }
+    tab = if is_closed { org.open_tab("/rallies/{id}/build") } else { first }
+    wait(5s)
+    expect tab.has_text(css("form"), conflict) and not tab.is_visible("Add a stage")
+
+    tab.click("Discard my changes")
+    expect tab.value("Surface") == "gravel" and not tab.has_text(css("form"), conflict)
+    for button in ["Add a stage", "Save the stages"] { tab.click(button) }
+    expect org.send(Server.roads.design(id)).stages.map(it => (it.surface, it.road.pieces.size))
+      == [(:gravel, 2), (:gravel, 0)]
+  })
+}
