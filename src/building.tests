@@ -1,6 +1,6 @@
 // Building a rally of several stages.
 import calls { Edit, Seen }
-import test_tabs { css }
+import test_tabs { BrowserTab, css }
 import server/scenarios { TestClient, wait }
 import ../share/road { Piece, Road, one_straight }
 import ./account { joined }
@@ -209,5 +209,57 @@ test "removing a different one of two stages on each device is a conflict, which
     for button in ["Add a stage", "Save the stages"] { tab.click(button) }
     expect org.send(Server.roads.design(id)).stages.map(it => (it.surface, it.road.pieces.size))
       == [(:gravel, 2), (:gravel, 0)]
+  })
+}
+
+// How a form with unsaved changes comes to hear of another device's save.
+type News = followed | reloaded | refused_save
+
+// The word limit of each stage that the form has, which tells them apart.
+fn word_limits(tab: BrowserTab) -> List<Text> {
+  count = tab.count(css(".stage-row"))
+  if count == 0 { return [tab.value("Words for each navigator")] }
+  List.filled_by(count, i => {
+    tab.click("Stage {i + 1}")
+    tab.value("Words for each navigator")
+  })
+}
+
+test "whichever stages two devices remove, the form has the rest, or a way back to what's saved" {
+  set_time_limit(3m)
+  play(() => {
+    (org, news) = (joined("org"), each(News.all))
+    stages = [1, 2, 3].map(id => StageDesign { ..three_stages()[0], id, word_limit: id * 10 })
+    id = built_stages(org, stages)
+
+    // Each has a bit for every stage that it keeps.
+    (kept_here, kept_there) = (each(0b001, 0b011, 0b101), each(1..0b111))
+    tab = org.open_tab("/rallies/{id}/build")
+    for at in reverse 0..3 {
+      if kept_here & (1 << at) != 0 { continue }
+      for button in ["Remove stage {at + 1}", "Remove it"] { tab.click(button) }
+    }
+
+    if news == :refused_save { tab.set_network(:offline) }
+    saved = stages.filter(it => kept_there & (1 << (it.id - 1)) != 0)
+    save_stages(id, org, saved)
+    if news == :refused_save {
+      tab.click(css("form button.primary"))
+      tab.set_network(:ok)
+    }
+
+    wait(20s)
+    if news == :reloaded { tab.reload() }
+    var expected = saved.filter(it => kept_here & (1 << (it.id - 1)) != 0)
+    expect tab.has_text(css("form"), conflict) == expected.is_empty()
+    if expected.is_empty() {
+      tab.click("Discard my changes")
+      expected = saved
+      expect tab.stored_keys(:unsent).is_empty()
+    }
+
+    expect word_limits(tab) == expected.map(it => "{it.word_limit}")
+    tab.click("Add a stage")
+    expect word_limits(tab).size == expected.size + 1
   })
 }
