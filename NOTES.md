@@ -63,6 +63,7 @@ This goes for each stage separately. A pair reaches stage 1 when it's admitted, 
 - A pair is named with its navigator first: as it entered in the overall standings, and by that stage's seats in a stage's standings and replays. The list of pairs has the seats of the stage that each is on, which is the last once it has finished.
 - In all standings, a gap of a minute or more is written like a total, as "+2:43.24", and a smaller one as "+51.87".
 - Adding, removing and moving stages are saved along with the roads. A new stage starts with the surface and word limit of the last one.
+- If an organizer's unsaved changes and those saved elsewhere together leave no stage, the build screen says that they conflict. Discarding them there drops all of that form's unsaved changes, and brings back the saved rally.
 - In the overall standings, admitted pairs with a stage missing follow the rest, in the order that they entered. The page starts at the latest stage whose times the person may see and that has a run, and has no overall table until there is one.
 - A rally of one stage has no overall table and no swaps, and its screens and mail don't speak of stages, except to offer its organizer a second. An address that names no stage is stage 1's.
 - The first screen leaves out a rally that's over with no run on any stage, and any rally whose organizer is disabled. Such a rally isn't sent in the list, though its address works. It's still listed for its organizer and for anyone with a seat in it, and for staff and admins while it's open.

@@ -73,7 +73,17 @@ view DesignForm(id: Text, design: Design) {
         </button>
       </RoadFields>
     }
-    if not @is_staged {
+    if @draft.stages.is_empty() {
+      // Neither device can remove its last stage, but each can remove those that the other kept.
+      <div class="alert warning stack" role="alert">
+        <p>
+          "Your unsaved changes conflict with ones that have been saved since. Together they leave no stage."
+        </p>
+        <div class="row">
+          <button type="button" on.click={form.reset()}>"Discard my changes"</button>
+        </div>
+      </div>
+    } else if not @is_staged {
       <AddStageButton design={edit @draft} on.add={@chosen_id = value}/>
     }
   </form>
