@@ -14,6 +14,10 @@ pub fn one_straight() -> Road {
   Road { pieces: [Piece { id: 1, kind: :straight, length: 100, safe_speed: 160 }] }
 }
 
+pub fn one_bend(safe_speed: Speed) -> Road {
+  Road { pieces: [Piece { id: 1, kind: :left, length: 100, safe_speed }] }
+}
+
 expect short_road().safe_speeds() == [160, 160, 160, 40, 90]
 expect Road {}.safe_speeds().is_empty()
 

@@ -1,6 +1,6 @@
 import test_tabs { css }
 import server/scenarios { TestClient, wait }
-import ../share/road { short_road }
+import ../share/road { one_bend, short_road }
 import ../share/terms { Terms }
 import ./account { joined }
 import ./main { play }
@@ -133,6 +133,25 @@ test "an organizer is warned before opening a rally without a change that they h
     tab.click("Open it without them")
     expect org.send(Server.rallies.one(id)).status == :open
     expect org.send(Server.roads.one(id, 1)) == short_road()
+  })
+}
+
+test "changes that were made at an address with a final slash are warned of, and found again" {
+  play(() => {
+    org = joined("org")
+    id = built_rally(org, one_bend(45))
+    tab = org.open_tab("/rallies/{id}/build/")
+    tab.type("Safe speed of piece 1", "55")
+    for step in ["Col de Turini", "Open the rally"] { tab.click(step) }
+    expect tab.has_text(css("dialog"), unsaved_warning)
+    for step in ["Cancel", "Edit the road"] { tab.click(step) }
+    expect tab.value("Safe speed of piece 1") == "55"
+
+    for step in ["Save the road", "Open the rally"] { tab.click(step) }
+    expect not tab.screen().contains(unsaved_warning)
+    tab.click("Open it")
+    expect org.send(Server.rallies.one(id)).status == :open
+    expect org.send(Server.roads.one(id, 1)) == one_bend(55)
   })
 }
 

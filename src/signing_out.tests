@@ -1,20 +1,15 @@
 // What signing out does with unsaved work.
 import test_tabs { BrowserTab, TabStorageArea, css }
 import server/scenarios { TestClient, anonymous, checkpoint, wait }
-import ../share/road { Piece, Road }
+import ../share/road { one_bend }
 import ./account { joined, mailed_code, sign_in_by_form, signed_in }
 import ./main { play }
 import ./pace_notes { briefed_cast }
 import ./pairs { Cast, admitted_cast }
 import ./roads { built_rally }
-import ../share/car { Speed }
 import ./reset
 
 with scenarios, test_tabs
-
-pub fn one_bend(safe_speed: Speed) -> Road {
-  Road { pieces: [Piece { id: 1, kind: :left, length: 100, safe_speed }] }
-}
 
 const loss_warning = "unsaved changes to stages or speeds on this device will be lost"
 
