@@ -27,6 +27,7 @@ This goes for each stage separately. A pair reaches stage 1 when it's admitted, 
 - Only its organizer closes a rally, or staff or an admin with no seat in it, admitted or not. The effect is the same whoever does, and staff see no more of it than any other member.
 - Nobody starts a rally while they have 10 that aren't over, counting those being built. A rally counts once, however many stages it has. Someone who has more from before that limit keeps them.
 - A rally is built, then open, then over, and never goes back or skips a step. It has 1 to 6 stages, and can't open until each has a road. A stage's length is always its road's. Once a rally is open it can't be deleted, and its stages, with their order, roads, surfaces and word limits, don't change.
+- An organizer is always warned before opening a rally that has unsaved changes on their device.
 - People take their own seats, and can leave them until their pair is admitted.
 - After that, seats change only by a swap: one partner offers it for one stage of an open rally, and the other accepts that same offer. It changes the seats on that stage alone, and never a note, a run, a time or a place.
 - Only a pair's partners see, make, withdraw or decline its offers.
@@ -53,8 +54,9 @@ This goes for each stage separately. A pair reaches stage 1 when it's admitted, 
 - Time lost is measured against the perfect run, which is the fastest one with no slide.
 - The organizer allows 5 to 200 words on each stage, and unused words don't carry over. Words are separated by spaces, and have at most 12 characters each, so that a sentence can't pass as one word. Punctuation counts, and so does an accent or a part of an emoji that's sent as a character of its own.
 - Wherever a seat can be taken, the page says that the organizer will see the player's address. A pair's Admit button waits until both addresses are on the screen.
-- Notes can't be handed over while one on that screen has typing that isn't saved. An organizer who has unsaved changes to a rally on their device is warned before they open it.
+- Notes can't be handed over while one on that screen has typing that isn't saved.
 - A section that a driver leaves blank keeps the speed before it, and the first starts at 60 km/h. A plan that isn't committed yet is kept only on their device.
+- Unsaved changes to a rally, and a stage's unsaved speeds, are the same however their screen's address is written.
 - Signing out erases all of that account's unsaved work from the device, in every tab. If that includes speeds, or any change on a build screen, it first says that they'll be lost, and can be canceled. Otherwise it asks nothing, even if a note is half typed. "Sign in with it", after a password is set, signs out in the same way.
 - On a phone or a tablet, speeds are typed, and there are no sliders. Where a device has a mouse and a touch screen, a finger or a pen doesn't work them.
 - A navigator is mailed when their pair is admitted and after each run, and a driver when notes are handed over. Each mail names its stage, and the one after a run says when the next road is ready. If the seats change for the next stage, that one tells the navigator that they drive it, and the driver is mailed that its road is ready. Offers and swaps aren't mailed. An organizer isn't mailed, and sees waiting pairs on their first screen.

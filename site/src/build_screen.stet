@@ -16,6 +16,7 @@ import ./road_map { RoadMap }
 import ./stage_order { AddStageButton, StageOrder, new_id }
 import ./stages { has_stages }
 import ./surprise { surprise_road }
+import ./unsaved_work { design_name }
 import ./wording { kilometers }
 
 view BuildScreen(id: Text) at "/rallies/{id}/build" in Shell {
@@ -37,6 +38,7 @@ view BuildScreen(id: Text) at "/rallies/{id}/build" in Shell {
 
 view DesignForm(id: Text, design: Design) {
   var draft = Draft.of(design)
+  var draft_name = design_name(id)
   var chosen_id: Int? = none
 
   // The first stage is shown until another is chosen, and again if that one goes.
@@ -55,7 +57,7 @@ view DesignForm(id: Text, design: Design) {
       router.push("/rallies/{id}")
     }
   >
-    <drafts.Autosave name="design"/>
+    <drafts.Autosave name={@draft_name}/>
     if @is_staged {
       <Field label="Name" value={edit @draft.title} required/>
       <StageOrder design={edit @draft} chosen={@at} on.choose={@chosen_id = value}/>

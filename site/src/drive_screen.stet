@@ -19,6 +19,7 @@ import ./note_forms { Slip }
 import ./rally_header { RallyHeader }
 import ./speed_chart { SpeedChart, Trace }
 import ./stages { stage_of, stage_path, step_on }
+import ./unsaved_work { plan_name }
 import ./wording { clock, span }
 
 view DriveScreen(id: Text, number: StageNumber) at "/rallies/{id}/stages/{number}/drive" in Shell {
@@ -38,7 +39,7 @@ view FirstDriveScreen(id: Text) at "/rallies/{id}/drive" in Shell {
 view Drive(rally: Summary, stage: StageSummary, pinned: List<PinnedNote>) {
   <RallyHeader rally={rally} part="Your run" stage={stage}/>
   if step_on(rally, stage.number) == :drive {
-    <PlanForm rally={rally} stage={stage} pinned={pinned}/>
+    <PlanForm key="{rally.id}/{stage.number}" rally={rally} stage={stage} pinned={pinned}/>
   } else {
     <NextStep rally={rally}/>
   }
@@ -55,10 +56,11 @@ fn fill_in(chosen: [Speed?]) -> List<Speed> {
   plan
 }
 
-// A draft belongs to its screen's address, so one stage's speeds never show up on another.
+// A draft is named after its stage, so one stage's speeds never show up on another.
 view PlanForm(rally: Summary, stage: StageSummary, pinned: List<PinnedNote>) {
   // allow(unchecked-edit): a plan starts blank, and the server takes only one.
   var draft = Draft.of(Choices { speeds: List<Speed?>.filled(stage.length / section_length, none) })
+  var draft_name = plan_name(rally, stage.number)
   live plan = fill_in(@draft.speeds.map(speed => speed.value()))
   live readings = trace(stage.surface, @plan)
   live time = List.filled_by(@plan.size, i => time_taken(in_section(@readings, i))).sum()
@@ -89,7 +91,7 @@ view PlanForm(rally: Summary, stage: StageSummary, pinned: List<PinnedNote>) {
     key={rally.id}
     on.submit={if await commit(form) { form.reset() }}
   >
-    <drafts.Autosave name="plan"/>
+    <drafts.Autosave name={@draft_name}/>
     <div class="workbench">
       <div class="stack">
         <p class="muted">

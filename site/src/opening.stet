@@ -1,11 +1,11 @@
 // What an organizer sees of a rally that hasn't opened.
 import calls
-import drafts
 import router
 import widgets/dialog
 import ../../src/roads { Design }
 import ./next_step { StepCard }
 import ./road_map { RoadMap }
+import ./unsaved_work { has_unsaved_design }
 
 const unsaved_warning = "You've made changes that aren't saved."
 
@@ -13,16 +13,22 @@ pub view Opening(id: Text, design: Design) {
   live decision = calls.deciding_on(design)
   live is_staged = design.stages.size > 1
   live has_roads = design.stages.all(stage => not stage.road.pieces.is_empty())
-  live has_unsaved = drafts.on_other_screens().any(draft => draft.path == "/rallies/{id}/build")
+  live has_unsaved = has_unsaved_design(id)
 
   fn open() {
     locked = if @is_staged { "the stages" } else { "the road and the terms" }
     effect = "Everyone will be able to enter, and {locked} can't be changed again."
-    detail = if @has_unsaved { "{unsaved_warning} {effect}" } else { effect }
-    accept = if @has_unsaved { "Open it without them" } else { "Open it" }
-    if await dialog.confirm("Open this rally?", detail: detail, accept: accept) {
-      await Server.roads.open(id, @decision.seen)
+    loop {
+      is_warned = @has_unsaved
+      detail = if is_warned { "{unsaved_warning} {effect}" } else { copy effect }
+      accept = if is_warned { "Open it without them" } else { "Open it" }
+      if not await dialog.confirm("Open this rally?", detail: detail, accept: accept) { return }
+
+      // It asks again if another tab has made a change meanwhile.
+      if is_warned or not @has_unsaved { break }
     }
+
+    await Server.roads.open(id, @decision.seen)
   }
 
   fn delete() {

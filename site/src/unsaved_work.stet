@@ -2,6 +2,26 @@
 // drafts, and Stet itself erases any other typing at a sign-out.
 import drafts
 import widgets/dialog
+import ../../share/terms { StageNumber }
+import ../../src/rallies { Summary }
+import ./stages { stage_path }
+
+// Stet keeps a draft at "PATH#NAME", with the path as it was typed. A name that begins with a slash
+// is the whole of that, so these are the same however their screen's address is written.
+pub fn design_name(rally_id: Str) -> Text { name_in_use("/rallies/{rally_id}/build#design") }
+
+pub fn plan_name(rally: Summary, stage: StageNumber) -> Text {
+  name_in_use("{stage_path(rally, stage)}/drive#plan")
+}
+
+// A draft from an earlier release may have extra slashes.
+fn name_in_use(name: Str) -> Text {
+  drafts.all.first_where(it => it.place.replace("/", "") == name.replace("/", ""))?.place else name
+}
+
+pub fn has_unsaved_design(rally_id: Str) -> Bool {
+  drafts.all.any(it => it.place == design_name(rally_id))
+}
 
 // A road's draft has its safe speeds, which the next driver at this device could read. Stet's
 // erase_unsent_at_sign_out won't do, since it also erases them when a session ends by itself.
