@@ -1,7 +1,7 @@
 # Notes
 
 ## Open questions
-- **Is it all right that a pair can't swap the stage that it's on, even before it has notes there?** The ticket on swaps only rules out a stage with notes. But a navigator can see the road as soon as their pair reaches it, and nobody who could have seen a road ever drives it. So only a stage that's still ahead can be swapped, which is never stage 1. To allow more, a road would have to stay hidden until its navigator asks for it.
+There are none.
 
 ## Rules that always hold
 ### Who sees what
@@ -30,6 +30,7 @@ This goes for each stage separately. A pair reaches stage 1 when it's admitted, 
 - An organizer is always warned before opening a rally that has unsaved changes on their device.
 - People take their own seats, and can leave them until their pair is admitted.
 - After that, seats change only by a swap: one partner offers it for one stage of an open rally, and the other accepts that same offer. It changes the seats on that stage alone, and never a note, a run, a time or a place.
+- A pair can't swap a stage that it has reached, even before it has notes there, since its navigator may have seen the road. So stage 1 is never swapped.
 - Only a pair's partners see, make, withdraw or decline its offers.
 - A pair is admitted once, and takes the stages in order. Notes or speeds that are meant for one stage never land on another.
 - Only a pair's navigator writes its notes. They never have more words than their stage allows, and each is pinned to a distance on its road.
@@ -74,9 +75,10 @@ This goes for each stage separately. A pair reaches stage 1 when it's admitted, 
 
 ### Limits that the owner has accepted
 - A closed rally's standings show each pair's total, penalties and number of slides to every member. On a very short road those can give a safe speed exactly, so a road isn't secret enough to use twice.
-- A slide may pay in a bend that's safe at under 40 km/h, as in real rallying, by saving a little more time than its penalty costs. Such a run ranks ahead of the perfect one.
+- A slide may pay in a bend that's safe at under 40 km/h, as in real rallying, by saving more time than its penalty costs. Such a run ranks ahead of the perfect one, and not always by a little: on 3 km of snow with many pieces that are safe at 30, slides can gain over 10 s.
 - A pair whose partner vanishes doesn't finish, since nobody else can take a seat in it once it's admitted.
 - Names needn't be unique. The app can't tell that two accounts are one person, or stop partners from talking.
 - A player who took a seat before the warning existed has their address shown like any other while their pair is waiting. They can leave their seat.
 - Rallies that are over aren't limited. Someone with two spare accounts can fill everyone's past rallies until staff disable them, and those that are left out of the list still take the server a little time to skip.
+- Staff are trusted with accounts. They can disable a member even while playing against them.
 - Staff whose pair isn't admitted can leave their seat, and then close the rally.
