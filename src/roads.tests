@@ -118,7 +118,7 @@ test "an unsaved road is still there after a reload" {
   })
 }
 
-const unsaved_warning = "You've made changes that aren't saved"
+pub const unsaved_warning = "You've made changes that aren't saved"
 
 test "an organizer is warned before opening a rally without a change that they haven't saved" {
   play(() => {

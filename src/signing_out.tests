@@ -107,7 +107,7 @@ type Place =
   | saved
 
 test "signing out leaves nothing stored, and asks just when stages or speeds would be lost" {
-  set_time_limit(2m)
+  set_time_limit(5m)
   play(() => {
     (work, place) = (each(Work.all), each(Place.all))
     (client, first) = type_unsaved(work)

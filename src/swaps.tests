@@ -22,6 +22,10 @@ pub fn p_and_q(stages: List<StageDesign> = three_stages()) -> Cast {
   Cast { id, org, nav, dri }
 }
 
+fn three_straights() -> List<StageDesign> {
+  [1, 2, 3].map(id => StageDesign { ..three_stages()[0], id })
+}
+
 // The cast as it plays a swapped stage.
 pub fn reversed(cast: Cast) -> Cast { Cast { ..cast, nav: cast.dri, dri: cast.nav } }
 
@@ -228,7 +232,7 @@ test "seats follow the ticket through any calls, and nobody drives a road that t
 ) {
   set_time_limit(5m)
   play(() => {
-    cast = staged_cast([1, 2, 3].map(id => StageDesign { ..three_stages()[0], id }))
+    cast = staged_cast(three_straights())
     (id, names) = (cast.id, ["a1", "a2"])
 
     // By each stage's position, these have who navigates it and who has made an offer.
@@ -359,7 +363,7 @@ fn ends_offer(stage: Int) -> Text {
 
 // P has handed over the first of three straights, and Q has typed 100 for it.
 fn about_to_drive() -> (Cast, BrowserTab) {
-  cast = p_and_q([1, 2, 3].map(id => StageDesign { ..three_stages()[0], id }))
+  cast = p_and_q(three_straights())
   brief(cast, 1)
   tab = cast.dri.open_tab("/rallies/{cast.id}/stages/1/drive")
   tab.type("Speed for 0–100 m", "100")
@@ -413,7 +417,7 @@ fn stages_warned_of(tab: BrowserTab, part: Str) -> List<Int> {
 test "a driver is warned of just the offers that their run then ends" {
   set_time_limit(2m)
   play(() => {
-    cast = p_and_q([1, 2, 3].map(id => StageDesign { ..three_stages()[0], id }))
+    cast = p_and_q(three_straights())
     (stage, maker) = (each(1..=3), each(cast.nav, cast.dri))
     for driven in 1..stage { play_stage(cast, driven, [100]) }
     brief(cast, stage)

@@ -6,12 +6,10 @@ import ./main { play }
 import ./pace_notes { briefed_cast }
 import ./pairs { Cast }
 import ./playing { brief, staged_cast }
-import ./roads { built_rally }
+import ./roads { built_rally, unsaved_warning }
 import ./rallies
 
 with scenarios, test_tabs
-
-const unsaved_warning = "You've made changes that aren't saved"
 
 // Other ways to write an address under /rallies/, all of which lead to its screen.
 fn respellings(path: Str) -> List<Text> {
