@@ -6,17 +6,19 @@ import server/two_worlds
 import ../share/notes { Note }
 import ../share/road { short_road }
 import ./account { joined, signed_in }
-import ./building { opened_stages }
+import ./helpers {
+  Cast, admit_newest, brief, built_rally, close_rally, form_pair, hand_over_notes, newest_crew,
+  offer_swap, opened_rally, opened_stages, pin_note, play_stage, seen_design, seen_seating, steady,
+  swap,
+}
 import ./main { play }
-import ./pace_notes { hand_over_notes, pin_note }
-import ./pairs { Cast, admit_newest, form_pair, newest_crew }
 import ./people { invited }
-import ./playing { brief, play_stage }
-import ./rallies { close_rally }
-import ./roads { built_rally, opened_rally, seen_design }
-import ./runs { steady }
 import ./state { Turn }
-import ./swaps { offer_swap, seen_by, swap }
+import ./runs
+import ./swaps
+import ./roads
+import ./pairs
+import ./pace_notes
 
 // This fails if a user can see or change what's another's, or use what's only for staff. It finds
 // each export by itself, so whatever the app is meant to share is listed here.
@@ -104,7 +106,7 @@ fn reach_second_stage(org: TestClient, nav: TestClient, dri: TestClient) {
   form_pair(cast.id, nav, dri)
   admit_newest(cast.id, org)
   offer_swap(cast.id, nav, 2)
-  dri.send(Server.swaps.call_off(cast.id, seen_by(cast.id, dri, 2)))
+  dri.send(Server.swaps.call_off(cast.id, seen_seating(cast.id, dri, 2)))
   swap(cast, 3)
   play_stage(cast, 1, [60])
   brief(cast, 2)

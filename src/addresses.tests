@@ -4,12 +4,12 @@ import test_tabs { BrowserTab, css }
 import server/scenarios { TestClient, becomes_true, wait }
 import ../share/road { one_straight }
 import ./account { joined, signed_in }
+import ./helpers { Cast, close_rally, form_pair, opened_rally }
 import ./main { play }
-import ./pairs { Cast, form_pair }
 import ./people { invited }
-import ./rallies { close_rally }
-import ./roads { opened_rally }
 import ./state { Seat }
+import ./pairs
+import ./rallies
 
 with scenarios, test_tabs
 

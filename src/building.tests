@@ -4,51 +4,11 @@ import test_tabs { BrowserTab, css }
 import server/scenarios { TestClient, wait }
 import ../share/road { Piece, Road, one_straight }
 import ./account { joined }
+import ./helpers { built_rally, built_stages, opened_stages, save_stages, three_stages }
 import ./main { play }
-import ./roads { Design, StageDesign, built_rally }
+import ./roads { Design, StageDesign }
 
 with scenarios, test_tabs
-
-pub fn three_stages() -> List<StageDesign> {
-  straight = Piece { id: 2, kind: :straight, length: 100, safe_speed: 160 }
-  bend = Piece { id: 3, kind: :left, length: 100, safe_speed: 60 }
-  crest = Piece { id: 4, kind: :crest, length: 100, safe_speed: 50 }
-  [
-    StageDesign { id: 1, surface: :tarmac, word_limit: 5, road: one_straight() },
-    StageDesign {
-      id: 2,
-      surface: :gravel,
-      word_limit: 10,
-      road: Road { pieces: [straight, bend] },
-    },
-    StageDesign { id: 3, surface: :snow, word_limit: 5, road: Road { pieces: [crest] } },
-  ]
-}
-
-pub fn change_of_stages(id: Str, org: TestClient, stages: List<StageDesign>) -> Edit<Design> {
-  saved = org.send(Server.roads.design(id))
-  Edit.of(saved, Design { ..saved, stages })
-}
-
-fn save_stages(id: Str, org: TestClient, stages: List<StageDesign>) {
-  _ = org.send(Server.roads.save(id, change_of_stages(id, org, stages)))
-}
-
-pub fn open_rally(id: Str, org: TestClient) {
-  org.send(Server.roads.open(id, Seen.of(org.send(Server.roads.design(id)))))
-}
-
-fn built_stages(org: TestClient, stages: List<StageDesign> = three_stages()) -> Text {
-  id = built_rally(org, Road {})
-  save_stages(id, org, stages)
-  id
-}
-
-pub fn opened_stages(org: TestClient, stages: List<StageDesign> = three_stages()) -> Text {
-  id = built_stages(org, stages)
-  open_rally(id, org)
-  id
-}
 
 test "an organizer adds, removes and moves stages, and opens the rally once each has a road" {
   set_time_limit(2m)

@@ -5,13 +5,14 @@ import test_tabs { css }
 import server/scenarios
 import ../share/road { one_straight }
 import ./account { joined, signed_in }
+import ./helpers { admit_newest, built_rally, close_rally, newest_crew, opened_rally, play_until }
 import ./main { play }
-import ./pairs { admit_newest, newest_crew }
 import ./people { invited }
-import ./rallies { Progress, close_rally }
-import ./roads { built_rally, opened_rally }
-import ./runs { play_until }
+import ./rallies { Progress }
 import ./pace_notes
+import ./roads
+import ./runs
+import ./pairs
 
 with scenarios, test_tabs
 

@@ -3,12 +3,12 @@ import test_tabs { css }
 import server/scenarios { TestClient, becomes_true }
 import ../share/road { one_straight }
 import ./account { joined, signed_in }
+import ./helpers { built_rally, close_rally, opened_rally, play_until }
 import ./main { play }
 import ./people { invited }
-import ./rallies { close_rally }
-import ./roads { built_rally, opened_rally }
-import ./runs { play_until }
 import ./state { Turn, Status }
+import ./rallies
+import ./runs
 
 with scenarios, test_tabs
 

@@ -4,11 +4,10 @@ import server/scenarios { TestClient, wait }
 import ../share/car { Speed }
 import ../share/road { Piece, Road }
 import ./account { joined }
-import ./building { opened_stages }
+import ./helpers {
+  Cast, admitted_pair, close_rally, form_pair, opened_stages, play_stage, roads_shown,
+}
 import ./main { play }
-import ./pairs { Cast, form_pair }
-import ./playing { admitted_pair, play_stage, roads_shown }
-import ./rallies { close_rally }
 import ./roads { StageDesign }
 import ./runs
 
@@ -271,7 +270,7 @@ test "closing counts the pairs with a stage to go, and marks them where one is m
 }
 
 // Six stages of 4 km. Two pairs have driven them all, and a third has one left. Returns the second.
-pub fn longest_rally() -> Cast {
+fn longest_rally() -> Cast {
   org = joined("org")
   id = opened_stages(org, List.filled_by(6, i => {
     pieces =

@@ -2,35 +2,15 @@ import tasks
 import test_tabs { BrowserTab, css }
 import server/scenarios { TestClient, wait }
 import ./account { joined }
+import ./helpers {
+  Cast, admit_newest, admitted_cast, briefed_cast, careful, close_rally, formed_cast,
+  hand_over_notes, pin_note,
+}
 import ./main { play }
-import ./pairs { Cast, admitted_cast, formed_cast }
-import ./rallies { close_rally }
 import ./runs
+import ./rallies
 
 with scenarios, test_tabs
-
-pub fn pin_note(id: Str, navigator: TestClient, at: Int, text: Str, stage: StageNumber = 1) {
-  navigator.send(Server.pace_notes.pin(id, stage, Note { at, text }))
-}
-
-pub fn hand_over_notes(id: Str, navigator: TestClient, stage: StageNumber = 1) {
-  navigator.send(
-    Server.pace_notes.hand_over(
-      id,
-      stage,
-      Seen.of(navigator.send(Server.pace_notes.own(id, stage))),
-    )
-  )
-}
-
-// Nav has handed over two notes, so it's Dri's turn.
-pub fn briefed_cast() -> Cast {
-  cast = admitted_cast()
-  pin_note(cast.id, cast.nav, 250, "brake hairpin")
-  pin_note(cast.id, cast.nav, 0, "flat out")
-  hand_over_notes(cast.id, cast.nav)
-  cast
-}
 
 test "the driver reads the notes in order, and only once they're handed over" {
   play(() => {
@@ -61,7 +41,7 @@ test "only the navigator of an admitted pair writes, and only while the rally is
   play(() => {
     Cast { id, org, nav, dri } = formed_cast()
     expect pin_note(id, nav, 0, "go") fails e and e.message.contains("hasn't been admitted")
-    pairs.admit_newest(id, org)
+    admit_newest(id, org)
     for other in [dri, copy org, joined("bo")] {
       expect pin_note(id, other, 0, "go") fails e and e.kind is :forbidden
       expect other.send(Server.pace_notes.hand_over(id, 1, Seen.of([]))) fails e

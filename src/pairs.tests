@@ -2,40 +2,11 @@ import tasks
 import test_tabs { css }
 import server/scenarios { TestClient, becomes_true }
 import ./account { joined }
+import ./helpers { Cast, admit_newest, admitted_cast, formed_cast, newest_crew, opened_rally }
 import ./main { play }
-import ./roads { opened_rally }
+import ./roads
 
 with scenarios, test_tabs
-
-// A rally, and one pair in it.
-pub type Cast { pub id: Text, pub org: TestClient, pub nav: TestClient, pub dri: TestClient }
-
-// Opens a rally on the short road, in which Nav and Dri are a pair that's waiting to be admitted.
-pub fn formed_cast() -> Cast {
-  (org, nav, dri) = (joined("org"), joined("nav"), joined("dri"))
-  id = opened_rally(org)
-  form_pair(id, nav, dri)
-  Cast { id, org, nav, dri }
-}
-
-pub fn admitted_cast() -> Cast {
-  cast = formed_cast()
-  admit_newest(cast.id, cast.org)
-  cast
-}
-
-pub fn form_pair(id: Str, navigator: TestClient, driver: TestClient) {
-  navigator.send(Server.pairs.start(id, :navigator))
-  driver.send(Server.pairs.join(id, newest_crew(id, driver)))
-}
-
-pub fn admit_newest(id: Str, org: TestClient) {
-  org.send(Server.pairs.admit(id, newest_crew(id, org)))
-}
-
-pub fn newest_crew(id: Str, client: TestClient) -> Seen<Crew> {
-  Seen.of(client.send(Server.pairs.list(id)).last() else panic("there are no pairs"))
-}
 
 test "the navigator sees the road once the pair is admitted, and the driver doesn't" {
   play(() => {

@@ -5,47 +5,18 @@ import test_tabs { css }
 import server/scenarios { TestClient, wait }
 import ../share/car { Speed }
 import ../share/notes { Note }
-import ../share/terms { StageNumber }
 import ./account { joined }
-import ./building { opened_stages, three_stages }
+import ./helpers {
+  Cast, admitted_pair, brief, close_rally, hand_over_notes, navigators, p_and_q, pin_note,
+  play_stage, reversed, roads_shown, staged_cast, swap, three_stages,
+}
 import ./main { play }
-import ./pace_notes { hand_over_notes, pin_note }
-import ./pairs { Cast, admit_newest, form_pair }
-import ./rallies { close_rally }
 import ./roads { StageDesign }
 import ./runs
-import ./swaps { navigators, p_and_q, reversed, swap }
+import ./pace_notes
+import ./rallies
 
 with scenarios, test_tabs
-
-// Admits a pair whose partners are named after it, as a1 and a2 are after "a".
-pub fn admitted_pair(id: Str, org: TestClient, name: Str) -> Cast {
-  (nav, dri) = (joined("{name}1"), joined("{name}2"))
-  form_pair(id, nav, dri)
-  admit_newest(id, org)
-  Cast { id, org, nav, dri }
-}
-
-// Opens a rally with these stages, and admits the pair "a".
-pub fn staged_cast(stages: List<StageDesign> = three_stages()) -> Cast {
-  org = joined("org")
-  admitted_pair(opened_stages(org, stages), org, "a")
-}
-
-pub fn brief(cast: Cast, stage: StageNumber) {
-  pin_note(cast.id, cast.nav, 0, "go {stage}", stage: stage)
-  hand_over_notes(cast.id, cast.nav, stage: stage)
-}
-
-// Returns the pair's id.
-pub fn play_stage(cast: Cast, stage: StageNumber, plan: List<Speed>) -> ignorable Text {
-  brief(cast, stage)
-  cast.dri.send(Server.runs.commit(cast.id, stage, plan))
-}
-
-pub fn roads_shown(id: Str, client: TestClient) -> List<Int> {
-  [1, 2, 3].filter(stage => client.post_call(Server.roads.one(id, stage)).status() != 403)
-}
 
 test "a run takes a pair to the next stage, which has its own road, words and hand-over" {
   play(() => {

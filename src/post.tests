@@ -1,22 +1,13 @@
 import server/scenarios { Checkpoint, checkpoint, last_as_reply, wait }
 import ./account { joined }
-import ./building { opened_stages }
+import ./helpers {
+  Cast, admit_newest, brief, form_pair, formed_cast, hand_over_notes, offer_swap, only_mail,
+  opened_stages, p_and_q, pin_note, play_stage, reversed, steady, swap,
+}
 import ./main { play }
-import ./pace_notes { hand_over_notes, pin_note }
-import ./pairs { Cast, admit_newest, form_pair, formed_cast }
-import ./playing { brief, play_stage }
-import ./runs { steady }
-import ./swaps { offer_swap, p_and_q, reversed, swap }
+import ./runs
 
 with scenarios
-
-// Returns the lines of the one mail that this person has been sent.
-pub fn only_mail(since: Checkpoint, name: Str) -> List<Text> {
-  wait(20s)
-  sent = since.outgoing_calls("MAIL {name}@example.com")
-  expect sent.size == 1
-  last_as_reply(sent).body.lines().filter(line => not line.is_blank()).map(line => Text(line))
-}
 
 test "each partner is mailed a link when it's their turn, and nothing more" {
   play(() => {

@@ -3,17 +3,16 @@ import test_tabs { css, open_tab }
 import server/scenarios { TestClient, anonymous }
 import ../share/road { one_straight }
 import ./account { join_by_form, joined }
+import ./helpers {
+  Cast, admit_newest, admitted_cast, briefed_cast, built_rally, close_rally, formed_cast,
+  newest_crew, opened_rally, rivals, seen_design, steady, usual_terms,
+}
 import ./main { play }
-import ./pace_notes { briefed_cast }
-import ./pairs { Cast, admit_newest, admitted_cast, formed_cast, newest_crew }
-import ./roads { built_rally, opened_rally, seen_design, usual_terms }
-import ./runs { rivals, steady }
+import ./pairs
+import ./roads
+import ./runs
 
 with scenarios, test_tabs
-
-pub fn close_rally(id: Str, org: TestClient) {
-  org.send(Server.rallies.close(id, Seen.of(org.send(Server.rallies.one(id)).progress)))
-}
 
 test "a new rally is listed for its organizer, and for nobody else" {
   play(() => {

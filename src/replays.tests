@@ -4,10 +4,10 @@ import server/scenarios { wait }
 import ../share/car { Speed }
 import ../share/road { Piece, Road }
 import ./account { joined }
+import ./helpers {
+  Cast, admit_newest, briefed_cast, form_pair, hand_over_notes, opened_rally, pin_note, rivals,
+}
 import ./main { play }
-import ./pace_notes { briefed_cast, hand_over_notes, pin_note }
-import ./pairs { Cast, admit_newest, form_pair }
-import ./roads { opened_rally }
 import ./runs
 
 with scenarios, test_tabs
@@ -103,7 +103,7 @@ test "a perfect run that has lost to a slide isn't called the fastest" {
     pair_id = dri.send(Server.runs.commit(id, 1, [30, 30, 160, 160, 160]))
 
     // The rivals take 35.45 s, including their penalty.
-    (_, rival) = runs.rivals(Cast { id, org, nav, dri }, "bo", "cy")
+    (_, rival) = rivals(Cast { id, org, nav, dri }, "bo", "cy")
     _ = rival.send(Server.runs.commit(id, 1, [43, 43, 160, 160, 160]))
     tab = nav.open_tab("/rallies/{id}/replays/{pair_id}")
     expect tab.texts(css(".stats dd")) == ["0:35.90", "2 of 2", "0", "0.00 s"]

@@ -1,40 +1,12 @@
 import test_tabs { css }
 import server/scenarios { TestClient, wait }
 import ../share/road { one_bend, short_road }
-import ../share/terms { Terms }
 import ./account { joined }
+import ./helpers { built_rally, change_of_road, opened_rally, seen_design }
 import ./main { play }
 import ./rallies
 
 with scenarios, test_tabs
-
-pub fn usual_terms() -> Terms {
-  Terms { title: "Col de Turini", surface: :tarmac, word_limit: 8 }
-}
-
-// Returns the id of a new rally that has this road, and hasn't opened.
-pub fn built_rally(organizer: TestClient, built: Road = short_road()) -> Text {
-  id = organizer.send(Server.rallies.create(usual_terms()))
-  _ = organizer.send(Server.roads.save(id, change_of_road(Road {}, built)))
-  id
-}
-
-pub fn opened_rally(organizer: TestClient, built: Road = short_road()) -> Text {
-  id = built_rally(organizer, built)
-  organizer.send(Server.roads.open(id, seen_design(built)))
-  id
-}
-
-pub fn change_of_road(from: Road, to: Road) -> Edit<Design> {
-  Edit.of(usual_design(from), usual_design(to))
-}
-
-pub fn seen_design(seen: Road) -> Seen<Design> { Seen.of(usual_design(seen)) }
-
-fn usual_design(only: Road) -> Design {
-  Terms { title, surface, word_limit } = usual_terms()
-  Design { title, stages: [StageDesign { id: 0, surface, word_limit, road: only }] }
-}
 
 test "a rally doesn't open without a road, or with one that its organizer hasn't seen" {
   play(() => {

@@ -2,41 +2,15 @@ import tasks
 import test_tabs { css }
 import server/scenarios { TestClient, kill, start, wait }
 import ./account { joined, signed_in }
+import ./helpers {
+  Cast, admitted_cast, briefed_cast, careful, close_rally, hand_over_notes, pin_note, rivals,
+  steady,
+}
 import ./main { play }
-import ./pace_notes { briefed_cast, hand_over_notes, pin_note }
-import ./pairs { Cast, admit_newest, admitted_cast, form_pair }
-import ./rallies { close_rally }
 import ./roads
-import ./state { Turn }
+import ./rallies
 
 with scenarios, test_tabs
-
-// On the short road, this slides through the hairpin by 20 km/h.
-pub const steady: List<Speed> = [60, 60, 60, 60, 60]
-
-// This one doesn't slide.
-pub const careful: List<Speed> = [100, 100, 40, 40, 90]
-
-// Adds a pair to the cast's rally, and returns its navigator and its driver, whose turn it is.
-pub fn rivals(cast: Cast, navigator: Str, driver: Str) -> (TestClient, TestClient) {
-  (nav, dri) = (joined(navigator), joined(driver))
-  form_pair(cast.id, nav, dri)
-  admit_newest(cast.id, cast.org)
-  pin_note(cast.id, nav, 100, "{navigator} says slow")
-  hand_over_notes(cast.id, nav)
-  (nav, dri)
-}
-
-// Adds a pair to a rally on `one_straight`, and plays it up to this turn. Its run is at 100 km/h.
-pub fn play_until(turn: Turn, id: Str, org: TestClient, nav: TestClient, dri: TestClient) {
-  form_pair(id, nav, dri)
-  if turn == :forming { return }
-  admit_newest(id, org)
-  if turn == :writing { return }
-  pin_note(id, nav, 0, "flat out")
-  hand_over_notes(id, nav)
-  if turn == :finished { _ = dri.send(Server.runs.commit(id, 1, [100])) }
-}
 
 test "once the driver has committed, both partners see the road and the run" {
   play(() => {

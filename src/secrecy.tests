@@ -6,17 +6,15 @@ import server/two_worlds
 import ../share/notes { Note }
 import ../share/road { Piece, Road, short_road }
 import ./account { join_with_code, joined, signed_in }
-import ./building { change_of_stages, open_rally, three_stages }
+import ./helpers {
+  Cast, admit_newest, admitted_cast, admitted_pair, brief, briefed_cast, built_rally, careful,
+  change_of_road, change_of_stages, close_rally, form_pair, hand_over_notes, open_rally,
+  opened_rally, p_and_q, pin_note, play_stage, reversed, rivals, seen_seating, staged_cast, steady,
+  swap, three_stages,
+}
 import ./main { play }
-import ./pace_notes { briefed_cast, hand_over_notes, pin_note }
-import ./pairs { Cast, admit_newest, admitted_cast, form_pair }
 import ./overall
-import ./playing { admitted_pair, brief, play_stage, staged_cast }
-import ./roads { built_rally, change_of_road, opened_rally }
-import ./runs { careful, rivals, steady }
-import ./rallies { close_rally }
 import ./standings
-import ./swaps { p_and_q, reversed, seen_by, swap }
 
 with scenarios
 
@@ -245,7 +243,7 @@ test "a navigator who has swapped to drive a stage can't tell one road from anot
     swap(cast, 2)
     pair_id = play_stage(cast, 1, [60])
     brief(reversed(cast), 2)
-    _ = nav.post_call(Server.swaps.offer(id, seen_by(id, nav, 2)))
+    _ = nav.post_call(Server.swaps.offer(id, seen_seating(id, nav, 2)))
     ask_about_each_stage(id, pair_id, nav)
   })
 }
@@ -255,7 +253,7 @@ test "nobody but the partners can tell that they have an offer waiting" {
   two_worlds.run(play, worlds => {
     Cast { id, org, nav, .. } = p_and_q()
     outsiders = [copy org, admitted_pair(id, org, "r").dri]
-    seen = seen_by(id, nav, 2)
+    seen = seen_seating(id, nav, 2)
     _ = worlds.secretly(
       owner: nav,
       outsiders: outsiders,

@@ -10,7 +10,7 @@ import ./standings
 import ./state { sample_state, staged_sample, swapped_sample }
 
 // Asks each query, and lists what it gave. The notes are those of the user's own pair.
-fn seen_in(db: State, rally_id: Str, stage: StageNumber, user_id: Str) -> Text {
+fn shown_to(db: State, rally_id: Str, stage: StageNumber, user_id: Str) -> Text {
   (user, pieces) = (backend.fake_user(user_id), if stage == 1 { 3 } else { 1 })
   road = (roads.one(user, db, rally_id, stage).pieces.size == pieces) catch _ { false }
   notes = (pace_notes.own(user, db, rally_id, stage).size == 1) catch _ { false }
@@ -28,9 +28,11 @@ fn seen_in(db: State, rally_id: Str, stage: StageNumber, user_id: Str) -> Text {
   shown.filter(it => it.1).map(it => it.0).join(" ")
 }
 
-fn seen_by(rally_id: Str, user_id: Str) -> Text { seen_in(sample_state(), rally_id, 1, user_id) }
+fn shown_on_one_stage(rally_id: Str, user_id: Str) -> Text {
+  shown_to(sample_state(), rally_id, 1, user_id)
+}
 
-test seen_by {
+test shown_on_one_stage {
   "building", "org"      => "road times"
   "building", "stranger" => ""
   "open", "org"          => "road replays times"
@@ -55,14 +57,14 @@ test seen_by {
   "over", "finished-dri" => "road notes replays times"
 }
 
-fn seen_by_stage(rally_id: Str, user_id: Str) -> List<Text> {
-  List.filled_by(3, i => seen_in(staged_sample(), rally_id, i + 1, user_id))
+fn shown_on_three_stages(rally_id: Str, user_id: Str) -> List<Text> {
+  List.filled_by(3, i => shown_to(staged_sample(), rally_id, i + 1, user_id))
 }
 
 const all = "road notes replays times"
 
 // The pairs that are writing and driving are on stage 2.
-test seen_by_stage {
+test shown_on_three_stages {
   "open", "org"          => ["road replays times", "road replays times", "road replays times"]
   "open", "stranger"     => ["", "", ""]
   "open", "forming-nav"  => ["", "", ""]
@@ -85,12 +87,12 @@ test seen_by_stage {
   "over", "finished-dri" => [all, all, all]
 }
 
-fn seen_with_swap(rally_id: Str, user_id: Str) -> List<Text> {
-  List.filled_by(3, i => seen_in(swapped_sample(), rally_id, i + 1, user_id))
+fn shown_with_swap(rally_id: Str, user_id: Str) -> List<Text> {
+  List.filled_by(3, i => shown_to(swapped_sample(), rally_id, i + 1, user_id))
 }
 
 // The same pairs, with their seats swapped for stage 2.
-test seen_with_swap {
+test shown_with_swap {
   "open", "writing-nav"  => [all, "", ""]
   "open", "writing-dri"  => [all, "road notes", ""]
   "open", "driving-nav"  => [all, "notes", ""]

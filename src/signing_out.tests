@@ -3,10 +3,8 @@ import test_tabs { BrowserTab, TabStorageArea, css }
 import server/scenarios { TestClient, anonymous, checkpoint, wait }
 import ../share/road { one_bend }
 import ./account { joined, mailed_code, sign_in_by_form, signed_in }
+import ./helpers { Cast, admitted_cast, briefed_cast, built_rally }
 import ./main { play }
-import ./pace_notes { briefed_cast }
-import ./pairs { Cast, admitted_cast }
-import ./roads { built_rally }
 import ./reset
 
 with scenarios, test_tabs

@@ -10,7 +10,7 @@ import ../share/notes { Note, PinnedNote }
 import ../share/road { Road, length_of }
 import ../share/run { Run, drive }
 import ../share/terms { Surface, Terms }
-import ./building { three_stages }
+import ./helpers { three_stages }
 
 type Status = building | open | over
 type Turn = forming | writing | driving | finished

@@ -1,10 +1,9 @@
 import test_tabs { css }
 import server/scenarios
 import ./account { joined }
+import ./helpers { briefed_cast, careful, close_rally, rivals, steady }
 import ./main { play }
-import ./pace_notes { briefed_cast }
-import ./rallies { close_rally }
-import ./runs { careful, rivals, steady }
+import ./runs
 
 with scenarios, test_tabs
 

@@ -3,57 +3,19 @@ import tasks
 import test_tabs { BrowserTab, css }
 import server/scenarios { TestClient, wait }
 import ./account { joined, signed_in }
-import ./building { opened_stages, three_stages }
+import ./helpers {
+  Cast, admitted_cast, admitted_pair, brief, close_rally, form_pair, navigators, offer_swap,
+  p_and_q, pin_note, play_stage, reversed, roads_shown, seen_seating, staged_cast, swap,
+  three_stages,
+}
 import ./main { play }
-import ./pace_notes { pin_note }
-import ./pairs { Cast, admit_newest, admitted_cast, form_pair }
-import ./playing { admitted_pair, brief, play_stage, roads_shown, staged_cast }
-import ./rallies { close_rally }
 import ./roads { StageDesign }
 import ./runs
 
 with scenarios, test_tabs
 
-pub fn p_and_q(stages: List<StageDesign> = three_stages()) -> Cast {
-  (org, nav, dri) = (joined("org"), joined("p"), joined("q"))
-  id = opened_stages(org, stages)
-  form_pair(id, nav, dri)
-  admit_newest(id, org)
-  Cast { id, org, nav, dri }
-}
-
 fn three_straights() -> List<StageDesign> {
   [1, 2, 3].map(id => StageDesign { ..three_stages()[0], id })
-}
-
-// The cast as it plays a swapped stage.
-pub fn reversed(cast: Cast) -> Cast { Cast { ..cast, nav: cast.dri, dri: cast.nav } }
-
-pub fn seen_by(id: Str, partner: TestClient, stage: StageNumber) -> Seen<Seating> {
-  Seen.of(partner.send(Server.swaps.lineup(id)).stages[stage - 1])
-}
-
-pub fn offer_swap(id: Str, partner: TestClient, stage: StageNumber) {
-  partner.send(Server.swaps.offer(id, seen_by(id, partner, stage)))
-}
-
-// `cast.nav` offers, and `cast.dri` accepts.
-pub fn swap(cast: Cast, stage: StageNumber) {
-  offer_swap(cast.id, cast.nav, stage)
-  cast.dri.send(Server.swaps.accept(cast.id, seen_by(cast.id, cast.dri, stage)))
-}
-
-// Who navigates each stage, which both partners have to be told alike.
-pub fn navigators(cast: Cast) -> Text {
-  told = [cast.nav, cast.dri].map(partner => {
-    shown = partner.send(Server.swaps.lineup(cast.id))
-    shown.stages
-      .map(it => if it.own_seat == :navigator { shown.own_name } else { shown.partner_name })
-      .join(" ")
-  })
-
-  expect told[0] == told[1]
-  told[0]
 }
 
 // What someone could make up who was never shown the stage.
@@ -71,11 +33,11 @@ test "a swap is made when the other partner accepts, on that stage alone" {
     offer_swap(id, p, 2)
     offer_swap(id, p, 3)
     expect navigators(cast) == "p p p"
-    expect p.send(Server.swaps.accept(id, seen_by(id, p, 2))) fails e
+    expect p.send(Server.swaps.accept(id, seen_seating(id, p, 2))) fails e
       and e.message == "Only your partner can accept your offer."
     expect offer_swap(id, each(p, q), 2) fails e and e.message.contains("already waiting")
-    q.send(Server.swaps.accept(id, seen_by(id, q, 2)))
-    expect navigators(cast) == "p q p" and seen_by(id, q, 3).value.offer is not none
+    q.send(Server.swaps.accept(id, seen_seating(id, q, 2)))
+    expect navigators(cast) == "p q p" and seen_seating(id, q, 3).value.offer is not none
     expect roads_shown(id, p) == [1] and roads_shown(id, q).is_empty()
   })
 }
@@ -86,8 +48,8 @@ test "an offer can be declined or withdrawn, and swapping again puts the seats b
     Cast { id, nav: p, dri: q, .. } = cast
     for ender in [p, q] {
       offer_swap(id, q, 3)
-      on_screen = seen_by(id, p, 3)
-      ender.send(Server.swaps.call_off(id, seen_by(id, ender, 3)))
+      on_screen = seen_seating(id, p, 3)
+      ender.send(Server.swaps.call_off(id, seen_seating(id, ender, 3)))
       expect p.send(Server.swaps.accept(id, on_screen)) fails e and e.message == gone
       expect navigators(cast) == "p p p"
     }
@@ -103,9 +65,9 @@ test "a second click on Accept swaps nothing back, even if there's a new offer" 
   play(() => {
     cast = p_and_q()
     Cast { id, nav: p, dri: q, .. } = cast
-    unswapped = seen_by(id, q, 3)
+    unswapped = seen_seating(id, q, 3)
     offer_swap(id, p, 3)
-    first = seen_by(id, q, 3)
+    first = seen_seating(id, q, 3)
     q.send(Server.swaps.accept(id, first))
     expect q.send(Server.swaps.accept(id, first)) fails e and e.message == gone
     expect q.send(Server.swaps.offer(id, unswapped)) fails e and e.code == "changed_elsewhere"
@@ -115,7 +77,7 @@ test "a second click on Accept swaps nothing back, even if there's a new offer" 
       expect q.send(Server.swaps.accept(id, first)) fails e and e.code == "changed_elsewhere"
       expect q.send(Server.swaps.call_off(id, first)) fails e and e.code == "changed_elsewhere"
       expect navigators(cast) == expected
-      q.send(Server.swaps.accept(id, seen_by(id, q, 3)))
+      q.send(Server.swaps.accept(id, seen_seating(id, q, 3)))
     }
   })
 }
@@ -128,13 +90,13 @@ test "a navigator who could have seen the road can't swap to drive it, with or w
 
     // This offer is still waiting when the pair gets there.
     offer_swap(id, p, 2)
-    on_screen = seen_by(id, q, 2)
+    on_screen = seen_seating(id, q, 2)
     play_stage(cast, 1, [100])
     for has_notes in [false, true] {
       if has_notes { pin_note(id, p, 0, "go", stage: 2) }
       expect q.send(Server.swaps.accept(id, on_screen)) fails e and e.message == reached
       expect offer_swap(id, p, 2) fails e and e.message == reached
-      expect seen_by(id, q, 2).value.offer is none and navigators(cast) == "p p p"
+      expect seen_seating(id, q, 2).value.offer is none and navigators(cast) == "p p p"
     }
   })
 }
@@ -176,13 +138,13 @@ test "nobody else can answer a pair's offer, and nor can the partner once the ra
     offer_swap(id, p, 3)
     if each(true, false) { offer_swap(id, rivals.nav, 3) }
     for outsider in [org, signed_in("admin"), rivals.nav, rivals.dri] {
-      for seen in [seen_by(id, p, 3), seen_by(id, q, 3)] {
+      for seen in [seen_seating(id, p, 3), seen_seating(id, q, 3)] {
         expect outsider.send(Server.swaps.accept(id, seen)) fails _
         expect outsider.send(Server.swaps.call_off(id, seen)) fails _
       }
     }
 
-    on_screen = seen_by(id, q, 3)
+    on_screen = seen_seating(id, q, 3)
     expect on_screen.value.offer is not none
     close_rally(id, org)
     expect q.send(Server.swaps.accept(id, on_screen)) fails e and e.message == "This rally is over."
@@ -196,7 +158,7 @@ test "two acceptances, a withdrawal and a run at once make at most one swap, bef
     Cast { id, nav: p, dri: q, .. } = cast
     brief(cast, 1)
     offer_swap(id, p, 2)
-    (own, theirs) = (seen_by(id, p, 2), seen_by(id, q, 2))
+    (own, theirs) = (seen_seating(id, p, 2), seen_seating(id, q, 2))
     (first, head_start) = (each(0..4), each(0ms, 1s))
     replies = tasks.map_index(4, i => {
       if i != first { wait(head_start) }
@@ -252,7 +214,7 @@ test "seats follow the ticket through any calls, and nobody drives a road that t
       }
 
       (who, partner) = if is_first { (0, cast.nav) } else { (1, cast.dri) }
-      seen = seen_by(id, partner, at + 1)
+      seen = seen_seating(id, partner, at + 1)
       (reply, is_due) = match move {
         :offer => (partner.post_call(Server.swaps.offer(id, seen)), offerer[at] is none)
         :accept => (partner.post_call(Server.swaps.accept(id, seen)), offerer[at] == 1 - who)
@@ -273,7 +235,7 @@ test "seats follow the ticket through any calls, and nobody drives a road that t
 // ## Through the page
 
 // Each stage's navigator, and then its driver.
-pub fn seats_on(tab: BrowserTab) -> List<Text> {
+fn seats_on(tab: BrowserTab) -> List<Text> {
   tab.texts(css(".holder span")).chunks(2).map(names => names.join(", "))
 }
 
@@ -387,7 +349,7 @@ test "a driver hears of an offer that their run would end, and can answer it fir
     expect q.value("Speed for 0–100 m") == "100" and not q.screen().contains("swap")
     for button in ["Commit the run", "Drive it"] { q.click(button) }
     expect q.texts(css(".stats dd"))[0] == "0:07.18" and navigators(cast) == "p q p"
-    expect seen_by(cast.id, cast.dri, 3).value.offer is not none
+    expect seen_seating(cast.id, cast.dri, 3).value.offer is not none
   })
 }
 
@@ -401,7 +363,7 @@ test "a driver is warned of their own offer too, and can commit anyway" {
     expect q.has_text(css("dialog"), ends_offer(2))
     q.click("Drive it")
     expect q.texts(css(".stats dd"))[0] == "0:07.18" and navigators(cast) == "p p p"
-    expect seen_by(cast.id, cast.dri, 2).value.offer is none
+    expect seen_seating(cast.id, cast.dri, 2).value.offer is none
   })
 }
 
@@ -426,7 +388,7 @@ test "a driver is warned of just the offers that their run then ends" {
       offer_swap(cast.id, maker, ahead)
       if each(false, true) {
         wait(5s)
-        maker.send(Server.swaps.call_off(cast.id, seen_by(cast.id, maker, ahead)))
+        maker.send(Server.swaps.call_off(cast.id, seen_seating(cast.id, maker, ahead)))
       }
     }
 

@@ -3,9 +3,8 @@ import test_tabs { BrowserTab, becomes_true, css, open_blank_tab }
 import server/scenarios
 import ../share/road { Piece, Road }
 import ./account { sign_in_by_form }
-import ./building { three_stages }
+import ./helpers { brief, staged_cast, three_stages }
 import ./main { play }
-import ./playing { brief, staged_cast }
 import ./roads { StageDesign }
 
 with scenarios, test_tabs

@@ -2,11 +2,9 @@
 import test_tabs { BrowserTab, css }
 import server/scenarios
 import ./account { joined }
+import ./helpers { Cast, brief, briefed_cast, built_rally, staged_cast }
 import ./main { play }
-import ./pace_notes { briefed_cast }
-import ./pairs { Cast }
-import ./playing { brief, staged_cast }
-import ./roads { built_rally, unsaved_warning }
+import ./roads { unsaved_warning }
 import ./rallies
 
 with scenarios, test_tabs

@@ -2,14 +2,12 @@
 import test_tabs { css }
 import server/scenarios { checkpoint, kill, start, wait }
 import ./account { signed_in }
-import ./building { change_of_stages, three_stages }
+import ./helpers {
+  Cast, change_of_stages, hand_over_notes, navigators, offer_swap, only_mail, pin_note, play_stage,
+  roads_shown, seen_seating, swap, three_stages,
+}
 import ./main { play_after_old_release }
-import ./pace_notes { hand_over_notes, pin_note }
-import ./pairs { Cast }
-import ./playing { play_stage, roads_shown }
-import ./post { only_mail }
 import ./roads
-import ./swaps { navigators, offer_swap, seen_by, swap }
 
 with scenarios, test_tabs
 
@@ -112,7 +110,7 @@ test "a rally of stages keeps every seat, note, run and place, and its pairs can
     kill()
     start(["RELEASE=new"])
     expect navigators(cast) == "p p q"
-      and seen_by("open", signed_in("s"), 3).value.offer is not none
+      and seen_seating("open", signed_in("s"), 3).value.offer is not none
     expect_stage_1_as_saved()
     play_stage(cast, 2, [70, 60])
     expect roads_shown("open", cast.nav) == [1, 2] and roads_shown("open", cast.dri) == [1, 2, 3]

@@ -1,0 +1,254 @@
+// What scenes share, from building a rally to swapping seats. Their people come from `joined` and
+// `signed_in` in account.tests and `invited` in people.tests, as Stet's guide has it.
+import calls { Edit, Seen }
+import server/scenarios { Checkpoint, TestClient, last_as_reply, wait }
+import ../share/car { Speed }
+import ../share/notes { Note }
+import ../share/road { Piece, Road, one_straight, short_road }
+import ../share/terms { StageNumber, Terms }
+import ./account { joined }
+import ./pace_notes
+import ./pairs { Crew }
+import ./rallies
+import ./roads { Design, StageDesign }
+import ./runs
+import ./state { Turn }
+import ./swaps { Seating }
+
+// ## Rallies
+
+pub fn usual_terms() -> Terms {
+  Terms { title: "Col de Turini", surface: :tarmac, word_limit: 8 }
+}
+
+// Returns the id of a new rally that has this road, and hasn't opened.
+pub fn built_rally(organizer: TestClient, built: Road = short_road()) -> Text {
+  id = organizer.send(Server.rallies.create(usual_terms()))
+  _ = organizer.send(Server.roads.save(id, change_of_road(Road {}, built)))
+  id
+}
+
+pub fn opened_rally(organizer: TestClient, built: Road = short_road()) -> Text {
+  id = built_rally(organizer, built)
+  organizer.send(Server.roads.open(id, seen_design(built)))
+  id
+}
+
+pub fn change_of_road(from: Road, to: Road) -> Edit<Design> {
+  Edit.of(usual_design(from), usual_design(to))
+}
+
+pub fn seen_design(seen: Road) -> Seen<Design> { Seen.of(usual_design(seen)) }
+
+fn usual_design(only: Road) -> Design {
+  Terms { title, surface, word_limit } = usual_terms()
+  Design { title, stages: [StageDesign { id: 0, surface, word_limit, road: only }] }
+}
+
+pub fn three_stages() -> List<StageDesign> {
+  straight = Piece { id: 2, kind: :straight, length: 100, safe_speed: 160 }
+  bend = Piece { id: 3, kind: :left, length: 100, safe_speed: 60 }
+  crest = Piece { id: 4, kind: :crest, length: 100, safe_speed: 50 }
+  [
+    StageDesign { id: 1, surface: :tarmac, word_limit: 5, road: one_straight() },
+    StageDesign {
+      id: 2,
+      surface: :gravel,
+      word_limit: 10,
+      road: Road { pieces: [straight, bend] },
+    },
+    StageDesign { id: 3, surface: :snow, word_limit: 5, road: Road { pieces: [crest] } },
+  ]
+}
+
+pub fn change_of_stages(id: Str, org: TestClient, stages: List<StageDesign>) -> Edit<Design> {
+  saved = org.send(Server.roads.design(id))
+  Edit.of(saved, Design { ..saved, stages })
+}
+
+pub fn save_stages(id: Str, org: TestClient, stages: List<StageDesign>) {
+  _ = org.send(Server.roads.save(id, change_of_stages(id, org, stages)))
+}
+
+pub fn open_rally(id: Str, org: TestClient) {
+  org.send(Server.roads.open(id, Seen.of(org.send(Server.roads.design(id)))))
+}
+
+pub fn built_stages(org: TestClient, stages: List<StageDesign> = three_stages()) -> Text {
+  id = built_rally(org, Road {})
+  save_stages(id, org, stages)
+  id
+}
+
+pub fn opened_stages(org: TestClient, stages: List<StageDesign> = three_stages()) -> Text {
+  id = built_stages(org, stages)
+  open_rally(id, org)
+  id
+}
+
+pub fn close_rally(id: Str, org: TestClient) {
+  org.send(Server.rallies.close(id, Seen.of(org.send(Server.rallies.one(id)).progress)))
+}
+
+// ## Pairs
+
+// A rally, and one pair in it.
+pub type Cast { pub id: Text, pub org: TestClient, pub nav: TestClient, pub dri: TestClient }
+
+// Opens a rally on the short road, in which Nav and Dri are a pair that's waiting to be admitted.
+pub fn formed_cast() -> Cast {
+  (org, nav, dri) = (joined("org"), joined("nav"), joined("dri"))
+  id = opened_rally(org)
+  form_pair(id, nav, dri)
+  Cast { id, org, nav, dri }
+}
+
+pub fn admitted_cast() -> Cast {
+  cast = formed_cast()
+  admit_newest(cast.id, cast.org)
+  cast
+}
+
+// Nav has handed over two notes, so it's Dri's turn.
+pub fn briefed_cast() -> Cast {
+  cast = admitted_cast()
+  pin_note(cast.id, cast.nav, 250, "brake hairpin")
+  pin_note(cast.id, cast.nav, 0, "flat out")
+  hand_over_notes(cast.id, cast.nav)
+  cast
+}
+
+// Opens a rally with these stages, and admits the pair "a".
+pub fn staged_cast(stages: List<StageDesign> = three_stages()) -> Cast {
+  org = joined("org")
+  admitted_pair(opened_stages(org, stages), org, "a")
+}
+
+// Admits a pair whose partners are named after it, as a1 and a2 are after "a".
+pub fn admitted_pair(id: Str, org: TestClient, name: Str) -> Cast {
+  (nav, dri) = (joined("{name}1"), joined("{name}2"))
+  form_pair(id, nav, dri)
+  admit_newest(id, org)
+  Cast { id, org, nav, dri }
+}
+
+pub fn p_and_q(stages: List<StageDesign> = three_stages()) -> Cast {
+  (org, nav, dri) = (joined("org"), joined("p"), joined("q"))
+  id = opened_stages(org, stages)
+  form_pair(id, nav, dri)
+  admit_newest(id, org)
+  Cast { id, org, nav, dri }
+}
+
+// Adds a pair to the cast's rally, and returns its navigator and its driver, whose turn it is.
+pub fn rivals(cast: Cast, navigator: Str, driver: Str) -> (TestClient, TestClient) {
+  (nav, dri) = (joined(navigator), joined(driver))
+  form_pair(cast.id, nav, dri)
+  admit_newest(cast.id, cast.org)
+  pin_note(cast.id, nav, 100, "{navigator} says slow")
+  hand_over_notes(cast.id, nav)
+  (nav, dri)
+}
+
+// Adds a pair to a rally on `one_straight`, and plays it up to this turn. Its run is at 100 km/h.
+pub fn play_until(turn: Turn, id: Str, org: TestClient, nav: TestClient, dri: TestClient) {
+  form_pair(id, nav, dri)
+  if turn == :forming { return }
+  admit_newest(id, org)
+  if turn == :writing { return }
+  pin_note(id, nav, 0, "flat out")
+  hand_over_notes(id, nav)
+  if turn == :finished { _ = dri.send(Server.runs.commit(id, 1, [100])) }
+}
+
+pub fn form_pair(id: Str, navigator: TestClient, driver: TestClient) {
+  navigator.send(Server.pairs.start(id, :navigator))
+  driver.send(Server.pairs.join(id, newest_crew(id, driver)))
+}
+
+pub fn admit_newest(id: Str, org: TestClient) {
+  org.send(Server.pairs.admit(id, newest_crew(id, org)))
+}
+
+pub fn newest_crew(id: Str, client: TestClient) -> Seen<Crew> {
+  Seen.of(client.send(Server.pairs.list(id)).last() else panic("there are no pairs"))
+}
+
+// ## Notes and runs
+
+// On the short road, this slides through the hairpin by 20 km/h.
+pub const steady: List<Speed> = [60, 60, 60, 60, 60]
+
+// This one doesn't slide.
+pub const careful: List<Speed> = [100, 100, 40, 40, 90]
+
+pub fn pin_note(id: Str, navigator: TestClient, at: Int, text: Str, stage: StageNumber = 1) {
+  navigator.send(Server.pace_notes.pin(id, stage, Note { at, text }))
+}
+
+pub fn hand_over_notes(id: Str, navigator: TestClient, stage: StageNumber = 1) {
+  navigator.send(
+    Server.pace_notes.hand_over(
+      id,
+      stage,
+      Seen.of(navigator.send(Server.pace_notes.own(id, stage))),
+    )
+  )
+}
+
+pub fn brief(cast: Cast, stage: StageNumber) {
+  pin_note(cast.id, cast.nav, 0, "go {stage}", stage: stage)
+  hand_over_notes(cast.id, cast.nav, stage: stage)
+}
+
+// Returns the pair's id.
+pub fn play_stage(cast: Cast, stage: StageNumber, plan: List<Speed>) -> ignorable Text {
+  brief(cast, stage)
+  cast.dri.send(Server.runs.commit(cast.id, stage, plan))
+}
+
+// ## Swaps
+
+// The cast as it plays a swapped stage.
+pub fn reversed(cast: Cast) -> Cast { Cast { ..cast, nav: cast.dri, dri: cast.nav } }
+
+pub fn seen_seating(id: Str, partner: TestClient, stage: StageNumber) -> Seen<Seating> {
+  Seen.of(partner.send(Server.swaps.lineup(id)).stages[stage - 1])
+}
+
+pub fn offer_swap(id: Str, partner: TestClient, stage: StageNumber) {
+  partner.send(Server.swaps.offer(id, seen_seating(id, partner, stage)))
+}
+
+// `cast.nav` offers, and `cast.dri` accepts.
+pub fn swap(cast: Cast, stage: StageNumber) {
+  offer_swap(cast.id, cast.nav, stage)
+  cast.dri.send(Server.swaps.accept(cast.id, seen_seating(cast.id, cast.dri, stage)))
+}
+
+// ## What people are told
+
+pub fn roads_shown(id: Str, client: TestClient) -> List<Int> {
+  [1, 2, 3].filter(stage => client.post_call(Server.roads.one(id, stage)).status() != 403)
+}
+
+// Who navigates each stage, which both partners have to be told alike.
+pub fn navigators(cast: Cast) -> Text {
+  told = [cast.nav, cast.dri].map(partner => {
+    shown = partner.send(Server.swaps.lineup(cast.id))
+    shown.stages
+      .map(it => if it.own_seat == :navigator { shown.own_name } else { shown.partner_name })
+      .join(" ")
+  })
+
+  expect told[0] == told[1]
+  told[0]
+}
+
+// Returns the lines of the one mail that this person has been sent.
+pub fn only_mail(since: Checkpoint, name: Str) -> List<Text> {
+  wait(20s)
+  sent = since.outgoing_calls("MAIL {name}@example.com")
+  expect sent.size == 1
+  last_as_reply(sent).body.lines().filter(line => not line.is_blank()).map(line => Text(line))
+}
