@@ -4,12 +4,11 @@ import server/request_search
 import server/scenarios { TestClient, anonymous }
 import server/two_worlds
 import ../share/notes { Note }
-import ../share/road { short_road }
 import ./account { joined, signed_in }
 import ./helpers {
   Cast, admit_newest, brief, built_rally, close_rally, form_pair, hand_over_notes, newest_crew,
-  offer_swap, opened_rally, opened_stages, pin_note, play_stage, seen_design, seen_seating, steady,
-  swap,
+  offer_swap, opened_rally, pin_note, play_stage, seen_design, seen_seating, steady, swap,
+  three_stages,
 }
 import ./main { play }
 import ./people { invited }
@@ -102,7 +101,7 @@ fn add_rallies(name: Str, org: TestClient, nav: TestClient, dri: TestClient) {
 }
 
 fn reach_second_stage(org: TestClient, nav: TestClient, dri: TestClient) {
-  cast = Cast { id: opened_stages(org), org, nav, dri }
+  cast = Cast { id: opened_rally(org, three_stages()), org, nav, dri }
   form_pair(cast.id, nav, dri)
   admit_newest(cast.id, org)
   offer_swap(cast.id, nav, 2)
@@ -115,7 +114,8 @@ fn reach_second_stage(org: TestClient, nav: TestClient, dri: TestClient) {
 
 // Deletes a rally, breaks up a pair, and closes a rally before its driver's run.
 fn call_things_off(name: Str, org: TestClient, nav: TestClient, dri: TestClient) {
-  org.send(Server.roads.delete(built_rally(org), seen_design(short_road())))
+  unopened = built_rally(org)
+  org.send(Server.roads.delete(unopened, seen_design(unopened, org)))
   id = opened_rally(org)
   form_pair(id, nav, dri)
   dri.send(Server.pairs.leave(id))

@@ -4,7 +4,7 @@ import test_tabs { BrowserTab, css }
 import server/scenarios { TestClient, becomes_true, wait }
 import ../share/road { one_straight }
 import ./account { joined, signed_in }
-import ./helpers { Cast, close_rally, form_pair, opened_rally }
+import ./helpers { Cast, close_rally, form_pair, one_stage, opened_rally }
 import ./main { play }
 import ./people { invited }
 import ./state { Seat }
@@ -23,7 +23,7 @@ fn addresses_sent(tab: BrowserTab, names: [Str]) -> List<Text> {
 // Two accounts that are named ann each start a pair, and Dri joins the real one's.
 fn two_anns() -> Cast {
   (org, ann, dri) = (joined("org"), joined("ann"), joined("dri"))
-  id = opened_rally(org, one_straight())
+  id = opened_rally(org, one_stage(one_straight()))
   for navigator in [copy ann, joined("eve", alias: "ann")] {
     tab = navigator.open_tab("/rallies/{id}")
     expect tab.has_text(css(".next-step"), warning)
@@ -91,7 +91,7 @@ test "a free seat has the warning beside it" {
 test "on a phone, each waiting player has the row's full width, and their address one line" {
   play(() => {
     org = joined("org")
-    id = opened_rally(org, one_straight())
+    id = opened_rally(org, one_stage(one_straight()))
     form_pair(id, joined("fabrizia.pons"), joined("michele.mouton"))
     tab = org.open_tab("/rallies/{id}")
     tab.resize(390, 800)
@@ -146,7 +146,7 @@ test "the organizer has the address of just those who are waiting, and nobody el
     accounts = names.map(name => invited(name, alias: "ann"))
     (players, name_of) =
       (accounts.map(it => it.0), Map.of(Player.all, it => (accounts[Int(it)].1, Text(it.name))))
-    id = opened_rally(org, one_straight())
+    id = opened_rally(org, one_stage(one_straight()))
     form_pair(id, players[0], players[1])
     tab = org.open_tab("/rallies/{id}")
     others = [copy players[0], signed_in("admin")].map(it => it.open_tab("/rallies/{id}"))

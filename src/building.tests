@@ -4,7 +4,9 @@ import test_tabs { BrowserTab, css }
 import server/scenarios { TestClient, wait }
 import ../share/road { Piece, Road, one_straight }
 import ./account { joined }
-import ./helpers { built_rally, built_stages, opened_stages, save_stages, three_stages }
+import ./helpers {
+  built_rally, one_stage, opened_rally, save_stages, seen_design, straights, three_stages,
+}
 import ./main { play }
 import ./roads { Design, StageDesign }
 
@@ -14,7 +16,7 @@ test "an organizer adds, removes and moves stages, and opens the rally once each
   set_time_limit(2m)
   play(() => {
     org = joined("org")
-    id = built_rally(org, Road {})
+    id = built_rally(org, one_stage(Road {}))
     tab = org.open_tab("/rallies/{id}/build")
     expect not tab.is_visible("Remove stage 1")
     for stage in [2, 0, 1].map(i => three_stages()[i]) {
@@ -53,7 +55,7 @@ test "an organizer adds, removes and moves stages, and opens the rally once each
 test "opening locks every stage, and shows no road to a member with no seat" {
   play(() => {
     (org, bo, stages) = (joined("org"), joined("bo"), three_stages())
-    id = opened_stages(org)
+    id = opened_rally(org, three_stages())
     extra: List<StageDesign> = [StageDesign { ..stages[2], id: 4, word_limit: 6 }]
     fewer = stages[..2].list()
     for changed in [stages + extra, fewer + extra, stages.reversed(), fewer] {
@@ -71,7 +73,7 @@ test "opening locks every stage, and shows no road to a member with no seat" {
 test "a design has from one to six stages" {
   play(() => {
     (org, count) = (joined("org"), each(0, 1, 6, 7))
-    id = built_rally(org, Road {})
+    id = built_rally(org, one_stage(Road {}))
     stage = `{"id":0,"surface":"tarmac","word_limit":8,"road":{"pieces":[]}}`
     designs = [1, count].map(
       n => `{"title":"Col de Turini","stages":[` + List.filled(n, stage).join(",") + "]}"
@@ -91,7 +93,7 @@ test "a design has from one to six stages" {
 test "a stage's road goes with it, and a rally of several stages can be deleted" {
   play(() => {
     org = joined("org")
-    id = built_stages(org)
+    id = built_rally(org, three_stages())
     tab = org.open_tab("/rallies/{id}/build")
     for button in ["Remove stage 2", "Remove it", "Save the stages", "Stage 2"] {
       tab.click(button)
@@ -105,14 +107,14 @@ test "a stage's road goes with it, and a rally of several stages can be deleted"
     wait(5s)
     expect tab.is_visible("There's no such stage.")
     save_stages(id, org, three_stages())
-    org.send(Server.roads.delete(id, Seen.of(org.send(Server.roads.design(id)))))
+    org.send(Server.roads.delete(id, seen_design(id, org)))
   })
 }
 
 test "a mistake on a stage that's out of sight is brought into view" {
   play(() => {
     org = joined("org")
-    tab = org.open_tab("/rallies/{built_stages(org)}/build")
+    tab = org.open_tab("/rallies/{built_rally(org, three_stages())}/build")
     tab.click("Stage 2")
     tab.type("Safe speed of piece 2", "250")
     tab.click("Stage 3")
@@ -140,8 +142,8 @@ test "unsaved stages are still there after a reload" {
 test "a rally doesn't open if its stages have been moved since the organizer looked" {
   play(() => {
     org = joined("org")
-    id = built_stages(org)
-    seen = Seen.of(org.send(Server.roads.design(id)))
+    id = built_rally(org, three_stages())
+    seen = seen_design(id, org)
     save_stages(id, org, three_stages().reversed())
     expect org.send(Server.roads.open(id, seen)) fails e and e.code == "changed_elsewhere"
   })
@@ -154,7 +156,7 @@ const conflict = "Your unsaved changes conflict with ones that have been saved s
 test "removing a different one of two stages on each device is a conflict, which can be discarded" {
   play(() => {
     (org, is_closed) = (joined("org"), each(false, true))
-    id = built_stages(org, three_stages()[..2].list())
+    id = built_rally(org, three_stages()[..2].list())
     (first, second) =
       (org.open_tab("/rallies/{id}/build"), org.open_tab("/rallies/{id}/build", browser: "phone"))
     for button in ["Remove stage 2", "Remove it"] { first.click(button) }
@@ -189,8 +191,8 @@ test "whichever stages two devices remove, the form has the rest, or a way back 
   set_time_limit(3m)
   play(() => {
     (org, news) = (joined("org"), each(News.all))
-    stages = [1, 2, 3].map(id => StageDesign { ..three_stages()[0], id, word_limit: id * 10 })
-    id = built_stages(org, stages)
+    stages = straights(3).map(it => StageDesign { ..it, word_limit: it.id * 10 })
+    id = built_rally(org, stages)
 
     // Each has a bit for every stage that it keeps.
     (kept_here, kept_there) = (each(0b001, 0b011, 0b101), each(1..0b111))

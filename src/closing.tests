@@ -5,7 +5,9 @@ import test_tabs { css }
 import server/scenarios
 import ../share/road { one_straight }
 import ./account { joined, signed_in }
-import ./helpers { admit_newest, built_rally, close_rally, newest_crew, opened_rally, play_until }
+import ./helpers {
+  admit_newest, built_rally, close_rally, newest_crew, one_stage, opened_rally, play_until,
+}
 import ./main { play }
 import ./people { invited }
 import ./rallies { Progress }
@@ -19,7 +21,7 @@ with scenarios, test_tabs
 test "an admin closes an abandoned rally, and then sees only what any member does" {
   play(() => {
     (org, admin, late) = (joined("org"), signed_in("admin"), joined("late"))
-    id = opened_rally(org, one_straight())
+    id = opened_rally(org, one_stage(one_straight()))
     play_until(:finished, id, org, joined("nav"), joined("dri"))
     pair_id = copy newest_crew(id, admin).value.id
     play_until(:driving, id, org, joined("bo"), late)
@@ -45,7 +47,7 @@ test "an admin closes an abandoned rally, and then sees only what any member doe
 test "staff who have a seat can't close a rally, and nor can an ordinary member" {
   play(() => {
     (org, (clerk, _), bo) = (joined("org"), invited("clerk", :staff), joined("bo"))
-    id = opened_rally(org, one_straight())
+    id = opened_rally(org, one_stage(one_straight()))
     play_until(each(:forming, :finished), id, org, joined("nav"), clerk)
     for client in [copy clerk, copy bo] {
       expect not client.open_tab("/rallies/{id}").is_visible("Close the rally")
@@ -60,7 +62,7 @@ test "staff who have a seat can't close a rally, and nor can an ordinary member"
 test "staff don't judge another's pairs, or find a rally that's being built" {
   play(() => {
     (org, (clerk, _)) = (joined("org"), invited("clerk", :staff))
-    id = opened_rally(org, one_straight())
+    id = opened_rally(org, one_stage(one_straight()))
     play_until(:forming, id, org, joined("nav"), joined("dri"))
     refusal = "Only the organizer can do that."
     expect admit_newest(id, clerk) fails e and e.message == refusal
@@ -69,15 +71,16 @@ test "staff don't judge another's pairs, or find a rally that's being built" {
     expect clerk.open_tab("/rallies/{id}").count(css(".crew button")) == 0
 
     unplayed = Seen.of(Progress { admitted: 0, finished: 0 })
-    expect clerk.send(Server.rallies.close(built_rally(org, one_straight()), unplayed)) fails e
-      and e.message == "There's no such rally."
+    expect clerk.send(
+      Server.rallies.close(built_rally(org, one_stage(one_straight())), unplayed)
+    ) fails e and e.message == "There's no such rally."
   })
 }
 
 test "staff don't close a rally if a pair has been admitted since they looked" {
   play(() => {
     (org, (clerk, _)) = (joined("org"), invited("clerk", :staff))
-    id = opened_rally(org, one_straight())
+    id = opened_rally(org, one_stage(one_straight()))
     as_it_was = Seen.of(clerk.send(Server.rallies.one(id)).progress)
     play_until(:writing, id, org, joined("nav"), joined("dri"))
     expect clerk.send(Server.rallies.close(id, as_it_was)) fails e and e.code == "changed_elsewhere"
@@ -88,7 +91,7 @@ test "of three closings and a run that are sent at once, just one counts" {
   play(() => {
     (org, dri) = (joined("org"), joined("dri"))
     closers = [copy org, invited("clerk", :staff).0, signed_in("admin")]
-    id = opened_rally(org, one_straight())
+    id = opened_rally(org, one_stage(one_straight()))
     play_until(:driving, id, org, joined("nav"), dri)
     (seen, drivers_turn) = (Seen.of(org.send(Server.rallies.one(id)).progress), each(0..4))
     replies = tasks.map_index(4, i => {
@@ -107,7 +110,7 @@ test "of three closings and a run that are sent at once, just one counts" {
 test "on a wide screen, a header's button is at its right edge" {
   play(() => {
     org = joined("org")
-    id = opened_rally(org, one_straight())
+    id = opened_rally(org, one_stage(one_straight()))
     for (address, button) in [("/", "Organize a rally"), ("/rallies/{id}", "Close the rally")] {
       tab = org.open_tab(address)
       tab.resize(1280, 800)

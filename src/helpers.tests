@@ -15,36 +15,35 @@ import ./runs
 import ./state { Turn }
 import ./swaps { Seating }
 
-// ## Rallies
+// ## Stages
 
 pub fn usual_terms() -> Terms {
   Terms { title: "Col de Turini", surface: :tarmac, word_limit: 8 }
 }
 
-// Returns the id of a new rally that has this road, and hasn't opened.
-pub fn built_rally(organizer: TestClient, built: Road = short_road()) -> Text {
-  id = organizer.send(Server.rallies.create(usual_terms()))
-  _ = organizer.send(Server.roads.save(id, change_of_road(Road {}, built)))
-  id
+// The stage that a new rally has on the usual terms, with this road.
+pub fn one_stage(road: Road = short_road()) -> List<StageDesign> {
+  [
+    StageDesign {
+      id: 0,
+      surface: usual_terms().surface,
+      word_limit: usual_terms().word_limit,
+      road,
+    },
+  ]
 }
 
-pub fn opened_rally(organizer: TestClient, built: Road = short_road()) -> Text {
-  id = built_rally(organizer, built)
-  organizer.send(Server.roads.open(id, seen_design(built)))
-  id
+// These stages are all alike, so whatever was meant for one would fit another.
+pub fn straights(count: Size) -> List<StageDesign> {
+  List.filled_by(count, i => StageDesign {
+    id: i + 1,
+    surface: :tarmac,
+    word_limit: 5,
+    road: one_straight(),
+  })
 }
 
-pub fn change_of_road(from: Road, to: Road) -> Edit<Design> {
-  Edit.of(usual_design(from), usual_design(to))
-}
-
-pub fn seen_design(seen: Road) -> Seen<Design> { Seen.of(usual_design(seen)) }
-
-fn usual_design(only: Road) -> Design {
-  Terms { title, surface, word_limit } = usual_terms()
-  Design { title, stages: [StageDesign { id: 0, surface, word_limit, road: only }] }
-}
-
+// No two of these have the same surface or road.
 pub fn three_stages() -> List<StageDesign> {
   straight = Piece { id: 2, kind: :straight, length: 100, safe_speed: 160 }
   bend = Piece { id: 3, kind: :left, length: 100, safe_speed: 60 }
@@ -61,6 +60,21 @@ pub fn three_stages() -> List<StageDesign> {
   ]
 }
 
+// ## Rallies
+
+// Returns the id of a new rally that has these stages, and hasn't opened.
+pub fn built_rally(org: TestClient, stages: List<StageDesign> = one_stage()) -> Text {
+  id = org.send(Server.rallies.create(usual_terms()))
+  save_stages(id, org, stages)
+  id
+}
+
+pub fn opened_rally(org: TestClient, stages: List<StageDesign> = one_stage()) -> Text {
+  id = built_rally(org, stages)
+  open_rally(id, org)
+  id
+}
+
 pub fn change_of_stages(id: Str, org: TestClient, stages: List<StageDesign>) -> Edit<Design> {
   saved = org.send(Server.roads.design(id))
   Edit.of(saved, Design { ..saved, stages })
@@ -70,20 +84,12 @@ pub fn save_stages(id: Str, org: TestClient, stages: List<StageDesign>) {
   _ = org.send(Server.roads.save(id, change_of_stages(id, org, stages)))
 }
 
+pub fn seen_design(id: Str, org: TestClient) -> Seen<Design> {
+  Seen.of(org.send(Server.roads.design(id)))
+}
+
 pub fn open_rally(id: Str, org: TestClient) {
-  org.send(Server.roads.open(id, Seen.of(org.send(Server.roads.design(id)))))
-}
-
-pub fn built_stages(org: TestClient, stages: List<StageDesign> = three_stages()) -> Text {
-  id = built_rally(org, Road {})
-  save_stages(id, org, stages)
-  id
-}
-
-pub fn opened_stages(org: TestClient, stages: List<StageDesign> = three_stages()) -> Text {
-  id = built_stages(org, stages)
-  open_rally(id, org)
-  id
+  org.send(Server.roads.open(id, seen_design(id, org)))
 }
 
 pub fn close_rally(id: Str, org: TestClient) {
@@ -121,7 +127,7 @@ pub fn briefed_cast() -> Cast {
 // Opens a rally with these stages, and admits the pair "a".
 pub fn staged_cast(stages: List<StageDesign> = three_stages()) -> Cast {
   org = joined("org")
-  admitted_pair(opened_stages(org, stages), org, "a")
+  admitted_pair(opened_rally(org, stages), org, "a")
 }
 
 // Admits a pair whose partners are named after it, as a1 and a2 are after "a".
@@ -134,7 +140,7 @@ pub fn admitted_pair(id: Str, org: TestClient, name: Str) -> Cast {
 
 pub fn p_and_q(stages: List<StageDesign> = three_stages()) -> Cast {
   (org, nav, dri) = (joined("org"), joined("p"), joined("q"))
-  id = opened_stages(org, stages)
+  id = opened_rally(org, stages)
   form_pair(id, nav, dri)
   admit_newest(id, org)
   Cast { id, org, nav, dri }

@@ -5,7 +5,7 @@ import ../share/car { Speed }
 import ../share/road { Piece, Road }
 import ./account { joined }
 import ./helpers {
-  Cast, admitted_pair, close_rally, form_pair, opened_stages, play_stage, roads_shown,
+  Cast, admitted_pair, close_rally, form_pair, opened_rally, play_stage, roads_shown, three_stages,
 }
 import ./main { play }
 import ./roads { StageDesign }
@@ -34,7 +34,7 @@ fn entered(id: Str, org: TestClient, name: Str, stages: Int = 3) -> ignorable Ca
 // A and B have driven every stage. Returns C, which has driven two.
 fn three_pairs() -> Cast {
   org = joined("org")
-  id = opened_stages(org)
+  id = opened_rally(org, three_stages())
   for name in ["a", "b"] { entered(id, org, name) }
   entered(id, org, "c")
 }
@@ -101,7 +101,7 @@ test "equal sums share a place" {
 test "a pair gets times, standings and replays only as far as it has driven" {
   play(() => {
     (org, bo) = (joined("org"), joined("bo"))
-    id = opened_stages(org)
+    id = opened_rally(org, three_stages())
     expect rows_after(3, id, org).is_empty()
     entered(id, org, "a")
     b = entered(id, org, "b", stages: 1)
@@ -203,7 +203,7 @@ test "the page starts at the latest standings that each may see, and offers the 
 test "the overall standings wait for a run, and follow the latest" {
   play(() => {
     org = joined("org")
-    cast = admitted_pair(opened_stages(org), org, "a")
+    cast = admitted_pair(opened_rally(org, three_stages()), org, "a")
     tab = org.open_tab("/rallies/{cast.id}")
     expect not tab.screen().contains("Overall")
     for i, sum in ["0:07.18", "0:27.73"] {
@@ -234,7 +234,7 @@ test "a gap of a minute or more is written as a total is, on a stage and overall
     org = joined("org")
     road = Road { pieces: [Piece { id: 9, kind: :straight, length: 1_000, safe_speed: 160 }] }
     stages = [1, 2].map(id => StageDesign { id, surface: :tarmac, word_limit: 5, road })
-    id = opened_stages(org, stages)
+    id = opened_rally(org, stages)
     for (name, speed) in [("a", 100), ("b", 40), ("c", 30)] {
       cast = admitted_pair(id, org, name)
       for stage in 1..=2 { play_stage(cast, stage, List.filled(10, Speed(speed))) }
@@ -272,7 +272,7 @@ test "closing counts the pairs with a stage to go, and marks them where one is m
 // Six stages of 4 km. Two pairs have driven them all, and a third has one left. Returns the second.
 fn longest_rally() -> Cast {
   org = joined("org")
-  id = opened_stages(org, List.filled_by(6, i => {
+  id = opened_rally(org, List.filled_by(6, i => {
     pieces =
       List.filled_by(40, at => Piece { id: i * 40 + at, kind: :crest, length: 100, safe_speed: 60 })
     StageDesign { id: i, surface: :snow, word_limit: 200, road: Road { pieces } }

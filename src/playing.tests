@@ -8,10 +8,9 @@ import ../share/notes { Note }
 import ./account { joined }
 import ./helpers {
   Cast, admitted_pair, brief, close_rally, hand_over_notes, navigators, p_and_q, pin_note,
-  play_stage, reversed, roads_shown, staged_cast, swap, three_stages,
+  play_stage, reversed, roads_shown, staged_cast, straights, swap,
 }
 import ./main { play }
-import ./roads { StageDesign }
 import ./runs
 import ./pace_notes
 import ./rallies
@@ -92,16 +91,13 @@ test "a run on any stage keeps a closed rally listed" {
 }
 
 // ## Screens that are out of date
-// The stages are alike, so whatever was meant for the first would fit the second.
-
-fn twin_stages() -> List<StageDesign> { [1, 2].map(id => StageDesign { ..three_stages()[0], id }) }
 
 const locked = "The notes have been handed over, so they're locked."
 const spent = "You've already driven your one run."
 
 test "notes and speeds from a tab that's still on stage 1 don't land on stage 2" {
   play(() => {
-    cast = staged_cast(twin_stages())
+    cast = staged_cast(straights(2))
     Cast { id, nav, dri, .. } = cast
     first: Text = each("/rallies/{id}/stages/1", "/rallies/{id}")
     old_notes = nav.open_tab("{first}/notes")
@@ -135,7 +131,7 @@ test "notes and speeds from a tab that's still on stage 1 don't land on stage 2"
 
 test "a change or a hand-over that was meant for stage 1 leaves stage 2 alone" {
   play(() => {
-    cast = staged_cast(twin_stages())
+    cast = staged_cast(straights(2))
     Cast { id, nav, .. } = cast
     play_stage(cast, 1, [100])
     pin_note(id, nav, 0, "go 1", stage: 2)
@@ -153,7 +149,7 @@ test "a change or a hand-over that was meant for stage 1 leaves stage 2 alone" {
 
 test "runs that are committed at once move a pair on by one stage" {
   play(() => {
-    cast = staged_cast(twin_stages())
+    cast = staged_cast(straights(2))
     brief(cast, 1)
     replies =
       tasks.map_index(4, i => cast.dri.post_call(Server.runs.commit(cast.id, 1 + i % 2, [100])))

@@ -2,7 +2,7 @@ import server/scenarios { Checkpoint, checkpoint, last_as_reply, wait }
 import ./account { joined }
 import ./helpers {
   Cast, admit_newest, brief, form_pair, formed_cast, hand_over_notes, offer_swap, only_mail,
-  opened_stages, p_and_q, pin_note, play_stage, reversed, steady, swap,
+  opened_rally, p_and_q, pin_note, play_stage, reversed, steady, swap, three_stages,
 }
 import ./main { play }
 import ./runs
@@ -31,7 +31,7 @@ test "each partner is mailed a link when it's their turn, and nothing more" {
 test "each mail names its stage, and the one after a run says when the next road is ready" {
   play(() => {
     (org, nav, dri) = (joined("org"), joined("nav"), joined("dri"))
-    id = opened_stages(org)
+    id = opened_rally(org, three_stages())
     form_pair(id, nav, dri)
     (link, before_admission) = ("https://app.example/rallies/{id}", checkpoint())
     admit_newest(id, org)

@@ -5,7 +5,7 @@ import ../share/road { one_straight }
 import ./account { join_by_form, joined }
 import ./helpers {
   Cast, admit_newest, admitted_cast, briefed_cast, built_rally, close_rally, formed_cast,
-  newest_crew, opened_rally, rivals, seen_design, steady, usual_terms,
+  newest_crew, one_stage, opened_rally, rivals, seen_design, steady, usual_terms,
 }
 import ./main { play }
 import ./pairs
@@ -104,8 +104,8 @@ fn expect_room_for_just_one(org: TestClient) {
 test "an eleventh rally is refused until one is deleted or closed" {
   play(() => {
     (org, bo) = (joined("org"), joined("bo"))
-    opened = List.filled_by(6, _ => opened_rally(org, one_straight()))
-    built = List.filled_by(4, _ => built_rally(org, one_straight()))
+    opened = List.filled_by(6, _ => opened_rally(org, one_stage(one_straight())))
+    built = List.filled_by(4, _ => built_rally(org, one_stage(one_straight())))
 
     tab = org.open_tab("/")
     tab.click("Organize a rally")
@@ -118,7 +118,7 @@ test "an eleventh rally is refused until one is deleted or closed" {
     expect tab.value("Words for each navigator") == "12"
     _ = bo.send(Server.rallies.create(usual_terms()))
 
-    org.send(Server.roads.delete(built[0], seen_design(one_straight())))
+    org.send(Server.roads.delete(built[0], seen_design(built[0], org)))
     expect_room_for_just_one(org)
     _ = bo.send(Server.rallies.create(usual_terms()))
 

@@ -5,7 +5,8 @@ import ../share/car { Speed }
 import ../share/road { Piece, Road }
 import ./account { joined }
 import ./helpers {
-  Cast, admit_newest, briefed_cast, form_pair, hand_over_notes, opened_rally, pin_note, rivals,
+  Cast, admit_newest, briefed_cast, form_pair, hand_over_notes, one_stage, opened_rally, pin_note,
+  rivals,
 }
 import ./main { play }
 import ./runs
@@ -88,14 +89,12 @@ test "a perfect run has lost no time" {
 test "a perfect run that has lost to a slide isn't called the fastest" {
   play(() => {
     (org, nav, dri) = (joined("org"), joined("nav"), joined("dri"))
-    id = opened_rally(org, Road {
-      pieces: [
-        Piece { id: 1, kind: :straight, length: 100, safe_speed: 160 },
-        Piece { id: 2, kind: :left, length: 100, safe_speed: 30 },
-        Piece { id: 3, kind: :straight, length: 300, safe_speed: 160 },
-      ],
-    })
-
+    pieces: List<Piece> = [
+      Piece { id: 1, kind: :straight, length: 100, safe_speed: 160 },
+      Piece { id: 2, kind: :left, length: 100, safe_speed: 30 },
+      Piece { id: 3, kind: :straight, length: 300, safe_speed: 160 },
+    ]
+    id = opened_rally(org, one_stage(Road { pieces }))
     form_pair(id, nav, dri)
     admit_newest(id, org)
     pin_note(id, nav, 0, "hairpin")
@@ -160,7 +159,7 @@ test "every section of the longest and slowest road is listed" {
   play(() => {
     (org, nav, dri) = (joined("org"), joined("nav"), joined("dri"))
     pieces = List.filled_by(40, id => Piece { id, kind: :left, length: 100, safe_speed: 30 })
-    id = opened_rally(org, Road { pieces })
+    id = opened_rally(org, one_stage(Road { pieces }))
     form_pair(id, nav, dri)
     admit_newest(id, org)
     pin_note(id, nav, 3_999, "sorry")

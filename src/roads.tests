@@ -2,19 +2,37 @@ import test_tabs { css }
 import server/scenarios { TestClient, wait }
 import ../share/road { one_bend, short_road }
 import ./account { joined }
-import ./helpers { built_rally, change_of_road, opened_rally, seen_design }
+import ./helpers {
+  built_rally, change_of_stages, one_stage, open_rally, opened_rally, save_stages, seen_design,
+  three_stages, usual_terms,
+}
 import ./main { play }
 import ./rallies
 
 with scenarios, test_tabs
 
+test "a new rally has one stage on its terms, and its stages are then saved just as they're sent" {
+  play(() => {
+    org = joined("org")
+    id = org.send(Server.rallies.create(usual_terms()))
+    expect org.send(Server.roads.design(id))
+      == Design { title: "Col de Turini", stages: one_stage(Road {}) }
+    for stages in [one_stage(), three_stages()] {
+      save_stages(id, org, stages)
+      expect org.send(Server.roads.design(id)) == Design { title: "Col de Turini", stages }
+    }
+  })
+}
+
 test "a rally doesn't open without a road, or with one that its organizer hasn't seen" {
   play(() => {
     org = joined("org")
-    expect org.send(Server.roads.open(built_rally(org, Road {}), seen_design(Road {}))) fails e
+    id = built_rally(org, one_stage(Road {}))
+    expect open_rally(id, org) fails e
       and e.message == "Add a piece of road before you open the rally."
-    expect org.send(Server.roads.open(built_rally(org), seen_design(Road {}))) fails e
-      and e.code == "changed_elsewhere"
+    seen = seen_design(id, org)
+    save_stages(id, org, one_stage())
+    expect org.send(Server.roads.open(id, seen)) fails e and e.code == "changed_elsewhere"
   })
 }
 
@@ -22,19 +40,20 @@ test "an open rally can't be changed or deleted" {
   play(() => {
     org = joined("org")
     id = opened_rally(org)
-    expect org.send(Server.roads.save(id, change_of_road(short_road(), Road {}))) fails e
+    expect save_stages(id, org, one_stage(Road {})) fails e
       and e.message.contains("has already opened")
-    expect org.send(Server.roads.delete(id, seen_design(short_road()))) fails e
+    expect org.send(Server.roads.delete(id, seen_design(id, org))) fails e
       and e.message.contains("has already opened")
   })
 }
 
 test "nobody else can see, change, open or delete a rally that's being built" {
   play(() => {
-    (id, bo, seen) = (built_rally(joined("org")), joined("bo"), seen_design(short_road()))
+    (org, bo) = (joined("org"), joined("bo"))
+    id = built_rally(org)
+    (seen, change) = (seen_design(id, org), change_of_stages(id, org, one_stage(Road {})))
     expect bo.send(Server.roads.design(id)) fails e and e.kind is :not_found
-    expect bo.send(Server.roads.save(id, change_of_road(short_road(), Road {}))) fails e
-      and e.kind is :not_found
+    expect bo.send(Server.roads.save(id, change)) fails e and e.kind is :not_found
     expect bo.send(Server.roads.open(id, seen)) fails e and e.kind is :not_found
     expect bo.send(Server.roads.delete(id, seen)) fails e and e.kind is :not_found
   })
@@ -45,7 +64,7 @@ test "nobody else can see, change, open or delete a rally that's being built" {
 test "an organizer builds a road piece by piece, and opens the rally" {
   play(() => {
     org = joined("org")
-    id = built_rally(org, Road {})
+    id = built_rally(org, one_stage(Road {}))
     tab = org.open_tab("/rallies/{id}/build")
     for kind in ["straight", "crest", "right bend", "left bend"] { tab.click("Add a {kind}") }
     tab.click("Remove piece 3")
@@ -111,7 +130,7 @@ test "an organizer is warned before opening a rally without a change that they h
 test "changes that were made at an address with a final slash are warned of, and found again" {
   play(() => {
     org = joined("org")
-    id = built_rally(org, one_bend(45))
+    id = built_rally(org, one_stage(one_bend(45)))
     tab = org.open_tab("/rallies/{id}/build/")
     tab.type("Safe speed of piece 1", "55")
     for step in ["Col de Turini", "Open the rally"] { tab.click(step) }

@@ -4,40 +4,45 @@ import calls { Edit, Seen }
 import server/scenarios { TestClient, anonymous, as_user }
 import server/two_worlds
 import ../share/notes { Note }
-import ../share/road { Piece, Road, short_road }
+import ../share/road { Piece, Road, length_of, short_road }
+import ../share/terms { StageNumber }
 import ./account { join_with_code, joined, signed_in }
 import ./helpers {
   Cast, admit_newest, admitted_cast, admitted_pair, brief, briefed_cast, built_rally, careful,
-  change_of_road, change_of_stages, close_rally, form_pair, hand_over_notes, open_rally,
-  opened_rally, p_and_q, pin_note, play_stage, reversed, rivals, seen_seating, staged_cast, steady,
-  swap, three_stages,
+  change_of_stages, close_rally, form_pair, hand_over_notes, one_stage, open_rally, opened_rally,
+  p_and_q, pin_note, play_stage, reversed, rivals, seen_seating, staged_cast, steady, swap,
+  three_stages,
 }
 import ./main { play }
 import ./overall
+import ./roads { StageDesign }
 import ./standings
 
 with scenarios
 
-// This is as long as the short road, and has nothing else in common with it.
-fn other_road() -> Road {
-  Road { pieces: [Piece { id: 9, kind: :right, length: 500, safe_speed: 55 }] }
-}
-
-// Opens a rally on a different road in each world, and returns its id.
+// Opens a rally in which this stage has a different road in each world, and returns its id. The two
+// roads are as long as each other, and have nothing else in common.
 fn open_either_road(
   edit worlds: two_worlds.Worlds,
   org: TestClient,
   outsiders: [TestClient],
+  stages: List<StageDesign> = one_stage(),
+  stage: StageNumber = 1,
 ) -> Text {
-  id = built_rally(org, Road {})
+  var others = copy stages
+  length = length_of(stages[stage - 1].road.pieces)
+  others[stage - 1].road = Road { pieces: [Piece { id: 9, kind: :right, length, safe_speed: 55 }] }
+
+  id = built_rally(org, one_stage(Road {}))
+  changes = [stages, others].map(it => change_of_stages(id, org, it))
   _ = worlds.secretly_either(
     owner: org,
     outsiders: outsiders,
-    () => org.post_call(Server.roads.save(id, change_of_road(Road {}, short_road()))),
-    () => org.post_call(Server.roads.save(id, change_of_road(Road {}, other_road()))),
+    () => org.post_call(Server.roads.save(id, changes[0])),
+    () => org.post_call(Server.roads.save(id, changes[1])),
   )
 
-  org.send(Server.roads.open(id, Seen.of(org.send(Server.roads.design(id)))))
+  open_rally(id, org)
   id
 }
 
@@ -176,18 +181,7 @@ test "a pair can't tell one road from another on a stage that it hasn't reached"
   is_closed = each(false, true)
   two_worlds.run(play, worlds => {
     (org, nav, dri) = (joined("org"), joined("nav"), joined("dri"))
-    id = built_rally(org, Road {})
-    var others = three_stages()
-    others[2].road = Road { pieces: [Piece { id: 9, kind: :right, length: 100, safe_speed: 55 }] }
-    changes = [three_stages(), others].map(stages => change_of_stages(id, org, stages))
-    _ = worlds.secretly_either(
-      owner: org,
-      outsiders: [nav, dri],
-      () => org.post_call(Server.roads.save(id, changes[0])),
-      () => org.post_call(Server.roads.save(id, changes[1])),
-    )
-
-    open_rally(id, org)
+    id = open_either_road(edit worlds, org, [nav, dri], stages: three_stages(), stage: 3)
     form_pair(id, nav, dri)
     admit_newest(id, org)
     play_stage(Cast { id, org, nav, dri }, 1, [60])
@@ -225,18 +219,7 @@ test "a navigator who has swapped to drive a stage can't tell one road from anot
   set_time_limit(10m)
   two_worlds.run(play, worlds => {
     (org, nav, dri) = (joined("org"), joined("nav"), joined("dri"))
-    id = built_rally(org, Road {})
-    var others = three_stages()
-    others[1].road = Road { pieces: [Piece { id: 9, kind: :right, length: 200, safe_speed: 55 }] }
-    changes = [three_stages(), others].map(stages => change_of_stages(id, org, stages))
-    _ = worlds.secretly_either(
-      owner: org,
-      outsiders: [nav],
-      () => org.post_call(Server.roads.save(id, changes[0])),
-      () => org.post_call(Server.roads.save(id, changes[1])),
-    )
-
-    open_rally(id, org)
+    id = open_either_road(edit worlds, org, [nav], stages: three_stages(), stage: 2)
     form_pair(id, nav, dri)
     admit_newest(id, org)
     cast = Cast { id, org, nav, dri }

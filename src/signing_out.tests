@@ -3,7 +3,7 @@ import test_tabs { BrowserTab, TabStorageArea, css }
 import server/scenarios { TestClient, anonymous, checkpoint, wait }
 import ../share/road { one_bend }
 import ./account { joined, mailed_code, sign_in_by_form, signed_in }
-import ./helpers { Cast, admitted_cast, briefed_cast, built_rally }
+import ./helpers { Cast, admitted_cast, briefed_cast, built_rally, one_stage }
 import ./main { play }
 import ./reset
 
@@ -21,7 +21,7 @@ fn left_behind(tab: BrowserTab, name: Str) -> List<Text> {
 test "an organizer's unsaved road goes when they sign out, once they've agreed" {
   play(() => {
     org = joined("org")
-    tab = org.open_tab("/rallies/{built_rally(org, one_bend(137))}/build")
+    tab = org.open_tab("/rallies/{built_rally(org, one_stage(one_bend(137)))}/build")
     tab.type("Safe speed of piece 1", "173")
     for button in ["Col de Turini", "Open the rally", "Open it without them", "Sign out"] {
       tab.click(button)

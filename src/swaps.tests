@@ -5,18 +5,12 @@ import server/scenarios { TestClient, wait }
 import ./account { joined, signed_in }
 import ./helpers {
   Cast, admitted_cast, admitted_pair, brief, close_rally, form_pair, navigators, offer_swap,
-  p_and_q, pin_note, play_stage, reversed, roads_shown, seen_seating, staged_cast, swap,
-  three_stages,
+  p_and_q, pin_note, play_stage, reversed, roads_shown, seen_seating, staged_cast, straights, swap,
 }
 import ./main { play }
-import ./roads { StageDesign }
 import ./runs
 
 with scenarios, test_tabs
-
-fn three_straights() -> List<StageDesign> {
-  [1, 2, 3].map(id => StageDesign { ..three_stages()[0], id })
-}
 
 // What someone could make up who was never shown the stage.
 fn made_up(stage: StageNumber) -> Seen<Seating> {
@@ -194,7 +188,7 @@ test "seats follow the ticket through any calls, and nobody drives a road that t
 ) {
   set_time_limit(5m)
   play(() => {
-    cast = staged_cast(three_straights())
+    cast = staged_cast(straights(3))
     (id, names) = (cast.id, ["a1", "a2"])
 
     // By each stage's position, these have who navigates it and who has made an offer.
@@ -325,7 +319,7 @@ fn ends_offer(stage: Int) -> Text {
 
 // P has handed over the first of three straights, and Q has typed 100 for it.
 fn about_to_drive() -> (Cast, BrowserTab) {
-  cast = p_and_q(three_straights())
+  cast = p_and_q(straights(3))
   brief(cast, 1)
   tab = cast.dri.open_tab("/rallies/{cast.id}/stages/1/drive")
   tab.type("Speed for 0–100 m", "100")
@@ -379,7 +373,7 @@ fn stages_warned_of(tab: BrowserTab, part: Str) -> List<Int> {
 test "a driver is warned of just the offers that their run then ends" {
   set_time_limit(2m)
   play(() => {
-    cast = p_and_q(three_straights())
+    cast = p_and_q(straights(3))
     (stage, maker) = (each(1..=3), each(cast.nav, cast.dri))
     for driven in 1..stage { play_stage(cast, driven, [100]) }
     brief(cast, stage)

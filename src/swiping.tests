@@ -3,9 +3,8 @@ import test_tabs { BrowserTab, becomes_true, css, open_blank_tab }
 import server/scenarios
 import ../share/road { Piece, Road }
 import ./account { sign_in_by_form }
-import ./helpers { brief, staged_cast, three_stages }
+import ./helpers { brief, one_stage, staged_cast }
 import ./main { play }
-import ./roads { StageDesign }
 
 with scenarios, test_tabs
 
@@ -27,7 +26,7 @@ fn planned_tab(device: Device) -> BrowserTab {
     Piece { id: 2, kind: :left, length: 200, safe_speed: 50 },
     Piece { id: 3, kind: :straight, length: 900, safe_speed: 160 },
   ]
-  cast = staged_cast([StageDesign { ..three_stages()[0], road: Road { pieces } }])
+  cast = staged_cast(one_stage(Road { pieces }))
   brief(cast, 1)
   tab = open_blank_tab()
   if device == :phone { tab.add_touch_screen() }
