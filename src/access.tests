@@ -6,9 +6,8 @@ import server/two_worlds
 import ../share/notes { Note }
 import ./account { joined, signed_in }
 import ./helpers {
-  Cast, admit_newest, brief, built_rally, close_rally, form_pair, hand_over_notes, newest_crew,
-  offer_swap, opened_rally, pin_note, play_stage, seen_design, seen_seating, steady, swap,
-  three_stages,
+  Cast, brief, built_rally, close_rally, hand_over_notes, newest_crew, offer_swap, opened_rally,
+  pin_note, play_stage, play_until, seen_design, seen_seating, steady, swap, three_stages,
 }
 import ./main { play }
 import ./people { invited }
@@ -90,9 +89,10 @@ fn add_rallies(name: Str, org: TestClient, nav: TestClient, dri: TestClient) {
   _ = built_rally(org)
   for turn in Turn.all {
     id = opened_rally(org)
-    form_pair(id, nav, dri)
+    play_until(if turn == :forming { :forming } else { :writing }, Cast { id, org, nav, dri })
     if turn == :forming { continue }
-    admit_newest(id, org)
+
+    // The test looks for `name` in what others are sent, so the notes have to have it.
     write_notes(id, name, nav)
     if turn == :writing { continue }
     hand_over_notes(id, nav)
@@ -101,9 +101,7 @@ fn add_rallies(name: Str, org: TestClient, nav: TestClient, dri: TestClient) {
 }
 
 fn reach_second_stage(org: TestClient, nav: TestClient, dri: TestClient) {
-  cast = Cast { id: opened_rally(org, three_stages()), org, nav, dri }
-  form_pair(cast.id, nav, dri)
-  admit_newest(cast.id, org)
+  cast = play_until(:writing, Cast { id: opened_rally(org, three_stages()), org, nav, dri })
   offer_swap(cast.id, nav, 2)
   dri.send(Server.swaps.call_off(cast.id, seen_seating(cast.id, dri, 2)))
   swap(cast, 3)
@@ -117,12 +115,11 @@ fn call_things_off(name: Str, org: TestClient, nav: TestClient, dri: TestClient)
   unopened = built_rally(org)
   org.send(Server.roads.delete(unopened, seen_design(unopened, org)))
   id = opened_rally(org)
-  form_pair(id, nav, dri)
+  cast = play_until(:forming, Cast { id, org, nav, dri })
   dri.send(Server.pairs.leave(id))
   org.send(Server.pairs.turn_away(id, newest_crew(id, org)))
 
-  form_pair(id, nav, dri)
-  admit_newest(id, org)
+  play_until(:writing, cast)
   pin_note(id, nav, 0, "{name} go")
   hand_over_notes(id, nav)
   close_rally(id, org)

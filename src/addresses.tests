@@ -2,9 +2,8 @@
 import calls { Seen }
 import test_tabs { BrowserTab, css }
 import server/scenarios { TestClient, becomes_true, wait }
-import ../share/road { one_straight }
 import ./account { joined, signed_in }
-import ./helpers { Cast, close_rally, form_pair, one_stage, opened_rally }
+import ./helpers { Cast, close_rally, new_cast, opened_rally, play_until, straights }
 import ./main { play }
 import ./people { invited }
 import ./state { Seat }
@@ -23,7 +22,7 @@ fn addresses_sent(tab: BrowserTab, names: [Str]) -> List<Text> {
 // Two accounts that are named ann each start a pair, and Dri joins the real one's.
 fn two_anns() -> Cast {
   (org, ann, dri) = (joined("org"), joined("ann"), joined("dri"))
-  id = opened_rally(org, one_stage(one_straight()))
+  id = opened_rally(org, straights(1))
   for navigator in [copy ann, joined("eve", alias: "ann")] {
     tab = navigator.open_tab("/rallies/{id}")
     expect tab.has_text(css(".next-step"), warning)
@@ -90,9 +89,7 @@ test "a free seat has the warning beside it" {
 
 test "on a phone, each waiting player has the row's full width, and their address one line" {
   play(() => {
-    org = joined("org")
-    id = opened_rally(org, one_stage(one_straight()))
-    form_pair(id, joined("fabrizia.pons"), joined("michele.mouton"))
+    Cast { id, org, .. } = new_cast(:forming, nav: "fabrizia.pons", dri: "michele.mouton")
     tab = org.open_tab("/rallies/{id}")
     tab.resize(390, 800)
     row = tab.bounding_box(css(".crew-state"))
@@ -146,8 +143,8 @@ test "the organizer has the address of just those who are waiting, and nobody el
     accounts = names.map(name => invited(name, alias: "ann"))
     (players, name_of) =
       (accounts.map(it => it.0), Map.of(Player.all, it => (accounts[Int(it)].1, Text(it.name))))
-    id = opened_rally(org, one_stage(one_straight()))
-    form_pair(id, players[0], players[1])
+    id = opened_rally(org, straights(1))
+    play_until(:forming, Cast { id, org, nav: players[0], dri: players[1] })
     tab = org.open_tab("/rallies/{id}")
     others = [copy players[0], signed_in("admin")].map(it => it.open_tab("/rallies/{id}"))
 

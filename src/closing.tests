@@ -3,10 +3,10 @@ import calls { Seen }
 import tasks
 import test_tabs { css }
 import server/scenarios
-import ../share/road { one_straight }
 import ./account { joined, signed_in }
 import ./helpers {
-  admit_newest, built_rally, close_rally, newest_crew, one_stage, opened_rally, play_until,
+  Cast, admit_newest, built_rally, close_rally, new_pair, newest_crew, opened_rally, play_until,
+  straights,
 }
 import ./main { play }
 import ./people { invited }
@@ -21,10 +21,10 @@ with scenarios, test_tabs
 test "an admin closes an abandoned rally, and then sees only what any member does" {
   play(() => {
     (org, admin, late) = (joined("org"), signed_in("admin"), joined("late"))
-    id = opened_rally(org, one_stage(one_straight()))
-    play_until(:finished, id, org, joined("nav"), joined("dri"))
+    id = opened_rally(org, straights(1))
+    new_pair(:finished, id, org, "nav", "dri")
     pair_id = copy newest_crew(id, admin).value.id
-    play_until(:driving, id, org, joined("bo"), late)
+    play_until(:driving, Cast { id, org, nav: joined("bo"), dri: late })
 
     tab = admin.open_tab("/rallies/{id}")
     expect tab.has_text(css("main"), "Times are sealed") and tab.is_visible("Close the rally")
@@ -47,8 +47,8 @@ test "an admin closes an abandoned rally, and then sees only what any member doe
 test "staff who have a seat can't close a rally, and nor can an ordinary member" {
   play(() => {
     (org, (clerk, _), bo) = (joined("org"), invited("clerk", :staff), joined("bo"))
-    id = opened_rally(org, one_stage(one_straight()))
-    play_until(each(:forming, :finished), id, org, joined("nav"), clerk)
+    id = opened_rally(org, straights(1))
+    play_until(each(:forming, :finished), Cast { id, org, nav: joined("nav"), dri: clerk })
     for client in [copy clerk, copy bo] {
       expect not client.open_tab("/rallies/{id}").is_visible("Close the rally")
     }
@@ -62,8 +62,8 @@ test "staff who have a seat can't close a rally, and nor can an ordinary member"
 test "staff don't judge another's pairs, or find a rally that's being built" {
   play(() => {
     (org, (clerk, _)) = (joined("org"), invited("clerk", :staff))
-    id = opened_rally(org, one_stage(one_straight()))
-    play_until(:forming, id, org, joined("nav"), joined("dri"))
+    id = opened_rally(org, straights(1))
+    new_pair(:forming, id, org, "nav", "dri")
     refusal = "Only the organizer can do that."
     expect admit_newest(id, clerk) fails e and e.message == refusal
     expect clerk.send(Server.pairs.turn_away(id, newest_crew(id, clerk))) fails e
@@ -71,18 +71,17 @@ test "staff don't judge another's pairs, or find a rally that's being built" {
     expect clerk.open_tab("/rallies/{id}").count(css(".crew button")) == 0
 
     unplayed = Seen.of(Progress { admitted: 0, finished: 0 })
-    expect clerk.send(
-      Server.rallies.close(built_rally(org, one_stage(one_straight())), unplayed)
-    ) fails e and e.message == "There's no such rally."
+    expect clerk.send(Server.rallies.close(built_rally(org, straights(1)), unplayed)) fails e
+      and e.message == "There's no such rally."
   })
 }
 
 test "staff don't close a rally if a pair has been admitted since they looked" {
   play(() => {
     (org, (clerk, _)) = (joined("org"), invited("clerk", :staff))
-    id = opened_rally(org, one_stage(one_straight()))
+    id = opened_rally(org, straights(1))
     as_it_was = Seen.of(clerk.send(Server.rallies.one(id)).progress)
-    play_until(:writing, id, org, joined("nav"), joined("dri"))
+    new_pair(:writing, id, org, "nav", "dri")
     expect clerk.send(Server.rallies.close(id, as_it_was)) fails e and e.code == "changed_elsewhere"
   })
 }
@@ -91,8 +90,8 @@ test "of three closings and a run that are sent at once, just one counts" {
   play(() => {
     (org, dri) = (joined("org"), joined("dri"))
     closers = [copy org, invited("clerk", :staff).0, signed_in("admin")]
-    id = opened_rally(org, one_stage(one_straight()))
-    play_until(:driving, id, org, joined("nav"), dri)
+    id = opened_rally(org, straights(1))
+    play_until(:driving, Cast { id, org, nav: joined("nav"), dri })
     (seen, drivers_turn) = (Seen.of(org.send(Server.rallies.one(id)).progress), each(0..4))
     replies = tasks.map_index(4, i => {
       if i == drivers_turn { return dri.post_call(Server.runs.commit(id, 1, [100])) }
@@ -110,7 +109,7 @@ test "of three closings and a run that are sent at once, just one counts" {
 test "on a wide screen, a header's button is at its right edge" {
   play(() => {
     org = joined("org")
-    id = opened_rally(org, one_stage(one_straight()))
+    id = opened_rally(org, straights(1))
     for (address, button) in [("/", "Organize a rally"), ("/rallies/{id}", "Close the rally")] {
       tab = org.open_tab(address)
       tab.resize(1280, 800)

@@ -2,7 +2,7 @@
 // `signed_in` in account.tests and `invited` in people.tests, as Stet's guide has it.
 import calls { Edit, Seen }
 import server/scenarios { Checkpoint, TestClient, last_as_reply, wait }
-import ../share/car { Speed }
+import ../share/car { Speed, section_length }
 import ../share/notes { Note }
 import ../share/road { Piece, Road, one_straight, short_road }
 import ../share/terms { StageNumber, Terms }
@@ -98,78 +98,54 @@ pub fn close_rally(id: Str, org: TestClient) {
 
 // ## Pairs
 
-// A rally, and one pair in it.
+// A rally, and one pair in it, by the seats that the partners entered in.
 pub type Cast { pub id: Text, pub org: TestClient, pub nav: TestClient, pub dri: TestClient }
 
-// Opens a rally on the short road, in which Nav and Dri are a pair that's waiting to be admitted.
-pub fn formed_cast() -> Cast {
-  (org, nav, dri) = (joined("org"), joined("nav"), joined("dri"))
-  id = opened_rally(org)
-  form_pair(id, nav, dri)
-  Cast { id, org, nav, dri }
+// Most scenes start here. Org opens a rally, and its first pair plays until it's at `turn`.
+pub fn new_cast(
+  turn: Turn,
+  stages: List<StageDesign> = one_stage(),
+  nav: Str = "nav",
+  dri: Str = "dri",
+) -> Cast {
+  org = joined("org")
+  new_pair(turn, opened_rally(org, stages), org, nav, dri)
 }
 
-pub fn admitted_cast() -> Cast {
-  cast = formed_cast()
-  admit_newest(cast.id, cast.org)
+// Adds a pair of new members, with these names, to a rally that's open.
+pub fn new_pair(turn: Turn, id: Str, org: TestClient, nav: Str, dri: Str) -> ignorable Cast {
+  play_until(turn, Cast { id, org, nav: joined(nav), dri: joined(dri) })
+}
+
+// Seats the cast's pair, and plays until it's at this turn on stage 1. To finish, it drives every
+// stage at 100 km/h.
+pub fn play_until(turn: Turn, take cast: Cast) -> ignorable Cast {
+  cast.nav.send(Server.pairs.start(cast.id, :navigator))
+  cast.dri.send(Server.pairs.join(cast.id, newest_crew(cast.id, cast.dri)))
+  if turn != :forming { admit_newest(cast.id, cast.org) }
+  match turn {
+    :forming | :writing => {}
+    :driving => brief(cast, 1)
+    :finished => for stage in cast.dri.send(Server.rallies.one(cast.id)).stages {
+      play_stage(cast, stage.number, List.filled(stage.length / section_length, Speed(100)))
+    }
+  }
+
   cast
 }
 
-// Nav has handed over two notes, so it's Dri's turn.
+// Nav has handed over two notes that describe the short road, so it's Dri's turn.
 pub fn briefed_cast() -> Cast {
-  cast = admitted_cast()
+  cast = new_cast(:writing)
   pin_note(cast.id, cast.nav, 250, "brake hairpin")
   pin_note(cast.id, cast.nav, 0, "flat out")
   hand_over_notes(cast.id, cast.nav)
   cast
 }
 
-// Opens a rally with these stages, and admits the pair "a".
-pub fn staged_cast(stages: List<StageDesign> = three_stages()) -> Cast {
-  org = joined("org")
-  admitted_pair(opened_rally(org, stages), org, "a")
-}
-
-// Admits a pair whose partners are named after it, as a1 and a2 are after "a".
-pub fn admitted_pair(id: Str, org: TestClient, name: Str) -> Cast {
-  (nav, dri) = (joined("{name}1"), joined("{name}2"))
-  form_pair(id, nav, dri)
-  admit_newest(id, org)
-  Cast { id, org, nav, dri }
-}
-
+// For scenes with swaps, where "nav" and "dri" would mislead. P has entered as navigator.
 pub fn p_and_q(stages: List<StageDesign> = three_stages()) -> Cast {
-  (org, nav, dri) = (joined("org"), joined("p"), joined("q"))
-  id = opened_rally(org, stages)
-  form_pair(id, nav, dri)
-  admit_newest(id, org)
-  Cast { id, org, nav, dri }
-}
-
-// Adds a pair to the cast's rally, and returns its navigator and its driver, whose turn it is.
-pub fn rivals(cast: Cast, navigator: Str, driver: Str) -> (TestClient, TestClient) {
-  (nav, dri) = (joined(navigator), joined(driver))
-  form_pair(cast.id, nav, dri)
-  admit_newest(cast.id, cast.org)
-  pin_note(cast.id, nav, 100, "{navigator} says slow")
-  hand_over_notes(cast.id, nav)
-  (nav, dri)
-}
-
-// Adds a pair to a rally on `one_straight`, and plays it up to this turn. Its run is at 100 km/h.
-pub fn play_until(turn: Turn, id: Str, org: TestClient, nav: TestClient, dri: TestClient) {
-  form_pair(id, nav, dri)
-  if turn == :forming { return }
-  admit_newest(id, org)
-  if turn == :writing { return }
-  pin_note(id, nav, 0, "flat out")
-  hand_over_notes(id, nav)
-  if turn == :finished { _ = dri.send(Server.runs.commit(id, 1, [100])) }
-}
-
-pub fn form_pair(id: Str, navigator: TestClient, driver: TestClient) {
-  navigator.send(Server.pairs.start(id, :navigator))
-  driver.send(Server.pairs.join(id, newest_crew(id, driver)))
+  new_cast(:writing, stages, "p", "q")
 }
 
 pub fn admit_newest(id: Str, org: TestClient) {

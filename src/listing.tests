@@ -1,9 +1,8 @@
 // Which rallies each person has on their first screen.
 import test_tabs { css }
 import server/scenarios { TestClient, becomes_true }
-import ../share/road { one_straight }
 import ./account { joined, signed_in }
-import ./helpers { built_rally, close_rally, one_stage, opened_rally, play_until }
+import ./helpers { Cast, built_rally, close_rally, new_pair, opened_rally, play_until, straights }
 import ./main { play }
 import ./people { invited }
 import ./state { Turn, Status }
@@ -20,10 +19,9 @@ fn listed_for(client: TestClient) -> List<Text> {
 test "a rally that's over with no run is listed only for those who were in it" {
   play(() => {
     (org, nav, dri, bo) = (joined("org"), joined("nav"), joined("dri"), joined("bo"))
-    (undriven, driven) =
-      (opened_rally(org, one_stage(one_straight())), opened_rally(org, one_stage(one_straight())))
-    play_until(:writing, undriven, org, nav, dri)
-    play_until(:finished, driven, org, joined("cy"), joined("di"))
+    (undriven, driven) = (opened_rally(org, straights(1)), opened_rally(org, straights(1)))
+    play_until(:writing, Cast { id: undriven, org, nav, dri })
+    new_pair(:finished, driven, org, "cy", "di")
     close_rally(undriven, org)
     close_rally(driven, org)
 
@@ -41,10 +39,9 @@ test "a disabled organizer's rallies are left out until they're enabled again" {
   play(() => {
     ((org, org_id), (clerk, _)) = (invited("org"), invited("clerk", :staff))
     (admin, dri, bo) = (signed_in("admin"), joined("dri"), joined("bo"))
-    (open, over) =
-      (opened_rally(org, one_stage(one_straight())), opened_rally(org, one_stage(one_straight())))
-    play_until(:driving, open, org, joined("nav"), dri)
-    play_until(:finished, over, org, joined("cy"), joined("di"))
+    (open, over) = (opened_rally(org, straights(1)), opened_rally(org, straights(1)))
+    play_until(:driving, Cast { id: open, org, nav: joined("nav"), dri })
+    new_pair(:finished, over, org, "cy", "di")
     close_rally(over, org)
     tab = bo.open_tab("/")
 
@@ -84,8 +81,8 @@ fn rallies_of_every_kind(org: TestClient, nav: TestClient, dri: TestClient) -> L
   turns: List<Turn?> = [none, :forming, :writing, :driving, :finished]
   for status in [Status.open, Status.over] {
     for turn in turns {
-      id = opened_rally(org, one_stage(one_straight()))
-      if turn is some(reached) { play_until(reached, id, org, nav, dri) }
+      id = opened_rally(org, straights(1))
+      if turn is some(reached) { play_until(reached, Cast { id, org, nav, dri }) }
       if status == :over { close_rally(id, org) }
       samples.push(Sample { id, status, turn })
     }

@@ -5,7 +5,7 @@ import ../share/car { Speed }
 import ../share/road { Piece, Road }
 import ./account { joined }
 import ./helpers {
-  Cast, admitted_pair, close_rally, form_pair, opened_rally, play_stage, roads_shown, three_stages,
+  Cast, close_rally, new_cast, new_pair, opened_rally, play_stage, roads_shown, three_stages,
 }
 import ./main { play }
 import ./roads { StageDesign }
@@ -21,9 +21,9 @@ table plans_of(name: Str) -> List<List<Speed>> {
   else => []
 }
 
-// Admits a pair, which then drives as many of its plans as `stages` allows.
+// Admits a pair, such as a1 and a2 for "a", which drives as many of its plans as `stages` allows.
 fn entered(id: Str, org: TestClient, name: Str, stages: Int = 3) -> ignorable Cast {
-  cast = admitted_pair(id, org, name)
+  cast = new_pair(:writing, id, org, "{name}1", "{name}2")
   for i, plan in plans_of(name) {
     if i < stages { play_stage(cast, i + 1, plan) }
   }
@@ -73,7 +73,7 @@ fn replays_shown(id: Str, client: TestClient) -> List<Int> {
 test "the standings after each stage rank the pairs by the sum so far" {
   play(() => {
     Cast { id, org, .. } = three_pairs()
-    form_pair(id, joined("waiting1"), joined("waiting2"))
+    new_pair(:forming, id, org, "waiting1", "waiting2")
     expect_standings_of_three(id, org, [])
   })
 }
@@ -202,9 +202,8 @@ test "the page starts at the latest standings that each may see, and offers the 
 
 test "the overall standings wait for a run, and follow the latest" {
   play(() => {
-    org = joined("org")
-    cast = admitted_pair(opened_rally(org, three_stages()), org, "a")
-    tab = org.open_tab("/rallies/{cast.id}")
+    cast = new_cast(:writing, three_stages())
+    tab = cast.org.open_tab("/rallies/{cast.id}")
     expect not tab.screen().contains("Overall")
     for i, sum in ["0:07.18", "0:27.73"] {
       play_stage(cast, i + 1, plans_of("a")[i])
@@ -236,7 +235,7 @@ test "a gap of a minute or more is written as a total is, on a stage and overall
     stages = [1, 2].map(id => StageDesign { id, surface: :tarmac, word_limit: 5, road })
     id = opened_rally(org, stages)
     for (name, speed) in [("a", 100), ("b", 40), ("c", 30)] {
-      cast = admitted_pair(id, org, name)
+      cast = entered(id, org, name, stages: 0)
       for stage in 1..=2 { play_stage(cast, stage, List.filled(10, Speed(speed))) }
     }
 
@@ -278,7 +277,7 @@ fn longest_rally() -> Cast {
     StageDesign { id: i, surface: :snow, word_limit: 200, road: Road { pieces } }
   }))
 
-  casts = ["fabrizia.pons", "michele.mouton", "c"].map(name => admitted_pair(id, org, name))
+  casts = ["fabrizia.pons", "michele.mouton", "c"].map(name => entered(id, org, name, stages: 0))
   for i, (speed, stages) in [(60, 6), (200, 6), (30, 5)] {
     for stage in 1..=stages { play_stage(casts[i], stage, List.filled(40, Speed(speed))) }
   }

@@ -3,8 +3,7 @@ import test_tabs { BrowserTab, css }
 import server/scenarios { TestClient, wait }
 import ./account { joined }
 import ./helpers {
-  Cast, admit_newest, admitted_cast, briefed_cast, careful, close_rally, formed_cast,
-  hand_over_notes, pin_note,
+  Cast, admit_newest, briefed_cast, careful, close_rally, hand_over_notes, new_cast, pin_note,
 }
 import ./main { play }
 import ./runs
@@ -14,7 +13,7 @@ with scenarios, test_tabs
 
 test "the driver reads the notes in order, and only once they're handed over" {
   play(() => {
-    Cast { id, nav, dri, .. } = admitted_cast()
+    Cast { id, nav, dri, .. } = new_cast(:writing)
     pin_note(id, nav, 300, "left")
     pin_note(id, nav, 0, "go")
     expect dri.send(Server.pace_notes.own(id, 1)) fails e and e.message.contains("handed over")
@@ -39,7 +38,7 @@ test "notes lock once they're handed over" {
 
 test "only the navigator of an admitted pair writes, and only while the rally is open" {
   play(() => {
-    Cast { id, org, nav, dri } = formed_cast()
+    Cast { id, org, nav, dri } = new_cast(:forming)
     expect pin_note(id, nav, 0, "go") fails e and e.message.contains("hasn't been admitted")
     admit_newest(id, org)
     for other in [dri, copy org, joined("bo")] {
@@ -55,7 +54,7 @@ test "only the navigator of an admitted pair writes, and only while the rally is
 
 test "a stage that a pair hasn't reached takes no notes and no speeds" {
   play(() => {
-    Cast { id, nav, dri, .. } = admitted_cast()
+    Cast { id, nav, dri, .. } = new_cast(:writing)
     refusal = "Your pair hasn't reached that stage."
     expect pin_note(id, nav, 0, "go", stage: 2) fails e and e.message == refusal
     expect nav.send(Server.pace_notes.own(id, 2)) fails e and e.message == refusal
@@ -66,7 +65,7 @@ test "a stage that a pair hasn't reached takes no notes and no speeds" {
 
 test "notes may use every word, but no more, and have to be on the road" {
   play(() => {
-    Cast { id, nav, .. } = admitted_cast()
+    Cast { id, nav, .. } = new_cast(:writing)
     expect pin_note(id, nav, 500, "stop") fails e and e.message.contains("before the finish")
     pin_note(id, nav, 499, "1 2 3 4 5 6")
     expect pin_note(id, nav, 0, "7 8 9") fails e and e.message.contains("1 word more")
@@ -80,7 +79,7 @@ test "notes may use every word, but no more, and have to be on the road" {
 
 test "notes that are pinned at the same time can't add up to more than the limit" {
   play(() => {
-    Cast { id, nav, .. } = admitted_cast()
+    Cast { id, nav, .. } = new_cast(:writing)
     pinning = Server.pace_notes.pin(id, 1, Note { at: 0, text: "one two three" })
     replies = tasks.map_index(4, _ => nav.post_call(pinning))
     expect replies.count(reply => reply.status() == 200) == 2
@@ -89,7 +88,7 @@ test "notes that are pinned at the same time can't add up to more than the limit
 
 test "no notes are handed over if there are none, or from a screen that's behind" {
   play(() => {
-    Cast { id, nav, .. } = admitted_cast()
+    Cast { id, nav, .. } = new_cast(:writing)
     expect hand_over_notes(id, nav) fails e and e.message.contains("at least one note")
     pin_note(id, nav, 0, "go")
     seen = Seen.of(nav.send(Server.pace_notes.own(id, 1)))
@@ -103,7 +102,7 @@ test "no notes are handed over if there are none, or from a screen that's behind
 
 test "a navigator pins, rewords and removes notes, and hands over the rest" {
   play(() => {
-    Cast { id, nav, dri, .. } = admitted_cast()
+    Cast { id, nav, dri, .. } = new_cast(:writing)
     tab = nav.open_tab("/rallies/{id}")
     tab.click("Write the notes")
     expect tab.texts(css(".stretch small")) == ["0–300 m", "300–400 m", "400–500 m"]
@@ -134,7 +133,7 @@ test "a navigator pins, rewords and removes notes, and hands over the rest" {
 
 test "notes aren't handed over while a correction is still in its form" {
   play(() => {
-    Cast { id, nav, dri, .. } = admitted_cast()
+    Cast { id, nav, dri, .. } = new_cast(:writing)
     pin_note(id, nav, 200, "left 140")
     tab = nav.open_tab("/rallies/{id}/notes")
     tab.click("Edit note 1")
@@ -191,7 +190,7 @@ fn notes_on_screen(tab: BrowserTab) -> List<Text> {
 
 test "notes can be handed over just when the driver would get what's on the screen" (moves: Moves) {
   play(() => {
-    Cast { id, nav, .. } = admitted_cast()
+    Cast { id, nav, .. } = new_cast(:writing)
     for at in row_starts { pin_note(id, nav, at, "go") }
     tab = nav.open_tab("/rallies/{id}/notes")
     for (row, first, second) in moves {
@@ -217,7 +216,7 @@ test "the chart has each safe speed and each note where it belongs" {
 
 test "a note that's too long is explained, and stays to be shortened" {
   play(() => {
-    Cast { id, nav, .. } = admitted_cast()
+    Cast { id, nav, .. } = new_cast(:writing)
     tab = nav.open_tab("/rallies/{id}/notes")
     tab.click("Pin a note at 0 m")
     tab.type("Note", "flat-out-then-left")
@@ -232,7 +231,7 @@ test "a note that's too long is explained, and stays to be shortened" {
 
 test "a note is pinned once, whatever the network does" {
   play(() => {
-    Cast { id, nav, .. } = admitted_cast()
+    Cast { id, nav, .. } = new_cast(:writing)
     tab = nav.open_tab("/rallies/{id}/notes")
     tab.click("Pin a note at 0 m")
     tab.type("Note", "go")

@@ -2,7 +2,7 @@ import tasks
 import test_tabs { css }
 import server/scenarios { TestClient, becomes_true }
 import ./account { joined }
-import ./helpers { Cast, admit_newest, admitted_cast, formed_cast, newest_crew, opened_rally }
+import ./helpers { Cast, admit_newest, new_cast, newest_crew, opened_rally }
 import ./main { play }
 import ./roads
 
@@ -10,7 +10,7 @@ with scenarios, test_tabs
 
 test "the navigator sees the road once the pair is admitted, and the driver doesn't" {
   play(() => {
-    Cast { id, org, nav, dri } = formed_cast()
+    Cast { id, org, nav, dri } = new_cast(:forming)
     expect nav.send(Server.roads.one(id, 1)) fails e and e.kind is :forbidden
     admit_newest(id, org)
     expect nav.send(Server.roads.one(id, 1)).pieces.size == 3
@@ -20,7 +20,7 @@ test "the navigator sees the road once the pair is admitted, and the driver does
 
 test "nobody who has seen the road can get a driver's seat" {
   play(() => {
-    Cast { id, org, nav, .. } = admitted_cast()
+    Cast { id, org, nav, .. } = new_cast(:writing)
     bo = joined("bo")
     bo.send(Server.pairs.start(id, :navigator))
     expect nav.send(Server.pairs.leave(id)) fails e and e.message.contains("has been admitted")
@@ -36,7 +36,7 @@ test "nobody who has seen the road can get a driver's seat" {
 
 test "only the organizer admits or turns away a pair" {
   play(() => {
-    Cast { id, nav, .. } = formed_cast()
+    Cast { id, nav, .. } = new_cast(:forming)
     crew = newest_crew(id, nav)
     expect nav.send(Server.pairs.admit(id, crew)) fails e and e.kind is :forbidden
     expect nav.send(Server.pairs.turn_away(id, crew)) fails e and e.kind is :forbidden
@@ -45,7 +45,7 @@ test "only the organizer admits or turns away a pair" {
 
 test "a pair isn't admitted with a free seat, or if someone else has taken one" {
   play(() => {
-    Cast { id, org, dri, .. } = formed_cast()
+    Cast { id, org, dri, .. } = new_cast(:forming)
     as_it_was = newest_crew(id, org)
     dri.send(Server.pairs.leave(id))
     expect admit_newest(id, org) fails e and e.message == "That pair still has a free seat."
@@ -56,7 +56,7 @@ test "a pair isn't admitted with a free seat, or if someone else has taken one" 
 
 test "a pair goes when its last member leaves" {
   play(() => {
-    Cast { id, nav, dri, .. } = formed_cast()
+    Cast { id, nav, dri, .. } = new_cast(:forming)
     nav.send(Server.pairs.leave(id))
     expect newest_crew(id, nav).value.driver?.name == "dri"
     dri.send(Server.pairs.leave(id))
@@ -97,7 +97,7 @@ test "two people pair up and are admitted, and each sees it happen" {
 
 test "a player leaves their seat, and the organizer turns away the other" {
   play(() => {
-    Cast { id, org, dri, .. } = formed_cast()
+    Cast { id, org, dri, .. } = new_cast(:forming)
     dri.open_tab("/rallies/{id}").click("Leave my seat")
     tab = org.open_tab("/rallies/{id}")
     tab.click("Turn away nav")

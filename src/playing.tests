@@ -7,8 +7,8 @@ import ../share/car { Speed }
 import ../share/notes { Note }
 import ./account { joined }
 import ./helpers {
-  Cast, admitted_pair, brief, close_rally, hand_over_notes, navigators, p_and_q, pin_note,
-  play_stage, reversed, roads_shown, staged_cast, straights, swap,
+  Cast, brief, close_rally, hand_over_notes, navigators, new_cast, new_pair, p_and_q, pin_note,
+  play_stage, reversed, roads_shown, straights, swap, three_stages,
 }
 import ./main { play }
 import ./runs
@@ -19,7 +19,7 @@ with scenarios, test_tabs
 
 test "a run takes a pair to the next stage, which has its own road, words and hand-over" {
   play(() => {
-    cast = staged_cast()
+    cast = new_cast(:writing, three_stages())
     Cast { id, nav, dri, .. } = cast
     expect roads_shown(id, nav) == [1] and roads_shown(id, dri).is_empty()
     for stage in [2, 3] {
@@ -45,7 +45,7 @@ test "a run takes a pair to the next stage, which has its own road, words and ha
 
 test "a pair plays every stage through the page, and everyone sees which it's on" {
   play(() => {
-    Cast { id, nav, dri, .. } = staged_cast()
+    Cast { id, nav, dri, .. } = new_cast(:writing, three_stages())
     (navigator, driver) = (nav.open_tab("/rallies/{id}"), dri.open_tab("/"))
     onlooker = joined("bo").open_tab("/rallies/{id}")
     for i, total in ["0:08.13", "0:14.97", "0:16.48"] {
@@ -77,7 +77,7 @@ test "a pair plays every stage through the page, and everyone sees which it's on
 
 test "a run on any stage keeps a closed rally listed" {
   play(() => {
-    cast = staged_cast()
+    cast = new_cast(:writing, three_stages())
     play_stage(cast, 1, [100])
     close_rally(cast.id, cast.org)
     expect pin_note(cast.id, cast.nav, 0, "go", stage: 2) fails e
@@ -97,7 +97,7 @@ const spent = "You've already driven your one run."
 
 test "notes and speeds from a tab that's still on stage 1 don't land on stage 2" {
   play(() => {
-    cast = staged_cast(straights(2))
+    cast = new_cast(:writing, straights(2))
     Cast { id, nav, dri, .. } = cast
     first: Text = each("/rallies/{id}/stages/1", "/rallies/{id}")
     old_notes = nav.open_tab("{first}/notes")
@@ -131,7 +131,7 @@ test "notes and speeds from a tab that's still on stage 1 don't land on stage 2"
 
 test "a change or a hand-over that was meant for stage 1 leaves stage 2 alone" {
   play(() => {
-    cast = staged_cast(straights(2))
+    cast = new_cast(:writing, straights(2))
     Cast { id, nav, .. } = cast
     play_stage(cast, 1, [100])
     pin_note(id, nav, 0, "go 1", stage: 2)
@@ -149,8 +149,7 @@ test "a change or a hand-over that was meant for stage 1 leaves stage 2 alone" {
 
 test "runs that are committed at once move a pair on by one stage" {
   play(() => {
-    cast = staged_cast(straights(2))
-    brief(cast, 1)
+    cast = new_cast(:driving, straights(2))
     replies =
       tasks.map_index(4, i => cast.dri.post_call(Server.runs.commit(cast.id, 1 + i % 2, [100])))
     after = cast.dri.send(Server.rallies.one(cast.id))
@@ -203,7 +202,7 @@ test "on a swapped stage each partner plays the other's part, and it's still one
 test "a pair that finishes swapped is named as it entered, and its rivals keep their seats" {
   play(() => {
     cast = p_and_q()
-    rivals = admitted_pair(cast.id, cast.org, "r")
+    rivals = new_pair(:writing, cast.id, cast.org, "r1", "r2")
     for stage in [2, 3] { swap(cast, stage) }
     expect navigators(cast) == "p q q" and navigators(rivals) == "r1 r1 r1"
     plans: List<List<Speed>> = [[100], [70, 60], [50]]

@@ -1,8 +1,7 @@
 import server/scenarios { Checkpoint, checkpoint, last_as_reply, wait }
-import ./account { joined }
 import ./helpers {
-  Cast, admit_newest, brief, form_pair, formed_cast, hand_over_notes, offer_swap, only_mail,
-  opened_rally, p_and_q, pin_note, play_stage, reversed, steady, swap, three_stages,
+  Cast, admit_newest, brief, hand_over_notes, new_cast, offer_swap, only_mail, p_and_q, pin_note,
+  play_stage, reversed, steady, swap, three_stages,
 }
 import ./main { play }
 import ./runs
@@ -11,7 +10,7 @@ with scenarios
 
 test "each partner is mailed a link when it's their turn, and nothing more" {
   play(() => {
-    Cast { id, org, nav, dri } = formed_cast()
+    Cast { id, org, nav, dri } = new_cast(:forming)
     (link, before_admission) = ("https://app.example/rallies/{id}", checkpoint())
     admit_newest(id, org)
     expect only_mail(before_admission, "nav")
@@ -30,9 +29,8 @@ test "each partner is mailed a link when it's their turn, and nothing more" {
 
 test "each mail names its stage, and the one after a run says when the next road is ready" {
   play(() => {
-    (org, nav, dri) = (joined("org"), joined("nav"), joined("dri"))
-    id = opened_rally(org, three_stages())
-    form_pair(id, nav, dri)
+    cast = new_cast(:forming, three_stages())
+    Cast { id, org, .. } = cast
     (link, before_admission) = ("https://app.example/rallies/{id}", checkpoint())
     admit_newest(id, org)
     expect only_mail(before_admission, "nav")
@@ -44,7 +42,7 @@ test "each mail names its stage, and the one after a run says when the next road
       (3, 1, "Stage 3 is driven, and your pair has finished"),
     ] {
       before_stage = checkpoint()
-      play_stage(Cast { id, org, nav, dri }, stage, steady[..sections].list())
+      play_stage(cast, stage, steady[..sections].list())
       expect only_mail(before_stage, "dri")
         == ["Your pace notes for stage {stage} have arrived, in Col de Turini.", link]
       expect only_mail(before_stage, "nav") == ["{news}, in Col de Turini.", link]

@@ -1,16 +1,14 @@
 import tasks
 import test_tabs { css, open_tab }
 import server/scenarios { TestClient, anonymous }
-import ../share/road { one_straight }
 import ./account { join_by_form, joined }
 import ./helpers {
-  Cast, admit_newest, admitted_cast, briefed_cast, built_rally, close_rally, formed_cast,
-  newest_crew, one_stage, opened_rally, rivals, seen_design, steady, usual_terms,
+  Cast, admit_newest, briefed_cast, built_rally, close_rally, new_cast, new_pair, newest_crew,
+  opened_rally, seen_design, straights, usual_terms,
 }
 import ./main { play }
 import ./pairs
 import ./roads
-import ./runs
 
 with scenarios, test_tabs
 
@@ -41,7 +39,7 @@ test "the organizer sees an open rally's road, and others see only its terms" {
 
 test "only the organizer closes a rally, and not if a pair has been admitted since they looked" {
   play(() => {
-    Cast { id, org, nav, .. } = formed_cast()
+    Cast { id, org, nav, .. } = new_cast(:forming)
     expect close_rally(id, nav) fails e and e.message == "Only the organizer can do that."
     admit_newest(id, org)
     expect org.send(Server.rallies.close(id, Seen.of(Progress {
@@ -53,7 +51,7 @@ test "only the organizer closes a rally, and not if a pair has been admitted sin
 
 test "nobody enters or is admitted to a rally that's over" {
   play(() => {
-    (Cast { id, org, nav, .. }, bo) = (formed_cast(), joined("bo"))
+    (Cast { id, org, nav, .. }, bo) = (new_cast(:forming), joined("bo"))
     close_rally(id, org)
     over = "This rally is over."
     expect admit_newest(id, org) fails e and e.message == over
@@ -65,7 +63,7 @@ test "nobody enters or is admitted to a rally that's over" {
 
 test "an organizer is told who would be shut out before closing" {
   play(() => {
-    Cast { id, org, dri, .. } = admitted_cast()
+    Cast { id, org, dri, .. } = new_cast(:writing)
     tab = org.open_tab("/rallies/{id}")
     tab.click("Close the rally")
     expect tab.is_visible("1 pair hasn't driven yet, and won't be able to.")
@@ -79,7 +77,7 @@ test "the first screen puts a rally under Your move only for the person whose tu
   play(() => {
     expect joined("early").open_tab("/").has_text(css("main"), "No rally is open.")
     cast = briefed_cast()
-    _ = rivals(cast, "bo", "cy").1.send(Server.runs.commit(cast.id, 1, steady))
+    new_pair(:finished, cast.id, cast.org, "bo", "cy")
     (driver, navigator) = (cast.dri.open_tab("/"), cast.nav.open_tab("/"))
     expect driver.texts(css(`[aria-label="Your move"] .badge`)) == ["Your turn to drive"]
     expect navigator.texts(css(`[aria-label="Under way"] .badge`)) == ["Your driver has the notes"]
@@ -104,8 +102,8 @@ fn expect_room_for_just_one(org: TestClient) {
 test "an eleventh rally is refused until one is deleted or closed" {
   play(() => {
     (org, bo) = (joined("org"), joined("bo"))
-    opened = List.filled_by(6, _ => opened_rally(org, one_stage(one_straight())))
-    built = List.filled_by(4, _ => built_rally(org, one_stage(one_straight())))
+    opened = List.filled_by(6, _ => opened_rally(org, straights(1)))
+    built = List.filled_by(4, _ => built_rally(org, straights(1)))
 
     tab = org.open_tab("/")
     tab.click("Organize a rally")

@@ -3,11 +3,7 @@ import test_tabs { BrowserTab, css }
 import server/scenarios { wait }
 import ../share/car { Speed }
 import ../share/road { Piece, Road }
-import ./account { joined }
-import ./helpers {
-  Cast, admit_newest, briefed_cast, form_pair, hand_over_notes, one_stage, opened_rally, pin_note,
-  rivals,
-}
+import ./helpers { Cast, briefed_cast, hand_over_notes, new_cast, new_pair, one_stage, pin_note }
 import ./main { play }
 import ./runs
 
@@ -88,22 +84,17 @@ test "a perfect run has lost no time" {
 
 test "a perfect run that has lost to a slide isn't called the fastest" {
   play(() => {
-    (org, nav, dri) = (joined("org"), joined("nav"), joined("dri"))
     pieces: List<Piece> = [
       Piece { id: 1, kind: :straight, length: 100, safe_speed: 160 },
       Piece { id: 2, kind: :left, length: 100, safe_speed: 30 },
       Piece { id: 3, kind: :straight, length: 300, safe_speed: 160 },
     ]
-    id = opened_rally(org, one_stage(Road { pieces }))
-    form_pair(id, nav, dri)
-    admit_newest(id, org)
-    pin_note(id, nav, 0, "hairpin")
-    hand_over_notes(id, nav)
+    Cast { id, org, nav, dri } = new_cast(:driving, one_stage(Road { pieces }))
     pair_id = dri.send(Server.runs.commit(id, 1, [30, 30, 160, 160, 160]))
 
     // The rivals take 35.45 s, including their penalty.
-    (_, rival) = rivals(Cast { id, org, nav, dri }, "bo", "cy")
-    _ = rival.send(Server.runs.commit(id, 1, [43, 43, 160, 160, 160]))
+    rivals = new_pair(:driving, id, org, "bo", "cy")
+    _ = rivals.dri.send(Server.runs.commit(id, 1, [43, 43, 160, 160, 160]))
     tab = nav.open_tab("/rallies/{id}/replays/{pair_id}")
     expect tab.texts(css(".stats dd")) == ["0:35.90", "2 of 2", "0", "0.00 s"]
     expect tab.texts(css(".empty"))
@@ -157,11 +148,8 @@ fn place_of(tab: BrowserTab, selector: Str) -> Text {
 
 test "every section of the longest and slowest road is listed" {
   play(() => {
-    (org, nav, dri) = (joined("org"), joined("nav"), joined("dri"))
     pieces = List.filled_by(40, id => Piece { id, kind: :left, length: 100, safe_speed: 30 })
-    id = opened_rally(org, one_stage(Road { pieces }))
-    form_pair(id, nav, dri)
-    admit_newest(id, org)
+    Cast { id, nav, dri, .. } = new_cast(:writing, one_stage(Road { pieces }))
     pin_note(id, nav, 3_999, "sorry")
     hand_over_notes(id, nav)
     pair_id = dri.send(Server.runs.commit(id, 1, List.filled(40, Speed(31))))

@@ -3,8 +3,7 @@ import test_tabs { css }
 import server/scenarios { TestClient, kill, start, wait }
 import ./account { joined, signed_in }
 import ./helpers {
-  Cast, admitted_cast, briefed_cast, careful, close_rally, hand_over_notes, pin_note, rivals,
-  steady,
+  Cast, briefed_cast, careful, close_rally, hand_over_notes, new_cast, new_pair, pin_note, steady,
 }
 import ./main { play }
 import ./roads
@@ -26,7 +25,7 @@ test "once the driver has committed, both partners see the road and the run" {
 
 test "only the driver drives, after the hand-over, with a speed for every section" {
   play(() => {
-    Cast { id, org, nav, dri } = admitted_cast()
+    Cast { id, org, nav, dri } = new_cast(:writing)
     expect dri.send(Server.runs.commit(id, 1, steady)) fails e
       and e.message == "The notes haven't been handed over yet."
     pin_note(id, nav, 0, "go")
@@ -67,7 +66,7 @@ test "a run is saved whole or not at all, even if the server crashes or its disk
 test "a replay is kept from everyone who hasn't earned it, even once the rally is over" {
   play(() => {
     cast = briefed_cast()
-    (nav, dri) = rivals(cast, "bo", "cy")
+    Cast { nav, dri, .. } = new_pair(:driving, cast.id, cast.org, "bo", "cy")
     watching = Server.runs.replay(cast.id, 1, cast.dri.send(Server.runs.commit(cast.id, 1, steady)))
     outsiders = [copy dri, joined("di"), signed_in("admin")]
     expect nav.send(watching) fails e and e.kind is :forbidden

@@ -8,10 +8,9 @@ import ../share/road { Piece, Road, length_of, short_road }
 import ../share/terms { StageNumber }
 import ./account { join_with_code, joined, signed_in }
 import ./helpers {
-  Cast, admit_newest, admitted_cast, admitted_pair, brief, briefed_cast, built_rally, careful,
-  change_of_stages, close_rally, form_pair, hand_over_notes, one_stage, open_rally, opened_rally,
-  p_and_q, pin_note, play_stage, reversed, rivals, seen_seating, staged_cast, steady, swap,
-  three_stages,
+  Cast, admit_newest, brief, briefed_cast, built_rally, careful, change_of_stages, close_rally,
+  hand_over_notes, new_cast, new_pair, one_stage, open_rally, opened_rally, p_and_q, play_stage,
+  play_until, reversed, seen_seating, steady, swap, three_stages,
 }
 import ./main { play }
 import ./overall
@@ -62,10 +61,7 @@ test "a driver can't tell one road from another before their run" {
   two_worlds.run(play, worlds => {
     (org, nav, dri) = (joined("org"), joined("nav"), joined("dri"))
     id = open_either_road(edit worlds, org, [dri, joined("bo"), signed_in("admin"), anonymous()])
-    form_pair(id, nav, dri)
-    admit_newest(id, org)
-    pin_note(id, nav, 0, "good luck")
-    hand_over_notes(id, nav)
+    play_until(:driving, Cast { id, org, nav, dri })
     expect dri.send(Server.runs.commit(id, 1, [60])) fails e and e.kind is :invalid
   })
 }
@@ -76,10 +72,8 @@ test "another pair's run tells nobody who could still drive which road it was" {
   two_worlds.run(play, worlds => {
     (org, nav, dri, late) = (joined("org"), joined("nav"), joined("dri"), joined("late"))
     id = open_either_road(edit worlds, org, [dri, late])
-    form_pair(id, nav, dri)
-    admit_newest(id, org)
-    pair_id =
-      rivals(Cast { id, org, nav, dri }, "bo", "cy").1.send(Server.runs.commit(id, 1, steady))
+    play_until(:writing, Cast { id, org, nav, dri })
+    pair_id = play_stage(new_pair(:writing, id, org, "bo", "cy"), 1, steady)
 
     // Late looks with no seat, and then from one that can still be swapped for a driver's.
     _ = late.send(Server.standings.list(id, 1))
@@ -95,15 +89,10 @@ test "a driver who never drove can't tell one road from another once the rally i
     (org, nav, dri) = (joined("org"), joined("nav"), joined("dri"))
     (unbriefed, unadmitted) = (joined("unbriefed"), joined("unadmitted"))
     id = open_either_road(edit worlds, org, [dri, unbriefed, unadmitted])
-    form_pair(id, nav, dri)
-    admit_newest(id, org)
-    pin_note(id, nav, 0, "good luck")
-    hand_over_notes(id, nav)
-    form_pair(id, joined("di"), unbriefed)
-    admit_newest(id, org)
+    play_until(:driving, Cast { id, org, nav, dri })
+    play_until(:writing, Cast { id, org, nav: joined("di"), dri: unbriefed })
     unadmitted.send(Server.pairs.start(id, :driver))
-    (_, rival) = rivals(Cast { id, org, nav, dri }, "bo", "cy")
-    pair_id = rival.send(Server.runs.commit(id, 1, [30, 30, 30, 30, 30]))
+    pair_id = play_stage(new_pair(:writing, id, org, "bo", "cy"), 1, [30, 30, 30, 30, 30])
 
     close_rally(id, org)
     for outsider in [copy dri, unbriefed, unadmitted] {
@@ -119,8 +108,8 @@ test "a driver who never drove can't tell one road from another once the rally i
 test "a finished pair's notes are kept from everyone who is still playing, or could be" {
   set_time_limit(10m)
   two_worlds.run(play, worlds => {
-    cast = admitted_cast()
-    (nav, dri) = rivals(cast, "bo", "cy")
+    cast = new_cast(:writing)
+    Cast { nav, dri, .. } = new_pair(:driving, cast.id, cast.org, "bo", "cy")
     outsiders = [nav, dri, joined("di")]
     _ = worlds.secretly_either(
       owner: cast.nav,
@@ -139,7 +128,7 @@ test "a finished pair's notes are kept from everyone who is still playing, or co
 }
 
 fn drive_either_plan(edit worlds: two_worlds.Worlds, cast: Cast) {
-  (_, rival) = rivals(cast, "bo", "cy")
+  rival = new_pair(:driving, cast.id, cast.org, "bo", "cy").dri
   _ = worlds.secretly_either(
     owner: rival,
     outsiders: [cast.nav, cast.dri, joined("di")],
@@ -159,17 +148,18 @@ test "a pair that hasn't driven can't tell how another pair's run went" {
     own_run = ["POST /_calls/runs/commit"]
     two_worlds.run(play, worlds => drive_either_plan(edit worlds, briefed_cast()), except: own_run)
   } else {
-    two_worlds.run(play, worlds => drive_either_plan(edit worlds, admitted_cast()))
+    two_worlds.run(play, worlds => drive_either_plan(edit worlds, new_cast(:writing)))
   }
 }
 
 test "nobody else can tell what a navigator is writing" {
   set_time_limit(10m)
   two_worlds.run(play, worlds => {
-    cast = admitted_cast()
+    cast = new_cast(:writing)
+    rivals = new_pair(:driving, cast.id, cast.org, "bo", "cy")
     _ = worlds.secretly(
       owner: cast.nav,
-      outsiders: [cast.dri, cast.org, rivals(cast, "bo", "cy").0],
+      outsiders: [cast.dri, cast.org, rivals.nav],
       () => cast.nav.post_call(Server.pace_notes.pin(cast.id, 1, Note { at: 0, text: "hairpin" })),
     )
   })
@@ -182,10 +172,8 @@ test "a pair can't tell one road from another on a stage that it hasn't reached"
   two_worlds.run(play, worlds => {
     (org, nav, dri) = (joined("org"), joined("nav"), joined("dri"))
     id = open_either_road(edit worlds, org, [nav, dri], stages: three_stages(), stage: 3)
-    form_pair(id, nav, dri)
-    admit_newest(id, org)
-    play_stage(Cast { id, org, nav, dri }, 1, [60])
-    a = admitted_pair(id, org, "a")
+    play_stage(play_until(:writing, Cast { id, org, nav, dri }), 1, [60])
+    a = new_pair(:writing, id, org, "a1", "a2")
     play_stage(a, 1, [100])
     play_stage(a, 2, [70, 60])
     pair_id = play_stage(a, 3, [if is_closed { 30 } else { 60 }])
@@ -197,8 +185,8 @@ test "a pair can't tell one road from another on a stage that it hasn't reached"
 test "a pair that has driven one stage can't tell how another drove the later ones" {
   set_time_limit(10m)
   two_worlds.run(play, worlds => {
-    a = staged_cast()
-    b = admitted_pair(a.id, a.org, "b")
+    a = new_cast(:writing, three_stages())
+    b = new_pair(:writing, a.id, a.org, "b1", "b2")
     play_stage(b, 1, [60])
     pair_id = play_stage(a, 1, [100])
     for (stage, sections) in [(2, 2), (3, 1)] {
@@ -220,9 +208,7 @@ test "a navigator who has swapped to drive a stage can't tell one road from anot
   two_worlds.run(play, worlds => {
     (org, nav, dri) = (joined("org"), joined("nav"), joined("dri"))
     id = open_either_road(edit worlds, org, [nav], stages: three_stages(), stage: 2)
-    form_pair(id, nav, dri)
-    admit_newest(id, org)
-    cast = Cast { id, org, nav, dri }
+    cast = play_until(:writing, Cast { id, org, nav, dri })
     swap(cast, 2)
     pair_id = play_stage(cast, 1, [60])
     brief(reversed(cast), 2)
@@ -235,7 +221,7 @@ test "nobody but the partners can tell that they have an offer waiting" {
   set_time_limit(10m)
   two_worlds.run(play, worlds => {
     Cast { id, org, nav, .. } = p_and_q()
-    outsiders = [copy org, admitted_pair(id, org, "r").dri]
+    outsiders = [copy org, new_pair(:writing, id, org, "r1", "r2").dri]
     seen = seen_seating(id, nav, 2)
     _ = worlds.secretly(
       owner: nav,
@@ -265,7 +251,7 @@ fn seat_either_ann(edit worlds: two_worlds.Worlds, fate: Fate) {
   )
 
   id = opened_rally(org)
-  form_pair(id, as_user("nav").with_login(login), dri)
+  play_until(:forming, Cast { id, org, nav: as_user("nav").with_login(login), dri })
   if fate == :admitted { admit_newest(id, org) }
   rival.send(Server.pairs.start(id, :driver))
   if fate == :closed { close_rally(id, org) }

@@ -3,7 +3,7 @@ import test_tabs { BrowserTab, TabStorageArea, css }
 import server/scenarios { TestClient, anonymous, checkpoint, wait }
 import ../share/road { one_bend }
 import ./account { joined, mailed_code, sign_in_by_form, signed_in }
-import ./helpers { Cast, admitted_cast, briefed_cast, built_rally, one_stage }
+import ./helpers { Cast, briefed_cast, built_rally, new_cast, one_stage }
 import ./main { play }
 import ./reset
 
@@ -78,7 +78,7 @@ fn type_unsaved(work: Work) -> (TestClient, BrowserTab) {
       (cast.dri, "/rallies/{cast.id}/drive")
     }
     :note => {
-      cast = admitted_cast()
+      cast = new_cast(:writing)
       (cast.nav, "/rallies/{cast.id}/notes")
     }
   }

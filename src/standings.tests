@@ -1,7 +1,9 @@
 import test_tabs { css }
 import server/scenarios
 import ./account { joined }
-import ./helpers { briefed_cast, careful, close_rally, rivals, steady }
+import ./helpers {
+  Cast, briefed_cast, careful, close_rally, hand_over_notes, new_pair, pin_note, steady,
+}
 import ./main { play }
 import ./runs
 
@@ -16,7 +18,10 @@ test "the standings rank by time and penalties, and equal totals share a place" 
     // This is the quickest on the road, at 26.60 s, but it slides twice for 32 s.
     _ = cast.dri.send(Server.runs.commit(cast.id, 1, [100, 100, 100, 40, 100]))
     for (nav, dri, plan) in [("bo", "cy", careful), ("di", "ed", steady), ("flo", "gus", careful)] {
-      _ = rivals(cast, nav, dri).1.send(Server.runs.commit(cast.id, 1, plan))
+      rivals = new_pair(:writing, cast.id, cast.org, nav, dri)
+      pin_note(cast.id, rivals.nav, 100, "{nav} says slow")
+      hand_over_notes(cast.id, rivals.nav)
+      _ = rivals.dri.send(Server.runs.commit(cast.id, 1, plan))
     }
 
     tab = cast.nav.open_tab("/rallies/{cast.id}")
@@ -36,7 +41,7 @@ test "the standings rank by time and penalties, and equal totals share a place" 
 test "times are sealed for whoever hasn't had their run, until the rally is over" {
   play(() => {
     cast = briefed_cast()
-    (nav, dri) = rivals(cast, "bo", "cy")
+    Cast { nav, dri, .. } = new_pair(:driving, cast.id, cast.org, "bo", "cy")
     _ = cast.dri.send(Server.runs.commit(cast.id, 1, steady))
     for waiting in [nav, copy dri, joined("di")] {
       expect waiting.send(Server.standings.list(cast.id, 1)) is none

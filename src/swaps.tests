@@ -4,8 +4,8 @@ import test_tabs { BrowserTab, css }
 import server/scenarios { TestClient, wait }
 import ./account { joined, signed_in }
 import ./helpers {
-  Cast, admitted_cast, admitted_pair, brief, close_rally, form_pair, navigators, offer_swap,
-  p_and_q, pin_note, play_stage, reversed, roads_shown, seen_seating, staged_cast, straights, swap,
+  Cast, brief, close_rally, navigators, new_cast, new_pair, offer_swap, p_and_q, pin_note,
+  play_stage, reversed, roads_shown, seen_seating, straights, swap,
 }
 import ./main { play }
 import ./runs
@@ -100,8 +100,7 @@ test "an offer that can't be made is refused with the reason" {
     cast = p_and_q()
     Cast { id, org, nav: p, .. } = cast
     play_stage(cast, 1, [100])
-    waiting = joined("waiting1")
-    form_pair(id, waiting, joined("waiting2"))
+    waiting = new_pair(:forming, id, org, "waiting1", "waiting2").nav
     for (client, stage, reason) in [
       (p, 1, "Your pair has already driven that stage."),
       (p, 4, "There's no such stage."),
@@ -116,7 +115,7 @@ test "an offer that can't be made is refused with the reason" {
 
 test "a rally of one stage has no swaps" {
   play(() => {
-    Cast { id, nav, .. } = admitted_cast()
+    Cast { id, nav, .. } = new_cast(:writing)
     expect nav.send(Server.swaps.offer(id, made_up(each(1, 2)))) fails e
       and e.message == "Seats can only be swapped in a rally of several stages."
     screen = nav.open_tab("/rallies/{id}").screen()
@@ -128,7 +127,7 @@ test "nobody else can answer a pair's offer, and nor can the partner once the ra
   play(() => {
     cast = p_and_q()
     Cast { id, org, nav: p, dri: q } = cast
-    rivals = admitted_pair(id, org, "r")
+    rivals = new_pair(:writing, id, org, "r1", "r2")
     offer_swap(id, p, 3)
     if each(true, false) { offer_swap(id, rivals.nav, 3) }
     for outsider in [org, signed_in("admin"), rivals.nav, rivals.dri] {
@@ -188,8 +187,8 @@ test "seats follow the ticket through any calls, and nobody drives a road that t
 ) {
   set_time_limit(5m)
   play(() => {
-    cast = staged_cast(straights(3))
-    (id, names) = (cast.id, ["a1", "a2"])
+    cast = p_and_q(straights(3))
+    (id, names) = (cast.id, ["p", "q"])
 
     // By each stage's position, these have who navigates it and who has made an offer.
     var navigator = [0, 0, 0], offerer = List<Int?>.filled(3, none), driven = 0

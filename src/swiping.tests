@@ -3,7 +3,7 @@ import test_tabs { BrowserTab, becomes_true, css, open_blank_tab }
 import server/scenarios
 import ../share/road { Piece, Road }
 import ./account { sign_in_by_form }
-import ./helpers { brief, one_stage, staged_cast }
+import ./helpers { new_cast, one_stage }
 import ./main { play }
 
 with scenarios, test_tabs
@@ -26,13 +26,12 @@ fn planned_tab(device: Device) -> BrowserTab {
     Piece { id: 2, kind: :left, length: 200, safe_speed: 50 },
     Piece { id: 3, kind: :straight, length: 900, safe_speed: 160 },
   ]
-  cast = staged_cast(one_stage(Road { pieces }))
-  brief(cast, 1)
+  cast = new_cast(:driving, one_stage(Road { pieces }))
   tab = open_blank_tab()
   if device == :phone { tab.add_touch_screen() }
   tab.resize(390, 800)
   tab.visit("/rallies/{cast.id}/drive")
-  sign_in_by_form(tab, "a2", "a-password")
+  sign_in_by_form(tab, "dri", "a-password")
   for (section, speed) in typed { tab.type(field(section), speed) }
   tab.scroll_by(row(9), 0.0, -2_000.0)
   tab

@@ -2,7 +2,7 @@
 import test_tabs { BrowserTab, css }
 import server/scenarios
 import ./account { joined }
-import ./helpers { Cast, brief, briefed_cast, built_rally, staged_cast }
+import ./helpers { Cast, built_rally, new_cast, one_stage, three_stages }
 import ./main { play }
 import ./roads { unsaved_warning }
 import ./rallies
@@ -41,10 +41,7 @@ test "a road's unsaved changes are the same at every spelling of its address" {
 
 test "a driver's unsaved speeds are the same at every address of their stage" {
   play(() => {
-    is_staged = each(false, true)
-    cast = if is_staged { staged_cast() } else { briefed_cast() }
-    if is_staged { brief(cast, 1) }
-    Cast { id, dri, .. } = cast
+    Cast { id, dri, .. } = new_cast(:driving, each(one_stage(), three_stages()))
     numbered: List<Text> = ["/rallies/{id}/stages/1/drive", "/rallies/{id}/stages/01/drive"]
     addresses = respellings("/rallies/{id}/drive") + numbered
     tab = dri.open_tab(each(addresses))
