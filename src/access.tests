@@ -10,13 +10,13 @@ import ./helpers {
   pin_note, play_stage, play_until, seen_design, seen_seating, steady, swap, three_stages,
 }
 import ./main { play }
-import ./people { invited }
-import ./state { Turn }
-import ./runs
-import ./swaps
-import ./roads
-import ./pairs
 import ./pace_notes
+import ./pairs
+import ./people { invited }
+import ./roads
+import ./runs
+import ./state { Turn }
+import ./swaps
 
 // This fails if a user can see or change what's another's, or use what's only for staff. It finds
 // each export by itself, so whatever the app is meant to share is listed here.

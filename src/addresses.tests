@@ -5,10 +5,10 @@ import server/scenarios { TestClient, becomes_true, wait }
 import ./account { joined, signed_in }
 import ./helpers { Cast, close_rally, new_cast, opened_rally, play_until, straights }
 import ./main { play }
-import ./people { invited }
-import ./state { Seat }
 import ./pairs
+import ./people { invited }
 import ./rallies
+import ./state { Seat }
 
 with scenarios, test_tabs
 

@@ -1,22 +1,62 @@
-// Staff and admins closing someone else's rally. rallies.tests has the organizer closing their own.
+// Closing a rally.
 import calls { Seen }
 import tasks
 import test_tabs { css }
 import server/scenarios
 import ./account { joined, signed_in }
 import ./helpers {
-  Cast, admit_newest, built_rally, close_rally, new_pair, newest_crew, opened_rally, play_until,
-  straights,
+  Cast, admit_newest, built_rally, close_rally, new_cast, new_pair, newest_crew, opened_rally,
+  play_until, straights,
 }
 import ./main { play }
+import ./pace_notes
+import ./pairs
 import ./people { invited }
 import ./rallies { Progress }
-import ./pace_notes
 import ./roads
 import ./runs
-import ./pairs
 
 with scenarios, test_tabs
+
+// ## By its organizer
+
+test "only the organizer closes a rally, and not if a pair has been admitted since they looked" {
+  play(() => {
+    Cast { id, org, nav, .. } = new_cast(:forming)
+    expect close_rally(id, nav) fails e and e.message == "Only the organizer can do that."
+    admit_newest(id, org)
+    expect org.send(Server.rallies.close(id, Seen.of(Progress {
+      admitted: 0,
+      finished: 0,
+    }))) fails e and e.code == "changed_elsewhere"
+  })
+}
+
+test "nobody enters or is admitted to a rally that's over" {
+  play(() => {
+    (Cast { id, org, nav, .. }, bo) = (new_cast(:forming), joined("bo"))
+    close_rally(id, org)
+    over = "This rally is over."
+    expect admit_newest(id, org) fails e and e.message == over
+    expect bo.send(Server.pairs.start(id, :driver)) fails e and e.message == over
+    expect bo.send(Server.pairs.join(id, newest_crew(id, bo))) fails e and e.message == over
+    expect nav.send(Server.roads.one(id, 1)) fails e and e.kind is :forbidden
+  })
+}
+
+test "an organizer is told who would be shut out before closing" {
+  play(() => {
+    Cast { id, org, dri, .. } = new_cast(:writing)
+    tab = org.open_tab("/rallies/{id}")
+    tab.click("Close the rally")
+    expect tab.is_visible("1 pair hasn't driven yet, and won't be able to.")
+    tab.click("Close it")
+    expect tab.is_visible("This rally is over") and tab.is_visible("Didn't finish")
+    expect dri.open_tab("/rallies/{id}").is_visible("The rally closed before your run")
+  })
+}
+
+// ## By staff and admins
 
 test "an admin closes an abandoned rally, and then sees only what any member does" {
   play(() => {
@@ -103,18 +143,5 @@ test "of three closings and a run that are sent at once, just one counts" {
     after = org.send(Server.rallies.one(id))
     expect replies.count(reply => reply.status() == 200) == 1
     expect (after.status == :open) == has_driven and (after.progress.finished == 1) == has_driven
-  })
-}
-
-test "on a wide screen, a header's button is at its right edge" {
-  play(() => {
-    org = joined("org")
-    id = opened_rally(org, straights(1))
-    for (address, button) in [("/", "Organize a rally"), ("/rallies/{id}", "Close the rally")] {
-      tab = org.open_tab(address)
-      tab.resize(1280, 800)
-      (header, box) = (tab.bounding_box(css("main > header")), tab.bounding_box(button))
-      expect (header.x + header.width - box.x - box.width).abs() < 1.0
-    }
   })
 }

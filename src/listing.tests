@@ -1,19 +1,53 @@
 // Which rallies each person has on their first screen.
-import test_tabs { css }
-import server/scenarios { TestClient, becomes_true }
-import ./account { joined, signed_in }
-import ./helpers { Cast, built_rally, close_rally, new_pair, opened_rally, play_until, straights }
+import test_tabs { css, open_tab }
+import server/scenarios { TestClient, anonymous, becomes_true }
+import ./account { join_by_form, joined, signed_in }
+import ./helpers {
+  Cast, briefed_cast, built_rally, close_rally, new_cast, new_pair, opened_rally, pin_note,
+  play_stage, play_until, straights, three_stages,
+}
 import ./main { play }
 import ./people { invited }
-import ./state { Turn, Status }
 import ./rallies
 import ./runs
+import ./state { Turn, Status }
 
 with scenarios, test_tabs
 
 // Returns the ids of the rallies that they're sent, oldest first.
 fn listed_for(client: TestClient) -> List<Text> {
   client.send(Server.rallies.list()).map(rally => rally.id).reversed()
+}
+
+test "a new rally is listed for its organizer, and for nobody else" {
+  play(() => {
+    tab = open_tab("/")
+    join_by_form(tab, "org")
+    tab.click("Organize a rally")
+    tab.type("Name", "Col de Turini")
+    tab.click("Build the road")
+    tab.visit("/")
+    expect tab.texts(css(".rally-card h3")) == ["Col de Turini"]
+    expect joined("bo").send(Server.rallies.list()).is_empty()
+    expect anonymous().send(Server.rallies.list()) fails e and e.kind is :signed_out
+  })
+}
+
+test "the first screen puts a rally under Your move only for the person whose turn it is" {
+  play(() => {
+    expect joined("early").open_tab("/").has_text(css("main"), "No rally is open.")
+    cast = briefed_cast()
+    new_pair(:finished, cast.id, cast.org, "bo", "cy")
+    (driver, navigator) = (cast.dri.open_tab("/"), cast.nav.open_tab("/"))
+    expect driver.texts(css(`[aria-label="Your move"] .badge`)) == ["Your turn to drive"]
+    expect navigator.texts(css(`[aria-label="Under way"] .badge`)) == ["Your driver has the notes"]
+    expect navigator.texts(css(".rally-card small")) == ["1 of 2 driven"]
+
+    close_rally(cast.id, cast.org)
+    driver.reload()
+    expect driver.count(css(".rally-card")) == 0
+    expect driver.texts(css("tbody td")) == ["Col de Turini", "org", "Tarmac", "0.5 km", "1"]
+  })
 }
 
 test "a rally that's over with no run is listed only for those who were in it" {
@@ -32,6 +66,21 @@ test "a rally that's over with no run is listed only for those who were in it" {
     expect tab.texts(css("tbody td")) == ["Col de Turini", "org", "Tarmac", "0.1 km", "1"]
     tab.visit("/rallies/{undriven}")
     expect tab.is_visible("This rally is over") and tab.is_visible("Didn't finish")
+  })
+}
+
+test "a run on any stage keeps a closed rally listed" {
+  play(() => {
+    cast = new_cast(:writing, three_stages())
+    play_stage(cast, 1, [100])
+    close_rally(cast.id, cast.org)
+    expect pin_note(cast.id, cast.nav, 0, "go", stage: 2) fails e
+      and e.message == "This rally is over."
+    tab = joined("bo").open_tab("/")
+    expect tab.texts(css("tbody td"))
+      == ["Col de Turini", "org", "Tarmac, Gravel, Snow", "0.4 km", "0"]
+    tab.click("Col de Turini")
+    expect tab.texts(css(".crew .badge")) == ["Stopped on stage 2"]
   })
 }
 

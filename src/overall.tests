@@ -1,4 +1,5 @@
-// The overall standings. The times are the ticket's, on `three_stages`.
+// The overall standings. Most scenes are on `three_stages`, with each pair's speeds from
+// `plans_of`.
 import test_tabs { BrowserTab, css }
 import server/scenarios { TestClient, wait }
 import ../share/car { Speed }

@@ -1,13 +1,13 @@
 import tasks
 import test_tabs { BrowserTab, css }
-import server/scenarios { TestClient, wait }
+import server/scenarios { wait }
 import ./account { joined }
 import ./helpers {
-  Cast, admit_newest, briefed_cast, careful, close_rally, hand_over_notes, new_cast, pin_note,
+  Cast, admit_newest, briefed_cast, close_rally, hand_over_notes, new_cast, pin_note,
 }
 import ./main { play }
-import ./runs
 import ./rallies
+import ./runs
 
 with scenarios, test_tabs
 

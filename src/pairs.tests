@@ -1,6 +1,6 @@
 import tasks
 import test_tabs { css }
-import server/scenarios { TestClient, becomes_true }
+import server/scenarios { becomes_true }
 import ./account { joined }
 import ./helpers { Cast, admit_newest, new_cast, newest_crew, opened_rally }
 import ./main { play }

@@ -2,18 +2,18 @@
 import calls { Edit, Seen }
 import tasks
 import test_tabs { css }
-import server/scenarios { TestClient, wait }
+import server/scenarios { wait }
 import ../share/car { Speed }
 import ../share/notes { Note }
 import ./account { joined }
 import ./helpers {
-  Cast, brief, close_rally, hand_over_notes, navigators, new_cast, new_pair, p_and_q, pin_note,
-  play_stage, reversed, roads_shown, straights, swap, three_stages,
+  Cast, brief, hand_over_notes, navigators, new_cast, new_pair, p_and_q, pin_note, play_stage,
+  reversed, roads_shown, straights, swap, three_stages,
 }
 import ./main { play }
-import ./runs
 import ./pace_notes
 import ./rallies
+import ./runs
 
 with scenarios, test_tabs
 
@@ -72,21 +72,6 @@ test "a pair plays every stage through the page, and everyone sees which it's on
     expect onlooker.texts(css(".crew .badge")) == ["Finished"]
     navigator.click("Watch your stage 3 replay")
     expect navigator.texts(css(".stats dd"))[0] == "0:16.48"
-  })
-}
-
-test "a run on any stage keeps a closed rally listed" {
-  play(() => {
-    cast = new_cast(:writing, three_stages())
-    play_stage(cast, 1, [100])
-    close_rally(cast.id, cast.org)
-    expect pin_note(cast.id, cast.nav, 0, "go", stage: 2) fails e
-      and e.message == "This rally is over."
-    tab = joined("bo").open_tab("/")
-    expect tab.texts(css("tbody td"))
-      == ["Col de Turini", "org", "Tarmac, Gravel, Snow", "0.4 km", "0"]
-    tab.click("Col de Turini")
-    expect tab.texts(css(".crew .badge")) == ["Stopped on stage 2"]
   })
 }
 

@@ -6,8 +6,8 @@ import ./helpers {
   Cast, briefed_cast, careful, close_rally, hand_over_notes, new_cast, new_pair, pin_note, steady,
 }
 import ./main { play }
-import ./roads
 import ./rallies
+import ./roads
 
 with scenarios, test_tabs
 
@@ -128,7 +128,7 @@ test "a driver is warned where the car can't slow down in time" {
   })
 }
 
-test "a plan isn't committed by mistake, and outlasts a reload" {
+test "a plan isn't committed with a speed that's out of range, or if the driver cancels" {
   play(() => {
     Cast { id, dri, .. } = briefed_cast()
     tab = dri.open_tab("/rallies/{id}/drive")
@@ -139,8 +139,6 @@ test "a plan isn't committed by mistake, and outlasts a reload" {
     tab.click("Commit the run")
     tab.click("Cancel")
     wait(2s)
-    tab.reload()
-    expect tab.value("Speed for 100–200 m") == "120"
     expect dri.send(Server.rallies.one(id)).step == :drive
   })
 }

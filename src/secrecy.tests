@@ -1,10 +1,9 @@
 // Each test plays a scene twice, changing only a secret, and fails if any call then gives an
 // outsider a different answer. That includes calls that are added later.
-import calls { Edit, Seen }
 import server/scenarios { TestClient, anonymous, as_user }
 import server/two_worlds
 import ../share/notes { Note }
-import ../share/road { Piece, Road, length_of, short_road }
+import ../share/road { Piece, Road, length_of }
 import ../share/terms { StageNumber }
 import ./account { join_with_code, joined, signed_in }
 import ./helpers {

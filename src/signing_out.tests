@@ -2,7 +2,7 @@
 import test_tabs { BrowserTab, TabStorageArea, css }
 import server/scenarios { TestClient, anonymous, checkpoint, wait }
 import ../share/road { one_bend }
-import ./account { joined, mailed_code, sign_in_by_form, signed_in }
+import ./account { joined, mailed_code, sign_in_by_form }
 import ./helpers { Cast, briefed_cast, built_rally, new_cast, one_stage }
 import ./main { play }
 import ./reset

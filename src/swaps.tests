@@ -1,7 +1,7 @@
-// Swapping seats. P entered as navigator and Q as driver, and the times are the ticket's.
+// Swapping seats. P entered as navigator and Q as driver.
 import tasks
 import test_tabs { BrowserTab, css }
-import server/scenarios { TestClient, wait }
+import server/scenarios { wait }
 import ./account { joined, signed_in }
 import ./helpers {
   Cast, brief, close_rally, navigators, new_cast, new_pair, offer_swap, p_and_q, pin_note,
@@ -182,7 +182,7 @@ data Attempt { move: Move, is_first: Bool, at: Position }
 
 type Attempts = List<Attempt> where it.size <= 24
 
-test "seats follow the ticket through any calls, and nobody drives a road that they were shown" (
+test "seats follow a plain model through any calls, and nobody drives a road that they were shown" (
   attempts: Attempts,
 ) {
   set_time_limit(5m)
