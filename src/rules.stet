@@ -1,5 +1,5 @@
 // What a change to the saved data may do. `State.rules` holds every change to each of these, and
-// state.tests breaks each on purpose. In the closures, `was` is none for a row that's being added,
+// rules.tests breaks each on purpose. In the closures, `was` is none for a row that's being added,
 // and `now` is none for one that's being removed.
 import server/private_rows
 import ../share/notes { are_on_road, words_used }

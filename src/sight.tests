@@ -6,8 +6,8 @@ import ./pace_notes
 import ./rallies
 import ./roads
 import ./runs
+import ./samples { sample_state, staged_sample, swapped_sample }
 import ./standings
-import ./state { sample_state, staged_sample, swapped_sample }
 
 // Asks each query, and lists what it gave. The notes are those of the user's own pair.
 fn shown_to(db: State, rally_id: Str, stage: StageNumber, user_id: Str) -> Text {
