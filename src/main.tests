@@ -1,8 +1,8 @@
 // Scenes run the real main on a simulated network, disk and clock.
 import server/scenarios
 import ./account { joined }  // so that stet eval has it
-import ./old_release
-import ./staged_release
+import ./before_stages
+import ./before_swaps
 
 // Put any settings that the server needs here, as in "LIMIT=5".
 fn test_settings() -> List<Text> {
@@ -32,8 +32,8 @@ pub fn play_after_old_release(release: OldRelease, scene: fn()) {
 fn any_release() -> u8 {
   release = OldRelease.from_name(Env.get("RELEASE") else "new") else return main()
   match release {
-    :before_stages => old_release.save_rallies(state.store_options) catch _ { return 1 }
-    :before_swaps => staged_release.save_rally(state.store_options) catch _ { return 1 }
+    :before_stages => before_stages.save_rallies(state.store_options) catch _ { return 1 }
+    :before_swaps => before_swaps.save_rally(state.store_options) catch _ { return 1 }
   }
 
   0

@@ -2,7 +2,6 @@
 // them, so don't bring them up to date.
 import json { Json }
 import server/jobs
-import server/members
 import server/private_rows { Private }
 import server/rules
 import server/saved_state
@@ -11,6 +10,7 @@ import ../share/notes { Note, PinnedNote }
 import ../share/road { Road, short_road }
 import ../share/run { Run, drive }
 import ../share/terms { Terms }
+import ./old_releases { Named, add_member }
 
 type Status = building | open | over
 type Stage = forming | writing | driving | finished
@@ -38,6 +38,10 @@ State is saved_state.Stored {
   fn rules(_before: State, _after: State, edit _tx: saved_state.Tx) {}
 }
 
+State is Named {
+  fn add_name(edit self, id: Str, name: Str) { @names.insert(id, name) }
+}
+
 const database = saved_state.Database<State>.new()
 
 data Letter { to: Text, rally_id: Text, news: Text }
@@ -55,10 +59,10 @@ Letters is jobs.Queue {
 // have a pair at each turn, such as "writing", which is writing-nav and writing-dri.
 pub fn save_rallies(options: saved_state.Options) {
   with saved_state.Store = database.open(options) {
-    org_id = add_member("org")
+    org_id = add_member(database, "org")
     pairs = Stage.all.map(stage => Pair {
-      navigator_id: add_member("{stage.name}-nav"),
-      driver_id: add_member("{stage.name}-dri"),
+      navigator_id: add_member(database, "{stage.name}-nav"),
+      driver_id: add_member(database, "{stage.name}-dri"),
       stage,
     })
 
@@ -70,16 +74,6 @@ pub fn save_rallies(options: saved_state.Options) {
       Letters {}.add(edit tx, to, Letter { to, rally_id: "open", news: "handed_over" })
     })
   }
-}
-
-fn add_member(name: Str) -> Text {
-  (address, password) = ("{name}@example.com", members.hash_password("a-password", database))
-  database.change(rules.no_caller(), (db, tx) => {
-    id = copy members.add_account(edit tx, address, password, database).id
-    members.confirm_address(edit tx, id, address, members.allowed_by_app(), database)
-    db.names.insert(id, name)
-    id
-  })
 }
 
 fn add_rally(edit db: State, organizer_id: Str, status: Status, pairs: [Pair]) {

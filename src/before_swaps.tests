@@ -1,6 +1,5 @@
 // Stands in for the last release whose pairs couldn't swap seats. Its types are as saved/0005
 // records them, so don't bring them up to date.
-import server/members
 import server/private_rows { Private }
 import server/rules
 import server/saved_state
@@ -11,6 +10,7 @@ import ../share/road { Road, length_of }
 import ../share/run { Run, drive }
 import ../share/terms { Surface, Terms }
 import ./helpers { three_stages }
+import ./old_releases { Named, add_member }
 
 type Status = building | open | over
 type Turn = forming | writing | driving | finished
@@ -67,6 +67,10 @@ State is saved_state.Stored {
   fn rules(_before: State, _after: State, edit _tx: saved_state.Tx) {}
 }
 
+State is Named {
+  fn add_name(edit self, id: Str, name: Str) { @names.insert(id, name) }
+}
+
 const database = saved_state.Database<State>.new()
 
 // Saves Org's rally "open", of three stages. P navigates for Q in the pair "p", and R for S in "r".
@@ -74,23 +78,13 @@ const database = saved_state.Database<State>.new()
 pub fn save_rally(options: saved_state.Options) {
   with saved_state.Store = database.open(options) {
     [org, p, q, r, s] =
-      ["org", "p", "q", "r", "s"].map(name => add_member(name)) else panic("there are five")
+      ["org", "p", "q", "r", "s"].map(name => add_member(database, name)) else panic("there are five")
     database.change(rules.no_caller(), (db, _) => {
       add_rally(edit db, org)
       add_pair(edit db, "p", Pair { navigator_id: p, driver_id: q, turn: :writing, stage: 2 }, 100)
       add_pair(edit db, "r", Pair { navigator_id: r, driver_id: s, turn: :writing, stage: 2 }, 60)
     })
   }
-}
-
-fn add_member(name: Str) -> Text {
-  (address, password) = ("{name}@example.com", members.hash_password("a-password", database))
-  database.change(rules.no_caller(), (db, tx) => {
-    id = copy members.add_account(edit tx, address, password, database).id
-    members.confirm_address(edit tx, id, address, members.allowed_by_app(), database)
-    db.names.insert(id, name)
-    id
-  })
 }
 
 fn add_rally(edit db: State, organizer_id: Str) {
