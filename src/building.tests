@@ -3,7 +3,7 @@ import test_tabs { css }
 import server/scenarios { wait }
 import ../share/road { Road }
 import ./account { joined }
-import ./helpers { built_rally, one_stage, save_stages, seen_design, three_stages }
+import ./helpers { built_rally, one_stage, save_stages, seen_design, straights, three_stages }
 import ./main { play }
 import ./rallies
 import ./roads
@@ -106,6 +106,25 @@ test "a stage's road goes with it, and a rally of several stages can be deleted"
   })
 }
 
+test "the list of stages follows what's typed, and a surprise that's canceled changes nothing" {
+  play(() => {
+    (org, outline) = (joined("org"), "0.1 km · Tarmac · 5 words")
+    tab = org.open_tab("/rallies/{built_rally(org, straights(2))}/build")
+    tab.type("Safe speed of piece 1", "201")
+    tab.click("Stage 2")
+    expect tab.texts(css(".stage-row small")) == ["Needs correcting", outline]
+
+    tab.click("Surprise me")
+    expect tab.has_text(css("dialog"), "Replace this road with a new one?")
+    tab.click("Cancel")
+    expect tab.count(css(".piece")) == 1 and tab.value("Safe speed of piece 1") == "160"
+
+    tab.click("Stage 1")
+    tab.type("Safe speed of piece 1", "150")
+    expect tab.texts(css(".stage-row small")) == [outline, outline]
+  })
+}
+
 test "a mistake on a stage that's out of sight is brought into view" {
   play(() => {
     org = joined("org")
@@ -116,6 +135,26 @@ test "a mistake on a stage that's out of sight is brought into view" {
     tab.click("Save the stages")
     expect tab.value("Safe speed of piece 2") == "250"
     expect tab.has_text(css("form"), "Choose a speed from 30 to 200 km/h.")
+  })
+}
+
+test "an organizer is told what opening locks, and then has no form to change it in" {
+  play(() => {
+    (count, to_be_locked, locked) =
+      each((1, "the road and the terms", "its road"), (2, "the stages", "its stages"))
+    org = joined("org")
+    id = built_rally(org, straights(count))
+    tab = org.open_tab("/rallies/{id}")
+    tab.click("Open the rally")
+    expect tab.has_text(css("dialog"), "Open this rally?")
+    expect tab.is_visible(
+      "Everyone will be able to enter, and {to_be_locked} can't be changed again."
+    )
+    tab.click("Open it")
+
+    tab.visit("/rallies/{id}/build")
+    expect tab.count(css("main form")) == 0
+    expect tab.is_visible("This rally has opened, so {locked} can't be changed.")
   })
 }
 

@@ -44,6 +44,16 @@ test "nobody enters or is admitted to a rally that's over" {
   })
 }
 
+test "with no pair admitted, an organizer is only told that closing is final" {
+  play(() => {
+    org = joined("org")
+    tab = org.open_tab("/rallies/{opened_rally(org, straights(each(1, 2)))}")
+    tab.click("Close the rally")
+    expect tab.has_text(css("dialog"), "Close this rally?")
+    expect tab.is_visible("Nobody else will be able to enter, and it can't be opened again.")
+  })
+}
+
 test "an organizer is told who would be shut out before closing" {
   play(() => {
     Cast { id, org, dri, .. } = new_cast(:writing)

@@ -7,12 +7,13 @@ import ../share/car { Speed }
 import ../share/notes { Note }
 import ./account { joined }
 import ./helpers {
-  Cast, brief, hand_over_notes, navigators, new_cast, new_pair, p_and_q, pin_note, play_stage,
-  reversed, roads_shown, straights, swap, three_stages,
+  Cast, brief, briefed_cast, hand_over_notes, navigators, new_cast, new_pair, p_and_q, pin_note,
+  play_stage, reversed, roads_shown, steady, straights, swap, three_stages,
 }
 import ./main { play }
 import ./pace_notes
 import ./rallies
+import ./roads { StageDesign }
 import ./runs
 
 with scenarios, test_tabs
@@ -72,6 +73,48 @@ test "a pair plays every stage through the page, and everyone sees which it's on
     expect onlooker.texts(css(".crew .badge")) == ["Finished"]
     navigator.click("Watch your stage 3 replay")
     expect navigator.texts(css(".stats dd"))[0] == "0:16.48"
+  })
+}
+
+// ## Addresses
+
+test "a stage's screens are at its number, and there are none past the last" {
+  play(() => {
+    Cast { id, nav, dri, .. } = briefed_cast()
+    expect nav.open_tab("/rallies/{id}/stages/1/notes").count(css(".slip")) == 2
+    expect dri.open_tab("/rallies/{id}/stages/1/drive").is_visible("Commit the run")
+    pair_id = dri.send(Server.runs.commit(id, 1, steady))
+    expect dri.open_tab("/rallies/{id}/stages/1/replays/{pair_id}").is_visible("0:42.13")
+    expect dri.open_tab("/rallies/{id}/stages/2/replays/{pair_id}")
+      .is_visible("There's no such stage.")
+  })
+}
+
+test "an address that names no stage is stage 1's, wherever the pair is now" {
+  play(() => {
+    cast = p_and_q(straights(3)
+      .map(it => StageDesign { ..it, surface: if it.id == 2 { :tarmac } else { :snow } }))
+
+    Cast { id, nav: p, dri: q, .. } = cast
+    swap(cast, 2)
+    pin_note(id, p, 0, "go")
+    hand_over_notes(id, p)
+    pair_id = q.send(Server.runs.commit(id, 1, [100]))
+    brief(reversed(cast), 2)
+
+    tab = p.open_tab("/rallies/{id}/notes")
+    expect tab.is_visible("Stage 1 of 3") and tab.is_visible("Your run is in")
+    expect tab.texts(css(".slip-text")) == ["go"]
+
+    tab.visit("/rallies/{id}/drive")
+    expect tab.count(css("main input")) == 0
+    tab.click("Read the notes and drive")
+    expect tab.address() == "/rallies/{id}/stages/2/drive"
+    expect tab.texts(css(".slip-text")) == ["go 2"]
+
+    tab.visit("/rallies/{id}/replays/{pair_id}")
+    expect tab.is_visible("Stage 1 of 3") and tab.texts(css(".stats dd"))[0] == "0:10.36"
+    expect tab.is_visible("p navigated, and q drove.")
   })
 }
 

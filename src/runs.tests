@@ -2,9 +2,7 @@ import tasks
 import test_tabs { css }
 import server/scenarios { TestClient, kill, start, wait }
 import ./account { joined, signed_in }
-import ./helpers {
-  Cast, briefed_cast, careful, close_rally, hand_over_notes, new_cast, new_pair, pin_note, steady,
-}
+import ./helpers { Cast, briefed_cast, careful, close_rally, hand_over_notes, new_cast, new_pair, pin_note, steady }
 import ./main { play }
 import ./rallies
 import ./roads
@@ -152,17 +150,5 @@ test "a driver whose reply is lost still gets to their replay" {
     tab.click("Drive it")
     wait(20s)
     expect tab.address().contains("/replays/") and own_plan(id, dri) == steady
-  })
-}
-
-test "a stage's screens are at its number, and there are none past the last" {
-  play(() => {
-    Cast { id, nav, dri, .. } = briefed_cast()
-    expect nav.open_tab("/rallies/{id}/stages/1/notes").count(css(".slip")) == 2
-    expect dri.open_tab("/rallies/{id}/stages/1/drive").is_visible("Commit the run")
-    pair_id = dri.send(Server.runs.commit(id, 1, steady))
-    expect dri.open_tab("/rallies/{id}/stages/1/replays/{pair_id}").is_visible("0:42.13")
-    expect dri.open_tab("/rallies/{id}/stages/2/replays/{pair_id}")
-      .is_visible("There's no such stage.")
   })
 }

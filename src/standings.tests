@@ -1,10 +1,12 @@
-import test_tabs { css }
+import test_tabs { BrowserTab, css }
 import server/scenarios
 import ./account { joined }
 import ./helpers {
-  Cast, briefed_cast, careful, close_rally, hand_over_notes, new_pair, pin_note, steady,
+  Cast, briefed_cast, careful, close_rally, hand_over_notes, new_cast, new_pair, opened_rally,
+  pin_note, steady, straights,
 }
 import ./main { play }
+import ./pairs
 import ./runs
 
 with scenarios, test_tabs
@@ -54,5 +56,82 @@ test "times are sealed for whoever hasn't had their run, until the rally is over
     tab.reload()
     expect tab.texts(css("tbody .total")) == ["0:42.13"]
     expect tab.count(css(".row-link")) == 0 and tab.count(css(".map")) == 0
+  })
+}
+
+// ## What a rally's screen has around them
+
+fn sections(tab: BrowserTab) -> List<Text> { tab.texts(css("main section > h2")) }
+
+// Each listed pair's partners, and then how far it has got or what can be done about it.
+fn listed_pairs(tab: BrowserTab) -> List<Text> {
+  tab.texts(css(".crew :is(strong, .badge, button)"))
+}
+
+// A has driven, B is writing, and C has no partner. Returns A.
+fn three_entries() -> Cast {
+  a = new_cast(:finished, straights(1), "a1", "a2")
+  new_pair(:writing, a.id, a.org, "b1", "b2")
+  joined("c1").send(Server.pairs.start(a.id, :navigator))
+  a
+}
+
+fn replay_of_a(a: Cast) -> BrowserTab {
+  tab = a.nav.open_tab("/rallies/{a.id}")
+  tab.click("Watch your replay")
+  tab
+}
+
+test "an open rally lists the pairs that are still to drive, or all of them if times are sealed" {
+  play(() => {
+    a = three_entries()
+    organizer = a.org.open_tab("/rallies/{a.id}")
+    expect sections(organizer) == ["Standings so far", "Still to drive", "The road"]
+    expect organizer.texts(css("tbody :is(.row-link, .slides, .total)"))
+      == ["a1 & a2", "Clean", "0:07.18"]
+    expect listed_pairs(organizer) == ["b1", "b2", "Writing notes", "c1", "Turn away"]
+
+    member = joined("bo").open_tab("/rallies/{a.id}")
+    expect sections(member) == ["Pairs"] and not member.screen().contains("7.18")
+    expect listed_pairs(member)
+      == ["a1", "a2", "Finished", "b1", "b2", "Writing notes", "c1", "Drive for c1"]
+    expect replay_of_a(a).texts(css(".stats > :nth-child(2) > *")) == ["Place so far", "1 of 1"]
+  })
+}
+
+test "a closed rally lists the admitted pairs that didn't finish, after its final standings" {
+  play(() => {
+    a = three_entries()
+    close_rally(a.id, a.org)
+    for (client, is_organizer) in [(a.org, true), (joined("bo"), false)] {
+      tab = client.open_tab("/rallies/{a.id}")
+      expect sections(tab)[..2].list() == ["Final standings", "Also entered"]
+      expect tab.count(css("tbody tr")) == 1 and tab.has_text(css("tbody"), "a1 & a2")
+      expect listed_pairs(tab) == ["b1", "b2", "Didn't finish"]
+      expect tab.is_visible("Choose a pair to watch their replay.") == is_organizer
+    }
+
+    expect replay_of_a(a).texts(css(".stats > :nth-child(2) > *")) == ["Place", "1 of 1"]
+  })
+}
+
+test "a stage that nobody has driven says so to whoever may see its times" {
+  play(() => {
+    (org, bo, undriven) = (joined("org"), joined("bo"), "Nobody has driven this stage.")
+    id = opened_rally(org, straights(2))
+    (organizer, member) =
+      (org.open_tab("/rallies/{id}/stages/2"), bo.open_tab("/rallies/{id}/stages/2"))
+    expect organizer.texts(css(".empty")) == [undriven] and sections(organizer) == ["The road"]
+    expect member.texts(css(".empty"))
+      == ["This stage's times are sealed until your own run on it is in, or the rally is over."]
+    expect sections(member).is_empty()
+
+    close_rally(id, org)
+    for (tab, signs) in [(organizer, 1), (member, 0)] {
+      tab.visit("/rallies/{id}")
+      expect tab.texts(css(".empty")) == ["Nobody took part."]
+      tab.visit("/rallies/{id}/stages/2")
+      expect tab.texts(css(".empty")) == [undriven] and tab.count(css(".map .sign")) == signs
+    }
   })
 }

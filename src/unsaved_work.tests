@@ -183,6 +183,28 @@ test "a driver's unsaved speeds are the same at every address of their stage" {
   })
 }
 
+// ## From an earlier release
+
+// These are as browsers already have them, so don't bring them up to date. A draft has its form's
+// key and the names of its rows' types, and isn't put back if those have changed.
+const stored_design: Str = embed "stored_drafts/design.json"
+const stored_plan: Str = embed "stored_drafts/plan.json"
+
+test "a road and speeds that an earlier release stored are put back" {
+  play(() => {
+    Cast { id, org, dri, .. } = new_cast(:driving, straights(2))
+    for (client, rally_id, stored, screen, field, typed) in [
+      (org, built_rally(org, straights(1)), stored_design, "build", "Safe speed of piece 1", "55"),
+      (dri, id, stored_plan, "stages/1/drive", "Speed for 0–100 m", "100"),
+    ] {
+      tab = client.open_tab("/")
+      tab.store(:unsent, "stet-draft/earlier", stored.replace("RALLY", rally_id))
+      tab.visit("/rallies/{rally_id}/{screen}")
+      expect tab.value(field) == typed
+    }
+  })
+}
+
 test "a change that an earlier release kept under the address as it was typed is found" {
   play(() => {
     org = joined("org")
@@ -221,6 +243,19 @@ test "removing a different one of two stages on each device is a conflict, which
     for button in ["Add a stage", "Save the stages"] { tab.click(button) }
     expect org.send(Server.roads.design(id)).stages.map(it => (it.surface, it.road.pieces.size))
       == [(:gravel, 2), (:gravel, 0)]
+  })
+}
+
+test "someone who is typing keeps their place when another device adds or removes a stage" {
+  play(() => {
+    (org, (count, count_there)) = (joined("org"), each((1, 2), (2, 1)))
+    id = built_rally(org, straights(count))
+    tab = org.open_tab("/rallies/{id}/build")
+    tab.type("Safe speed of piece 1", "55")
+    save_stages(id, org, straights(count_there))
+    wait(5s)
+    expect tab.is_visible("Stage 2") == (count_there == 2)
+    expect tab.value("Safe speed of piece 1") == "55" and tab.is_focused("Safe speed of piece 1")
   })
 }
 
