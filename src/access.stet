@@ -121,13 +121,8 @@ fn check_is_open(saved: Rally) {
 // A user's own pair, and the seat that they entered in.
 pub data Entry { key: PairKey, pair: Pair, entered_as: Seat }
 
-pub fn Entry.seat_on(self, stage: StageNumber) -> Seat {
-  if @pair.swapped.has(stage) { @entered_as.other() } else { @entered_as }
-}
-
-pub fn Entry.partner_id(self) -> Text? {
-  if @entered_as == :driver { @pair.navigator_id } else { @pair.driver_id }
-}
+pub fn Entry.seat_on(self, stage: StageNumber) -> Seat { @pair.seat_on(stage, @entered_as) }
+pub fn Entry.partner_id(self) -> Text? { @pair.who_entered_as(@entered_as.other()) }
 
 pub fn entry(db: State, user: User, rally_id: Str) -> Entry? {
   (key, found) = try db.pairs.find(it => it.player, (rally_id, user.id))
@@ -335,7 +330,7 @@ pub fn notes(db: State, user: User, key: AttemptKey) -> List<PinnedNote> {
   turn = found.turn_on(key.1) else fail calls.forbidden(not_reached)
   may_read = match turn {
     :forming | :writing => found.navigator_on(key.1) == user.id
-    :driving => found.navigator_id == user.id or found.driver_id == user.id
+    :driving => found.has_partner(user.id)
     :finished => may_see_replays(db, user, key.0, key.1)
   }
 

@@ -14,20 +14,22 @@ pub data Crew { key id: Text, navigator: Player?, driver: Player?, stage: StageN
 
 // The pair as it entered.
 pub fn crew(db: State, id: Str, pair: Pair) -> Crew {
-  Crew {
-    id,
-    navigator: pair.navigator_id.map(it => Player { id: it, name: account.name_of(db, it) }),
-    driver: pair.driver_id.map(it => Player { id: it, name: account.name_of(db, it) }),
-    stage: pair.stage,
-    turn: pair.turn,
-  }
+  crew_of(db, id, pair, pair.navigator_id, pair.driver_id)
 }
 
 // The pair as it's seated on one stage.
 pub fn crew_on(db: State, id: Str, pair: Pair, stage: StageNumber) -> Crew {
-  entered = crew(db, id, pair)
-  if not pair.swapped.has(stage) { return entered }
-  Crew { ..entered, navigator: entered.driver, driver: entered.navigator }
+  crew_of(db, id, pair, pair.navigator_on(stage), pair.driver_on(stage))
+}
+
+fn crew_of(db: State, id: Str, pair: Pair, navigator_id: Text?, driver_id: Text?) -> Crew {
+  Crew {
+    id,
+    navigator: navigator_id.map(it => Player { id: it, name: account.name_of(db, it) }),
+    driver: driver_id.map(it => Player { id: it, name: account.name_of(db, it) }),
+    stage: pair.stage,
+    turn: pair.turn,
+  }
 }
 
 export query list(user: User, db: State, rally_id: Text) -> List<Crew> {

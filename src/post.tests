@@ -1,5 +1,8 @@
 import server/scenarios { checkpoint, wait }
-import ./helpers { Cast, admit_newest, brief, hand_over_notes, new_cast, offer_swap, only_mail, p_and_q, pin_note, play_stage, reversed, steady, swap, three_stages }
+import ./helpers {
+  Cast, admit_newest, brief, hand_over_notes, new_cast, offer_swap, only_mail, p_and_q, pin_note,
+  play_stage, reversed, steady, swap, three_stages,
+}
 import ./main { play }
 import ./runs
 

@@ -104,13 +104,21 @@ pub fn Pair.has_partner(self, user_id: Str) -> Bool {
   @navigator_id == user_id or @driver_id == user_id
 }
 
-pub fn Pair.navigator_on(self, stage: StageNumber) -> Text? {
-  if @swapped.has(stage) { @driver_id } else { @navigator_id }
+pub fn Pair.who_entered_as(self, seat: Seat) -> Text? {
+  if seat == :driver { @driver_id } else { @navigator_id }
 }
 
-pub fn Pair.driver_on(self, stage: StageNumber) -> Text? {
-  if @swapped.has(stage) { @navigator_id } else { @driver_id }
+// The seat on this stage of whoever entered in `entered_as`. A swap goes both ways, so this also
+// gives the seat that a stage's navigator or driver entered in.
+pub fn Pair.seat_on(self, stage: StageNumber, entered_as: Seat) -> Seat {
+  if @swapped.has(stage) { entered_as.other() } else { entered_as }
 }
+
+pub fn Pair.navigator_on(self, stage: StageNumber) -> Text? {
+  @who_entered_as(@seat_on(stage, :navigator))
+}
+
+pub fn Pair.driver_on(self, stage: StageNumber) -> Text? { @who_entered_as(@seat_on(stage, :driver)) }
 
 // How far the pair has got with one stage, or none if that's still ahead of it.
 pub fn Pair.turn_on(self, stage: StageNumber) -> Turn? {

@@ -23,7 +23,7 @@ pub table organizers_step(status: Status, has_pair_waiting: Bool) -> Step {
   :over     | _     => :over
 }
 
-pub table players_step(status: Status, turn: Turn, seat: Seat, has_partner: Bool) -> Step {
+pub table players_step(status: Status, turn: Turn, seat: Seat, is_full: Bool) -> Step {
   _     | :finished | _          | _     => :review
   :over | :forming  | _          | _     => :over
   :over | _         | _          | _     => :unfinished

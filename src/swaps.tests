@@ -3,7 +3,10 @@ import tasks
 import test_tabs { BrowserTab, css }
 import server/scenarios { wait }
 import ./account { joined, signed_in }
-import ./helpers { Cast, brief, close_rally, navigators, new_cast, new_pair, offer_swap, p_and_q, pin_note, play_stage, reversed, roads_shown, seen_seating, straights, swap }
+import ./helpers {
+  Cast, brief, close_rally, navigators, new_cast, new_pair, offer_swap, p_and_q, pin_note,
+  play_stage, reversed, roads_shown, seen_seating, straights, swap,
+}
 import ./main { play }
 import ./runs
 
