@@ -42,12 +42,12 @@ fn is_listed(db: State, user: User, id: Str, saved: Rally, has_disabled_organize
   match saved.status {
     :building => false
     :open => is_staff(user) or not has_disabled_organizer
-    :over => has_run(db, id) and not has_disabled_organizer
+    :over => has_run_on_any_stage(db, id) and not has_disabled_organizer
   }
 }
 
-fn has_run(db: State, rally_id: Str) -> Bool {
-  db.pairs.all().under(rally_id).values().any(found => found.has_driven(1))
+fn has_run_on_any_stage(db: State, rally_id: Str) -> Bool {
+  db.pairs.all().under(rally_id).values().any(found => found.run_count() > 0)
 }
 
 pub fn rally(db: State, user: User, id: Str) -> Rally {

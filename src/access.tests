@@ -5,7 +5,10 @@ import server/scenarios { TestClient, anonymous }
 import server/two_worlds
 import ../share/notes { Note }
 import ./account { joined, signed_in }
-import ./helpers { Cast, brief, built_rally, close_rally, hand_over_notes, newest_crew, offer_swap, opened_rally, pin_note, play_stage, play_until, seen_design, seen_seating, steady, swap, three_stages }
+import ./helpers {
+  Cast, brief, built_rally, close_rally, hand_over_notes, newest_crew, offer_swap, opened_rally,
+  pin_note, play_stage, play_until, seen_design, seen_seating, steady, swap, three_stages,
+}
 import ./main { play }
 import ./pace_notes
 import ./pairs

@@ -77,8 +77,8 @@ const database = saved_state.Database<State>.new()
 // Both have driven stage 1.
 pub fn save_rally(options: saved_state.Options) {
   with saved_state.Store = database.open(options) {
-    [org, p, q, r, s] =
-      ["org", "p", "q", "r", "s"].map(name => add_member(database, name)) else panic("there are five")
+    [org, p, q, r, s] = ["org", "p", "q", "r", "s"].map(name => add_member(database, name))
+      else panic("there are five")
     database.change(rules.no_caller(), (db, _) => {
       add_rally(edit db, org)
       add_pair(edit db, "p", Pair { navigator_id: p, driver_id: q, turn: :writing, stage: 2 }, 100)

@@ -2,7 +2,10 @@
 import test_tabs { css, open_tab }
 import server/scenarios { TestClient, anonymous, becomes_true }
 import ./account { join_by_form, joined, signed_in }
-import ./helpers { Cast, briefed_cast, built_rally, close_rally, new_cast, new_pair, opened_rally, pin_note, play_stage, play_until, straights, three_stages }
+import ./helpers {
+  Cast, briefed_cast, built_rally, close_rally, new_cast, new_pair, opened_rally, pin_note,
+  play_stage, play_until, straights, three_stages,
+}
 import ./main { play }
 import ./people { invited }
 import ./rallies

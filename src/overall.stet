@@ -57,8 +57,7 @@ fn totals_of(
     }
   }
 
-  runs = if pair.turn == :finished { pair.stage } else { pair.stage - 1 }
-  stage_numbers(min(runs, last)).map(stage => {
+  stage_numbers(min(pair.run_count(), last)).map(stage => {
     access.score(db, user, (rally_id, stage, pair_id))?.total
       else panic("a stage's times come with the earlier ones")
   })

@@ -5,7 +5,9 @@ import server/scenarios { TestClient, wait }
 import ../share/car { Speed }
 import ../share/road { Piece, Road }
 import ./account { joined }
-import ./helpers { Cast, close_rally, new_cast, new_pair, opened_rally, play_stage, roads_shown, three_stages }
+import ./helpers {
+  Cast, close_rally, new_cast, new_pair, opened_rally, play_stage, roads_shown, three_stages,
+}
 import ./main { play }
 import ./roads { StageDesign }
 import ./runs

@@ -2,7 +2,9 @@ import tasks
 import test_tabs { BrowserTab, css }
 import server/scenarios { wait }
 import ./account { joined }
-import ./helpers { Cast, admit_newest, briefed_cast, careful, close_rally, hand_over_notes, new_cast, pin_note }
+import ./helpers {
+  Cast, admit_newest, briefed_cast, careful, close_rally, hand_over_notes, new_cast, pin_note,
+}
 import ./main { play }
 import ./rallies
 import ./runs

@@ -1,7 +1,10 @@
 // The calls that build, open and delete a rally. building.tests has their screens.
 import server/scenarios
 import ./account { joined }
-import ./helpers { built_rally, change_of_stages, one_stage, open_rally, opened_rally, save_stages, seen_design, three_stages, usual_terms }
+import ./helpers {
+  built_rally, change_of_stages, one_stage, open_rally, opened_rally, save_stages, seen_design,
+  three_stages, usual_terms,
+}
 import ./main { play }
 import ./rallies
 

@@ -2,7 +2,9 @@ import tasks
 import test_tabs { css }
 import server/scenarios { TestClient, kill, start, wait }
 import ./account { joined, signed_in }
-import ./helpers { Cast, briefed_cast, careful, close_rally, hand_over_notes, new_cast, new_pair, pin_note, steady }
+import ./helpers {
+  Cast, briefed_cast, careful, close_rally, hand_over_notes, new_cast, new_pair, pin_note, steady,
+}
 import ./main { play }
 import ./rallies
 import ./roads

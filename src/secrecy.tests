@@ -6,7 +6,11 @@ import ../share/notes { Note }
 import ../share/road { Piece, Road, length_of }
 import ../share/terms { StageNumber }
 import ./account { join_with_code, joined, signed_in }
-import ./helpers { Cast, admit_newest, brief, briefed_cast, built_rally, careful, change_of_stages, close_rally, hand_over_notes, new_cast, new_pair, one_stage, open_rally, opened_rally, p_and_q, play_stage, play_until, reversed, seen_seating, steady, swap, three_stages }
+import ./helpers {
+  Cast, admit_newest, brief, briefed_cast, built_rally, careful, change_of_stages, close_rally,
+  hand_over_notes, new_cast, new_pair, one_stage, open_rally, opened_rally, p_and_q, play_stage,
+  play_until, reversed, seen_seating, steady, swap, three_stages,
+}
 import ./main { play }
 import ./overall
 import ./roads { StageDesign }

@@ -5,6 +5,7 @@ import server/private_rows { Private }
 import server/saved_state
 import server/store
 import ../share/notes { PinnedNote }
+import ../share/progress
 import ../share/road { Road }
 import ../share/run { Run }
 import ../share/terms { StageNumber, Surface, Terms, Title, WordLimit, max_stages }
@@ -118,16 +119,19 @@ pub fn Pair.navigator_on(self, stage: StageNumber) -> Text? {
   @who_entered_as(@seat_on(stage, :navigator))
 }
 
-pub fn Pair.driver_on(self, stage: StageNumber) -> Text? { @who_entered_as(@seat_on(stage, :driver)) }
+pub fn Pair.driver_on(self, stage: StageNumber) -> Text? {
+  @who_entered_as(@seat_on(stage, :driver))
+}
+
+pub fn Pair.run_count(self) -> Size { progress.run_count(@stage, @turn == :finished) }
+pub fn Pair.has_driven(self, stage: StageNumber) -> Bool { stage <= @run_count() }
+pub fn Pair.has_reached(self, stage: StageNumber) -> Bool { @turn != :forming and stage <= @stage }
 
 // How far the pair has got with one stage, or none if that's still ahead of it.
 pub fn Pair.turn_on(self, stage: StageNumber) -> Turn? {
   if stage > @stage { return none }
-  if stage < @stage { Turn.finished } else { @turn }
+  if @has_driven(stage) { Turn.finished } else { @turn }
 }
-
-pub fn Pair.has_reached(self, stage: StageNumber) -> Bool { @turn != :forming and stage <= @stage }
-pub fn Pair.has_driven(self, stage: StageNumber) -> Bool { @turn_on(stage) == :finished }
 
 // The rally's id, and then the pair's.
 pub type PairKey = (Text, Text)

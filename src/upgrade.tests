@@ -2,7 +2,10 @@
 import test_tabs { css }
 import server/scenarios { checkpoint, kill, start, wait }
 import ./account { signed_in }
-import ./helpers { Cast, change_of_stages, hand_over_notes, navigators, offer_swap, only_mail, pin_note, play_stage, roads_shown, seen_seating, swap, three_stages }
+import ./helpers {
+  Cast, change_of_stages, hand_over_notes, navigators, offer_swap, only_mail, pin_note, play_stage,
+  roads_shown, seen_seating, swap, three_stages,
+}
 import ./main { play_after_old_release }
 import ./roads
 

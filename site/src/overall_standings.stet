@@ -8,13 +8,13 @@ import ../../src/overall { Tally }
 import ../../src/pairs { Crew }
 import ../../src/rallies { Summary }
 import ./pair_list { crew_name }
-import ./stages { has_run }
+import ./stages { anyone_has_driven }
 import ./standings_table { Gap, PlacedPair }
 import ./wording { clock }
 
 pub view OverallStandings(rally: Summary, crews: [Crew]) {
   live latest =
-    rally.stages.last_where(it => it.may_see_times and has_run(crews, it.number))?.number
+    rally.stages.last_where(it => it.may_see_times and anyone_has_driven(crews, it.number))?.number
 
   if @latest is some(number) { <ChoiceOfStage rally={rally} latest={number}/> }
 }

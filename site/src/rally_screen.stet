@@ -12,7 +12,7 @@ import ./pair_list { PairList }
 import ./rally_header { RallyHeader, StageFacts }
 import ./seat_list { SeatList }
 import ./stage_screen { Standings, TheRoad }
-import ./stages { has_run, has_stages, stage_path }
+import ./stages { anyone_has_driven, has_stages, stage_path }
 
 view RallyScreen(id: Text) at "/rallies/{id}" in Shell {
   live rally = await Server.rallies.one(id)
@@ -83,7 +83,7 @@ view Entries(rally: Summary, crews: [Crew]) {
           "Also entered"
         }
       </h2>
-      if @first_sealed is some(number) and has_run(crews, number) {
+      if @first_sealed is some(number) and anyone_has_driven(crews, number) {
         <p class="muted row">
           <Icon name={icons.lock}/>
           if has_stages(rally) {

@@ -1,4 +1,5 @@
 // What the screens need to know of a rally's stages. A rally with only one doesn't speak of them.
+import ../../share/progress { run_count }
 import ../../share/terms { StageNumber }
 import ../../src/pairs { Crew }
 import ../../src/rallies { StageSummary, Summary }
@@ -25,6 +26,6 @@ pub fn stage_in_play(rally: Summary) -> StageNumber? {
   if has_stages(rally) and rally.step != :review { rally.own_stage } else { none }
 }
 
-pub fn has_run(crews: [Crew], number: StageNumber) -> Bool {
-  crews.any(crew => crew.stage > number or crew.turn == :finished)
+pub fn anyone_has_driven(crews: [Crew], number: StageNumber) -> Bool {
+  crews.any(crew => number <= run_count(crew.stage, crew.turn == :finished))
 }
