@@ -14,7 +14,7 @@ import ./layout { Field, Shell }
 import ./rally_header { RallyHeader }
 import ./road_map { RoadMap }
 import ./stage_order { AddStageButton, StageOrder, new_id }
-import ./stages { has_stages }
+import ./stages { are_several }
 import ./surprise { surprise_road }
 import ./unsaved_work { design_name }
 import ./wording { kilometers }
@@ -25,11 +25,11 @@ view BuildScreen(id: Text) at "/rallies/{id}/build" in Shell {
 
   <RallyHeader
     rally={@rally}
-    part={if has_stages(@rally) { "Build the stages" } else { "Build the road" }}
+    part={if are_several(@rally.stages) { "Build the stages" } else { "Build the road" }}
   />
   if @rally.status == :building {
     <DesignForm id={id} design={@design}/>
-  } else if has_stages(@rally) {
+  } else if are_several(@rally.stages) {
     <p class="alert">"This rally has opened, so its stages can't be changed."</p>
   } else {
     <p class="alert">"This rally has opened, so its road can't be changed."</p>
@@ -43,7 +43,6 @@ view DesignForm(id: Text, design: Design) {
 
   // The first stage is shown until another is chosen, and again if that one goes.
   live at = @draft.stages.find_where(stage => stage.id.value() == @chosen_id) else 0
-  live is_staged = @draft.stages.size > 1
 
   <form
     class="whole-width"
@@ -58,7 +57,7 @@ view DesignForm(id: Text, design: Design) {
     }
   >
     <drafts.Autosave name={@draft_name}/>
-    if @is_staged {
+    if are_several(@draft.stages[..]) {
       <Field label="Name" value={edit @draft.title} required/>
       <StageOrder design={edit @draft} chosen={@at} on.choose={@chosen_id = value}/>
       <AddStageButton design={edit @draft} on.add={@chosen_id = value}/>
@@ -66,12 +65,14 @@ view DesignForm(id: Text, design: Design) {
     }
     for i, stage in @draft.stages if i == @at {
       <div class="columns terms">
-        if not @is_staged { <Field label="Name" value={edit @draft.title} required/> }
+        if not are_several(@draft.stages[..]) {
+          <Field label="Name" value={edit @draft.title} required/>
+        }
         <TermsFields stage={edit @draft.stages[i]}/>
       </div>
       <RoadFields road={edit @draft.stages[i].road} surface={stage.surface.value() else :gravel}>
         <button class="primary end">
-          if @is_staged { "Save the stages" } else { "Save the road" }
+          if are_several(@draft.stages[..]) { "Save the stages" } else { "Save the road" }
         </button>
       </RoadFields>
     }
@@ -85,7 +86,7 @@ view DesignForm(id: Text, design: Design) {
           <button type="button" on.click={form.reset()}>"Discard my changes"</button>
         </div>
       </div>
-    } else if not @is_staged {
+    } else if not are_several(@draft.stages[..]) {
       <AddStageButton design={edit @draft} on.add={@chosen_id = value}/>
     }
   </form>

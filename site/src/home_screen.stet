@@ -8,7 +8,7 @@ import ./how_to_play { HowToPlay }
 import ./layout { Field, Shell }
 import ./past_rallies { PastRallies }
 import ./rally_header { Facts }
-import ./stages { has_stages, stage_in_play }
+import ./stages { are_several, stage_in_play }
 import ./step_words { headline, is_your_move }
 
 view HomeScreen() at "/" in Shell {
@@ -64,7 +64,7 @@ view RallyCard(rally: Summary) {
       if rally.progress.admitted > 0 {
         <small class="muted end">
           "{rally.progress.finished} of {rally.progress.admitted} "
-          if has_stages(rally) { "finished" } else { "driven" }
+          if are_several(rally.stages) { "finished" } else { "driven" }
         </small>
       }
     </div>

@@ -4,7 +4,7 @@ import widgets/dialog
 import ../../src/pairs
 import ../../src/rallies { Summary }
 import ../../src/steps { Step }
-import ./stages { has_stages, stage_in_play, stage_path }
+import ./stages { are_several, stage_in_play, stage_path }
 import ./step_words { address_warning, advice, headline }
 
 // `caption` goes above the headline, and `children` are the buttons.
@@ -48,7 +48,7 @@ pub view NextStep(rally: Summary) {
       :await_run => <a class="button" href="{@path}/notes">"Read your notes"</a>
       :review => if rally.pair_id is some(pair_id) {
         <a class="button primary" href="{@path}/replays/{pair_id}">
-          if has_stages(rally) {
+          if are_several(rally.stages) {
             "Watch your stage {rally.stages.size} replay"
           } else {
             "Watch your replay"
@@ -65,7 +65,7 @@ pub view CloseButton(rally: Summary) {
 
   fn close() {
     left = rally.progress.admitted - rally.progress.finished
-    extent = if has_stages(rally) { "every stage" } else { "yet" }
+    extent = if are_several(rally.stages) { "every stage" } else { "yet" }
     detail = if left == 0 {
       "Nobody else will be able to enter, and it can't be opened again."
     } else {

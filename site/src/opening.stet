@@ -5,18 +5,18 @@ import widgets/dialog
 import ../../src/roads { Design }
 import ./next_step { StepCard }
 import ./road_map { RoadMap }
+import ./stages { are_several }
 import ./unsaved_work { has_unsaved_design }
 
 const unsaved_warning = "You've made changes that aren't saved."
 
 pub view Opening(id: Text, design: Design) {
   live decision = calls.deciding_on(design)
-  live is_staged = design.stages.size > 1
   live has_roads = design.stages.all(stage => not stage.road.pieces.is_empty())
   live has_unsaved = has_unsaved_design(id)
 
   fn open() {
-    locked = if @is_staged { "the stages" } else { "the road and the terms" }
+    locked = if are_several(design.stages) { "the stages" } else { "the road and the terms" }
     effect = "Everyone will be able to enter, and {locked} can't be changed again."
     loop {
       is_warned = @has_unsaved
@@ -41,16 +41,16 @@ pub view Opening(id: Text, design: Design) {
   <StepCard step={:build}>
     <button class="ghost" on.click={await delete()}>"Delete"</button>
     <a class="button" class.primary={not @has_roads} href="/rallies/{id}/build">
-      if @is_staged { "Edit the stages" } else { "Edit the road" }
+      if are_several(design.stages) { "Edit the stages" } else { "Edit the road" }
     </a>
-    if @has_roads or @is_staged {
+    if @has_roads or are_several(design.stages) {
       <button class.primary={@has_roads} on.click={await open()}>"Open the rally"</button>
     }
   </StepCard>
   if @has_unsaved {
     <p class="alert warning">"{unsaved_warning} Edit the road to save or discard them."</p>
   }
-  if @has_roads and not @is_staged {
+  if @has_roads and not are_several(design.stages) {
     <RoadMap pieces={design.stages[0].road.pieces} surface={design.stages[0].surface}/>
   }
 }

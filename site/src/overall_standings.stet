@@ -7,10 +7,9 @@ import ../../share/terms { StageNumber, stage_numbers }
 import ../../src/overall { Tally }
 import ../../src/pairs { Crew }
 import ../../src/rallies { Summary }
-import ./pair_list { crew_name }
 import ./stages { anyone_has_driven }
 import ./standings_table { Gap, PlacedPair }
-import ./wording { clock }
+import ./wording { clock, crew_name }
 
 pub view OverallStandings(rally: Summary, crews: [Crew]) {
   live latest =

@@ -1,4 +1,4 @@
-// The pairs that haven't driven yet, with any free seats.
+// A list of pairs, each with its partners or its free seat, and how far it has got.
 import avatar { Avatar }
 import calls
 import icons { Icon }
@@ -6,8 +6,9 @@ import widgets/dialog
 import ../../src/pairs { Crew, Player }
 import ../../src/rallies { Summary }
 import ../../src/state { Turn }
-import ./stages { has_stages }
+import ./stages { are_several }
 import ./step_words { address_warning }
+import ./wording { crew_name }
 
 pub view PairList(rally: Summary, crews: [Crew]) {
   <ul class="list crews">
@@ -33,10 +34,6 @@ view OrganizersRows(rally: Summary, crews: [Crew]) {
   for crew in crews {
     <PairRow rally={rally} crew={crew} addresses={@addresses}/>
   }
-}
-
-pub fn crew_name(crew: Crew) -> Text {
-  [crew.navigator, crew.driver].filter_map(player => player?.name).join(" & ")
 }
 
 // `addresses` are by player id.
@@ -89,7 +86,7 @@ fn address_of(player: Player?, addresses: Map<Text, Text>) -> Text? {
 
 fn progress_of(rally: Summary, crew: Crew, is_full: Bool) -> Text {
   state = state_of(crew.turn, is_full, rally.status == :over)
-  if not has_stages(rally) or crew.turn is :forming | :finished { return state }
+  if not are_several(rally.stages) or crew.turn is :forming | :finished { return state }
   if rally.status == :over {
     "Stopped on stage {crew.stage}"
   } else {

@@ -1,7 +1,7 @@
 // What's at the top of each of a rally's screens.
 import icons { Icon }
 import ../../src/rallies { StageSummary, Summary }
-import ./stages { has_stages, total_length }
+import ./stages { are_several, total_length }
 import ./wording { kilometers }
 
 // `part` names a screen under the rally's own, and `stage` is the one that it's about.
@@ -34,7 +34,7 @@ pub view RallyHeader(
 
 pub view Facts(rally: Summary, stage: StageSummary? = none) {
   <ul class="facts">
-    if not has_stages(rally) {
+    if not are_several(rally.stages) {
       <StageFacts stage={rally.stages[0]}/>
     } else if stage is some(shown) {
       <li><Icon name={icons.route}/>"Stage {shown.number} of {rally.stages.size}"</li>

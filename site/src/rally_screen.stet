@@ -12,7 +12,7 @@ import ./pair_list { PairList }
 import ./rally_header { RallyHeader, StageFacts }
 import ./seat_list { SeatList }
 import ./stage_screen { Standings, TheRoad }
-import ./stages { anyone_has_driven, has_stages, stage_path }
+import ./stages { anyone_has_driven, are_several, stage_path }
 
 view RallyScreen(id: Text) at "/rallies/{id}" in Shell {
   live rally = await Server.rallies.one(id)
@@ -28,7 +28,7 @@ view RallyScreen(id: Text) at "/rallies/{id}" in Shell {
     <Unopened id={id}/>
   } else {
     <NextStep rally={@rally}/>
-    if has_stages(@rally) {
+    if are_several(@rally.stages) {
       // The seats come first for as long as an offer could be waiting.
       if @has_stage_ahead { <SeatList rally={@rally}/> }
       <OverallStandings rally={@rally} crews={@crews}/>
@@ -38,7 +38,7 @@ view RallyScreen(id: Text) at "/rallies/{id}" in Shell {
     }
     <Entries rally={@rally} crews={@crews}/>
   }
-  if has_stages(@rally) {
+  if are_several(@rally.stages) {
     <StageList rally={@rally}/>
   } else if @rally.status != :building and @rally.stages[0].may_see_road {
     <TheRoad id={id} stage={@rally.stages[0]}/>
@@ -86,7 +86,7 @@ view Entries(rally: Summary, crews: [Crew]) {
       if @first_sealed is some(number) and anyone_has_driven(crews, number) {
         <p class="muted row">
           <Icon name={icons.lock}/>
-          if has_stages(rally) {
+          if are_several(rally.stages) {
             "A stage's times are sealed until your own run on it is in, or the rally is over."
           } else {
             "Times are sealed until your own run is in, or the rally is over."

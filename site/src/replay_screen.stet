@@ -5,13 +5,12 @@ import ../../src/runs { Replay }
 import ../../src/standings { Standing }
 import ./debrief { Debrief }
 import ./layout { Shell }
-import ./pair_list { crew_name }
 import ./playback { Playback }
 import ./rally_header { RallyHeader }
 import ./speed_chart { SafeSpeeds, Slides, SpeedChart, Trace }
 import ./splits_table { SplitsTable, lines_of }
-import ./stages { has_stages, stage_of }
-import ./wording { clock, signed }
+import ./stages { are_several, stage_of }
+import ./wording { clock, crew_name, signed }
 
 view ReplayScreen(
   id: Text,
@@ -37,7 +36,7 @@ view RunReport(rally: Summary, stage: StageSummary, replay: Replay, ranked: List
   live lines = lines_of(stage.surface, replay.road, replay.run, replay.perfect)
 
   <RallyHeader rally={rally} part={crew_name(replay.crew)} stage={stage}/>
-  if has_stages(rally)
+  if are_several(rally.stages)
       and replay.crew.navigator is some(navigator)
       and replay.crew.driver is some(driver) {
     <p class="muted seats">"{navigator.name} navigated, and {driver.name} drove."</p>

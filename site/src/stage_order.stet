@@ -5,6 +5,7 @@ import extra/sortable { Sortable }
 import widgets/dialog
 import ../../share/terms { max_stages }
 import ../../src/roads { Design, StageDesign }
+import ./stages { are_several }
 import ./wording { kilometers }
 
 pub fn new_id() -> Int { Random.below(1 << 50) }
@@ -26,7 +27,7 @@ pub view StageOrder(edit design: Draft<Design>, chosen: Int, on.choose: Int) {
         accept: "Remove it",
         is_destructive: true,
       )
-    if is_wanted and @design.stages.size > 1 {
+    if is_wanted and are_several(@design.stages[..]) {
       @design.stages.retain(stage => stage.id.value() != id)
     }
   }

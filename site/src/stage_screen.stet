@@ -6,7 +6,7 @@ import ../../src/standings { Standing }
 import ./layout { Shell }
 import ./rally_header { RallyHeader }
 import ./road_map { RoadMap }
-import ./stages { has_stages, stage_of }
+import ./stages { are_several, stage_of }
 import ./standings_table { StandingsTable }
 
 view StageScreen(id: Text, number: StageNumber) at "/rallies/{id}/stages/{number}" in Shell {
@@ -38,7 +38,7 @@ pub view Standings(rally: Summary, stage: StageSummary, standings: [Standing]) {
       if rally.status == :over { "Final standings" } else { "Standings so far" }
     </h2>
     if stage.may_see_replays { <p class="muted">"Choose a pair to watch their replay."</p> }
-    if has_stages(rally) {
+    if are_several(rally.stages) {
       <p class="muted">"This stage's navigators are named first."</p>
     }
     <StandingsTable rally={rally} stage={stage} standings={standings}/>

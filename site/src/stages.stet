@@ -5,7 +5,8 @@ import ../../src/pairs { Crew }
 import ../../src/rallies { StageSummary, Summary }
 import ../../src/steps { Step }
 
-pub fn has_stages(rally: Summary) -> Bool { rally.stages.size > 1 }
+// The stages can be a rally's, a design's or a draft's.
+pub fn are_several<T>(stages: [T]) -> Bool { stages.size > 1 }
 
 pub fn stage_of(rally: Summary, number: StageNumber) -> StageSummary { rally.stages[number - 1] }
 
@@ -13,7 +14,11 @@ pub fn total_length(rally: Summary) -> Int { rally.stages.sum(stage => stage.len
 
 // The address of a stage's own screen, which its notes, its run and its replays are under.
 pub fn stage_path(rally: Summary, number: StageNumber) -> Href {
-  if has_stages(rally) { "/rallies/{rally.id}/stages/{number}" } else { "/rallies/{rally.id}" }
+  if are_several(rally.stages) {
+    "/rallies/{rally.id}/stages/{number}"
+  } else {
+    "/rallies/{rally.id}"
+  }
 }
 
 // Where a player stands on one stage, which their pair may have left behind.
@@ -23,7 +28,7 @@ pub fn step_on(rally: Summary, number: StageNumber) -> Step {
 
 // The stage that the user's pair is on, unless it has finished or the rally has only one.
 pub fn stage_in_play(rally: Summary) -> StageNumber? {
-  if has_stages(rally) and rally.step != :review { rally.own_stage } else { none }
+  if are_several(rally.stages) and rally.step != :review { rally.own_stage } else { none }
 }
 
 pub fn anyone_has_driven(crews: [Crew], number: StageNumber) -> Bool {

@@ -3,9 +3,8 @@ import fields
 import extra/data_table
 import ../../src/rallies { StageSummary, Summary }
 import ../../src/standings { Standing }
-import ./pair_list { crew_name }
 import ./stages { stage_path }
-import ./wording { behind, clock, seconds }
+import ./wording { behind, clock, crew_name, seconds }
 
 data Line {
   id: Text,

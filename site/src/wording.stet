@@ -1,4 +1,5 @@
-// How distances and times are written.
+// How distances, times and pairs' names are written.
+import ../../src/pairs { Crew }
 
 pub fn meters(distance: Int) -> Text { "{distance.with_commas()} m" }
 
@@ -24,6 +25,10 @@ pub fn clock(time: Int) -> Text {
 // How far a pair is behind the leader.
 pub fn behind(gap: Int) -> Text {
   if gap < 6_000 { "+{seconds(gap)}" } else { "+{clock(gap)}" }
+}
+
+pub fn crew_name(crew: Crew) -> Text {
+  [crew.navigator, crew.driver].filter_map(player => player?.name).join(" & ")
 }
 
 expect seconds(5) == "0.05" and seconds(-130) == "−1.30"
