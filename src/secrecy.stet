@@ -26,6 +26,7 @@ pub type Query =
   | road(StageKey)
   | notes(StageKey)
   | standings(StageKey)
+  | only_standings(Text)
   | overall(StageKey)
   | replay(AttemptKey)
 
@@ -84,7 +85,7 @@ pub fn run_changes_no_reply(
   // allow(lost-edit): it's only there to be compared.
   other.runs.put(key, run)
   is_same = gets_same_reply(db, other, user, query)
-  spec is_public = query is :standings(_) and is_over(db, key.0)
+  spec is_public = query is :standings(_) | :only_standings(_) and is_over(db, key.0)
   proof_only(
     is_same or is_public or query is :overall(_) or has_earned_replays(db, user.id, key.0, key.1)
   )
@@ -102,6 +103,7 @@ fn gets_same_reply(a: State, b: State, user: User, query: Query) -> ProofOnly<Bo
     :road(key) => agree(a, b, db => roads.one(user, db, key.0, key.1))
     :notes(key) => agree(a, b, db => pace_notes.own(user, db, key.0, key.1))
     :standings(key) => agree(a, b, db => standings.list(user, db, key.0, key.1))
+    :only_standings(id) => agree(a, b, db => standings.of_only_stage(user, db, id))
     :overall(key) => agree(a, b, db => overall.after(user, db, key.0, key.1))
     :replay(key) => agree(a, b, db => runs.replay(user, db, key.0, key.1, key.2))
   }

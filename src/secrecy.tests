@@ -46,6 +46,7 @@ fn open_either_road(
 
 // The test makes up calls by itself too, but may not get a rally, a stage and a pair to agree.
 fn ask_about_each_stage(id: Str, pair_id: Str, outsider: TestClient) {
+  _ = outsider.post_call(Server.standings.of_only_stage(id))
   for stage in 1..=3 {
     _ = outsider.post_call(Server.roads.one(id, stage))
     _ = outsider.post_call(Server.pace_notes.own(id, stage))

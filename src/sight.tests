@@ -16,6 +16,8 @@ fn shown_to(db: State, rally_id: Str, stage: StageNumber, user_id: Str) -> Text 
   notes = (pace_notes.own(user, db, rally_id, stage).size == 1) catch _ { false }
   replays = (runs.replay(user, db, rally_id, stage, "finished").notes.size == 1) catch _ { false }
   times = (standings.list(user, db, rally_id, stage) is not none) catch _ { false }
+  only_times = (standings.of_only_stage(user, db, rally_id) is not none) catch _ { false }
+  expect only_times == (times and db.rallies.get(rally_id)?.stages.size == 1)
 
   // The page offers its screens by these.
   for summary in rallies.listed(user, db, _ => false).filter(it => it.id == rally_id) {

@@ -63,6 +63,13 @@ export query list(user: User, db: State, rally_id: Text, stage: StageNumber) -> 
   standings.sorted_by(standing => standing.place)
 }
 
+// The standings that a rally's own screen shows, which is none unless it has just one stage. That
+// screen asks before it knows how many there are, so that they don't come a round trip after it.
+export query of_only_stage(user: User, db: State, rally_id: Text) -> List<Standing>? {
+  if access.rally(db, user, rally_id).stages.size > 1 { return none }
+  list(user, db, rally_id, 1)
+}
+
 // Equal totals share a place, and the next one skips past them.
 pub fn place_of(total: Int, totals: [Int]) -> Int { 1 + totals.count(other => other < total) }
 

@@ -115,6 +115,14 @@ test "a closed rally lists the admitted pairs that didn't finish, after its fina
   })
 }
 
+test "a rally's own screen is sent a stage's standings only if that's its one stage" {
+  play(() => {
+    count = each(1, 2)
+    Cast { id, org, .. } = new_cast(:finished, straights(count))
+    expect org.open_tab("/rallies/{id}").received_text().contains("penalties") == (count == 1)
+  })
+}
+
 test "a stage that nobody has driven says so to whoever may see its times" {
   play(() => {
     (org, bo, undriven) = (joined("org"), joined("bo"), "Nobody has driven this stage.")

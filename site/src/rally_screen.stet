@@ -3,7 +3,7 @@ import icons { Icon }
 import ../../src/pairs { Crew }
 import ../../src/rallies { Summary }
 import ../../src/roads
-import ../../src/standings
+import ../../src/standings { Standing }
 import ./layout { Shell }
 import ./next_step { CloseButton, NextStep }
 import ./opening { Opening }
@@ -12,37 +12,62 @@ import ./pair_list { PairList }
 import ./rally_header { RallyHeader, StageFacts }
 import ./seat_list { SeatList }
 import ./stage_screen { Standings, TheRoad }
-import ./stages { anyone_has_driven, are_several, stage_path }
+import ./stages { anyone_has_driven, are_several, stage_of, stage_path }
 
 view RallyScreen(id: Text) at "/rallies/{id}" in Shell {
   live rally = await Server.rallies.one(id)
   live crews = await Server.pairs.list(id)
-  live ranked = await Server.standings.list(id, 1)
-  live has_stage_ahead =
-    @rally.status == :open and @rally.own_stage is some(own) and own < @rally.stages.size
+  live ranked = await Server.standings.of_only_stage(id)
 
   <RallyHeader rally={@rally}>
     if @rally.may_close { <CloseButton rally={@rally}/> }
   </RallyHeader>
   if @rally.status == :building {
-    <Unopened id={id}/>
+    <Unopened rally={@rally}/>
+  } else if are_several(@rally.stages) {
+    <SeveralStages rally={@rally} crews={@crews}/>
   } else {
-    <NextStep rally={@rally}/>
-    if are_several(@rally.stages) {
-      // The seats come first for as long as an offer could be waiting.
-      if @has_stage_ahead { <SeatList rally={@rally}/> }
-      <OverallStandings rally={@rally} crews={@crews}/>
-      if @rally.own_stage is not none and not @has_stage_ahead { <SeatList rally={@rally}/> }
-    } else if @ranked is some(standings) and not standings.is_empty() {
-      <Standings rally={@rally} stage={@rally.stages[0]} standings={standings}/>
+    <OneStage rally={@rally} crews={@crews} ranked={@ranked}/>
+  }
+}
+
+view Unopened(rally: Summary) {
+  live loaded = Server.roads.design(rally.id)
+
+  if @loaded is some(design) { <Opening id={rally.id} design={design}/> }
+  if are_several(rally.stages) { <StageList rally={rally}/> }
+}
+
+view OneStage(rally: Summary, crews: [Crew], ranked: List<Standing>?) {
+  live stage = stage_of(rally, 1)
+
+  <NextStep rally={rally}/>
+  if ranked is some(standings) and not standings.is_empty() {
+    <Standings rally={rally} stage={@stage} standings={standings}/>
+  }
+  <Entries rally={rally} crews={crews}/>
+  if @stage.may_see_road { <TheRoad id={rally.id} stage={@stage}/> }
+}
+
+view SeveralStages(rally: Summary, crews: [Crew]) {
+  <NextStep rally={rally}/>
+  for part in parts_of(rally) {
+    match part {
+      :seats => <SeatList rally={rally}/>
+      :standings => <OverallStandings rally={rally} crews={crews}/>
     }
-    <Entries rally={@rally} crews={@crews}/>
   }
-  if are_several(@rally.stages) {
-    <StageList rally={@rally}/>
-  } else if @rally.status != :building and @rally.stages[0].may_see_road {
-    <TheRoad id={id} stage={@rally.stages[0]}/>
-  }
+  <Entries rally={rally} crews={crews}/>
+  <StageList rally={rally}/>
+}
+
+type Part = seats | standings
+
+// An admitted pair's seats come first for as long as an offer could be waiting.
+fn parts_of(rally: Summary) -> List<Part> {
+  own = rally.own_stage else return [:standings]
+  has_stage_ahead = rally.status == :open and own < rally.stages.size
+  if has_stage_ahead { [:seats, :standings] } else { [:standings, :seats] }
 }
 
 view StageList(rally: Summary) {
@@ -100,10 +125,4 @@ view Entries(rally: Summary, crews: [Crew]) {
       if rally.status == :open { "Nobody has entered yet." } else { "Nobody took part." }
     </p>
   }
-}
-
-view Unopened(id: Text) {
-  live loaded = Server.roads.design(id)
-
-  if @loaded is some(design) { <Opening id={id} design={design}/> }
 }
