@@ -57,49 +57,77 @@ view DesignForm(id: Text, design: Design) {
     }
   >
     <drafts.Autosave name={@draft_name}/>
-    if are_several(@draft.stages[..]) {
-      <Field label="Name" value={edit @draft.title} required/>
-      <StageOrder design={edit @draft} chosen={@at} on.choose={@chosen_id = value}/>
-      <AddStageButton design={edit @draft} on.add={@chosen_id = value}/>
-      <h2>"Stage {@at + 1}"</h2>
-    }
-    for i, stage in @draft.stages if i == @at {
-      <div class="columns terms">
-        if not are_several(@draft.stages[..]) {
-          <Field label="Name" value={edit @draft.title} required/>
-        }
-        <TermsFields stage={edit @draft.stages[i]}/>
-      </div>
-      <RoadFields road={edit @draft.stages[i].road} surface={stage.surface.value() else :gravel}>
-        <button class="primary end">
-          if are_several(@draft.stages[..]) { "Save the stages" } else { "Save the road" }
-        </button>
-      </RoadFields>
-    }
     if @draft.stages.is_empty() {
-      // Neither device can remove its last stage, but each can remove those that the other kept.
-      <div class="alert warning stack" role="alert">
-        <p>
-          "Your unsaved changes conflict with ones that have been saved since. Together they leave no stage."
-        </p>
-        <div class="row">
-          <button type="button" on.click={form.reset()}>"Discard my changes"</button>
-        </div>
-      </div>
-    } else if not are_several(@draft.stages[..]) {
-      <AddStageButton design={edit @draft} on.add={@chosen_id = value}/>
+      <NoStageLeft>
+        <button type="button" on.click={form.reset()}>"Discard my changes"</button>
+      </NoStageLeft>
+    } else {
+      <DesignFields design={edit @draft} chosen={@at} on.choose={@chosen_id = value}/>
     }
   </form>
 }
 
+// Neither of two devices can remove its last stage, but each can remove those that the other kept.
+// `children` is the way out.
+view NoStageLeft(children: view()) {
+  <div class="alert warning stack" role="alert">
+    <p>
+      "Your unsaved changes conflict with ones that have been saved since. Together they leave no stage."
+    </p>
+    <div class="row">children()</div>
+  </div>
+}
+
+type Part = stage_list | chosen_stage
+
+// `chosen` is the position of the stage that's being edited, and `on.choose` is given an id.
+view DesignFields(edit design: Draft<Design>, chosen: Int, on.choose: Int) {
+  live has_several = are_several(@design.stages[..])
+
+  // With one stage, all there is of the list is the button that adds a second, and that comes last.
+  live parts: List<Part> = if @has_several {
+    [:stage_list, :chosen_stage]
+  } else {
+    [:chosen_stage, :stage_list]
+  }
+
+  <div class={if @has_several { "several-stages" } else { "columns one-stage" }}>
+    <Field label="Name" value={edit @design.title} required/>
+    for part in @parts {
+      match part {
+        :stage_list => {
+          if @has_several {
+            <StageOrder design={edit @design} chosen={chosen} on.choose={on.choose(value)}/>
+          }
+          <AddStageButton design={edit @design} on.add={on.choose(value)}/>
+        }
+        :chosen_stage => for i, stage in @design.stages if i == chosen {
+          if @has_several { <h2>"Stage {i + 1}"</h2> }
+          <TermsFields stage={edit @design.stages[i]}/>
+          <RoadFields
+            road={edit @design.stages[i].road}
+            surface={stage.surface.value() else :gravel}
+          >
+            <button class="primary end">
+              if @has_several { "Save the stages" } else { "Save the road" }
+            </button>
+          </RoadFields>
+        }
+      }
+    }
+  </div>
+}
+
 view TermsFields(edit stage: Draft<StageDesign>) {
-  <label>
-    "Surface"
-    <select value={edit @stage.surface}>
-      for surface in Surface.all { <option value={surface.name}>{surface.label}</option> }
-    </select>
-  </label>
-  <Field label="Words for each navigator" type="number" value={edit @stage.word_limit} required/>
+  <div class="columns terms">
+    <label>
+      "Surface"
+      <select value={edit @stage.surface}>
+        for surface in Surface.all { <option value={surface.name}>{surface.label}</option> }
+      </select>
+    </label>
+    <Field label="Words for each navigator" type="number" value={edit @stage.word_limit} required/>
+  </div>
 }
 
 // `children` is the button that saves.
