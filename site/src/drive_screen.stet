@@ -29,6 +29,7 @@ view DriveScreen(id: Text, number: StageNumber) at "/rallies/{id}/stages/{number
   <Drive rally={@rally} stage={stage_of(@rally, number)} pinned={@pinned}/>
 }
 
+// The same screen for stage 1, at an address that names no stage. `stage_path` says why.
 view FirstDriveScreen(id: Text) at "/rallies/{id}/drive" in Shell {
   live rally = await Server.rallies.one(id)
   live pinned = await Server.pace_notes.own(id, 1)

@@ -28,6 +28,7 @@ view NotesScreen(id: Text, number: StageNumber) at "/rallies/{id}/stages/{number
   <Notes rally={@rally} stage={stage_of(@rally, number)} pieces={@course.pieces} pinned={@pinned}/>
 }
 
+// The same screen for stage 1, at an address that names no stage. `stage_path` says why.
 view FirstNotesScreen(id: Text) at "/rallies/{id}/notes" in Shell {
   live rally = await Server.rallies.one(id)
   live course = await Server.roads.one(id, 1)

@@ -24,6 +24,7 @@ view ReplayScreen(
   <RunReport rally={@rally} stage={stage_of(@rally, number)} replay={@replay} ranked={@ranked}/>
 }
 
+// The same screen for stage 1, at an address that names no stage. `stage_path` says why.
 view FirstReplayScreen(id: Text, pair_id: Text) at "/rallies/{id}/replays/{pair_id}" in Shell {
   live rally = await Server.rallies.one(id)
   live replay = await Server.runs.replay(id, 1, pair_id)

@@ -12,7 +12,11 @@ pub fn stage_of(rally: Summary, number: StageNumber) -> StageSummary { rally.sta
 
 pub fn total_length(rally: Summary) -> Int { rally.stages.sum(stage => stage.length) }
 
-// The address of a stage's own screen, which its notes, its run and its replays are under.
+// The address of a stage's own screen, which its notes, its run and its replays are under. It names
+// no stage in a rally of one, and nor do links from before there were stages.
+//
+// So each of those three screens has a twin for stage 1. A twin has to repeat the queries, since a
+// view has only one address, and can neither draw another screen nor have a helper await for it.
 pub fn stage_path(rally: Summary, number: StageNumber) -> Href {
   if are_several(rally.stages) {
     "/rallies/{rally.id}/stages/{number}"
