@@ -2,23 +2,20 @@
 import drafts
 import editing { Draft }
 import icons { Icon }
-import router
-import widgets/dialog
 import ../../share/car { Reading, Speed, fastest, in_section, section_length, slowest, trace }
 import ../../share/notes { PinnedNote }
-import ../../share/run { time_taken }
 import ../../share/terms { StageNumber }
 import ../../src/pace_notes
 import ../../src/rallies { StageSummary, Summary }
-import ../../src/runs
-import ../../src/swaps { Lineup }
 import ./car_facts { CarFacts }
+import ./committing { OfferAtStake, commit_run }
 import ./layout { Shell }
 import ./next_step { NextStep }
 import ./note_forms { Slip }
+import ./plan { clean_time, fill_in }
 import ./rally_header { RallyHeader }
 import ./speed_chart { SpeedChart, Trace }
-import ./stages { stage_of, stage_path, step_on }
+import ./stages { has_next_stage, stage_of, step_on }
 import ./unsaved_work { plan_name }
 import ./wording { clock, span }
 
@@ -40,52 +37,29 @@ view FirstDriveScreen(id: Text) at "/rallies/{id}/drive" in Shell {
 view Drive(rally: Summary, stage: StageSummary, pinned: List<PinnedNote>) {
   <RallyHeader rally={rally} part="Your run" stage={stage}/>
   if step_on(rally, stage.number) == :drive {
+    // The draft and its name are made once, so another stage has to start the view over.
     <PlanForm key="{rally.id}/{stage.number}" rally={rally} stage={stage} pinned={pinned}/>
   } else {
     <NextStep rally={rally}/>
   }
 }
 
-// A section that's left blank keeps the speed of the one before it.
 data Choices { speeds: List<Speed?> }
 
-const first_speed = 60
-
-fn fill_in(chosen: [Speed?]) -> List<Speed> {
-  var plan = List<Speed>()
-  for speed in chosen { plan.push(speed else plan.last() else first_speed) }
-  plan
-}
-
-// A draft is named after its stage, so one stage's speeds never show up on another.
 view PlanForm(rally: Summary, stage: StageSummary, pinned: List<PinnedNote>) {
   // allow(unchecked-edit): a plan starts blank, and the server takes only one.
   var draft = Draft.of(Choices { speeds: List<Speed?>.filled(stage.length / section_length, none) })
   var draft_name = plan_name(rally, stage.number)
   live plan = fill_in(@draft.speeds.map(speed => speed.value()))
   live readings = trace(stage.surface, @plan)
-  live time = List.filled_by(@plan.size, i => time_taken(in_section(@readings, i))).sum()
-  live has_next_stage = stage.number < rally.stages.size
+  live time = clean_time(@readings)
 
-  // Returns whether the driver went through with it.
   fn commit(choices: Choices) -> Bool {
-    var detail = "You only get one. If the car doesn't slide, it will take {clock(@time)}."
-
-    // The screen may be behind, and the run can't be taken back, so this asks the server.
-    if @has_next_stage {
-      lineup = await Server.swaps.lineup(rally.id)
-      if offer_warning(lineup, stage.number) is some(warning) { detail.add(" {warning}") }
-    }
-
-    if not await dialog.confirm("Commit this run?", detail: detail, accept: "Drive it") {
-      return false
-    }
-
-    pair_id = await Server.runs.commit(rally.id, stage.number, fill_in(choices.speeds))
-    router.push("{stage_path(rally, stage.number)}/replays/{pair_id}")
-    true
+    await commit_run(rally, stage.number, fill_in(choices.speeds), @time)
   }
 
+  // The view's key has the stage already. The form's is stored with each draft, so if it had the
+  // stage too, the drafts that browsers have now wouldn't be put back.
   <form
     class="whole-width"
     edits={edit @draft}
@@ -94,56 +68,58 @@ view PlanForm(rally: Summary, stage: StageSummary, pinned: List<PinnedNote>) {
   >
     <drafts.Autosave name={@draft_name}/>
     <div class="workbench">
-      <div class="stack">
-        <p class="muted">
-          "Work down from the start, setting speeds in km/h. A section that you leave alone keeps the speed before it."
-        </p>
-        <ol class="sections">
-          for i, speed in @plan key i {
-            <SectionRow
-              section={i}
-              chosen={edit @draft.speeds[i]}
-              speed={speed}
-              readings={in_section(@readings, i)}
-              pinned={pinned}
-            />
-          }
-        </ol>
-      </div>
-      <div class="stack stays">
-        <h2>"What the car will do"</h2>
-        <SpeedChart
-          length={stage.length}
-          label="How fast your plan makes the car go"
-          notes={pinned}
-        >
-          view layers(scale) { <Trace scale={scale} readings={@readings}/> }
-        </SpeedChart>
-        if @has_next_stage { <OfferAtStake rally_id={rally.id} stage={stage.number}/> }
-        <div class="card commit">
-          <div><small class="muted">"If nothing slides"</small><output>{clock(@time)}</output></div>
-          <button class="primary"><Icon name={icons.flag}/>"Commit the run"</button>
-        </div>
-        <CarFacts surface={stage.surface}/>
-      </div>
+      <SectionList choices={edit @draft} plan={@plan} readings={@readings} pinned={pinned}/>
+      <Forecast rally={rally} stage={stage} readings={@readings} time={@time} pinned={pinned}/>
     </div>
   </form>
 }
 
-// A run takes the pair to the next stage, where it's too late to swap.
-fn offer_warning(lineup: Lineup, driven: StageNumber) -> Text? {
-  next = try lineup.stages.first_where(it => it.stage == driven + 1 and it.offer is not none)
-  "Committing this run ends the offer to swap seats for stage {next.stage}."
+// What the plan comes to, and the button that commits it.
+view Forecast(
+  rally: Summary,
+  stage: StageSummary,
+  readings: [Reading],
+  time: Int,
+  pinned: [PinnedNote],
+) {
+  <div class="stack stays">
+    <h2>"What the car will do"</h2>
+    <SpeedChart length={stage.length} label="How fast your plan makes the car go" notes={pinned}>
+      view layers(scale) { <Trace scale={scale} readings={readings}/> }
+    </SpeedChart>
+    if has_next_stage(rally, stage.number) {
+      <OfferAtStake rally_id={rally.id} stage={stage.number}/>
+    }
+    <div class="card commit">
+      <div><small class="muted">"If nothing slides"</small><output>{clock(time)}</output></div>
+      <button class="primary"><Icon name={icons.flag}/>"Commit the run"</button>
+    </div>
+    <CarFacts surface={stage.surface}/>
+  </div>
 }
 
-view OfferAtStake(rally_id: Text, stage: StageNumber) {
-  live loaded = Server.swaps.lineup(rally_id)
-
-  if @loaded is some(lineup) and offer_warning(lineup, stage) is some(warning) {
-    <div class="alert warning" role="status">
-      <p>"{warning} " <a href="/rallies/{rally_id}">"See the offer"</a></p>
-    </div>
-  }
+view SectionList(
+  edit choices: Draft<Choices>,
+  plan: [Speed],
+  readings: [Reading],
+  pinned: [PinnedNote],
+) {
+  <div class="stack">
+    <p class="muted">
+      "Work down from the start, setting speeds in km/h. A section that you leave alone keeps the speed before it."
+    </p>
+    <ol class="sections">
+      for i, speed in plan key i {
+        <SectionRow
+          section={i}
+          chosen={edit @choices.speeds[i]}
+          speed={speed}
+          readings={in_section(readings, i)}
+          pinned={pinned}
+        />
+      }
+    </ol>
+  </div>
 }
 
 view SectionRow(

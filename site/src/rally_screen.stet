@@ -12,7 +12,7 @@ import ./pair_list { PairList }
 import ./rally_header { RallyHeader, StageFacts }
 import ./seat_list { SeatList }
 import ./stage_screen { Standings, TheRoad }
-import ./stages { anyone_has_driven, are_several, stage_of, stage_path }
+import ./stages { anyone_has_driven, are_several, has_next_stage, stage_of, stage_path }
 
 view RallyScreen(id: Text) at "/rallies/{id}" in Shell {
   live rally = await Server.rallies.one(id)
@@ -66,8 +66,8 @@ type Part = seats | standings
 // An admitted pair's seats come first for as long as an offer could be waiting.
 fn parts_of(rally: Summary) -> List<Part> {
   own = rally.own_stage else return [:standings]
-  has_stage_ahead = rally.status == :open and own < rally.stages.size
-  if has_stage_ahead { [:seats, :standings] } else { [:standings, :seats] }
+  may_swap = rally.status == :open and has_next_stage(rally, own)
+  if may_swap { [:seats, :standings] } else { [:standings, :seats] }
 }
 
 view StageList(rally: Summary) {

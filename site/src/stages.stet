@@ -10,6 +10,8 @@ pub fn are_several<T>(stages: [T]) -> Bool { stages.size > 1 }
 
 pub fn stage_of(rally: Summary, number: StageNumber) -> StageSummary { rally.stages[number - 1] }
 
+pub fn has_next_stage(rally: Summary, number: StageNumber) -> Bool { number < rally.stages.size }
+
 pub fn total_length(rally: Summary) -> Int { rally.stages.sum(stage => stage.length) }
 
 // The address of a stage's own screen, which its notes, its run and its replays are under. It names

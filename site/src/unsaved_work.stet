@@ -10,6 +10,7 @@ import ./stages { stage_path }
 // is the whole of that, so these are the same however their screen's address is written.
 pub fn design_name(rally_id: Str) -> Text { name_in_use("/rallies/{rally_id}/build#design") }
 
+// A plan's name has its stage, so one stage's speeds never show up on another.
 pub fn plan_name(rally: Summary, stage: StageNumber) -> Text {
   name_in_use("{stage_path(rally, stage)}/drive#plan")
 }
