@@ -31,6 +31,9 @@ test "each route keeps users apart" with scenarios {
     :shared("/_calls/pairs/list"),
     :shared("/_calls/pairs/start"),
     :shared("/_calls/pairs/join"),
+
+    // Any member may ask about an open rally, and is told that its times are sealed.
+    :shared_input("/_calls/standings/of_only_stage", "rally_id"),
   ])
 }
 
